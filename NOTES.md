@@ -1,0 +1,16 @@
+# Notes
+
+## Open questions for the owner
+1. **When would further questions "not change the advice"?** Taken strictly: questions go on while some run of answers, within the limit, could change what the farmer is told, even if an advice has the required confidence already. That often uses most of the limit. To stop sooner, set the policy's ample confidence. If it equals the required confidence, the first advice to reach it is given.
+2. **Does "probably" meet a prerequisite?** Taken as no. A follow-up's wording and estimates assume the earlier sign, so only a firm yes or no opens it.
+3. **Does "don't know" count toward the question limit?** Taken as yes, since the farmer was asked.
+4. **May the required confidence be 50% or less?** Taken as no, since two conflicting pieces of advice could then both reach it.
+
+## Rules that must always hold
+1. I'm never asked the same question twice.
+2. I'm never asked a question before its prerequisite is met.
+3. Saying "don't know" leaves the ranking exactly as it was.
+4. I'm never asked more questions than the limit. If no advice has the required confidence by then, I'm referred.
+5. I'm never given advice that has less than the required confidence.
+6. The questions stop when no answers could change what I'm told, and I'm not referred while some could.
+7. An answer that's shown in favor of a cause is one that I gave, and it does make that cause likelier.

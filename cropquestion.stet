@@ -1,0 +1,2 @@
+// Chooses the next question to ask a farmer about a struggling crop, or ends the conversation with
+// advice or a referral.
