@@ -1,0 +1,102 @@
+// What the service tells the library: its causes, its questions, its policy and a farmer's replies.
+// They're all known by the service's own ids, and the wording stays with the service.
+
+// A chance is a whole number of hundredths of a percent, so that arithmetic on it can be exact.
+pub const certain = 10_000
+
+pub type Chance = Int where 0 <= it <= certain
+pub type Prior = Int where it >= 1, "a cause's prior must be at least 1"
+pub type Effort = Int where it >= 1, "a question's effort must be at least 1"
+pub type Limit = Int where it >= 0, "a limit can't be negative"
+
+// At 50% or less, two conflicting pieces of advice could both be confident.
+pub type Confidence = Int
+  where certain / 2 < it <= certain, "a confidence must be over 50% and at most 100%"
+
+pub data Cause {
+  id: Text,
+  // Causes that call for the same action share an advice, and their probabilities add up.
+  advice: Text,
+  // How common the cause is, relative to the others.
+  prior: Prior,
+}
+
+pub type Answer = yes | probably | dont_know | probably_not | no
+pub data Reply { question: Text, answer: Answer }
+
+// Asks whether the crop shows one sign.
+pub data Question {
+  id: Text,
+  // How much work it is to answer, relative to the others.
+  effort: Effort = 1,
+  // The yes or no that the farmer has to have given first.
+  prerequisite: Reply? = none,
+}
+
+pub data Policy {
+  question_limit: Limit,
+  required_confidence: Confidence,
+  // How often a farmer who says "probably" or "probably not" is right.
+  hedge_confidence: Confidence = 7_500,
+}
+
+pub type BadCatalog =
+  | no_causes
+  | duplicate_cause(Text)
+  | duplicate_question(Text)
+  | unknown_prerequisite(Text)
+  | unsure_prerequisite(Text)
+  | circular_prerequisite(Text)
+
+pub BadCatalog is Shown {
+  fn text(self) -> Text {
+    match self {
+      :no_causes => "there are no causes"
+      :duplicate_cause(id) => "cause {id} is listed twice"
+      :duplicate_question(id) => "question {id} is listed twice"
+      :unknown_prerequisite(id) => "the prerequisite of {id} isn't a known question"
+      :unsure_prerequisite(id) => "the prerequisite of {id} must be a yes or a no"
+      :circular_prerequisite(id) => "the prerequisites of {id} go round in a circle"
+    }
+  }
+}
+
+pub fn check_catalog(causes: [Cause], questions: [Question]) fails BadCatalog {
+  if causes.is_empty() { fail :no_causes }
+  if first_repeat(causes.map(cause => cause.id)) is some(id) { fail :duplicate_cause(id) }
+  if first_repeat(questions.map(question => question.id)) is some(id) {
+    fail :duplicate_question(id)
+  }
+
+  check_prerequisites(questions)
+}
+
+fn first_repeat(ids: [Text]) -> Text? {
+  for at, id in ids {
+    if ids[..at].has(id) { return id }
+  }
+
+  none
+}
+
+fn check_prerequisites(questions: [Question]) fails BadCatalog {
+  var parents = Map<Text, Text>()
+  for question in questions {
+    needed = question.prerequisite else continue
+    if needed.answer is not :yes | :no { fail :unsure_prerequisite(question.id) }
+    if not questions.any(other => other.id == needed.question) {
+      fail :unknown_prerequisite(question.id)
+    }
+
+    parents[question.id] = needed.question
+  }
+
+  for question in questions {
+    var id: Str = question.id, steps = 0
+    while parents.get(id) is some(parent) {
+      if steps >= questions.size { fail :circular_prerequisite(question.id) }
+      id = parent
+      steps += 1
+    }
+  }
+}
