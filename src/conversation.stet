@@ -1,0 +1,41 @@
+// Which questions may be asked, given the replies so far.
+
+import ./catalog { Limit, Question, Reply }
+
+pub fn was_asked(id: Str, replies: [Reply]) -> Bool { replies.any(reply => reply.question == id) }
+
+// A question is open if it hasn't been asked, and its prerequisite has been met.
+pub fn is_open(question: Question, replies: [Reply]) -> Bool {
+  if question.prerequisite is some(needed) and not replies.has(needed) { return false }
+  not was_asked(question.id, replies)
+}
+
+pub type BadConversation =
+  | too_many_replies
+  | unknown_question(Text)
+  | repeated_question(Text)
+  | unmet_prerequisite(Text)
+
+pub BadConversation is Shown {
+  fn text(self) -> Text {
+    match self {
+      :too_many_replies => "there are more replies than the question limit"
+      :unknown_question(id) => "{id} isn't a known question"
+      :repeated_question(id) => "{id} was answered twice"
+      :unmet_prerequisite(id) => "{id} was answered before its prerequisite was met"
+    }
+  }
+}
+
+// The service keeps the conversation, so it's checked on every call. A text message that was
+// delivered twice, say, would otherwise count as two pieces of evidence.
+pub fn check_replies(questions: [Question], limit: Limit, replies: [Reply]) fails BadConversation {
+  if replies.size > limit { fail :too_many_replies }
+
+  for at, reply in replies {
+    id = reply.question
+    question = questions.first_where(known => known.id == id) else fail :unknown_question(id)
+    if was_asked(id, replies[..at]) { fail :repeated_question(id) }
+    if not is_open(question, replies[..at]) { fail :unmet_prerequisite(id) }
+  }
+}
