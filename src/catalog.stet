@@ -36,7 +36,8 @@ pub data Question {
 pub data Policy {
   question_limit: Limit,
   required_confidence: Confidence,
-  // How often a farmer who says "probably" or "probably not" is right.
+  // How far "probably" and "probably not" are trusted. At 75%, "probably" is taken to be said three
+  // times as often when the sign is there as when it isn't.
   hedge_confidence: Confidence = 7_500,
 }
 
