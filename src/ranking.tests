@@ -1,0 +1,50 @@
+import ./helpers { cause, guide_of, pests_or_drought, said, sign }
+
+fn field() -> Guide {
+  guide_of(pests_or_drought, [
+    sign("holes", [60, 90, 5]),
+    sign("wilting", [10, 40, 90]),
+    sign("frass", [80, 20, 0]),
+    sign("weeds", [30, 30, 30]),
+    sign("snow", [0, 0, 0]),
+  ])
+}
+
+fn ids(ranking: [RankedCause]) -> List<Text> { ranking.map(ranked => ranked.id) }
+
+test "the likeliest cause is first, and ties keep the catalog's order" {
+  expect ids(rank(field(), [])) == ["drought", "worm", "borer"]
+
+  ranking = rank(field(), [said("holes", :yes)])
+  expect ids(ranking) == ["borer", "worm", "drought"]
+  expect ranking.map(ranked => ranked.advice) == ["spray", "spray", "mulch"]
+  expect ranking.map(ranked => ranked.probability) == [0.5625, 0.375, 0.0625]
+}
+
+test "each cause lists just the replies that favor it" {
+  (holes, no_wilting) = (said("holes", :probably), said("wilting", :no))
+  ranking = rank(field(), [holes, said("weeds", :yes), no_wilting, said("frass", :no)])
+  expect ids(ranking) == ["borer", "worm", "drought"]
+  expect ranking[0].favored_by == [holes, no_wilting, said("frass", :no)]
+  expect ranking[1].favored_by == [holes, no_wilting]
+  expect ranking[2].favored_by == [said("frass", :no)]
+}
+
+test "a cause that's ruled out isn't listed" {
+  expect ids(rank(field(), [said("frass", :yes)])) == ["worm", "borer"]
+  expect rank(field(), [said("snow", :yes)]).is_empty()
+}
+
+test "a don't know changes nothing, wherever it comes" {
+  known: List<Reply> = [said("holes", :probably), said("wilting", :no)]
+  var replies = copy known
+  replies.insert(each(0..3), said(each("frass", "snow"), :dont_know))
+  expect rank(field(), replies) == rank(field(), known)
+}
+
+test "the largest priors don't overflow, and a lead too small for a float still counts" {
+  causes = [cause("a", "x", Int.max_value() - 1), cause("b", "y", Int.max_value())]
+  guide = guide_of(causes, [sign("spots", [100, 0])])
+  expect ids(rank(guide, [])) == ["b", "a"]
+  expect rank(guide, [said("spots", :probably)]).map(ranked => ranked.favored_by.size) == [1, 0]
+}
