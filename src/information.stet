@@ -1,0 +1,98 @@
+// Orders the open questions by expected information for each unit of effort.
+
+import ./belief { Belief, likelihoods }
+import ./catalog { Answer, Question, Reply, certain }
+import ./conversation { is_open }
+import ./guide { Guide }
+
+// The open questions, best first. What counts is information about the advice, since it doesn't
+// help a farmer to tell apart two causes that call for the same action. Information about the
+// causes breaks ties, because two signs may decide the advice together when neither says anything
+// alone.
+pub fn best_first(guide: Guide, replies: [Reply], belief: Belief) -> List<Question> {
+  start = Plan {
+    masses: belief.probabilities(),
+    questions_left: guide.policy.question_limit - replies.size,
+  }
+
+  by_advice = advice_groups(guide)
+  by_cause = List.filled_by(guide.causes.size, at => Size(at))
+
+  var rated = guide.questions.filter(question => is_open(question, replies)).map(question => Rated {
+    question,
+    about_advice: best_rate(guide, by_advice, start, question),
+    about_causes: best_rate(guide, by_cause, start, question),
+  })
+
+  rated.sort_by(one => (-one.about_advice, -one.about_causes))
+  rated.map(one => one.question)
+}
+
+type Rated { question: Question, about_advice: F64, about_causes: F64 }
+
+// For each cause, a number that it shares with just the causes that have its advice.
+fn advice_groups(guide: Guide) -> List<Size> {
+  var numbers = Map<Text, Size>()
+  guide.causes.map(cause => numbers.get_or_insert(cause.advice, numbers.size))
+}
+
+// A question and a chain of its follow-ups, which is dropped as soon as a prerequisite isn't met.
+type Plan {
+  // For each cause, the probability that it's the true one and that the chain gets this far.
+  masses: List<F64>,
+  questions_left: Int,
+  expected_bits: F64 = 0.0,
+  expected_effort: F64 = 0.0,
+}
+
+// The most bits per effort of any plan that goes on with this question. So a question that says
+// nothing itself, such as "Can you get to the field?", gets credit for those that it opens.
+fn best_rate(guide: Guide, groups: [Size], plan: Plan, question: Question) -> F64 {
+  yeses = masses_after(guide, plan.masses, question, :yes)
+  noes = masses_after(guide, plan.masses, question, :no)
+  expected_bits = plan.expected_bits + information(groups, yeses, noes)
+  expected_effort = plan.expected_effort + plan.masses.sum() * F64(question.effort)
+
+  // Rounding makes a question that says nothing score exactly 0, in spite of float noise.
+  var best = expected_bits.round_to(12).abs() / expected_effort
+  questions_left = plan.questions_left - 1
+  if questions_left <= 0 { return best }
+
+  for follow_up in guide.questions {
+    needed = follow_up.prerequisite else continue
+    if needed.question != question.id { continue }
+
+    masses = if needed.answer == :yes { yeses } else { noes }
+    longer = Plan { masses, questions_left, expected_bits, expected_effort }
+    best = max(best, best_rate(guide, groups, longer, follow_up))
+  }
+
+  best
+}
+
+fn masses_after(guide: Guide, masses: [F64], question: Question, answer: Answer) -> List<F64> {
+  factors = likelihoods(guide, Reply { question: question.id, answer })
+  List.filled_by(masses.size, at => masses[at] * F64(factors[at]) / F64(certain))
+}
+
+// The mutual information between the answer and the group, in bits, times the total mass.
+fn information(groups: [Size], yeses: [F64], noes: [F64]) -> F64 {
+  var group_yeses = List.filled(groups.size, 0.0), group_noes = List.filled(groups.size, 0.0)
+  for at, group in groups {
+    group_yeses[group] += yeses[at]
+    group_noes[group] += noes[at]
+  }
+
+  var bits = weighted_entropy(group_yeses.sum(), group_noes.sum())
+  for group in 0..groups.size {
+    bits -= weighted_entropy(group_yeses[group], group_noes[group])
+  }
+
+  bits
+}
+
+fn weighted_entropy(yes: F64, no: F64) -> F64 {
+  if yes == 0.0 or no == 0.0 { return 0.0 }
+  mass = yes + no
+  mass * mass.log2() - (yes * yes.log2() + no * no.log2())
+}
