@@ -1,4 +1,35 @@
 // Chooses the next question to ask a farmer about a struggling crop, or ends the conversation with
 // advice or a referral.
 
-import ./src/guide
+import ./src/belief { Advice, Belief }
+import ./src/catalog { Reply }
+import ./src/conversation { BadConversation, check_replies }
+import ./src/guide { Guide }
+import ./src/information { best_first }
+import ./src/ranking { RankedCause, rank }
+
+pub type Referral = limit_reached | nothing_worth_asking | no_cause_fits
+pub type Step = ask(Text) | advise(Advice) | refer(Referral)
+pub data Assessment { step: Step, ranking: List<RankedCause> }
+
+// Says what to do next, given all of a farmer's replies so far, in order. The library remembers
+// nothing between calls, so any process can pick a conversation up.
+export fn assess(guide: Guide, replies: [Reply]) -> Assessment fails BadConversation {
+  check_replies(guide.questions, guide.policy.question_limit, replies)
+  Assessment { step: next_step(guide, replies), ranking: rank(guide, replies) }
+}
+
+fn next_step(guide: Guide, replies: [Reply]) -> Step {
+  belief = Belief(guide, replies)
+  if belief.is_impossible() { return :refer(:no_cause_fits) }
+
+  policy = guide.policy
+  is_at_limit = replies.size >= policy.question_limit
+  is_ample = policy.ample_confidence is some(ample) and belief.advice_at(guide, ample) is not none
+  if not is_at_limit and not is_ample {
+    if best_first(guide, replies, belief).first() is some(question) { return :ask(question.id) }
+  }
+
+  if belief.advice_at(guide, policy.required_confidence) is some(advice) { return :advise(advice) }
+  :refer(if is_at_limit { :limit_reached } else { :nothing_worth_asking })
+}

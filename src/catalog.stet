@@ -39,7 +39,11 @@ pub data Policy {
   // How far "probably" and "probably not" are trusted. At 75%, "probably" is taken to be said three
   // times as often when the sign is there as when it isn't.
   hedge_confidence: Confidence = 7_500,
+  // Advice that has this much is given at once, even if more answers could still change it.
+  ample_confidence: Confidence? = none,
 }
+  where (ample_confidence else certain) >= required_confidence,
+    "the ample confidence can't be less than the required confidence"
 
 pub type BadCatalog =
   | no_causes

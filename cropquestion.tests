@@ -1,0 +1,55 @@
+import ./src/catalog { Policy }
+import ./src/helpers { guide_of, said, sign, usual_policy, worm_or_drought }
+
+const spray = Step.advise(Advice { id: "spray", confidence: 0.9 })
+
+fn two_signs(policy: Policy) -> Guide {
+  guide_of(worm_or_drought, [sign("wilting", [20, 80]), sign("holes", [90, 10])], policy)
+}
+
+test "the best question is asked, and a confident answer ends in advice with its reasons" {
+  guide = two_signs(Policy { ..usual_policy, question_limit: 1 })
+  expect assess(guide, []).step == :ask("holes")
+
+  Assessment { step, ranking } = assess(guide, [said("holes", :yes)])
+  expect step == spray
+  expect ranking[0].id == "worm" and ranking[0].favored_by == [said("holes", :yes)]
+}
+
+test "without the required confidence at the limit, the farmer is referred" {
+  guide = two_signs(Policy { ..usual_policy, question_limit: 1 })
+  reply = said("holes", each(:probably, :dont_know, :probably_not))
+  expect assess(guide, [reply]).step == :refer(:limit_reached)
+}
+
+test "a limit of zero allows no question" {
+  guide = two_signs(Policy { ..usual_policy, question_limit: 0 })
+  expect assess(guide, []).step == :refer(:limit_reached)
+}
+
+test "a farmer who knows nothing is asked each question once, and then referred" {
+  guide = two_signs(usual_policy)
+  replies = [said("holes", :dont_know), said("wilting", :dont_know)]
+  expect assess(guide, replies[..1]).step == :ask("wilting")
+  expect assess(guide, replies).step == :refer(:nothing_worth_asking)
+}
+
+test "advice that could still change is held back, unless its confidence is ample" {
+  replies = [said("holes", :yes)]
+  careful = Policy { ..usual_policy, ample_confidence: each(none, some(9_001)) }
+  expect assess(two_signs(careful), replies).step == :ask("wilting")
+
+  brisk = Policy { ..usual_policy, ample_confidence: 9_000 }
+  expect assess(two_signs(brisk), replies).step == spray
+}
+
+test "answers that fit no cause lead to a referral" {
+  guide = guide_of(worm_or_drought, [sign("holes", [100, 0]), sign("wilting", [0, 100])])
+  assessment = assess(guide, [said("holes", :yes), said("wilting", :yes)])
+  expect assessment == Assessment { step: :refer(:no_cause_fits), ranking: [] }
+}
+
+test "a reply that's delivered twice is refused" {
+  reply = said("holes", :probably)
+  expect assess(two_signs(usual_policy), [reply, reply]) fails :repeated_question("holes")
+}
