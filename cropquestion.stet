@@ -6,6 +6,7 @@ import ./src/catalog { Reply }
 import ./src/conversation { BadConversation, check_replies }
 import ./src/guide { Guide }
 import ./src/information { best_first }
+import ./src/lookahead { first_worth_asking }
 import ./src/ranking { RankedCause, rank }
 
 pub type Referral = limit_reached | nothing_worth_asking | no_cause_fits
@@ -27,7 +28,10 @@ fn next_step(guide: Guide, replies: [Reply]) -> Step {
   is_at_limit = replies.size >= policy.question_limit
   is_ample = policy.ample_confidence is some(ample) and belief.advice_at(guide, ample) is not none
   if not is_at_limit and not is_ample {
-    if best_first(guide, replies, belief).first() is some(question) { return :ask(question.id) }
+    candidates = best_first(guide, replies, belief)
+    if first_worth_asking(guide, replies, belief, candidates) is some(at) {
+      return :ask(candidates[at].id)
+    }
   }
 
   if belief.advice_at(guide, policy.required_confidence) is some(advice) { return :advise(advice) }

@@ -43,6 +43,16 @@ test "advice that could still change is held back, unless its confidence is ampl
   expect assess(two_signs(brisk), replies).step == spray
 }
 
+test "the questions stop early once no answer could change the advice" {
+  guide = guide_of(worm_or_drought, [sign("holes", [90, 10]), sign("wilting", [45, 55])])
+  expect assess(guide, [said("holes", :yes)]).step == spray
+}
+
+test "a farmer is referred at once if no answers could lead to advice" {
+  guide = guide_of(worm_or_drought, [sign("holes", [55, 45]), sign("wilting", [45, 55])])
+  expect assess(guide, []).step == :refer(:nothing_worth_asking)
+}
+
 test "answers that fit no cause lead to a referral" {
   guide = guide_of(worm_or_drought, [sign("holes", [100, 0]), sign("wilting", [0, 100])])
   assessment = assess(guide, [said("holes", :yes), said("wilting", :yes)])

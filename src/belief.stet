@@ -72,15 +72,24 @@ pub data Advice {
   confidence: F64,
 }
 
+fn Belief.support(self, guide: Guide, advice: Str) -> Integer {
+  @weight_where(at => guide.causes[at].advice == advice)
+}
+
+fn is_enough(support: Integer, total: Integer, needed: Confidence) -> Bool {
+  not total.is_zero() and support.mul_int(certain).compare(total.mul_int(needed)) >= 0
+}
+
+pub fn Belief.is_confident(self, guide: Guide, advice: Str, needed: Confidence) -> Bool {
+  is_enough(@support(guide, advice), @total(), needed)
+}
+
 // Returns the advice that has at least this confidence. That's over 50%, so there's at most one.
 pub fn Belief.advice_at(self, guide: Guide, needed: Confidence) -> Advice? {
   total = @total()
-  if total.is_zero() { return none }
-
-  bar = total.mul_int(needed)
   for cause in guide.causes {
-    support = @weight_where(at => guide.causes[at].advice == cause.advice)
-    if support.mul_int(certain).compare(bar) >= 0 {
+    support = @support(guide, cause.advice)
+    if is_enough(support, total, needed) {
       return Advice { id: cause.advice, confidence: share(support, total) }
     }
   }

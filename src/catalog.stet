@@ -33,14 +33,19 @@ pub data Question {
   prerequisite: Reply? = none,
 }
 
+export const default_hedge_confidence = 7_500
+export const default_lookahead_limit = 20_000
+
 pub data Policy {
   question_limit: Limit,
   required_confidence: Confidence,
   // How far "probably" and "probably not" are trusted. At 75%, "probably" is taken to be said three
   // times as often when the sign is there as when it isn't.
-  hedge_confidence: Confidence = 7_500,
+  hedge_confidence: Confidence = default_hedge_confidence,
   // Advice that has this much is given at once, even if more answers could still change it.
   ample_confidence: Confidence? = none,
+  // How many runs of answers one call may try, to show that no question is worth asking.
+  lookahead_limit: Limit = default_lookahead_limit,
 }
   where (ample_confidence else certain) >= required_confidence,
     "the ample confidence can't be less than the required confidence"

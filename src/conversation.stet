@@ -10,6 +10,20 @@ pub fn is_open(question: Question, replies: [Reply]) -> Bool {
   not was_asked(question.id, replies)
 }
 
+// The open questions, and then the follow-ups that `count` more questions are enough to reach.
+pub fn askable_within(questions: [Question], open: [Question], count: Int) -> List<Question> {
+  var askable = copy open, level = copy open
+  for _ in 1..count {
+    parents = Set.of(level.map(question => question.id))
+    level =
+      questions.filter(one => one.prerequisite is some(needed) and parents.has(needed.question))
+    if level.is_empty() { break }
+    askable.extend(level)
+  }
+
+  askable
+}
+
 pub type BadConversation =
   | too_many_replies
   | unknown_question(Text)

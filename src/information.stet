@@ -48,6 +48,8 @@ type Plan {
 // The most bits per effort of any plan that goes on with this question. So a question that says
 // nothing itself, such as "Can you get to the field?", gets credit for those that it opens.
 fn best_rate(guide: Guide, groups: [Size], plan: Plan, question: Question) -> F64 {
+  claim terminates
+
   yeses = masses_after(guide, plan.masses, question, :yes)
   noes = masses_after(guide, plan.masses, question, :no)
   expected_bits = plan.expected_bits + information(groups, yeses, noes)
@@ -64,6 +66,8 @@ fn best_rate(guide: Guide, groups: [Size], plan: Plan, question: Question) -> F6
 
     masses = if needed.answer == :yes { yeses } else { noes }
     longer = Plan { masses, questions_left, expected_bits, expected_effort }
+
+    // allow(deep-input): it goes no deeper than a chain of prerequisites, or the question limit.
     best = max(best, best_rate(guide, groups, longer, follow_up))
   }
 
