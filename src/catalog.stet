@@ -5,13 +5,12 @@
 pub const certain = 10_000
 
 pub type Chance = Int where 0 <= it <= certain
-pub type Prior = Int where it >= 1, "a cause's prior must be at least 1"
-pub type Effort = Int where it >= 1, "a question's effort must be at least 1"
-pub type Limit = Int where it >= 0, "a limit can't be negative"
+pub type Prior = Int where it >= 1
+pub type Effort = Int where it >= 1
+pub type Limit = Int where it >= 0
 
 // At 50% or less, two conflicting pieces of advice could both be confident.
-pub type Confidence = Int
-  where certain / 2 < it <= certain, "a confidence must be over 50% and at most 100%"
+pub type Confidence = Int where 5_000 < it <= 10_000
 
 pub data Cause {
   id: Text,
@@ -46,9 +45,7 @@ pub data Policy {
   ample_confidence: Confidence? = none,
   // How many runs of answers one call may try, to show that no question is worth asking.
   lookahead_limit: Limit = default_lookahead_limit,
-}
-  where (ample_confidence else certain) >= required_confidence,
-    "the ample confidence can't be less than the required confidence"
+} where (ample_confidence else certain) >= required_confidence
 
 pub type BadCatalog =
   | no_causes
@@ -58,16 +55,14 @@ pub type BadCatalog =
   | unsure_prerequisite(Text)
   | circular_prerequisite(Text)
 
-pub BadCatalog is Shown {
-  fn text(self) -> Text {
-    match self {
-      :no_causes => "there are no causes"
-      :duplicate_cause(id) => "cause {id} is listed twice"
-      :duplicate_question(id) => "question {id} is listed twice"
-      :unknown_prerequisite(id) => "the prerequisite of {id} isn't a known question"
-      :unsure_prerequisite(id) => "the prerequisite of {id} must be a yes or a no"
-      :circular_prerequisite(id) => "the prerequisites of {id} go round in a circle"
-    }
+export fn BadCatalog.message(self) -> Text {
+  match self {
+    :no_causes => "there are no causes"
+    :duplicate_cause(id) => "cause {id} is listed twice"
+    :duplicate_question(id) => "question {id} is listed twice"
+    :unknown_prerequisite(id) => "the prerequisite of {id} isn't a known question"
+    :unsure_prerequisite(id) => "the prerequisite of {id} must be a yes or a no"
+    :circular_prerequisite(id) => "the prerequisites of {id} go round in a circle"
   }
 }
 

@@ -30,14 +30,12 @@ pub type BadConversation =
   | repeated_question(Text)
   | unmet_prerequisite(Text)
 
-pub BadConversation is Shown {
-  fn text(self) -> Text {
-    match self {
-      :too_many_replies => "there are more replies than the question limit"
-      :unknown_question(id) => "{id} isn't a known question"
-      :repeated_question(id) => "{id} was answered twice"
-      :unmet_prerequisite(id) => "{id} was answered before its prerequisite was met"
-    }
+export fn BadConversation.message(self) -> Text {
+  match self {
+    :too_many_replies => "there are more replies than the question limit"
+    :unknown_question(id) => "{id} isn't a known question"
+    :repeated_question(id) => "{id} was answered twice"
+    :unmet_prerequisite(id) => "{id} was answered before its prerequisite was met"
   }
 }
 

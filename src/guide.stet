@@ -14,10 +14,8 @@ pub type Guide {
 
 pub data BadEstimate { question: Text, cause: Text }
 
-pub BadEstimate is Shown {
-  fn text(self) -> Text {
-    "there's no estimate from 0% to 100% for {@question} under {@cause}"
-  }
+export fn BadEstimate.message(self) -> Text {
+  "there's no estimate from 0% to 100% for {@question} under {@cause}"
 }
 
 // Checks the catalog, and then requests `estimate(question, cause)` once for each pair of ids. That

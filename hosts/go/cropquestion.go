@@ -1,0 +1,70 @@
+// Package cropquestion chooses the next question to ask a farmer about a struggling crop, or ends
+// the conversation with advice or a referral. [Load] a guide once, and call [Guide.Assess] at the
+// start of a conversation and after each answer.
+package cropquestion
+
+import "errors"
+
+// A Chance is a probability in hundredths of a percent. Write it as 80 * Percent.
+type Chance int
+
+const Percent Chance = 100
+
+// A Cause is something that may be wrong with the crop.
+type Cause struct {
+	ID     string
+	Advice string // Causes that call for the same action share an advice.
+	Prior  int    // How common it is, relative to the others. At least 1.
+}
+
+// A Question asks whether the crop shows one sign.
+type Question struct {
+	ID           string
+	Effort       int    // How much work it is to answer, relative to the others. At least 1.
+	Prerequisite *Reply // The Yes or No that the farmer has to have given first, if any.
+}
+
+// An Answer is what a farmer said, once the service has interpreted it.
+type Answer string
+
+const (
+	Yes         Answer = "yes"
+	Probably    Answer = "probably"
+	DontKnow    Answer = "don't know"
+	ProbablyNot Answer = "probably not"
+	No          Answer = "no"
+)
+
+// A Reply is the answer to the question with this id.
+type Reply struct {
+	Question string
+	Answer   Answer
+}
+
+// A Policy says when to stop asking. Only its first two fields are needed.
+type Policy struct {
+	// The most questions that a farmer is asked, including those answered with DontKnow.
+	QuestionLimit int
+	// No advice is given with less than this. It must be over 50%.
+	RequiredConfidence Chance
+	// If it's set, advice that has this much is given at once, even if more answers could change it.
+	AmpleConfidence Chance
+	// How far Probably and ProbablyNot are trusted. It must be over 50%. At the default of 75%,
+	// Probably is taken to be said three times as often when the sign is there as when it isn't.
+	HedgeConfidence Chance
+	// How many runs of answers one call may try, to show that no question is worth asking. If that
+	// isn't enough to tell, a question is asked. The default is 20,000.
+	LookaheadLimit int
+}
+
+// Estimates returns the chance that a farmer answers yes to a question, if this is the cause. For a
+// follow-up, that's among the farmers who met its prerequisite.
+type Estimates func(question, cause string) (Chance, error)
+
+// Each error from this package wraps one of these.
+var (
+	ErrCatalog  = errors.New("cropquestion: bad catalog")
+	ErrEstimate = errors.New("cropquestion: bad estimate")
+	// A number was out of range, an id wasn't UTF-8, or the library couldn't finish the call.
+	ErrStopped = errors.New("cropquestion: call stopped")
+)

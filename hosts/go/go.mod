@@ -1,0 +1,3 @@
+module cropquestion
+
+go 1.24

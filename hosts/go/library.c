@@ -1,0 +1,2 @@
+#include "lib/cropquestion_rt.c"
+#include "lib/cropquestion_try.c"

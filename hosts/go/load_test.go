@@ -1,0 +1,96 @@
+package cropquestion
+
+import (
+	"errors"
+	"slices"
+	"strings"
+	"testing"
+)
+
+// A setup is Load's arguments, for a test to change.
+type setup struct {
+	causes    []Cause
+	questions []Question
+	policy    Policy
+	estimates Estimates
+}
+
+func wormOrDrought() setup {
+	percents := map[string]map[string]Chance{
+		"holes":   {"worm": 90, "drought": 10},
+		"wilting": {"worm": 20, "drought": 80},
+		"frass":   {"worm": 60, "drought": 0},
+	}
+	return setup{
+		causes:    []Cause{{"worm", "spray", 1}, {"drought", "mulch", 1}},
+		questions: []Question{{"wilting", 1, nil}, {"holes", 1, nil}, {"frass", 1, &Reply{"holes", Yes}}},
+		policy:    Policy{QuestionLimit: 3, RequiredConfidence: 80 * Percent},
+		estimates: func(question, cause string) (Chance, error) {
+			return percents[question][cause] * Percent, nil
+		},
+	}
+}
+
+func (s setup) load() (*Guide, error) { return Load(s.causes, s.questions, s.policy, s.estimates) }
+
+func always(chance Chance) Estimates {
+	return func(_, _ string) (Chance, error) { return chance, nil }
+}
+
+func expectError(t *testing.T, err, kind error, words string) {
+	t.Helper()
+	if !errors.Is(err, kind) || !strings.Contains(err.Error(), words) {
+		t.Errorf("got error %v, want %v with %q", err, kind, words)
+	}
+}
+
+func TestLoadRefusesBadInput(t *testing.T) {
+	for _, test := range []struct {
+		kind  error
+		words string
+		spoil func(*setup)
+	}{
+		{ErrCatalog, "there are no causes", func(s *setup) { s.causes = nil }},
+		{ErrCatalog, "cause worm is listed twice", func(s *setup) { s.causes[1].ID = "worm" }},
+		{ErrCatalog, "question holes is listed twice", func(s *setup) { s.questions[0].ID = "holes" }},
+		{ErrCatalog, "of frass isn't a known question", func(s *setup) { s.questions[1].ID = "" }},
+		{ErrCatalog, "a yes or a no", func(s *setup) { s.questions[2].Prerequisite.Answer = Probably }},
+		{ErrCatalog, "isn't an answer", func(s *setup) { s.questions[2].Prerequisite.Answer = "" }},
+		{ErrCatalog, "in a circle", func(s *setup) { s.questions[1].Prerequisite = &Reply{"frass", No} }},
+		{ErrEstimate, "wilting under worm", func(s *setup) { s.estimates = always(100*Percent + 1) }},
+		{ErrEstimate, "wilting under worm", func(s *setup) { s.estimates = always(-1) }},
+		{ErrEstimate, "panic", func(s *setup) { s.estimates = nil }},
+		{ErrStopped, "valid Prior", func(s *setup) { s.causes[0].Prior = 0 }},
+		{ErrStopped, "valid Effort", func(s *setup) { s.questions[0].Effort = 0 }},
+		{ErrStopped, "valid Limit", func(s *setup) { s.policy.QuestionLimit = -1 }},
+		{ErrStopped, "valid Limit", func(s *setup) { s.policy.LookaheadLimit = -1 }},
+		{ErrStopped, "valid Confidence", func(s *setup) { s.policy.RequiredConfidence = 50 * Percent }},
+		{ErrStopped, "valid Confidence", func(s *setup) { s.policy.HedgeConfidence = 101 * Percent }},
+		{ErrStopped, "ample_confidence", func(s *setup) { s.policy.AmpleConfidence = 79 * Percent }},
+		{ErrStopped, "isn't of its type", func(s *setup) { s.causes[0].ID = "\xff" }},
+	} {
+		spoiled := wormOrDrought()
+		test.spoil(&spoiled)
+		_, err := spoiled.load()
+		expectError(t, err, test.kind, test.words)
+	}
+}
+
+func TestLoadRequestsEstimatesUntilOneFails(t *testing.T) {
+	down := errors.New("the database is down")
+	var requests []string
+	s := wormOrDrought()
+	s.estimates = func(question, cause string) (Chance, error) {
+		requests = append(requests, question+"/"+cause)
+		if question == "holes" {
+			return 0, down
+		}
+		return 50 * Percent, nil
+	}
+
+	_, err := s.load()
+	expectError(t, err, down, "holes under worm")
+	if want := []string{"wilting/worm", "wilting/drought", "holes/worm"}; !slices.Equal(requests, want) {
+		t.Errorf("requested %v, want %v", requests, want)
+	}
+}
