@@ -61,10 +61,53 @@ type Policy struct {
 // follow-up, that's among the farmers who met its prerequisite.
 type Estimates func(question, cause string) (Chance, error)
 
+// An Assessment says what to do next, and what's likely to be wrong.
+type Assessment struct {
+	Step    Step
+	Ranking []RankedCause // The causes that are still possible, likeliest first.
+}
+
+// A RankedCause is a cause, with the case for it.
+type RankedCause struct {
+	ID          string
+	Advice      string
+	Probability float64 // From 0 to 1.
+	FavoredBy   []Reply // The replies that would each, alone, make this cause likelier.
+}
+
+// A Step is an [Ask], an [Advise] or a [Refer].
+type Step interface{ isStep() }
+
+// Ask has the id of the next question.
+type Ask struct{ Question string }
+
+// Advise ends the conversation with an advice that has the required confidence.
+type Advise struct {
+	Advice     string
+	Confidence float64 // The total probability of the causes that call for it, from 0 to 1.
+}
+
+// Refer ends the conversation by sending the farmer to a field officer.
+type Refer struct{ Reason Reason }
+
+func (Ask) isStep()    {}
+func (Advise) isStep() {}
+func (Refer) isStep()  {}
+
+// A Reason says why there's no advice.
+type Reason string
+
+const (
+	LimitReached       Reason = "the question limit was reached"
+	NothingWorthAsking Reason = "no further answers could lead to advice"
+	NoCauseFits        Reason = "no known cause fits the answers"
+)
+
 // Each error from this package wraps one of these.
 var (
-	ErrCatalog  = errors.New("cropquestion: bad catalog")
-	ErrEstimate = errors.New("cropquestion: bad estimate")
+	ErrCatalog      = errors.New("cropquestion: bad catalog")
+	ErrEstimate     = errors.New("cropquestion: bad estimate")
+	ErrConversation = errors.New("cropquestion: bad conversation")
 	// A number was out of range, an id wasn't UTF-8, or the library couldn't finish the call.
 	ErrStopped = errors.New("cropquestion: call stopped")
 )

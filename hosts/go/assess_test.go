@@ -1,0 +1,137 @@
+package cropquestion
+
+import (
+	"reflect"
+	"runtime"
+	"sync"
+	"testing"
+)
+
+func (s setup) mustLoad(t testing.TB) *Guide {
+	t.Helper()
+	guide, err := s.load()
+	if err != nil {
+		t.Fatal(err)
+	}
+	return guide
+}
+
+func assess(t testing.TB, guide *Guide, replies ...Reply) Assessment {
+	t.Helper()
+	assessment, err := guide.Assess(replies)
+	if err != nil {
+		t.Error(err)
+	}
+	return assessment
+}
+
+func expectEqual(t *testing.T, got, want any) {
+	t.Helper()
+	if !reflect.DeepEqual(got, want) {
+		t.Errorf("got %+v, want %+v", got, want)
+	}
+}
+
+func TestConversationEndsInAdviceWithReasons(t *testing.T) {
+	guide := wormOrDrought().mustLoad(t)
+	replies := []Reply{{"holes", Yes}, {"frass", Yes}}
+	expectEqual(t, assess(t, guide).Step, Ask{"holes"})
+	expectEqual(t, assess(t, guide, replies[0]).Step, Ask{"frass"})
+	expectEqual(t, assess(t, guide, replies...), Assessment{
+		Step:    Advise{"spray", 1},
+		Ranking: []RankedCause{{"worm", "spray", 1, replies}},
+	})
+}
+
+func TestEachAnswerAtTheLimit(t *testing.T) {
+	s := wormOrDrought()
+	s.policy.QuestionLimit = 1
+	guide := s.mustLoad(t)
+	expectEqual(t, assess(t, guide, Reply{"holes", Probably}).Step, Refer{LimitReached})
+
+	s.policy.HedgeConfidence = 90 * Percent
+	trusting := s.mustLoad(t)
+	for answer, want := range map[Answer]Step{
+		Yes:         Advise{"spray", 0.9},
+		Probably:    Advise{"spray", 0.82},
+		DontKnow:    Refer{LimitReached},
+		ProbablyNot: Advise{"mulch", 0.82},
+		No:          Advise{"mulch", 0.9},
+	} {
+		expectEqual(t, assess(t, trusting, Reply{"holes", answer}).Step, want)
+	}
+}
+
+func TestDontKnowLeavesTheRanking(t *testing.T) {
+	guide := wormOrDrought().mustLoad(t)
+	before := assess(t, guide, Reply{"holes", Yes})
+	after := assess(t, guide, Reply{"holes", Yes}, Reply{"frass", DontKnow})
+	expectEqual(t, after, Assessment{Ask{"wilting"}, before.Ranking})
+}
+
+func TestAmpleConfidenceStopsSooner(t *testing.T) {
+	s := wormOrDrought()
+	s.policy.AmpleConfidence = 90 * Percent
+	expectEqual(t, assess(t, s.mustLoad(t), Reply{"holes", Yes}).Step, Advise{"spray", 0.9})
+}
+
+func TestEarlyReferrals(t *testing.T) {
+	s := wormOrDrought()
+	s.estimates = always(0)
+	guide := s.mustLoad(t)
+	expectEqual(t, assess(t, guide).Step, Refer{NothingWorthAsking})
+	expectEqual(t, assess(t, guide, Reply{"holes", Yes}), Assessment{Step: Refer{NoCauseFits}})
+}
+
+func TestBadConversationIsRefusedAndLeavesTheGuideUsable(t *testing.T) {
+	guide := wormOrDrought().mustLoad(t)
+	holes := Reply{"holes", Yes}
+	for _, test := range []struct {
+		kind    error
+		words   string
+		replies []Reply
+	}{
+		{ErrConversation, "snow isn't a known question", []Reply{{"snow", Yes}}},
+		{ErrConversation, "holes was answered twice", []Reply{holes, holes}},
+		{ErrConversation, "frass was answered before", []Reply{{"frass", Yes}, holes}},
+		{ErrConversation, "more replies than", []Reply{holes, holes, holes, holes}},
+		{ErrConversation, `"" isn't an answer to holes`, []Reply{{Question: "holes"}}},
+		{ErrStopped, "isn't of its type", []Reply{{"\xff", Yes}}},
+	} {
+		_, err := guide.Assess(test.replies)
+		expectError(t, err, test.kind, test.words)
+		expectEqual(t, assess(t, guide).Step, Ask{"holes"})
+	}
+}
+
+func TestZeroGuideIsRefused(t *testing.T) {
+	_, err := new(Guide).Assess(nil)
+	expectError(t, err, ErrCatalog, "has to come from Load")
+}
+
+func TestFarmersShareAGuideWhileOthersAreLoadedAndFreed(t *testing.T) {
+	shared := wormOrDrought().mustLoad(t)
+	var farmers sync.WaitGroup
+	for _, answer := range answers {
+		reply := Reply{"holes", answer}
+		want := assess(t, shared, reply)
+		farmers.Add(1)
+		go func() {
+			defer farmers.Done()
+			for range 100 {
+				expectEqual(t, assess(t, shared, reply), want)
+				_, err := shared.Assess([]Reply{{"\xff", Yes}})
+				expectError(t, err, ErrStopped, "isn't of its type")
+
+				fresh, err := wormOrDrought().load()
+				if err != nil {
+					t.Error(err)
+					return
+				}
+				expectEqual(t, assess(t, fresh, reply), want)
+				runtime.GC()
+			}
+		}()
+	}
+	farmers.Wait()
+}
