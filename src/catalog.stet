@@ -33,7 +33,7 @@ pub data Question {
 }
 
 export const default_hedge_confidence = 7_500
-export const default_lookahead_limit = 20_000
+export const default_lookahead_limit = 1_000_000
 
 pub data Policy {
   question_limit: Limit,

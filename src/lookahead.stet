@@ -5,7 +5,8 @@
 // opens no follow-up, so it can't cross a threshold that neither of them crosses.
 
 import ./belief { Belief, Likelihood, likelihoods }
-import ./catalog { Answer, Limit, Question, Reply, certain }
+import ./catalog { Answer, Question, Reply, certain }
+import ./ceiling { Ceiling }
 import ./conversation { askable_within, is_open }
 import ./guide { Guide }
 
@@ -19,17 +20,29 @@ pub fn first_worth_asking(
 ) -> Size? {
   depth = guide.policy.question_limit - replies.size
   moves = firm_moves(guide, askable_within(guide.questions, candidates, depth))
+  chances = moves.map(move => move.chances)
+  start = Position(belief)
 
   var first: Size? = none, budget = guide.policy.lookahead_limit
   for change in possible_changes(guide, belief) {
-    var search = Search { guide, moves, change, replies, budget }
+    ceiling = Ceiling(change.rising, chances, depth)
+    if not ceiling.may_pass(change.bar, belief, start.probabilities, depth) { continue }
+
+    var search = Search { guide, moves, change, ceiling, replies, budget }
     contenders = first else candidates.size
-    first = search.first_to_change(belief, contenders) else first
+    first = search.first_to_change(start, contenders) else first
     if first == 0 { break }
     budget = search.budget
   }
 
   first
+}
+
+// A belief, along with its probabilities as floats, which are far quicker to work with.
+type Position { belief: Belief, probabilities: List<F64> }
+
+fn Position.new(take belief: Belief) -> Position {
+  Position { probabilities: belief.probabilities(), belief }
 }
 
 // A firm answer that might be given, with its likelihood under each cause, exactly and as a float.
@@ -64,16 +77,21 @@ fn Change.new(guide: Guide, advice: Str, is_gain: Bool) -> Change {
   Change { advice, is_gain, rising, bar: F64(needed) / F64(certain) * (1.0 - float_margin) }
 }
 
+// The nearest comes first, since finding one that can happen usually ends the search.
 fn possible_changes(guide: Guide, belief: Belief) -> List<Change> {
   if belief.advice_at(guide, guide.policy.required_confidence) is some(advice) {
     return [Change(guide, advice.id, false)]
   }
 
-  Set.of(guide.causes.map(cause => cause.advice)).map(advice => Change(guide, advice, true))
+  var supports = Map<Text, F64>()
+  for at, probability in belief.probabilities() {
+    supports.get_or_insert(guide.causes[at].advice, 0.0) += probability
+  }
+
+  supports.keys().sorted_by(advice => -supports[advice]).map(advice => Change(guide, advice, true))
 }
 
-// The rising causes' probability after a move. If the move is too unlikely for floats to tell, this
-// is 1, so that it isn't ruled out.
+// The rising causes' probability after a move, which says how promising the move is.
 fn Change.progress(self, probabilities: [F64], move: Move) -> F64 {
   var part = 0.0, total = 0.0
   for at, probability in probabilities {
@@ -82,7 +100,7 @@ fn Change.progress(self, probabilities: [F64], move: Move) -> F64 {
     if @rising[at] { part += mass }
   }
 
-  if total * float_margin < F64.smallest_normal() { 1.0 } else { part / total }
+  if total == 0.0 { 0.0 } else { part / total }
 }
 
 // A depth-first search for one change.
@@ -90,60 +108,66 @@ type Search {
   guide: read Guide,
   moves: [Move],
   change: Change,
+  ceiling: Ceiling,
   // The real replies, and then those that are being supposed.
   replies: List<Reply>,
-  budget: Limit,
+  // How many more runs may be considered.
+  budget: Int,
 }
 
 fn Search.questions_left(self) -> Int { @guide.policy.question_limit - @replies.size }
 
 // Which of the first `count` questions is the first to begin a run that makes the change.
-fn Search.first_to_change(edit self, belief: Belief, count: Size) -> Size? {
+fn Search.first_to_change(edit self, start: Position, count: Size) -> Size? {
   all = List.filled_by(@moves.size, at => Size(at))
   for at in 0..2 * count {
-    if @may_change_after(belief, at, all[at + 1..]) { return at / 2 }
+    if @may_change_after(start, at, all[at + 1..]) { return at / 2 }
   }
 
   none
 }
 
 // Whether this move makes the change, alone or followed by some of the others.
-fn Search.may_change_after(edit self, before: Belief, move: Size, others: [Size]) -> Bool {
-  if @budget == 0 { return true }
-  @budget -= 1
+fn Search.may_change_after(edit self, from: Position, at: Size, others: [Size]) -> Bool {
+  move = @moves[at]
+  masses =
+    List.filled_by(move.chances.size, cause => from.probabilities[cause] * move.chances[cause])
+  if not @ceiling.may_pass(@change.bar, from.belief, masses, @questions_left() - 1) { return false }
 
-  belief = before.updated(@moves[move].factors)
+  belief = from.belief.updated(move.factors)
   if belief.is_impossible() { return false }
 
   is_confident = belief.is_confident(@guide, @change.advice, @guide.policy.required_confidence)
   if is_confident == @change.is_gain { return true }
 
-  @replies.push(@moves[move].reply)
+  @replies.push(move.reply)
 
   // allow(may-not-terminate): each level adds a reply, up to the question limit.
-  found = @questions_left() > 0 and @may_change(belief, others)
+  found = @questions_left() > 0 and @may_change(Position(belief), others)
   _ = @replies.pop()
   found
 }
 
 type Option { move: Size, is_open: Bool, progress: F64 }
 
-fn Search.may_change(edit self, belief: Belief, moves: [Size]) -> Bool {
-  probabilities = belief.probabilities()
+// Whether some of these moves make the change. It's also true if the budget is too small to tell.
+fn Search.may_change(edit self, from: Position, moves: [Size]) -> Bool {
+  if moves.size > @budget { return true }
+  @budget -= moves.size
+
   var options = moves.map(move => Option {
     move,
     is_open: is_open(@moves[move].question, @replies),
-    progress: @change.progress(probabilities, @moves[move]),
+    progress: @change.progress(from.probabilities, @moves[move]),
   })
 
-  if @questions_left() == 1 { options.retain(option => option.progress > @change.bar) }
   options.sort_by(option => (not option.is_open, -option.progress))
 
   // The order of answers doesn't affect a belief. So once a move has failed here, so has every run
   // that makes it later, and the moves after it can leave it out.
   order = options.map(option => option.move)
   for at, option in options {
-    if option.is_open and @may_change_after(belief, option.move, order[at + 1..]) { return true }
+    if option.is_open and @may_change_after(from, option.move, order[at + 1..]) { return true }
   }
 
   false

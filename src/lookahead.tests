@@ -1,4 +1,4 @@
-import ./catalog { Policy }
+import ./catalog { Limit, Policy }
 import ./helpers { Sign, cause, guide_of, said, sign, usual_policy, worm_or_drought }
 
 // The first open question, in the catalog's order, that's worth asking.
@@ -60,4 +60,12 @@ test "a cause that's too unlikely for a float is still looked for" {
 test "when the lookahead runs out, it asks and doesn't give up" {
   policy = Policy { ..usual_policy, lookahead_limit: each(0..3) }
   expect chosen(guide_of(worm_or_drought, alike(3, [65, 35]), policy)) == "q0"
+}
+
+test "a large catalog of weak signs is ruled out without trying its runs" {
+  policy = Policy { ..limited_to(6), lookahead_limit: 0 }
+  expect chosen(guide_of(worm_or_drought, alike(100, [55, 45]), policy)) is none
+
+  likely_worm = [cause("worm", "spray", 20), cause("drought", "mulch")]
+  expect chosen(guide_of(likely_worm, alike(100, [55, 45]), policy)) is none
 }

@@ -53,7 +53,7 @@ type Policy struct {
 	// Probably is taken to be said three times as often when the sign is there as when it isn't.
 	HedgeConfidence Chance
 	// How many runs of answers one call may try, to show that no question is worth asking. If that
-	// isn't enough to tell, a question is asked. The default is 20,000.
+	// isn't enough to tell, a question is asked. The default is 1,000,000.
 	LookaheadLimit int
 }
 

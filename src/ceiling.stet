@@ -1,0 +1,59 @@
+// An upper bound on how likely some causes can become within a few answers. It lets each of them
+// pick its best answers against each rival separately, so it may be too high, but never too low.
+
+import ./belief { Belief }
+
+pub type Ceiling { climbers: List<Climber> }
+
+type Climber { cause: Size, rivals: List<Rival> }
+
+// `setbacks[n]` is the least that n answers can multiply the rival's odds against the climber by.
+// The list ends where more answers would do no more.
+type Rival { cause: Size, setbacks: List<F64> }
+
+// `answers` has the chance, under each cause, of each answer that might be given.
+pub fn Ceiling.new(rising: [Bool], answers: [List<F64>], depth: Size) -> Ceiling {
+  causes = List.filled_by(rising.size, at => Size(at))
+  others = causes.filter(cause => not rising[cause])
+  climbers = causes.filter(cause => rising[cause]).map(cause => Climber {
+    cause,
+    rivals: others.map(rival => Rival(rival, cause, answers, depth)),
+  })
+
+  Ceiling { climbers }
+}
+
+fn Rival.new(cause: Size, climber: Size, answers: [List<F64>], depth: Size) -> Rival {
+  // The `depth` smallest ratios, in order.
+  var ratios = List<F64>(), cutoff = 1.0
+  for chances in answers {
+    if chances[cause] >= cutoff * chances[climber] { continue }
+
+    ratio = chances[cause] / chances[climber]
+    ratios.insert(ratios.partition_point(other => other <= ratio), ratio)
+    if ratios.size > depth { cutoff = ratios.remove(depth) }
+  }
+
+  var setbacks: List<F64> = [1.0]
+  for at, ratio in ratios { setbacks.push(setbacks[at] * ratio) }
+  Rival { cause, setbacks }
+}
+
+// Returns false only if no `count` answers can take the rising causes' probability over `bar`. The
+// masses are in proportion to the causes' probabilities, and the belief says which are ruled out.
+// The count can't be more than the ceiling's depth.
+pub fn Ceiling.may_pass(self, bar: F64, belief: Belief, masses: [F64], count: Int) -> Bool {
+  var odds = 0.0
+  for climber in @climbers {
+    if belief.weights[climber.cause].is_zero() { continue }
+
+    against = climber.rivals.sum(rival => {
+      masses[rival.cause] * rival.setbacks[min(count, rival.setbacks.size - 1)]
+    })
+
+    // A cause that's still possible may have been rounded to 0.
+    odds += max(masses[climber.cause], F64.smallest_normal()) / against
+  }
+
+  odds * (1.0 - bar) > bar
+}
