@@ -1,13 +1,14 @@
 // Chooses the next question to ask a farmer about a struggling crop, or ends the conversation with
 // advice or a referral.
 
-import ./src/belief { Advice, Belief }
+import ./src/belief { Advice, Belief, confidence_is_exact }
 import ./src/catalog { Reply }
 import ./src/conversation { BadConversation, check_replies }
 import ./src/guide { Guide }
 import ./src/information { best_first }
 import ./src/lookahead { first_worth_asking }
 import ./src/ranking { RankedCause, rank }
+import ./src/terms { keeps_the_rules, may_ask, reaches }
 
 pub type Referral = limit_reached | nothing_worth_asking | no_cause_fits
 pub type Step = ask(Text) | advise(Advice) | refer(Referral)
@@ -16,12 +17,38 @@ pub data Assessment { step: Step, ranking: List<RankedCause> }
 // Says what to do next, given all of a farmer's replies so far, in order. The library remembers
 // nothing between calls, so any process can pick a conversation up.
 export fn assess(guide: Guide, replies: [Reply]) -> Assessment fails BadConversation {
+  spec limit = guide.policy.question_limit
+  spec required = guide.policy.required_confidence
+
+  claim succeeds == keeps_the_rules(guide.questions, limit, replies)
+
+  // No question is repeated, asked before its prerequisite is met, or asked past the limit.
+  claim if succeeds and result.step is :ask(id) {
+    replies.size < limit and may_ask(guide.questions, replies, id)
+  }
+
+  // Advice has the required confidence, and a farmer is only referred if no advice has.
+  claim if succeeds and result.step is :advise(advice) {
+    reaches(guide, replies, advice.id, required)
+  }
+
+  claim if succeeds and result.step is :refer(_) {
+    every cause in guide.causes { not reaches(guide, replies, cause.advice, required) }
+  }
+
   check_replies(guide.questions, guide.policy.question_limit, replies)
   Assessment { step: next_step(guide, replies), ranking: rank(guide, replies) }
 }
 
 fn next_step(guide: Guide, replies: [Reply]) -> Step {
   belief = Belief(guide, replies)
+  spec required = guide.policy.required_confidence
+  prove every cause in guide.causes {
+    belief.gives(guide, cause.advice, required) == reaches(guide, replies, cause.advice, required)
+  } by {
+    confidence_is_exact(belief, guide, replies, cause.advice, required)
+  }
+
   if belief.is_impossible() { return :refer(:no_cause_fits) }
 
   policy = guide.policy

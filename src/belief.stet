@@ -6,6 +6,7 @@
 import big { Integer }
 import ./catalog { Answer, Chance, Confidence, Reply, certain }
 import ./guide { Guide }
+import ./terms { exact_likelihood, exact_support, exact_total, exact_weight, reaches }
 
 pub type Likelihood = Int where 0 <= it <= certain * certain
 
@@ -23,6 +24,9 @@ pub fn likelihood(answer: Answer, chance: Chance, hedge: Confidence) -> Likeliho
 
 // The reply's likelihood under each of the guide's causes.
 pub fn likelihoods(guide: Guide, reply: Reply) -> List<Likelihood> {
+  claim result.size == guide.causes.size
+  claim every at in 0..result.size { result[at] == exact_likelihood(guide, reply, at) }
+
   chances = guide.estimates[reply.question]
   chances.map(chance => likelihood(reply.answer, chance, guide.policy.hedge_confidence))
 }
@@ -30,28 +34,55 @@ pub fn likelihoods(guide: Guide, reply: Reply) -> List<Likelihood> {
 // A weight for each of a guide's causes. A cause's probability is its share of the total.
 pub type Belief { pub readonly weights: List<Integer> }
 
+pub spec fn Belief.follows(self, guide: Guide, replies: [Reply]) -> Bool {
+  @weights.size == guide.causes.size
+    and every at in 0..@weights.size { @weights[at].value() == exact_weight(guide, replies, at) }
+}
+
 // Each cause's prior, times the likelihood of every reply.
 pub fn Belief.new(guide: Guide, replies: [Reply]) -> Belief {
+  claim result.follows(guide, replies)
+
   var belief = Belief { weights: guide.causes.map(cause => Integer.from_int(cause.prior)) }
-  for reply in replies { belief = belief.updated(likelihoods(guide, reply)) }
+  for at, reply in replies {
+    invariant belief.follows(guide, replies[..at])
+
+    belief = belief.updated(likelihoods(guide, reply))
+  }
+
   belief
 }
 
 pub fn Belief.updated(self, factors: [Likelihood]) -> Belief {
+  claim result.weights.size == @weights.size
+  claim every at in 0..@weights.size {
+    result.weights[at].value() == @weights[at].value() * factors[at]
+  }
+
   Belief { weights: List.filled_by(@weights.size, at => @weights[at].mul_int(factors[at])) }
 }
 
-// The total weight of the causes whose positions are chosen.
-pub fn Belief.weight_where(self, is_chosen: fn(Size) -> Bool) -> Integer {
-  var sum = Integer.from_int(0)
-  for at, weight in @weights {
-    if is_chosen(at) { sum = sum.add(weight) }
-  }
-
-  sum
+pub spec fn Belief.total_value(self) -> Int {
+  range_list(0, @weights.size).sum(at => @weights[at].value())
 }
 
-pub fn Belief.total(self) -> Integer { @weight_where(_ => true) }
+pub spec fn Belief.support_value(self, guide: Guide, advice: Str) -> Int {
+  range_list(0, guide.causes.size).sum(at => {
+    if guide.causes[at].advice == advice and at < @weights.size { @weights[at].value() } else { 0 }
+  })
+}
+
+pub spec fn Belief.gives(self, guide: Guide, advice: Str, needed: Int) -> Bool {
+  @total_value() != 0 and @support_value(guide, advice) * 10_000 >= @total_value() * needed
+}
+
+fn Belief.total(self) -> Integer {
+  claim result.value() == @total_value()
+
+  var sum = Integer.from_int(0)
+  for weight in @weights { sum = sum.add(weight) }
+  sum
+}
 
 // Estimates of 0% and 100% let the replies rule out every cause.
 pub fn Belief.is_impossible(self) -> Bool { @total().is_zero() }
@@ -73,7 +104,14 @@ pub data Advice {
 }
 
 fn Belief.support(self, guide: Guide, advice: Str) -> Integer {
-  @weight_where(at => guide.causes[at].advice == advice)
+  claim result.value() == @support_value(guide, advice)
+
+  var sum = Integer.from_int(0)
+  for at, cause in guide.causes {
+    if cause.advice == advice { sum = sum.add(@weights[at]) }
+  }
+
+  sum
 }
 
 fn is_enough(support: Integer, total: Integer, needed: Confidence) -> Bool {
@@ -86,6 +124,12 @@ pub fn Belief.is_confident(self, guide: Guide, advice: Str, needed: Confidence) 
 
 // Returns the advice that has at least this confidence. That's over 50%, so there's at most one.
 pub fn Belief.advice_at(self, guide: Guide, needed: Confidence) -> Advice? {
+  claim match result {
+    some(advice) =>
+      @gives(guide, advice.id, needed) and guide.causes.any(cause => cause.advice == advice.id)
+    none => every cause in guide.causes { not @gives(guide, cause.advice, needed) }
+  }
+
   total = @total()
   for cause in guide.causes {
     support = @support(guide, cause.advice)
@@ -95,4 +139,18 @@ pub fn Belief.advice_at(self, guide: Guide, needed: Confidence) -> Advice? {
   }
 
   none
+}
+
+pub proof fn confidence_is_exact(
+  belief: Belief,
+  guide: Guide,
+  replies: [Reply],
+  advice: Str,
+  needed: Int,
+) {
+  require belief.follows(guide, replies)
+  claim belief.gives(guide, advice, needed) == reaches(guide, replies, advice, needed)
+
+  prove belief.total_value() == exact_total(guide, replies)
+  prove belief.support_value(guide, advice) == exact_support(guide, replies, advice)
 }

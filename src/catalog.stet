@@ -66,7 +66,15 @@ export fn BadCatalog.message(self) -> Text {
   }
 }
 
+pub spec fn has_distinct_ids(questions: [Question]) -> Bool {
+  every b in 0..questions.size {
+    every a in 0..b { questions[a].id != questions[b].id }
+  }
+}
+
 pub fn check_catalog(causes: [Cause], questions: [Question]) fails BadCatalog {
+  claim if succeeds { has_distinct_ids(questions) }
+
   if causes.is_empty() { fail :no_causes }
   if first_repeat(causes.map(cause => cause.id)) is some(id) { fail :duplicate_cause(id) }
   if first_repeat(questions.map(question => question.id)) is some(id) {
@@ -77,6 +85,12 @@ pub fn check_catalog(causes: [Cause], questions: [Question]) fails BadCatalog {
 }
 
 fn first_repeat(ids: [Text]) -> Text? {
+  claim if result is none {
+    every b in 0..ids.size {
+      every a in 0..b { ids[a] != ids[b] }
+    }
+  }
+
   for at, id in ids {
     if ids[..at].has(id) { return id }
   }

@@ -1,6 +1,6 @@
 // A checked catalog, along with the agronomists' estimates for it.
 
-import ./catalog { BadCatalog, Cause, Chance, Policy, Question, check_catalog }
+import ./catalog { BadCatalog, Cause, Chance, Policy, Question, check_catalog, has_distinct_ids }
 
 // It never changes once it's loaded, so any number of conversations can share one.
 pub type Guide {
@@ -11,6 +11,7 @@ pub type Guide {
   pub readonly estimates: Map<Text, List<Chance>>,
 }
   claim every _, chances in @estimates { chances.size == @causes.size }
+  claim has_distinct_ids(@questions)
 
 pub data BadEstimate { question: Text, cause: Text }
 

@@ -49,6 +49,7 @@ type Plan {
 // nothing itself, such as "Can you get to the field?", gets credit for those that it opens.
 fn best_rate(guide: Guide, groups: [Size], plan: Plan, question: Question) -> F64 {
   claim terminates
+  decreases max(plan.questions_left, 0)
 
   yeses = masses_after(guide, plan.masses, question, :yes)
   noes = masses_after(guide, plan.masses, question, :no)

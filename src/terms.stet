@@ -1,0 +1,53 @@
+// The terms that the claims use. They're kept apart from the code that they judge.
+
+import ./catalog { Question, Reply }
+import ./guide { Guide }
+
+// The question is in the catalog, it hasn't been asked, and its prerequisite has been met.
+pub spec fn may_ask(questions: [Question], replies: [Reply], id: Str) -> Bool {
+  (every reply in replies { reply.question != id }) and any question in questions {
+    question.id == id and if question.prerequisite is some(needed) { replies.has(needed) }
+  }
+}
+
+pub spec fn keeps_the_rules(questions: [Question], limit: Int, replies: [Reply]) -> Bool {
+  replies.size <= limit
+    and every at in 0..replies.size { may_ask(questions, replies[..at], replies[at].question) }
+}
+
+// How likely the reply is under a cause, on a scale that's the same for every cause.
+pub spec fn exact_likelihood(guide: Guide, reply: Reply, cause: Int) -> Int {
+  chances = guide.estimates.get(reply.question) else []
+  yes = chances.get(cause) else 0
+  no = 10_000 - yes
+  trust = guide.policy.hedge_confidence
+  match reply.answer {
+    :yes => yes
+    :probably => trust * yes + (10_000 - trust) * no
+    :dont_know => 1
+    :probably_not => trust * no + (10_000 - trust) * yes
+    :no => no
+  }
+}
+
+// Bayes' rule, before dividing by the total.
+pub spec fn exact_weight(guide: Guide, replies: [Reply], cause: Int) -> Int {
+  last = replies.last() else return guide.causes.get(cause)?.prior else 0
+  exact_weight(guide, replies[..replies.size - 1], cause) * exact_likelihood(guide, last, cause)
+}
+
+pub spec fn exact_total(guide: Guide, replies: [Reply]) -> Int {
+  range_list(0, guide.causes.size).sum(at => exact_weight(guide, replies, at))
+}
+
+pub spec fn exact_support(guide: Guide, replies: [Reply], advice: Str) -> Int {
+  range_list(0, guide.causes.size).sum(at => {
+    if guide.causes[at].advice == advice { exact_weight(guide, replies, at) } else { 0 }
+  })
+}
+
+// The causes that call for this advice have at least the needed probability between them.
+pub spec fn reaches(guide: Guide, replies: [Reply], advice: Str, needed: Int) -> Bool {
+  total = exact_total(guide, replies)
+  total != 0 and exact_support(guide, replies, advice) * 10_000 >= total * needed
+}
