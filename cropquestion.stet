@@ -36,6 +36,9 @@ export fn assess(guide: Guide, replies: [Reply]) -> Assessment fails BadConversa
     every cause in guide.causes { not reaches(guide, replies, cause.advice, required) }
   }
 
+  // So `dont_know_changes_nothing` is about the ranking that the caller gets.
+  claim if succeeds { identical(result.ranking, rank(guide, replies)) }
+
   check_replies(guide.questions, guide.policy.question_limit, replies)
   Assessment { step: next_step(guide, replies), ranking: rank(guide, replies) }
 }

@@ -154,3 +154,20 @@ pub proof fn confidence_is_exact(
   prove belief.total_value() == exact_total(guide, replies)
   prove belief.support_value(guide, advice) == exact_support(guide, replies, advice)
 }
+
+pub proof fn dont_know_keeps_belief(
+  guide: Guide,
+  replies: [Reply],
+  reply: Reply,
+  before: Belief,
+  after: Belief,
+) {
+  require reply.answer == :dont_know
+  require before.follows(guide, replies) and after.follows(guide, replies + [reply])
+  claim identical(after, before)
+
+  prove every at in 0..guide.causes.size { after.weights[at] == before.weights[at] } by {
+    prove exact_weight(guide, replies + [reply], at) == exact_weight(guide, replies, at)
+    after.weights[at].equals_by_value(before.weights[at])
+  }
+}

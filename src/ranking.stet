@@ -1,6 +1,6 @@
 // Puts the causes in order, and explains each by the replies that favor it.
 
-import ./belief { Belief, likelihoods }
+import ./belief { Belief, dont_know_keeps_belief, likelihoods }
 import ./catalog { Reply }
 import ./guide { Guide }
 
@@ -15,26 +15,49 @@ pub data RankedCause {
 
 // The causes that are still possible, likeliest first. Those that tie stay in the catalog's order.
 pub fn rank(guide: Guide, replies: [Reply]) -> List<RankedCause> {
-  belief = Belief(guide, replies)
+  standings(Belief(guide, replies)).map(standing => RankedCause {
+    id: guide.causes[standing.cause].id,
+    advice: guide.causes[standing.cause].advice,
+    probability: standing.probability,
+    favored_by: replies.filter(reply => favors(guide, reply, standing.cause)),
+  })
+}
+
+type Standing { cause: Size, probability: F64 }
+
+fn standings(belief: Belief) -> List<Standing> {
   if belief.is_impossible() { return [] }
 
-  var order = List.filled_by(guide.causes.size, at => at)
+  var order = List.filled_by(belief.weights.size, at => Size(at))
   order.retain(at => not belief.weights[at].is_zero())
   order.sort_with((a, b) => belief.weights[a].compare(belief.weights[b]) > 0)
 
   probabilities = belief.probabilities()
-  order.map(at => RankedCause {
-    id: guide.causes[at].id,
-    advice: guide.causes[at].advice,
-    probability: probabilities[at],
-    favored_by: replies.filter(reply => favors(guide, reply, at)),
-  })
+  order.map(cause => Standing { cause, probability: probabilities[cause] })
 }
 
 // Whether the reply is likelier under this cause than it is on average over all of them.
 fn favors(guide: Guide, reply: Reply, cause: Size) -> Bool {
+  claim if reply.answer == :dont_know { not result }
+
   factors = likelihoods(guide, reply)
   var lead: i128 = 0
   for at, other in guide.causes { lead += i128(other.prior) * (factors[cause] - factors[at]) }
   lead > 0
+}
+
+// The causes, their order, their probabilities and the replies that favor them all stay the same.
+pub fn dont_know_changes_nothing(guide: Guide, replies: [Reply], question: Str) -> ProofOnly<Bool> {
+  claim result
+
+  reply = Reply { question, answer: :dont_know }
+  longer = replies + [copy reply]
+  (earlier, later) = (Belief(guide, replies), Belief(guide, longer))
+  proof dont_know_keeps_belief(guide, replies, reply, earlier, later)
+
+  (before, after) = (rank(guide, replies), rank(guide, longer))
+  prove after.size == before.size
+  prove every at in 0..before.size { after[at].favored_by == before[at].favored_by }
+  prove every at in 0..before.size { identical(after[at], before[at]) }
+  proof_only(identical(after, before))
 }
