@@ -3,6 +3,7 @@
 import ./belief { Belief, dont_know_keeps_belief, likelihoods }
 import ./catalog { Reply }
 import ./guide { Guide }
+import ./terms { exact_likelihood, is_evidence_for }
 
 pub data RankedCause {
   id: Text,
@@ -15,6 +16,13 @@ pub data RankedCause {
 
 // The causes that are still possible, likeliest first. Those that tie stay in the catalog's order.
 pub fn rank(guide: Guide, replies: [Reply]) -> List<RankedCause> {
+  claim every ranked in result {
+    any at in 0..guide.causes.size {
+      guide.causes[at].id == ranked.id
+        and ranked.favored_by == replies.filter(reply => is_evidence_for(guide, reply, at))
+    }
+  }
+
   standings(Belief(guide, replies)).map(standing => RankedCause {
     id: guide.causes[standing.cause].id,
     advice: guide.causes[standing.cause].advice,
@@ -38,11 +46,19 @@ fn standings(belief: Belief) -> List<Standing> {
 
 // Whether the reply is likelier under this cause than it is on average over all of them.
 fn favors(guide: Guide, reply: Reply, cause: Size) -> Bool {
+  claim result == is_evidence_for(guide, reply, cause)
   claim if reply.answer == :dont_know { not result }
 
   factors = likelihoods(guide, reply)
   var lead: i128 = 0
-  for at, other in guide.causes { lead += i128(other.prior) * (factors[cause] - factors[at]) }
+  for at, other in guide.causes {
+    invariant lead
+      == exact_likelihood(guide, reply, cause) * range_list(0, at).sum(i => guide.causes[i].prior)
+        - range_list(0, at).sum(i => guide.causes[i].prior * exact_likelihood(guide, reply, i))
+
+    lead += i128(other.prior) * (factors[cause] - factors[at])
+  }
+
   lead > 0
 }
 

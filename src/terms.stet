@@ -51,3 +51,11 @@ pub spec fn reaches(guide: Guide, replies: [Reply], advice: Str, needed: Int) ->
   total = exact_total(guide, replies)
   total != 0 and exact_support(guide, replies, advice) * 10_000 >= total * needed
 }
+
+// The reply is likelier under this cause than on average, weighted by the priors. By Bayes' rule,
+// that's just when the reply, alone, raises the cause's probability.
+pub spec fn is_evidence_for(guide: Guide, reply: Reply, cause: Int) -> Bool {
+  all = range_list(0, guide.causes.size)
+  exact_likelihood(guide, reply, cause) * all.sum(at => guide.causes[at].prior)
+    > all.sum(at => guide.causes[at].prior * exact_likelihood(guide, reply, at))
+}
