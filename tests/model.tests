@@ -87,6 +87,46 @@ fn World.could_change(self, outcome: Text?, replies: [Reply], id: Str) -> Bool {
   })
 }
 
+fn World.chance_of(self, replies: [Reply], reply: Reply) -> F64 {
+  F64(@total(replies + [reply])) / F64(100 * @total(replies))
+}
+
+// How many bits of doubt are left about the advice.
+fn World.doubt(self, replies: [Reply]) -> F64 {
+  Set.of(@causes.map(one => one.advice)).keys().sum(advice => {
+    if @total(replies, advice) == 0 { return 0.0 }
+    share = F64(@total(replies, advice)) / F64(@total(replies))
+    -share * share.log2()
+  })
+}
+
+// The expected bits and effort of this question alone, and with each chain of its follow-ups.
+fn World.plans(self, replies: [Reply], id: Str) -> List<(F64, F64)> {
+  asked = @signs.first_where(one => one.question.id == id) else panic("the question exists")
+  effort = F64(asked.question.effort)
+  bits = @doubt(replies) - [said(id, :yes), said(id, :no)].sum(reply => {
+    @chance_of(replies, reply) * @doubt(replies + [reply])
+  })
+
+  var plans: List<(F64, F64)> = [(bits, effort)]
+  for one in @signs {
+    needed = one.question.prerequisite else continue
+    if needed.question != id or replies.size + 2 > @limit { continue }
+
+    reach = @chance_of(replies, needed)
+    if reach == 0.0 { continue }
+    for (more_bits, more_effort) in @plans(replies + [needed], one.question.id) {
+      plans.push((bits + reach * more_bits, effort + reach * more_effort))
+    }
+  }
+
+  plans
+}
+
+fn World.rate(self, replies: [Reply], id: Str) -> F64 {
+  @plans(replies, id).map(((bits, effort)) => bits / effort).max() else panic("there's a plan")
+}
+
 fn World.check_ranking(self, replies: [Reply], ranking: [RankedCause]) {
   total = @total(replies)
   possible = List.filled_by(@causes.size, at => at).filter(at => @weight(at, replies) > 0)
@@ -104,7 +144,10 @@ fn World.check_step(self, replies: [Reply], step: Step) {
   outcome = @outcome(replies)
   worthwhile = @may_ask(replies).filter(id => @could_change(outcome, replies, id))
   match step {
-    :ask(id) => { expect worthwhile.has(id) }
+    :ask(id) => {
+      expect worthwhile.has(id)
+      expect worthwhile.all(other => @rate(replies, other) <= @rate(replies, id) + 1e-11)
+    }
     :advise(advice) => {
       expect worthwhile.is_empty() and outcome == advice.id
       expect advice.confidence == F64(@total(replies, advice.id)) / F64(@total(replies))
