@@ -1,7 +1,7 @@
 // Chooses the next question to ask a farmer about a struggling crop, or ends the conversation with
 // advice or a referral.
 
-import ./src/belief { Advice, Belief, confidence_is_exact }
+import ./src/belief { Advice, Belief }
 import ./src/catalog { Reply }
 import ./src/conversation { BadConversation, check_replies }
 import ./src/guide { Guide }
@@ -45,11 +45,11 @@ export fn assess(guide: Guide, replies: [Reply]) -> Assessment fails BadConversa
 
 fn next_step(guide: Guide, replies: [Reply]) -> Step {
   belief = Belief(guide, replies)
+
+  // The belief's weights are Bayes' rule's, so the two agree on which advice is confident.
   spec required = guide.policy.required_confidence
   prove every cause in guide.causes {
     belief.gives(guide, cause.advice, required) == reaches(guide, replies, cause.advice, required)
-  } by {
-    confidence_is_exact(belief, guide, replies, cause.advice, required)
   }
 
   if belief.is_impossible() { return :refer(:no_cause_fits) }

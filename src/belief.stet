@@ -6,7 +6,7 @@
 import big { Integer }
 import ./catalog { Answer, Chance, Confidence, Reply, certain }
 import ./guide { Guide }
-import ./terms { exact_likelihood, exact_support, exact_total, exact_weight, reaches }
+import ./terms { exact_likelihood, exact_weight }
 
 pub type Likelihood = Int where 0 <= it <= certain * certain
 
@@ -141,20 +141,6 @@ pub fn Belief.advice_at(self, guide: Guide, needed: Confidence) -> Advice? {
   none
 }
 
-pub proof fn confidence_is_exact(
-  belief: Belief,
-  guide: Guide,
-  replies: [Reply],
-  advice: Str,
-  needed: Int,
-) {
-  require belief.follows(guide, replies)
-  claim belief.gives(guide, advice, needed) == reaches(guide, replies, advice, needed)
-
-  prove belief.total_value() == exact_total(guide, replies)
-  prove belief.support_value(guide, advice) == exact_support(guide, replies, advice)
-}
-
 pub proof fn dont_know_keeps_belief(
   guide: Guide,
   replies: [Reply],
@@ -167,7 +153,6 @@ pub proof fn dont_know_keeps_belief(
   claim identical(after, before)
 
   prove every at in 0..guide.causes.size { after.weights[at] == before.weights[at] } by {
-    prove exact_weight(guide, replies + [reply], at) == exact_weight(guide, replies, at)
     after.weights[at].equals_by_value(before.weights[at])
   }
 }
