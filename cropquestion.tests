@@ -27,6 +27,11 @@ test "a limit of zero allows no question" {
   expect assess(guide, []).step == :refer(:limit_reached)
 }
 
+test "the largest question limit works as no limit" {
+  guide = two_signs(Policy { ..usual_policy, question_limit: Int.max_value() })
+  expect assess(guide, []).step == :ask("holes")
+}
+
 test "a farmer who knows nothing is asked each question once, and then referred" {
   guide = two_signs(usual_policy)
   replies = [said("holes", :dont_know), said("wilting", :dont_know)]

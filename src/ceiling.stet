@@ -12,7 +12,7 @@ type Climber { cause: Size, rivals: List<Rival> }
 type Rival { cause: Size, setbacks: List<F64> }
 
 // `answers` has the chance, under each cause, of each answer that might be given.
-pub fn Ceiling.new(rising: [Bool], answers: [List<F64>], depth: Size) -> Ceiling {
+pub fn Ceiling.new(rising: [Bool], answers: [List<F64>], depth: Int) -> Ceiling {
   causes = List.filled_by(rising.size, at => Size(at))
   others = causes.filter(cause => not rising[cause])
   climbers = causes.filter(cause => rising[cause]).map(cause => Climber {
@@ -23,7 +23,7 @@ pub fn Ceiling.new(rising: [Bool], answers: [List<F64>], depth: Size) -> Ceiling
   Ceiling { climbers }
 }
 
-fn Rival.new(cause: Size, climber: Size, answers: [List<F64>], depth: Size) -> Rival {
+fn Rival.new(cause: Size, climber: Size, answers: [List<F64>], depth: Int) -> Rival {
   // The `depth` smallest ratios, in order.
   var ratios = List<F64>(), cutoff = 1.0
   for chances in answers {
