@@ -12,5 +12,14 @@
 3. Saying "don't know" leaves the ranking exactly as it was.
 4. I'm never asked more questions than the limit. If no advice has the required confidence by then, I'm referred.
 5. I'm never given advice that has less than the required confidence.
-6. The questions stop when no answers could change what I'm told, and I'm not referred while some could.
+6. I'm not referred while some answers could still lead to advice, and the questions stop once it's known that no answers could change what I'm told.
 7. An answer that's shown in favor of a cause is one that I gave, and it does make that cause likelier.
+
+## Other rules
+- The best question is passed over if no run of answers that begins with it could change the outcome.
+- A question gets credit for the follow-ups that it may open, if they fit in the limit.
+- Questions that tie on information about the advice (to 12 decimal places) go by information about the causes, and then by the catalog's order.
+- Causes that tie keep the catalog's order. A cause that's ruled out isn't listed.
+- The ranking comes with every step, so a field officer can have it along with a referral.
+- Advice or a referral may come before any question.
+- Ids are compared byte for byte. A follow-up may be listed before its prerequisite.

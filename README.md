@@ -1,3 +1,104 @@
 # cropquestion
 
 A library for a Go advice service. It chooses the next question to ask a farmer about a struggling crop, and ends with advice or a referral to a field officer.
+
+The service keeps the wording, the conversation and the agronomists' estimates. The library deals only in ids and numbers.
+
+## Try it
+You need Stet, Go 1.24 or later, and a C compiler for cgo.
+
+```sh
+stet release cropquestion.stet --lib c -o hosts/go/lib
+cd hosts/go
+printf '5\n1\n1\n' | go run ./cmd/maize    # Leave out the printf to answer for yourself.
+```
+```
+Answer 1 yes, 2 probably, 3 don't know, 4 probably not or 5 no.
+Are there holes in the leaves?
+Are the leaves rolled up in the morning?
+Are small purple flowers growing by the stems?
+Pull the striga before it seeds, and plant legumes next season. (90.8% sure)
+  90.8% striga [holes: no] [rolled: yes] [flowers: yes]
+  8.2% drought [holes: no] [rolled: yes]
+```
+The demo's numbers are made up. Don't advise farmers with them.
+
+## Use it
+Build the library as above. Then add `require cropquestion v0.0.0` and `replace cropquestion => PATH/hosts/go` to your go.mod.
+
+```go
+package main
+
+import (
+	"fmt"
+	"log"
+
+	crop "cropquestion"
+)
+
+// The chance of a yes to this question, under this cause. A real service would look it up.
+func estimate(question, cause string) (crop.Chance, error) {
+	if cause == "armyworm" {
+		return 90 * crop.Percent, nil
+	}
+	return 10 * crop.Percent, nil
+}
+
+func main() {
+	causes := []crop.Cause{
+		{ID: "armyworm", Advice: "spray", Prior: 1},
+		{ID: "drought", Advice: "mulch", Prior: 1},
+	}
+	questions := []crop.Question{
+		{ID: "holes", Effort: 1},
+		{ID: "droppings", Effort: 2, Prerequisite: &crop.Reply{Question: "holes", Answer: crop.Yes}},
+	}
+	policy := crop.Policy{QuestionLimit: 3, RequiredConfidence: 80 * crop.Percent}
+
+	guide, err := crop.Load(causes, questions, policy, estimate)
+	if err != nil {
+		log.Fatal(err)
+	}
+
+	// Call this at the start, and after each answer, with all of the replies so far.
+	assessment, err := guide.Assess([]crop.Reply{{Question: "holes", Answer: crop.Yes}})
+	if err != nil {
+		log.Fatal(err)
+	}
+	fmt.Printf("%#v\n", assessment.Step) // cropquestion.Ask{Question:"droppings"}
+	fmt.Println(assessment.Ranking[0])   // {armyworm spray 0.9 [{holes yes}]}
+}
+```
+A step is an `Ask`, an `Advise` or a `Refer`. Any number of goroutines can share a guide. `Load` requests every estimate once, so load a new guide when they change. [hosts/go/cropquestion.go](hosts/go/cropquestion.go) describes each type, option and error.
+
+## How it decides
+- **Ranking.** It applies Bayes' rule in exact whole numbers, taking signs as independent once the cause is known. "Probably" and "probably not" count for less than yes and no. An estimate of 0% or 100% lets one firm answer rule a cause out, so allow for farmers' mistakes in the estimates.
+- **Confidence.** An advice's confidence is the total probability of the causes that call for it. It assumes that the true cause is in the catalog.
+- **The next question** is the one with the most expected information about the advice for each unit of effort.
+- **Stopping.** It looks ahead as far as the question limit, and stops when no run of answers could change the advice, or turn a referral into advice. `AmpleConfidence` stops it sooner. If the lookahead reaches `LookaheadLimit` without an answer, it asks a question that may prove unnecessary.
+
+With 30 causes and 60 questions, a call took under 2 ms in simulated conversations, and about 0.3 s on catalogs that use up the lookahead. With 200 causes and 500 questions, the slowest took 1.5 s.
+
+## What's proved
+These hold for every guide and conversation, whenever the call returns.
+- No question is repeated, asked before its prerequisite is met, or asked past the limit.
+- A "don't know" leaves the ranking exactly as it was: its causes, order, probabilities and reasons.
+- Advice is only given with the required confidence, and a farmer is only referred if no advice has it. So without it at the limit, the farmer is referred.
+- Each ranked cause lists exactly those of the farmer's replies that would, alone, make it likelier.
+- A conversation is refused exactly when it has an unknown or repeated question, a reply before its prerequisite, or too many replies.
+
+## What's only tested
+- Which question is chosen, stopping before the limit, the ranking's causes and order, and the probabilities that are shown. These are compared with an exhaustive model on random small catalogs.
+- Refusing a bad catalog, and keeping each estimate under the right question and cause.
+- The Go package and the demo, including calls from many goroutines.
+
+The ranges of the numbers that come in are checked at run time, and so are indexes and overflow. A failed check is an error from that one call.
+
+## Where things are
+| Path | What it has |
+|-|-|
+| cropquestion.stet | `assess`, and the main claims |
+| src/ | The catalog, Bayes' rule, the ranking, the choice of question and the lookahead |
+| tests/model.tests | The exhaustive model |
+| hosts/go/ | The Go package and its tests, with the demo in cmd/maize |
+| test/hosts.sh | Builds the library and runs the Go tests |

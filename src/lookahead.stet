@@ -10,8 +10,9 @@ import ./ceiling { Ceiling }
 import ./conversation { askable_within, is_open }
 import ./guide { Guide }
 
-// The position of the first candidate that begins such a run. The runs grow exponentially, so the
-// policy limits how many are tried. After that, a candidate that isn't ruled out is worth asking.
+// The candidates are all of the open questions, and this is the position of the first that begins
+// such a run. The runs grow exponentially, so the policy limits how many are tried. After that, a
+// candidate that isn't ruled out is worth asking.
 pub fn first_worth_asking(
   guide: Guide,
   replies: [Reply],
