@@ -3,11 +3,19 @@
 
 import random
 import /cropquestion { Step, assess }
-import /src/catalog { Answer, Cause, Policy, Reply }
+import /src/catalog { Answer, Cause, Policy, Reply, default_lookahead_limit }
+import /src/guide { Guide }
 import /src/helpers { Sign, cause, guide_of, said, sign }
 import /src/ranking { RankedCause }
 
-type World { causes: List<Cause>, signs: List<Sign>, limit: Int, required_percent: Int }
+type World {
+  causes: List<Cause>,
+  signs: List<Sign>,
+  limit: Int,
+  required_percent: Int,
+  hedge_percent: Int,
+  ample_percent: Int?,
+}
 
 fn pick(edit rng: random.Rng, choices: [Int]) -> Int { choices[rng.below(choices.size)] }
 
@@ -17,7 +25,7 @@ fn random_world(edit rng: random.Rng) -> World {
     cause("c{at}", "advice{rng.below(4)}", 1 + rng.below(4))
   })
 
-  signs = List.filled_by(1 + rng.below(5), at => {
+  var signs = List.filled_by(1 + rng.below(5), at => {
     var needs: Reply? = none
     if at > 0 and rng.below(3) == 0 {
       needs = said("q{rng.below(at)}", if rng.below(2) == 0 { :yes } else { :no })
@@ -27,20 +35,43 @@ fn random_world(edit rng: random.Rng) -> World {
     sign("q{at}", percents, 1 + rng.below(3), needs)
   })
 
-  World { causes, signs, limit: rng.below(5), required_percent: pick(edit rng, [60, 75, 80, 100]) }
+  rng.shuffle(edit signs)  // A follow-up may be listed before its prerequisite.
+
+  required_percent = pick(edit rng, [51, 60, 75, 80, 100])
+  ample_percent = max(required_percent, pick(edit rng, [51, 75, 80, 90, 100]))
+  World {
+    causes,
+    signs,
+    limit: rng.below(5),
+    required_percent,
+    hedge_percent: pick(edit rng, [55, 75, 75, 90, 100]),
+    ample_percent: if rng.below(3) == 0 { ample_percent } else { none },
+  }
 }
 
-// "Probably" is three parts yes to one part no.
+fn World.guide(self, lookahead_limit: Int) -> Guide {
+  guide_of(@causes, @signs, Policy {
+    question_limit: @limit,
+    required_confidence: @required_percent * 100,
+    hedge_confidence: @hedge_percent * 100,
+    ample_confidence: if @ample_percent is some(percent) { percent * 100 } else { none },
+    lookahead_limit,
+  })
+}
+
+// Out of 20 parts, "probably" has `sure` parts of yes, and the rest of no. Chances are in tenths,
+// so that a float can hold any weight exactly.
 fn World.weight(self, at: Int, replies: [Reply]) -> Int {
+  (sure, unsure) = (@hedge_percent / 5, 20 - @hedge_percent / 5)
   var weight: Int = @causes[at].prior
   for one in @signs {
     reply = replies.first_where(given => given.question == one.question.id) else continue
-    (yes, no) = (one.percents[at], 100 - one.percents[at])
+    (yes, no) = (one.percents[at] / 10, 10 - one.percents[at] / 10)
     weight *= match reply.answer {
       :yes => yes
-      :probably => 3 * yes + no
+      :probably => sure * yes + unsure * no
       :dont_know => yes + no
-      :probably_not => yes + 3 * no
+      :probably_not => unsure * yes + sure * no
       :no => no
     }
   }
@@ -57,12 +88,14 @@ fn World.total(self, replies: [Reply], advice: Str? = none) -> Int {
   sum
 }
 
-// What the farmer would be told if the questions stopped here. None is a referral.
-fn World.outcome(self, replies: [Reply]) -> Text? {
+fn World.advice_with(self, replies: [Reply], percent: Int) -> Text? {
   total = @total(replies)
   if total == 0 { return none }
-  @causes.first_where(one => @total(replies, one.advice) * 100 >= total * @required_percent)?.advice
+  @causes.first_where(one => @total(replies, one.advice) * 100 >= total * percent)?.advice
 }
+
+// What the farmer would be told if the questions stopped here. None is a referral.
+fn World.outcome(self, replies: [Reply]) -> Text? { @advice_with(replies, @required_percent) }
 
 fn World.may_ask(self, replies: [Reply]) -> List<Text> {
   var ids = List<Text>()
@@ -87,8 +120,13 @@ fn World.could_change(self, outcome: Text?, replies: [Reply], id: Str) -> Bool {
   })
 }
 
+fn World.worthwhile(self, replies: [Reply]) -> List<Text> {
+  if @ample_percent is some(ample) and @advice_with(replies, ample) is not none { return [] }
+  @may_ask(replies).filter(id => @could_change(@outcome(replies), replies, id))
+}
+
 fn World.chance_of(self, replies: [Reply], reply: Reply) -> F64 {
-  F64(@total(replies + [reply])) / F64(100 * @total(replies))
+  F64(@total(replies + [reply])) / F64(10 * @total(replies))
 }
 
 // How many bits of doubt are left about the advice.
@@ -140,12 +178,13 @@ fn World.check_ranking(self, replies: [Reply], ranking: [RankedCause]) {
   })
 }
 
-fn World.check_step(self, replies: [Reply], step: Step) {
+// This much holds however soon the lookahead runs out.
+fn World.check_step(self, replies: [Reply], worthwhile: [Text], step: Step) {
   outcome = @outcome(replies)
-  worthwhile = @may_ask(replies).filter(id => @could_change(outcome, replies, id))
   match step {
     :ask(id) => {
-      expect worthwhile.has(id)
+      expect @may_ask(replies).has(id)
+      if @ample_percent is some(ample) { expect @advice_with(replies, ample) is none }
       expect worthwhile.all(other => @rate(replies, other) <= @rate(replies, id) + 1e-11)
     }
     :advise(advice) => {
@@ -160,23 +199,41 @@ fn World.check_step(self, replies: [Reply], step: Step) {
   }
 }
 
-fn play(edit rng: random.Rng) {
+// Returns how many needless questions were asked for want of lookahead.
+fn play(edit rng: random.Rng) -> Int {
   world = random_world(edit rng)
-  policy = Policy { question_limit: world.limit, required_confidence: world.required_percent * 100 }
-  guide = guide_of(world.causes, world.signs, policy)
+  guide = world.guide(default_lookahead_limit)
+  hurried_guide = world.guide(pick(edit rng, [0, 1, 3, 6, 10, 20, 40]))
+  follows_the_library = rng.below(2) == 0
 
-  var replies = List<Reply>()
+  var replies = List<Reply>(), needless = 0
   loop {
+    worthwhile = world.worthwhile(replies)
     assessment = assess(guide, replies)
     world.check_ranking(replies, assessment.ranking)
-    world.check_step(replies, assessment.step)
+    world.check_step(replies, worthwhile, assessment.step)
+    if assessment.step is :ask(id) { expect worthwhile.has(id) }
 
-    :ask(id) = assessment.step else return
+    hurried = assess(hurried_guide, replies)
+    expect hurried.ranking == assessment.ranking
+    world.check_step(replies, worthwhile, hurried.step)
+    if hurried.step is :ask(id) and not worthwhile.has(id) { needless += 1 }
+
+    // A service may ask any open question, and may go on after the library would have stopped.
+    var next = world.may_ask(replies)
+    if follows_the_library { next.retain(id => assessment.step == :ask(id)) }
+    id = rng.choice(next) else return needless
     replies.push(said(id, Answer.all[rng.below(5)]))
   }
 }
 
 test "every step of a conversation agrees with the model" (seed: u64) {
   var rng = random.new(seed)
-  for _ in 0..20 { play(edit rng) }
+  for _ in 0..40 { _ = play(edit rng) }
+}
+
+test "the small lookahead limits really do run out" {
+  var rng = random.new(1), needless = 0
+  for _ in 0..2_000 { needless += play(edit rng) }
+  expect needless >= 20
 }
