@@ -72,8 +72,21 @@ pub spec fn has_distinct_ids(questions: [Question]) -> Bool {
   }
 }
 
+pub spec fn has_distinct_causes(causes: [Cause]) -> Bool {
+  every b in 0..causes.size {
+    every a in 0..b { causes[a].id != causes[b].id }
+  }
+}
+
+pub spec fn has_firm_prerequisites(questions: [Question]) -> Bool {
+  every question in questions {
+    if question.prerequisite is some(needed) { needed.answer is :yes | :no }
+  }
+}
+
 pub fn check_catalog(causes: [Cause], questions: [Question]) fails BadCatalog {
-  claim if succeeds { has_distinct_ids(questions) }
+  claim if succeeds { has_distinct_causes(causes) and has_distinct_ids(questions) }
+  claim if succeeds { has_firm_prerequisites(questions) }
 
   if causes.is_empty() { fail :no_causes }
   if first_repeat(causes.map(cause => cause.id)) is some(id) { fail :duplicate_cause(id) }

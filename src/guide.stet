@@ -1,6 +1,9 @@
 // A checked catalog, along with the agronomists' estimates for it.
 
-import ./catalog { BadCatalog, Cause, Chance, Policy, Question, check_catalog, has_distinct_ids }
+import ./catalog {
+  BadCatalog, Cause, Chance, Policy, Question, check_catalog, has_distinct_causes, has_distinct_ids,
+  has_firm_prerequisites,
+}
 
 // It never changes once it's loaded, so any number of conversations can share one.
 pub type Guide {
@@ -11,7 +14,9 @@ pub type Guide {
   pub readonly estimates: Map<Text, List<Chance>>,
 }
   claim every _, chances in @estimates { chances.size == @causes.size }
-  claim has_distinct_ids(@questions)
+  claim every question in @questions { @estimates.has(question.id) }
+  claim has_distinct_causes(@causes) and has_distinct_ids(@questions)
+  claim has_firm_prerequisites(@questions)
 
 pub data BadEstimate { question: Text, cause: Text }
 
@@ -31,17 +36,55 @@ export fn Guide.load(
     result.causes == causes and result.questions == questions and result.policy == policy
   }
 
+  // Each estimate that's kept is what the service gave for that question and that cause.
+  claim if succeeds {
+    every question in questions {
+      were_given(question.id, causes, result.estimates[question.id])
+    }
+  }
+
   check_catalog(causes, questions)
 
   var estimates = Map<Text, List<Chance>>()
-  for question in questions {
-    estimates[question.id] = causes.map(cause => {
-      as_chance(estimate(question.id, cause.id))
-        else fail BadEstimate { question: question.id, cause: cause.id }
-    })
+  for at, question in questions {
+    invariant every done in questions[..at] {
+      estimates.get(done.id) is some(chances) and were_given(done.id, causes, chances)
+    }
+
+    estimates[question.id] = request_all(question.id, causes, estimate)
   }
 
   Guide { causes, questions, policy, estimates }
+}
+
+fn request_all(question: Str, causes: [Cause], estimate: fn(Str, Str) -> Int?) -> List<Chance> {
+  claim if succeeds { were_given(question, causes, result) }
+
+  var chances = List<Chance>()
+  for at, cause in causes {
+    invariant were_given(question, causes[..at], chances)
+
+    given = request(question, cause.id, estimate)
+    chances.push(as_chance(given) else fail BadEstimate { question, cause: cause.id })
+  }
+
+  chances
+}
+
+spec fn were_given(question: Str, causes: [Cause], chances: [Chance]) -> Bool {
+  chances.size == causes.size and every at in 0..causes.size {
+    any request(asked, under, _) returned given {
+      asked == question
+        and under == causes[at].id
+        and given is some(chance)
+        and chance == chances[at]
+    }
+  }
+}
+
+// Every request goes through here, since a claim can't name the calls of a callback.
+fn request(question: Str, cause: Str, estimate: fn(Str, Str) -> Int?) -> Int? {
+  estimate(question, cause)
 }
 
 fn as_chance(estimate: Int?) -> Chance? { Chance.of(try estimate) }

@@ -15,7 +15,16 @@ pub spec fn keeps_the_rules(questions: [Question], limit: Int, replies: [Reply])
     and every at in 0..replies.size { may_ask(questions, replies[..at], replies[at].question) }
 }
 
-// How likely the reply is under a cause, on a scale that's the same for every cause.
+pub proof fn no_estimate_is_missing(guide: Guide, replies: [Reply]) {
+  require keeps_the_rules(guide.questions, guide.policy.question_limit, replies)
+
+  claim every reply in replies {
+    guide.estimates.get(reply.question) is some(chances) and chances.size == guide.causes.size
+  }
+}
+
+// How likely the reply is under a cause, on a scale that's the same for every cause. A term needs a
+// value for any input, but by `no_estimate_is_missing`, no valid conversation meets the defaults.
 pub spec fn exact_likelihood(guide: Guide, reply: Reply, cause: Int) -> Int {
   chances = guide.estimates.get(reply.question) else []
   yes = chances.get(cause) else 0
