@@ -6,7 +6,7 @@
 import big { Integer }
 import ./catalog { Answer, Chance, Confidence, Reply, certain }
 import ./guide { Guide }
-import ./terms { exact_likelihood, exact_weight }
+import ./terms { exact_likelihood, exact_total, exact_weight, is_fraction }
 
 pub type Likelihood = Int where 0 <= it <= certain * certain
 
@@ -42,6 +42,7 @@ pub spec fn Belief.follows(self, guide: Guide, replies: [Reply]) -> Bool {
 // Each cause's prior, times the likelihood of every reply.
 pub fn Belief.new(guide: Guide, replies: [Reply]) -> Belief {
   claim result.follows(guide, replies)
+  claim result.total_value() == exact_total(guide, replies)
 
   var belief = Belief { weights: guide.causes.map(cause => Integer.from_int(cause.prior)) }
   for at, reply in replies {
@@ -89,11 +90,18 @@ pub fn Belief.is_impossible(self) -> Bool { @total().is_zero() }
 
 // Each cause's probability, rounded to a float. The belief must be possible.
 pub fn Belief.probabilities(self) -> List<F64> {
+  claim result.size == @weights.size
+  claim every at in 0..result.size {
+    is_fraction(result[at], @weights[at].value(), @total_value())
+  }
+
   total = @total()
   @weights.map(weight => share(weight, total))
 }
 
 fn share(part: Integer, total: Integer) -> F64 {
+  claim is_fraction(result, part.value(), total.value())
+
   part.divide_to_float(total) else panic("some cause is still possible")
 }
 

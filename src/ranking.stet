@@ -3,7 +3,9 @@
 import ./belief { Belief, dont_know_keeps_belief, likelihoods }
 import ./catalog { Reply }
 import ./guide { Guide }
-import ./terms { exact_likelihood, is_evidence_for }
+import ./terms {
+  exact_likelihood, exact_total, exact_weight, is_evidence_for, is_fraction, outranks, place_of,
+}
 
 pub data RankedCause {
   id: Text,
@@ -14,14 +16,39 @@ pub data RankedCause {
   favored_by: List<Reply>,
 }
 
+// The entry has this cause's id, advice and probability, and just the replies that favor it.
+pub spec fn RankedCause.describes(self, guide: Guide, replies: [Reply], at: Int) -> Bool {
+  cause = guide.causes.get(at) else return false
+  @id == cause.id
+    and @advice == cause.advice
+    and is_fraction(@probability, exact_weight(guide, replies, at), exact_total(guide, replies))
+    and @favored_by == replies.filter(reply => is_evidence_for(guide, reply, at))
+}
+
 // The causes that are still possible, likeliest first. Those that tie stay in the catalog's order.
 pub fn rank(guide: Guide, replies: [Reply]) -> List<RankedCause> {
   claim every ranked in result {
-    any at in 0..guide.causes.size {
-      guide.causes[at].id == ranked.id
-        and ranked.favored_by == replies.filter(reply => is_evidence_for(guide, reply, at))
+    any at in 0..guide.causes.size { ranked.describes(guide, replies, at) }
+  }
+
+  // A cause is left out just if it's ruled out.
+  claim every at, cause in guide.causes {
+    result.any(ranked => ranked.id == cause.id) == (exact_weight(guide, replies, at) > 0)
+  }
+
+  // No cause outranks itself, so none is listed twice.
+  claim every later in 0..result.size {
+    every earlier in 0..later {
+      outranks(
+        guide,
+        replies,
+        place_of(guide, result[earlier].id),
+        place_of(guide, result[later].id),
+      )
     }
   }
+
+  prove every at, cause in guide.causes { place_of(guide, cause.id) == at }
 
   standings(Belief(guide, replies)).map(standing => RankedCause {
     id: guide.causes[standing.cause].id,
@@ -33,7 +60,26 @@ pub fn rank(guide: Guide, replies: [Reply]) -> List<RankedCause> {
 
 type Standing { cause: Size, probability: F64 }
 
+spec fn is_ahead(belief: Belief, cause: Int, other: Int) -> Bool {
+  belief.weights.get(cause) is some(a)
+    and belief.weights.get(other) is some(b)
+    and (a.value() > b.value() or (a.value() == b.value() and cause < other))
+}
+
 fn standings(belief: Belief) -> List<Standing> {
+  claim every one in result {
+    one.cause < belief.weights.size
+      and is_fraction(one.probability, belief.weights[one.cause].value(), belief.total_value())
+  }
+
+  claim every at, weight in belief.weights {
+    result.any(one => one.cause == at) == (weight.value() != 0 and belief.total_value() != 0)
+  }
+
+  claim every later in 0..result.size {
+    every earlier in 0..later { is_ahead(belief, result[earlier].cause, result[later].cause) }
+  }
+
   if belief.is_impossible() { return [] }
 
   var order = List.filled_by(belief.weights.size, at => Size(at))

@@ -1,5 +1,6 @@
 // The terms that the claims use. They're kept apart from the code that they judge.
 
+import big { Integer }
 import ./catalog { Question, Reply }
 import ./guide { Guide }
 
@@ -26,6 +27,8 @@ pub proof fn no_estimate_is_missing(guide: Guide, replies: [Reply]) {
 // How likely the reply is under a cause, on a scale that's the same for every cause. A term needs a
 // value for any input, but by `no_estimate_is_missing`, no valid conversation meets the defaults.
 pub spec fn exact_likelihood(guide: Guide, reply: Reply, cause: Int) -> Int {
+  claim result >= 0
+
   chances = guide.estimates.get(reply.question) else []
   yes = chances.get(cause) else 0
   no = 10_000 - yes
@@ -41,6 +44,8 @@ pub spec fn exact_likelihood(guide: Guide, reply: Reply, cause: Int) -> Int {
 
 // Bayes' rule, before dividing by the total.
 pub spec fn exact_weight(guide: Guide, replies: [Reply], cause: Int) -> Int {
+  claim result >= 0
+
   last = replies.last() else return guide.causes.get(cause)?.prior else 0
   exact_weight(guide, replies[..replies.size - 1], cause) * exact_likelihood(guide, last, cause)
 }
@@ -53,6 +58,28 @@ pub spec fn exact_support(guide: Guide, replies: [Reply], advice: Str) -> Int {
   range_list(0, guide.causes.size).sum(at => {
     if guide.causes[at].advice == advice { exact_weight(guide, replies, at) } else { 0 }
   })
+}
+
+// The float is what the library `big` gives for this fraction, which is the nearest one.
+pub spec fn is_fraction(shown: F64, part: Int, total: Int) -> Bool {
+  any above: Integer {
+    any below: Integer {
+      above.value() == part
+        and below.value() == total
+        and identical(above.divide_to_float(below), some(shown))
+    }
+  }
+}
+
+// Where a cause is in the catalog.
+pub spec fn place_of(guide: Guide, id: Str) -> Int {
+  guide.causes.find_where(cause => cause.id == id) else guide.causes.size
+}
+
+// One cause is likelier than the other, or ties with it and is earlier in the catalog.
+pub spec fn outranks(guide: Guide, replies: [Reply], cause: Int, other: Int) -> Bool {
+  lead = exact_weight(guide, replies, cause) - exact_weight(guide, replies, other)
+  lead > 0 or (lead == 0 and cause < other)
 }
 
 // The causes that call for this advice have at least the needed probability between them.
