@@ -8,7 +8,9 @@ import ./src/guide { Guide }
 import ./src/information { best_first }
 import ./src/lookahead { first_worth_asking }
 import ./src/ranking { RankedCause, rank }
-import ./src/terms { keeps_the_rules, may_ask, reaches }
+import ./src/terms {
+  exact_support, exact_total, has_ample_advice, is_fraction, keeps_the_rules, may_ask, reaches,
+}
 
 pub type Referral = limit_reached | nothing_worth_asking | no_cause_fits
 pub type Step = ask(Text) | advise(Advice) | refer(Referral)
@@ -30,11 +32,27 @@ export fn assess(guide: Guide, replies: [Reply]) -> Assessment fails BadConversa
   // Advice has the required confidence, and a farmer is only referred if no advice has.
   claim if succeeds and result.step is :advise(advice) {
     reaches(guide, replies, advice.id, required)
+      and is_fraction(
+        advice.confidence,
+        exact_support(guide, replies, advice.id),
+        exact_total(guide, replies),
+      )
   }
 
   claim if succeeds and result.step is :refer(_) {
     every cause in guide.causes { not reaches(guide, replies, cause.advice, required) }
   }
+
+  // A referral gives the true reason.
+  claim if succeeds {
+    (result.step is :refer(:no_cause_fits)) == (exact_total(guide, replies) == 0)
+  }
+
+  claim if succeeds and result.step is :refer(:limit_reached) { replies.size == limit }
+  claim if succeeds and result.step is :refer(:nothing_worth_asking) { replies.size < limit }
+
+  // Advice that has ample confidence is given at once.
+  claim if succeeds and has_ample_advice(guide, replies) { result.step is :advise(_) }
 
   // So `dont_know_changes_nothing` is about the ranking that the caller gets.
   claim if succeeds { identical(result.ranking, rank(guide, replies)) }

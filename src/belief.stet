@@ -6,7 +6,7 @@
 import big { Integer }
 import ./catalog { Answer, Chance, Confidence, Reply, certain }
 import ./guide { Guide }
-import ./terms { exact_likelihood, exact_total, exact_weight, is_fraction }
+import ./terms { exact_likelihood, exact_support, exact_total, exact_weight, is_fraction }
 
 pub type Likelihood = Int where 0 <= it <= certain * certain
 
@@ -43,6 +43,9 @@ pub spec fn Belief.follows(self, guide: Guide, replies: [Reply]) -> Bool {
 pub fn Belief.new(guide: Guide, replies: [Reply]) -> Belief {
   claim result.follows(guide, replies)
   claim result.total_value() == exact_total(guide, replies)
+  claim every cause in guide.causes {
+    result.support_value(guide, cause.advice) == exact_support(guide, replies, cause.advice)
+  }
 
   var belief = Belief { weights: guide.causes.map(cause => Integer.from_int(cause.prior)) }
   for at, reply in replies {
@@ -136,6 +139,10 @@ pub fn Belief.advice_at(self, guide: Guide, needed: Confidence) -> Advice? {
     some(advice) =>
       @gives(guide, advice.id, needed) and guide.causes.any(cause => cause.advice == advice.id)
     none => every cause in guide.causes { not @gives(guide, cause.advice, needed) }
+  }
+
+  claim if result is some(advice) {
+    is_fraction(advice.confidence, @support_value(guide, advice.id), @total_value())
   }
 
   total = @total()

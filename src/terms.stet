@@ -88,6 +88,11 @@ pub spec fn reaches(guide: Guide, replies: [Reply], advice: Str, needed: Int) ->
   total != 0 and exact_support(guide, replies, advice) * 10_000 >= total * needed
 }
 
+pub spec fn has_ample_advice(guide: Guide, replies: [Reply]) -> Bool {
+  guide.policy.ample_confidence is some(ample)
+    and any cause in guide.causes { reaches(guide, replies, cause.advice, ample) }
+}
+
 // The reply is likelier under this cause than on average, weighted by the priors. By Bayes' rule,
 // that's just when the reply, alone, raises the cause's probability.
 pub spec fn is_evidence_for(guide: Guide, reply: Reply, cause: Int) -> Bool {
