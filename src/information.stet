@@ -10,18 +10,15 @@ import ./guide { Guide }
 // causes breaks ties, because two signs may decide the advice together when neither says anything
 // alone.
 pub fn best_first(guide: Guide, replies: [Reply], belief: Belief) -> List<Question> {
-  start = Plan {
-    masses: belief.probabilities(),
-    questions_left: guide.policy.question_limit - replies.size,
-  }
-
+  probabilities = belief.probabilities()
+  questions_left = guide.policy.question_limit - replies.size
   by_advice = advice_groups(guide)
   by_cause = List.filled_by(guide.causes.size, at => Size(at))
 
   var rated = guide.questions.filter(question => is_open(question, replies)).map(question => Rated {
     question,
-    about_advice: best_rate(guide, by_advice, start, question),
-    about_causes: best_rate(guide, by_cause, start, question),
+    about_advice: best_rate(guide, by_advice, probabilities, question, questions_left),
+    about_causes: best_rate(guide, by_cause, probabilities, question, questions_left),
   })
 
   rated.sort_by(one => (-one.about_advice, -one.about_causes))
@@ -38,38 +35,49 @@ fn advice_groups(guide: Guide) -> List<Size> {
 
 // A question and a chain of its follow-ups, which is dropped as soon as a prerequisite isn't met.
 type Plan {
+  next: read Question,
   // For each cause, the probability that it's the true one and that the chain gets this far.
   masses: List<F64>,
-  questions_left: Int,
   expected_bits: F64 = 0.0,
   expected_effort: F64 = 0.0,
 }
 
-// The most bits per effort of any plan that goes on with this question. So a question that says
-// nothing itself, such as "Can you get to the field?", gets credit for those that it opens.
-fn best_rate(guide: Guide, groups: [Size], plan: Plan, question: Question) -> F64 {
+// The most bits per effort of any plan that begins with this question. So a question that says
+// nothing itself, such as "Can you get to the field?", gets credit for those that it opens. It
+// doesn't recurse, since a long chain would overflow the caller's stack.
+fn best_rate(
+  guide: Guide,
+  groups: [Size],
+  probabilities: [F64],
+  first: Question,
+  questions_left: Int,
+) -> F64 {
   claim terminates
-  decreases max(plan.questions_left, 0)
 
-  yeses = masses_after(guide, plan.masses, question, :yes)
-  noes = masses_after(guide, plan.masses, question, :no)
-  expected_bits = plan.expected_bits + information(groups, yeses, noes)
-  expected_effort = plan.expected_effort + plan.masses.sum() * F64(question.effort)
+  var best = 0.0, plans: List<Plan> = [Plan { next: first, masses: probabilities }]
+  for left_after in reverse 0..questions_left {
+    var longer = List<Plan>()
+    for plan in plans {
+      yeses = masses_after(guide, plan.masses, plan.next, :yes)
+      noes = masses_after(guide, plan.masses, plan.next, :no)
+      expected_bits = plan.expected_bits + information(groups, yeses, noes)
+      expected_effort = plan.expected_effort + plan.masses.sum() * F64(plan.next.effort)
 
-  // Rounding makes a question that says nothing score exactly 0, in spite of float noise.
-  var best = expected_bits.round_to(12).abs() / expected_effort
-  questions_left = plan.questions_left - 1
-  if questions_left <= 0 { return best }
+      // Rounding makes a question that says nothing score exactly 0, in spite of float noise.
+      best = max(best, expected_bits.round_to(12).abs() / expected_effort)
+      if left_after == 0 { continue }
 
-  for follow_up in guide.questions {
-    needed = follow_up.prerequisite else continue
-    if needed.question != question.id { continue }
+      for follow_up in guide.questions {
+        needed = follow_up.prerequisite else continue
+        if needed.question != plan.next.id { continue }
 
-    masses = if needed.answer == :yes { yeses } else { noes }
-    longer = Plan { masses, questions_left, expected_bits, expected_effort }
+        masses = if needed.answer == :yes { yeses } else { noes }
+        longer.push(Plan { next: follow_up, masses, expected_bits, expected_effort })
+      }
+    }
 
-    // allow(deep-input): it goes no deeper than a chain of prerequisites, or the question limit.
-    best = max(best, best_rate(guide, groups, longer, follow_up))
+    if longer.is_empty() { break }
+    plans = longer
   }
 
   best

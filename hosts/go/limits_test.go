@@ -1,0 +1,99 @@
+package cropquestion
+
+import (
+	"fmt"
+	"math"
+	"math/rand/v2"
+	"testing"
+)
+
+// alike makes a catalog of questions that all have the same estimates, with no question limit.
+func alike(count int, worm, drought Chance) setup {
+	s := wormOrDrought()
+	s.policy.QuestionLimit = math.MaxInt
+	s.questions = nil
+	for i := range count {
+		s.questions = append(s.questions, Question{ID: fmt.Sprint("q", i), Effort: 1})
+	}
+
+	chances := map[string]Chance{"worm": worm, "drought": drought}
+	s.estimates = func(_, cause string) (Chance, error) { return chances[cause], nil }
+	return s
+}
+
+// chain makes each question need a yes to the one before. Only one of them says anything.
+func chain(count int, telling string) setup {
+	s := alike(count, 90*Percent, 10*Percent)
+	for i := 1; i < count; i++ {
+		s.questions[i].Prerequisite = &Reply{s.questions[i-1].ID, Yes}
+	}
+
+	tell := s.estimates
+	s.estimates = func(question, cause string) (Chance, error) {
+		if question == telling {
+			return tell(question, cause)
+		}
+		return 50 * Percent, nil
+	}
+	return s
+}
+
+func TestLongChainIsRated(t *testing.T) {
+	expectEqual(t, assess(t, chain(3000, "q0").mustLoad(t)).Step, Ask{"q0"})
+	expectEqual(t, assess(t, chain(3000, "none").mustLoad(t)).Step, Refer{NothingWorthAsking})
+}
+
+func pick[T any](random *rand.Rand, choices ...T) T { return choices[random.IntN(len(choices))] }
+
+// extremeSetup takes each of its numbers from the ends of its range.
+func extremeSetup(random *rand.Rand) setup {
+	s := randomSetup(random, 1+random.IntN(5), random.IntN(9), pick(random, 0, 1, 4, math.MaxInt-1, math.MaxInt))
+	s.policy.RequiredConfidence = pick[Chance](random, 5001, 9999, 10_000)
+	s.policy.AmpleConfidence = pick(random, 0, s.policy.RequiredConfidence, 10_000)
+	s.policy.HedgeConfidence = pick[Chance](random, 5001, 9999, 10_000)
+	s.policy.LookaheadLimit = pick(random, 1, math.MaxInt)
+	for i := range s.causes {
+		s.causes[i].Prior = pick(random, 1, math.MaxInt-1, math.MaxInt)
+	}
+
+	chances := map[[2]string]Chance{}
+	for i, question := range s.questions {
+		s.questions[i].Effort = pick(random, 1, math.MaxInt)
+		for _, cause := range s.causes {
+			chances[[2]string{question.ID, cause.ID}] = pick[Chance](random, 0, 1, 1, 9999, 9999, 10_000)
+		}
+	}
+
+	s.estimates = func(question, cause string) (Chance, error) { return chances[[2]string{question, cause}], nil }
+	return s
+}
+
+func TestExtremeNumbersAlwaysGetAnAnswer(t *testing.T) {
+	for seed := range uint64(3000) {
+		random := rand.New(rand.NewPCG(seed, 0))
+		guide := extremeSetup(random).mustLoad(t)
+
+		var replies []Reply
+		for {
+			assessment, err := guide.Assess(replies)
+			if err != nil {
+				t.Fatalf("seed %d, after %v: %v", seed, replies, err)
+			}
+
+			total := 0.0
+			for _, cause := range assessment.Ranking {
+				total += cause.Probability
+			}
+			addsUp := math.Abs(total-1) < 1e-12
+			if addsUp == (assessment.Step == Refer{NoCauseFits}) {
+				t.Fatalf("seed %d, after %v: got %+v", seed, replies, assessment)
+			}
+
+			ask, isAsk := assessment.Step.(Ask)
+			if !isAsk {
+				break
+			}
+			replies = append(replies, Reply{ask.Question, pick(random, answers...)})
+		}
+	}
+}
