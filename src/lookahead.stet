@@ -5,9 +5,9 @@
 // opens no follow-up, so it can't cross a threshold that neither of them crosses.
 
 import ./belief { Belief, Likelihood, likelihoods }
-import ./catalog { Answer, Question, Reply, certain }
+import ./catalog { Answer, Limit, Question, Reply, certain }
 import ./ceiling { Ceiling }
-import ./conversation { askable_within, is_open }
+import ./conversation { askable_within }
 import ./guide { Guide }
 
 // The candidates are all of the open questions, and this is the position of the first that begins
@@ -22,28 +22,20 @@ pub fn first_worth_asking(
   depth = guide.policy.question_limit - replies.size
   moves = firm_moves(guide, askable_within(guide.questions, candidates, depth))
   chances = moves.map(move => move.chances)
-  start = Position(belief)
+  start = Fork.first(belief, moves.size, 2 * candidates.size, depth)
 
-  var first: Size? = none, budget = guide.policy.lookahead_limit
+  var first: Size? = none, budget: Limit = guide.policy.lookahead_limit
   for change in possible_changes(guide, belief) {
     ceiling = Ceiling(change.rising, chances, depth)
     if not ceiling.may_pass(change.bar, belief, start.probabilities, depth) { continue }
 
-    var search = Search { guide, moves, change, ceiling, replies, budget }
+    search = Search { guide, moves, change, ceiling }
     contenders = first else candidates.size
-    first = search.first_to_change(start, contenders) else first
+    first = search.first_to_change(start, contenders, edit budget) else first
     if first == 0 { break }
-    budget = search.budget
   }
 
   first
-}
-
-// A belief, along with its probabilities as floats, which are far quicker to work with.
-type Position { belief: Belief, probabilities: List<F64> }
-
-fn Position.new(take belief: Belief) -> Position {
-  Position { probabilities: belief.probabilities(), belief }
 }
 
 // A firm answer that might be given, with its likelihood under each cause, exactly and as a float.
@@ -104,72 +96,93 @@ fn Change.progress(self, probabilities: [F64], move: Move) -> F64 {
   if total == 0.0 { 0.0 } else { part / total }
 }
 
-// A depth-first search for one change.
-type Search {
-  guide: read Guide,
-  moves: [Move],
-  change: Change,
-  ceiling: Ceiling,
-  // The real replies, and then those that are being supposed.
-  replies: List<Reply>,
-  // How many more runs may be considered.
-  budget: Int,
+// A point in a supposed conversation, and the moves that haven't been tried from there. The order
+// of answers doesn't affect a belief. So once a move has failed at a fork, so has every run that
+// makes it later, and the forks that follow can leave it out.
+type Fork {
+  belief: Belief,
+  // The belief as floats, which are far quicker to work with.
+  probabilities: List<F64>,
+  questions_left: Int,
+  // Both lists have positions in the search's moves. The last open one is the next to try.
+  open: List<Size>,
+  // Their prerequisites haven't been met.
+  waiting: List<Size>,
 }
 
-fn Search.questions_left(self) -> Int { @guide.policy.question_limit - @replies.size }
+// The first `open_count` moves are open, and are to be tried in order.
+fn Fork.first(belief: Belief, move_count: Size, open_count: Size, questions_left: Int) -> Fork {
+  Fork {
+    belief,
+    probabilities: belief.probabilities(),
+    questions_left,
+    open: List.filled_by(open_count, at => Size(open_count - 1 - at)),
+    waiting: List.filled_by(move_count - open_count, at => Size(open_count + at)),
+  }
+}
 
-// Which of the first `count` questions is the first to begin a run that makes the change.
-fn Search.first_to_change(edit self, start: Position, count: Size) -> Size? {
-  all = List.filled_by(@moves.size, at => Size(at))
+// A depth-first search for one change.
+type Search { guide: read Guide, moves: [Move], change: Change, ceiling: Ceiling }
+
+// Which of the first `count` questions is the first to begin a run that makes the change. The
+// budget is how many more runs may be considered.
+fn Search.first_to_change(self, take start: Fork, count: Size, edit budget: Limit) -> Size? {
   for at in 0..2 * count {
-    if @may_change_after(start, at, all[at + 1..]) { return at / 2 }
+    move = start.open.pop() else panic("each open question has two moves")
+    if @may_change_after(start, move, edit budget) { return at / 2 }
   }
 
   none
 }
 
-// Whether this move makes the change, alone or followed by some of the others.
-fn Search.may_change_after(edit self, from: Position, at: Size, others: [Size]) -> Bool {
-  move = @moves[at]
-  masses =
-    List.filled_by(move.chances.size, cause => from.probabilities[cause] * move.chances[cause])
-  if not @ceiling.may_pass(@change.bar, from.belief, masses, @questions_left() - 1) { return false }
+// Whether this move makes the change, alone or followed by some of the untried ones. It doesn't
+// recurse, since a long run would overflow the caller's stack.
+fn Search.may_change_after(self, start: Fork, first: Size, edit budget: Limit) -> Bool {
+  var path = List<Fork>(), outcome = @try_move(start, first, edit budget)
+  loop {
+    match take outcome {
+      :may_change => return true
+      :dead_end => {}
+      :leads_to(fork) => path.push(fork)
+    }
 
-  belief = from.belief.updated(move.factors)
-  if belief.is_impossible() { return false }
-
-  is_confident = belief.is_confident(@guide, @change.advice, @guide.policy.required_confidence)
-  if is_confident == @change.is_gain { return true }
-
-  @replies.push(move.reply)
-
-  // allow(may-not-terminate): each level adds a reply, up to the question limit.
-  found = @questions_left() > 0 and @may_change(Position(belief), others)
-  _ = @replies.pop()
-  found
+    var fork = path.pop() else return false
+    outcome = :dead_end
+    if fork.open.pop() is some(move) {
+      outcome = @try_move(fork, move, edit budget)
+      path.push(fork)
+    }
+  }
 }
 
-type Option { move: Size, is_open: Bool, progress: F64 }
+type Outcome = may_change | dead_end | leads_to(Fork)
 
-// Whether some of these moves make the change. It's also true if the budget is too small to tell.
-fn Search.may_change(edit self, from: Position, moves: [Size]) -> Bool {
-  if moves.size > @budget { return true }
-  @budget -= moves.size
+// A move may also make the change if the budget is too small to tell.
+fn Search.try_move(self, from: Fork, at: Size, edit budget: Limit) -> Outcome {
+  move = @moves[at]
+  questions_left = from.questions_left - 1
+  masses =
+    List.filled_by(move.chances.size, cause => from.probabilities[cause] * move.chances[cause])
+  if not @ceiling.may_pass(@change.bar, from.belief, masses, questions_left) { return :dead_end }
 
-  var options = moves.map(move => Option {
-    move,
-    is_open: is_open(@moves[move].question, @replies),
-    progress: @change.progress(from.probabilities, @moves[move]),
-  })
+  belief = from.belief.updated(move.factors)
+  if belief.is_impossible() { return :dead_end }
 
-  options.sort_by(option => (not option.is_open, -option.progress))
+  is_confident = belief.is_confident(@guide, @change.advice, @guide.policy.required_confidence)
+  if is_confident == @change.is_gain { return :may_change }
+  if questions_left <= 0 { return :dead_end }
 
-  // The order of answers doesn't affect a belief. So once a move has failed here, so has every run
-  // that makes it later, and the moves after it can leave it out.
-  order = options.map(option => option.move)
-  for at, option in options {
-    if option.is_open and @may_change_after(from, option.move, order[at + 1..]) { return true }
-  }
+  budget = Limit.of(budget - from.open.size - from.waiting.size) else return :may_change
+  :leads_to(@fork_after(from, move.reply, belief))
+}
 
-  false
+// The fork that a reply leads to, given the belief after it.
+fn Search.fork_after(self, from: Fork, reply: Reply, take belief: Belief) -> Fork {
+  var open = from.open.filter(at => @moves[at].question.id != reply.question)
+    + from.waiting.filter(at => @moves[at].question.prerequisite == reply)
+  waiting = from.waiting.filter(at => @moves[at].question.prerequisite != reply)
+
+  probabilities = belief.probabilities()
+  open.sort_by(at => @change.progress(probabilities, @moves[at]))
+  Fork { belief, probabilities, questions_left: from.questions_left - 1, open, waiting }
 }

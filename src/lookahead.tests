@@ -1,4 +1,5 @@
 import ./catalog { Limit, Policy }
+import ./conversation { is_open }
 import ./helpers { Sign, cause, guide_of, said, sign, usual_policy, worm_or_drought }
 
 // The first open question, in the catalog's order, that's worth asking.

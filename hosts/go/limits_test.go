@@ -38,9 +38,55 @@ func chain(count int, telling string) setup {
 	return s
 }
 
+func answerAll(questions []Question, answer Answer) []Reply {
+	var replies []Reply
+	for _, question := range questions {
+		replies = append(replies, Reply{question.ID, answer})
+	}
+	return replies
+}
+
 func TestLongChainIsRated(t *testing.T) {
 	expectEqual(t, assess(t, chain(3000, "q0").mustLoad(t)).Step, Ask{"q0"})
 	expectEqual(t, assess(t, chain(3000, "none").mustLoad(t)).Step, Refer{NothingWorthAsking})
+}
+
+func TestLongChainIsFollowedToItsEnd(t *testing.T) {
+	s := chain(2000, "q1999")
+	s.causes[0].Prior, s.causes[1].Prior = math.MaxInt, math.MaxInt
+	for i := range s.questions {
+		s.questions[i].Effort = math.MaxInt
+	}
+
+	replies := answerAll(s.questions, Yes)
+	for _, limit := range []int{0, 1, math.MaxInt} {
+		s.policy.LookaheadLimit = limit
+		guide := s.mustLoad(t)
+		expectEqual(t, assess(t, guide).Step, Ask{"q0"})
+		expectEqual(t, assess(t, guide, replies[:1999]...).Step, Ask{"q1999"})
+		expectEqual(t, assess(t, guide, replies...).Step, Advise{"spray", 0.9})
+	}
+}
+
+func TestLongConversationStaysExact(t *testing.T) {
+	s := alike(2001, 9999, 1)
+	s.causes[0].Prior, s.causes[1].Prior = math.MaxInt, math.MaxInt
+	s.policy.HedgeConfidence = 9999
+	guide := s.mustLoad(t)
+
+	// The worm becomes far too unlikely for a float, and the rest of the answers bring it back.
+	against, favoring := answerAll(s.questions[:1000], ProbablyNot), answerAll(s.questions[1000:2000], Probably)
+	expectEqual(t, assess(t, guide, against...), Assessment{
+		Step:    Ask{"q1000"},
+		Ranking: []RankedCause{{"drought", "mulch", 1, against}, {"worm", "spray", 0, nil}},
+	})
+
+	even := append(against, favoring...)
+	expectEqual(t, assess(t, guide, even...), Assessment{
+		Step:    Ask{"q2000"},
+		Ranking: []RankedCause{{"worm", "spray", 0.5, favoring}, {"drought", "mulch", 0.5, against}},
+	})
+	expectEqual(t, assess(t, guide, append(even, Reply{"q2000", Yes})...).Step, Advise{"spray", 0.9999})
 }
 
 func pick[T any](random *rand.Rand, choices ...T) T { return choices[random.IntN(len(choices))] }
