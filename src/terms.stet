@@ -93,6 +93,25 @@ pub spec fn has_ample_advice(guide: Guide, replies: [Reply]) -> Bool {
     and any cause in guide.causes { reaches(guide, replies, cause.advice, ample) }
 }
 
+// That an advice has the required confidence, or that it hasn't.
+pub spec data Goal { advice: Text, is_confident: Bool }
+
+// Replies that no cause allows meet no goal.
+pub spec fn meets(guide: Guide, replies: [Reply], goal: Goal) -> Bool {
+  exact_total(guide, replies) != 0
+    and reaches(guide, replies, goal.advice, guide.policy.required_confidence) == goal.is_confident
+}
+
+// The goal is met now, or would be after some more questions and answers that keep the rules.
+pub spec fn could_meet(guide: Guide, replies: [Reply], goal: Goal) -> Bool {
+  decreases max(guide.policy.question_limit - replies.size, 0)
+
+  meets(guide, replies, goal)
+    or (replies.size < guide.policy.question_limit and any next: Reply {
+      may_ask(guide.questions, replies, next.question) and could_meet(guide, replies + [next], goal)
+    })
+}
+
 // The reply is likelier under this cause than on average, weighted by the priors. By Bayes' rule,
 // that's just when the reply, alone, raises the cause's probability.
 pub spec fn is_evidence_for(guide: Guide, reply: Reply, cause: Int) -> Bool {

@@ -1,0 +1,318 @@
+// Proves that the lookahead's two shortcuts lose nothing. It tries only yes and no, and it tries
+// each set of answers in only one order. Nothing here is compiled.
+
+import ./catalog { Reply }
+import ./guide { Guide }
+import ./terms {
+  Goal, could_meet, exact_likelihood, exact_support, exact_total, exact_weight, may_ask, meets,
+}
+
+// Like `could_meet`, but each further reply has to be one of those allowed.
+pub spec fn could_meet_with(guide: Guide, replies: [Reply], goal: Goal, allowed: [Reply]) -> Bool {
+  decreases max(guide.policy.question_limit - replies.size, 0)
+
+  meets(guide, replies, goal)
+    or (replies.size < guide.policy.question_limit and any next in allowed {
+      may_ask(guide.questions, replies, next.question)
+        and could_meet_with(guide, replies + [next], goal, allowed)
+    })
+}
+
+pub spec fn is_answered(id: Str, replies: [Reply]) -> Bool {
+  any reply in replies { reply.question == id }
+}
+
+pub proof fn allow_all(guide: Guide, replies: [Reply], goal: Goal, allowed: [Reply]) {
+  decreases max(guide.policy.question_limit - replies.size, 0)
+
+  claim if could_meet_with(guide, replies, goal, allowed) { could_meet(guide, replies, goal) }
+
+  if replies.size >= guide.policy.question_limit { return }
+  prove every next in allowed {
+    if could_meet_with(guide, replies + [next], goal, allowed) {
+      could_meet(guide, replies + [next], goal)
+    }
+  } by {
+    allow_all(guide, replies + [next], goal, allowed)
+  }
+}
+
+// Replies to a question that's been answered are of no more use.
+pub proof fn drop_answered(
+  guide: Guide,
+  replies: [Reply],
+  goal: Goal,
+  allowed: [Reply],
+  kept: [Reply],
+) {
+  require every reply in allowed { kept.has(reply) or is_answered(reply.question, replies) }
+  decreases max(guide.policy.question_limit - replies.size, 0)
+
+  claim if could_meet_with(guide, replies, goal, allowed) {
+    could_meet_with(guide, replies, goal, kept)
+  }
+
+  if replies.size >= guide.policy.question_limit { return }
+  prove every next in allowed {
+    if could_meet_with(guide, replies + [next], goal, allowed) {
+      could_meet_with(guide, replies + [next], goal, kept)
+    }
+  } by {
+    drop_answered(guide, replies + [next], goal, allowed, kept)
+  }
+}
+
+// So many parts of the weights after one conversation, and so many of those after another.
+spec data Blend { a: List<Reply>, a_parts: Int, b: List<Reply>, b_parts: Int, scale: Int }
+
+// The weights after these replies are the blend's, and whatever may follow them may follow either
+// of its conversations.
+spec fn is_blend(guide: Guide, replies: [Reply], blend: Blend) -> Bool {
+  blend.scale > 0
+    and blend.a_parts >= 0
+    and blend.b_parts >= 0
+    and opens_as_much(blend.a, replies)
+    and opens_as_much(blend.b, replies)
+    and every at in 0..guide.causes.size {
+      blend.mixes(
+        exact_weight(guide, replies, at),
+        exact_weight(guide, blend.a, at),
+        exact_weight(guide, blend.b, at),
+      )
+    }
+}
+
+spec fn Blend.mixes(self, mixed: Int, a: Int, b: Int) -> Bool {
+  @scale * mixed == @a_parts * a + @b_parts * b
+}
+
+spec fn Blend.then(self, next: Reply) -> Blend { Blend { ..self, a: @a + [next], b: @b + [next] } }
+
+spec fn opens_as_much(other: [Reply], replies: [Reply]) -> Bool {
+  other.size == replies.size
+    and (every reply in other { is_answered(reply.question, replies) })
+    and every reply in replies {
+      if reply.answer is :yes | :no { other.has(reply) }
+    }
+}
+
+pub proof fn weight_after(guide: Guide, replies: [Reply], next: Reply) {
+  claim every at in 0..guide.causes.size {
+    exact_weight(guide, replies + [next], at)
+      == exact_weight(guide, replies, at) * exact_likelihood(guide, next, at)
+  }
+}
+
+proof fn blend_goes_on(guide: Guide, replies: [Reply], blend: Blend, next: Reply) {
+  require is_blend(guide, replies, blend)
+
+  claim is_blend(guide, replies + [next], blend.then(next))
+
+  weight_after(guide, replies, next)
+  weight_after(guide, blend.a, next)
+  weight_after(guide, blend.b, next)
+}
+
+proof fn support_is_part(guide: Guide, replies: [Reply], advice: Str) {
+  claim 0 <= exact_support(guide, replies, advice) <= exact_total(guide, replies)
+}
+
+proof fn blend_adds_up(guide: Guide, replies: [Reply], blend: Blend, advice: Str, count: Int) {
+  require is_blend(guide, replies, blend), 0 <= count <= guide.causes.size
+
+  spec causes = range_list(0, count)
+
+  claim blend.mixes(
+    causes.sum(at => exact_weight(guide, replies, at)),
+    causes.sum(at => exact_weight(guide, blend.a, at)),
+    causes.sum(at => exact_weight(guide, blend.b, at)),
+  )
+
+  claim blend.mixes(
+    causes.sum(at => if guide.causes[at].advice == advice {
+      exact_weight(guide, replies, at)
+    } else {
+      0
+    }),
+    causes.sum(at => if guide.causes[at].advice == advice {
+      exact_weight(guide, blend.a, at)
+    } else {
+      0
+    }),
+    causes.sum(at => if guide.causes[at].advice == advice {
+      exact_weight(guide, blend.b, at)
+    } else {
+      0
+    }),
+  )
+
+  if count > 0 { blend_adds_up(guide, replies, blend, advice, count - 1) }
+}
+
+spec fn surplus(guide: Guide, replies: [Reply], advice: Str) -> Int {
+  exact_support(guide, replies, advice) * 10_000
+    - exact_total(guide, replies) * guide.policy.required_confidence
+}
+
+// A blend can't be past a threshold unless one of its conversations is.
+proof fn blend_meets(guide: Guide, replies: [Reply], blend: Blend, goal: Goal) {
+  require is_blend(guide, replies, blend)
+
+  claim if meets(guide, replies, goal) {
+    meets(guide, blend.a, goal) or meets(guide, blend.b, goal)
+  }
+
+  blend_adds_up(guide, replies, blend, goal.advice, guide.causes.size)
+  spec total = exact_total(guide, replies)
+  (total_a, total_b) = (exact_total(guide, blend.a), exact_total(guide, blend.b))
+  prove blend.mixes(total, total_a, total_b)
+  prove blend.mixes(
+    exact_support(guide, replies, goal.advice),
+    exact_support(guide, blend.a, goal.advice),
+    exact_support(guide, blend.b, goal.advice),
+  )
+  prove blend.mixes(
+    surplus(guide, replies, goal.advice),
+    surplus(guide, blend.a, goal.advice),
+    surplus(guide, blend.b, goal.advice),
+  )
+  support_is_part(guide, blend.a, goal.advice)
+  support_is_part(guide, blend.b, goal.advice)
+}
+
+proof fn blend_could_meet(
+  guide: Guide,
+  replies: [Reply],
+  blend: Blend,
+  goal: Goal,
+  allowed: [Reply],
+) {
+  require is_blend(guide, replies, blend)
+  decreases max(guide.policy.question_limit - replies.size, 0)
+
+  claim if could_meet_with(guide, replies, goal, allowed) {
+    could_meet_with(guide, blend.a, goal, allowed) or could_meet_with(guide, blend.b, goal, allowed)
+  }
+
+  blend_meets(guide, replies, blend, goal)
+  if replies.size >= guide.policy.question_limit { return }
+
+  prove every next in allowed {
+    if may_ask(guide.questions, replies, next.question) {
+      may_ask(guide.questions, blend.a, next.question)
+        and may_ask(guide.questions, blend.b, next.question)
+    }
+  }
+
+  prove every next in allowed {
+    if could_meet_with(guide, replies + [next], goal, allowed) {
+      could_meet_with(guide, blend.a + [next], goal, allowed)
+        or could_meet_with(guide, blend.b + [next], goal, allowed)
+    }
+  } by {
+    blend_goes_on(guide, replies, blend, next)
+    blend_could_meet(guide, replies + [next], blend.then(next), goal, allowed)
+  }
+}
+
+pub spec fn yes_to(question: Str) -> Reply { Reply { question, answer: :yes } }
+pub spec fn no_to(question: Str) -> Reply { Reply { question, answer: :no } }
+
+// Any other answer is a blend of a yes and a no.
+pub proof fn yes_or_no_will_do(
+  guide: Guide,
+  replies: [Reply],
+  next: Reply,
+  goal: Goal,
+  allowed: [Reply],
+) {
+  spec yes = yes_to(next.question)
+  spec no = no_to(next.question)
+
+  claim if could_meet_with(guide, replies + [next], goal, allowed) {
+    could_meet_with(guide, replies + [yes], goal, allowed)
+      or could_meet_with(guide, replies + [no], goal, allowed)
+  }
+
+  if next.answer is :yes | :no { return }
+
+  trust = guide.policy.hedge_confidence
+  (a_parts, b_parts, scale) = match next.answer {
+    :probably => (trust, 10_000 - trust, 1)
+    :probably_not => (10_000 - trust, trust, 1)
+    else => (1, 1, 10_000)
+  }
+
+  blend = Blend { a: replies + [yes], a_parts, b: replies + [no], b_parts, scale }
+  prove every at in 0..guide.causes.size {
+    blend.mixes(
+      exact_likelihood(guide, next, at),
+      exact_likelihood(guide, yes, at),
+      exact_likelihood(guide, no, at),
+    )
+  }
+
+  weight_after(guide, replies, next)
+  weight_after(guide, replies, yes)
+  weight_after(guide, replies, no)
+  blend_could_meet(guide, replies + [next], blend, goal, allowed)
+}
+
+proof fn swap_replies(
+  guide: Guide,
+  replies: [Reply],
+  one: Reply,
+  other: Reply,
+  goal: Goal,
+  allowed: [Reply],
+) {
+  spec swapped = replies + [other] + [one]
+
+  claim if could_meet_with(guide, replies + [one] + [other], goal, allowed) {
+    could_meet_with(guide, swapped, goal, allowed)
+  }
+
+  weight_after(guide, replies, one)
+  weight_after(guide, replies + [one], other)
+  weight_after(guide, replies, other)
+  weight_after(guide, replies + [other], one)
+
+  blend = Blend { a: swapped, a_parts: 1, b: swapped, b_parts: 0, scale: 1 }
+  blend_could_meet(guide, replies + [one] + [other], blend, goal, allowed)
+}
+
+// A run that uses a reply to an open question may as well begin with it.
+pub proof fn first_or_never(
+  guide: Guide,
+  replies: [Reply],
+  first: Reply,
+  goal: Goal,
+  allowed: [Reply],
+  rest: [Reply],
+) {
+  require may_ask(guide.questions, replies, first.question)
+  require every reply in allowed { reply == first or rest.has(reply) }
+  decreases max(guide.policy.question_limit - replies.size, 0)
+
+  spec either = could_meet_with(guide, replies, goal, rest)
+    or (replies.size < guide.policy.question_limit
+      and could_meet_with(guide, replies + [first], goal, rest))
+
+  claim if could_meet_with(guide, replies, goal, allowed) { either }
+
+  if replies.size >= guide.policy.question_limit { return }
+  prove every next in allowed {
+    if may_ask(guide.questions, replies, next.question)
+        and could_meet_with(guide, replies + [next], goal, allowed) {
+      either
+    }
+  } by {
+    if next.question == first.question {
+      drop_answered(guide, replies + [next], goal, allowed, rest)
+    } else {
+      first_or_never(guide, replies + [next], first, goal, allowed, rest)
+      swap_replies(guide, replies, next, first, goal, rest)
+      prove may_ask(guide.questions, replies + [first], next.question)
+    }
+  }
+}
