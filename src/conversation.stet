@@ -1,6 +1,7 @@
 // Which questions may be asked, given the replies so far.
 
 import ./catalog { Limit, Question, Reply }
+import ./terms { may_ask }
 
 pub fn was_asked(id: Str, replies: [Reply]) -> Bool { replies.any(reply => reply.question == id) }
 
@@ -10,18 +11,77 @@ pub fn is_open(question: Question, replies: [Reply]) -> Bool {
   not was_asked(question.id, replies)
 }
 
+pub spec fn are_the_open(questions: [Question], replies: [Reply], open: [Question]) -> Bool {
+  (every one in open { questions.has(one) and may_ask(questions, replies, one.id) })
+    and every one in questions {
+      if may_ask(questions, replies, one.id) { open.has(one) }
+    }
+}
+
+// The follow-ups that are this many steps on from the open questions.
+pub spec fn follow_ups_at(questions: [Question], open: [Question], steps: Int) -> [Question] {
+  if steps <= 0 { return open }
+  parents = follow_ups_at(questions, open, steps - 1)
+  questions.filter(one => {
+    one.prerequisite is some(needed) and parents.any(parent => parent.id == needed.question)
+  })
+}
+
 // The open questions, and then the follow-ups that `count` more questions are enough to reach.
 pub fn askable_within(questions: [Question], open: [Question], count: Int) -> List<Question> {
+  claim begins_with_open(questions, open, result)
+  claim every steps in 0..count {
+    every one in follow_ups_at(questions, open, steps) { result.has(one) }
+  }
+
   var askable = copy open, level = copy open
-  for _ in 1..count {
-    parents = Set.of(level.map(question => question.id))
-    level =
-      questions.filter(one => one.prerequisite is some(needed) and parents.has(needed.question))
-    if level.is_empty() { break }
+  for steps in 1..count {
+    invariant level == follow_ups_at(questions, open, steps - 1)
+    invariant begins_with_open(questions, open, askable)
+    invariant every one in level { askable.has(one) }
+    invariant every done in 0..steps {
+      every one in follow_ups_at(questions, open, done) { askable.has(one) }
+    }
+
+    level = follow_ups(questions, level)
+    if level.is_empty() {
+      prove every later in steps..count { follow_ups_at(questions, open, later).is_empty() } by {
+        follow_ups_end(questions, open, steps, later)
+      }
+
+      break
+    }
+
     askable.extend(level)
   }
 
   askable
+}
+
+// Each of the rest is a follow-up to one that's before it.
+pub spec fn begins_with_open(questions: [Question], open: [Question], askable: [Question]) -> Bool {
+  open.is_prefix_of(askable) and every at in open.size..askable.size {
+    questions.has(askable[at])
+      and askable[at].prerequisite is some(needed)
+      and any parent in 0..at { askable[parent].id == needed.question }
+  }
+}
+
+fn follow_ups(questions: [Question], parents: [Question]) -> List<Question> {
+  claim result == questions.filter(one => {
+    one.prerequisite is some(needed) and parents.any(parent => parent.id == needed.question)
+  })
+
+  ids = Set.of(parents.map(parent => parent.id))
+  questions.filter(one => one.prerequisite is some(needed) and ids.has(needed.question))
+}
+
+proof fn follow_ups_end(questions: [Question], open: [Question], steps: Int, later: Int) {
+  require 0 <= steps <= later, follow_ups_at(questions, open, steps).is_empty()
+
+  claim follow_ups_at(questions, open, later).is_empty()
+
+  if steps < later { follow_ups_end(questions, open, steps, later - 1) }
 }
 
 pub type BadConversation =

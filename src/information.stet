@@ -2,7 +2,7 @@
 
 import ./belief { Belief, likelihoods }
 import ./catalog { Answer, Question, Reply, certain }
-import ./conversation { is_open }
+import ./conversation { are_the_open, is_open }
 import ./guide { Guide }
 
 // The open questions, best first. What counts is information about the advice, since it doesn't
@@ -10,6 +10,8 @@ import ./guide { Guide }
 // causes breaks ties, because two signs may decide the advice together when neither says anything
 // alone.
 pub fn best_first(guide: Guide, replies: [Reply], belief: Belief) -> List<Question> {
+  claim are_the_open(guide.questions, replies, result)
+
   probabilities = belief.probabilities()
   questions_left = guide.policy.question_limit - replies.size
   by_advice = advice_groups(guide)

@@ -1,10 +1,12 @@
-// Proves that the lookahead's two shortcuts lose nothing. It tries only yes and no, and it tries
-// each set of answers in only one order. Nothing here is compiled.
+// Proves that the lookahead's shortcuts lose nothing. It tries only yes and no, only to the
+// questions that are in reach, and each set of answers in only one order. Nothing here is compiled.
 
-import ./catalog { Reply }
+import ./catalog { Question, Reply }
+import ./conversation { are_the_open, begins_with_open, follow_ups_at }
 import ./guide { Guide }
 import ./terms {
-  Goal, could_meet, exact_likelihood, exact_support, exact_total, exact_weight, may_ask, meets,
+  Goal, could_meet, exact_likelihood, exact_support, exact_total, exact_weight, keeps_the_rules,
+  may_ask, meets,
 }
 
 // Like `could_meet`, but each further reply has to be one of those allowed.
@@ -314,5 +316,93 @@ pub proof fn first_or_never(
       swap_replies(guide, replies, next, first, goal, rest)
       prove may_ask(guide.questions, replies + [first], next.question)
     }
+  }
+}
+
+// Every question that's open now is at most so many steps on from those that were open at first.
+spec fn is_within(guide: Guide, replies: [Reply], open: [Question], most: Int) -> Bool {
+  every one in guide.questions {
+    if may_ask(guide.questions, replies, one.id) {
+      any steps in 0..=most { follow_ups_at(guide.questions, open, steps).has(one) }
+    }
+  }
+}
+
+proof fn one_step_on(guide: Guide, replies: [Reply], next: Reply, open: [Question], most: Int) {
+  require is_within(guide, replies, open, most), may_ask(guide.questions, replies, next.question)
+
+  claim is_within(guide, replies + [next], open, most + 1)
+
+  prove every steps in 0..=most {
+    if follow_ups_at(guide.questions, open, steps).any(parent => parent.id == next.question) {
+      every one in guide.questions {
+        if one.prerequisite == next { follow_ups_at(guide.questions, open, steps + 1).has(one) }
+      }
+    }
+  }
+}
+
+// `taken` is how many of the replies came after the time when `open` were the open questions.
+pub proof fn those_in_reach_will_do(
+  guide: Guide,
+  replies: [Reply],
+  goal: Goal,
+  allowed: [Reply],
+  open: [Question],
+  taken: Int,
+) {
+  require taken >= 0, is_within(guide, replies, open, taken)
+  require every steps in 0..taken + guide.policy.question_limit - replies.size {
+    every one in follow_ups_at(guide.questions, open, steps) {
+      allowed.has(yes_to(one.id)) and allowed.has(no_to(one.id))
+    }
+  }
+
+  decreases max(guide.policy.question_limit - replies.size, 0)
+
+  claim if could_meet(guide, replies, goal) { could_meet_with(guide, replies, goal, allowed) }
+
+  if replies.size >= guide.policy.question_limit { return }
+  prove every next: Reply {
+    if may_ask(guide.questions, replies, next.question)
+        and could_meet(guide, replies + [next], goal) {
+      could_meet_with(guide, replies, goal, allowed)
+    }
+  } by {
+    one_step_on(guide, replies, next, open, taken)
+    those_in_reach_will_do(guide, replies + [next], goal, allowed, open, taken + 1)
+    yes_or_no_will_do(guide, replies, next, goal, allowed)
+    prove allowed.has(yes_to(next.question)) and allowed.has(no_to(next.question))
+  }
+}
+
+// The question hasn't been answered, and nor has its prerequisite been met.
+pub spec fn is_waiting(guide: Guide, replies: [Reply], question: Question) -> Bool {
+  guide.questions.has(question)
+    and not is_answered(question.id, replies)
+    and question.prerequisite is some(needed)
+    and not replies.has(needed)
+}
+
+pub proof fn follow_ups_wait(
+  guide: Guide,
+  replies: [Reply],
+  open: [Question],
+  askable: [Question],
+  count: Int,
+) {
+  require keeps_the_rules(guide.questions, guide.policy.question_limit, replies)
+  require are_the_open(guide.questions, replies, open),
+    begins_with_open(guide.questions, open, askable)
+  require open.size <= count <= askable.size
+
+  claim every at in open.size..count { is_waiting(guide, replies, askable[at]) }
+
+  if count == open.size { return }
+  follow_ups_wait(guide, replies, open, askable, count - 1)
+  prove every at in 0..count - 1 { not is_answered(askable[at].id, replies) }
+  prove askable[count - 1].prerequisite is some(needed) and not replies.has(needed)
+  prove every at in 0..replies.size {
+    not may_ask(guide.questions, replies[..at], askable[count - 1].id)
   }
 }
