@@ -6,10 +6,12 @@ import ./src/catalog { Reply }
 import ./src/conversation { BadConversation, check_replies }
 import ./src/guide { Guide }
 import ./src/information { best_first }
-import ./src/lookahead { first_worth_asking }
+import ./src/lookahead { ceiling_was_right, first_worth_asking }
 import ./src/ranking { RankedCause, rank }
+import ./src/runs { settled_for_good }
 import ./src/terms {
-  exact_support, exact_total, has_ample_advice, is_fraction, keeps_the_rules, may_ask, reaches,
+  always_reaches, exact_support, exact_total, has_ample_advice, is_fraction, keeps_the_rules,
+  may_ask, never_reaches, reaches,
 }
 
 pub type Referral = limit_reached | nothing_worth_asking | no_cause_fits
@@ -43,6 +45,16 @@ export fn assess(guide: Guide, replies: [Reply]) -> Assessment fails BadConversa
     every cause in guide.causes { not reaches(guide, replies, cause.advice, required) }
   }
 
+  // A farmer isn't referred while some answers could still lead to advice.
+  claim if succeeds and result.step is :refer(_) and ceiling_was_right() {
+    every cause in guide.causes { never_reaches(guide, replies, cause.advice) }
+  }
+
+  // Unless its confidence is ample, advice isn't given while some answers could still undo it.
+  claim if succeeds and result.step is :advise(advice) and ceiling_was_right() {
+    has_ample_advice(guide, replies) or always_reaches(guide, replies, advice.id)
+  }
+
   // A referral gives the true reason.
   claim if succeeds {
     (result.step is :refer(:no_cause_fits)) == (exact_total(guide, replies) == 0)
@@ -62,14 +74,10 @@ export fn assess(guide: Guide, replies: [Reply]) -> Assessment fails BadConversa
 }
 
 fn next_step(guide: Guide, replies: [Reply]) -> Step {
+  proved require keeps_the_rules(guide.questions, guide.policy.question_limit, replies)
+
   belief = Belief(guide, replies)
-
-  // The belief's weights are Bayes' rule's, so the two agree on which advice is confident.
-  spec required = guide.policy.required_confidence
-  prove every cause in guide.causes {
-    belief.gives(guide, cause.advice, required) == reaches(guide, replies, cause.advice, required)
-  }
-
+  proof settled_for_good(guide, replies)
   if belief.is_impossible() { return :refer(:no_cause_fits) }
 
   policy = guide.policy

@@ -156,6 +156,16 @@ pub fn Belief.advice_at(self, guide: Guide, needed: Confidence) -> Advice? {
   none
 }
 
+// The belief's weights are Bayes' rule's, so the two agree on what's confident.
+pub proof fn Belief.agrees_with_terms(self, guide: Guide, replies: [Reply]) {
+  require @follows(guide, replies)
+
+  claim @total_value() == exact_total(guide, replies)
+  claim every advice: Text {
+    @support_value(guide, advice) == exact_support(guide, replies, advice)
+  }
+}
+
 pub proof fn dont_know_keeps_belief(
   guide: Guide,
   replies: [Reply],

@@ -4,11 +4,33 @@
 // Only yes and no need trying. Any other answer leaves the belief somewhere between those two and
 // opens no follow-up, so it can't cross a threshold that neither of them crosses.
 
+part proofs/lookahead
+
 import ./belief { Belief, Likelihood, likelihoods }
 import ./catalog { Answer, Limit, Question, Reply, certain }
 import ./ceiling { Ceiling }
-import ./conversation { askable_within }
+import ./conversation { are_the_open, askable_within }
 import ./guide { Guide }
+import ./runs { could_meet_with, is_answered, is_waiting, no_to, yes_to }
+import ./terms {
+  Goal, could_meet, exact_likelihood, exact_support, exact_total, is_settled, keeps_the_rules,
+  may_ask, meets, reaches,
+}
+
+// Each time that the ceiling ruled a change out, no answers could have made it. The ceiling works
+// in floats, so this is tested and not proved, and it's a condition of the claims that rely on it.
+pub spec fn ceiling_was_right() -> Bool {
+  (every Search.rules_out(search, from) returned is_out {
+    if is_out {
+      not could_meet(search.guide, from.replies, search.change.goal())
+    }
+  })
+    and every Search.rules_out_after(search, from, move) returned is_out {
+      if is_out {
+        not could_meet(search.guide, from.replies + [move.reply], search.change.goal())
+      }
+    }
+}
 
 // The candidates are all of the open questions, and this is the position of the first that begins
 // such a run. The runs grow exponentially, so the policy limits how many are tried. After that, a
@@ -19,17 +41,32 @@ pub fn first_worth_asking(
   belief: Belief,
   candidates: [Question],
 ) -> Size? {
+  proved require keeps_the_rules(guide.questions, guide.policy.question_limit, replies)
+  proved require replies.size < guide.policy.question_limit
+  proved require belief.follows(guide, replies) and exact_total(guide, replies) != 0
+  proved require are_the_open(guide.questions, replies, candidates)
+
+  claim if result is none and ceiling_was_right() { is_settled(guide, replies) }
+
   depth = guide.policy.question_limit - replies.size
-  moves = firm_moves(guide, askable_within(guide.questions, candidates, depth))
+  askable = askable_within(guide.questions, candidates, depth)
+  moves = firm_moves(guide, askable)
   chances = moves.map(move => move.chances)
-  start = Fork.first(belief, moves.size, 2 * candidates.size, depth)
+  start = Fork.first(replies, belief, moves.size, 2 * candidates.size, depth)
+  proof start_has_every_run(guide, candidates, askable, moves, start)
 
   var first: Size? = none, budget: Limit = guide.policy.lookahead_limit
-  for change in possible_changes(guide, belief) {
-    ceiling = Ceiling(change.rising, chances, depth)
-    if not ceiling.may_pass(change.bar, belief, start.probabilities, depth) { continue }
+  changes = possible_changes(guide, belief)
+  proof belief.agrees_with_terms(guide, replies)
+  for at, change in changes {
+    invariant if first is some(best) { best < candidates.size }
+    invariant if first is none and ceiling_was_right() {
+      every done in changes[..at] { not could_meet(guide, replies, done.goal()) }
+    }
 
-    search = Search { guide, moves, change, ceiling }
+    search = Search { guide, moves, change, ceiling: Ceiling(change.rising, chances, depth) }
+    if search.rules_out(start) { continue }
+
     contenders = first else candidates.size
     first = search.first_to_change(start, contenders, edit budget) else first
     if first == 0 { break }
@@ -43,6 +80,8 @@ type Move { question: Question, reply: Reply, factors: List<Likelihood>, chances
 
 // A yes and then a no for each question.
 fn firm_moves(guide: Guide, questions: [Question]) -> List<Move> {
+  claim are_firm_moves(guide, questions, result)
+
   questions.flat_map(question => [Answer.yes, Answer.no].map(answer => {
     reply = Reply { question: question.id, answer }
     factors = likelihoods(guide, reply)
@@ -72,12 +111,26 @@ fn Change.new(guide: Guide, advice: Str, is_gain: Bool) -> Change {
 
 // The nearest comes first, since finding one that can happen usually ends the search.
 fn possible_changes(guide: Guide, belief: Belief) -> List<Change> {
+  proved require belief.weights.size == guide.causes.size
+  spec required = guide.policy.required_confidence
+
+  claim every change in result {
+    change.is_gain != belief.gives(guide, change.advice, required)
+      and guide.causes.any(cause => cause.advice == change.advice)
+  }
+
+  claim result.any(change => not change.is_gain)
+    or every cause in guide.causes { result.any(change => change.advice == cause.advice) }
+
   if belief.advice_at(guide, guide.policy.required_confidence) is some(advice) {
     return [Change(guide, advice.id, false)]
   }
 
   var supports = Map<Text, F64>()
   for at, probability in belief.probabilities() {
+    invariant every cause in guide.causes[..at] { supports.has(cause.advice) }
+    invariant every advice, _ in supports { guide.causes.any(cause => cause.advice == advice) }
+
     supports.get_or_insert(guide.causes[at].advice, 0.0) += probability
   }
 
@@ -100,6 +153,7 @@ fn Change.progress(self, probabilities: [F64], move: Move) -> F64 {
 // of answers doesn't affect a belief. So once a move has failed at a fork, so has every run that
 // makes it later, and the forks that follow can leave it out.
 type Fork {
+  replies: ProofOnly<List<Reply>>,
   belief: Belief,
   // The belief as floats, which are far quicker to work with.
   probabilities: List<F64>,
@@ -111,8 +165,15 @@ type Fork {
 }
 
 // The first `open_count` moves are open, and are to be tried in order.
-fn Fork.first(belief: Belief, move_count: Size, open_count: Size, questions_left: Int) -> Fork {
+fn Fork.first(
+  replies: [Reply],
+  belief: Belief,
+  move_count: Size,
+  open_count: Size,
+  questions_left: Int,
+) -> Fork {
   Fork {
+    replies: proof_only(replies),
     belief,
     probabilities: belief.probabilities(),
     questions_left,
@@ -124,65 +185,152 @@ fn Fork.first(belief: Belief, move_count: Size, open_count: Size, questions_left
 // A depth-first search for one change.
 type Search { guide: read Guide, moves: [Move], change: Change, ceiling: Ceiling }
 
+// Whether the ceiling shows that no run from this fork can make the change.
+fn Search.rules_out(self, from: Fork) -> Bool {
+  not @ceiling.may_pass(@change.bar, from.belief, from.probabilities, from.questions_left)
+}
+
+// The same, for the runs that begin with this move.
+fn Search.rules_out_after(self, from: Fork, move: Move) -> Bool {
+  masses =
+    List.filled_by(move.chances.size, cause => from.probabilities[cause] * move.chances[cause])
+  not @ceiling.may_pass(@change.bar, from.belief, masses, from.questions_left - 1)
+}
+
 // Which of the first `count` questions is the first to begin a run that makes the change. The
 // budget is how many more runs may be considered.
-fn Search.first_to_change(self, take start: Fork, count: Size, edit budget: Limit) -> Size? {
-  for at in 0..2 * count {
-    move = start.open.pop() else panic("each open question has two moves")
-    if @may_change_after(start, move, edit budget) { return at / 2 }
+fn Search.first_to_change(self, start: Fork, count: Size, edit budget: Limit) -> Size? {
+  proved require @is_at(start) and 2 * count <= start.open.size
+
+  claim if result is some(at) { at < count }
+  claim if result is none and 2 * count == start.open.size and ceiling_was_right() {
+    not @has_run(start)
   }
 
+  var rest = copy start
+  for at in 0..2 * count {
+    invariant @is_at(rest) and rest.replies == start.replies
+    invariant rest.open == start.open[..start.open.size - at]
+    invariant if @has_run(start) and ceiling_was_right() { @has_run(rest) }
+
+    if @next_may_change(edit rest, edit budget) { return at / 2 }
+  }
+
+  proof @run_needs_an_open_move(rest)
   none
 }
 
-// Whether this move makes the change, alone or followed by some of the untried ones. It doesn't
-// recurse, since a long run would overflow the caller's stack.
-fn Search.may_change_after(self, start: Fork, first: Size, edit budget: Limit) -> Bool {
-  var path = List<Fork>(), outcome = @try_move(start, first, edit budget)
+// Whether the fork's next move makes the change, alone or followed by some of the untried ones. It
+// doesn't recurse, since a long run would overflow the caller's stack.
+fn Search.next_may_change(self, edit start: Fork, edit budget: Limit) -> Bool {
+  proved require @is_at(start) and not start.open.is_empty()
+
+  claim @is_at(start) and start.has_moved_on(old start)
+  claim if not result and @has_run(old start) and ceiling_was_right() { @has_run(start) }
+
+  var path: List<Fork> = match @try_next(edit start, edit budget) {
+    :may_change => return true
+    :dead_end => return false
+    :leads_to(fork) => [fork]
+  }
+
   loop {
-    match take outcome {
-      :may_change => return true
-      :dead_end => {}
-      :leads_to(fork) => path.push(fork)
+    invariant every fork in path { @is_at(fork) }
+    invariant if @has_run(old start) and ceiling_was_right() {
+      @has_run(start) or any fork in path { @has_run(fork) }
     }
 
     var fork = path.pop() else return false
-    outcome = :dead_end
-    if fork.open.pop() is some(move) {
-      outcome = @try_move(fork, move, edit budget)
-      path.push(fork)
+    proof @run_needs_an_open_move(fork)
+    if fork.open.is_empty() { continue }
+
+    outcome = @try_next(edit fork, edit budget)
+    path.push(fork)
+    match take outcome {
+      :may_change => return true
+      :dead_end => {}
+      :leads_to(next) => path.push(next)
     }
   }
 }
 
 type Outcome = may_change | dead_end | leads_to(Fork)
 
-// A move may also make the change if the budget is too small to tell.
-fn Search.try_move(self, from: Fork, at: Size, edit budget: Limit) -> Outcome {
-  move = @moves[at]
-  questions_left = from.questions_left - 1
-  masses =
-    List.filled_by(move.chances.size, cause => from.probabilities[cause] * move.chances[cause])
-  if not @ceiling.may_pass(@change.bar, from.belief, masses, questions_left) { return :dead_end }
+// Takes the fork's next move. That also "may change" if the budget is too small to tell.
+fn Search.try_next(self, edit from: Fork, edit budget: Limit) -> Outcome {
+  proved require @is_at(from) and not from.open.is_empty()
+
+  claim @is_at(from) and from.has_moved_on(old from)
+  claim if result is :leads_to(next) { @is_at(next) }
+  claim if @has_run(old from) and not @has_run(from) and ceiling_was_right() {
+    result is :may_change or (result is :leads_to(next) and @has_run(next))
+  }
+
+  spec before = from
+  move = @moves[from.open.pop() else panic("a move is open")]
+  proof @run_begins_with_it_or_skips_it(before, from, move.reply)
+  if @rules_out_after(from, move) { return :dead_end }
 
   belief = from.belief.updated(move.factors)
+  proof runs.weight_after(@guide, from.replies, move.reply)
+  proof belief.agrees_with_terms(@guide, from.replies + [move.reply])
   if belief.is_impossible() { return :dead_end }
 
   is_confident = belief.is_confident(@guide, @change.advice, @guide.policy.required_confidence)
   if is_confident == @change.is_gain { return :may_change }
-  if questions_left <= 0 { return :dead_end }
+  if from.questions_left <= 1 { return :dead_end }
+  if not spend(edit budget, from.open.size + from.waiting.size) { return :may_change }
 
-  budget = Limit.of(budget - from.open.size - from.waiting.size) else return :may_change
   :leads_to(@fork_after(from, move.reply, belief))
+}
+
+fn spend(edit budget: Limit, cost: Size) -> Bool {
+  if cost > budget { return false }
+  budget -= cost
+  true
 }
 
 // The fork that a reply leads to, given the belief after it.
 fn Search.fork_after(self, from: Fork, reply: Reply, take belief: Belief) -> Fork {
+  spec longer = from.replies + [reply]
+
+  proved require @is_at(from) and from.questions_left > 1
+  proved require may_ask(@guide.questions, from.replies, reply.question)
+  proved require belief.follows(@guide, longer)
+
+  claim result.replies == longer and result.is_right(@guide, @moves)
+  claim if could_meet_with(@guide, longer, @change.goal(), from.untried(@moves)) {
+    @has_run(result)
+  }
+
   var open = from.open.filter(at => @moves[at].question.id != reply.question)
     + from.waiting.filter(at => @moves[at].question.prerequisite == reply)
   waiting = from.waiting.filter(at => @moves[at].question.prerequisite != reply)
 
+  prove every at in from.waiting { @moves[at].question.id != reply.question }
+  prove every at in open {
+    at < @moves.size and may_ask(@guide.questions, longer, @moves[at].question.id)
+  }
+
+  prove every at in waiting {
+    at < @moves.size and is_waiting(@guide, longer, @moves[at].question)
+  }
+
   probabilities = belief.probabilities()
   open.sort_by(at => @change.progress(probabilities, @moves[at]))
-  Fork { belief, probabilities, questions_left: from.questions_left - 1, open, waiting }
+
+  questions_left = from.questions_left - 1
+  next = Fork { replies: proof_only(longer), belief, probabilities, questions_left, open, waiting }
+  prove every at in from.open + from.waiting {
+    (next.open + next.waiting).has(at) or @moves[at].reply.question == reply.question
+  }
+
+  proof runs.drop_answered(
+    @guide,
+    longer,
+    @change.goal(),
+    from.untried(@moves),
+    next.untried(@moves),
+  )
+  next
 }

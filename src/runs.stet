@@ -5,8 +5,8 @@ import ./catalog { Question, Reply }
 import ./conversation { are_the_open, begins_with_open, follow_ups_at }
 import ./guide { Guide }
 import ./terms {
-  Goal, could_meet, exact_likelihood, exact_support, exact_total, exact_weight, keeps_the_rules,
-  may_ask, meets,
+  Goal, always_reaches, could_meet, exact_likelihood, exact_support, exact_total, exact_weight,
+  is_settled, keeps_the_rules, may_ask, may_become, meets, never_reaches, reaches,
 }
 
 // Like `could_meet`, but each further reply has to be one of those allowed.
@@ -37,6 +37,84 @@ pub proof fn allow_all(guide: Guide, replies: [Reply], goal: Goal, allowed: [Rep
   } by {
     allow_all(guide, replies + [next], goal, allowed)
   }
+}
+
+pub proof fn ruled_out_for_good(guide: Guide, replies: [Reply], goal: Goal) {
+  decreases max(guide.policy.question_limit - replies.size, 0)
+
+  claim if exact_total(guide, replies) == 0 { not could_meet(guide, replies, goal) }
+
+  if replies.size >= guide.policy.question_limit or exact_total(guide, replies) != 0 { return }
+  prove every at in 0..guide.causes.size { exact_weight(guide, replies, at) == 0 }
+  prove every next: Reply { not could_meet(guide, replies + [next], goal) } by {
+    weight_after(guide, replies, next)
+    ruled_out_for_good(guide, replies + [next], goal)
+  }
+}
+
+// Once a conversation is settled, each advice stays on its side of the required confidence.
+pub proof fn settled_for_good(guide: Guide, replies: [Reply]) {
+  spec required = guide.policy.required_confidence
+  spec is_over = is_settled(guide, replies)
+    or exact_total(guide, replies) == 0
+    or replies.size >= guide.policy.question_limit
+
+  claim every cause in guide.causes {
+    if is_over and reaches(guide, replies, cause.advice, required) {
+      always_reaches(guide, replies, cause.advice)
+    }
+  } by {
+    prove every other in guide.causes {
+      if reaches(guide, replies, other.advice, required) { other.advice == cause.advice }
+    } by {
+      one_advice_at_most(guide, replies, other.advice, cause.advice)
+    }
+
+    no_run_is_missed(guide, replies, Goal { advice: cause.advice, is_confident: false })
+  }
+
+  claim every cause in guide.causes {
+    if is_over and guide.causes.all(other => not reaches(guide, replies, other.advice, required)) {
+      never_reaches(guide, replies, cause.advice)
+    }
+  } by {
+    ruled_out_for_good(guide, replies, Goal { advice: cause.advice, is_confident: true })
+    no_run_is_missed(guide, replies, Goal { advice: cause.advice, is_confident: true })
+  }
+}
+
+// `could_meet` covers every way that a conversation may go on.
+proof fn no_run_is_missed(guide: Guide, replies: [Reply], goal: Goal) {
+  claim every later: List<Reply> {
+    if may_become(guide, replies, later) and meets(guide, later, goal) {
+      could_meet(guide, replies, goal)
+    }
+  } by {
+    met_from(guide, later, replies.size, goal)
+  }
+}
+
+proof fn met_from(guide: Guide, later: [Reply], count: Int, goal: Goal) {
+  require keeps_the_rules(guide.questions, guide.policy.question_limit, later)
+  require meets(guide, later, goal), 0 <= count <= later.size
+
+  claim could_meet(guide, later[..count], goal)
+
+  if count == later.size { return }
+  met_from(guide, later, count + 1, goal)
+  prove later[..count + 1] == later[..count] + [later[count]]
+}
+
+proof fn one_advice_at_most(guide: Guide, replies: [Reply], one: Str, other: Str) {
+  spec required = guide.policy.required_confidence
+
+  claim if reaches(guide, replies, one, required) and reaches(guide, replies, other, required) {
+    one == other
+  }
+
+  prove one == other
+    or exact_support(guide, replies, one) + exact_support(guide, replies, other)
+      <= exact_total(guide, replies)
 }
 
 // Replies to a question that's been answered are of no more use.

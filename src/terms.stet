@@ -93,6 +93,29 @@ pub spec fn has_ample_advice(guide: Guide, replies: [Reply]) -> Bool {
     and any cause in guide.causes { reaches(guide, replies, cause.advice, ample) }
 }
 
+// The conversation could go on to be `later`, with answers that some cause allows.
+pub spec fn may_become(guide: Guide, replies: [Reply], later: [Reply]) -> Bool {
+  replies.is_prefix_of(later)
+    and keeps_the_rules(guide.questions, guide.policy.question_limit, later)
+    and exact_total(guide, later) != 0
+}
+
+pub spec fn never_reaches(guide: Guide, replies: [Reply], advice: Str) -> Bool {
+  every later: List<Reply> {
+    if may_become(guide, replies, later) {
+      not reaches(guide, later, advice, guide.policy.required_confidence)
+    }
+  }
+}
+
+pub spec fn always_reaches(guide: Guide, replies: [Reply], advice: Str) -> Bool {
+  every later: List<Reply> {
+    if may_become(guide, replies, later) {
+      reaches(guide, later, advice, guide.policy.required_confidence)
+    }
+  }
+}
+
 // That an advice has the required confidence, or that it hasn't.
 pub spec data Goal { advice: Text, is_confident: Bool }
 
@@ -110,6 +133,17 @@ pub spec fn could_meet(guide: Guide, replies: [Reply], goal: Goal) -> Bool {
     or (replies.size < guide.policy.question_limit and any next: Reply {
       may_ask(guide.questions, replies, next.question) and could_meet(guide, replies + [next], goal)
     })
+}
+
+// No more answers could change what the farmer is told. Either they can't take an advice's
+// confidence away, or they can't give it to any.
+pub spec fn is_settled(guide: Guide, replies: [Reply]) -> Bool {
+  (any cause in guide.causes {
+    not could_meet(guide, replies, Goal { advice: cause.advice, is_confident: false })
+  })
+    or every cause in guide.causes {
+      not could_meet(guide, replies, Goal { advice: cause.advice, is_confident: true })
+    }
 }
 
 // The reply is likelier under this cause than on average, weighted by the priors. By Bayes' rule,

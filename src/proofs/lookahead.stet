@@ -1,0 +1,138 @@
+// What the search's state means, and the lemmas that tie it to those in runs.stet.
+
+part of lookahead
+
+spec fn Change.goal(self) -> Goal { Goal { advice: @advice, is_confident: @is_gain } }
+
+spec fn Move.is_right(self, guide: Guide) -> Bool {
+  @reply.question == @question.id
+    and @factors.size == guide.causes.size
+    and every at in 0..@factors.size { @factors[at] == exact_likelihood(guide, @reply, at) }
+}
+
+spec fn are_firm_moves(guide: Guide, questions: [Question], moves: [Move]) -> Bool {
+  moves.size == 2 * questions.size and every at, move in moves {
+    move.is_right(guide)
+      and move.question == questions[at / 2]
+      and move.reply.answer == if at % 2 == 0 { :yes } else { :no }
+  }
+}
+
+// Each field is what the fork's replies say that it should be.
+spec fn Fork.is_right(self, guide: Guide, moves: [Move]) -> Bool {
+  @belief.follows(guide, @replies)
+    and 0 < @questions_left
+    and @questions_left == guide.policy.question_limit - @replies.size
+    and (every at in @open {
+      at < moves.size and may_ask(guide.questions, @replies, moves[at].question.id)
+    })
+    and every at in @waiting {
+      at < moves.size and is_waiting(guide, @replies, moves[at].question)
+    }
+}
+
+spec fn Fork.untried(self, moves: [Move]) -> [Reply] {
+  claim every at in @open + @waiting {
+    if at < moves.size { result.has(moves[at].reply) }
+  }
+
+  claim every reply in result {
+    any at in @open + @waiting { at < moves.size and moves[at].reply == reply }
+  }
+
+  (@open + @waiting).filter_map(at => moves.get(at)?.reply)
+}
+
+spec fn Fork.has_moved_on(self, before: Fork) -> Bool {
+  @replies == before.replies
+    and @waiting == before.waiting
+    and before.open.size > 0
+    and @open == before.open[..before.open.size - 1]
+}
+
+// The search may come to this fork, and the change hasn't been made there.
+spec fn Search.is_at(self, fork: Fork) -> Bool {
+  (every move in @moves { move.is_right(@guide) })
+    and fork.is_right(@guide, @moves)
+    and not meets(@guide, fork.replies, @change.goal())
+}
+
+// Some run of the fork's untried moves makes the change.
+spec fn Search.has_run(self, fork: Fork) -> Bool {
+  could_meet_with(@guide, fork.replies, @change.goal(), fork.untried(@moves))
+}
+
+proof fn start_has_every_run(
+  guide: Guide,
+  open: [Question],
+  askable: [Question],
+  moves: [Move],
+  start: Fork,
+) {
+  require keeps_the_rules(guide.questions, guide.policy.question_limit, start.replies)
+  require are_the_open(guide.questions, start.replies, open)
+  require conversation.begins_with_open(guide.questions, open, askable)
+  require every steps in 0..guide.policy.question_limit - start.replies.size {
+    every one in conversation.follow_ups_at(guide.questions, open, steps) { askable.has(one) }
+  }
+
+  require are_firm_moves(guide, askable, moves)
+  require start.open.size == 2 * open.size and start.waiting.size == moves.size - start.open.size
+  require every at, move in start.open { move == start.open.size - 1 - at }
+  require every at, move in start.waiting { move == start.open.size + at }
+
+  claim every at in start.waiting { is_waiting(guide, start.replies, moves[at].question) }
+  claim every goal: Goal {
+    if could_meet(guide, start.replies, goal) {
+      could_meet_with(guide, start.replies, goal, start.untried(moves))
+    }
+  }
+
+  runs.follow_ups_wait(guide, start.replies, open, askable, askable.size)
+
+  untried = start.untried(moves)
+  prove every at in 0..start.open.size { start.open[start.open.size - 1 - at] == at }
+  prove every at in start.open.size..moves.size { start.waiting[at - start.open.size] == at }
+  prove every at in 0..moves.size { untried.has(moves[at].reply) }
+  prove every at, one in askable {
+    moves[2 * at].reply == yes_to(one.id) and moves[2 * at + 1].reply == no_to(one.id)
+  }
+
+  prove every one in askable { untried.has(yes_to(one.id)) and untried.has(no_to(one.id)) }
+  prove every goal: Goal {
+    if could_meet(guide, start.replies, goal) {
+      could_meet_with(guide, start.replies, goal, untried)
+    }
+  } by {
+    runs.those_in_reach_will_do(guide, start.replies, goal, untried, open, 0)
+  }
+}
+
+proof fn Search.run_needs_an_open_move(self, fork: Fork) {
+  require @is_at(fork)
+
+  claim if fork.open.is_empty() { not @has_run(fork) }
+
+  prove every at in fork.waiting {
+    not may_ask(@guide.questions, fork.replies, @moves[at].reply.question)
+  }
+}
+
+proof fn Search.run_begins_with_it_or_skips_it(self, before: Fork, after: Fork, reply: Reply) {
+  require @is_at(before), after.has_moved_on(before)
+  require reply == @moves[before.open[before.open.size - 1]].reply
+
+  spec longer = before.replies + [reply]
+  spec goal = @change.goal()
+  spec rest = after.untried(@moves)
+
+  claim if @has_run(before) and not @has_run(after) {
+    could_meet_with(@guide, longer, goal, rest)
+      and could_meet(@guide, longer, goal)
+      and exact_total(@guide, longer) != 0
+  }
+
+  runs.first_or_never(@guide, before.replies, reply, goal, before.untried(@moves), rest)
+  runs.allow_all(@guide, longer, goal, rest)
+  runs.ruled_out_for_good(@guide, longer, goal)
+}
