@@ -1,4 +1,5 @@
-import ./catalog { Limit, Policy }
+import random
+import ./catalog { Policy }
 import ./conversation { is_open }
 import ./helpers { Sign, cause, guide_of, said, sign, usual_policy, worm_or_drought }
 
@@ -69,4 +70,107 @@ test "a large catalog of weak signs is ruled out without trying its runs" {
 
   likely_worm = [cause("worm", "spray", 20), cause("drought", "mulch")]
   expect chosen(guide_of(likely_worm, alike(100, [55, 45]), policy)) is none
+}
+
+// The tests from here on are of `ceiling_was_right`, which the proofs take as a condition.
+
+fn pick(edit rng: random.Rng, choices: [Int]) -> Int { choices[rng.below(choices.size)] }
+
+// Its numbers are round, which lands them on thresholds, or extreme, which strains a float. The
+// questions after the first four are all alike, so that answering them can round a cause to 0.
+fn random_guide(edit rng: random.Rng) -> Guide {
+  is_extreme = rng.below(2) == 0
+  priors: List<Int> = if is_extreme { [1, 9_999, Int.max_value()] } else { [1, 2, 3] }
+  chances: List<Int> = if is_extreme {
+    [0, 1, 5_000, 9_999, 10_000]
+  } else {
+    [0, 1_000, 2_000, 3_000, 6_000, 9_000]
+  }
+
+  causes = List.filled_by(
+    2 + rng.below(4),
+    at => cause("{at}", "advice{rng.below(3)}", pick(edit rng, priors)),
+  )
+  rows = List.filled_by(5, _ => causes.map(_ => pick(edit rng, chances)))
+  questions = List.filled_by(4 + pick(edit rng, [0, 1, 78, 82]), at => Question {
+    id: "{at}",
+    prerequisite: if 0 < at < 4 and rng.below(3) == 0 {
+      said("{rng.below(at)}", :yes)
+    } else {
+      none
+    },
+  })
+
+  policy = Policy {
+    question_limit: questions.size - rng.below(4),
+    required_confidence: pick(edit rng, [5_001, 6_000, 7_500, 8_000, 9_000, 9_999, 10_000]),
+  }
+
+  Guide.load(
+    causes,
+    questions,
+    policy,
+    (row, column) => rows[min(try row.to_int(), 4)][try column.to_int()],
+  )
+}
+
+// Tries every run in every order, in exact numbers, and returns whether one makes the change.
+fn Search.check_ceiling(self, replies: [Reply], belief: Belief) -> Bool {
+  if belief.is_impossible() { return false }
+
+  is_confident = belief.is_confident(@guide, @change.advice, @guide.policy.required_confidence)
+  if is_confident == @change.is_gain { return true }
+  if replies.size == @guide.policy.question_limit { return false }
+
+  fork = Fork.first(replies, belief, 0, 0, @guide.policy.question_limit - replies.size)
+  var is_possible = false
+  for move in @moves {
+    if not is_open(move.question, replies) { continue }
+    if @check_ceiling(replies + [move.reply], belief.updated(move.factors)) {
+      expect not @rules_out(fork) and not @rules_out_after(fork, move)
+      is_possible = true
+    }
+  }
+
+  is_possible
+}
+
+test "the ceiling never rules out a change that some run makes" (seed: u64) {
+  var rng = random.new(seed)
+  for _ in 0..5 {
+    guide = random_guide(edit rng)
+    replies = guide.questions[4..].map(question => said(question.id, :yes))
+    moves = firm_moves(guide, guide.questions[..4])
+    depth = guide.policy.question_limit - replies.size
+    for is_gain in [true, false] {
+      change = Change(guide, guide.causes[0].advice, is_gain)
+      ceiling = Ceiling(change.rising, moves.map(move => move.chances), depth)
+      _ = Search { guide, moves, change, ceiling }.check_ceiling(replies, Belief(guide, replies))
+    }
+  }
+}
+
+test "rounding never hides a long run that lands exactly on the required confidence" {
+  // Each yes moves the odds by a factor of 3, and floats run out from 3^-645 to 3^-678.
+  behind = each(1, 30, 300, 644, 660, 677, 700)
+  against = List.filled_by(behind, at => sign("dry{at}", [10, 30]))
+  policy = Policy { question_limit: 2 * behind + 1, required_confidence: 7_500 }
+  guide = guide_of(worm_or_drought, against + alike(behind + 1, [30, 10]), policy)
+  var replies = against.map(one => said(one.question.id, :yes))
+  expect chosen(guide, replies) == "q0"
+
+  moves = firm_moves(guide, guide.questions[behind..])
+  change = Change(guide, "spray", true)
+  ceiling = Ceiling(change.rising, moves.map(move => move.chances), behind + 1)
+  search = Search { guide, moves, change, ceiling }
+
+  var belief = Belief(guide, replies)
+  for move in moves.filter(move => move.reply.answer == :yes) {
+    fork = Fork.first(replies, belief, 0, 0, policy.question_limit - replies.size)
+    expect not search.rules_out(fork) and not search.rules_out_after(fork, move)
+    replies.push(move.reply)
+    belief = belief.updated(move.factors)
+  }
+
+  expect belief.probabilities() == [0.75, 0.25]
 }
