@@ -6,12 +6,12 @@ import ./src/catalog { Reply }
 import ./src/conversation { BadConversation, check_replies }
 import ./src/guide { Guide }
 import ./src/information { best_first }
-import ./src/lookahead { ceiling_was_right, first_worth_asking }
+import ./src/lookahead { ceiling_was_right, first_worth_asking, lookahead_ran_out }
 import ./src/ranking { RankedCause, rank }
 import ./src/runs { settled_for_good }
 import ./src/terms {
-  always_reaches, exact_support, exact_total, has_ample_advice, is_fraction, keeps_the_rules,
-  may_ask, never_reaches, reaches,
+  always_reaches, could_matter, exact_support, exact_total, has_ample_advice, is_fraction,
+  keeps_the_rules, may_ask, never_reaches, reaches,
 }
 
 pub type Referral = limit_reached | nothing_worth_asking | no_cause_fits
@@ -53,6 +53,12 @@ export fn assess(guide: Guide, replies: [Reply]) -> Assessment fails BadConversa
   // Unless its confidence is ample, advice isn't given while some answers could still undo it.
   claim if succeeds and result.step is :advise(advice) and ceiling_was_right() {
     has_ample_advice(guide, replies) or always_reaches(guide, replies, advice.id)
+  }
+
+  // A question is only asked if it could change what the farmer is told, or if the lookahead ran
+  // out before it could tell.
+  claim if succeeds and result.step is :ask(id) {
+    could_matter(guide, replies, id) or lookahead_ran_out()
   }
 
   // A referral gives the true reason.

@@ -13,8 +13,8 @@ import ./conversation { are_the_open, askable_within }
 import ./guide { Guide }
 import ./runs { could_meet_with, is_answered, is_waiting, no_to, yes_to }
 import ./terms {
-  Goal, could_meet, exact_likelihood, exact_support, exact_total, is_settled, keeps_the_rules,
-  may_ask, meets, reaches,
+  Goal, could_matter, could_meet, exact_likelihood, exact_support, exact_total, is_settled,
+  keeps_the_rules, may_ask, meets, reaches,
 }
 
 // Each time that the ceiling ruled a change out, no answers could have made it. The ceiling works
@@ -32,6 +32,8 @@ pub spec fn ceiling_was_right() -> Bool {
     }
 }
 
+pub spec fn lookahead_ran_out() -> Bool { spend returned false }
+
 // The candidates are all of the open questions, and this is the position of the first that begins
 // such a run. The runs grow exponentially, so the policy limits how many are tried. After that, a
 // candidate that isn't ruled out is worth asking.
@@ -47,6 +49,10 @@ pub fn first_worth_asking(
   proved require are_the_open(guide.questions, replies, candidates)
 
   claim if result is none and ceiling_was_right() { is_settled(guide, replies) }
+  claim if result is some(at) {
+    at < candidates.size
+      and (lookahead_ran_out() or could_matter(guide, replies, candidates[at].id))
+  }
 
   depth = guide.policy.question_limit - replies.size
   askable = askable_within(guide.questions, candidates, depth)
@@ -59,7 +65,11 @@ pub fn first_worth_asking(
   changes = possible_changes(guide, belief)
   proof belief.agrees_with_terms(guide, replies)
   for at, change in changes {
-    invariant if first is some(best) { best < candidates.size }
+    invariant if first is some(best) {
+      best < candidates.size
+        and (lookahead_ran_out() or could_matter(guide, replies, candidates[best].id))
+    }
+
     invariant if first is none and ceiling_was_right() {
       every done in changes[..at] { not could_meet(guide, replies, done.goal()) }
     }
@@ -203,6 +213,10 @@ fn Search.first_to_change(self, start: Fork, count: Size, edit budget: Limit) ->
   proved require @is_at(start) and 2 * count <= start.open.size
 
   claim if result is some(at) { at < count }
+  claim if result is some(at) and not lookahead_ran_out() {
+    @move_begins_a_run(start, 2 * at) or @move_begins_a_run(start, 2 * at + 1)
+  }
+
   claim if result is none and 2 * count == start.open.size and ceiling_was_right() {
     not @has_run(start)
   }
@@ -227,6 +241,7 @@ fn Search.next_may_change(self, edit start: Fork, edit budget: Limit) -> Bool {
 
   claim @is_at(start) and start.has_moved_on(old start)
   claim if not result and @has_run(old start) and ceiling_was_right() { @has_run(start) }
+  claim if result and not lookahead_ran_out() { @move_begins_a_run(old start, 0) }
 
   var path: List<Fork> = match @try_next(edit start, edit budget) {
     :may_change => return true
@@ -236,6 +251,10 @@ fn Search.next_may_change(self, edit start: Fork, edit budget: Limit) -> Bool {
 
   loop {
     invariant every fork in path { @is_at(fork) }
+    invariant every fork in path {
+      if could_meet(@guide, fork.replies, @change.goal()) { @move_begins_a_run(old start, 0) }
+    }
+
     invariant if @has_run(old start) and ceiling_was_right() {
       @has_run(start) or any fork in path { @has_run(fork) }
     }
@@ -244,6 +263,7 @@ fn Search.next_may_change(self, edit start: Fork, edit budget: Limit) -> Bool {
     proof @run_needs_an_open_move(fork)
     if fork.open.is_empty() { continue }
 
+    prove if @move_begins_a_run(fork, 0) { could_meet(@guide, fork.replies, @change.goal()) }
     outcome = @try_next(edit fork, edit budget)
     path.push(fork)
     match take outcome {
@@ -264,6 +284,11 @@ fn Search.try_next(self, edit from: Fork, edit budget: Limit) -> Outcome {
   claim if result is :leads_to(next) { @is_at(next) }
   claim if @has_run(old from) and not @has_run(from) and ceiling_was_right() {
     result is :may_change or (result is :leads_to(next) and @has_run(next))
+  }
+
+  claim if result is :may_change and not lookahead_ran_out() { @move_begins_a_run(old from, 0) }
+  claim if result is :leads_to(next) and could_meet(@guide, next.replies, @change.goal()) {
+    @move_begins_a_run(old from, 0)
   }
 
   spec before = from

@@ -146,6 +146,19 @@ pub spec fn is_settled(guide: Guide, replies: [Reply]) -> Bool {
     }
 }
 
+// Some answer to this question, alone or with others after it, takes an advice to the other side
+// of the required confidence.
+pub spec fn could_matter(guide: Guide, replies: [Reply], question: Str) -> Bool {
+  any next: Reply {
+    next.question == question and any cause in guide.causes {
+      could_meet(guide, replies + [next], Goal {
+        advice: cause.advice,
+        is_confident: not reaches(guide, replies, cause.advice, guide.policy.required_confidence),
+      })
+    }
+  }
+}
+
 // The reply is likelier under this cause than on average, weighted by the priors. By Bayes' rule,
 // that's just when the reply, alone, raises the cause's probability.
 pub spec fn is_evidence_for(guide: Guide, reply: Reply, cause: Int) -> Bool {

@@ -62,6 +62,13 @@ spec fn Search.has_run(self, fork: Fork) -> Bool {
   could_meet_with(@guide, fork.replies, @change.goal(), fork.untried(@moves))
 }
 
+// The change could be made after the fork's open move that has this turn. The next has turn 0.
+spec fn Search.move_begins_a_run(self, fork: Fork, turn: Int) -> Bool {
+  fork.open.get(fork.open.size - 1 - turn) is some(at)
+    and @moves.get(at) is some(move)
+    and could_meet(@guide, fork.replies + [move.reply], @change.goal())
+}
+
 proof fn start_has_every_run(
   guide: Guide,
   open: [Question],
