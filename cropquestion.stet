@@ -24,6 +24,7 @@ export fn assess(guide: Guide, replies: [Reply]) -> Assessment fails BadConversa
   spec limit = guide.policy.question_limit
   spec required = guide.policy.required_confidence
 
+  claim terminates
   claim succeeds == keeps_the_rules(guide.questions, limit, replies)
 
   // No question is repeated, asked before its prerequisite is met, or asked past the limit.

@@ -85,6 +85,8 @@ pub spec fn has_firm_prerequisites(questions: [Question]) -> Bool {
 }
 
 pub fn check_catalog(causes: [Cause], questions: [Question]) fails BadCatalog {
+  claim terminates
+  claim never panics
   claim if succeeds { has_distinct_causes(causes) and has_distinct_ids(questions) }
   claim if succeeds { has_firm_prerequisites(questions) }
 

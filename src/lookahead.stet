@@ -259,6 +259,8 @@ fn Search.next_may_change(self, edit start: Fork, edit budget: Limit) -> Bool {
       @has_run(start) or any fork in path { @has_run(fork) }
     }
 
+    decreases (budget + path.sum(fork => fork.open.size), path.size)
+
     var fork = path.pop() else return false
     proof @run_needs_an_open_move(fork)
     if fork.open.is_empty() { continue }
@@ -290,6 +292,8 @@ fn Search.try_next(self, edit from: Fork, edit budget: Limit) -> Outcome {
   claim if result is :leads_to(next) and could_meet(@guide, next.replies, @change.goal()) {
     @move_begins_a_run(old from, 0)
   }
+
+  claim budget + (if result is :leads_to(next) { next.open.size } else { 0 }) <= old budget
 
   spec before = from
   move = @moves[from.open.pop() else panic("a move is open")]
@@ -324,6 +328,7 @@ fn Search.fork_after(self, from: Fork, reply: Reply, take belief: Belief) -> For
   proved require belief.follows(@guide, longer)
 
   claim result.replies == longer and result.is_right(@guide, @moves)
+  claim result.open.size <= from.open.size + from.waiting.size
   claim if could_meet_with(@guide, longer, @change.goal(), from.untried(@moves)) {
     @has_run(result)
   }
