@@ -1,13 +1,13 @@
 // Chooses the next question to ask a farmer about a struggling crop, or ends the conversation with
 // advice or a referral.
 
-import ./src/belief { Advice, Belief }
+import ./src/belief { Advice, Belief, share }
 import ./src/catalog { Reply }
 import ./src/conversation { BadConversation, check_replies }
 import ./src/guide { Guide }
 import ./src/information { best_first }
 import ./src/lookahead { ceiling_was_right, first_worth_asking, lookahead_ran_out }
-import ./src/ranking { RankedCause, rank }
+import ./src/ranking { RankedCause, is_ranking, rank }
 import ./src/runs { settled_for_good }
 import ./src/terms {
   always_reaches, could_matter, exact_support, exact_total, has_ample_advice, is_fraction,
@@ -24,7 +24,10 @@ export fn assess(guide: Guide, replies: [Reply]) -> Assessment fails BadConversa
   spec limit = guide.policy.question_limit
   spec required = guide.policy.required_confidence
 
+  // A valid conversation always gets an answer. The exceptions are for the library `big`, whose
+  // division to a float has no claims, and which has the only recursion.
   claim terminates
+  claim never panics except [share, "deep recursion"]
   claim succeeds == keeps_the_rules(guide.questions, limit, replies)
 
   // No question is repeated, asked before its prerequisite is met, or asked past the limit.
@@ -73,6 +76,8 @@ export fn assess(guide: Guide, replies: [Reply]) -> Assessment fails BadConversa
   // Advice that has ample confidence is given at once.
   claim if succeeds and has_ample_advice(guide, replies) { result.step is :advise(_) }
 
+  claim if succeeds { is_ranking(guide, replies, result.ranking) }
+
   // So `dont_know_changes_nothing` is about the ranking that the caller gets.
   claim if succeeds { identical(result.ranking, rank(guide, replies)) }
 
@@ -82,6 +87,9 @@ export fn assess(guide: Guide, replies: [Reply]) -> Assessment fails BadConversa
 
 fn next_step(guide: Guide, replies: [Reply]) -> Step {
   proved require keeps_the_rules(guide.questions, guide.policy.question_limit, replies)
+
+  claim terminates
+  claim never panics except [share, "deep recursion"]
 
   belief = Belief(guide, replies)
   proof settled_for_good(guide, replies)

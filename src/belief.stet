@@ -6,7 +6,9 @@
 import big { Integer }
 import ./catalog { Answer, Chance, Confidence, Reply, certain }
 import ./guide { Guide }
-import ./terms { exact_likelihood, exact_support, exact_total, exact_weight, is_fraction }
+import ./terms {
+  exact_likelihood, exact_support, exact_total, exact_weight, has_estimates, is_fraction,
+}
 
 pub type Likelihood = Int where 0 <= it <= certain * certain
 
@@ -24,6 +26,8 @@ pub fn likelihood(answer: Answer, chance: Chance, hedge: Confidence) -> Likeliho
 
 // The reply's likelihood under each of the guide's causes.
 pub fn likelihoods(guide: Guide, reply: Reply) -> List<Likelihood> {
+  proved require guide.estimates.has(reply.question)
+
   claim result.size == guide.causes.size
   claim every at in 0..result.size { result[at] == exact_likelihood(guide, reply, at) }
 
@@ -33,6 +37,7 @@ pub fn likelihoods(guide: Guide, reply: Reply) -> List<Likelihood> {
 
 // A weight for each of a guide's causes. A cause's probability is its share of the total.
 pub type Belief { pub readonly weights: List<Integer> }
+  claim every weight in @weights { weight.value() >= 0 }
 
 pub spec fn Belief.follows(self, guide: Guide, replies: [Reply]) -> Bool {
   @weights.size == guide.causes.size
@@ -41,6 +46,8 @@ pub spec fn Belief.follows(self, guide: Guide, replies: [Reply]) -> Bool {
 
 // Each cause's prior, times the likelihood of every reply.
 pub fn Belief.new(guide: Guide, replies: [Reply]) -> Belief {
+  proved require has_estimates(guide, replies)
+
   claim result.follows(guide, replies)
   claim result.total_value() == exact_total(guide, replies)
   claim every cause in guide.causes {
@@ -58,6 +65,8 @@ pub fn Belief.new(guide: Guide, replies: [Reply]) -> Belief {
 }
 
 pub fn Belief.updated(self, factors: [Likelihood]) -> Belief {
+  proved require factors.size == @weights.size
+
   claim result.weights.size == @weights.size
   claim every at in 0..@weights.size {
     result.weights[at].value() == @weights[at].value() * factors[at]
@@ -91,18 +100,25 @@ fn Belief.total(self) -> Integer {
 // Estimates of 0% and 100% let the replies rule out every cause.
 pub fn Belief.is_impossible(self) -> Bool { @total().is_zero() }
 
-// Each cause's probability, rounded to a float. The belief must be possible.
+// Each cause's probability, rounded to a float.
 pub fn Belief.probabilities(self) -> List<F64> {
+  proved require @total_value() != 0
+
   claim result.size == @weights.size
   claim every at in 0..result.size {
     is_fraction(result[at], @weights[at].value(), @total_value())
   }
 
   total = @total()
-  @weights.map(weight => share(weight, total))
+  var shares = List<F64>()
+  for weight in @weights { shares.push(share(weight, total)) }
+  shares
 }
 
-fn share(part: Integer, total: Integer) -> F64 {
+// `big` documents, but doesn't claim, that it has a float for any such fraction.
+pub fn share(part: Integer, total: Integer) -> F64 {
+  proved require total.value() != 0 and 0 <= part.value() <= total.value()
+
   claim is_fraction(result, part.value(), total.value())
 
   part.divide_to_float(total) else panic("some cause is still possible")
@@ -115,6 +131,8 @@ pub data Advice {
 }
 
 fn Belief.support(self, guide: Guide, advice: Str) -> Integer {
+  proved require @weights.size == guide.causes.size
+
   claim result.value() == @support_value(guide, advice)
 
   var sum = Integer.from_int(0)
@@ -130,11 +148,15 @@ fn is_enough(support: Integer, total: Integer, needed: Confidence) -> Bool {
 }
 
 pub fn Belief.is_confident(self, guide: Guide, advice: Str, needed: Confidence) -> Bool {
+  proved require @weights.size == guide.causes.size
+
   is_enough(@support(guide, advice), @total(), needed)
 }
 
 // Returns the advice that has at least this confidence. That's over 50%, so there's at most one.
 pub fn Belief.advice_at(self, guide: Guide, needed: Confidence) -> Advice? {
+  proved require @weights.size == guide.causes.size
+
   claim match result {
     some(advice) =>
       @gives(guide, advice.id, needed) and guide.causes.any(cause => cause.advice == advice.id)
@@ -163,21 +185,5 @@ pub proof fn Belief.agrees_with_terms(self, guide: Guide, replies: [Reply]) {
   claim @total_value() == exact_total(guide, replies)
   claim every advice: Text {
     @support_value(guide, advice) == exact_support(guide, replies, advice)
-  }
-}
-
-pub proof fn dont_know_keeps_belief(
-  guide: Guide,
-  replies: [Reply],
-  reply: Reply,
-  before: Belief,
-  after: Belief,
-) {
-  require reply.answer == :dont_know
-  require before.follows(guide, replies) and after.follows(guide, replies + [reply])
-  claim identical(after, before)
-
-  prove every at in 0..guide.causes.size { after.weights[at] == before.weights[at] } by {
-    after.weights[at].equals_by_value(before.weights[at])
   }
 }

@@ -88,7 +88,7 @@ pub fn check_catalog(causes: [Cause], questions: [Question]) fails BadCatalog {
   claim terminates
   claim never panics
   claim if succeeds { has_distinct_causes(causes) and has_distinct_ids(questions) }
-  claim if succeeds { has_firm_prerequisites(questions) }
+  claim if succeeds { has_firm_prerequisites(questions) and causes.size < 1 << 32 }
 
   if causes.is_empty() { fail :no_causes }
   if first_repeat(causes.map(cause => cause.id)) is some(id) { fail :duplicate_cause(id) }
@@ -106,8 +106,14 @@ fn first_repeat(ids: [Text]) -> Text? {
     }
   }
 
+  claim if result is none { ids.size < 1 << 32 }  // That's all that a Set can hold.
+
+  var seen = Set<Text>()
   for at, id in ids {
-    if ids[..at].has(id) { return id }
+    invariant seen.size == at and every earlier in ids[..at] { seen.has(earlier) }
+
+    if seen.has(id) { return id }
+    seen.add(id)
   }
 
   none

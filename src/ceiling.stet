@@ -11,19 +11,40 @@ type Climber { cause: Size, rivals: List<Rival> }
 // The list ends where more answers would do no more.
 type Rival { cause: Size, setbacks: List<F64> }
 
+// It's for a guide with this many causes.
+pub spec fn Ceiling.fits(self, count: Int) -> Bool {
+  every climber in @climbers {
+    climber.cause < count
+      and every rival in climber.rivals { rival.cause < count and rival.setbacks.size > 0 }
+  }
+}
+
 // `answers` has the chance, under each cause, of each answer that might be given.
 pub fn Ceiling.new(rising: [Bool], answers: [List<F64>], depth: Int) -> Ceiling {
-  causes = List.filled_by(rising.size, at => Size(at))
-  others = causes.filter(cause => not rising[cause])
-  climbers = causes.filter(cause => rising[cause]).map(cause => Climber {
-    cause,
-    rivals: others.map(rival => Rival(rival, cause, answers, depth)),
-  })
+  proved require depth >= 0 and every chances in answers { chances.size == rising.size }
+
+  claim result.fits(rising.size)
+
+  var climbers = List<Climber>()
+  for cause, is_rising in rising {
+    if not is_rising { continue }
+
+    var rivals = List<Rival>()
+    for other, is_ally in rising {
+      if not is_ally { rivals.push(Rival(other, cause, answers, depth)) }
+    }
+
+    climbers.push(Climber { cause, rivals })
+  }
 
   Ceiling { climbers }
 }
 
 fn Rival.new(cause: Size, climber: Size, answers: [List<F64>], depth: Int) -> Rival {
+  proved require depth >= 0 and every chances in answers { max(cause, climber) < chances.size }
+
+  claim result.cause == cause and result.setbacks.size > 0
+
   // The `depth` smallest ratios, in order.
   var ratios = List<F64>(), cutoff = 1.0
   for chances in answers {
@@ -43,6 +64,8 @@ fn Rival.new(cause: Size, climber: Size, answers: [List<F64>], depth: Int) -> Ri
 // masses are in proportion to the causes' probabilities, and the belief says which are ruled out.
 // The count can't be more than the ceiling's depth.
 pub fn Ceiling.may_pass(self, bar: F64, belief: Belief, masses: [F64], count: Int) -> Bool {
+  proved require count >= 0 and @fits(masses.size) and belief.weights.size == masses.size
+
   var odds = 0.0
   for climber in @climbers {
     if belief.weights[climber.cause].is_zero() { continue }

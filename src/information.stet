@@ -10,6 +10,8 @@ import ./guide { Guide }
 // causes breaks ties, because two signs may decide the advice together when neither says anything
 // alone.
 pub fn best_first(guide: Guide, replies: [Reply], belief: Belief) -> List<Question> {
+  proved require belief.weights.size == guide.causes.size and belief.total_value() != 0
+
   claim are_the_open(guide.questions, replies, result)
 
   probabilities = belief.probabilities()
@@ -29,10 +31,24 @@ pub fn best_first(guide: Guide, replies: [Reply], belief: Belief) -> List<Questi
 
 type Rated { question: Question, about_advice: F64, about_causes: F64 }
 
+spec fn are_groups(groups: [Size]) -> Bool {
+  every group in groups { group < groups.size }
+}
+
 // For each cause, a number that it shares with just the causes that have its advice.
 fn advice_groups(guide: Guide) -> List<Size> {
+  claim result.size == guide.causes.size and are_groups(result)
+
   var numbers = Map<Text, Size>()
-  guide.causes.map(cause => numbers.get_or_insert(cause.advice, numbers.size))
+  var groups = List<Size>()
+  for at, cause in guide.causes {
+    invariant numbers.size <= at and groups.size == at and are_groups(groups)
+    invariant every _, number in numbers { number < at }
+
+    groups.push(numbers.get_or_insert(cause.advice, numbers.size))
+  }
+
+  groups
 }
 
 // A question and a chain of its follow-ups, which is dropped as soon as a prerequisite isn't met.
@@ -42,6 +58,12 @@ type Plan {
   masses: List<F64>,
   expected_bits: F64 = 0.0,
   expected_effort: F64 = 0.0,
+}
+
+spec fn are_for(guide: Guide, plans: [Plan]) -> Bool {
+  every plan in plans {
+    guide.estimates.has(plan.next.id) and plan.masses.size == guide.causes.size
+  }
 }
 
 // The most bits per effort of any plan that begins with this question. So a question that says
@@ -54,12 +76,19 @@ fn best_rate(
   first: Question,
   questions_left: Int,
 ) -> F64 {
+  proved require guide.estimates.has(first.id) and are_groups(groups)
+  proved require groups.size == guide.causes.size and probabilities.size == guide.causes.size
+
   claim terminates
 
   var best = 0.0, plans: List<Plan> = [Plan { next: first, masses: probabilities }]
   for left_after in reverse 0..questions_left {
+    invariant are_for(guide, plans)
+
     var longer = List<Plan>()
     for plan in plans {
+      invariant are_for(guide, longer)
+
       yeses = masses_after(guide, plan.masses, plan.next, :yes)
       noes = masses_after(guide, plan.masses, plan.next, :no)
       expected_bits = plan.expected_bits + information(groups, yeses, noes)
@@ -70,6 +99,8 @@ fn best_rate(
       if left_after == 0 { continue }
 
       for follow_up in guide.questions {
+        invariant are_for(guide, longer)
+
         needed = follow_up.prerequisite else continue
         if needed.question != plan.next.id { continue }
 
@@ -86,12 +117,16 @@ fn best_rate(
 }
 
 fn masses_after(guide: Guide, masses: [F64], question: Question, answer: Answer) -> List<F64> {
+  proved require guide.estimates.has(question.id) and masses.size == guide.causes.size
+
   factors = likelihoods(guide, Reply { question: question.id, answer })
   List.filled_by(masses.size, at => masses[at] * F64(factors[at]) / F64(certain))
 }
 
 // The mutual information between the answer and the group, in bits, times the total mass.
 fn information(groups: [Size], yeses: [F64], noes: [F64]) -> F64 {
+  proved require are_groups(groups) and yeses.size == groups.size and noes.size == groups.size
+
   var group_yeses = List.filled(groups.size, 0.0), group_noes = List.filled(groups.size, 0.0)
   for at, group in groups {
     group_yeses[group] += yeses[at]

@@ -58,12 +58,12 @@ pub fn first_worth_asking(
   askable = askable_within(guide.questions, candidates, depth)
   moves = firm_moves(guide, askable)
   chances = moves.map(move => move.chances)
+  proof belief.agrees_with_terms(guide, replies)
   start = Fork.first(replies, belief, moves.size, 2 * candidates.size, depth)
   proof start_has_every_run(guide, candidates, askable, moves, start)
 
   var first: Size? = none, budget: Limit = guide.policy.lookahead_limit
   changes = possible_changes(guide, belief)
-  proof belief.agrees_with_terms(guide, replies)
   for at, change in changes {
     invariant if first is some(best) {
       best < candidates.size
@@ -78,7 +78,10 @@ pub fn first_worth_asking(
     if search.rules_out(start) { continue }
 
     contenders = first else candidates.size
-    first = search.first_to_change(start, contenders, edit budget) else first
+    found = search.first_to_change(start, contenders, edit budget) else continue
+    proof search.its_question_matters(start, 2 * found, candidates[found].id)
+    proof search.its_question_matters(start, 2 * found + 1, candidates[found].id)
+    first = found
     if first == 0 { break }
   }
 
@@ -90,13 +93,27 @@ type Move { question: Question, reply: Reply, factors: List<Likelihood>, chances
 
 // A yes and then a no for each question.
 fn firm_moves(guide: Guide, questions: [Question]) -> List<Move> {
+  proved require every question in questions { guide.estimates.has(question.id) }
+
   claim are_firm_moves(guide, questions, result)
 
-  questions.flat_map(question => [Answer.yes, Answer.no].map(answer => {
-    reply = Reply { question: question.id, answer }
-    factors = likelihoods(guide, reply)
-    Move { question, reply, factors, chances: factors.map(factor => F64(factor) / F64(certain)) }
-  }))
+  var moves = List<Move>()
+  for at, question in questions {
+    invariant are_firm_moves(guide, questions[..at], moves)
+
+    moves.push(Move(guide, question, :yes))
+    moves.push(Move(guide, question, :no))
+  }
+
+  moves
+}
+
+fn Move.new(guide: Guide, question: Question, answer: Answer) -> Move {
+  proved require guide.estimates.has(question.id)
+
+  reply = Reply { question: question.id, answer }
+  factors = likelihoods(guide, reply)
+  Move { question, reply, factors, chances: factors.map(factor => F64(factor) / F64(certain)) }
 }
 
 // An advice gains the required confidence, or loses it.
@@ -121,11 +138,12 @@ fn Change.new(guide: Guide, advice: Str, is_gain: Bool) -> Change {
 
 // The nearest comes first, since finding one that can happen usually ends the search.
 fn possible_changes(guide: Guide, belief: Belief) -> List<Change> {
-  proved require belief.weights.size == guide.causes.size
+  proved require belief.weights.size == guide.causes.size and belief.total_value() != 0
   spec required = guide.policy.required_confidence
 
   claim every change in result {
     change.is_gain != belief.gives(guide, change.advice, required)
+      and change.rising.size == guide.causes.size
       and guide.causes.any(cause => cause.advice == change.advice)
   }
 
@@ -149,6 +167,8 @@ fn possible_changes(guide: Guide, belief: Belief) -> List<Change> {
 
 // The rising causes' probability after a move, which says how promising the move is.
 fn Change.progress(self, probabilities: [F64], move: Move) -> F64 {
+  proved require move.chances.size == probabilities.size and @rising.size == probabilities.size
+
   var part = 0.0, total = 0.0
   for at, probability in probabilities {
     mass = probability * move.chances[at]
@@ -182,6 +202,8 @@ fn Fork.first(
   open_count: Size,
   questions_left: Int,
 ) -> Fork {
+  proved require open_count <= move_count and belief.total_value() != 0
+
   Fork {
     replies: proof_only(replies),
     belief,
@@ -197,11 +219,15 @@ type Search { guide: read Guide, moves: [Move], change: Change, ceiling: Ceiling
 
 // Whether the ceiling shows that no run from this fork can make the change.
 fn Search.rules_out(self, from: Fork) -> Bool {
+  proved require @is_at(from)
+
   not @ceiling.may_pass(@change.bar, from.belief, from.probabilities, from.questions_left)
 }
 
 // The same, for the runs that begin with this move.
 fn Search.rules_out_after(self, from: Fork, move: Move) -> Bool {
+  proved require @is_at(from) and move.is_right(@guide)
+
   masses =
     List.filled_by(move.chances.size, cause => from.probabilities[cause] * move.chances[cause])
   not @ceiling.may_pass(@change.bar, from.belief, masses, from.questions_left - 1)
@@ -325,7 +351,7 @@ fn Search.fork_after(self, from: Fork, reply: Reply, take belief: Belief) -> For
 
   proved require @is_at(from) and from.questions_left > 1
   proved require may_ask(@guide.questions, from.replies, reply.question)
-  proved require belief.follows(@guide, longer)
+  proved require belief.follows(@guide, longer) and belief.total_value() != 0
 
   claim result.replies == longer and result.is_right(@guide, @moves)
   claim result.open.size <= from.open.size + from.waiting.size

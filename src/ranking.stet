@@ -1,10 +1,11 @@
 // Puts the causes in order, and explains each by the replies that favor it.
 
-import ./belief { Belief, dont_know_keeps_belief, likelihoods }
+import ./belief { Belief, likelihoods }
 import ./catalog { Reply }
 import ./guide { Guide }
 import ./terms {
-  exact_likelihood, exact_total, exact_weight, is_evidence_for, is_fraction, outranks, place_of,
+  exact_likelihood, exact_total, exact_weight, has_estimates, is_evidence_for, is_fraction,
+  outranks, place_of,
 }
 
 pub data RankedCause {
@@ -26,36 +27,64 @@ pub spec fn RankedCause.describes(self, guide: Guide, replies: [Reply], at: Int)
 }
 
 // The causes that are still possible, likeliest first. Those that tie stay in the catalog's order.
-pub fn rank(guide: Guide, replies: [Reply]) -> List<RankedCause> {
-  claim every ranked in result {
-    any at in 0..guide.causes.size { ranked.describes(guide, replies, at) }
-  }
-
-  // A cause is left out just if it's ruled out.
-  claim every at, cause in guide.causes {
-    result.any(ranked => ranked.id == cause.id) == (exact_weight(guide, replies, at) > 0)
-  }
-
-  // No cause outranks itself, so none is listed twice.
-  claim every later in 0..result.size {
-    every earlier in 0..later {
-      outranks(
-        guide,
-        replies,
-        place_of(guide, result[earlier].id),
-        place_of(guide, result[later].id),
-      )
+// No cause outranks itself, so none is listed twice.
+pub spec fn is_ranking(guide: Guide, replies: [Reply], ranking: [RankedCause]) -> Bool {
+  places = places_of(guide, ranking)
+  (every at, ranked in ranking { ranked.describes(guide, replies, places[at]) })
+    and (every cause in 0..guide.causes.size {
+      places.has(cause) == (exact_weight(guide, replies, cause) > 0)
+    })
+    and every later in 0..places.size {
+      every earlier in 0..later { outranks(guide, replies, places[earlier], places[later]) }
     }
-  }
+}
+
+spec fn places_of(guide: Guide, ranking: [RankedCause]) -> [Int] {
+  ranking.map(ranked => place_of(guide, ranked.id))
+}
+
+pub fn rank(guide: Guide, replies: [Reply]) -> List<RankedCause> {
+  proved require has_estimates(guide, replies)
+
+  claim terminates
+  claim is_ranking(guide, replies, result)
 
   prove every at, cause in guide.causes { place_of(guide, cause.id) == at }
 
-  standings(Belief(guide, replies)).map(standing => RankedCause {
+  order = standings(Belief(guide, replies))
+  prove every one in order { one.cause < guide.causes.size }
+  prove every one in order {
+    is_fraction(
+      one.probability,
+      exact_weight(guide, replies, one.cause),
+      exact_total(guide, replies),
+    )
+  }
+
+  prove every at in 0..guide.causes.size {
+    order.any(one => one.cause == at) == (exact_weight(guide, replies, at) > 0)
+  }
+
+  ranking = order.map(standing => describe(guide, replies, standing))
+  prove ranking.size == order.size
+  prove every at, one in order { ranking[at].describes(guide, replies, one.cause) }
+  prove every at, one in order { places_of(guide, ranking)[at] == one.cause }
+  ranking
+}
+
+fn describe(guide: Guide, replies: [Reply], standing: Standing) -> RankedCause {
+  proved require has_estimates(guide, replies) and standing.cause < guide.causes.size
+
+  claim never panics
+  claim terminates
+  claim result.favored_by == replies.filter(reply => is_evidence_for(guide, reply, standing.cause))
+
+  RankedCause {
     id: guide.causes[standing.cause].id,
     advice: guide.causes[standing.cause].advice,
     probability: standing.probability,
     favored_by: replies.filter(reply => favors(guide, reply, standing.cause)),
-  })
+  }
 }
 
 type Standing { cause: Size, probability: F64 }
@@ -92,6 +121,8 @@ fn standings(belief: Belief) -> List<Standing> {
 
 // Whether the reply is likelier under this cause than it is on average over all of them.
 fn favors(guide: Guide, reply: Reply, cause: Size) -> Bool {
+  proved require guide.estimates.has(reply.question) and cause < guide.causes.size
+
   claim result == is_evidence_for(guide, reply, cause)
   claim if reply.answer == :dont_know { not result }
 
@@ -101,6 +132,7 @@ fn favors(guide: Guide, reply: Reply, cause: Size) -> Bool {
     invariant lead
       == exact_likelihood(guide, reply, cause) * range_list(0, at).sum(i => guide.causes[i].prior)
         - range_list(0, at).sum(i => guide.causes[i].prior * exact_likelihood(guide, reply, i))
+    invariant -at * (1 << 90) <= lead <= at * (1 << 90)
 
     lead += i128(other.prior) * (factors[cause] - factors[at])
   }
@@ -110,16 +142,52 @@ fn favors(guide: Guide, reply: Reply, cause: Size) -> Bool {
 
 // The causes, their order, their probabilities and the replies that favor them all stay the same.
 pub fn dont_know_changes_nothing(guide: Guide, replies: [Reply], question: Str) -> ProofOnly<Bool> {
+  proved require has_estimates(guide, replies) and guide.estimates.has(question)
+
   claim result
 
   reply = Reply { question, answer: :dont_know }
   longer = replies + [copy reply]
-  (earlier, later) = (Belief(guide, replies), Belief(guide, longer))
-  proof dont_know_keeps_belief(guide, replies, reply, earlier, later)
+  prove every at in 0..guide.causes.size {
+    exact_weight(guide, longer, at) == exact_weight(guide, replies, at)
+  }
+
+  prove exact_total(guide, longer) == exact_total(guide, replies)
+  prove every at in 0..guide.causes.size { not is_evidence_for(guide, reply, at) }
+  prove every at in 0..guide.causes.size {
+    longer.filter(one => is_evidence_for(guide, one, at))
+      == replies.filter(one => is_evidence_for(guide, one, at))
+  }
 
   (before, after) = (rank(guide, replies), rank(guide, longer))
-  prove after.size == before.size
-  prove every at in 0..before.size { after[at].favored_by == before[at].favored_by }
-  prove every at in 0..before.size { identical(after[at], before[at]) }
+  prove is_ranking(guide, replies, after)
+  proof one_ranking_at_most(guide, replies, after, before)
   proof_only(identical(after, before))
+}
+
+// `is_ranking` leaves nothing to choose.
+proof fn one_ranking_at_most(
+  guide: Guide,
+  replies: [Reply],
+  one: [RankedCause],
+  other: [RankedCause],
+) {
+  require is_ranking(guide, replies, one), is_ranking(guide, replies, other)
+
+  claim identical(one, other)
+
+  (places, others) = (places_of(guide, one), places_of(guide, other))
+  prove every place in places + others { 0 <= place < guide.causes.size }
+  same_members_sorted(places, others, (a, b) => outranks(guide, replies, a, b))
+  prove places == others
+  prove every at in 0..one.size { identical(one[at].probability, other[at].probability) } by {
+    terms.one_fraction_at_most(
+      one[at].probability,
+      other[at].probability,
+      exact_weight(guide, replies, places[at]),
+      exact_total(guide, replies),
+    )
+  }
+
+  prove every at in 0..one.size { identical(one[at], other[at]) }
 }

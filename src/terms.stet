@@ -16,6 +16,10 @@ pub spec fn keeps_the_rules(questions: [Question], limit: Int, replies: [Reply])
     and every at in 0..replies.size { may_ask(questions, replies[..at], replies[at].question) }
 }
 
+pub spec fn has_estimates(guide: Guide, replies: [Reply]) -> Bool {
+  every reply in replies { guide.estimates.has(reply.question) }
+}
+
 pub proof fn no_estimate_is_missing(guide: Guide, replies: [Reply]) {
   require keeps_the_rules(guide.questions, guide.policy.question_limit, replies)
 
@@ -68,6 +72,20 @@ pub spec fn is_fraction(shown: F64, part: Int, total: Int) -> Bool {
         and below.value() == total
         and identical(above.divide_to_float(below), some(shown))
     }
+  }
+}
+
+pub proof fn one_fraction_at_most(one: F64, other: F64, part: Int, total: Int) {
+  require is_fraction(one, part, total), is_fraction(other, part, total)
+
+  claim identical(one, other)
+
+  prove every a: Integer {
+    every b: Integer {
+      if a.value() == b.value() { a == b }
+    }
+  } by {
+    a.equals_by_value(b)
   }
 }
 

@@ -75,6 +75,30 @@ func TestAmpleConfidenceStopsSooner(t *testing.T) {
 	expectEqual(t, assess(t, s.mustLoad(t), Reply{"holes", Yes}).Step, Advise{"spray", 0.9})
 }
 
+func TestSpentLookaheadAsksWhereTheDefaultRefers(t *testing.T) {
+	// Four yeses would be enough, but the last two questions can't both be asked.
+	s := alike(4, 60*Percent, 40*Percent)
+	s.questions[2].Prerequisite = &Reply{"q0", Yes}
+	s.questions[3].Prerequisite = &Reply{"q0", No}
+	expectEqual(t, assess(t, s.mustLoad(t)).Step, Refer{NothingWorthAsking})
+
+	s.policy.LookaheadLimit = 1
+	expectEqual(t, assess(t, s.mustLoad(t)).Step, Ask{"q0"})
+}
+
+func TestIDsAreKeptByteForByte(t *testing.T) {
+	ids := []string{"", "maji", "Maji", "maji ", "maji\x00", "m\u0169ti", "mu\u0303ti"}
+	s := alike(len(ids), 90*Percent, 10*Percent)
+	for i, id := range ids {
+		s.questions[i].ID = id
+	}
+
+	guide := s.mustLoad(t)
+	for i, id := range ids {
+		expectEqual(t, assess(t, guide, answerAll(s.questions[:i], DontKnow)...).Step, Ask{id})
+	}
+}
+
 func TestEarlyReferrals(t *testing.T) {
 	s := wormOrDrought()
 	s.estimates = always(0)

@@ -6,6 +6,7 @@ spec fn Change.goal(self) -> Goal { Goal { advice: @advice, is_confident: @is_ga
 
 spec fn Move.is_right(self, guide: Guide) -> Bool {
   @reply.question == @question.id
+    and @chances.size == guide.causes.size
     and @factors.size == guide.causes.size
     and every at in 0..@factors.size { @factors[at] == exact_likelihood(guide, @reply, at) }
 }
@@ -21,6 +22,7 @@ spec fn are_firm_moves(guide: Guide, questions: [Question], moves: [Move]) -> Bo
 // Each field is what the fork's replies say that it should be.
 spec fn Fork.is_right(self, guide: Guide, moves: [Move]) -> Bool {
   @belief.follows(guide, @replies)
+    and @probabilities.size == guide.causes.size
     and 0 < @questions_left
     and @questions_left == guide.policy.question_limit - @replies.size
     and (every at in @open {
@@ -53,6 +55,8 @@ spec fn Fork.has_moved_on(self, before: Fork) -> Bool {
 // The search may come to this fork, and the change hasn't been made there.
 spec fn Search.is_at(self, fork: Fork) -> Bool {
   (every move in @moves { move.is_right(@guide) })
+    and @change.rising.size == @guide.causes.size
+    and @ceiling.fits(@guide.causes.size)
     and fork.is_right(@guide, @moves)
     and not meets(@guide, fork.replies, @change.goal())
 }
@@ -142,4 +146,13 @@ proof fn Search.run_begins_with_it_or_skips_it(self, before: Fork, after: Fork, 
   runs.first_or_never(@guide, before.replies, reply, goal, before.untried(@moves), rest)
   runs.allow_all(@guide, longer, goal, rest)
   runs.ruled_out_for_good(@guide, longer, goal)
+}
+
+proof fn Search.its_question_matters(self, start: Fork, turn: Int, question: Str) {
+  require @is_at(start), exact_total(@guide, start.replies) != 0
+  require @guide.causes.any(cause => cause.advice == @change.advice)
+  require 0 <= turn < start.open.size, start.open[start.open.size - 1 - turn] == turn
+  require @moves[turn].question.id == question
+
+  claim if @move_begins_a_run(start, turn) { could_matter(@guide, start.replies, question) }
 }
