@@ -37,17 +37,11 @@ pub fn askable_within(questions: [Question], open: [Question], count: Int) -> Li
   var askable = copy open, level = copy open
   for steps in 1..count {
     invariant level == follow_ups_at(questions, open, steps - 1)
-    invariant begins_with_open(questions, open, askable)
     invariant every one in level { askable.has(one) }
-    invariant every done in 0..steps {
-      every one in follow_ups_at(questions, open, done) { askable.has(one) }
-    }
 
     level = follow_ups(questions, level)
     if level.is_empty() {
-      prove every later in steps..count { follow_ups_at(questions, open, later).is_empty() } by {
-        follow_ups_end(questions, open, steps, later)
-      }
+      prove every later in steps..count { follow_ups_at(questions, open, later).is_empty() }
 
       break
     }
@@ -74,14 +68,6 @@ fn follow_ups(questions: [Question], parents: [Question]) -> List<Question> {
 
   ids = Set.of(parents.map(parent => parent.id))
   questions.filter(one => one.prerequisite is some(needed) and ids.has(needed.question))
-}
-
-proof fn follow_ups_end(questions: [Question], open: [Question], steps: Int, later: Int) {
-  require 0 <= steps <= later, follow_ups_at(questions, open, steps).is_empty()
-
-  claim follow_ups_at(questions, open, later).is_empty()
-
-  if steps < later { follow_ups_end(questions, open, steps, later - 1) }
 }
 
 pub type BadConversation =

@@ -47,11 +47,7 @@ export fn Guide.load(
   check_catalog(causes, questions)
 
   var estimates = Map<Text, List<Chance>>()
-  for at, question in questions {
-    invariant every done in questions[..at] {
-      estimates.get(done.id) is some(chances) and were_given(done.id, causes, chances)
-    }
-
+  for question in questions {
     estimates[question.id] = request_all(question.id, causes, estimate)
   }
 
@@ -62,9 +58,7 @@ fn request_all(question: Str, causes: [Cause], estimate: fn(Str, Str) -> Int?) -
   claim if succeeds { were_given(question, causes, result) }
 
   var chances = List<Chance>()
-  for at, cause in causes {
-    invariant were_given(question, causes[..at], chances)
-
+  for cause in causes {
     given = request(question, cause.id, estimate)
     chances.push(as_chance(given) else fail BadEstimate { question, cause: cause.id })
   }

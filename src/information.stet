@@ -87,8 +87,6 @@ fn best_rate(
 
     var longer = List<Plan>()
     for plan in plans {
-      invariant are_for(guide, longer)
-
       yeses = masses_after(guide, plan.masses, plan.next, :yes)
       noes = masses_after(guide, plan.masses, plan.next, :no)
       expected_bits = plan.expected_bits + information(groups, yeses, noes)
@@ -99,8 +97,6 @@ fn best_rate(
       if left_after == 0 { continue }
 
       for follow_up in guide.questions {
-        invariant are_for(guide, longer)
-
         needed = follow_up.prerequisite else continue
         if needed.question != plan.next.id { continue }
 

@@ -65,11 +65,6 @@ pub fn first_worth_asking(
   var first: Size? = none, budget: Limit = guide.policy.lookahead_limit
   changes = possible_changes(guide, belief)
   for at, change in changes {
-    invariant if first is some(best) {
-      best < candidates.size
-        and (lookahead_ran_out() or could_matter(guide, replies, candidates[best].id))
-    }
-
     invariant if first is none and ceiling_was_right() {
       every done in changes[..at] { not could_meet(guide, replies, done.goal()) }
     }
@@ -98,9 +93,7 @@ fn firm_moves(guide: Guide, questions: [Question]) -> List<Move> {
   claim are_firm_moves(guide, questions, result)
 
   var moves = List<Move>()
-  for at, question in questions {
-    invariant are_firm_moves(guide, questions[..at], moves)
-
+  for question in questions {
     moves.push(Move(guide, question, :yes))
     moves.push(Move(guide, question, :no))
   }
@@ -249,7 +242,6 @@ fn Search.first_to_change(self, start: Fork, count: Size, edit budget: Limit) ->
 
   var rest = copy start
   for at in 0..2 * count {
-    invariant @is_at(rest) and rest.replies == start.replies
     invariant rest.open == start.open[..start.open.size - at]
     invariant if @has_run(start) and ceiling_was_right() { @has_run(rest) }
 
@@ -327,7 +319,6 @@ fn Search.try_next(self, edit from: Fork, edit budget: Limit) -> Outcome {
   if @rules_out_after(from, move) { return :dead_end }
 
   belief = from.belief.updated(move.factors)
-  proof runs.weight_after(@guide, from.replies, move.reply)
   proof belief.agrees_with_terms(@guide, from.replies + [move.reply])
   if belief.is_impossible() { return :dead_end }
 
@@ -363,13 +354,8 @@ fn Search.fork_after(self, from: Fork, reply: Reply, take belief: Belief) -> For
     + from.waiting.filter(at => @moves[at].question.prerequisite == reply)
   waiting = from.waiting.filter(at => @moves[at].question.prerequisite != reply)
 
-  prove every at in from.waiting { @moves[at].question.id != reply.question }
   prove every at in open {
     at < @moves.size and may_ask(@guide.questions, longer, @moves[at].question.id)
-  }
-
-  prove every at in waiting {
-    at < @moves.size and is_waiting(@guide, longer, @moves[at].question)
   }
 
   probabilities = belief.probabilities()

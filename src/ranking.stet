@@ -152,7 +152,6 @@ pub fn dont_know_changes_nothing(guide: Guide, replies: [Reply], question: Str) 
     exact_weight(guide, longer, at) == exact_weight(guide, replies, at)
   }
 
-  prove exact_total(guide, longer) == exact_total(guide, replies)
   prove every at in 0..guide.causes.size { not is_evidence_for(guide, reply, at) }
   prove every at in 0..guide.causes.size {
     longer.filter(one => is_evidence_for(guide, one, at))
@@ -160,7 +159,7 @@ pub fn dont_know_changes_nothing(guide: Guide, replies: [Reply], question: Str) 
   }
 
   (before, after) = (rank(guide, replies), rank(guide, longer))
-  prove is_ranking(guide, replies, after)
+  prove is_ranking(guide, replies, after)  // It would do for the shorter conversation too.
   proof one_ranking_at_most(guide, replies, after, before)
   proof_only(identical(after, before))
 }
@@ -177,9 +176,7 @@ proof fn one_ranking_at_most(
   claim identical(one, other)
 
   (places, others) = (places_of(guide, one), places_of(guide, other))
-  prove every place in places + others { 0 <= place < guide.causes.size }
   same_members_sorted(places, others, (a, b) => outranks(guide, replies, a, b))
-  prove places == others
   prove every at in 0..one.size { identical(one[at].probability, other[at].probability) } by {
     terms.one_fraction_at_most(
       one[at].probability,
@@ -188,6 +185,4 @@ proof fn one_ranking_at_most(
       exact_total(guide, replies),
     )
   }
-
-  prove every at in 0..one.size { identical(one[at], other[at]) }
 }

@@ -324,13 +324,6 @@ pub proof fn yes_or_no_will_do(
   }
 
   blend = Blend { a: replies + [yes], a_parts, b: replies + [no], b_parts, scale }
-  prove every at in 0..guide.causes.size {
-    blend.mixes(
-      exact_likelihood(guide, next, at),
-      exact_likelihood(guide, yes, at),
-      exact_likelihood(guide, no, at),
-    )
-  }
 
   weight_after(guide, replies, next)
   weight_after(guide, replies, yes)
@@ -355,7 +348,6 @@ proof fn swap_replies(
   weight_after(guide, replies, one)
   weight_after(guide, replies + [one], other)
   weight_after(guide, replies, other)
-  weight_after(guide, replies + [other], one)
 
   blend = Blend { a: swapped, a_parts: 1, b: swapped, b_parts: 0, scale: 1 }
   blend_could_meet(guide, replies + [one] + [other], blend, goal, allowed)
@@ -478,9 +470,7 @@ pub proof fn follow_ups_wait(
 
   if count == open.size { return }
   follow_ups_wait(guide, replies, open, askable, count - 1)
+
+  // So the last one's prerequisite, which is among these, hasn't been met.
   prove every at in 0..count - 1 { not is_answered(askable[at].id, replies) }
-  prove askable[count - 1].prerequisite is some(needed) and not replies.has(needed)
-  prove every at in 0..replies.size {
-    not may_ask(guide.questions, replies[..at], askable[count - 1].id)
-  }
 }

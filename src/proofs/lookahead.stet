@@ -103,13 +103,11 @@ proof fn start_has_every_run(
 
   untried = start.untried(moves)
   prove every at in 0..start.open.size { start.open[start.open.size - 1 - at] == at }
-  prove every at in start.open.size..moves.size { start.waiting[at - start.open.size] == at }
   prove every at in 0..moves.size { untried.has(moves[at].reply) }
   prove every at, one in askable {
     moves[2 * at].reply == yes_to(one.id) and moves[2 * at + 1].reply == no_to(one.id)
   }
 
-  prove every one in askable { untried.has(yes_to(one.id)) and untried.has(no_to(one.id)) }
   prove every goal: Goal {
     if could_meet(guide, start.replies, goal) {
       could_meet_with(guide, start.replies, goal, untried)
