@@ -77,28 +77,41 @@ A step is an `Ask`, an `Advise` or a `Refer`. Any number of goroutines can share
 - **The next question** is the one with the most expected information about the advice for each unit of effort.
 - **Stopping.** It looks ahead as far as the question limit, and stops when no run of answers could change the advice, or turn a referral into advice. `AmpleConfidence` stops it sooner. If the lookahead reaches `LookaheadLimit` without an answer, it asks a question that may prove unnecessary.
 
-With 30 causes and 60 questions, a call took under 2 ms in simulated conversations, and about 0.3 s on catalogs that use up the lookahead. With 200 causes and 500 questions, the slowest took 1.5 s.
+With 30 causes and 60 questions, a call took under 2 ms in simulated conversations, and about 0.3 s on catalogs that use up the lookahead. With 200 causes and 500 questions, the slowest took 1.5 s. `LookaheadLimit` is what bounds the search, so don't set it to `math.MaxInt`. Without a bound its time can be exponential, and a chain of 10,000 questions took 1 GB.
 
 ## What's proved
-These hold for every guide and conversation, whenever the call returns.
+These hold for every guide and conversation. They're about the Stet library, and stop where the Go package begins.
 - No question is repeated, asked before its prerequisite is met, or asked past the limit.
 - A "don't know" leaves the ranking exactly as it was: its causes, order, probabilities and reasons.
-- Advice is only given with the required confidence, and a farmer is only referred if no advice has it. So without it at the limit, the farmer is referred.
-- Each ranked cause lists exactly those of the farmer's replies that would, alone, make it likelier.
+- Advice is only given with the required confidence, and a farmer is only referred if no advice has it. So without it at the limit, the farmer is referred. Advice with ample confidence is given at once.
+- A referral says that no cause fits just when none does. Otherwise it says that the limit was reached just when it was.
+- A question is only asked if some run of answers that begins with it could change what the farmer is told, or if the lookahead ran out.
+- The ranking has each cause that's still possible, once, likeliest first, with ties in the catalog's order. Each has its own advice, and lists exactly those of the farmer's replies that would, alone, make it likelier.
+- Each probability and confidence is the fraction that Bayes' rule gives, as Stet's `big` library converts it to a float. That conversion is only tested.
+- A guide has an estimate for every question under every cause, and it's the one that was given when that pair was requested. No id is listed twice, and each prerequisite is a yes or a no.
 - A conversation is refused exactly when it has an unknown or repeated question, a reply before its prerequisite, or too many replies.
+- Assessing comes to an end, and no index, lookup or overflow can stop it. That leaves out running short of time, memory or stack, and `big` declining to convert a fraction from 0 to 1. It trusts some code in Stet's own libraries.
+
+**Two more are proved on a condition.** The lookahead skips the runs that a quick bound rules out (src/ceiling.stet). That bound works in floats, and is only tested. So long as it never rules out a run that's possible, then with any lookahead limit:
+- A farmer isn't referred while some answers, within the question limit, could still lead to advice.
+- Unless its confidence is ample, advice isn't given while some such answers could still undo it.
 
 ## What's only tested
-- Which question is chosen, stopping before the limit, the ranking's causes and order, and the probabilities that are shown. These are compared with an exhaustive model on random small catalogs.
-- Refusing a bad catalog, and keeping each estimate under the right question and cause.
-- The Go package and the demo, including calls from many goroutines.
+- That bound, against every run in exact numbers. The tests include runs that land exactly on the required confidence, and causes that are too unlikely for a float.
+- Which of the worthwhile questions is chosen, and that the default lookahead doesn't run out on a small catalog. Whole conversations are compared with an exhaustive model, on random small catalogs and policies.
+- Accepting a good catalog, refusing one that has no causes or an unknown or circular prerequisite, and the one line that passes a request on to the service's callback.
+- The Go package and the demo, including calls from many goroutines. On 256 KB stacks, its tests try chains of 3,000 prerequisites, conversations of 2,000 replies, and the extremes of all the numbers together.
 
-The ranges of the numbers that come in are checked at run time, and so are indexes and overflow. A failed check is an error from that one call.
+## What's checked at run time
+The ranges of the numbers that come in, and that ids are UTF-8. A failed check is an error from that one call.
 
 ## Where things are
 | Path | What it has |
 |-|-|
 | cropquestion.stet | `assess`, and the main claims |
 | src/ | The catalog, Bayes' rule, the ranking, the choice of question and the lookahead |
+| src/terms.stet | What the claims' words mean |
+| src/runs.stet, src/proofs/ | Why the lookahead's shortcuts lose nothing |
 | tests/model.tests | The exhaustive model |
 | hosts/go/ | The Go package and its tests, with the demo in cmd/maize |
 | test/hosts.sh | Builds the library and runs the Go tests |
