@@ -48,3 +48,18 @@ test "the largest priors don't overflow, and a lead too small for a float still 
   expect ids(rank(guide, [])) == ["b", "a"]
   expect rank(guide, [said("spots", :probably)]).map(ranked => ranked.favored_by.size) == [1, 0]
 }
+
+test "a follow-up favors the cause that it makes likelier, and not the one that it sets back" {
+  (holes, frass) = (said("holes", :yes), said("frass", :yes))
+
+  // Drought never leaves holes, so its estimate for their follow-up is about nobody.
+  signs = [sign("holes", [90, 90, 0]), sign("frass", [80, 40, each(0, 100)], needs: holes)]
+  guide = guide_of(pests_or_drought, signs)
+  expect rank(guide, [holes]).map(ranked => ranked.probability) == [0.5, 0.5]
+
+  ranking = rank(guide, [holes, frass])
+  expect ids(ranking) == ["worm", "borer"]
+  expect ranking.map(ranked => ranked.probability) == [2.0 / 3.0, 1.0 / 3.0]
+  expect ranking[0].favored_by == [holes, frass]
+  expect ranking[1].favored_by == [holes]
+}
