@@ -4,8 +4,8 @@ import ./belief { Belief, likelihoods }
 import ./catalog { Reply }
 import ./guide { Guide }
 import ./terms {
-  exact_likelihood, exact_total, exact_weight, has_estimates, is_evidence_for, is_fraction,
-  outranks, place_of,
+  evidence_for, exact_likelihood, exact_total, exact_weight, has_estimates, is_fraction, outranks,
+  place_of,
 }
 
 pub data RankedCause {
@@ -23,7 +23,7 @@ pub spec fn RankedCause.describes(self, guide: Guide, replies: [Reply], at: Int)
   @id == cause.id
     and @advice == cause.advice
     and is_fraction(@probability, exact_weight(guide, replies, at), exact_total(guide, replies))
-    and @favored_by == replies.filter(reply => is_evidence_for(guide, reply, at))
+    and @favored_by == evidence_for(guide, replies, at)
 }
 
 // The causes that are still possible, likeliest first. Those that tie stay in the catalog's order.
@@ -77,7 +77,7 @@ fn describe(guide: Guide, replies: [Reply], standing: Standing) -> RankedCause {
 
   claim never panics
   claim terminates
-  claim result.favored_by == replies.filter(reply => is_evidence_for(guide, reply, standing.cause))
+  claim result.favored_by == evidence_for(guide, replies, standing.cause)
 
   RankedCause {
     id: guide.causes[standing.cause].id,
@@ -123,7 +123,6 @@ fn standings(belief: Belief) -> List<Standing> {
 fn favors(guide: Guide, reply: Reply, cause: Size) -> Bool {
   proved require guide.estimates.has(reply.question) and cause < guide.causes.size
 
-  claim result == is_evidence_for(guide, reply, cause)
   claim if reply.answer == :dont_know { not result }
 
   factors = likelihoods(guide, reply)
@@ -152,10 +151,14 @@ pub fn dont_know_changes_nothing(guide: Guide, replies: [Reply], question: Str) 
     exact_weight(guide, longer, at) == exact_weight(guide, replies, at)
   }
 
-  prove every at in 0..guide.causes.size { not is_evidence_for(guide, reply, at) }
+  spec needed = terms.lead_up(guide.questions, replies, question)
   prove every at in 0..guide.causes.size {
-    longer.filter(one => is_evidence_for(guide, one, at))
-      == replies.filter(one => is_evidence_for(guide, one, at))
+    exact_weight(guide, needed + [reply], at) == exact_weight(guide, needed, at)
+  }
+
+  prove exact_total(guide, needed + [reply]) == exact_total(guide, needed)
+  prove every at in 0..guide.causes.size {
+    evidence_for(guide, longer, at) == evidence_for(guide, replies, at)
   }
 
   (before, after) = (rank(guide, replies), rank(guide, longer))

@@ -177,10 +177,30 @@ pub spec fn could_matter(guide: Guide, replies: [Reply], question: Str) -> Bool 
   }
 }
 
-// The reply is likelier under this cause than on average, weighted by the priors. By Bayes' rule,
-// that's just when the reply, alone, raises the cause's probability.
-pub spec fn is_evidence_for(guide: Guide, reply: Reply, cause: Int) -> Bool {
-  all = range_list(0, guide.causes.size)
-  exact_likelihood(guide, reply, cause) * all.sum(at => guide.causes[at].prior)
-    > all.sum(at => guide.causes[at].prior * exact_likelihood(guide, reply, at))
+// The earlier replies that a question couldn't have been asked without: its prerequisite, that
+// one's prerequisite, and so on.
+pub spec fn lead_up(questions: [Question], earlier: [Reply], id: Str) -> [Reply] {
+  decreases earlier.size
+
+  question = questions.first_where(one => one.id == id) else return []
+  needed = question.prerequisite else return []
+  at = earlier.find(needed) else return []
+  lead_up(questions, earlier[..at], needed.question) + [needed]
+}
+
+// The cause has a higher probability after the reply than it had before.
+pub spec fn makes_likelier(guide: Guide, before: [Reply], reply: Reply, cause: Int) -> Bool {
+  exact_weight(guide, before + [reply], cause) * exact_total(guide, before)
+    > exact_weight(guide, before, cause) * exact_total(guide, before + [reply])
+}
+
+// The replies that make the cause likelier, each in the shortest conversation that could have it.
+pub spec fn evidence_for(guide: Guide, replies: [Reply], cause: Int) -> [Reply] {
+  last = replies.last() else return []
+  earlier = replies[..replies.size - 1]
+  if makes_likelier(guide, lead_up(guide.questions, earlier, last.question), last, cause) {
+    evidence_for(guide, earlier, cause) + [last]
+  } else {
+    evidence_for(guide, earlier, cause)
+  }
 }

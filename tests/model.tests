@@ -165,6 +165,19 @@ fn World.rate(self, replies: [Reply], id: Str) -> F64 {
   @plans(replies, id).map(((bits, effort)) => bits / effort).max() else panic("there's a plan")
 }
 
+// The shortest conversation after which this question may be asked.
+fn World.opening(self, id: Str) -> List<Reply> {
+  asked = @signs.first_where(one => one.question.id == id) else panic("the question exists")
+  needed = asked.question.prerequisite else return []
+  @opening(needed.question) + [needed]
+}
+
+fn World.favors(self, reply: Reply, at: Int) -> Bool {
+  before = @opening(reply.question)
+  after = before + [reply]
+  @weight(at, after) * @total(before) > @weight(at, before) * @total(after)
+}
+
 fn World.check_ranking(self, replies: [Reply], ranking: [RankedCause]) {
   total = @total(replies)
   possible = List.filled_by(@causes.size, at => at).filter(at => @weight(at, replies) > 0)
@@ -172,9 +185,7 @@ fn World.check_ranking(self, replies: [Reply], ranking: [RankedCause]) {
     id: @causes[at].id,
     advice: @causes[at].advice,
     probability: F64(@weight(at, replies)) / F64(total),
-    favored_by: replies.filter(reply => {
-      @weight(at, [reply]) * @total([]) > @weight(at, []) * @total([reply])
-    }),
+    favored_by: replies.filter(reply => @favors(reply, at)),
   })
 }
 
