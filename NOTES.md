@@ -13,7 +13,7 @@
 4. I'm never asked more questions than the limit. If no advice has the required confidence by then, I'm referred.
 5. I'm never given advice that has less than the required confidence.
 6. I'm not referred while some answers could still lead to advice, and the questions stop once it's known that no answers could change what I'm told.
-7. An answer that's shown in favor of a cause is one that I gave, and it does make that cause likelier.
+7. An answer that's shown in favor of a cause is one that I gave, and it makes that cause likelier, taken alone or, for a follow-up, after just its prerequisites.
 
 ## Other rules
 - The best question is passed over if no run of answers that begins with it could change the outcome.

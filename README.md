@@ -86,7 +86,7 @@ These hold for every guide and conversation. They're about the Stet library, and
 - Advice is only given with the required confidence, and a farmer is only referred if no advice has it. So without it at the limit, the farmer is referred. Advice with ample confidence is given at once.
 - A referral says that no cause fits just when none does. Otherwise it says that the limit was reached just when it was.
 - A question is only asked if some run of answers that begins with it could change what the farmer is told, or if the lookahead ran out.
-- The ranking has each cause that's still possible, once, likeliest first, with ties in the catalog's order. Each has its own advice, and lists exactly those of the farmer's replies that would, alone, make it likelier.
+- The ranking has each cause that's still possible, once, likeliest first, with ties in the catalog's order. Each has its own advice, and lists exactly those of the farmer's replies that would make it likelier. A follow-up is judged after just its chain of prerequisites, and any other reply is judged alone.
 - Each probability and confidence is the fraction that Bayes' rule gives, as Stet's `big` library converts it to a float. That conversion is only tested.
 - A guide has an estimate for every question under every cause, and it's the one that was given when that pair was requested. No id is listed twice, and each prerequisite is a yes or a no.
 - A conversation is refused exactly when it has an unknown or repeated question, a reply before its prerequisite, or too many replies.

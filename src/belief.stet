@@ -89,7 +89,7 @@ pub spec fn Belief.gives(self, guide: Guide, advice: Str, needed: Int) -> Bool {
   @total_value() != 0 and @support_value(guide, advice) * 10_000 >= @total_value() * needed
 }
 
-fn Belief.total(self) -> Integer {
+pub fn Belief.total(self) -> Integer {
   claim result.value() == @total_value()
 
   var sum = Integer.from_int(0)

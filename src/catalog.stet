@@ -88,7 +88,7 @@ pub fn check_catalog(causes: [Cause], questions: [Question]) fails BadCatalog {
   claim terminates
   claim never panics
   claim if succeeds { has_distinct_causes(causes) and has_distinct_ids(questions) }
-  claim if succeeds { has_firm_prerequisites(questions) and causes.size < 1 << 32 }
+  claim if succeeds { has_firm_prerequisites(questions) }
 
   if causes.is_empty() { fail :no_causes }
   if first_repeat(causes.map(cause => cause.id)) is some(id) { fail :duplicate_cause(id) }
@@ -105,8 +105,6 @@ fn first_repeat(ids: [Text]) -> Text? {
       every a in 0..b { ids[a] != ids[b] }
     }
   }
-
-  claim if result is none { ids.size < 1 << 32 }  // That's all that a Set can hold.
 
   var seen = Set<Text>()
   for at, id in ids {

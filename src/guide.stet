@@ -17,7 +17,6 @@ pub type Guide {
   claim every question in @questions { @estimates.has(question.id) }
   claim has_distinct_causes(@causes) and has_distinct_ids(@questions)
   claim has_firm_prerequisites(@questions)
-  claim @causes.size < 1 << 32  // So a sum over them can't overflow an i128.
 
 pub data BadEstimate { question: Text, cause: Text }
 

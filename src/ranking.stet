@@ -1,11 +1,11 @@
 // Puts the causes in order, and explains each by the replies that favor it.
 
-import ./belief { Belief, likelihoods }
+import ./belief { Belief }
 import ./catalog { Reply }
+import ./evidence { replies_in_favor }
 import ./guide { Guide }
 import ./terms {
-  evidence_for, exact_likelihood, exact_total, exact_weight, has_estimates, is_fraction, outranks,
-  place_of,
+  evidence_for, exact_total, exact_weight, has_estimates, is_fraction, outranks, place_of,
 }
 
 pub data RankedCause {
@@ -13,7 +13,7 @@ pub data RankedCause {
   advice: Text,
   // From 0 to 1. The order of a ranking comes from exact weights, and not from this rounding.
   probability: F64,
-  // The replies that would each, alone, make this cause likelier than it was before any question.
+  // The replies that would each make this cause likelier, alone or after just their prerequisites.
   favored_by: List<Reply>,
 }
 
@@ -65,26 +65,18 @@ pub fn rank(guide: Guide, replies: [Reply]) -> List<RankedCause> {
     order.any(one => one.cause == at) == (exact_weight(guide, replies, at) > 0)
   }
 
-  ranking = order.map(standing => describe(guide, replies, standing))
+  in_favor = replies_in_favor(guide, replies)
+  ranking = order.map(standing => RankedCause {
+    id: guide.causes[standing.cause].id,
+    advice: guide.causes[standing.cause].advice,
+    probability: standing.probability,
+    favored_by: in_favor[standing.cause],
+  })
+
   prove ranking.size == order.size
   prove every at, one in order { ranking[at].describes(guide, replies, one.cause) }
   prove every at, one in order { places_of(guide, ranking)[at] == one.cause }
   ranking
-}
-
-fn describe(guide: Guide, replies: [Reply], standing: Standing) -> RankedCause {
-  proved require has_estimates(guide, replies) and standing.cause < guide.causes.size
-
-  claim never panics
-  claim terminates
-  claim result.favored_by == evidence_for(guide, replies, standing.cause)
-
-  RankedCause {
-    id: guide.causes[standing.cause].id,
-    advice: guide.causes[standing.cause].advice,
-    probability: standing.probability,
-    favored_by: replies.filter(reply => favors(guide, reply, standing.cause)),
-  }
 }
 
 type Standing { cause: Size, probability: F64 }
@@ -117,26 +109,6 @@ fn standings(belief: Belief) -> List<Standing> {
 
   probabilities = belief.probabilities()
   order.map(cause => Standing { cause, probability: probabilities[cause] })
-}
-
-// Whether the reply is likelier under this cause than it is on average over all of them.
-fn favors(guide: Guide, reply: Reply, cause: Size) -> Bool {
-  proved require guide.estimates.has(reply.question) and cause < guide.causes.size
-
-  claim if reply.answer == :dont_know { not result }
-
-  factors = likelihoods(guide, reply)
-  var lead: i128 = 0
-  for at, other in guide.causes {
-    invariant lead
-      == exact_likelihood(guide, reply, cause) * range_list(0, at).sum(i => guide.causes[i].prior)
-        - range_list(0, at).sum(i => guide.causes[i].prior * exact_likelihood(guide, reply, i))
-    invariant -at * (1 << 90) <= lead <= at * (1 << 90)
-
-    lead += i128(other.prior) * (factors[cause] - factors[at])
-  }
-
-  lead > 0
 }
 
 // The causes, their order, their probabilities and the replies that favor them all stay the same.

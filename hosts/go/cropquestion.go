@@ -72,7 +72,8 @@ type RankedCause struct {
 	ID          string
 	Advice      string
 	Probability float64 // From 0 to 1.
-	FavoredBy   []Reply // The replies that would each, alone, make this cause likelier.
+	// The replies that would each make this cause likelier, alone or after just their prerequisites.
+	FavoredBy []Reply
 }
 
 // A Step is an [Ask], an [Advise] or a [Refer].
