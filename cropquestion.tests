@@ -68,3 +68,13 @@ test "a reply that's delivered twice is refused" {
   reply = said("holes", :probably)
   expect assess(two_signs(usual_policy), [reply, reply]) fails :repeated_question("holes")
 }
+
+test "a question that says nothing isn't asked, even when little doubt is left" {
+  telling = List.filled_by(16, at => sign("q{at}", [99, 1]))
+  policy = Policy { ..usual_policy, question_limit: 16 }
+  guide = guide_of(worm_or_drought, [sign("dig", [50, 50], 100)] + telling, policy)
+
+  // Drought is down to one chance in 10^14, but nine noes would still bring it back.
+  replies = List.filled_by(7, at => said("q{at}", :yes))
+  expect assess(guide, replies).step == :ask("q7")
+}
