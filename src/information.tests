@@ -1,3 +1,4 @@
+import random
 import ./catalog { Policy }
 import ./helpers { cause, guide_of, pests_or_drought, said, sign, usual_policy, worm_or_drought }
 
@@ -52,4 +53,30 @@ test "a follow-up that's seldom reached earns little credit" {
   dig = sign("dig", [99, 1], needs: said("at_field", :yes))
   guide = guide_of(worm_or_drought, [sign("at_field", [1, 1]), dig, sign("weak", [60, 40])])
   expect order(guide) == ["weak", "at_field"]
+}
+
+fn pick(edit rng: random.Rng, choices: [Int]) -> Int { choices[rng.below(choices.size)] }
+
+test "however little doubt is left, a question beats any harder or vaguer copy of it" (seed: u64) {
+  var rng = random.new(seed)
+  causes = List.filled_by(2 + rng.below(3), at => {
+    cause("c{at}", "advice{rng.below(3)}", pick(edit rng, [1, 2, Int.max_value()]))
+  })
+
+  // The first cause has an estimate of its own, so the question always says something.
+  sharp = [60] + causes[1..].map(_ => pick(edit rng, [0, 2, 50, 58, 98, 100]))
+  worse = [
+    sign("flat", List.filled(causes.size, pick(edit rng, [0, 37, 100]))),
+    sign("vague", sharp.map(percent => (percent + 50) / 2)),
+    sign("hard", sharp, 2),
+  ]
+
+  // Enough of these make a cause too unlikely for a float, but they never rule it out.
+  percents = causes.map(_ => pick(edit rng, [1, 50, 99]))
+  earlier = List.filled_by(pick(edit rng, [0, 3, 7, 20, 158, 200]), at => sign("q{at}", percents))
+  policy = Policy { ..usual_policy, question_limit: earlier.size + 1 }
+  guide = guide_of(causes, earlier + worse + [sign("sharp", sharp)], policy)
+
+  ids = order(guide, earlier.map(one => said(one.question.id, :yes)))
+  expect ids.first() == "sharp" and ids.last() == "flat"
 }
