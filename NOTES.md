@@ -19,7 +19,7 @@
 - The best question is passed over if no run of answers that begins with it could change the outcome.
 - Answers that no cause allows don't count as a way to change the outcome, though a farmer who gives them is referred.
 - A question gets credit for the follow-ups that it may open, if they fit in the limit.
-- Questions that tie on information about the advice (to 12 decimal places) go by information about the causes, and then by the catalog's order.
+- Questions that tie on information about the advice (to about 11 significant digits) go by information about the causes, and then by the catalog's order.
 - Causes that tie keep the catalog's order. A cause that's ruled out isn't listed.
 - The ranking comes with every step, so a field officer can have it along with a referral.
 - Advice or a referral may come before any question.

@@ -14,7 +14,7 @@ pub fn best_first(guide: Guide, replies: [Reply], belief: Belief) -> List<Questi
 
   claim are_the_open(guide.questions, replies, result)
 
-  probabilities = belief.probabilities()
+  probabilities = floored_probabilities(belief)
   questions_left = guide.policy.question_limit - replies.size
   by_advice = advice_groups(guide)
   by_cause = List.filled_by(guide.causes.size, at => Size(at))
@@ -25,11 +25,26 @@ pub fn best_first(guide: Guide, replies: [Reply], belief: Belief) -> List<Questi
     about_causes: best_rate(guide, by_cause, probabilities, question, questions_left),
   })
 
-  rated.sort_by(one => (-one.about_advice, -one.about_causes))
+  rated.sort_by(one => (-score(one.about_advice), -score(one.about_causes)))
   rated.map(one => one.question)
 }
 
 type Rated { question: Question, about_advice: F64, about_causes: F64 }
+
+// Rates tie if they agree to about 11 significant digits, so that float noise doesn't order them.
+fn score(rate: F64) -> F64 { rate.log2().round_to(11) }
+
+// A cause that's still possible counts for at least this, so the questions about it keep a rate.
+const least_probability = 1e-200
+
+fn floored_probabilities(belief: Belief) -> List<F64> {
+  proved require belief.total_value() != 0
+
+  probabilities = belief.probabilities()
+  List.filled_by(probabilities.size, at => {
+    if belief.weights[at].is_zero() { 0.0 } else { max(probabilities[at], least_probability) }
+  })
+}
 
 spec fn are_groups(groups: [Size]) -> Bool {
   every group in groups { group < groups.size }
@@ -91,9 +106,7 @@ fn best_rate(
       noes = masses_after(guide, plan.masses, plan.next, :no)
       expected_bits = plan.expected_bits + information(groups, yeses, noes)
       expected_effort = plan.expected_effort + plan.masses.sum() * F64(plan.next.effort)
-
-      // Rounding makes a question that says nothing score exactly 0, in spite of float noise.
-      best = max(best, expected_bits.round_to(12).abs() / expected_effort)
+      best = max(best, expected_bits / expected_effort)
       if left_after == 0 { continue }
 
       for follow_up in guide.questions {
@@ -129,16 +142,27 @@ fn information(groups: [Size], yeses: [F64], noes: [F64]) -> F64 {
     group_noes[group] += noes[at]
   }
 
-  var bits = weighted_entropy(group_yeses.sum(), group_noes.sum())
+  (all_yeses, all_noes) = (yeses.sum(), noes.sum())
+  total = all_yeses + all_noes
+  var bits = 0.0
   for group in 0..groups.size {
-    bits -= weighted_entropy(group_yeses[group], group_noes[group])
+    mass = group_yeses[group] + group_noes[group]
+    if mass == 0.0 { continue }
+
+    bits += mass * divergence(group_yeses[group] / mass, all_yeses / total)
+    bits += mass * divergence(group_noes[group] / mass, all_noes / total)
   }
 
   bits
 }
 
-fn weighted_entropy(yes: F64, no: F64) -> F64 {
-  if yes == 0.0 or no == 0.0 { return 0.0 }
-  mass = yes + no
-  mass * mass.log2() - (yes * yes.log2() + no * no.log2())
+const float_noise = 1e-12
+
+// How far an answer's chance in one group is from its chance overall, as a term of the
+// Kullback-Leibler divergence. The `ratio - 1` parts add up to 0 over both answers. They keep every
+// term from being negative, so a tiny sum isn't lost between large terms that cancel.
+fn divergence(in_group: F64, overall: F64) -> F64 {
+  ratio = max(in_group, F64.smallest_normal()) / max(overall, F64.smallest_normal())
+  if (ratio - 1.0).abs() < float_noise { return 0.0 }
+  (overall * ratio * ratio.ln() - overall * (ratio - 1.0)) / 2.0.ln()
 }
