@@ -78,3 +78,9 @@ test "a question that says nothing isn't asked, even when little doubt is left" 
   replies = List.filled_by(7, at => said("q{at}", :yes))
   expect assess(guide, replies).step == :ask("q7")
 }
+
+test "a farmer is referred at once if certainty is required, and no answer rules a cause out" {
+  signs = List.filled_by(40, at => sign("q{at}", [99, 1]))
+  policy = Policy { question_limit: 6, required_confidence: 10_000 }
+  expect assess(guide_of(worm_or_drought, signs, policy), []).step == :refer(:nothing_worth_asking)
+}
