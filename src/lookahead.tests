@@ -72,6 +72,21 @@ test "a large catalog of weak signs is ruled out without trying its runs" {
   expect chosen(guide_of(likely_worm, alike(100, [55, 45]), policy)) is none
 }
 
+test "between two causes, it takes no lookahead to see that advice is out of reach" {
+  required_confidence = each(5_001, 8_000, 9_900, 9_999, 10_000)
+  policy = Policy { question_limit: each(1..10), required_confidence, lookahead_limit: 0 }
+  signs = alike(10, [each(50, 51, 80, 99, 100), each(0, 1, 20, 50)])
+  guide = guide_of(worm_or_drought, signs, policy)
+
+  // The signs are all alike, so no run gets further than one that repeats an answer.
+  is_in_reach = [Answer.yes, Answer.no].any(answer => {
+    replies = signs[..policy.question_limit].map(one => said(one.question.id, answer))
+    Belief(guide, replies).advice_at(guide, required_confidence) is not none
+  })
+
+  expect (chosen(guide) is not none) == is_in_reach
+}
+
 // The tests from here on are of `ceiling_was_right`, which the proofs take as a condition.
 
 fn pick(edit rng: random.Rng, choices: [Int]) -> Int { choices[rng.below(choices.size)] }
