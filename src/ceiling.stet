@@ -60,7 +60,7 @@ fn Rival.new(cause: Size, climber: Size, answers: [List<F64>], depth: Int) -> Ri
   Rival { cause, setbacks }
 }
 
-// Returns false only if no `count` answers can take the rising causes' probability over `bar`. The
+// Returns false only if no `count` answers can take the rising causes' odds over `bar`. The
 // masses are in proportion to the causes' probabilities, and the belief says which are ruled out.
 // The count can't be more than the ceiling's depth.
 pub fn Ceiling.may_pass(self, bar: F64, belief: Belief, masses: [F64], count: Int) -> Bool {
@@ -78,5 +78,5 @@ pub fn Ceiling.may_pass(self, bar: F64, belief: Belief, masses: [F64], count: In
     odds += max(masses[climber.cause], F64.smallest_normal()) / against
   }
 
-  odds * (1.0 - bar) > bar
+  odds > bar
 }

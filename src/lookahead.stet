@@ -115,18 +115,21 @@ type Change {
   is_gain: Bool,
   // The causes that have to become likelier.
   rising: List<Bool>,
-  // A little under the probability that they have to reach. Floats only rule out what falls short
-  // of this, and anything closer is decided by exact weights.
+  // A little under the odds that they have to reach. Floats only rule out what falls short of
+  // this, and anything closer is decided by exact weights.
   bar: F64,
 }
 
-const float_margin = 1e-9
+const float_margin = 1e-6
 
 fn Change.new(guide: Guide, advice: Str, is_gain: Bool) -> Change {
   required = guide.policy.required_confidence
   needed = if is_gain { required } else { certain - required }
   rising = guide.causes.map(cause => (cause.advice == advice) == is_gain)
-  Change { advice, is_gain, rising, bar: F64(needed) / F64(certain) * (1.0 - float_margin) }
+
+  // Certainty has infinite odds, and only those pass the largest float.
+  odds = F64(needed) / F64(certain - needed)
+  Change { advice, is_gain, rising, bar: min(odds * (1.0 - float_margin), F64.max_value()) }
 }
 
 // The nearest comes first, since finding one that can happen usually ends the search.
