@@ -32,3 +32,30 @@ test "prerequisites can't go round in a circle" {
   questions = [follow_up("a", "b"), follow_up("b", "c"), follow_up("c", "b")]
   expect check_catalog([rust], questions) fails :circular_prerequisite("a")
 }
+
+test "a catalog is accepted just when every question could come to be asked" {
+  // Each needs nothing, one of the four, or a question that isn't there.
+  var questions = List<Question>()
+  for at in 0..4 {
+    parent = each(-1..5)
+    questions.push(
+      if parent < 0 { Question { id: "q{at}" } } else { follow_up("q{at}", "q{parent}") }
+    )
+  }
+
+  var reached = Set<Text>()
+  for _ in questions {
+    for question in questions {
+      if question.prerequisite is some(needed) and not reached.has(needed.question) { continue }
+      reached.add(question.id)
+    }
+  }
+
+  if reached.size == questions.size {
+    check_catalog([rust], questions)
+  } else if questions.any(question => question.prerequisite?.question == "q4") {
+    expect check_catalog([rust], questions) fails :unknown_prerequisite(_)
+  } else {
+    expect check_catalog([rust], questions) fails :circular_prerequisite(_)
+  }
+}

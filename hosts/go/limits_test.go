@@ -3,6 +3,7 @@ package cropquestion
 import (
 	"fmt"
 	"math"
+	"math/big"
 	"math/rand/v2"
 	"testing"
 )
@@ -140,6 +141,32 @@ func TestExtremeNumbersAlwaysGetAnAnswer(t *testing.T) {
 				break
 			}
 			replies = append(replies, Reply{ask.Question, pick(random, answers...)})
+		}
+	}
+}
+
+// The proofs stop at an exact fraction, so its rounding is compared with math/big's.
+func TestProbabilitiesAreTheNearestFloats(t *testing.T) {
+	for seed := range uint64(500) {
+		random := rand.New(rand.NewPCG(seed, 0))
+		count := random.IntN(200)
+		chances := []Chance{Chance(1 + random.IntN(10_000)), Chance(1 + random.IntN(pick(random, 100, 10_000)))}
+		s := alike(count, chances[0], chances[1])
+
+		weights, total := map[string]*big.Int{}, new(big.Int)
+		for i, chance := range chances {
+			s.causes[i].Prior = 1 + random.IntN(math.MaxInt)
+			weight := new(big.Int).Exp(big.NewInt(int64(chance)), big.NewInt(int64(count)), nil)
+			weights[s.causes[i].ID] = weight.Mul(weight, big.NewInt(int64(s.causes[i].Prior)))
+			total.Add(total, weight)
+		}
+
+		ranking := assess(t, s.mustLoad(t), answerAll(s.questions, Yes)...).Ranking
+		expectEqual(t, len(ranking), 2)
+		for _, cause := range ranking {
+			if want, _ := new(big.Rat).SetFrac(weights[cause.ID], total).Float64(); cause.Probability != want {
+				t.Fatalf("seed %d: got %v for %s, want %v", seed, cause.Probability, cause.ID, want)
+			}
 		}
 	}
 }
