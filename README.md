@@ -77,7 +77,7 @@ A step is an `Ask`, an `Advise` or a `Refer`. Any number of goroutines can share
 - **The next question** is the one with the most expected information about the advice for each unit of effort.
 - **Stopping.** It looks ahead as far as the question limit, and stops when no run of answers could change the advice, or turn a referral into advice. `AmpleConfidence` stops it sooner. If the lookahead reaches `LookaheadLimit` without an answer, it asks a question that may prove unnecessary.
 
-With 30 causes and 60 questions, a call took under 2 ms in simulated conversations, and about 0.3 s on catalogs that use up the lookahead. With 200 causes and 500 questions, the slowest took 1.5 s. `LookaheadLimit` is what bounds the search, so don't set it to `math.MaxInt`. Without a bound its time can be exponential, and a chain of 10,000 questions took 1 GB.
+With 30 causes and 60 questions, a call took under 2 ms in simulated conversations, and about 0.3 s on catalogs that use up the lookahead. With 200 causes and 500 questions, the slowest took 1.5 s if few causes shared an advice, but 11 s if there were only two to five pieces of advice. A `LookaheadLimit` of 100,000 cut one such call from 7 s to 1.2 s. That limit is what bounds the search, so don't set it to `math.MaxInt`. Without a bound its time can be exponential, and a chain of 10,000 questions took 1 GB.
 
 ## What's proved
 These hold for every guide and conversation. They're about the Stet library, and stop where the Go package begins.
@@ -85,7 +85,7 @@ These hold for every guide and conversation. They're about the Stet library, and
 - A "don't know" leaves the ranking exactly as it was: its causes, order, probabilities and reasons.
 - Advice is only given with the required confidence, and a farmer is only referred if no advice has it. So without it at the limit, the farmer is referred. Advice with ample confidence is given at once.
 - A referral says that no cause fits just when none does. Otherwise it says that the limit was reached just when it was.
-- A question is only asked if some run of answers that begins with it could change what the farmer is told, or if the lookahead ran out.
+- A question is only asked if some run of answers that begins with it could take an advice across the required confidence, or if the lookahead ran out. The run may owe that to its later answers, and it may pass through ample confidence, where a conversation would stop.
 - The ranking has each cause that's still possible, once, likeliest first, with ties in the catalog's order. Each has its own advice, and lists exactly those of the farmer's replies that would make it likelier. A follow-up is judged after just its chain of prerequisites, and any other reply is judged alone.
 - Each probability and confidence is the fraction that Bayes' rule gives, as Stet's `big` library converts it to a float. That conversion is only tested.
 - A guide has an estimate for every question under every cause, and it's the one that was given when that pair was requested. No id is listed twice, and each prerequisite is a yes or a no.
@@ -98,7 +98,7 @@ These hold for every guide and conversation. They're about the Stet library, and
 
 ## What's only tested
 - That bound, against every run in exact numbers. The tests include runs that land exactly on the required confidence, and causes that are too unlikely for a float.
-- Which of the worthwhile questions is chosen, and that the default lookahead doesn't run out on a small catalog. Whole conversations are compared with an exhaustive model, on random small catalogs and policies.
+- Which of the worthwhile questions is chosen, and that the default lookahead doesn't run out on a small catalog. Whole conversations are compared with an exhaustive model, on random small catalogs and policies. The order of questions is also tested where almost no doubt is left.
 - Accepting a good catalog, refusing one that has no causes or an unknown or circular prerequisite, and the one line that passes a request on to the service's callback.
 - The Go package and the demo, including calls from many goroutines. On 256 KB stacks, its tests try chains of 3,000 prerequisites, conversations of 2,000 replies, and the extremes of all the numbers together.
 
@@ -109,7 +109,7 @@ The ranges of the numbers that come in, and that ids are UTF-8. A failed check i
 | Path | What it has |
 |-|-|
 | cropquestion.stet | `assess`, and the main claims |
-| src/ | The catalog, Bayes' rule, the ranking, the choice of question and the lookahead |
+| src/ | The catalog, Bayes' rule, the ranking and its reasons, the choice of question and the lookahead |
 | src/terms.stet | What the claims' words mean |
 | src/runs.stet, src/proofs/ | Why the lookahead's shortcuts lose nothing |
 | tests/model.tests | The exhaustive model |
