@@ -6,7 +6,6 @@
 import ./belief { Belief, likelihoods }
 import ./catalog { Question, Reply }
 import ./guide { Guide }
-import ./runs
 import ./terms { evidence_for, exact_total, exact_weight, has_estimates, lead_up, makes_likelier }
 
 // For each of the guide's causes, the replies that favor it, in the order that they were given.
@@ -56,8 +55,6 @@ fn weigh(
 
   factors = likelihoods(guide, reply)
   after = before.updated(factors)
-  proof runs.weight_after(guide, needed, reply)
-  proof before.agrees_with_terms(guide, needed)
   proof after.agrees_with_terms(guide, needed + [reply])
 
   // A cause that's still possible gains if the reply is likelier under it than on average.

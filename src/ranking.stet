@@ -49,8 +49,6 @@ pub fn rank(guide: Guide, replies: [Reply]) -> List<RankedCause> {
   claim terminates
   claim is_ranking(guide, replies, result)
 
-  prove every at, cause in guide.causes { place_of(guide, cause.id) == at }
-
   order = standings(Belief(guide, replies))
   prove every one in order { one.cause < guide.causes.size }
   prove every one in order {
@@ -73,7 +71,6 @@ pub fn rank(guide: Guide, replies: [Reply]) -> List<RankedCause> {
     favored_by: in_favor[standing.cause],
   })
 
-  prove ranking.size == order.size
   prove every at, one in order { ranking[at].describes(guide, replies, one.cause) }
   prove every at, one in order { places_of(guide, ranking)[at] == one.cause }
   ranking
@@ -128,7 +125,6 @@ pub fn dont_know_changes_nothing(guide: Guide, replies: [Reply], question: Str) 
     exact_weight(guide, needed + [reply], at) == exact_weight(guide, needed, at)
   }
 
-  prove exact_total(guide, needed + [reply]) == exact_total(guide, needed)
   prove every at in 0..guide.causes.size {
     evidence_for(guide, longer, at) == evidence_for(guide, replies, at)
   }

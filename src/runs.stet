@@ -326,8 +326,6 @@ pub proof fn yes_or_no_will_do(
   blend = Blend { a: replies + [yes], a_parts, b: replies + [no], b_parts, scale }
 
   weight_after(guide, replies, next)
-  weight_after(guide, replies, yes)
-  weight_after(guide, replies, no)
   blend_could_meet(guide, replies + [next], blend, goal, allowed)
 }
 
