@@ -1,0 +1,75 @@
+package cropquestion
+
+import (
+	"errors"
+	"strings"
+	"testing"
+)
+
+// readmeSetup is the example in README.md's "Use it".
+func readmeSetup() setup {
+	return setup{
+		causes:    []Cause{{"armyworm", "spray", 1}, {"drought", "mulch", 1}},
+		questions: []Question{{"holes", 1, nil}, {"droppings", 2, &Reply{"holes", Yes}}},
+		policy:    Policy{QuestionLimit: 3, RequiredConfidence: 80 * Percent},
+		estimates: func(_, cause string) (Chance, error) {
+			if cause == "armyworm" {
+				return 90 * Percent, nil
+			}
+			return 10 * Percent, nil
+		},
+	}
+}
+
+// refusal expects ErrCatalog, with no guide and no estimate requested, and returns the reason given.
+func (s setup) refusal(t *testing.T) string {
+	t.Helper()
+	requests := 0
+	s.estimates = func(_, _ string) (Chance, error) {
+		requests++
+		return 50 * Percent, nil
+	}
+
+	guide, err := s.load()
+	if !errors.Is(err, ErrCatalog) || errors.Is(err, ErrStopped) || guide != nil || requests > 0 {
+		t.Fatalf("got guide %v and error %v after %d requests, want just ErrCatalog", guide, err, requests)
+	}
+	return strings.TrimPrefix(err.Error(), ErrCatalog.Error()+": ")
+}
+
+// A mistake is a change to the README's example, and the reason that Load should give for refusing it.
+type mistake struct {
+	reason string
+	spoil  func(*setup)
+}
+
+func expectEachRefused(t *testing.T, mistakes []mistake) {
+	for _, mistake := range mistakes {
+		t.Run(mistake.reason, func(t *testing.T) {
+			s := readmeSetup()
+			mistake.spoil(&s)
+			expectEqual(t, s.refusal(t), mistake.reason)
+		})
+	}
+}
+
+func TestBlankIsRefusedAndNamed(t *testing.T) {
+	expectEachRefused(t, []mistake{
+		{"the Advice of cause drought is empty", func(s *setup) { s.causes[1].Advice = "" }},
+		{"the Advice of cause armyworm is empty", func(s *setup) { s.causes[0].Advice, s.causes[1].Advice = "", "" }},
+		{"the ID of the cause at index 1 is empty", func(s *setup) { s.causes[1].ID = "" }},
+		{"the ID of the question at index 2 is empty", func(s *setup) {
+			s.questions = append(s.questions, Question{Effort: 1})
+		}},
+
+		// The blank is named, and not the repeated id or the lost prerequisite that follows from it.
+		{"the ID of the cause at index 0 is empty", func(s *setup) { s.causes[0].ID, s.causes[1].ID = "", "" }},
+		{"the ID of the question at index 0 is empty", func(s *setup) { s.questions[0].ID = "" }},
+	})
+}
+
+func TestSpaceIsNotBlank(t *testing.T) {
+	s := readmeSetup()
+	s.causes[1].Advice = " "
+	expectEqual(t, assess(t, s.mustLoad(t), Reply{"holes", No}).Step, Advise{" ", 0.9})
+}
