@@ -35,6 +35,10 @@ export fn assess(guide: Guide, replies: [Reply]) -> Assessment fails BadConversa
     replies.size < limit and may_ask(guide.questions, replies, id)
   }
 
+  // A farmer is never asked a blank question, or given a blank advice.
+  claim if succeeds and result.step is :ask(id) { id != "" }
+  claim if succeeds and result.step is :advise(advice) { advice.id != "" }
+
   // Advice has the required confidence, and a farmer is only referred if no advice has.
   claim if succeeds and result.step is :advise(advice) {
     reaches(guide, replies, advice.id, required)
