@@ -7,7 +7,6 @@
 4. **May the required confidence be 50% or less?** Taken as no, since two conflicting pieces of advice could then both reach it.
 5. **Should an answer be judged in the light of the farmer's other answers?** Taken as no, apart from its prerequisites, so the reasons don't depend on the order of the questions. So an answer that's likelier under the borer than under most causes is shown for the borer, even if only the worm and the borer are left and it favors the worm more. The alternative is to judge it against all of the other replies.
 6. **Should the lookahead allow for stopping at ample confidence?** Taken as no, so advice that isn't ample is held back while any run of answers could undo it. If each such run would stop at ample confidence first, a question is asked whose every answer ends in the same advice. That was under 1 question in 1,000 on random small catalogs. The alternative needs a much larger search, of every order and of hedged answers.
-7. **Should a cause with an empty advice be refused?** Taken as no, since any text is an id. So causes whose advice was left out share the advice "", and it can be given with confidence.
 
 ## Rules that must always hold
 1. I'm never asked the same question twice.
@@ -17,6 +16,7 @@
 5. I'm never given advice that has less than the required confidence.
 6. I'm not referred while some answers could still lead to advice, and the questions stop once it's known that no answers could change what I'm told (but see question 6).
 7. An answer that's shown in favor of a cause is one that I gave, and it makes that cause likelier, taken alone or, for a follow-up, after just its prerequisites.
+8. I'm never given a blank advice or asked a blank question.
 
 ## Other rules
 - The best question is passed over if no run of answers that begins with it could change the outcome.

@@ -1,6 +1,8 @@
 // What the service tells the library: its causes, its questions, its policy and a farmer's replies.
 // They're all known by the service's own ids, and the wording stays with the service.
 
+import ./fields { BadField }
+
 // A chance is a whole number of hundredths of a percent, so that arithmetic on it can be exact.
 pub const certain = 10_000
 
@@ -48,6 +50,7 @@ pub data Policy {
 } where (ample_confidence else certain) >= required_confidence
 
 pub type BadCatalog =
+  | bad_field(BadField)
   | no_causes
   | duplicate_cause(Text)
   | duplicate_question(Text)
@@ -57,6 +60,7 @@ pub type BadCatalog =
 
 export fn BadCatalog.message(self) -> Text {
   match self {
+    :bad_field(field) => field.message()
     :no_causes => "there are no causes"
     :duplicate_cause(id) => "cause {id} is listed twice"
     :duplicate_question(id) => "question {id} is listed twice"

@@ -4,6 +4,7 @@ import ./catalog {
   BadCatalog, Cause, Chance, Policy, Question, check_catalog, has_distinct_causes, has_distinct_ids,
   has_firm_prerequisites,
 }
+import ./fields { first_bad_field, has_no_blanks }
 
 // It never changes once it's loaded, so any number of conversations can share one.
 pub type Guide {
@@ -17,6 +18,7 @@ pub type Guide {
   claim every question in @questions { @estimates.has(question.id) }
   claim has_distinct_causes(@causes) and has_distinct_ids(@questions)
   claim has_firm_prerequisites(@questions)
+  claim has_no_blanks(@causes, @questions)
 
 pub data BadEstimate { question: Text, cause: Text }
 
@@ -43,6 +45,13 @@ export fn Guide.load(
     }
   }
 
+  // A field is named just when some field is wrong, and it's one of those.
+  claim (fails BadCatalog.bad_field(_)) == not has_no_blanks(causes, questions)
+  claim if fails BadCatalog.bad_field(field) { field.is_true_of(causes, questions) }
+
+  claim if fails BadCatalog(_) { request never called }
+
+  if first_bad_field(causes, questions) is some(field) { fail BadCatalog.bad_field(field) }
   check_catalog(causes, questions)
 
   var estimates = Map<Text, List<Chance>>()

@@ -87,7 +87,7 @@ func TestSpentLookaheadAsksWhereTheDefaultRefers(t *testing.T) {
 }
 
 func TestIDsAreKeptByteForByte(t *testing.T) {
-	ids := []string{"", "maji", "Maji", "maji ", "maji\x00", "m\u0169ti", "mu\u0303ti"}
+	ids := []string{" ", "\x00", "maji", "Maji", "maji ", "maji\x00", "m\u0169ti", "mu\u0303ti"}
 	s := alike(len(ids), 90*Percent, 10*Percent)
 	for i, id := range ids {
 		s.questions[i].ID = id

@@ -12,14 +12,14 @@ const Percent Chance = 100
 
 // A Cause is something that may be wrong with the crop.
 type Cause struct {
-	ID     string
-	Advice string // Causes that call for the same action share an advice.
+	ID     string // Not empty.
+	Advice string // Causes that call for the same action share an advice. Not empty.
 	Prior  int    // How common it is, relative to the others. At least 1.
 }
 
 // A Question asks whether the crop shows one sign.
 type Question struct {
-	ID           string
+	ID           string // Not empty.
 	Effort       int    // How much work it is to answer, relative to the others. At least 1.
 	Prerequisite *Reply // The Yes or No that the farmer has to have given first, if any.
 }

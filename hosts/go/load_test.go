@@ -53,7 +53,7 @@ func TestLoadRefusesBadInput(t *testing.T) {
 		{ErrCatalog, "there are no causes", func(s *setup) { s.causes = nil }},
 		{ErrCatalog, "cause worm is listed twice", func(s *setup) { s.causes[1].ID = "worm" }},
 		{ErrCatalog, "question holes is listed twice", func(s *setup) { s.questions[0].ID = "holes" }},
-		{ErrCatalog, "of frass isn't a known question", func(s *setup) { s.questions[1].ID = "" }},
+		{ErrCatalog, "of frass isn't a known question", func(s *setup) { s.questions[1].ID = "spots" }},
 		{ErrCatalog, "a yes or a no", func(s *setup) { s.questions[2].Prerequisite.Answer = Probably }},
 		{ErrCatalog, "isn't an answer", func(s *setup) { s.questions[2].Prerequisite.Answer = "" }},
 		{ErrCatalog, "in a circle", func(s *setup) { s.questions[1].Prerequisite = &Reply{"frass", No} }},
