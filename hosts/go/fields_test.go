@@ -73,3 +73,36 @@ func TestSpaceIsNotBlank(t *testing.T) {
 	s.causes[1].Advice = " "
 	expectEqual(t, assess(t, s.mustLoad(t), Reply{"holes", No}).Step, Advise{" ", 0.9})
 }
+
+func TestBadNumberIsRefusedAndNamed(t *testing.T) {
+	const confidence = ", but must be over 50% and at most 100%"
+	const ample = ", but must be at least the RequiredConfidence of 80% and at most 100%"
+	expectEachRefused(t, []mistake{
+		{"the Prior of cause drought is 0, but must be at least 1", func(s *setup) { s.causes[1].Prior = 0 }},
+		{"the Effort of question droppings is -3, but must be at least 1", func(s *setup) { s.questions[1].Effort = -3 }},
+		{"QuestionLimit is -1, but must be at least 0", func(s *setup) { s.policy.QuestionLimit = -1 }},
+		{"LookaheadLimit is -1, but must be at least 0", func(s *setup) { s.policy.LookaheadLimit = -1 }},
+		{"RequiredConfidence is 0.8%" + confidence, func(s *setup) { s.policy.RequiredConfidence = 80 }},
+		{"RequiredConfidence is 0%" + confidence, func(s *setup) { s.policy.RequiredConfidence = 0 }},
+		{"RequiredConfidence is 100.01%" + confidence, func(s *setup) { s.policy.RequiredConfidence = 10001 }},
+		{"HedgeConfidence is 50%" + confidence, func(s *setup) { s.policy.HedgeConfidence = 50 * Percent }},
+		{"AmpleConfidence is 79%" + ample, func(s *setup) { s.policy.AmpleConfidence = 79 * Percent }},
+		{"AmpleConfidence is -0.05%" + ample, func(s *setup) { s.policy.AmpleConfidence = -5 }},
+		{"AmpleConfidence is 101%, but must be at least 80% and at most 100%", func(s *setup) {
+			s.policy.AmpleConfidence = 101 * Percent
+		}},
+	})
+}
+
+func TestEdgesOfTheRangesLoad(t *testing.T) {
+	s := readmeSetup()
+	s.policy.RequiredConfidence, s.policy.AmpleConfidence = 5001, 5001
+	s.policy.HedgeConfidence, s.policy.LookaheadLimit = 100*Percent, 1
+	guide := s.mustLoad(t)
+	expectEqual(t, assess(t, guide).Step, Ask{"holes"})
+	expectEqual(t, assess(t, guide, Reply{"holes", Yes}).Step, Advise{"spray", 0.9})
+
+	s = readmeSetup()
+	s.policy.QuestionLimit = 0
+	expectEqual(t, assess(t, s.mustLoad(t)).Step, Refer{LimitReached})
+}
