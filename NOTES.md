@@ -17,6 +17,8 @@
 6. I'm not referred while some answers could still lead to advice, and the questions stop once it's known that no answers could change what I'm told (but see question 6).
 7. An answer that's shown in favor of a cause is one that I gave, and it makes that cause likelier, taken alone or, for a follow-up, after just its prerequisites.
 8. I'm never given a blank advice or asked a blank question.
+9. When my catalog or policy is refused for a blank or a number, the error names a field that really is wrong, and where it is.
+10. If it has no blank and every number is in range, my catalog is only refused for having no causes, a repeated id, a bad prerequisite or a bad estimate.
 
 ## Other rules
 - The best question is passed over if no run of answers that begins with it could change the outcome.
@@ -26,4 +28,7 @@
 - Causes that tie keep the catalog's order. A cause that's ruled out isn't listed.
 - The ranking comes with every step, so a field officer can have it along with a referral.
 - Advice or a referral may come before any question.
+- An empty `ID` or `Advice`, or a number that's out of range, gives `ErrCatalog`, with no guide and no estimate requested. Only "" is empty, and nothing is trimmed.
+- That error has the field's name in Go, and the id of its cause or question, or the index from 0 if the id is empty. For a number, it has the value and what's allowed. A confidence is a percentage with no trailing zeros, and an `AmpleConfidence` that's too low names `RequiredConfidence` too.
+- If several things are wrong, the first is named, in this order: a prerequisite's answer that's none of the five, text that isn't UTF-8, the causes' fields, the questions' fields, the policy, having no causes, repeated ids, and other faults in prerequisites.
 - Ids are compared byte for byte. A follow-up may be listed before its prerequisite.

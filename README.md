@@ -71,6 +71,12 @@ func main() {
 ```
 A step is an `Ask`, an `Advise` or a `Refer`. Any number of goroutines can share a guide. `Load` requests every estimate once, so load a new guide when they change. [hosts/go/cropquestion.go](hosts/go/cropquestion.go) describes each type, option and error.
 
+`Load` refuses an empty `ID` or `Advice`, or a number of the catalog or the policy that's out of range, with an `ErrCatalog` that says what to correct:
+```
+cropquestion: bad catalog: the Advice of cause drought is empty
+cropquestion: bad catalog: RequiredConfidence is 0.8%, but must be over 50% and at most 100%
+```
+
 ## How it decides
 - **Ranking.** It applies Bayes' rule in exact whole numbers, taking signs as independent once the cause is known. "Probably" and "probably not" count for less than yes and no. An estimate of 0% or 100% lets one firm answer rule a cause out, so allow for farmers' mistakes in the estimates.
 - **Confidence.** An advice's confidence is the total probability of the causes that call for it. It assumes that the true cause is in the catalog.
@@ -82,6 +88,7 @@ With 30 causes and 60 questions, a call took under 2 ms in simulated conversatio
 ## What's proved
 These hold for every guide and conversation. They're about the Stet library, and stop where the Go package begins.
 - No question is repeated, asked before its prerequisite is met, or asked past the limit.
+- A farmer is never asked a question or given an advice whose id is empty.
 - A "don't know" leaves the ranking exactly as it was: its causes, order, probabilities and reasons.
 - Advice is only given with the required confidence, and a farmer is only referred if no advice has it. So without it at the limit, the farmer is referred. Advice with ample confidence is given at once.
 - A referral says that no cause fits just when none does. Otherwise it says that the limit was reached just when it was.
@@ -89,6 +96,7 @@ These hold for every guide and conversation. They're about the Stet library, and
 - The ranking has each cause that's still possible, once, likeliest first, with ties in the catalog's order. Each has its own advice, and lists exactly those of the farmer's replies that would make it likelier. A follow-up is judged after just its chain of prerequisites, and any other reply is judged alone.
 - Each probability and confidence is the fraction that Bayes' rule gives, as Stet's `big` library converts it to a float. That conversion is only tested.
 - A guide has an estimate for every question under every cause, and it's the one that was given when that pair was requested. No id is listed twice, and each prerequisite is a yes or a no.
+- Loading is refused for a bad field exactly when an id or an advice is empty, or a prior, an effort or a number of the policy is out of range. The refusal is about a field that really is wrong, with its true place and value. Putting that into words is only tested. No estimate is requested for a bad catalog or policy.
 - A conversation is refused exactly when it has an unknown or repeated question, a reply before its prerequisite, or too many replies.
 - Assessing comes to an end, and no index, lookup or overflow can stop it. That leaves out running short of time, memory or stack, and `big` declining to convert a fraction from 0 to 1. It trusts some code in Stet's own libraries.
 
@@ -100,16 +108,17 @@ These hold for every guide and conversation. They're about the Stet library, and
 - That bound, against every run in exact numbers. The tests include runs that land exactly on the required confidence, and causes that are too unlikely for a float.
 - Which of the worthwhile questions is chosen, and that the default lookahead doesn't run out on a small catalog. Whole conversations are compared with an exhaustive model, on random small catalogs and policies. The order of questions is also tested where almost no doubt is left.
 - Accepting a good catalog, refusing one that has no causes or an unknown or circular prerequisite, and the one line that passes a request on to the service's callback.
+- The wording of a refusal, and that it's the same each time. Random catalogs with blanks and numbers at the ends of their ranges are compared with a list of their faults.
 - The Go package and the demo, including calls from many goroutines. On 256 KB stacks, its tests try chains of 3,000 prerequisites, conversations of 2,000 replies, and the extremes of all the numbers together.
 
 ## What's checked at run time
-The ranges of the numbers that come in, and that ids are UTF-8. A failed check is an error from that one call.
+That ids are UTF-8. A failed check is an `ErrStopped` from that one call.
 
 ## Where things are
 | Path | What it has |
 |-|-|
 | cropquestion.stet | `assess`, and the main claims |
-| src/ | The catalog, Bayes' rule, the ranking and its reasons, the choice of question and the lookahead |
+| src/ | The catalog and its checks, Bayes' rule, the ranking and its reasons, the choice of question and the lookahead |
 | src/terms.stet | What the claims' words mean |
 | src/runs.stet, src/proofs/ | Why the lookahead's shortcuts lose nothing |
 | tests/model.tests | The exhaustive model |

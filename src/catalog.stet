@@ -1,5 +1,8 @@
 // What the service tells the library: its causes, its questions, its policy and a farmer's replies.
 // They're all known by the service's own ids, and the wording stays with the service.
+//
+// The records' numbers are plain Ints, since a range on one would stop the service's call without
+// saying what to correct. fields.stet has their ranges, and every Guide is proved to keep to them.
 
 import ./fields { BadField }
 
@@ -7,8 +10,6 @@ import ./fields { BadField }
 pub const certain = 10_000
 
 pub type Chance = Int where 0 <= it <= certain
-pub type Prior = Int where it >= 1
-pub type Effort = Int where it >= 1
 pub type Limit = Int where it >= 0
 
 // At 50% or less, two conflicting pieces of advice could both be confident.
@@ -19,7 +20,7 @@ pub data Cause {
   // Causes that call for the same action share an advice, and their probabilities add up.
   advice: Text,
   // How common the cause is, relative to the others.
-  prior: Prior,
+  prior: Int,
 }
 
 pub type Answer = yes | probably | dont_know | probably_not | no
@@ -29,7 +30,7 @@ pub data Reply { question: Text, answer: Answer }
 pub data Question {
   id: Text,
   // How much work it is to answer, relative to the others.
-  effort: Effort = 1,
+  effort: Int = 1,
   // The yes or no that the farmer has to have given first.
   prerequisite: Reply? = none,
 }
@@ -38,16 +39,16 @@ export const default_hedge_confidence = 7_500
 export const default_lookahead_limit = 1_000_000
 
 pub data Policy {
-  question_limit: Limit,
-  required_confidence: Confidence,
+  question_limit: Int,
+  required_confidence: Int,
   // How far "probably" and "probably not" are trusted. At 75%, "probably" is taken to be said three
   // times as often when the sign is there as when it isn't.
-  hedge_confidence: Confidence = default_hedge_confidence,
+  hedge_confidence: Int = default_hedge_confidence,
   // Advice that has this much is given at once, even if more answers could still change it.
-  ample_confidence: Confidence? = none,
+  ample_confidence: Int? = none,
   // How many runs of answers one call may try, to show that no question is worth asking.
-  lookahead_limit: Limit = default_lookahead_limit,
-} where (ample_confidence else certain) >= required_confidence
+  lookahead_limit: Int = default_lookahead_limit,
+}
 
 pub type BadCatalog =
   | bad_field(BadField)

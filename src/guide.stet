@@ -4,7 +4,7 @@ import ./catalog {
   BadCatalog, Cause, Chance, Policy, Question, check_catalog, has_distinct_causes, has_distinct_ids,
   has_firm_prerequisites,
 }
-import ./fields { first_bad_field, has_no_blanks }
+import ./fields { first_bad_field, has_no_blanks, is_in_range }
 
 // It never changes once it's loaded, so any number of conversations can share one.
 pub type Guide {
@@ -19,6 +19,7 @@ pub type Guide {
   claim has_distinct_causes(@causes) and has_distinct_ids(@questions)
   claim has_firm_prerequisites(@questions)
   claim has_no_blanks(@causes, @questions)
+  claim is_in_range(@causes, @questions, @policy)
 
 pub data BadEstimate { question: Text, cause: Text }
 
@@ -46,12 +47,13 @@ export fn Guide.load(
   }
 
   // A field is named just when some field is wrong, and it's one of those.
-  claim (fails BadCatalog.bad_field(_)) == not has_no_blanks(causes, questions)
-  claim if fails BadCatalog.bad_field(field) { field.is_true_of(causes, questions) }
+  claim (fails BadCatalog.bad_field(_))
+    == not (has_no_blanks(causes, questions) and is_in_range(causes, questions, policy))
+  claim if fails BadCatalog.bad_field(field) { field.is_true_of(causes, questions, policy) }
 
   claim if fails BadCatalog(_) { request never called }
 
-  if first_bad_field(causes, questions) is some(field) { fail BadCatalog.bad_field(field) }
+  if first_bad_field(causes, questions, policy) is some(field) { fail BadCatalog.bad_field(field) }
   check_catalog(causes, questions)
 
   var estimates = Map<Text, List<Chance>>()

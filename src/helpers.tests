@@ -1,16 +1,16 @@
 // Short ways to write guides and conversations in tests.
 
-import ./catalog { Answer, Cause, Effort, Policy, Prior, Question, Reply }
+import ./catalog { Answer, Cause, Policy, Question, Reply }
 import ./guide { Guide }
 
 // A question, and the percentage of yeses under each cause.
 pub data Sign { question: Question, percents: List<Int> }
 
-pub fn sign(id: Str, percents: [Int], effort: Effort = 1, needs: Reply? = none) -> Sign {
+pub fn sign(id: Str, percents: [Int], effort: Int = 1, needs: Reply? = none) -> Sign {
   Sign { question: Question { id, effort, prerequisite: needs }, percents }
 }
 
-pub fn cause(id: Str, advice: Str, prior: Prior = 1) -> Cause { Cause { id, advice, prior } }
+pub fn cause(id: Str, advice: Str, prior: Int = 1) -> Cause { Cause { id, advice, prior } }
 pub fn said(question: Str, answer: Answer) -> Reply { Reply { question, answer } }
 
 pub const usual_policy = Policy { question_limit: 3, required_confidence: 8_000 }

@@ -109,6 +109,6 @@ var (
 	ErrCatalog      = errors.New("cropquestion: bad catalog")
 	ErrEstimate     = errors.New("cropquestion: bad estimate")
 	ErrConversation = errors.New("cropquestion: bad conversation")
-	// A number was out of range, an id wasn't UTF-8, or the library couldn't finish the call.
+	// An id wasn't UTF-8, or the library couldn't finish the call.
 	ErrStopped = errors.New("cropquestion: call stopped")
 )

@@ -61,6 +61,10 @@ func TestBlankIsRefusedAndNamed(t *testing.T) {
 		{"the ID of the question at index 2 is empty", func(s *setup) {
 			s.questions = append(s.questions, Question{Effort: 1})
 		}},
+		{
+			`the Prerequisite.Answer of question "droppings" at index 1 must be a yes or a no: "" isn't an answer to holes`,
+			func(s *setup) { s.questions[1].Prerequisite.Answer = "" },
+		},
 
 		// The blank is named, and not the repeated id or the lost prerequisite that follows from it.
 		{"the ID of the cause at index 0 is empty", func(s *setup) { s.causes[0].ID, s.causes[1].ID = "", "" }},

@@ -20,6 +20,9 @@ type Guide struct {
 
 // Load checks a catalog, and calls estimates once for each question and cause before it returns. If
 // that fails or panics, Load stops there and returns the error.
+//
+// An empty ID or Advice, or a number that's out of range in the catalog or the policy, gives an
+// [ErrCatalog] that says what to correct, before any estimate is requested.
 func Load(causes []Cause, questions []Question, policy Policy, estimates Estimates) (*Guide, error) {
 	heap := newHeap()
 	handle, err := load(heap, causes, questions, policy, estimates)
@@ -129,7 +132,8 @@ func lendQuestions(pins *runtime.Pinner, questions []Question) (C.cropquestion_Q
 		if question.Prerequisite != nil {
 			needed, err := lendReply(pins, *question.Prerequisite)
 			if err != nil {
-				return C.cropquestion_QuestionSlice{}, err
+				return C.cropquestion_QuestionSlice{}, fmt.Errorf(
+					"the Prerequisite.Answer of question %q at index %d must be a yes or a no: %w", question.ID, i, err)
 			}
 			lent[i].prerequisite = C.cropquestion_ReplyOrNone{is_some: true, value: needed}
 		}

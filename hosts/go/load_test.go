@@ -60,13 +60,13 @@ func TestLoadRefusesBadInput(t *testing.T) {
 		{ErrEstimate, "wilting under worm", func(s *setup) { s.estimates = always(100*Percent + 1) }},
 		{ErrEstimate, "wilting under worm", func(s *setup) { s.estimates = always(-1) }},
 		{ErrEstimate, "panic", func(s *setup) { s.estimates = nil }},
-		{ErrStopped, "valid Prior", func(s *setup) { s.causes[0].Prior = 0 }},
-		{ErrStopped, "valid Effort", func(s *setup) { s.questions[0].Effort = 0 }},
-		{ErrStopped, "valid Limit", func(s *setup) { s.policy.QuestionLimit = -1 }},
-		{ErrStopped, "valid Limit", func(s *setup) { s.policy.LookaheadLimit = -1 }},
-		{ErrStopped, "valid Confidence", func(s *setup) { s.policy.RequiredConfidence = 50 * Percent }},
-		{ErrStopped, "valid Confidence", func(s *setup) { s.policy.HedgeConfidence = 101 * Percent }},
-		{ErrStopped, "ample_confidence", func(s *setup) { s.policy.AmpleConfidence = 79 * Percent }},
+		{ErrCatalog, "Prior of cause worm is 0", func(s *setup) { s.causes[0].Prior = 0 }},
+		{ErrCatalog, "Effort of question wilting is 0", func(s *setup) { s.questions[0].Effort = 0 }},
+		{ErrCatalog, "QuestionLimit is -1", func(s *setup) { s.policy.QuestionLimit = -1 }},
+		{ErrCatalog, "LookaheadLimit is -1", func(s *setup) { s.policy.LookaheadLimit = -1 }},
+		{ErrCatalog, "RequiredConfidence is 50%", func(s *setup) { s.policy.RequiredConfidence = 50 * Percent }},
+		{ErrCatalog, "HedgeConfidence is 101%", func(s *setup) { s.policy.HedgeConfidence = 101 * Percent }},
+		{ErrCatalog, "AmpleConfidence is 79%", func(s *setup) { s.policy.AmpleConfidence = 79 * Percent }},
 		{ErrStopped, "isn't of its type", func(s *setup) { s.causes[0].ID = "\xff" }},
 	} {
 		spoiled := wormOrDrought()
