@@ -63,3 +63,12 @@ test "a follow-up favors the cause that it makes likelier, and not the one that 
   expect ranking[0].favored_by == [holes, frass]
   expect ranking[1].favored_by == [holes]
 }
+
+test "any other reply is judged alone, so it may favor a rival more among the causes that are left" {
+  (holes, frass) = (said("holes", :yes), said("frass", :yes))
+  guide = guide_of(pests_or_drought, [sign("holes", [90, 90, 0]), sign("frass", [80, 40, 0])])
+
+  borer = rank(guide, [holes, frass])[1]
+  expect borer.id == "borer" and borer.probability == 1.0 / 3.0  // It was a half before the frass.
+  expect borer.favored_by == [holes, frass]
+}
