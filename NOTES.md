@@ -5,15 +5,18 @@ None.
 
 ## Rules that must always hold
 1. I'm never asked the same question twice.
-2. I'm never asked a question before its prerequisite is met.
+2. I'm never asked a question before its prerequisite is met, by a reply or by a known sign that counts.
 3. Saying "don't know" leaves the ranking exactly as it was.
 4. I'm never asked more questions than the limit. If no advice has the required confidence by then, I'm referred.
 5. I'm never given advice that has less than the required confidence.
-6. I'm not referred while some answers could still lead to advice, and the questions stop once it's known that no answers could change what I'm told (but the lookahead doesn't allow for ample confidence, as below).
-7. An answer that's shown in favor of a cause is one that I gave, and it makes that cause likelier, taken alone or, for a follow-up, after just its prerequisites.
+6. I'm not referred while some answers could still lead to advice, and the questions stop once it's known that no answers could change what I'm told (but the lookahead doesn't allow for ample confidence, as below). Those answers include the waiting signs that they'd bring in, and answers to the questions that those open.
+7. An answer that's shown in favor of a cause is one that I gave or, in a list of its own, a known sign that counts. It makes that cause likelier, taken alone or, for a follow-up, after just its prerequisites, whether those were known or replied.
 8. I'm never given a blank advice or asked a blank question.
 9. When my catalog or policy is refused for a blank or a number, the error names a field that really is wrong, and where it is.
 10. If it has no blank and every number is in range, my catalog is only refused for having no causes, a repeated id, a bad prerequisite or a bad estimate.
+11. What's already known is never asked, and never uses up one of my questions.
+12. A known sign counts exactly once if its prerequisite is met, and otherwise not at all, whatever order the signs came in.
+13. With no background, my answers and their speed are those of a library that has no backgrounds.
 
 ## Other rules
 - Stopping is strict: questions go on while some run of answers, within the limit, could change what the farmer is told, even if an advice has the required confidence already. The ample confidence is the way to stop sooner. If it equals the required confidence, the first advice to reach it is given.
@@ -23,7 +26,8 @@ None.
 - The required confidence is over 50%, so that two conflicting pieces of advice can't both reach it.
 - The best question is passed over if no run of answers that begins with it could change the outcome.
 - Answers that no cause allows don't count as a way to change the outcome, though a farmer who gives them is referred.
-- A question gets credit for the follow-ups that it may open, if they fit in the limit.
+- A question gets credit for the follow-ups that it may open, if they fit in the limit. It gets none for a known follow-up, even a "don't know", or for what lies beyond one.
+- Among the questions worth asking, the direct prerequisites of waiting signs come first.
 - Questions that tie on information about the advice (to about 11 significant digits) go by information about the causes, and then by the catalog's order.
 - Causes that tie keep the catalog's order. A cause that's ruled out isn't listed.
 - The ranking comes with every step, so a field officer can have it along with a referral.
@@ -32,3 +36,6 @@ None.
 - That error has the field's name in Go, and the id of its cause or question, or the index from 0 if the id is empty. For a number, it has the value and what's allowed. A confidence is a percentage with no trailing zeros, and an `AmpleConfidence` that's too low names `RequiredConfidence` too.
 - If several things are wrong, the first is named, in this order: a prerequisite's answer that's none of the five, text that isn't UTF-8, the causes' fields, the questions' fields, the policy, having no causes, repeated ids, and other faults in prerequisites.
 - Ids are compared byte for byte. A follow-up may be listed before its prerequisite.
+- A background is known signs and local priors, and lasts for one call. That call is answered as if the catalog had those priors, reasons included.
+- A known sign waits until its prerequisite is met, even if it no longer can be. A known "don't know" never waits. Waiting signs, and the known signs in favor of a cause, are listed in the order that they were given.
+- A background gives `ErrConversation`, with the id, for a question or a cause that's unknown or there twice, an answer that's none of the five, a reply to a known sign's question, or a local prior under 1, with its value.
