@@ -1,6 +1,7 @@
 // Chooses the next question to ask a farmer about a struggling crop, or ends the conversation with
 // advice or a referral.
 
+import ./src/background { Background }
 import ./src/belief { Advice, Belief, share }
 import ./src/catalog { Reply }
 import ./src/conversation { BadConversation, check_replies }
@@ -87,6 +88,12 @@ export fn assess(guide: Guide, replies: [Reply]) -> Assessment fails BadConversa
 
   check_replies(guide.questions, guide.policy.question_limit, replies)
   Assessment { step: next_step(guide, replies), ranking: rank(guide, replies) }
+}
+
+// The same, starting from what's already known about the farm.
+export fn assess_with(guide: Guide, farm: Background, replies: [Reply]) -> Assessment
+    fails BadConversation {
+  assess(guide.for_farm(farm), replies)
 }
 
 fn next_step(guide: Guide, replies: [Reply]) -> Step {

@@ -104,11 +104,9 @@ pub fn check_catalog(causes: [Cause], questions: [Question]) fails BadCatalog {
   check_prerequisites(questions)
 }
 
-fn first_repeat(ids: [Text]) -> Text? {
-  claim if result is none {
-    every b in 0..ids.size {
-      every a in 0..b { ids[a] != ids[b] }
-    }
+pub fn first_repeat(ids: [Text]) -> Text? {
+  claim (result is none) == every b in 0..ids.size {
+    every a in 0..b { ids[a] != ids[b] }
   }
 
   var seen = Set<Text>()

@@ -75,6 +75,9 @@ pub type BadConversation =
   | unknown_question(Text)
   | repeated_question(Text)
   | unmet_prerequisite(Text)
+  | unknown_cause(Text)
+  | repeated_prior(Text)
+  | low_prior(Text, Int)
 
 export fn BadConversation.message(self) -> Text {
   match self {
@@ -82,6 +85,9 @@ export fn BadConversation.message(self) -> Text {
     :unknown_question(id) => "{id} isn't a known question"
     :repeated_question(id) => "{id} was answered twice"
     :unmet_prerequisite(id) => "{id} was answered before its prerequisite was met"
+    :unknown_cause(id) => "{id} has a local prior, but isn't a cause in the catalog"
+    :repeated_prior(id) => "{id} has more than one local prior"
+    :low_prior(id, given) => "the local prior of {id} is {given}, but must be at least 1"
   }
 }
 

@@ -1,9 +1,13 @@
 // A checked catalog, along with the agronomists' estimates for it.
 
+import ./background {
+  Background, are_valid_priors, check_priors, has_local_priors, with_local_priors,
+}
 import ./catalog {
   BadCatalog, Cause, Chance, Policy, Question, check_catalog, has_distinct_causes, has_distinct_ids,
   has_firm_prerequisites,
 }
+import ./conversation { BadConversation }
 import ./fields { first_bad_field, has_no_blanks, is_in_range }
 
 // It never changes once it's loaded, so any number of conversations can share one.
@@ -62,6 +66,15 @@ export fn Guide.load(
   }
 
   Guide { causes, questions, policy, estimates }
+}
+
+// A copy of the guide for one call, with what's known about that farm.
+pub fn Guide.for_farm(self, farm: Background) -> Guide fails BadConversation {
+  claim succeeds == are_valid_priors(@causes, farm.priors)
+  claim if succeeds { has_local_priors(@causes, farm.priors, result.causes) }
+
+  check_priors(@causes, farm.priors)
+  Guide { ..self, causes: with_local_priors(@causes, farm.priors) }
 }
 
 fn request_all(question: Str, causes: [Cause], estimate: fn(Str, Str) -> Int?) -> List<Chance> {
