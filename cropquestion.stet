@@ -4,36 +4,43 @@
 import ./src/background { Background }
 import ./src/belief { Advice, Belief, share }
 import ./src/catalog { Reply }
-import ./src/conversation { BadConversation, check_replies }
+import ./src/conversation { BadConversation, check_none_known, check_replies }
 import ./src/guide { Guide }
 import ./src/information { best_first }
 import ./src/lookahead { ceiling_was_right, first_worth_asking, lookahead_ran_out }
 import ./src/ranking { RankedCause, is_ranking, rank }
 import ./src/runs { settled_for_good }
 import ./src/terms {
-  always_reaches, could_matter, exact_support, exact_total, has_ample_advice, is_fraction,
+  always_reaches, could_matter, counted, exact_support, exact_total, has_ample_advice, is_fraction,
   keeps_the_rules, may_ask, never_reaches, reaches,
 }
 
 pub type Referral = limit_reached | nothing_worth_asking | no_cause_fits
 pub type Step = ask(Text) | advise(Advice) | refer(Referral)
-pub data Assessment { step: Step, ranking: List<RankedCause> }
+
+pub data Assessment {
+  step: Step,
+  ranking: List<RankedCause>,
+  // The known signs whose prerequisites haven't been met, in the order that they were given.
+  waiting: List<Reply> = [],
+}
 
 // Says what to do next, given all of a farmer's replies so far, in order. The library remembers
 // nothing between calls, so any process can pick a conversation up.
 export fn assess(guide: Guide, replies: [Reply]) -> Assessment fails BadConversation {
   spec limit = guide.policy.question_limit
   spec required = guide.policy.required_confidence
+  spec signs = counted(guide, replies)
 
   // A valid conversation always gets an answer. The exceptions are for the library `big`, whose
   // division to a float has no claims, and which has the only recursion.
   claim terminates
   claim never panics except [share, "deep recursion"]
-  claim succeeds == keeps_the_rules(guide.questions, limit, replies)
+  claim succeeds == keeps_the_rules(guide.to_ask, limit, replies)
 
   // No question is repeated, asked before its prerequisite is met, or asked past the limit.
   claim if succeeds and result.step is :ask(id) {
-    replies.size < limit and may_ask(guide.questions, replies, id)
+    replies.size < limit and may_ask(guide.questions, signs, id)
   }
 
   // A farmer is never asked a blank question, or given a blank advice.
@@ -42,16 +49,16 @@ export fn assess(guide: Guide, replies: [Reply]) -> Assessment fails BadConversa
 
   // Advice has the required confidence, and a farmer is only referred if no advice has.
   claim if succeeds and result.step is :advise(advice) {
-    reaches(guide, replies, advice.id, required)
+    reaches(guide, signs, advice.id, required)
       and is_fraction(
         advice.confidence,
-        exact_support(guide, replies, advice.id),
-        exact_total(guide, replies),
+        exact_support(guide, signs, advice.id),
+        exact_total(guide, signs),
       )
   }
 
   claim if succeeds and result.step is :refer(_) {
-    every cause in guide.causes { not reaches(guide, replies, cause.advice, required) }
+    every cause in guide.causes { not reaches(guide, signs, cause.advice, required) }
   }
 
   // A farmer isn't referred while some answers could still lead to advice.
@@ -61,7 +68,7 @@ export fn assess(guide: Guide, replies: [Reply]) -> Assessment fails BadConversa
 
   // Unless its confidence is ample, advice isn't given while some answers could still undo it.
   claim if succeeds and result.step is :advise(advice) and ceiling_was_right() {
-    has_ample_advice(guide, replies) or always_reaches(guide, replies, advice.id)
+    has_ample_advice(guide, signs) or always_reaches(guide, replies, advice.id)
   }
 
   // A question is only asked if it could change what the farmer is told, or if the lookahead ran
@@ -72,22 +79,24 @@ export fn assess(guide: Guide, replies: [Reply]) -> Assessment fails BadConversa
 
   // A referral gives the true reason.
   claim if succeeds {
-    (result.step is :refer(:no_cause_fits)) == (exact_total(guide, replies) == 0)
+    (result.step is :refer(:no_cause_fits)) == (exact_total(guide, signs) == 0)
   }
 
   claim if succeeds and result.step is :refer(:limit_reached) { replies.size == limit }
   claim if succeeds and result.step is :refer(:nothing_worth_asking) { replies.size < limit }
 
   // Advice that has ample confidence is given at once.
-  claim if succeeds and has_ample_advice(guide, replies) { result.step is :advise(_) }
+  claim if succeeds and has_ample_advice(guide, signs) { result.step is :advise(_) }
 
   claim if succeeds { is_ranking(guide, replies, result.ranking) }
 
   // So `dont_know_changes_nothing` is about the ranking that the caller gets.
   claim if succeeds { identical(result.ranking, rank(guide, replies)) }
 
-  check_replies(guide.questions, guide.policy.question_limit, replies)
-  Assessment { step: next_step(guide, replies), ranking: rank(guide, replies) }
+  check_none_known(guide.known.signs, replies)
+  check_replies(guide.to_ask, guide.policy.question_limit, replies)
+  waiting = guide.known.waiting(replies)
+  Assessment { step: next_step(guide, replies), ranking: rank(guide, replies), waiting }
 }
 
 // The same, starting from what's already known about the farm.
@@ -97,12 +106,12 @@ export fn assess_with(guide: Guide, farm: Background, replies: [Reply]) -> Asses
 }
 
 fn next_step(guide: Guide, replies: [Reply]) -> Step {
-  proved require keeps_the_rules(guide.questions, guide.policy.question_limit, replies)
+  proved require keeps_the_rules(guide.to_ask, guide.policy.question_limit, replies)
 
   claim terminates
   claim never panics except [share, "deep recursion"]
 
-  belief = Belief(guide, replies)
+  belief = Belief(guide, guide.known.counted_with(replies))
   proof settled_for_good(guide, replies)
   if belief.is_impossible() { return :refer(:no_cause_fits) }
 

@@ -11,7 +11,7 @@ test "the best question is asked, and a confident answer ends in advice with its
   guide = two_signs(Policy { ..usual_policy, question_limit: 1 })
   expect assess(guide, []).step == :ask("holes")
 
-  Assessment { step, ranking } = assess(guide, [said("holes", :yes)])
+  Assessment { step, ranking, waiting: _ } = assess(guide, [said("holes", :yes)])
   expect step == spray
   expect ranking[0].id == "worm" and ranking[0].favored_by == [said("holes", :yes)]
 }

@@ -1,10 +1,27 @@
 // What the service knows about a farm without asking. It lasts for one call.
 
-import ./catalog { Cause, first_repeat }
+import ./catalog { Cause, Question, Reply, first_repeat }
 import ./conversation { BadConversation }
 
 pub data LocalPrior { cause: Text, prior: Int }
-pub data Background { priors: List<LocalPrior> = [] }
+pub data Background { known: List<Reply> = [], priors: List<LocalPrior> = [] }
+
+pub spec fn are_valid_signs(questions: [Question], signs: [Reply]) -> Bool {
+  every at, sign in signs {
+    (any question in questions { question.id == sign.question })
+      and every earlier in 0..at { signs[earlier].question != sign.question }
+  }
+}
+
+pub fn check_signs(questions: [Question], signs: [Reply]) fails BadConversation {
+  claim succeeds == are_valid_signs(questions, signs)
+
+  for sign in signs {
+    if not questions.any(one => one.id == sign.question) { fail :unknown_sign(sign.question) }
+  }
+
+  if first_repeat(signs.map(sign => sign.question)) is some(id) { fail :repeated_sign(id) }
+}
 
 pub spec fn are_valid_priors(causes: [Cause], priors: [LocalPrior]) -> Bool {
   every at, local in priors {

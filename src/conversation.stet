@@ -75,6 +75,9 @@ pub type BadConversation =
   | unknown_question(Text)
   | repeated_question(Text)
   | unmet_prerequisite(Text)
+  | already_known(Text)
+  | unknown_sign(Text)
+  | repeated_sign(Text)
   | unknown_cause(Text)
   | repeated_prior(Text)
   | low_prior(Text, Int)
@@ -85,8 +88,11 @@ export fn BadConversation.message(self) -> Text {
     :unknown_question(id) => "{id} isn't a known question"
     :repeated_question(id) => "{id} was answered twice"
     :unmet_prerequisite(id) => "{id} was answered before its prerequisite was met"
+    :already_known(id) => "{id} was answered, but is already a known sign"
+    :unknown_sign(id) => "{id} is a known sign, but isn't a question in the catalog"
+    :repeated_sign(id) => "{id} is a known sign twice"
     :unknown_cause(id) => "{id} has a local prior, but isn't a cause in the catalog"
-    :repeated_prior(id) => "{id} has more than one local prior"
+    :repeated_prior(id) => "{id} is given a local prior twice"
     :low_prior(id, given) => "the local prior of {id} is {given}, but must be at least 1"
   }
 }
@@ -101,5 +107,12 @@ pub fn check_replies(questions: [Question], limit: Limit, replies: [Reply]) fail
     question = questions.first_where(known => known.id == id) else fail :unknown_question(id)
     if was_asked(id, replies[..at]) { fail :repeated_question(id) }
     if not is_open(question, replies[..at]) { fail :unmet_prerequisite(id) }
+  }
+}
+
+// A sign that was both known and replied would count twice.
+pub fn check_none_known(known: [Reply], replies: [Reply]) fails BadConversation {
+  for reply in replies {
+    if known.any(sign => sign.question == reply.question) { fail :already_known(reply.question) }
   }
 }

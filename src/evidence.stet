@@ -1,41 +1,76 @@
-// Finds the replies that favor each cause.
+// Finds the replies and the known signs that favor each cause.
 //
 // A follow-up's estimates are only about farmers who met its prerequisite. So it's judged from the
-// belief that its chain of prerequisites gives, and any other reply is judged from the priors.
+// belief that its chain of prerequisites gives, and any other sign is judged from the priors.
 
 import ./belief { Belief, likelihoods }
 import ./catalog { Question, Reply }
 import ./guide { Guide }
 import ./terms { evidence_for, exact_total, exact_weight, has_estimates, lead_up, makes_likelier }
 
-// For each of the guide's causes, the replies that favor it, in the order that they were given.
-pub fn replies_in_favor(guide: Guide, replies: [Reply]) -> List<List<Reply>> {
-  proved require has_estimates(guide, replies)
+// The signs that count, and for each of them, whether it favors each of the guide's causes.
+pub type Evidence { signs: [Reply], favored: List<List<Bool>> }
+
+pub spec fn Evidence.is_about(self, guide: Guide, counting: [Reply]) -> Bool {
+  @signs == counting and @favored.size == counting.size and are_judged(guide, counting, @favored)
+}
+
+spec fn are_judged(guide: Guide, signs: [Reply], favored: [List<Bool>]) -> Bool {
+  favored.size <= signs.size and every at, causes in favored {
+    causes.size == guide.causes.size and every cause, went_up in causes {
+      went_up == makes_likelier(
+        guide,
+        lead_up(guide.questions, signs[..at], signs[at].question),
+        signs[at],
+        cause,
+      )
+    }
+  }
+}
+
+pub fn Evidence.new(guide: Guide, signs: [Reply]) -> Evidence {
+  proved require has_estimates(guide, signs)
 
   claim terminates
-  claim result.size == guide.causes.size
-  claim every cause, found in result { found == evidence_for(guide, replies, cause) }
+  claim result.is_about(guide, signs)
 
   priors = Belief(guide, [])
-  var in_favor = List.filled(guide.causes.size, List<Reply>()), chain_ends = List<Belief>()
-  for at, reply in replies {
-    invariant in_favor.size == guide.causes.size and chain_ends.size == at
-    invariant every cause, found in in_favor { found == evidence_for(guide, replies[..at], cause) }
-    invariant every end, belief in chain_ends {
-      belief.follows(guide, chain_to(guide, replies, end))
-    }
+  var favored = List<List<Bool>>(), chain_ends = List<Belief>()
+  for at, sign in signs {
+    invariant favored.size == at and chain_ends.size == at and are_judged(guide, signs, favored)
+    invariant every end, belief in chain_ends { belief.follows(guide, chain_to(guide, signs, end)) }
 
-    parent = find_prerequisite(guide.questions, replies[..at], reply.question)
+    parent = find_prerequisite(guide.questions, signs[..at], sign.question)
     before = if parent is some(end) { chain_ends[end] } else { priors }
-    spec needed = lead_up(guide.questions, replies[..at], reply.question)
+    spec needed = lead_up(guide.questions, signs[..at], sign.question)
     prove before.follows(guide, needed)
 
-    (after, is_favored) = weigh(guide, proof_only(needed), before, reply)
-    for cause, edit found in in_favor {
-      if is_favored[cause] { found.push(reply) }
+    (after, is_favored) = weigh(guide, proof_only(needed), before, sign)
+    favored.push(is_favored)
+    chain_ends.push(after)
+  }
+
+  Evidence { signs, favored }
+}
+
+// For each of the guide's causes, those of these signs that count and favor it, in the same order.
+pub fn Evidence.among(self, guide: Guide, signs: [Reply]) -> List<List<Reply>> {
+  proved require @is_about(guide, @signs)
+
+  claim result.size == guide.causes.size
+  claim every cause, found in result { found == evidence_for(guide, @signs, signs, cause) }
+
+  var in_favor = List.filled(guide.causes.size, List<Reply>())
+  for at, sign in signs {
+    invariant in_favor.size == guide.causes.size
+    invariant every cause, found in in_favor {
+      found == evidence_for(guide, @signs, signs[..at], cause)
     }
 
-    chain_ends.push(after)
+    place = @signs.find(sign) else continue
+    for cause, edit found in in_favor {
+      if @favored[place][cause] { found.push(sign) }
+    }
   }
 
   in_favor

@@ -1,7 +1,8 @@
 // A checked catalog, along with the agronomists' estimates for it.
 
 import ./background {
-  Background, are_valid_priors, check_priors, has_local_priors, with_local_priors,
+  Background, are_valid_priors, are_valid_signs, check_priors, check_signs, has_local_priors,
+  with_local_priors,
 }
 import ./catalog {
   BadCatalog, Cause, Chance, Policy, Question, check_catalog, has_distinct_causes, has_distinct_ids,
@@ -9,6 +10,7 @@ import ./catalog {
 }
 import ./conversation { BadConversation }
 import ./fields { first_bad_field, has_no_blanks, is_in_range }
+import ./known { Known }
 
 // It never changes once it's loaded, so any number of conversations can share one.
 pub type Guide {
@@ -17,6 +19,10 @@ pub type Guide {
   pub readonly policy: Policy,
   // For each question's id, the chance of a yes under each cause, in the order of `causes`.
   pub readonly estimates: Map<Text, List<Chance>>,
+  // Nothing is known, except in a copy that `for_farm` has made.
+  pub readonly known: Known,
+  // The questions that aren't known, each with the reply that opens it as its prerequisite.
+  pub readonly to_ask: List<Question>,
 }
   claim every _, chances in @estimates { chances.size == @causes.size }
   claim every question in @questions { @estimates.has(question.id) }
@@ -65,16 +71,21 @@ export fn Guide.load(
     estimates[question.id] = request_all(question.id, causes, estimate)
   }
 
-  Guide { causes, questions, policy, estimates }
+  Guide { causes, questions, policy, estimates, known: Known {}, to_ask: questions }
 }
 
 // A copy of the guide for one call, with what's known about that farm.
 pub fn Guide.for_farm(self, farm: Background) -> Guide fails BadConversation {
-  claim succeeds == are_valid_priors(@causes, farm.priors)
+  claim succeeds
+    == (are_valid_signs(@questions, farm.known) and are_valid_priors(@causes, farm.priors))
   claim if succeeds { has_local_priors(@causes, farm.priors, result.causes) }
 
+  check_signs(@questions, farm.known)
   check_priors(@causes, farm.priors)
-  Guide { ..self, causes: with_local_priors(@causes, farm.priors) }
+
+  known = Known(@questions, farm.known)
+  causes = with_local_priors(@causes, farm.priors)
+  Guide { ..self, causes, known, to_ask: known.left_to_ask(@questions) }
 }
 
 fn request_all(question: Str, causes: [Cause], estimate: fn(Str, Str) -> Int?) -> List<Chance> {

@@ -12,14 +12,14 @@ import ./guide { Guide }
 pub fn best_first(guide: Guide, replies: [Reply], belief: Belief) -> List<Question> {
   proved require belief.weights.size == guide.causes.size and belief.total_value() != 0
 
-  claim are_the_open(guide.questions, replies, result)
+  claim are_the_open(guide.to_ask, replies, result)
 
   probabilities = floored_probabilities(belief)
   questions_left = guide.policy.question_limit - replies.size
   by_advice = advice_groups(guide)
   by_cause = List.filled_by(guide.causes.size, at => Size(at))
 
-  var rated = guide.questions.filter(question => is_open(question, replies)).map(question => Rated {
+  var rated = guide.to_ask.filter(question => is_open(question, replies)).map(question => Rated {
     question,
     about_advice: best_rate(guide, by_advice, probabilities, question, questions_left),
     about_causes: best_rate(guide, by_cause, probabilities, question, questions_left),

@@ -61,9 +61,11 @@ pub fn Known.counted_with(self, replies: [Reply]) -> List<Reply> {
   signs
 }
 
-// The signs that still wait, given all that counts.
-pub fn Known.waiting(self, counting: [Reply]) -> List<Reply> {
-  @signs.filter(sign => sign.answer != :dont_know and not counting.has(sign))
+// The signs that don't count yet, in the order that they were given.
+pub fn Known.waiting(self, replies: [Reply]) -> List<Reply> {
+  counting =
+    @arrivals.filter(one => one.awaits is none or replies.any(reply => one.awaits == reply))
+  @signs.filter(sign => sign.answer != :dont_know and not counting.any(one => one.sign == sign))
 }
 
 // The questions whose answers aren't known. One that follows a known sign opens when that sign

@@ -30,7 +30,7 @@ test "only the reply that a chain awaits brings it in" {
 
 test "a sign waits for good if its prerequisite is known to have another answer" {
   known = Known(chain, [frass, said("holes", each(:probably, :dont_know, :probably_not, :no))])
-  expect known.waiting(known.counted_with([])) == [frass]
+  expect known.waiting([]) == [frass]
 }
 
 test "a known don't know neither counts nor waits" {

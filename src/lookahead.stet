@@ -43,10 +43,10 @@ pub fn first_worth_asking(
   belief: Belief,
   candidates: [Question],
 ) -> Size? {
-  proved require keeps_the_rules(guide.questions, guide.policy.question_limit, replies)
+  proved require keeps_the_rules(guide.to_ask, guide.policy.question_limit, replies)
   proved require replies.size < guide.policy.question_limit
   proved require belief.follows(guide, replies) and exact_total(guide, replies) != 0
-  proved require are_the_open(guide.questions, replies, candidates)
+  proved require are_the_open(guide.to_ask, replies, candidates)
 
   claim if result is none and ceiling_was_right() { is_settled(guide, replies) }
   claim if result is some(at) {
@@ -55,7 +55,7 @@ pub fn first_worth_asking(
   }
 
   depth = guide.policy.question_limit - replies.size
-  askable = askable_within(guide.questions, candidates, depth)
+  askable = askable_within(guide.to_ask, candidates, depth)
   moves = firm_moves(guide, askable)
   chances = moves.map(move => move.chances)
   proof belief.agrees_with_terms(guide, replies)
@@ -344,7 +344,7 @@ fn Search.fork_after(self, from: Fork, reply: Reply, take belief: Belief) -> For
   spec longer = from.replies + [reply]
 
   proved require @is_at(from) and from.questions_left > 1
-  proved require may_ask(@guide.questions, from.replies, reply.question)
+  proved require may_ask(@guide.to_ask, from.replies, reply.question)
   proved require belief.follows(@guide, longer) and belief.total_value() != 0
 
   claim result.replies == longer and result.is_right(@guide, @moves)
@@ -358,7 +358,7 @@ fn Search.fork_after(self, from: Fork, reply: Reply, take belief: Belief) -> For
   waiting = from.waiting.filter(at => @moves[at].question.prerequisite != reply)
 
   prove every at in open {
-    at < @moves.size and may_ask(@guide.questions, longer, @moves[at].question.id)
+    at < @moves.size and may_ask(@guide.to_ask, longer, @moves[at].question.id)
   }
 
   probabilities = belief.probabilities()

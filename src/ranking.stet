@@ -1,11 +1,11 @@
-// Puts the causes in order, and explains each by the replies that favor it.
+// Puts the causes in order, and explains each by the replies and the known signs that favor it.
 
 import ./belief { Belief }
 import ./catalog { Reply }
-import ./evidence { replies_in_favor }
+import ./evidence { Evidence }
 import ./guide { Guide }
 import ./terms {
-  evidence_for, exact_total, exact_weight, has_estimates, is_fraction, outranks, place_of,
+  counted, evidence_for, exact_total, exact_weight, has_estimates, is_fraction, outranks, place_of,
 }
 
 pub data RankedCause {
@@ -15,27 +15,31 @@ pub data RankedCause {
   probability: F64,
   // The replies that would each make this cause likelier, alone or after just their prerequisites.
   favored_by: List<Reply>,
+  // The known signs that count, and would do the same.
+  favored_by_known: List<Reply>,
 }
 
-// The entry has this cause's id, advice and probability, and just the replies that favor it.
+// The entry has this cause's id, advice and probability, and just the signs that favor it.
 pub spec fn RankedCause.describes(self, guide: Guide, replies: [Reply], at: Int) -> Bool {
   cause = guide.causes.get(at) else return false
+  signs = counted(guide, replies)
   @id == cause.id
     and @advice == cause.advice
-    and is_fraction(@probability, exact_weight(guide, replies, at), exact_total(guide, replies))
-    and @favored_by == evidence_for(guide, replies, at)
+    and is_fraction(@probability, exact_weight(guide, signs, at), exact_total(guide, signs))
+    and @favored_by == evidence_for(guide, signs, replies, at)
+    and @favored_by_known == evidence_for(guide, signs, guide.known.signs, at)
 }
 
 // The causes that are still possible, likeliest first. Those that tie stay in the catalog's order.
 // No cause outranks itself, so none is listed twice.
 pub spec fn is_ranking(guide: Guide, replies: [Reply], ranking: [RankedCause]) -> Bool {
-  places = places_of(guide, ranking)
+  (places, signs) = (places_of(guide, ranking), counted(guide, replies))
   (every at, ranked in ranking { ranked.describes(guide, replies, places[at]) })
     and (every cause in 0..guide.causes.size {
-      places.has(cause) == (exact_weight(guide, replies, cause) > 0)
+      places.has(cause) == (exact_weight(guide, signs, cause) > 0)
     })
     and every later in 0..places.size {
-      every earlier in 0..later { outranks(guide, replies, places[earlier], places[later]) }
+      every earlier in 0..later { outranks(guide, signs, places[earlier], places[later]) }
     }
 }
 
@@ -49,26 +53,25 @@ pub fn rank(guide: Guide, replies: [Reply]) -> List<RankedCause> {
   claim terminates
   claim is_ranking(guide, replies, result)
 
-  order = standings(Belief(guide, replies))
+  signs = guide.known.counted_with(replies)
+  order = standings(Belief(guide, signs))
   prove every one in order { one.cause < guide.causes.size }
   prove every one in order {
-    is_fraction(
-      one.probability,
-      exact_weight(guide, replies, one.cause),
-      exact_total(guide, replies),
-    )
+    is_fraction(one.probability, exact_weight(guide, signs, one.cause), exact_total(guide, signs))
   }
 
   prove every at in 0..guide.causes.size {
-    order.any(one => one.cause == at) == (exact_weight(guide, replies, at) > 0)
+    order.any(one => one.cause == at) == (exact_weight(guide, signs, at) > 0)
   }
 
-  in_favor = replies_in_favor(guide, replies)
+  evidence = Evidence(guide, signs)
+  (replied, known) = (evidence.among(guide, replies), evidence.among(guide, guide.known.signs))
   ranking = order.map(standing => RankedCause {
     id: guide.causes[standing.cause].id,
     advice: guide.causes[standing.cause].advice,
     probability: standing.probability,
-    favored_by: in_favor[standing.cause],
+    favored_by: replied[standing.cause],
+    favored_by_known: known[standing.cause],
   })
 
   prove every at, one in order { ranking[at].describes(guide, replies, one.cause) }
@@ -108,7 +111,7 @@ fn standings(belief: Belief) -> List<Standing> {
   order.map(cause => Standing { cause, probability: probabilities[cause] })
 }
 
-// The causes, their order, their probabilities and the replies that favor them all stay the same.
+// The causes, their order, their probabilities and the signs that favor them all stay the same.
 pub fn dont_know_changes_nothing(guide: Guide, replies: [Reply], question: Str) -> ProofOnly<Bool> {
   proved require has_estimates(guide, replies) and guide.estimates.has(question)
 
@@ -116,17 +119,19 @@ pub fn dont_know_changes_nothing(guide: Guide, replies: [Reply], question: Str) 
 
   reply = Reply { question, answer: :dont_know }
   longer = replies + [copy reply]
+  spec signs = counted(guide, replies)
+  prove counted(guide, longer) == signs + [reply]
   prove every at in 0..guide.causes.size {
-    exact_weight(guide, longer, at) == exact_weight(guide, replies, at)
+    exact_weight(guide, signs + [reply], at) == exact_weight(guide, signs, at)
   }
 
-  spec needed = terms.lead_up(guide.questions, replies, question)
+  spec needed = terms.lead_up(guide.questions, signs, question)
   prove every at in 0..guide.causes.size {
     exact_weight(guide, needed + [reply], at) == exact_weight(guide, needed, at)
   }
 
   prove every at in 0..guide.causes.size {
-    evidence_for(guide, longer, at) == evidence_for(guide, replies, at)
+    evidence_for(guide, signs + [reply], longer, at) == evidence_for(guide, signs, replies, at)
   }
 
   (before, after) = (rank(guide, replies), rank(guide, longer))
@@ -147,13 +152,14 @@ proof fn one_ranking_at_most(
   claim identical(one, other)
 
   (places, others) = (places_of(guide, one), places_of(guide, other))
-  same_members_sorted(places, others, (a, b) => outranks(guide, replies, a, b))
+  signs = counted(guide, replies)
+  same_members_sorted(places, others, (a, b) => outranks(guide, signs, a, b))
   prove every at in 0..one.size { identical(one[at].probability, other[at].probability) } by {
     terms.one_fraction_at_most(
       one[at].probability,
       other[at].probability,
-      exact_weight(guide, replies, places[at]),
-      exact_total(guide, replies),
+      exact_weight(guide, signs, places[at]),
+      exact_total(guide, signs),
     )
   }
 }

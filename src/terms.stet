@@ -16,12 +16,23 @@ pub spec fn keeps_the_rules(questions: [Question], limit: Int, replies: [Reply])
     and every at in 0..replies.size { may_ask(questions, replies[..at], replies[at].question) }
 }
 
+// The known signs that begin to count with this reply, or with none, from the start.
+pub spec fn brought(guide: Guide, reply: Reply?) -> [Reply] {
+  guide.known.arrivals.filter(one => one.awaits == reply).map(one => one.sign)
+}
+
+// The replies, and the known signs that count along with them.
+pub spec fn counted(guide: Guide, replies: [Reply]) -> [Reply] {
+  last = replies.last() else return brought(guide, none)
+  counted(guide, replies[..replies.size - 1]) + [last] + brought(guide, last)
+}
+
 pub spec fn has_estimates(guide: Guide, replies: [Reply]) -> Bool {
   every reply in replies { guide.estimates.has(reply.question) }
 }
 
 pub proof fn no_estimate_is_missing(guide: Guide, replies: [Reply]) {
-  require keeps_the_rules(guide.questions, guide.policy.question_limit, replies)
+  require keeps_the_rules(guide.to_ask, guide.policy.question_limit, replies)
 
   claim every reply in replies {
     guide.estimates.get(reply.question) is some(chances) and chances.size == guide.causes.size
@@ -114,7 +125,7 @@ pub spec fn has_ample_advice(guide: Guide, replies: [Reply]) -> Bool {
 // The conversation could go on to be `later`, with answers that some cause allows.
 pub spec fn may_become(guide: Guide, replies: [Reply], later: [Reply]) -> Bool {
   replies.is_prefix_of(later)
-    and keeps_the_rules(guide.questions, guide.policy.question_limit, later)
+    and keeps_the_rules(guide.to_ask, guide.policy.question_limit, later)
     and exact_total(guide, later) != 0
 }
 
@@ -149,7 +160,7 @@ pub spec fn could_meet(guide: Guide, replies: [Reply], goal: Goal) -> Bool {
 
   meets(guide, replies, goal)
     or (replies.size < guide.policy.question_limit and any next: Reply {
-      may_ask(guide.questions, replies, next.question) and could_meet(guide, replies + [next], goal)
+      may_ask(guide.to_ask, replies, next.question) and could_meet(guide, replies + [next], goal)
     })
 }
 
@@ -194,13 +205,12 @@ pub spec fn makes_likelier(guide: Guide, before: [Reply], reply: Reply, cause: I
     > exact_weight(guide, before, cause) * exact_total(guide, before + [reply])
 }
 
-// The replies that make the cause likelier, each in the shortest conversation that could have it.
-pub spec fn evidence_for(guide: Guide, replies: [Reply], cause: Int) -> [Reply] {
-  last = replies.last() else return []
-  earlier = replies[..replies.size - 1]
-  if makes_likelier(guide, lead_up(guide.questions, earlier, last.question), last, cause) {
-    evidence_for(guide, earlier, cause) + [last]
-  } else {
-    evidence_for(guide, earlier, cause)
-  }
+// The sign counts, and makes the cause likelier in the shortest conversation that could have it.
+pub spec fn favors(guide: Guide, counting: [Reply], sign: Reply, cause: Int) -> Bool {
+  counting.find(sign) is some(at)
+    and makes_likelier(guide, lead_up(guide.questions, counting[..at], sign.question), sign, cause)
+}
+
+pub spec fn evidence_for(guide: Guide, counting: [Reply], among: [Reply], cause: Int) -> [Reply] {
+  among.filter(sign => favors(guide, counting, sign, cause))
 }

@@ -1,13 +1,16 @@
 // Calls with a background, on a catalog that's small enough to work out by hand.
 
-import /cropquestion { Step, assess, assess_with }
+import /cropquestion { Assessment, Step, assess, assess_with }
 import /src/background { Background, LocalPrior }
 import /src/belief { Advice }
-import /src/catalog { Policy }
+import /src/catalog { Policy, Reply }
 import /src/guide { Guide }
 import /src/helpers { Sign, cause, guide_of, said, sign, usual_policy, worm_or_drought }
+import /src/ranking { RankedCause }
 
 const saw_holes = said("holes", :yes)
+const saw_droppings = said("droppings", :yes)
+const is_dry = said("dry", :yes)
 
 const holes = sign("holes", [90, 10])
 const droppings = sign("droppings", [90, 10], 2, saw_holes)
@@ -19,6 +22,14 @@ fn maize(question_limit: Int, signs: [Sign] = [holes, droppings, dry]) -> Guide 
 
 fn local(id: Str, prior: Int) -> LocalPrior { LocalPrior { cause: id, prior } }
 fn advise(id: Str, confidence: F64) -> Step { :advise(Advice { id, confidence }) }
+
+fn knowing(guide: Guide, known: [Reply], replies: [Reply] = []) -> Assessment {
+  assess_with(guide, Background { known }, replies)
+}
+
+fn ranked(assessment: Assessment, id: Str) -> RankedCause {
+  assessment.ranking.first_where(one => one.id == id) else panic("the cause is still possible")
+}
 
 test "a local prior lasts for one call" {
   guide = maize(1)
@@ -48,4 +59,66 @@ test "a local prior for an unknown cause, a second one or one under 1 is refused
 
   zero = Background { priors: [local("drought", 0)] }
   expect assess_with(guide, zero, []) fails :low_prior("drought", 0)
+}
+
+test "known signs are free, and are listed apart from the replies" {
+  (guide, known) = (maize(1), [saw_holes, is_dry])
+  start = knowing(guide, known)
+  expect start.step == :ask("droppings") and ranked(start, "worm").probability == 9.0 / 13.0
+
+  yes = knowing(guide, known, [saw_droppings])
+  (worm, drought) = (ranked(yes, "worm"), ranked(yes, "drought"))
+  expect yes.step == advise("spray", 81.0 / 85.0)
+  expect worm.favored_by_known == [saw_holes] and worm.favored_by == [saw_droppings]
+  expect drought.favored_by_known == [is_dry] and drought.favored_by.is_empty()
+
+  expect knowing(guide, known, [said("droppings", :no)]).step == advise("mulch", 0.8)
+  expect knowing(guide, known, [said("droppings", :dont_know)])
+    == Assessment { step: :refer(:limit_reached), ranking: start.ranking }
+}
+
+test "a known sign may be given before the one that meets its prerequisite" {
+  both = knowing(maize(0), [saw_droppings, saw_holes])
+  expect both.step == advise("spray", 81.0 / 82.0) and both.waiting.is_empty()
+  expect ranked(both, "worm").favored_by_known == [saw_droppings, saw_holes]
+
+  unsure = knowing(maize(0), [saw_droppings, said("holes", :probably)])
+  expect unsure.step == :refer(:limit_reached) and unsure.waiting == [saw_droppings]
+  expect ranked(unsure, "worm").probability == 0.7
+}
+
+test "a waiting sign changes nothing until a reply meets its prerequisite" {
+  (guide, known) = (maize(1), [saw_droppings])
+  start = knowing(guide, known)
+  expect start.ranking == assess(guide, []).ranking and start.waiting == known
+
+  yes = knowing(guide, known, [saw_holes])
+  expect yes.step == advise("spray", 81.0 / 82.0) and yes.waiting.is_empty()
+
+  no = knowing(guide, known, [said("holes", :no)])
+  expect no.step == advise("mulch", 0.9) and no.waiting == known
+}
+
+test "a known don't know only keeps its question from being asked" {
+  (guide, known) = (maize(3), [said("holes", :dont_know), said("droppings", :dont_know)])
+  expect knowing(guide, known)
+    == Assessment { step: :ask("dry"), ranking: assess(guide, []).ranking }
+  expect knowing(guide, known, [is_dry]).step == advise("mulch", 0.8)
+}
+
+test "known signs that fit no cause bring a referral before any question" {
+  guide = maize(3, [sign("holes", [0, 0]), dry])
+  expect knowing(guide, [saw_holes]) == Assessment { step: :refer(:no_cause_fits), ranking: [] }
+}
+
+test "a sign that's unknown, is known twice or is also replied is refused" {
+  guide = maize(3)
+  expect knowing(guide, [said("wilt", :yes)]) fails :unknown_sign("wilt")
+  expect knowing(guide, [is_dry, said("dry", each(:yes, :dont_know))]) fails :repeated_sign("dry")
+  expect knowing(guide, [said("dry", each(:yes, :dont_know))], [is_dry]) fails :already_known("dry")
+}
+
+test "an unsure known sign doesn't meet a reply's prerequisite" {
+  known = [said("holes", :probably)]
+  expect knowing(maize(3), known, [saw_droppings]) fails :unmet_prerequisite("droppings")
 }

@@ -186,6 +186,7 @@ fn World.check_ranking(self, replies: [Reply], ranking: [RankedCause]) {
     advice: @causes[at].advice,
     probability: F64(@weight(at, replies)) / F64(total),
     favored_by: replies.filter(reply => @favors(reply, at)),
+    favored_by_known: [],
   })
 }
 
