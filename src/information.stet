@@ -8,7 +8,7 @@ import ./guide { Guide }
 // The open questions, best first. What counts is information about the advice, since it doesn't
 // help a farmer to tell apart two causes that call for the same action. Information about the
 // causes breaks ties, because two signs may decide the advice together when neither says anything
-// alone.
+// alone. But any question that a known sign is waiting on comes before the others.
 pub fn best_first(guide: Guide, replies: [Reply], belief: Belief) -> List<Question> {
   proved require belief.weights.size == guide.causes.size and belief.total_value() != 0
 
@@ -21,15 +21,16 @@ pub fn best_first(guide: Guide, replies: [Reply], belief: Belief) -> List<Questi
 
   var rated = guide.to_ask.filter(question => is_open(question, replies)).map(question => Rated {
     question,
+    is_awaited: guide.known.waits_on(question.id),
     about_advice: best_rate(guide, by_advice, probabilities, question, questions_left),
     about_causes: best_rate(guide, by_cause, probabilities, question, questions_left),
   })
 
-  rated.sort_by(one => (-score(one.about_advice), -score(one.about_causes)))
+  rated.sort_by(one => (not one.is_awaited, -score(one.about_advice), -score(one.about_causes)))
   rated.map(one => one.question)
 }
 
-type Rated { question: Question, about_advice: F64, about_causes: F64 }
+type Rated { question: Question, is_awaited: Bool, about_advice: F64, about_causes: F64 }
 
 // Rates tie if they agree to about 11 significant digits, so that float noise doesn't order them.
 fn score(rate: F64) -> F64 { rate.log2().round_to(11) }
@@ -82,8 +83,9 @@ spec fn are_for(guide: Guide, plans: [Plan]) -> Bool {
 }
 
 // The most bits per effort of any plan that begins with this question. So a question that says
-// nothing itself, such as "Can you get to the field?", gets credit for those that it opens. It
-// doesn't recurse, since a long chain would overflow the caller's stack.
+// nothing itself, such as "Can you get to the field?", gets credit for those that it opens. A
+// plan ends before a known follow-up. It doesn't recurse, since a long chain would overflow the
+// caller's stack.
 fn best_rate(
   guide: Guide,
   groups: [Size],
@@ -111,7 +113,7 @@ fn best_rate(
 
       for follow_up in guide.questions {
         needed = follow_up.prerequisite else continue
-        if needed.question != plan.next.id { continue }
+        if needed.question != plan.next.id or guide.known.answers(follow_up.id) { continue }
 
         masses = if needed.answer == :yes { yeses } else { noes }
         longer.push(Plan { next: follow_up, masses, expected_bits, expected_effort })

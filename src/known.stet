@@ -45,6 +45,11 @@ fn Arrival.awaits_one_of(self, signs: [Reply]) -> Bool {
 
 pub fn Known.answers(self, id: Str) -> Bool { @signs.any(sign => sign.question == id) }
 
+// Whether an answer to this question could bring in a sign.
+pub fn Known.waits_on(self, id: Str) -> Bool {
+  @arrivals.any(one => one.awaits is some(needed) and needed.question == id)
+}
+
 // The signs that begin to count with this reply, or with none, those that count from the start.
 pub fn Known.brought_by(self, reply: Reply?) -> List<Reply> {
   @arrivals.filter(one => one.awaits == reply).map(one => one.sign)

@@ -15,6 +15,7 @@ const is_dry = said("dry", :yes)
 const holes = sign("holes", [90, 10])
 const droppings = sign("droppings", [90, 10], 2, saw_holes)
 const dry = sign("dry", [20, 80])
+const larva = sign("larva", [90, 10], 1, saw_droppings)
 
 fn maize(question_limit: Int, signs: [Sign] = [holes, droppings, dry]) -> Guide {
   guide_of(worm_or_drought, signs, Policy { ..usual_policy, question_limit })
@@ -121,4 +122,32 @@ test "a sign that's unknown, is known twice or is also replied is refused" {
 test "an unsure known sign doesn't meet a reply's prerequisite" {
   known = [said("holes", :probably)]
   expect knowing(maize(3), known, [saw_droppings]) fails :unmet_prerequisite("droppings")
+}
+
+test "the prerequisite of a waiting sign is asked before a better question" {
+  guide = maize(1, [sign("holes", [90, 10], 5), droppings, dry])
+  expect assess(guide, []).step == :ask("dry")
+  expect knowing(guide, [saw_droppings]).step == :ask("holes")
+  expect knowing(guide, [said("droppings", :dont_know)]).step == :ask("dry")
+}
+
+test "only the direct prerequisite comes first" {
+  guide = maize(3, [sign("holes", [90, 10], 5), droppings, larva, dry])
+  known = [said("larva", :no)]
+  expect knowing(guide, known).step == :ask("dry")
+  expect knowing(guide, known, [saw_holes]).step == :ask("droppings")
+}
+
+test "a question gets no credit for a known follow-up, or for what lies beyond one" {
+  at_field = said("at_field", :yes)
+  guide = maize(5, [
+    sign("at_field", [50, 50]),
+    sign("holes", [50, 50], needs: at_field),
+    sign("droppings", [each(50, 99), 50], needs: saw_holes),
+    sign("larva", [99, 1], needs: saw_droppings),
+    sign("weak", [55, 45]),
+  ])
+
+  expect assess(guide, []).step == :ask("at_field")
+  expect knowing(guide, [saw_droppings]).step == :ask("weak")
 }
