@@ -19,9 +19,19 @@ pub spec fn Ceiling.fits(self, count: Int) -> Bool {
   }
 }
 
-// `answers` has the chance, under each cause, of each answer that might be given.
-pub fn Ceiling.new(rising: [Bool], answers: [List<F64>], depth: Int) -> Ceiling {
-  proved require depth >= 0 and every chances in answers { chances.size == rising.size }
+// In proportion to an answer's chance under each cause, and from 0 to 1. The true number may be
+// higher by as much as the slack.
+pub data Chances { by_cause: List<F64>, slack: F64 = 0.0 }
+
+pub spec fn have_chances_for(questions: [List<Chances>], count: Int) -> Bool {
+  every answers in questions {
+    every chances in answers { chances.by_cause.size >= count }
+  }
+}
+
+// `questions` has each answer that might be given to each question.
+pub fn Ceiling.new(rising: [Bool], questions: [List<Chances>], depth: Int) -> Ceiling {
+  proved require depth >= 0 and have_chances_for(questions, rising.size)
 
   claim result.fits(rising.size)
 
@@ -31,7 +41,7 @@ pub fn Ceiling.new(rising: [Bool], answers: [List<F64>], depth: Int) -> Ceiling 
 
     var rivals = List<Rival>()
     for other, is_ally in rising {
-      if not is_ally { rivals.push(Rival(other, cause, answers, depth)) }
+      if not is_ally { rivals.push(Rival(other, cause, questions, depth)) }
     }
 
     climbers.push(Climber { cause, rivals })
@@ -40,17 +50,23 @@ pub fn Ceiling.new(rising: [Bool], answers: [List<F64>], depth: Int) -> Ceiling 
   Ceiling { climbers }
 }
 
-fn Rival.new(cause: Size, climber: Size, answers: [List<F64>], depth: Int) -> Rival {
-  proved require depth >= 0 and every chances in answers { max(cause, climber) < chances.size }
+fn Rival.new(cause: Size, climber: Size, questions: [List<Chances>], depth: Int) -> Rival {
+  proved require depth >= 0 and have_chances_for(questions, max(cause, climber) + 1)
 
   claim result.cause == cause and result.setbacks.size > 0
 
-  // The `depth` smallest ratios, in order.
+  // The `depth` smallest ratios, in order. A question is only answered once, so it gives just one.
   var ratios = List<F64>(), cutoff = 1.0
-  for chances in answers {
-    if chances[cause] >= cutoff * chances[climber] { continue }
+  for answers in questions {
+    var ratio = cutoff
+    for chances in answers {
+      // If neither cause allows the answer, this is NaN, which isn't less than anything.
+      setback = chances.by_cause[cause] / (chances.by_cause[climber] + chances.slack)
+      if setback < ratio { ratio = setback }
+    }
 
-    ratio = chances[cause] / chances[climber]
+    if ratio == cutoff { continue }
+
     ratios.insert(ratios.partition_point(other => other <= ratio), ratio)
     if ratios.size > depth { cutoff = ratios.remove(depth) }
   }

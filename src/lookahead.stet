@@ -1,16 +1,14 @@
 // Looks ahead for a run of answers, within the question limit, that would change what the farmer is
 // told. One question isn't far enough, since three weak signs may do what none does alone.
-//
-// Only yes and no need trying. Any other answer leaves the belief somewhere between those two and
-// opens no follow-up, so it can't cross a threshold that neither of them crosses.
 
 part proofs/lookahead
 
-import ./belief { Belief, Likelihood, likelihoods }
-import ./catalog { Answer, Limit, Question, Reply, certain }
+import ./belief { Belief }
+import ./catalog { Limit, Question, Reply, certain }
 import ./ceiling { Ceiling }
 import ./conversation { are_the_open, askable_within }
 import ./guide { Guide }
+import ./moves { Move, chances_by_question, moves_for }
 import ./runs { could_meet_with, is_answered, is_waiting, no_to, yes_to }
 import ./terms {
   Goal, could_matter, could_meet, exact_likelihood, exact_support, exact_total, is_settled,
@@ -56,10 +54,10 @@ pub fn first_worth_asking(
 
   depth = guide.policy.question_limit - replies.size
   askable = askable_within(guide.to_ask, candidates, depth)
-  moves = firm_moves(guide, askable)
-  chances = moves.map(move => move.chances)
+  moves = moves_for(guide, askable)
+  chances = chances_by_question(moves)
   proof belief.agrees_with_terms(guide, replies)
-  start = Fork.first(replies, belief, moves.size, 2 * candidates.size, depth)
+  start = Fork.first(replies, belief, moves, candidates.size, depth)
   proof start_has_every_run(guide, candidates, askable, moves, start)
 
   var first: Size? = none, budget: Limit = guide.policy.lookahead_limit
@@ -74,39 +72,12 @@ pub fn first_worth_asking(
 
     contenders = first else candidates.size
     found = search.first_to_change(start, contenders, edit budget) else continue
-    proof search.its_question_matters(start, 2 * found, candidates[found].id)
-    proof search.its_question_matters(start, 2 * found + 1, candidates[found].id)
+    proof search.its_question_matters(start, found, candidates[found].id)
     first = found
     if first == 0 { break }
   }
 
   first
-}
-
-// A firm answer that might be given, with its likelihood under each cause, exactly and as a float.
-type Move { question: Question, reply: Reply, factors: List<Likelihood>, chances: List<F64> }
-
-// A yes and then a no for each question.
-fn firm_moves(guide: Guide, questions: [Question]) -> List<Move> {
-  proved require every question in questions { guide.estimates.has(question.id) }
-
-  claim are_firm_moves(guide, questions, result)
-
-  var moves = List<Move>()
-  for question in questions {
-    moves.push(Move(guide, question, :yes))
-    moves.push(Move(guide, question, :no))
-  }
-
-  moves
-}
-
-fn Move.new(guide: Guide, question: Question, answer: Answer) -> Move {
-  proved require guide.estimates.has(question.id)
-
-  reply = Reply { question: question.id, answer }
-  factors = likelihoods(guide, reply)
-  Move { question, reply, factors, chances: factors.map(factor => F64(factor) / F64(certain)) }
 }
 
 // An advice gains the required confidence, or loses it.
@@ -163,11 +134,12 @@ fn possible_changes(guide: Guide, belief: Belief) -> List<Change> {
 
 // The rising causes' probability after a move, which says how promising the move is.
 fn Change.progress(self, probabilities: [F64], move: Move) -> F64 {
-  proved require move.chances.size == probabilities.size and @rising.size == probabilities.size
+  proved require move.chances.by_cause.size == probabilities.size
+    and @rising.size == probabilities.size
 
   var part = 0.0, total = 0.0
   for at, probability in probabilities {
-    mass = probability * move.chances[at]
+    mass = probability * move.chances.by_cause[at]
     total += mass
     if @rising[at] { part += mass }
   }
@@ -190,23 +162,24 @@ type Fork {
   waiting: List<Size>,
 }
 
-// The first `open_count` moves are open, and are to be tried in order.
+// The moves of the first `open_count` questions are open, and are to be tried in order.
 fn Fork.first(
   replies: [Reply],
   belief: Belief,
-  move_count: Size,
+  moves: [Move],
   open_count: Size,
   questions_left: Int,
 ) -> Fork {
-  proved require open_count <= move_count and belief.total_value() != 0
+  proved require belief.total_value() != 0
 
+  all = List.filled_by(moves.size, at => Size(at))
   Fork {
     replies: proof_only(replies),
     belief,
     probabilities: belief.probabilities(),
     questions_left,
-    open: List.filled_by(open_count, at => Size(open_count - 1 - at)),
-    waiting: List.filled_by(move_count - open_count, at => Size(open_count + at)),
+    open: all.filter(at => moves[at].place < open_count).reversed(),
+    waiting: all.filter(at => moves[at].place >= open_count),
   }
 }
 
@@ -224,31 +197,36 @@ fn Search.rules_out(self, from: Fork) -> Bool {
 fn Search.rules_out_after(self, from: Fork, move: Move) -> Bool {
   proved require @is_at(from) and move.is_right(@guide)
 
-  masses =
-    List.filled_by(move.chances.size, cause => from.probabilities[cause] * move.chances[cause])
+  masses = List.filled_by(
+    move.chances.by_cause.size,
+    cause => from.probabilities[cause] * move.chances.by_cause[cause],
+  )
   not @ceiling.may_pass(@change.bar, from.belief, masses, from.questions_left - 1)
 }
 
 // Which of the first `count` questions is the first to begin a run that makes the change. The
 // budget is how many more runs may be considered.
 fn Search.first_to_change(self, start: Fork, count: Size, edit budget: Limit) -> Size? {
-  proved require @is_at(start) and 2 * count <= start.open.size
+  proved require @is_at(start)
 
-  claim if result is some(at) { at < count }
-  claim if result is some(at) and not lookahead_ran_out() {
-    @move_begins_a_run(start, 2 * at) or @move_begins_a_run(start, 2 * at + 1)
+  claim if result is some(place) { place < count }
+  claim if result is some(place) and not lookahead_ran_out() {
+    @question_begins_a_run(start, place)
   }
 
-  claim if result is none and 2 * count == start.open.size and ceiling_was_right() {
+  claim if result is none
+      and start.open.all(at => @moves[at].place < count)
+      and ceiling_was_right() {
     not @has_run(start)
   }
 
   var rest = copy start
-  for at in 0..2 * count {
-    invariant rest.open == start.open[..start.open.size - at]
+  while rest.open.last() is some(at) and @moves[at].place < count {
+    invariant @is_at(rest) and rest.replies == start.replies and rest.open.is_prefix_of(start.open)
     invariant if @has_run(start) and ceiling_was_right() { @has_run(rest) }
+    decreases rest.open.size
 
-    if @next_may_change(edit rest, edit budget) { return at / 2 }
+    if @next_may_change(edit rest, edit budget) { return @moves[at].place }
   }
 
   proof @run_needs_an_open_move(rest)
@@ -321,7 +299,7 @@ fn Search.try_next(self, edit from: Fork, edit budget: Limit) -> Outcome {
   proof @run_begins_with_it_or_skips_it(before, from, move.reply)
   if @rules_out_after(from, move) { return :dead_end }
 
-  belief = from.belief.updated(move.factors)
+  belief = move.applied_to(from.belief)
   proof belief.agrees_with_terms(@guide, from.replies + [move.reply])
   if belief.is_impossible() { return :dead_end }
 

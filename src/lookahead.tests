@@ -1,5 +1,5 @@
 import random
-import ./catalog { Policy }
+import ./catalog { Answer, Policy }
 import ./conversation { is_open }
 import ./helpers { Sign, cause, guide_of, said, sign, usual_policy, worm_or_drought }
 
@@ -137,11 +137,11 @@ fn Search.check_ceiling(self, replies: [Reply], belief: Belief) -> Bool {
   if is_confident == @change.is_gain { return true }
   if replies.size == @guide.policy.question_limit { return false }
 
-  fork = Fork.first(replies, belief, 0, 0, @guide.policy.question_limit - replies.size)
+  fork = Fork.first(replies, belief, [], 0, @guide.policy.question_limit - replies.size)
   var is_possible = false
   for move in @moves {
     if not is_open(move.question, replies) { continue }
-    if @check_ceiling(replies + [move.reply], belief.updated(move.factors)) {
+    if @check_ceiling(replies + [move.reply], move.applied_to(belief)) {
       expect not @rules_out(fork) and not @rules_out_after(fork, move)
       is_possible = true
     }
@@ -155,11 +155,11 @@ test "the ceiling never rules out a change that some run makes" (seed: u64) {
   for _ in 0..5 {
     guide = random_guide(edit rng)
     replies = guide.questions[4..].map(question => said(question.id, :yes))
-    moves = firm_moves(guide, guide.questions[..4])
+    moves = moves_for(guide, guide.questions[..4])
     depth = guide.policy.question_limit - replies.size
     for is_gain in [true, false] {
       change = Change(guide, guide.causes[0].advice, is_gain)
-      ceiling = Ceiling(change.rising, moves.map(move => move.chances), depth)
+      ceiling = Ceiling(change.rising, chances_by_question(moves), depth)
       _ = Search { guide, moves, change, ceiling }.check_ceiling(replies, Belief(guide, replies))
     }
   }
@@ -174,17 +174,17 @@ test "rounding never hides a long run that lands exactly on the required confide
   var replies = against.map(one => said(one.question.id, :yes))
   expect chosen(guide, replies) == "q0"
 
-  moves = firm_moves(guide, guide.questions[behind..])
+  moves = moves_for(guide, guide.questions[behind..])
   change = Change(guide, "spray", true)
-  ceiling = Ceiling(change.rising, moves.map(move => move.chances), behind + 1)
+  ceiling = Ceiling(change.rising, chances_by_question(moves), behind + 1)
   search = Search { guide, moves, change, ceiling }
 
   var belief = Belief(guide, replies)
   for move in moves.filter(move => move.reply.answer == :yes) {
-    fork = Fork.first(replies, belief, 0, 0, policy.question_limit - replies.size)
+    fork = Fork.first(replies, belief, [], 0, policy.question_limit - replies.size)
     expect not search.rules_out(fork) and not search.rules_out_after(fork, move)
     replies.push(move.reply)
-    belief = belief.updated(move.factors)
+    belief = move.applied_to(belief)
   }
 
   expect belief.probabilities() == [0.75, 0.25]

@@ -65,6 +65,13 @@ pub spec fn exact_weight(guide: Guide, replies: [Reply], cause: Int) -> Int {
   exact_weight(guide, replies[..replies.size - 1], cause) * exact_likelihood(guide, last, cause)
 }
 
+pub spec fn joint_likelihood(guide: Guide, signs: [Reply], cause: Int) -> Int {
+  claim result >= 0
+
+  last = signs.last() else return 1
+  joint_likelihood(guide, signs[..signs.size - 1], cause) * exact_likelihood(guide, last, cause)
+}
+
 pub spec fn exact_total(guide: Guide, replies: [Reply]) -> Int {
   range_list(0, guide.causes.size).sum(at => exact_weight(guide, replies, at))
 }

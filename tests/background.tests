@@ -3,7 +3,7 @@
 import /cropquestion { Assessment, Step, assess, assess_with }
 import /src/background { Background, LocalPrior }
 import /src/belief { Advice }
-import /src/catalog { Policy, Reply }
+import /src/catalog { Answer, Policy, Reply }
 import /src/guide { Guide }
 import /src/helpers { Sign, cause, guide_of, said, sign, usual_policy, worm_or_drought }
 import /src/ranking { RankedCause }
@@ -150,4 +150,28 @@ test "a question gets no credit for a known follow-up, or for what lies beyond o
 
   expect assess(guide, []).step == :ask("at_field")
   expect knowing(guide, [saw_droppings]).step == :ask("weak")
+}
+
+test "stopping allows for a waiting sign, and for the questions that it opens" {
+  policy = Policy { question_limit: 2, required_confidence: 9_900 }
+  guide = guide_of(worm_or_drought, [holes, droppings, larva], policy)
+  expect assess(guide, []).step == :refer(:nothing_worth_asking)
+
+  (known, saw_larva) = ([saw_droppings], said("larva", :yes))
+  expect knowing(guide, known).step == :ask("holes")
+  expect knowing(guide, known, [saw_holes]).step == :ask("larva")
+  expect knowing(guide, known, [saw_holes, saw_larva]).step == advise("spray", 729.0 / 730.0)
+  expect knowing(guide, known, [saw_larva, saw_holes]) fails :unmet_prerequisite("larva")
+}
+
+test "a question is asked even if only an unsure answer leads to advice" {
+  guide = maize(1, [holes, droppings])
+  farm = Background { known: [said("droppings", :no)], priors: [local("worm", 3)] }
+  start = assess_with(guide, farm, [])
+  expect start.step == :ask("holes") and ranked(start, "worm").probability == 0.75
+
+  (answer, probability) = each((Answer.yes, 0.75), (Answer.no, 0.25))
+  firm = assess_with(guide, farm, [said("holes", answer)])
+  expect firm.step == :refer(:limit_reached) and ranked(firm, "worm").probability == probability
+  expect assess_with(guide, farm, [said("holes", :probably)]).step == advise("spray", 0.875)
 }

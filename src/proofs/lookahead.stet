@@ -4,21 +4,6 @@ part of lookahead
 
 spec fn Change.goal(self) -> Goal { Goal { advice: @advice, is_confident: @is_gain } }
 
-spec fn Move.is_right(self, guide: Guide) -> Bool {
-  @reply.question == @question.id
-    and @chances.size == guide.causes.size
-    and @factors.size == guide.causes.size
-    and every at in 0..@factors.size { @factors[at] == exact_likelihood(guide, @reply, at) }
-}
-
-spec fn are_firm_moves(guide: Guide, questions: [Question], moves: [Move]) -> Bool {
-  moves.size == 2 * questions.size and every at, move in moves {
-    move.is_right(guide)
-      and move.question == questions[at / 2]
-      and move.reply.answer == if at % 2 == 0 { :yes } else { :no }
-  }
-}
-
 // Each field is what the fork's replies say that it should be.
 spec fn Fork.is_right(self, guide: Guide, moves: [Move]) -> Bool {
   @belief.follows(guide, @replies)
@@ -73,6 +58,12 @@ spec fn Search.move_begins_a_run(self, fork: Fork, turn: Int) -> Bool {
     and could_meet(@guide, fork.replies + [move.reply], @change.goal())
 }
 
+spec fn Search.question_begins_a_run(self, fork: Fork, place: Int) -> Bool {
+  any move in @moves {
+    move.place == place and could_meet(@guide, fork.replies + [move.reply], @change.goal())
+  }
+}
+
 proof fn start_has_every_run(
   guide: Guide,
   open: [Question],
@@ -87,7 +78,6 @@ proof fn start_has_every_run(
     every one in conversation.follow_ups_at(guide.to_ask, open, steps) { askable.has(one) }
   }
 
-  require are_firm_moves(guide, askable, moves)
   require start.open.size == 2 * open.size and start.waiting.size == moves.size - start.open.size
   require every at, move in start.open { move == start.open.size - 1 - at }
   require every at, move in start.waiting { move == start.open.size + at }
@@ -146,11 +136,12 @@ proof fn Search.run_begins_with_it_or_skips_it(self, before: Fork, after: Fork, 
   runs.ruled_out_for_good(@guide, longer, goal)
 }
 
-proof fn Search.its_question_matters(self, start: Fork, turn: Int, question: Str) {
+proof fn Search.its_question_matters(self, start: Fork, place: Int, question: Str) {
   require @is_at(start), exact_total(@guide, start.replies) != 0
   require @guide.causes.any(cause => cause.advice == @change.advice)
-  require 0 <= turn < start.open.size, start.open[start.open.size - 1 - turn] == turn
-  require @moves[turn].question.id == question
+  require every move in @moves {
+    if move.place == place { move.question.id == question }
+  }
 
-  claim if @move_begins_a_run(start, turn) { could_matter(@guide, start.replies, question) }
+  claim if @question_begins_a_run(start, place) { could_matter(@guide, start.replies, question) }
 }
