@@ -1,12 +1,14 @@
 import random
+import ./background { Background }
 import ./catalog { Answer, Policy }
 import ./conversation { is_open }
 import ./helpers { Sign, cause, guide_of, said, sign, usual_policy, worm_or_drought }
 
 // The first open question, in the catalog's order, that's worth asking.
 fn chosen(guide: Guide, replies: [Reply] = []) -> Text? {
-  open = guide.questions.filter(question => is_open(question, replies))
-  open[try first_worth_asking(guide, replies, Belief(guide, replies), open)].id
+  open = guide.to_ask.filter(question => is_open(question, replies))
+  belief = Belief(guide, guide.known.counted_with(replies))
+  open[try first_worth_asking(guide, replies, belief, open)].id
 }
 
 fn limited_to(question_limit: Limit) -> Policy { Policy { ..usual_policy, question_limit } }
@@ -87,13 +89,27 @@ test "between two causes, it takes no lookahead to see that advice is out of rea
   expect (chosen(guide) is not none) == is_in_reach
 }
 
+test "with signs waiting, it still takes no lookahead to see that advice is out of reach" {
+  // Each yes and its follow-up multiply the odds by 2.25, and 2.25^11 is just under 7,500.
+  openers = alike(11, [60, 40])
+  follow_ups =
+    openers.map(one => sign("{one.question.id}+", [60, 40], needs: said(one.question.id, :yes)))
+  farm = Background { known: follow_ups.map(one => said(one.question.id, :yes)) }
+
+  (required_confidence, is_in_reach) = each((9_998, true), (9_999, false))
+  policy = Policy { question_limit: 30, required_confidence, lookahead_limit: 0 }
+  guide = guide_of(worm_or_drought, openers + follow_ups, policy).for_farm(farm)
+  expect (chosen(guide) is not none) == is_in_reach
+}
+
 // The tests from here on are of `ceiling_was_right`, which the proofs take as a condition.
 
 fn pick(edit rng: random.Rng, choices: [Int]) -> Int { choices[rng.below(choices.size)] }
 
 // Its numbers are round, which lands them on thresholds, or extreme, which strains a float. The
 // questions after the first four are all alike, so that answering them can round a cause to 0.
-fn random_guide(edit rng: random.Rng) -> Guide {
+// They may be made follow-ups to the first four.
+fn random_guide(edit rng: random.Rng, rest_follow: Bool = false) -> Guide {
   is_extreme = rng.below(2) == 0
   priors: List<Int> = if is_extreme { [1, 9_999, Int.max_value()] } else { [1, 2, 3] }
   chances: List<Int> = if is_extreme {
@@ -107,17 +123,20 @@ fn random_guide(edit rng: random.Rng) -> Guide {
     at => cause("{at}", "advice{rng.below(3)}", pick(edit rng, priors)),
   )
   rows = List.filled_by(5, _ => causes.map(_ => pick(edit rng, chances)))
-  questions = List.filled_by(4 + pick(edit rng, [0, 1, 78, 82]), at => Question {
+  rest = pick(edit rng, [0, 1, 78, 82]) * if rest_follow { 3 } else { 1 }
+  questions = List.filled_by(4 + rest, at => Question {
     id: "{at}",
     prerequisite: if 0 < at < 4 and rng.below(3) == 0 {
       said("{rng.below(at)}", :yes)
+    } else if at >= 4 and rest_follow {
+      said("{at % 3}", :yes)
     } else {
       none
     },
   })
 
   policy = Policy {
-    question_limit: questions.size - rng.below(4),
+    question_limit: (if rest_follow { 4 } else { questions.size }) - rng.below(4),
     required_confidence: pick(edit rng, [5_001, 6_000, 7_500, 8_000, 9_000, 9_999, 10_000]),
   }
 
@@ -150,19 +169,45 @@ fn Search.check_ceiling(self, replies: [Reply], belief: Belief) -> Bool {
   is_possible
 }
 
+fn check_ceilings(guide: Guide, replies: [Reply]) {
+  moves = moves_for(guide, guide.questions[..4])
+  depth = guide.policy.question_limit - replies.size
+  for is_gain in [true, false] {
+    change = Change(guide, guide.causes[0].advice, is_gain)
+    ceiling = Ceiling(change.rising, chances_by_question(moves), depth)
+    _ = Search { guide, moves, change, ceiling }.check_ceiling(replies, Belief(guide, replies))
+  }
+}
+
 test "the ceiling never rules out a change that some run makes" (seed: u64) {
   var rng = random.new(seed)
   for _ in 0..5 {
     guide = random_guide(edit rng)
-    replies = guide.questions[4..].map(question => said(question.id, :yes))
-    moves = moves_for(guide, guide.questions[..4])
-    depth = guide.policy.question_limit - replies.size
-    for is_gain in [true, false] {
-      change = Change(guide, guide.causes[0].advice, is_gain)
-      ceiling = Ceiling(change.rising, chances_by_question(moves), depth)
-      _ = Search { guide, moves, change, ceiling }.check_ceiling(replies, Belief(guide, replies))
-    }
+    check_ceilings(guide, guide.questions[4..].map(question => said(question.id, :yes)))
   }
+}
+
+test "the ceiling never rules out a change that waiting signs help to make" (seed: u64) {
+  var rng = random.new(seed)
+  guide = random_guide(edit rng, rest_follow: true)
+  known = guide.questions[4..].map(question => said(question.id, :yes))
+  check_ceilings(guide.for_farm(Background { known }), [])
+}
+
+test "waiting signs that make two causes too unlikely for a float can still decide between them" {
+  // The signs leave "c" far ahead, and "a" at exactly 4 to 1 on "b". Then "last" rules "c" out.
+  causes = [cause("a", "x"), cause("b", "y"), cause("c", "y", 1_000)]
+  opener = said("first", :yes)
+  waiting = [sign("telling", [80, 20, 80], needs: opener)]
+    + List.filled_by(each(150..170), at => sign("q{at}", [1, 1, 99], needs: opener))
+
+  signs = [sign("first", [50, 50, 50]), sign("last", [50, 50, 0], needs: opener)] + waiting
+  farm = Background { known: waiting.map(one => said(one.question.id, :yes)) }
+  guide = guide_of(causes, signs, limited_to(2)).for_farm(farm)
+  moves = moves_for(guide, guide.to_ask)
+  change = Change(guide, "x", true)
+  ceiling = Ceiling(change.rising, chances_by_question(moves), 2)
+  expect Search { guide, moves, change, ceiling }.check_ceiling([], Belief(guide, []))
 }
 
 test "rounding never hides a long run that lands exactly on the required confidence" {

@@ -2,7 +2,8 @@
 // spec. The model tries every order of questions and all five answers.
 
 import random
-import /cropquestion { Step, assess }
+import /cropquestion { Assessment, Step, assess, assess_with }
+import /src/background { Background, LocalPrior }
 import /src/catalog { Answer, Cause, Policy, Reply, default_lookahead_limit }
 import /src/guide { Guide }
 import /src/helpers { Sign, cause, guide_of, said, sign }
@@ -15,19 +16,20 @@ type World {
   required_percent: Int,
   hedge_percent: Int,
   ample_percent: Int?,
+  farm: Background = Background {},
 }
 
 fn pick(edit rng: random.Rng, choices: [Int]) -> Int { choices[rng.below(choices.size)] }
 
 // The numbers are few and round, so that ties and impossible answers are common.
-fn random_world(edit rng: random.Rng) -> World {
+fn random_world(edit rng: random.Rng, follow_ups_in_three: Int = 1) -> World {
   causes = List.filled_by(2 + rng.below(3), at => {
     cause("c{at}", "advice{rng.below(4)}", 1 + rng.below(4))
   })
 
   var signs = List.filled_by(1 + rng.below(5), at => {
     var needs: Reply? = none
-    if at > 0 and rng.below(3) == 0 {
+    if at > 0 and rng.below(3) < follow_ups_in_three {
       needs = said("q{rng.below(at)}", if rng.below(2) == 0 { :yes } else { :no })
     }
 
@@ -49,6 +51,26 @@ fn random_world(edit rng: random.Rng) -> World {
   }
 }
 
+// Most of its questions are follow-ups, and most known answers are firm, so that chains form.
+fn random_farm(edit rng: random.Rng) -> World {
+  var world = random_world(edit rng, 2)
+  answers: List<Answer> = [:yes, :yes, :yes, :no, :no, :no, :probably, :dont_know, :probably_not]
+  for one in world.signs {
+    if rng.below(5) >= 2 { continue }
+    world.farm.known.push(said(one.question.id, answers[rng.below(answers.size)]))
+  }
+
+  for one in world.causes {
+    if rng.below(3) == 0 {
+      world.farm.priors.push(LocalPrior { cause: one.id, prior: 1 + rng.below(9) })
+    }
+  }
+
+  rng.shuffle(edit world.farm.known)
+  rng.shuffle(edit world.farm.priors)
+  world
+}
+
 fn World.guide(self, lookahead_limit: Int) -> Guide {
   guide_of(@causes, @signs, Policy {
     question_limit: @limit,
@@ -59,11 +81,35 @@ fn World.guide(self, lookahead_limit: Int) -> Guide {
   })
 }
 
+fn World.call(self, guide: Guide, replies: [Reply]) -> Assessment {
+  if @farm == Background {} { assess(guide, replies) } else { assess_with(guide, @farm, replies) }
+}
+
+fn World.is_known(self, id: Str) -> Bool { @farm.known.any(known => known.question == id) }
+
+// Whether the question has no prerequisite, or a reply or a known sign that counts has met it.
+fn World.is_met(self, replies: [Reply], id: Str) -> Bool {
+  needed = @opening(id).last() else return true
+  replies.has(needed) or (@farm.known.has(needed) and @is_met(replies, needed.question))
+}
+
+fn World.counting(self, replies: [Reply]) -> List<Reply> {
+  @farm.known.filter(known => @is_met(replies, known.question))
+}
+
+fn World.waiting(self, replies: [Reply]) -> List<Reply> {
+  @farm.known.filter(known => known.answer != :dont_know and not @is_met(replies, known.question))
+}
+
+// A known sign that counts weighs as that reply would.
+fn World.facts(self, replies: [Reply]) -> List<Reply> { replies + @counting(replies) }
+
 // Out of 20 parts, "probably" has `sure` parts of yes, and the rest of no. Chances are in tenths,
 // so that a float can hold any weight exactly.
 fn World.weight(self, at: Int, replies: [Reply]) -> Int {
   (sure, unsure) = (@hedge_percent / 5, 20 - @hedge_percent / 5)
-  var weight: Int = @causes[at].prior
+  local = @farm.priors.first_where(one => one.cause == @causes[at].id)
+  var weight: Int = local?.prior else @causes[at].prior
   for one in @signs {
     reply = replies.first_where(given => given.question == one.question.id) else continue
     (yes, no) = (one.percents[at] / 10, 10 - one.percents[at] / 10)
@@ -89,9 +135,10 @@ fn World.total(self, replies: [Reply], advice: Str? = none) -> Int {
 }
 
 fn World.advice_with(self, replies: [Reply], percent: Int) -> Text? {
-  total = @total(replies)
+  facts = @facts(replies)
+  total = @total(facts)
   if total == 0 { return none }
-  @causes.first_where(one => @total(replies, one.advice) * 100 >= total * percent)?.advice
+  @causes.first_where(one => @total(facts, one.advice) * 100 >= total * percent)?.advice
 }
 
 // What the farmer would be told if the questions stopped here. None is a referral.
@@ -104,7 +151,7 @@ fn World.may_ask(self, replies: [Reply]) -> List<Text> {
       continue
     }
 
-    if one.question.prerequisite is some(needed) and not replies.has(needed) { continue }
+    if @is_known(one.question.id) or not @is_met(replies, one.question.id) { continue }
     ids.push(one.question.id)
   }
 
@@ -114,7 +161,7 @@ fn World.may_ask(self, replies: [Reply]) -> List<Text> {
 fn World.could_change(self, outcome: Text?, replies: [Reply], id: Str) -> Bool {
   Answer.all.any(answer => {
     longer = replies + [said(id, answer)]
-    if @total(longer) == 0 { return false }
+    if @total(@facts(longer)) == 0 { return false }
     @outcome(longer) != outcome
       or @may_ask(longer).any(next => @could_change(outcome, longer, next))
   })
@@ -139,21 +186,21 @@ fn World.doubt(self, replies: [Reply]) -> F64 {
 }
 
 // The expected bits and effort of this question alone, and with each chain of its follow-ups.
-fn World.plans(self, replies: [Reply], id: Str) -> List<(F64, F64)> {
+fn World.plans(self, facts: [Reply], id: Str, left: Int) -> List<(F64, F64)> {
   asked = @signs.first_where(one => one.question.id == id) else panic("the question exists")
   effort = F64(asked.question.effort)
-  bits = @doubt(replies) - [said(id, :yes), said(id, :no)].sum(reply => {
-    @chance_of(replies, reply) * @doubt(replies + [reply])
+  bits = @doubt(facts) - [said(id, :yes), said(id, :no)].sum(reply => {
+    @chance_of(facts, reply) * @doubt(facts + [reply])
   })
 
   var plans: List<(F64, F64)> = [(bits, effort)]
   for one in @signs {
     needed = one.question.prerequisite else continue
-    if needed.question != id or replies.size + 2 > @limit { continue }
+    if needed.question != id or left < 2 or @is_known(one.question.id) { continue }
 
-    reach = @chance_of(replies, needed)
+    reach = @chance_of(facts, needed)
     if reach == 0.0 { continue }
-    for (more_bits, more_effort) in @plans(replies + [needed], one.question.id) {
+    for (more_bits, more_effort) in @plans(facts + [needed], one.question.id, left - 1) {
       plans.push((bits + reach * more_bits, effort + reach * more_effort))
     }
   }
@@ -162,7 +209,17 @@ fn World.plans(self, replies: [Reply], id: Str) -> List<(F64, F64)> {
 }
 
 fn World.rate(self, replies: [Reply], id: Str) -> F64 {
-  @plans(replies, id).map(((bits, effort)) => bits / effort).max() else panic("there's a plan")
+  plans = @plans(@facts(replies), id, @limit - replies.size)
+  plans.map(((bits, effort)) => bits / effort).max() else panic("there's a plan")
+}
+
+fn World.is_awaited(self, replies: [Reply], id: Str) -> Bool {
+  @waiting(replies).any(known => @opening(known.question).last()?.question == id)
+}
+
+fn World.comes_before(self, replies: [Reply], id: Str, other: Str) -> Bool {
+  if @is_awaited(replies, id) != @is_awaited(replies, other) { return @is_awaited(replies, id) }
+  not (@rate(replies, id) <= @rate(replies, other) + 1e-11)
 }
 
 // The shortest conversation after which this question may be asked.
@@ -179,41 +236,51 @@ fn World.favors(self, reply: Reply, at: Int) -> Bool {
 }
 
 fn World.check_ranking(self, replies: [Reply], ranking: [RankedCause]) {
-  total = @total(replies)
-  possible = List.filled_by(@causes.size, at => at).filter(at => @weight(at, replies) > 0)
-  expect ranking == possible.sorted_by(at => -@weight(at, replies)).map(at => RankedCause {
+  facts = @facts(replies)
+  total = @total(facts)
+  possible = List.filled_by(@causes.size, at => at).filter(at => @weight(at, facts) > 0)
+  expect ranking == possible.sorted_by(at => -@weight(at, facts)).map(at => RankedCause {
     id: @causes[at].id,
     advice: @causes[at].advice,
-    probability: F64(@weight(at, replies)) / F64(total),
+    probability: F64(@weight(at, facts)) / F64(total),
     favored_by: replies.filter(reply => @favors(reply, at)),
-    favored_by_known: [],
+    favored_by_known: @counting(replies).filter(known => @favors(known, at)),
   })
 }
 
 // This much holds however soon the lookahead runs out.
 fn World.check_step(self, replies: [Reply], worthwhile: [Text], step: Step) {
-  outcome = @outcome(replies)
+  (outcome, facts) = (@outcome(replies), @facts(replies))
   match step {
     :ask(id) => {
       expect @may_ask(replies).has(id)
       if @ample_percent is some(ample) { expect @advice_with(replies, ample) is none }
-      expect worthwhile.all(other => @rate(replies, other) <= @rate(replies, id) + 1e-11)
+      expect not worthwhile.any(other => @comes_before(replies, other, id))
     }
     :advise(advice) => {
       expect worthwhile.is_empty() and outcome == advice.id
-      expect advice.confidence == F64(@total(replies, advice.id)) / F64(@total(replies))
+      expect advice.confidence == F64(@total(facts, advice.id)) / F64(@total(facts))
     }
     :refer(reason) => {
       expect worthwhile.is_empty() and outcome is none
-      expect (reason == :no_cause_fits) == (@total(replies) == 0)
-      expect (reason == :limit_reached) == (@total(replies) > 0 and replies.size == @limit)
+      expect (reason == :no_cause_fits) == (@total(facts) == 0)
+      expect (reason == :limit_reached) == (@total(facts) > 0 and replies.size == @limit)
     }
   }
 }
 
+// One more reply is accepted just when its question may be asked.
+fn World.check_refusals(self, guide: Guide, replies: [Reply]) {
+  accepted = @signs.map(one => one.question.id).filter(id => {
+    _ = @call(guide, replies + [said(id, :yes)]) catch _ { return false }
+    true
+  })
+
+  expect accepted == @may_ask(replies)
+}
+
 // Returns how many needless questions were asked for want of lookahead.
-fn play(edit rng: random.Rng) -> Int {
-  world = random_world(edit rng)
+fn play(world: World, edit rng: random.Rng) -> Int {
   guide = world.guide(default_lookahead_limit)
   hurried_guide = world.guide(pick(edit rng, [0, 1, 3, 6, 10, 20, 40]))
   follows_the_library = rng.below(2) == 0
@@ -221,12 +288,14 @@ fn play(edit rng: random.Rng) -> Int {
   var replies = List<Reply>(), needless = 0
   loop {
     worthwhile = world.worthwhile(replies)
-    assessment = assess(guide, replies)
+    assessment = world.call(guide, replies)
+    expect assessment.waiting == world.waiting(replies)
+    world.check_refusals(guide, replies)
     world.check_ranking(replies, assessment.ranking)
     world.check_step(replies, worthwhile, assessment.step)
     if assessment.step is :ask(id) { expect worthwhile.has(id) }
 
-    hurried = assess(hurried_guide, replies)
+    hurried = world.call(hurried_guide, replies)
     expect hurried.ranking == assessment.ranking
     world.check_step(replies, worthwhile, hurried.step)
     if hurried.step is :ask(id) and not worthwhile.has(id) { needless += 1 }
@@ -241,11 +310,16 @@ fn play(edit rng: random.Rng) -> Int {
 
 test "every step of a conversation agrees with the model" (seed: u64) {
   var rng = random.new(seed)
-  for _ in 0..40 { _ = play(edit rng) }
+  for _ in 0..40 { _ = play(random_world(edit rng), edit rng) }
+}
+
+test "every step with a background agrees with the model" (seed: u64) {
+  var rng = random.new(seed)
+  for _ in 0..40 { _ = play(random_farm(edit rng), edit rng) }
 }
 
 test "the small lookahead limits really do run out" {
   var rng = random.new(1), needless = 0
-  for _ in 0..2_000 { needless += play(edit rng) }
+  for _ in 0..2_000 { needless += play(random_world(edit rng), edit rng) }
   expect needless >= 20
 }
