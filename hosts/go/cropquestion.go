@@ -1,6 +1,7 @@
 // Package cropquestion chooses the next question to ask a farmer about a struggling crop, or ends
 // the conversation with advice or a referral. [Load] a guide once, and call [Guide.Assess] at the
-// start of a conversation and after each answer.
+// start of a conversation and after each answer, or [Guide.AssessWith] if something is already
+// known about the farm.
 package cropquestion
 
 import "errors"
@@ -74,6 +75,37 @@ type RankedCause struct {
 	Probability float64 // From 0 to 1.
 	// The replies that would each make this cause likelier, alone or after just their prerequisites.
 	FavoredBy []Reply
+}
+
+// A Background is what's known about a farm without asking. Either list may be empty. Don't put one
+// fact in both, or it will count twice.
+type Background struct {
+	// Known signs, in any order. Their questions are never asked, and they don't use up the question
+	// limit. A follow-up waits, and changes nothing, until its prerequisite is met by a reply or by a
+	// known sign that counts. A DontKnow only keeps its question from being asked.
+	Known  []Reply
+	Priors []LocalPrior
+}
+
+// A LocalPrior takes the place of a cause's Prior for one call. Other causes keep theirs.
+type LocalPrior struct {
+	Cause string
+	Prior int // At least 1.
+}
+
+// A FarmAssessment is an [Assessment] that also says what became of the known signs. It's a type of
+// its own so that code which builds, prints or encodes an Assessment isn't affected by them.
+type FarmAssessment struct {
+	Step    Step
+	Ranking []FarmCause // The causes that are still possible, likeliest first.
+	Waiting []Reply     // The known signs whose prerequisites haven't been met, in the order given.
+}
+
+// A FarmCause is a [RankedCause], whose FavoredBy has only replies, and its known signs.
+type FarmCause struct {
+	RankedCause
+	// The known signs that count and favor this cause, judged as replies are, in the order given.
+	FavoredByKnown []Reply
 }
 
 // A Step is an [Ask], an [Advise] or a [Refer].

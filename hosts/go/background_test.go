@@ -1,0 +1,119 @@
+package cropquestion
+
+import (
+	"math"
+	"slices"
+	"sync"
+	"testing"
+)
+
+var sawHoles, sawDroppings, isDry = Reply{"holes", Yes}, Reply{"droppings", Yes}, Reply{"dry", Yes}
+
+func maize(limit int) setup {
+	s := wormOrDrought()
+	s.policy.QuestionLimit = limit
+	s.questions = []Question{{"holes", 1, nil}, {"droppings", 2, &sawHoles}, {"dry", 1, nil}}
+	percents := map[string]map[string]Chance{
+		"holes":     {"worm": 90, "drought": 10},
+		"droppings": {"worm": 90, "drought": 10},
+		"dry":       {"worm": 20, "drought": 80},
+	}
+	s.estimates = func(question, cause string) (Chance, error) { return percents[question][cause] * Percent, nil }
+	return s
+}
+
+func knowing(signs ...Reply) Background       { return Background{Known: signs} }
+func locally(priors ...LocalPrior) Background { return Background{Priors: priors} }
+
+func assessWith(t testing.TB, guide *Guide, background Background, replies ...Reply) FarmAssessment {
+	t.Helper()
+	assessment, err := guide.AssessWith(background, replies)
+	if err != nil {
+		t.Error(err)
+	}
+	return assessment
+}
+
+func TestKnownSignsAreFreeAndListedApart(t *testing.T) {
+	guide, farm := maize(1).mustLoad(t), knowing(sawHoles, isDry)
+	expectEqual(t, assessWith(t, guide, farm).Step, Ask{"droppings"})
+	expectEqual(t, assessWith(t, guide, farm, sawDroppings), FarmAssessment{
+		Step: Advise{"spray", 81.0 / 85},
+		Ranking: []FarmCause{
+			{RankedCause{"worm", "spray", 81.0 / 85, []Reply{sawDroppings}}, []Reply{sawHoles}},
+			{RankedCause{"drought", "mulch", 4.0 / 85, nil}, []Reply{isDry}},
+		},
+	})
+}
+
+func TestWaitingSignIsListedAndChangesNothing(t *testing.T) {
+	guide := maize(1).mustLoad(t)
+	plain := assess(t, guide)
+	want := FarmAssessment{Step: plain.Step, Ranking: []FarmCause{{plain.Ranking[0], nil}, {plain.Ranking[1], nil}}}
+	expectEqual(t, assessWith(t, guide, Background{}), want)
+
+	want.Waiting = []Reply{sawDroppings}
+	expectEqual(t, assessWith(t, guide, knowing(sawDroppings)), want)
+}
+
+func TestBadBackgroundIsRefusedAndLeavesTheGuideUsable(t *testing.T) {
+	guide := maize(3).mustLoad(t)
+	before := assess(t, guide)
+	for _, test := range []struct {
+		kind    error
+		words   string
+		farm    Background
+		replies []Reply
+	}{
+		{ErrConversation, "wilt is a known sign, but isn't a question", knowing(Reply{"wilt", Yes}), nil},
+		{ErrConversation, "dry is a known sign twice", knowing(isDry, isDry), nil},
+		{ErrConversation, `known signs, "maybe" isn't an answer to dry`, knowing(Reply{"dry", "maybe"}), nil},
+		{ErrConversation, "dry was answered, but is already a known sign", knowing(isDry), []Reply{isDry}},
+		{ErrConversation, "rust has a local prior, but isn't a cause", locally(LocalPrior{"rust", 2}), nil},
+		{ErrConversation, "worm is given a local prior twice", locally(LocalPrior{"worm", 2}, LocalPrior{"worm", 2}), nil},
+		{ErrConversation, "of drought is 0, but must be at least 1", locally(LocalPrior{"drought", 0}), nil},
+		{ErrConversation, "of drought is -9223372036854775808,", locally(LocalPrior{"drought", math.MinInt}), nil},
+		{ErrConversation, "droppings was answered before", knowing(Reply{"holes", Probably}), []Reply{sawDroppings}},
+		{ErrStopped, "isn't of its type", knowing(Reply{"\xff", Yes}), nil},
+		{ErrStopped, "isn't of its type", locally(LocalPrior{"\xff", 1}), nil},
+	} {
+		_, err := guide.AssessWith(test.farm, test.replies)
+		expectError(t, err, test.kind, test.words)
+		expectEqual(t, assess(t, guide), before)
+	}
+}
+
+func TestCountiesShareAGuideAtTheSameTime(t *testing.T) {
+	shared := maize(0).mustLoad(t)
+	plain := assess(t, shared)
+	var counties sync.WaitGroup
+	for _, prior := range []int{1, 2, 9, 99, 999} {
+		farm := Background{Known: []Reply{isDry}, Priors: []LocalPrior{{"drought", prior}}}
+		want := Advise{"mulch", float64(4*prior) / float64(4*prior+1)}
+		counties.Add(1)
+		go func() {
+			defer counties.Done()
+			for range 500 {
+				expectEqual(t, assessWith(t, shared, farm).Step, want)
+				expectEqual(t, assess(t, shared), plain)
+			}
+		}()
+	}
+	counties.Wait()
+}
+
+func TestOneReplyBringsInALongChainOfKnownSigns(t *testing.T) {
+	s := chain(3000, "q2999")
+	s.policy.QuestionLimit = 2
+	guide := s.mustLoad(t)
+
+	farm := locally(LocalPrior{"worm", math.MaxInt}, LocalPrior{"drought", math.MaxInt})
+	farm.Known = answerAll(s.questions[1:2999], Yes)
+	slices.Reverse(farm.Known)
+
+	start := assessWith(t, guide, farm)
+	expectEqual(t, start.Step, Ask{"q0"})
+	expectEqual(t, start.Waiting, farm.Known)
+	expectEqual(t, assessWith(t, guide, farm, Reply{"q0", Yes}).Step, Ask{"q2999"})
+	expectEqual(t, assessWith(t, guide, farm, Reply{"q0", Yes}, Reply{"q2999", Yes}).Step, Advise{"spray", 0.9})
+}
