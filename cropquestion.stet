@@ -8,7 +8,7 @@ import ./src/conversation { BadConversation, check_none_known, check_replies }
 import ./src/guide { Guide }
 import ./src/information { best_first }
 import ./src/lookahead { ceiling_was_right, first_worth_asking, lookahead_ran_out }
-import ./src/ranking { RankedCause, is_ranking, rank }
+import ./src/ranking { RankedCause, is_ranking, rank, rank_from }
 import ./src/runs { settled_for_good }
 import ./src/terms {
   always_reaches, could_matter, counted, exact_support, exact_total, has_ample_advice, is_fraction,
@@ -95,8 +95,14 @@ export fn assess(guide: Guide, replies: [Reply]) -> Assessment fails BadConversa
 
   check_none_known(guide.known.signs, replies)
   check_replies(guide.to_ask, guide.policy.question_limit, replies)
-  waiting = guide.known.waiting(replies)
-  Assessment { step: next_step(guide, replies), ranking: rank(guide, replies), waiting }
+
+  counting = guide.known.counted_with(replies)
+  belief = Belief(guide, counting)
+  Assessment {
+    step: next_step(guide, replies, belief),
+    ranking: rank_from(guide, replies, counting, belief),
+    waiting: guide.known.waiting(replies),
+  }
 }
 
 // The same, starting from what's already known about the farm.
@@ -105,13 +111,13 @@ export fn assess_with(guide: Guide, farm: Background, replies: [Reply]) -> Asses
   assess(guide.for_farm(farm), replies)
 }
 
-fn next_step(guide: Guide, replies: [Reply]) -> Step {
+fn next_step(guide: Guide, replies: [Reply], belief: Belief) -> Step {
+  proved require belief.follows(guide, counted(guide, replies))
   proved require keeps_the_rules(guide.to_ask, guide.policy.question_limit, replies)
 
   claim terminates
   claim never panics except [share, "deep recursion"]
 
-  belief = Belief(guide, guide.known.counted_with(replies))
   proof settled_for_good(guide, replies)
   if belief.is_impossible() { return :refer(:no_cause_fits) }
 

@@ -106,7 +106,9 @@ pub fn check_replies(questions: [Question], limit: Limit, replies: [Reply]) fail
     id = reply.question
     question = questions.first_where(known => known.id == id) else fail :unknown_question(id)
     if was_asked(id, replies[..at]) { fail :repeated_question(id) }
-    if not is_open(question, replies[..at]) { fail :unmet_prerequisite(id) }
+    if question.prerequisite is some(needed) and not replies[..at].has(needed) {
+      fail :unmet_prerequisite(id)
+    }
   }
 }
 

@@ -19,7 +19,8 @@ pub fn best_first(guide: Guide, replies: [Reply], belief: Belief) -> List<Questi
   by_advice = advice_groups(guide)
   by_cause = List.filled_by(guide.causes.size, at => Size(at))
 
-  var rated = guide.to_ask.filter(question => is_open(question, replies)).map(question => Rated {
+  open = guide.to_ask.filter(question => is_open(question, replies))
+  var rated = open.map(question => Rated {
     question,
     is_awaited: guide.known.waits_on(question.id),
     about_advice: best_rate(guide, by_advice, probabilities, question, questions_left),
@@ -30,7 +31,7 @@ pub fn best_first(guide: Guide, replies: [Reply], belief: Belief) -> List<Questi
   rated.map(one => one.question)
 }
 
-type Rated { question: Question, is_awaited: Bool, about_advice: F64, about_causes: F64 }
+type Rated { question: read Question, is_awaited: Bool, about_advice: F64, about_causes: F64 }
 
 // Rates tie if they agree to about 11 significant digits, so that float noise doesn't order them.
 fn score(rate: F64) -> F64 { rate.log2().round_to(11) }

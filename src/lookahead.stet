@@ -55,7 +55,7 @@ pub fn first_worth_asking(
   depth = guide.policy.question_limit - replies.size
   askable = askable_within(guide.to_ask, candidates, depth)
   moves = moves_for(guide, askable)
-  chances = chances_by_question(moves)
+  chances = chances_by_question(moves, askable.size)
   proof belief.agrees_with_terms(guide, replies)
   start = Fork.first(replies, belief, moves, candidates.size, depth)
   proof start_has_every_run(guide, candidates, askable, moves, start)

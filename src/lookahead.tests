@@ -174,7 +174,7 @@ fn check_ceilings(guide: Guide, replies: [Reply]) {
   depth = guide.policy.question_limit - replies.size
   for is_gain in [true, false] {
     change = Change(guide, guide.causes[0].advice, is_gain)
-    ceiling = Ceiling(change.rising, chances_by_question(moves), depth)
+    ceiling = Ceiling(change.rising, chances_by_question(moves, guide.to_ask.size), depth)
     _ = Search { guide, moves, change, ceiling }.check_ceiling(replies, Belief(guide, replies))
   }
 }
@@ -206,7 +206,7 @@ test "waiting signs that make two causes too unlikely for a float can still deci
   guide = guide_of(causes, signs, limited_to(2)).for_farm(farm)
   moves = moves_for(guide, guide.to_ask)
   change = Change(guide, "x", true)
-  ceiling = Ceiling(change.rising, chances_by_question(moves), 2)
+  ceiling = Ceiling(change.rising, chances_by_question(moves, guide.to_ask.size), 2)
   expect Search { guide, moves, change, ceiling }.check_ceiling([], Belief(guide, []))
 }
 
@@ -221,7 +221,7 @@ test "rounding never hides a long run that lands exactly on the required confide
 
   moves = moves_for(guide, guide.questions[behind..])
   change = Change(guide, "spray", true)
-  ceiling = Ceiling(change.rising, chances_by_question(moves), behind + 1)
+  ceiling = Ceiling(change.rising, chances_by_question(moves, guide.to_ask.size), behind + 1)
   search = Search { guide, moves, change, ceiling }
 
   var belief = Belief(guide, replies)

@@ -12,7 +12,7 @@ import ./guide { Guide }
 import ./terms { brought, counted, exact_likelihood }
 
 pub data Move {
-  question: Question,
+  question: read Question,
   // Where the question is among those that might be asked.
   place: Size,
   reply: Reply,
@@ -97,6 +97,10 @@ pub fn Move.applied_to(self, belief: Belief) -> Belief {
   }
 }
 
-pub fn chances_by_question(moves: [Move]) -> List<List<Chances>> {
-  moves.chunks_by(move => move.place).map(answers => answers.map(move => move.chances))
+pub fn chances_by_question(moves: [Move], count: Size) -> List<List<Chances>> {
+  proved require every move in moves { move.place < count }
+
+  var questions = List.filled(count, List<Chances>())
+  for move in moves { questions[move.place].push(move.chances) }
+  questions
 }

@@ -54,7 +54,24 @@ pub fn rank(guide: Guide, replies: [Reply]) -> List<RankedCause> {
   claim is_ranking(guide, replies, result)
 
   signs = guide.known.counted_with(replies)
-  order = standings(Belief(guide, signs))
+  rank_from(guide, replies, signs, Belief(guide, signs))
+}
+
+// The same, for a caller that has the signs that count, and the belief that they give.
+pub fn rank_from(
+  guide: Guide,
+  replies: [Reply],
+  signs: [Reply],
+  belief: Belief,
+) -> List<RankedCause> {
+  proved require signs == counted(guide, replies)
+  proved require has_estimates(guide, signs) and belief.follows(guide, signs)
+
+  claim terminates
+  claim is_ranking(guide, replies, result)
+
+  proof belief.agrees_with_terms(guide, signs)
+  order = standings(belief)
   prove every one in order { one.cause < guide.causes.size }
   prove every one in order {
     is_fraction(one.probability, exact_weight(guide, signs, one.cause), exact_total(guide, signs))
