@@ -1,6 +1,6 @@
 // Orders the open questions by expected information for each unit of effort.
 
-import ./belief { Belief, likelihoods }
+import ./belief { Belief, likelihood }
 import ./catalog { Answer, Question, Reply, certain }
 import ./conversation { are_the_open, is_open }
 import ./guide { Guide }
@@ -131,8 +131,10 @@ fn best_rate(
 fn masses_after(guide: Guide, masses: [F64], question: Question, answer: Answer) -> List<F64> {
   proved require guide.estimates.has(question.id) and masses.size == guide.causes.size
 
-  factors = likelihoods(guide, Reply { question: question.id, answer })
-  List.filled_by(masses.size, at => masses[at] * F64(factors[at]) / F64(certain))
+  chances = guide.estimates[question.id]
+  List.filled_by(masses.size, at => {
+    masses[at] * F64(likelihood(answer, chances[at], guide.policy.hedge_confidence)) / F64(certain)
+  })
 }
 
 // The mutual information between the answer and the group, in bits, times the total mass.
