@@ -1,10 +1,11 @@
 // Chooses the next question to ask a farmer about a struggling crop, or ends the conversation with
 // advice or a referral.
 
-import ./src/background { Background }
+import ./src/background { Background, are_valid_priors, are_valid_signs }
 import ./src/belief { Advice, Belief, share }
 import ./src/catalog { Reply }
 import ./src/conversation { BadConversation, check_none_known, check_replies }
+import ./src/counting
 import ./src/guide { Guide }
 import ./src/information { best_first }
 import ./src/lookahead { ceiling_was_right, first_worth_asking, lookahead_ran_out }
@@ -12,7 +13,8 @@ import ./src/ranking { RankedCause, is_ranking, rank, rank_from }
 import ./src/runs { settled_for_good }
 import ./src/terms {
   always_reaches, could_matter, counted, exact_support, exact_total, has_ample_advice, is_fraction,
-  keeps_the_rules, may_ask, never_reaches, reaches,
+  is_all_that_counts, is_met, is_valid_conversation, keeps_the_rules, may_ask_next, never_reaches,
+  reaches,
 }
 
 pub type Referral = limit_reached | nothing_worth_asking | no_cause_fits
@@ -30,17 +32,29 @@ pub data Assessment {
 export fn assess(guide: Guide, replies: [Reply]) -> Assessment fails BadConversation {
   spec limit = guide.policy.question_limit
   spec required = guide.policy.required_confidence
-  spec signs = counted(guide, replies)
+  spec signs = counted(guide.known, replies)
 
   // A valid conversation always gets an answer. The exceptions are for the library `big`, whose
   // division to a float has no claims, and which has the only recursion.
   claim terminates
   claim never panics except [share, "deep recursion"]
-  claim succeeds == keeps_the_rules(guide.to_ask, limit, replies)
+  claim succeeds == is_valid_conversation(guide, replies)
 
-  // No question is repeated, asked before its prerequisite is met, or asked past the limit.
+  // No question is known already, repeated, asked before its prerequisite is met, or asked past the
+  // limit.
   claim if succeeds and result.step is :ask(id) {
-    replies.size < limit and may_ask(guide.questions, signs, id)
+    replies.size < limit and may_ask_next(guide, replies, id)
+  }
+
+  // A known sign counts exactly once if its prerequisite is met. Otherwise it's listed as waiting.
+  claim if succeeds {
+    is_all_that_counts(guide.questions, guide.known.signs, replies, signs)
+  }
+
+  claim if succeeds {
+    result.waiting == guide.known.signs.filter(sign => {
+      sign.answer != :dont_know and not is_met(guide.questions, signs, sign.question)
+    })
   }
 
   // A farmer is never asked a blank question, or given a blank advice.
@@ -93,31 +107,81 @@ export fn assess(guide: Guide, replies: [Reply]) -> Assessment fails BadConversa
   // So `dont_know_changes_nothing` is about the ranking that the caller gets.
   claim if succeeds { identical(result.ranking, rank(guide, replies)) }
 
+  proof counting.same_conversations_are_valid(guide, replies)
   check_none_known(guide.known.signs, replies)
   check_replies(guide.to_ask, guide.policy.question_limit, replies)
 
-  counting = guide.known.counted_with(replies)
-  belief = Belief(guide, counting)
+  proof counting.each_counts_once_when_met(guide, replies)
+  proof terms.no_estimate_is_missing(guide, replies)
+  prove every id: Text {
+    terms.may_ask(guide.to_ask, replies, id) == may_ask_next(guide, replies, id)
+  } by {
+    counting.same_questions_are_open(guide, replies, id)
+  }
+
+  all_signs = guide.known.counted_with(replies)
+  belief = Belief(guide, all_signs)
   Assessment {
     step: next_step(guide, replies, belief),
-    ranking: rank_from(guide, replies, counting, belief),
-    waiting: guide.known.waiting(replies),
+    ranking: rank_from(guide, replies, all_signs, belief),
+    waiting: waiting_signs(guide, replies),
   }
 }
 
 // The same, starting from what's already known about the farm.
 export fn assess_with(guide: Guide, farm: Background, replies: [Reply]) -> Assessment
     fails BadConversation {
+  claim terminates
+  claim never panics except [share, "deep recursion"]
+
+  // So all that `assess` claims holds here too, of the guide that `for_farm` describes.
+  claim succeeds == (guide.for_farm(farm) returns local and is_valid_conversation(local, replies))
+  claim if succeeds { identical(result, assess(guide.for_farm(farm), replies)) }
+
+  // What's already known is never asked, and never uses up a question.
+  claim if succeeds and result.step is :ask(id) {
+    every sign in farm.known { sign.question != id }
+  }
+
+  claim if succeeds and result.step is :refer(:limit_reached) {
+    replies.size == guide.policy.question_limit
+  }
+
+  claim if replies.is_empty() {
+    succeeds
+      == (are_valid_signs(guide.questions, farm.known)
+        and are_valid_priors(guide.causes, farm.priors))
+  }
+
   assess(guide.for_farm(farm), replies)
 }
 
+fn waiting_signs(guide: Guide, replies: [Reply]) -> List<Reply> {
+  proved require counting.has_none_known(guide, replies)
+  spec signs = counted(guide.known, replies)
+
+  claim result == guide.known.signs.filter(sign => {
+    sign.answer != :dont_know and not is_met(guide.questions, signs, sign.question)
+  })
+
+  prove every sign in guide.known.signs {
+    sign.answer == :dont_know
+      or counting.has_arrived(guide, replies, sign) == is_met(guide.questions, signs, sign.question)
+  } by {
+    counting.arrives_when_met(guide, replies, sign)
+  }
+
+  guide.known.waiting(replies)
+}
+
 fn next_step(guide: Guide, replies: [Reply], belief: Belief) -> Step {
-  proved require belief.follows(guide, counted(guide, replies))
+  proved require belief.follows(guide, counted(guide.known, replies))
   proved require keeps_the_rules(guide.to_ask, guide.policy.question_limit, replies)
 
   claim terminates
   claim never panics except [share, "deep recursion"]
 
+  proof belief.agrees_with_terms(guide, counted(guide.known, replies))
   proof settled_for_good(guide, replies)
   if belief.is_impossible() { return :refer(:no_cause_fits) }
 

@@ -10,7 +10,7 @@ import ./catalog {
 }
 import ./conversation { BadConversation }
 import ./fields { first_bad_field, has_no_blanks, is_in_range }
-import ./known { Known }
+import ./known { Known, await_firm_answers }
 
 // It never changes once it's loaded, so any number of conversations can share one.
 pub type Guide {
@@ -30,6 +30,13 @@ pub type Guide {
   claim has_firm_prerequisites(@questions)
   claim has_no_blanks(@causes, @questions)
   claim is_in_range(@causes, @questions, @policy)
+  claim @known.is_arranged(@questions) and @known.leaves(@questions, @to_ask)
+  claim await_firm_answers(@known.arrivals)
+  claim every one in @known.arrivals {
+    @questions.any(question => question.id == one.sign.question)
+  }
+  claim has_distinct_ids(@to_ask) and has_firm_prerequisites(@to_ask)
+  claim every question in @to_ask { @estimates.has(question.id) and question.id != "" }
 
 pub data BadEstimate { question: Text, cause: Text }
 
@@ -48,6 +55,8 @@ export fn Guide.load(
   claim if succeeds {
     result.causes == causes and result.questions == questions and result.policy == policy
   }
+
+  claim if succeeds { result.known.signs.is_empty() and result.to_ask == questions }
 
   // Each estimate that's kept is what the service gave for that question and that cause.
   claim if succeeds {
@@ -79,6 +88,15 @@ pub fn Guide.for_farm(self, farm: Background) -> Guide fails BadConversation {
   claim succeeds
     == (are_valid_signs(@questions, farm.known) and are_valid_priors(@causes, farm.priors))
   claim if succeeds { has_local_priors(@causes, farm.priors, result.causes) }
+  claim if succeeds {
+    result.known.signs == farm.known
+      and result.questions == @questions
+      and result.policy == @policy
+      and identical(result.estimates, @estimates)
+  }
+
+  claim terminates
+  claim never panics
 
   check_signs(@questions, farm.known)
   check_priors(@causes, farm.priors)

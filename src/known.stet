@@ -3,7 +3,9 @@
 // A question has one prerequisite at most. So going up a chain of known signs either comes to its
 // top, and they all count from the start, or comes to the one reply that they're all waiting for.
 
-import ./catalog { Question, Reply }
+import ./background { are_valid_signs }
+import ./catalog { Question, Reply, has_distinct_ids, has_firm_prerequisites }
+import ./terms { counted, needs }
 
 // A known sign, and the reply that brings it in. If that's none, it counts from the start.
 pub data Arrival { sign: Reply, awaits: Reply? }
@@ -15,7 +17,60 @@ pub data Known {
   arrivals: List<Arrival> = [],
 }
 
+pub spec fn has_sign(arrivals: [Arrival], sign: Reply) -> Bool {
+  any one in arrivals { one.sign == sign }
+}
+
+pub spec fn has_no_repeats(arrivals: [Arrival]) -> Bool {
+  every b in 0..arrivals.size {
+    every a in 0..b { arrivals[a].sign.question != arrivals[b].sign.question }
+  }
+}
+
+pub spec fn await_firm_answers(arrivals: [Arrival]) -> Bool {
+  every one in arrivals {
+    if one.awaits is some(reply) { reply.answer is :yes | :no }
+  }
+}
+
+pub spec fn are_among(signs: [Reply], arrivals: [Arrival]) -> Bool {
+  every one in arrivals { signs.has(one.sign) and one.sign.answer != :dont_know }
+}
+
+// A sign awaits its prerequisite. But if that's a known sign too, it awaits what that one does.
+pub spec fn is_placed(questions: [Question], signs: [Reply], arrivals: [Arrival], at: Int) -> Bool {
+  one = arrivals.get(at) else return false
+  if needs(questions, one.sign.question) is some(needed) and signs.has(needed) {
+    any parent in 0..at {
+      arrivals[parent].sign == needed and arrivals[parent].awaits == one.awaits
+    }
+  } else {
+    one.awaits == needs(questions, one.sign.question)
+  }
+}
+
+// A sign is only left out if it's a "don't know", or follows a known sign that's left out.
+pub spec fn Known.is_arranged(self, questions: [Question]) -> Bool {
+  opaque
+
+  has_no_repeats(@arrivals)
+    and are_among(@signs, @arrivals)
+    and (every at in 0..@arrivals.size { is_placed(questions, @signs, @arrivals, at) })
+    and every sign in @signs {
+      sign.answer == :dont_know
+        or has_sign(@arrivals, sign)
+        or (needs(questions, sign.question) is some(needed)
+          and @signs.has(needed)
+          and not has_sign(@arrivals, needed))
+    }
+}
+
 pub fn Known.new(questions: [Question], signs: [Reply]) -> Known {
+  proved require are_valid_signs(questions, signs) and has_firm_prerequisites(questions)
+
+  claim result.signs == signs and result.is_arranged(questions)
+  claim are_among(signs, result.arrivals) and await_firm_answers(result.arrivals)
+
   var unplaced = signs.filter(sign => sign.answer != :dont_know).map(sign => {
     Arrival { sign, awaits: prerequisite_of(questions, sign.question) }
   })
@@ -23,10 +78,31 @@ pub fn Known.new(questions: [Question], signs: [Reply]) -> Known {
   var arrivals = unplaced.filter(one => not one.awaits_one_of(signs)), done = 0
   unplaced.retain(one => one.awaits_one_of(signs))
   while done < arrivals.size {
+    invariant 0 <= done <= arrivals.size
+    invariant are_among(signs, arrivals) and are_among(signs, unplaced)
+    invariant await_firm_answers(arrivals)
+    invariant has_no_repeats(arrivals) and has_no_repeats(unplaced)
+    invariant every one in arrivals {
+      every other in unplaced { one.sign.question != other.sign.question }
+    }
+
+    invariant every at in 0..arrivals.size { is_placed(questions, signs, arrivals, at) }
+    invariant every sign in signs {
+      sign.answer == :dont_know or has_sign(arrivals, sign) or has_sign(unplaced, sign)
+    }
+
+    invariant every one in unplaced {
+      one.awaits == needs(questions, one.sign.question)
+        and one.awaits is some(needed)
+        and signs.has(needed)
+        and every at in 0..done { arrivals[at].sign != needed }
+    }
+
     decreases unplaced.size + arrivals.size - done
 
     parent = arrivals[done]
     follow_ups = unplaced.filter(one => one.awaits == parent.sign)
+    proof splits_in_two(unplaced, parent.sign)
     unplaced.retain(one => one.awaits != parent.sign)
     arrivals.append(follow_ups.map(one => Arrival { sign: one.sign, awaits: parent.awaits }))
     done += 1
@@ -35,7 +111,17 @@ pub fn Known.new(questions: [Question], signs: [Reply]) -> Known {
   Known { signs, arrivals }
 }
 
+proof fn splits_in_two(arrivals: [Arrival], sign: Reply) {
+  claim arrivals.filter(one => one.awaits == sign).size
+      + arrivals.filter(one => one.awaits != sign).size
+    == arrivals.size
+
+  if arrivals.size > 0 { splits_in_two(arrivals[..arrivals.size - 1], sign) }
+}
+
 fn prerequisite_of(questions: [Question], id: Str) -> Reply? {
+  claim result == needs(questions, id)
+
   (try questions.first_where(one => one.id == id)).prerequisite
 }
 
@@ -57,8 +143,12 @@ pub fn Known.brought_by(self, reply: Reply?) -> List<Reply> {
 
 // The replies and the known signs that count, in the order that they came to count.
 pub fn Known.counted_with(self, replies: [Reply]) -> List<Reply> {
+  claim result == counted(self, replies)
+
   var signs = @brought_by(none)
-  for reply in replies {
+  for at, reply in replies {
+    invariant signs == counted(self, replies[..at])
+
     signs.push(reply)
     signs.append(@brought_by(reply))
   }
@@ -73,9 +163,37 @@ pub fn Known.waiting(self, replies: [Reply]) -> List<Reply> {
   @signs.filter(sign => sign.answer != :dont_know and not counting.any(one => one.sign == sign))
 }
 
+pub spec fn Known.stands_for(self, original: Question, left: Question) -> Bool {
+  left.id == original.id
+    and left.effort == original.effort
+    and if original.prerequisite is some(needed) and has_sign(@arrivals, needed) {
+      any one in @arrivals { one.sign == needed and one.awaits == left.prerequisite }
+    } else {
+      left.prerequisite == original.prerequisite
+    }
+}
+
+pub spec fn Known.leaves(self, questions: [Question], to_ask: [Question]) -> Bool {
+  opaque
+
+  (every left in to_ask {
+    not @answers(left.id) and any one in questions { @stands_for(one, left) }
+  })
+    and every one in questions {
+      @answers(one.id) or any left in to_ask { @stands_for(one, left) }
+    }
+}
+
 // The questions whose answers aren't known. One that follows a known sign opens when that sign
 // counts, so here its prerequisite is whatever the sign awaits.
 pub fn Known.left_to_ask(self, questions: [Question]) -> List<Question> {
+  proved require has_distinct_ids(questions) and has_firm_prerequisites(questions)
+  proved require await_firm_answers(@arrivals)
+
+  claim @leaves(questions, result)
+  claim has_distinct_ids(result) and has_firm_prerequisites(result)
+  claim every left in result { questions.any(one => one.id == left.id) }
+
   questions.filter(question => not @answers(question.id)).map(question => {
     Question { ..question, prerequisite: @reply_that_meets(question.prerequisite) }
   })

@@ -8,11 +8,11 @@ import ./catalog { Limit, Question, Reply, certain }
 import ./ceiling { Ceiling }
 import ./conversation { are_the_open, askable_within }
 import ./guide { Guide }
-import ./moves { Move, chances_by_question, moves_for }
-import ./runs { could_meet_with, is_answered, is_waiting, no_to, yes_to }
+import ./moves { Move, are_moves_for, chances_by_question, has_every_move, moves_for }
+import ./runs { could_meet_with, has_all_tried, is_answered, is_waiting }
 import ./terms {
-  Goal, could_matter, could_meet, exact_likelihood, exact_support, exact_total, is_settled,
-  keeps_the_rules, may_ask, meets, reaches,
+  Goal, could_matter, could_meet, counted, exact_support, exact_total, is_settled, keeps_the_rules,
+  may_ask, meets, reaches,
 }
 
 // Each time that the ceiling ruled a change out, no answers could have made it. The ceiling works
@@ -43,7 +43,8 @@ pub fn first_worth_asking(
 ) -> Size? {
   proved require keeps_the_rules(guide.to_ask, guide.policy.question_limit, replies)
   proved require replies.size < guide.policy.question_limit
-  proved require belief.follows(guide, replies) and exact_total(guide, replies) != 0
+  proved require belief.follows(guide, counted(guide.known, replies))
+    and exact_total(guide, counted(guide.known, replies)) != 0
   proved require are_the_open(guide.to_ask, replies, candidates)
 
   claim if result is none and ceiling_was_right() { is_settled(guide, replies) }
@@ -56,7 +57,7 @@ pub fn first_worth_asking(
   askable = askable_within(guide.to_ask, candidates, depth)
   moves = moves_for(guide, askable)
   chances = chances_by_question(moves, askable.size)
-  proof belief.agrees_with_terms(guide, replies)
+  proof belief.agrees_with_terms(guide, counted(guide.known, replies))
   start = Fork.first(replies, belief, moves, candidates.size, depth)
   proof start_has_every_run(guide, candidates, askable, moves, start)
 
@@ -67,9 +68,16 @@ pub fn first_worth_asking(
       every done in changes[..at] { not could_meet(guide, replies, done.goal()) }
     }
 
+    invariant if first is some(place) {
+      place < candidates.size
+        and (lookahead_ran_out() or could_matter(guide, replies, candidates[place].id))
+    }
+
     search = Search { guide, moves, change, ceiling: Ceiling(change.rising, chances, depth) }
     if search.rules_out(start) { continue }
 
+    prove search.is_at(start) and start.open.all(open => moves[open].place < candidates.size)
+    prove if could_meet(guide, replies, change.goal()) { search.has_run(start) }
     contenders = first else candidates.size
     found = search.first_to_change(start, contenders, edit budget) else continue
     proof search.its_question_matters(start, found, candidates[found].id)
@@ -172,7 +180,10 @@ fn Fork.first(
 ) -> Fork {
   proved require belief.total_value() != 0
 
+  claim result.splits(moves, open_count)
+
   all = List.filled_by(moves.size, at => Size(at))
+  prove every at in 0..moves.size { all[at] == at }
   Fork {
     replies: proof_only(replies),
     belief,
@@ -299,8 +310,8 @@ fn Search.try_next(self, edit from: Fork, edit budget: Limit) -> Outcome {
   proof @run_begins_with_it_or_skips_it(before, from, move.reply)
   if @rules_out_after(from, move) { return :dead_end }
 
-  belief = move.applied_to(from.belief)
-  proof belief.agrees_with_terms(@guide, from.replies + [move.reply])
+  belief = move.applied_to(from.belief, @guide, from.replies)
+  proof belief.agrees_with_terms(@guide, counted(@guide.known, from.replies + [move.reply]))
   if belief.is_impossible() { return :dead_end }
 
   is_confident = belief.is_confident(@guide, @change.advice, @guide.policy.required_confidence)
@@ -323,7 +334,7 @@ fn Search.fork_after(self, from: Fork, reply: Reply, take belief: Belief) -> For
 
   proved require @is_at(from) and from.questions_left > 1
   proved require may_ask(@guide.to_ask, from.replies, reply.question)
-  proved require belief.follows(@guide, longer) and belief.total_value() != 0
+  proved require belief.follows(@guide, counted(@guide.known, longer)) and belief.total_value() != 0
 
   claim result.replies == longer and result.is_right(@guide, @moves)
   claim result.open.size <= from.open.size + from.waiting.size

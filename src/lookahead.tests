@@ -160,7 +160,10 @@ fn Search.check_ceiling(self, replies: [Reply], belief: Belief) -> Bool {
   var is_possible = false
   for move in @moves {
     if not is_open(move.question, replies) { continue }
-    if @check_ceiling(replies + [move.reply], move.applied_to(belief)) {
+    if @check_ceiling(
+      replies + [move.reply],
+      move.applied_to(belief, @guide, proof_only(replies)),
+    ) {
       expect not @rules_out(fork) and not @rules_out_after(fork, move)
       is_possible = true
     }
@@ -229,7 +232,7 @@ test "rounding never hides a long run that lands exactly on the required confide
     fork = Fork.first(replies, belief, [], 0, policy.question_limit - replies.size)
     expect not search.rules_out(fork) and not search.rules_out_after(fork, move)
     replies.push(move.reply)
-    belief = move.applied_to(belief)
+    belief = move.applied_to(belief, guide, proof_only(replies))
   }
 
   expect belief.probabilities() == [0.75, 0.25]

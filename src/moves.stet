@@ -9,7 +9,8 @@ import ./belief { Belief, Likelihood, likelihoods }
 import ./catalog { Answer, Question, Reply, certain }
 import ./ceiling { Chances }
 import ./guide { Guide }
-import ./terms { brought, counted, exact_likelihood }
+import ./runs { effect, is_tried }
+import ./terms { brought, counted }
 
 pub data Move {
   question: read Question,
@@ -27,24 +28,49 @@ pub type Factors = single(List<Likelihood>) | joint(Belief)
 pub spec fn Move.is_right(self, guide: Guide) -> Bool {
   @reply.question == @question.id
     and @chances.by_cause.size == guide.causes.size
-    and match @factors {
-      :single(factors) => brought(guide, @reply).is_empty()
-        and factors.size == guide.causes.size
-        and every at in 0..factors.size { factors[at] == exact_likelihood(guide, @reply, at) }
-      :joint(factors) => factors.is_likelihood_of(guide, [@reply] + brought(guide, @reply))
+    and @factors.are_for(guide, @reply)
+}
+
+pub spec fn Factors.are_for(self, guide: Guide, reply: Reply) -> Bool {
+  opaque
+
+  match self {
+    :single(factors) => factors.size == guide.causes.size
+      and every at in 0..factors.size { factors[at] == effect(guide, reply, at) }
+    :joint(factors) => factors.is_likelihood_of(guide, [reply] + brought(guide.known, reply))
+  }
+}
+
+pub spec fn are_moves_for(guide: Guide, questions: [Question], moves: [Move]) -> Bool {
+  every move in moves {
+    move.is_right(guide) and move.place < questions.size and move.question == questions[move.place]
+  }
+}
+
+pub spec fn has_every_move(guide: Guide, questions: [Question], moves: [Move]) -> Bool {
+  every reply: Reply {
+    if is_tried(guide, reply) and questions.any(one => one.id == reply.question) {
+      any move in moves { move.reply == reply }
     }
+  }
 }
 
 // Each question's moves are together, and in the order of the questions.
 pub fn moves_for(guide: Guide, questions: [Question]) -> List<Move> {
   proved require every question in questions { guide.estimates.has(question.id) }
 
+  claim are_moves_for(guide, questions, result) and has_every_move(guide, questions, result)
+
   var moves = List<Move>()
   for place, question in questions {
+    invariant are_moves_for(guide, questions, moves)
+    invariant has_every_move(guide, questions[..place], moves)
+
     if guide.known.waits_on(question.id) {
-      for answer in [Answer.yes, Answer.no, Answer.probably, Answer.probably_not] {
-        moves.push(Move.joint(guide, question, place, answer))
-      }
+      moves.push(Move.joint(guide, question, place, :yes))
+      moves.push(Move.joint(guide, question, place, :no))
+      moves.push(Move.joint(guide, question, place, :probably))
+      moves.push(Move.joint(guide, question, place, :probably_not))
     } else {
       moves.push(Move.single(guide, question, place, :yes))
       moves.push(Move.single(guide, question, place, :no))
@@ -56,8 +82,13 @@ pub fn moves_for(guide: Guide, questions: [Question]) -> List<Move> {
 
 fn Move.single(guide: Guide, question: Question, place: Size, answer: Answer) -> Move {
   proved require guide.estimates.has(question.id)
+  proved require not guide.known.waits_on(question.id)
+
+  claim result.is_right(guide) and result.reply.answer == answer
+  claim result.question == question and result.place == place
 
   reply = Reply { question: question.id, answer }
+  proof runs.effect_alone(guide, reply)
   factors = likelihoods(guide, reply)
   chances = Chances { by_cause: factors.map(factor => F64(factor) / F64(certain)) }
   Move { question, place, reply, factors: :single(factors), chances }
@@ -65,6 +96,9 @@ fn Move.single(guide: Guide, question: Question, place: Size, answer: Answer) ->
 
 fn Move.joint(guide: Guide, question: Question, place: Size, answer: Answer) -> Move {
   proved require guide.estimates.has(question.id)
+
+  claim result.is_right(guide) and result.reply.answer == answer
+  claim result.question == question and result.place == place
 
   reply = Reply { question: question.id, answer }
   factors = Belief.without_priors(guide, [copy reply] + guide.known.brought_by(reply))
@@ -90,7 +124,17 @@ fn rounded_down(factors: Belief) -> Chances {
   chances
 }
 
-pub fn Move.applied_to(self, belief: Belief) -> Belief {
+pub fn Move.applied_to(
+  self,
+  belief: Belief,
+  guide: Guide,
+  replies: ProofOnly<List<Reply>>,
+) -> Belief {
+  proved require @is_right(guide) and belief.follows(guide, counted(guide.known, replies))
+
+  claim result.follows(guide, counted(guide.known, replies + [@reply]))
+
+  proof runs.weight_after(guide, replies, @reply)
   match @factors {
     :single(factors) => belief.updated(factors)
     :joint(factors) => belief.times(factors)
@@ -99,6 +143,12 @@ pub fn Move.applied_to(self, belief: Belief) -> Belief {
 
 pub fn chances_by_question(moves: [Move], count: Size) -> List<List<Chances>> {
   proved require every move in moves { move.place < count }
+
+  claim every answers in result {
+    every chances in answers {
+      moves.any(move => move.chances.by_cause.size == chances.by_cause.size)
+    }
+  }
 
   var questions = List.filled(count, List<Chances>())
   for move in moves { questions[move.place].push(move.chances) }

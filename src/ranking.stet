@@ -22,7 +22,7 @@ pub data RankedCause {
 // The entry has this cause's id, advice and probability, and just the signs that favor it.
 pub spec fn RankedCause.describes(self, guide: Guide, replies: [Reply], at: Int) -> Bool {
   cause = guide.causes.get(at) else return false
-  signs = counted(guide, replies)
+  signs = counted(guide.known, replies)
   @id == cause.id
     and @advice == cause.advice
     and is_fraction(@probability, exact_weight(guide, signs, at), exact_total(guide, signs))
@@ -33,7 +33,7 @@ pub spec fn RankedCause.describes(self, guide: Guide, replies: [Reply], at: Int)
 // The causes that are still possible, likeliest first. Those that tie stay in the catalog's order.
 // No cause outranks itself, so none is listed twice.
 pub spec fn is_ranking(guide: Guide, replies: [Reply], ranking: [RankedCause]) -> Bool {
-  (places, signs) = (places_of(guide, ranking), counted(guide, replies))
+  (places, signs) = (places_of(guide, ranking), counted(guide.known, replies))
   (every at, ranked in ranking { ranked.describes(guide, replies, places[at]) })
     and (every cause in 0..guide.causes.size {
       places.has(cause) == (exact_weight(guide, signs, cause) > 0)
@@ -54,6 +54,7 @@ pub fn rank(guide: Guide, replies: [Reply]) -> List<RankedCause> {
   claim is_ranking(guide, replies, result)
 
   signs = guide.known.counted_with(replies)
+  proof terms.known_signs_have_estimates(guide, replies)
   rank_from(guide, replies, signs, Belief(guide, signs))
 }
 
@@ -64,7 +65,7 @@ pub fn rank_from(
   signs: [Reply],
   belief: Belief,
 ) -> List<RankedCause> {
-  proved require signs == counted(guide, replies)
+  proved require signs == counted(guide.known, replies)
   proved require has_estimates(guide, signs) and belief.follows(guide, signs)
 
   claim terminates
@@ -136,25 +137,58 @@ pub fn dont_know_changes_nothing(guide: Guide, replies: [Reply], question: Str) 
 
   reply = Reply { question, answer: :dont_know }
   longer = replies + [copy reply]
-  spec signs = counted(guide, replies)
-  prove counted(guide, longer) == signs + [reply]
+  spec signs = counted(guide.known, replies)
+  prove counted(guide.known, longer) == signs + [reply]
   prove every at in 0..guide.causes.size {
     exact_weight(guide, signs + [reply], at) == exact_weight(guide, signs, at)
   }
 
-  spec needed = terms.lead_up(guide.questions, signs, question)
-  prove every at in 0..guide.causes.size {
-    exact_weight(guide, needed + [reply], at) == exact_weight(guide, needed, at)
-  }
-
   prove every at in 0..guide.causes.size {
     evidence_for(guide, signs + [reply], longer, at) == evidence_for(guide, signs, replies, at)
+      and evidence_for(guide, signs + [reply], guide.known.signs, at)
+        == evidence_for(guide, signs, guide.known.signs, at)
+  } by {
+    dont_know_favors_nothing(guide, signs + [reply], reply, at)
+    same_evidence(guide, signs, reply, replies, at)
+    same_evidence(guide, signs, reply, guide.known.signs, at)
   }
 
   (before, after) = (rank(guide, replies), rank(guide, longer))
   prove is_ranking(guide, replies, after)  // It would do for the shorter conversation too.
   proof one_ranking_at_most(guide, replies, after, before)
   proof_only(identical(after, before))
+}
+
+proof fn dont_know_favors_nothing(guide: Guide, signs: [Reply], reply: Reply, cause: Int) {
+  require reply.answer == :dont_know
+
+  claim not terms.favors(guide, signs, reply, cause)
+
+  place = signs.find(reply) else return
+  needed = terms.lead_up(guide.questions, signs[..place], reply.question)
+  prove every at in 0..guide.causes.size {
+    exact_weight(guide, needed + [reply], at) == exact_weight(guide, needed, at)
+  }
+}
+
+proof fn same_evidence(guide: Guide, signs: [Reply], reply: Reply, among: [Reply], cause: Int) {
+  require reply.answer == :dont_know
+
+  claim evidence_for(guide, signs + [reply], among, cause)
+    == evidence_for(guide, signs, among, cause)
+
+  last = among.last() else return
+  same_evidence(guide, signs, reply, among[..among.size - 1], cause)
+  prove terms.favors(guide, signs + [reply], last, cause)
+      == terms.favors(guide, signs, last, cause) by {
+    if last == reply {
+      dont_know_favors_nothing(guide, signs, reply, cause)
+      dont_know_favors_nothing(guide, signs + [reply], reply, cause)
+    } else {
+      prove (signs + [reply]).find(last) == signs.find(last)
+      prove if signs.find(last) is some(at) { (signs + [reply])[..at] == signs[..at] }
+    }
+  }
 }
 
 // `is_ranking` leaves nothing to choose.
@@ -169,7 +203,7 @@ proof fn one_ranking_at_most(
   claim identical(one, other)
 
   (places, others) = (places_of(guide, one), places_of(guide, other))
-  signs = counted(guide, replies)
+  signs = counted(guide.known, replies)
   same_members_sorted(places, others, (a, b) => outranks(guide, signs, a, b))
   prove every at in 0..one.size { identical(one[at].probability, other[at].probability) } by {
     terms.one_fraction_at_most(

@@ -1,19 +1,20 @@
-// Proves that the lookahead's shortcuts lose nothing. It tries only yes and no, only to the
+// Proves that the lookahead's shortcuts lose nothing. It tries only some answers, only to the
 // questions that are in reach, and each set of answers in only one order. Nothing here is compiled.
 
 import ./catalog { Question, Reply }
 import ./conversation { are_the_open, begins_with_open, follow_ups_at }
 import ./guide { Guide }
 import ./terms {
-  Goal, always_reaches, could_meet, exact_likelihood, exact_support, exact_total, exact_weight,
-  is_settled, keeps_the_rules, may_ask, may_become, meets, never_reaches, reaches,
+  Goal, always_reaches, brought, could_meet, counted, joint_likelihood, exact_likelihood,
+  exact_support, exact_total, exact_weight, is_settled, keeps_the_rules, may_ask, may_become, meets,
+  never_reaches, reaches,
 }
 
 // Like `could_meet`, but each further reply has to be one of those allowed.
 pub spec fn could_meet_with(guide: Guide, replies: [Reply], goal: Goal, allowed: [Reply]) -> Bool {
   decreases max(guide.policy.question_limit - replies.size, 0)
 
-  meets(guide, replies, goal)
+  meets(guide, counted(guide.known, replies), goal)
     or (replies.size < guide.policy.question_limit and any next in allowed {
       may_ask(guide.to_ask, replies, next.question)
         and could_meet_with(guide, replies + [next], goal, allowed)
@@ -42,10 +43,19 @@ pub proof fn allow_all(guide: Guide, replies: [Reply], goal: Goal, allowed: [Rep
 pub proof fn ruled_out_for_good(guide: Guide, replies: [Reply], goal: Goal) {
   decreases max(guide.policy.question_limit - replies.size, 0)
 
-  claim if exact_total(guide, replies) == 0 { not could_meet(guide, replies, goal) }
+  claim if exact_total(guide, counted(guide.known, replies)) == 0 {
+    not could_meet(guide, replies, goal)
+  }
 
-  if replies.size >= guide.policy.question_limit or exact_total(guide, replies) != 0 { return }
-  prove every at in 0..guide.causes.size { exact_weight(guide, replies, at) == 0 }
+  if replies.size >= guide.policy.question_limit
+      or exact_total(guide, counted(guide.known, replies)) != 0 {
+    return
+  }
+
+  prove every at in 0..guide.causes.size {
+    exact_weight(guide, counted(guide.known, replies), at) == 0
+  }
+
   prove every next: Reply { not could_meet(guide, replies + [next], goal) } by {
     weight_after(guide, replies, next)
     ruled_out_for_good(guide, replies + [next], goal)
@@ -56,25 +66,30 @@ pub proof fn ruled_out_for_good(guide: Guide, replies: [Reply], goal: Goal) {
 pub proof fn settled_for_good(guide: Guide, replies: [Reply]) {
   spec required = guide.policy.required_confidence
   spec is_over = is_settled(guide, replies)
-    or exact_total(guide, replies) == 0
+    or exact_total(guide, counted(guide.known, replies)) == 0
     or replies.size >= guide.policy.question_limit
 
   claim every cause in guide.causes {
-    if is_over and reaches(guide, replies, cause.advice, required) {
+    if is_over and reaches(guide, counted(guide.known, replies), cause.advice, required) {
       always_reaches(guide, replies, cause.advice)
     }
   } by {
     prove every other in guide.causes {
-      if reaches(guide, replies, other.advice, required) { other.advice == cause.advice }
+      if reaches(guide, counted(guide.known, replies), other.advice, required) {
+        other.advice == cause.advice
+      }
     } by {
-      one_advice_at_most(guide, replies, other.advice, cause.advice)
+      one_advice_at_most(guide, counted(guide.known, replies), other.advice, cause.advice)
     }
 
     no_run_is_missed(guide, replies, Goal { advice: cause.advice, is_confident: false })
   }
 
   claim every cause in guide.causes {
-    if is_over and guide.causes.all(other => not reaches(guide, replies, other.advice, required)) {
+    if is_over
+        and guide.causes.all(
+          other => not reaches(guide, counted(guide.known, replies), other.advice, required)
+        ) {
       never_reaches(guide, replies, cause.advice)
     }
   } by {
@@ -86,7 +101,7 @@ pub proof fn settled_for_good(guide: Guide, replies: [Reply]) {
 // `could_meet` covers every way that a conversation may go on.
 proof fn no_run_is_missed(guide: Guide, replies: [Reply], goal: Goal) {
   claim every later: List<Reply> {
-    if may_become(guide, replies, later) and meets(guide, later, goal) {
+    if may_become(guide, replies, later) and meets(guide, counted(guide.known, later), goal) {
       could_meet(guide, replies, goal)
     }
   } by {
@@ -96,7 +111,7 @@ proof fn no_run_is_missed(guide: Guide, replies: [Reply], goal: Goal) {
 
 proof fn met_from(guide: Guide, later: [Reply], count: Int, goal: Goal) {
   require keeps_the_rules(guide.to_ask, guide.policy.question_limit, later)
-  require meets(guide, later, goal), 0 <= count <= later.size
+  require meets(guide, counted(guide.known, later), goal), 0 <= count <= later.size
 
   claim could_meet(guide, later[..count], goal)
 
@@ -148,18 +163,26 @@ spec data Blend { a: List<Reply>, a_parts: Int, b: List<Reply>, b_parts: Int, sc
 // The weights after these replies are the blend's, and whatever may follow them may follow either
 // of its conversations.
 spec fn is_blend(guide: Guide, replies: [Reply], blend: Blend) -> Bool {
+  opens_as_much(blend.a, replies)
+    and opens_as_much(blend.b, replies)
+    and weighs_as(guide, counted(guide.known, replies), blend.with_known(guide))
+}
+
+spec fn weighs_as(guide: Guide, signs: [Reply], blend: Blend) -> Bool {
   blend.scale > 0
     and blend.a_parts >= 0
     and blend.b_parts >= 0
-    and opens_as_much(blend.a, replies)
-    and opens_as_much(blend.b, replies)
     and every at in 0..guide.causes.size {
       blend.mixes(
-        exact_weight(guide, replies, at),
+        exact_weight(guide, signs, at),
         exact_weight(guide, blend.a, at),
         exact_weight(guide, blend.b, at),
       )
     }
+}
+
+spec fn Blend.with_known(self, guide: Guide) -> Blend {
+  Blend { ..self, a: counted(guide.known, @a), b: counted(guide.known, @b) }
 }
 
 spec fn Blend.mixes(self, mixed: Int, a: Int, b: Int) -> Bool {
@@ -176,11 +199,42 @@ spec fn opens_as_much(other: [Reply], replies: [Reply]) -> Bool {
     }
 }
 
+proof fn weight_with_more(guide: Guide, signs: [Reply], more: [Reply], cause: Int) {
+  claim exact_weight(guide, signs + more, cause)
+    == exact_weight(guide, signs, cause) * joint_likelihood(guide, more, cause)
+
+  if more.size == 0 { return }
+  weight_with_more(guide, signs, more[..more.size - 1], cause)
+  prove (signs + more)[..signs.size + more.size - 1] == signs + more[..more.size - 1]
+}
+
+// A reply brings in the same signs whenever it's given, so it always has the same effect.
+pub spec fn effect(guide: Guide, reply: Reply, cause: Int) -> Int {
+  joint_likelihood(guide, [reply] + brought(guide.known, reply), cause)
+}
+
+pub proof fn effect_alone(guide: Guide, reply: Reply) {
+  require reply.answer is not :yes | :no or not guide.known.waits_on(reply.question)
+
+  claim brought(guide.known, reply).is_empty()
+  claim every at in 0..guide.causes.size {
+    effect(guide, reply, at) == exact_likelihood(guide, reply, at)
+  }
+
+  prove every one in guide.known.arrivals { one.awaits != reply }
+  prove [reply] + brought(guide.known, reply) == [reply]
+}
+
 pub proof fn weight_after(guide: Guide, replies: [Reply], next: Reply) {
   claim every at in 0..guide.causes.size {
-    exact_weight(guide, replies + [next], at)
-      == exact_weight(guide, replies, at) * exact_likelihood(guide, next, at)
+    exact_weight(guide, counted(guide.known, replies + [next]), at)
+      == exact_weight(guide, counted(guide.known, replies), at) * effect(guide, next, at)
+  } by {
+    weight_with_more(guide, counted(guide.known, replies), [next] + brought(guide.known, next), at)
   }
+
+  prove counted(guide.known, replies + [next])
+    == counted(guide.known, replies) + ([next] + brought(guide.known, next))
 }
 
 proof fn blend_goes_on(guide: Guide, replies: [Reply], blend: Blend, next: Reply) {
@@ -198,7 +252,7 @@ proof fn support_is_part(guide: Guide, replies: [Reply], advice: Str) {
 }
 
 proof fn blend_adds_up(guide: Guide, replies: [Reply], blend: Blend, advice: Str, count: Int) {
-  require is_blend(guide, replies, blend), 0 <= count <= guide.causes.size
+  require weighs_as(guide, replies, blend), 0 <= count <= guide.causes.size
 
   spec causes = range_list(0, count)
 
@@ -236,7 +290,7 @@ spec fn surplus(guide: Guide, replies: [Reply], advice: Str) -> Int {
 
 // A blend can't be past a threshold unless one of its conversations is.
 proof fn blend_meets(guide: Guide, replies: [Reply], blend: Blend, goal: Goal) {
-  require is_blend(guide, replies, blend)
+  require weighs_as(guide, replies, blend)
 
   claim if meets(guide, replies, goal) {
     meets(guide, blend.a, goal) or meets(guide, blend.b, goal)
@@ -274,7 +328,7 @@ proof fn blend_could_meet(
     could_meet_with(guide, blend.a, goal, allowed) or could_meet_with(guide, blend.b, goal, allowed)
   }
 
-  blend_meets(guide, replies, blend, goal)
+  blend_meets(guide, counted(guide.known, replies), blend.with_known(guide), goal)
   if replies.size >= guide.policy.question_limit { return }
 
   prove every next in allowed {
@@ -298,7 +352,57 @@ proof fn blend_could_meet(
 pub spec fn yes_to(question: Str) -> Reply { Reply { question, answer: :yes } }
 pub spec fn no_to(question: Str) -> Reply { Reply { question, answer: :no } }
 
-// Any other answer is a blend of a yes and a no.
+// The answers that the lookahead tries.
+pub spec fn is_tried(guide: Guide, reply: Reply) -> Bool {
+  reply.answer is :yes | :no
+    or (reply.answer != :dont_know and guide.known.waits_on(reply.question))
+}
+
+// "Don't know" is a blend of the two hedges, which bring nothing in.
+proof fn a_hedge_will_do(
+  guide: Guide,
+  replies: [Reply],
+  next: Reply,
+  goal: Goal,
+  allowed: [Reply],
+) {
+  require next.answer == :dont_know
+
+  spec likely = Reply { ..next, answer: :probably }
+  spec unlikely = Reply { ..next, answer: :probably_not }
+
+  claim if could_meet_with(guide, replies + [next], goal, allowed) {
+    could_meet_with(guide, replies + [likely], goal, allowed)
+      or could_meet_with(guide, replies + [unlikely], goal, allowed)
+  }
+
+  blend = Blend {
+    a: replies + [likely],
+    a_parts: 1,
+    b: replies + [unlikely],
+    b_parts: 1,
+    scale: 100_000_000,
+  }
+
+  weight_after_alone(guide, replies, next)
+  weight_after_alone(guide, replies, likely)
+  weight_after_alone(guide, replies, unlikely)
+  blend_could_meet(guide, replies + [next], blend, goal, allowed)
+}
+
+proof fn weight_after_alone(guide: Guide, replies: [Reply], next: Reply) {
+  require next.answer is not :yes | :no or not guide.known.waits_on(next.question)
+
+  claim every at in 0..guide.causes.size {
+    exact_weight(guide, counted(guide.known, replies + [next]), at)
+      == exact_weight(guide, counted(guide.known, replies), at) * exact_likelihood(guide, next, at)
+  }
+
+  weight_after(guide, replies, next)
+  effect_alone(guide, next)
+}
+
+// Any other answer is a blend of a yes and a no, if those bring nothing in.
 pub proof fn yes_or_no_will_do(
   guide: Guide,
   replies: [Reply],
@@ -306,6 +410,8 @@ pub proof fn yes_or_no_will_do(
   goal: Goal,
   allowed: [Reply],
 ) {
+  require not guide.known.waits_on(next.question)
+
   spec yes = yes_to(next.question)
   spec no = no_to(next.question)
 
@@ -325,7 +431,9 @@ pub proof fn yes_or_no_will_do(
 
   blend = Blend { a: replies + [yes], a_parts, b: replies + [no], b_parts, scale }
 
-  weight_after(guide, replies, next)
+  weight_after_alone(guide, replies, next)
+  weight_after_alone(guide, replies, yes)
+  weight_after_alone(guide, replies, no)
   blend_could_meet(guide, replies + [next], blend, goal, allowed)
 }
 
@@ -346,6 +454,7 @@ proof fn swap_replies(
   weight_after(guide, replies, one)
   weight_after(guide, replies + [one], other)
   weight_after(guide, replies, other)
+  weight_after(guide, replies + [other], one)
 
   blend = Blend { a: swapped, a_parts: 1, b: swapped, b_parts: 0, scale: 1 }
   blend_could_meet(guide, replies + [one] + [other], blend, goal, allowed)
@@ -410,6 +519,12 @@ proof fn one_step_on(guide: Guide, replies: [Reply], next: Reply, open: [Questio
   }
 }
 
+pub spec fn has_all_tried(guide: Guide, allowed: [Reply], id: Str) -> Bool {
+  every reply: Reply {
+    if reply.question == id and is_tried(guide, reply) { allowed.has(reply) }
+  }
+}
+
 // `taken` is how many of the replies came after the time when `open` were the open questions.
 pub proof fn those_in_reach_will_do(
   guide: Guide,
@@ -421,9 +536,7 @@ pub proof fn those_in_reach_will_do(
 ) {
   require taken >= 0, is_within(guide, replies, open, taken)
   require every steps in 0..taken + guide.policy.question_limit - replies.size {
-    every one in follow_ups_at(guide.to_ask, open, steps) {
-      allowed.has(yes_to(one.id)) and allowed.has(no_to(one.id))
-    }
+    every one in follow_ups_at(guide.to_ask, open, steps) { has_all_tried(guide, allowed, one.id) }
   }
 
   decreases max(guide.policy.question_limit - replies.size, 0)
@@ -438,8 +551,17 @@ pub proof fn those_in_reach_will_do(
   } by {
     one_step_on(guide, replies, next, open, taken)
     those_in_reach_will_do(guide, replies + [next], goal, allowed, open, taken + 1)
-    yes_or_no_will_do(guide, replies, next, goal, allowed)
-    prove allowed.has(yes_to(next.question)) and allowed.has(no_to(next.question))
+    prove has_all_tried(guide, allowed, next.question)
+    if not guide.known.waits_on(next.question) {
+      yes_or_no_will_do(guide, replies, next, goal, allowed)
+      prove allowed.has(yes_to(next.question)) and allowed.has(no_to(next.question))
+    } else if next.answer == :dont_know {
+      a_hedge_will_do(guide, replies, next, goal, allowed)
+      prove allowed.has(Reply { ..next, answer: :probably })
+      prove allowed.has(Reply { ..next, answer: :probably_not })
+    } else {
+      prove allowed.has(next)
+    }
   }
 }
 

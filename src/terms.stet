@@ -3,6 +3,7 @@
 import big { Integer }
 import ./catalog { Question, Reply }
 import ./guide { Guide }
+import ./known { Known }
 
 // The question is in the catalog, it hasn't been asked, and its prerequisite has been met.
 pub spec fn may_ask(questions: [Question], replies: [Reply], id: Str) -> Bool {
@@ -17,14 +18,58 @@ pub spec fn keeps_the_rules(questions: [Question], limit: Int, replies: [Reply])
 }
 
 // The known signs that begin to count with this reply, or with none, from the start.
-pub spec fn brought(guide: Guide, reply: Reply?) -> [Reply] {
-  guide.known.arrivals.filter(one => one.awaits == reply).map(one => one.sign)
+pub spec fn brought(known: Known, reply: Reply?) -> [Reply] {
+  known.arrivals.filter(one => one.awaits == reply).map(one => one.sign)
 }
 
-// The replies, and the known signs that count along with them.
-pub spec fn counted(guide: Guide, replies: [Reply]) -> [Reply] {
-  last = replies.last() else return brought(guide, none)
-  counted(guide, replies[..replies.size - 1]) + [last] + brought(guide, last)
+// The replies, and the known signs that count along with them. This goes by what `Known.new` worked
+// out, and `is_all_that_counts` says what it has to come to.
+pub spec fn counted(known: Known, replies: [Reply]) -> [Reply] {
+  last = replies.last() else return brought(known, none)
+  counted(known, replies[..replies.size - 1]) + [last] + brought(known, last)
+}
+
+pub spec fn needs(questions: [Question], id: Str) -> Reply? {
+  question = questions.first_where(one => one.id == id) else return none
+  question.prerequisite
+}
+
+pub spec fn is_met(questions: [Question], signs: [Reply], id: Str) -> Bool {
+  if needs(questions, id) is some(needed) { signs.has(needed) }
+}
+
+// The signs are the replies, and just those known signs whose prerequisites are met. They would do
+// as a conversation, so each is there once, after its prerequisite. A known "don't know" has
+// nothing to count.
+pub spec fn is_all_that_counts(
+  questions: [Question],
+  known: [Reply],
+  replies: [Reply],
+  signs: [Reply],
+) -> Bool {
+  keeps_the_rules(questions, signs.size, signs) and every sign: Reply {
+    signs.has(sign)
+      == (replies.has(sign)
+        or (known.has(sign)
+          and sign.answer != :dont_know
+          and is_met(questions, signs, sign.question)))
+  }
+}
+
+pub spec fn is_known(guide: Guide, id: Str) -> Bool {
+  any sign in guide.known.signs { sign.question == id }
+}
+
+// It isn't known or replied, and a reply or a known sign that counts has met its prerequisite.
+pub spec fn may_ask_next(guide: Guide, replies: [Reply], id: Str) -> Bool {
+  not is_known(guide, id) and may_ask(guide.questions, counted(guide.known, replies), id)
+}
+
+// Only the replies count toward the limit. counting.stet proves that this is the same as keeping
+// the rules of `guide.to_ask`, which is how the terms below put it.
+pub spec fn is_valid_conversation(guide: Guide, replies: [Reply]) -> Bool {
+  replies.size <= guide.policy.question_limit
+    and every at in 0..replies.size { may_ask_next(guide, replies[..at], replies[at].question) }
 }
 
 pub spec fn has_estimates(guide: Guide, replies: [Reply]) -> Bool {
@@ -34,8 +79,21 @@ pub spec fn has_estimates(guide: Guide, replies: [Reply]) -> Bool {
 pub proof fn no_estimate_is_missing(guide: Guide, replies: [Reply]) {
   require keeps_the_rules(guide.to_ask, guide.policy.question_limit, replies)
 
-  claim every reply in replies {
+  claim has_estimates(guide, replies)
+  claim every reply in counted(guide.known, replies) {
     guide.estimates.get(reply.question) is some(chances) and chances.size == guide.causes.size
+  }
+
+  known_signs_have_estimates(guide, replies)
+}
+
+pub proof fn known_signs_have_estimates(guide: Guide, replies: [Reply]) {
+  require has_estimates(guide, replies)
+
+  claim has_estimates(guide, counted(guide.known, replies))
+
+  if replies.size > 0 {
+    known_signs_have_estimates(guide, replies[..replies.size - 1])
   }
 }
 
@@ -133,13 +191,13 @@ pub spec fn has_ample_advice(guide: Guide, replies: [Reply]) -> Bool {
 pub spec fn may_become(guide: Guide, replies: [Reply], later: [Reply]) -> Bool {
   replies.is_prefix_of(later)
     and keeps_the_rules(guide.to_ask, guide.policy.question_limit, later)
-    and exact_total(guide, later) != 0
+    and exact_total(guide, counted(guide.known, later)) != 0
 }
 
 pub spec fn never_reaches(guide: Guide, replies: [Reply], advice: Str) -> Bool {
   every later: List<Reply> {
     if may_become(guide, replies, later) {
-      not reaches(guide, later, advice, guide.policy.required_confidence)
+      not reaches(guide, counted(guide.known, later), advice, guide.policy.required_confidence)
     }
   }
 }
@@ -147,7 +205,7 @@ pub spec fn never_reaches(guide: Guide, replies: [Reply], advice: Str) -> Bool {
 pub spec fn always_reaches(guide: Guide, replies: [Reply], advice: Str) -> Bool {
   every later: List<Reply> {
     if may_become(guide, replies, later) {
-      reaches(guide, later, advice, guide.policy.required_confidence)
+      reaches(guide, counted(guide.known, later), advice, guide.policy.required_confidence)
     }
   }
 }
@@ -165,7 +223,7 @@ pub spec fn meets(guide: Guide, replies: [Reply], goal: Goal) -> Bool {
 pub spec fn could_meet(guide: Guide, replies: [Reply], goal: Goal) -> Bool {
   decreases max(guide.policy.question_limit - replies.size, 0)
 
-  meets(guide, replies, goal)
+  meets(guide, counted(guide.known, replies), goal)
     or (replies.size < guide.policy.question_limit and any next: Reply {
       may_ask(guide.to_ask, replies, next.question) and could_meet(guide, replies + [next], goal)
     })
@@ -189,7 +247,12 @@ pub spec fn could_matter(guide: Guide, replies: [Reply], question: Str) -> Bool 
     next.question == question and any cause in guide.causes {
       could_meet(guide, replies + [next], Goal {
         advice: cause.advice,
-        is_confident: not reaches(guide, replies, cause.advice, guide.policy.required_confidence),
+        is_confident: not reaches(
+          guide,
+          counted(guide.known, replies),
+          cause.advice,
+          guide.policy.required_confidence,
+        ),
       })
     }
   }

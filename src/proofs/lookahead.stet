@@ -6,7 +6,7 @@ spec fn Change.goal(self) -> Goal { Goal { advice: @advice, is_confident: @is_ga
 
 // Each field is what the fork's replies say that it should be.
 spec fn Fork.is_right(self, guide: Guide, moves: [Move]) -> Bool {
-  @belief.follows(guide, @replies)
+  @belief.follows(guide, counted(guide.known, @replies))
     and @probabilities.size == guide.causes.size
     and 0 < @questions_left
     and @questions_left == guide.policy.question_limit - @replies.size
@@ -16,6 +16,13 @@ spec fn Fork.is_right(self, guide: Guide, moves: [Move]) -> Bool {
     and every at in @waiting {
       at < moves.size and is_waiting(guide, @replies, moves[at].question)
     }
+}
+
+// The moves of the first `count` questions are open, and all of the others are waiting.
+spec fn Fork.splits(self, moves: [Move], count: Int) -> Bool {
+  (every at in @open { at < moves.size and moves[at].place < count })
+    and (every at in @waiting { at < moves.size and moves[at].place >= count })
+    and every at in 0..moves.size { (@open + @waiting).any(listed => listed == at) }
 }
 
 spec fn Fork.untried(self, moves: [Move]) -> [Reply] {
@@ -43,7 +50,7 @@ spec fn Search.is_at(self, fork: Fork) -> Bool {
     and @change.rising.size == @guide.causes.size
     and @ceiling.fits(@guide.causes.size)
     and fork.is_right(@guide, @moves)
-    and not meets(@guide, fork.replies, @change.goal())
+    and not meets(@guide, counted(@guide.known, fork.replies), @change.goal())
 }
 
 // Some run of the fork's untried moves makes the change.
@@ -78,9 +85,8 @@ proof fn start_has_every_run(
     every one in conversation.follow_ups_at(guide.to_ask, open, steps) { askable.has(one) }
   }
 
-  require start.open.size == 2 * open.size and start.waiting.size == moves.size - start.open.size
-  require every at, move in start.open { move == start.open.size - 1 - at }
-  require every at, move in start.waiting { move == start.open.size + at }
+  require are_moves_for(guide, askable, moves), has_every_move(guide, askable, moves)
+  require start.splits(moves, open.size)
 
   claim every at in start.waiting { is_waiting(guide, start.replies, moves[at].question) }
   claim every goal: Goal {
@@ -92,11 +98,8 @@ proof fn start_has_every_run(
   runs.follow_ups_wait(guide, start.replies, open, askable, askable.size)
 
   untried = start.untried(moves)
-  prove every at in 0..start.open.size { start.open[start.open.size - 1 - at] == at }
   prove every at in 0..moves.size { untried.has(moves[at].reply) }
-  prove every at, one in askable {
-    moves[2 * at].reply == yes_to(one.id) and moves[2 * at + 1].reply == no_to(one.id)
-  }
+  prove every one in askable { has_all_tried(guide, untried, one.id) }
 
   prove every goal: Goal {
     if could_meet(guide, start.replies, goal) {
@@ -128,7 +131,7 @@ proof fn Search.run_begins_with_it_or_skips_it(self, before: Fork, after: Fork, 
   claim if @has_run(before) and not @has_run(after) {
     could_meet_with(@guide, longer, goal, rest)
       and could_meet(@guide, longer, goal)
-      and exact_total(@guide, longer) != 0
+      and exact_total(@guide, counted(@guide.known, longer)) != 0
   }
 
   runs.first_or_never(@guide, before.replies, reply, goal, before.untried(@moves), rest)
@@ -137,7 +140,7 @@ proof fn Search.run_begins_with_it_or_skips_it(self, before: Fork, after: Fork, 
 }
 
 proof fn Search.its_question_matters(self, start: Fork, place: Int, question: Str) {
-  require @is_at(start), exact_total(@guide, start.replies) != 0
+  require @is_at(start), exact_total(@guide, counted(@guide.known, start.replies)) != 0
   require @guide.causes.any(cause => cause.advice == @change.advice)
   require every move in @moves {
     if move.place == place { move.question.id == question }

@@ -1,0 +1,266 @@
+// Proves that what known.stet works out in advance keeps the rules for known signs, in any
+// conversation. Nothing here is compiled.
+
+import ./catalog { Question, Reply }
+import ./guide { Guide }
+import ./known { are_among, has_no_repeats, has_sign, is_placed }
+import ./terms {
+  brought, counted, is_all_that_counts, is_known, is_met, is_valid_conversation, keeps_the_rules,
+  may_ask, may_ask_next, needs,
+}
+
+spec fn has_come(awaited: Reply?, replies: [Reply]) -> Bool {
+  if awaited is some(reply) { replies.has(reply) }
+}
+
+pub spec fn has_arrived(guide: Guide, replies: [Reply], sign: Reply) -> Bool {
+  any one in guide.known.arrivals { one.sign == sign and has_come(one.awaits, replies) }
+}
+
+pub spec fn has_none_known(guide: Guide, replies: [Reply]) -> Bool {
+  every reply in replies { not is_known(guide, reply.question) }
+}
+
+proof fn what_is_brought(guide: Guide, reply: Reply?) {
+  claim every sign: Reply {
+    brought(guide.known, reply).has(sign)
+      == any one in guide.known.arrivals { one.sign == sign and one.awaits == reply }
+  }
+}
+
+proof fn what_is_counted(guide: Guide, replies: [Reply]) {
+  claim every sign: Reply {
+    counted(guide.known, replies).has(sign)
+      == (replies.has(sign) or has_arrived(guide, replies, sign))
+  }
+
+  what_is_brought(guide, replies.last())
+  if replies.size > 0 { what_is_counted(guide, replies[..replies.size - 1]) }
+}
+
+pub proof fn nothing_known_adds_nothing(guide: Guide, replies: [Reply]) {
+  require guide.known.signs.is_empty()
+
+  claim counted(guide.known, replies) == replies
+
+  prove are_among(guide.known.signs, guide.known.arrivals)
+  prove guide.known.arrivals.first() is none
+
+  if replies.size > 0 {
+    nothing_known_adds_nothing(guide, replies[..replies.size - 1])
+  }
+}
+
+proof fn opens_with_its_original(
+  guide: Guide,
+  replies: [Reply],
+  original: Question,
+  left: Question,
+) {
+  require has_none_known(guide, replies), guide.known.stands_for(original, left)
+
+  claim has_come(left.prerequisite, replies)
+    == has_come(original.prerequisite, counted(guide.known, replies))
+
+  prove are_among(guide.known.signs, guide.known.arrivals) and has_no_repeats(guide.known.arrivals)
+
+  what_is_counted(guide, replies)
+}
+
+pub proof fn same_questions_are_open(guide: Guide, replies: [Reply], id: Str) {
+  require has_none_known(guide, replies)
+
+  claim may_ask(guide.to_ask, replies, id) == may_ask_next(guide, replies, id)
+
+  signs = counted(guide.known, replies)
+  prove are_among(guide.known.signs, guide.known.arrivals)
+  prove if not is_known(guide, id) {
+    (every one in replies { one.question != id }) == (every one in signs { one.question != id })
+  } by {
+    what_is_counted(guide, replies)
+    prove every one in replies { signs.has(one) }
+    prove every one in signs { replies.has(one) or has_arrived(guide, replies, one) }
+  }
+
+  prove every original in guide.questions {
+    every left in guide.to_ask {
+      if guide.known.stands_for(original, left) {
+        has_come(left.prerequisite, replies) == has_come(original.prerequisite, signs)
+      }
+    }
+  } by {
+    opens_with_its_original(guide, replies, original, left)
+  }
+
+  prove if may_ask(guide.to_ask, replies, id) { may_ask_next(guide, replies, id) }
+  prove if may_ask_next(guide, replies, id) { may_ask(guide.to_ask, replies, id) }
+}
+
+pub proof fn same_conversations_are_valid(guide: Guide, replies: [Reply]) {
+  spec keeps_them = keeps_the_rules(guide.to_ask, guide.policy.question_limit, replies)
+
+  claim keeps_them == is_valid_conversation(guide, replies)
+  claim if keeps_them { has_none_known(guide, replies) }
+
+  prove every left in guide.to_ask { not is_known(guide, left.id) }
+  if not has_none_known(guide, replies) { return }
+  prove every at, reply in replies {
+    may_ask(guide.to_ask, replies[..at], reply.question)
+      == may_ask_next(guide, replies[..at], reply.question)
+  } by {
+    same_questions_are_open(guide, replies[..at], reply.question)
+  }
+}
+
+pub proof fn arrives_when_met(guide: Guide, replies: [Reply], sign: Reply) {
+  require has_none_known(guide, replies)
+
+  claim has_arrived(guide, replies, sign)
+    == (guide.known.signs.has(sign)
+      and sign.answer != :dont_know
+      and is_met(guide.questions, counted(guide.known, replies), sign.question))
+
+  (known, arrivals) = (guide.known.signs, guide.known.arrivals)
+  prove are_among(known, arrivals) and has_no_repeats(arrivals)
+  what_is_counted(guide, replies)
+  if arrivals.find_where(one => one.sign == sign) is some(at) {
+    prove is_placed(guide.questions, known, arrivals, at)
+    prove has_arrived(guide, replies, sign) == has_come(arrivals[at].awaits, replies)
+  }
+}
+
+proof fn one_more_keeps_the_rules(questions: [Question], signs: [Reply], next: Reply) {
+  require keeps_the_rules(questions, signs.size, signs), may_ask(questions, signs, next.question)
+
+  claim keeps_the_rules(questions, signs.size + 1, signs + [next])
+
+  prove every at in 0..=signs.size { (signs + [next])[..at] == signs[..at] }
+}
+
+spec fn brought_of_first(guide: Guide, reply: Reply?, count: Int) -> [Reply] {
+  if not 0 <= count <= guide.known.arrivals.size { return [] }
+  guide.known.arrivals[..count].filter(one => one.awaits == reply).map(one => one.sign)
+}
+
+// Each sign that a reply brings in comes after its prerequisite, and isn't there already.
+proof fn brought_keep_the_rules(guide: Guide, before: [Reply], reply: Reply?, count: Int) {
+  require 0 <= count <= guide.known.arrivals.size
+  require keeps_the_rules(guide.questions, before.size, before), has_come(reply, before)
+  require every one in guide.known.arrivals {
+    if one.awaits == reply {
+      every sign in before { sign.question != one.sign.question }
+    }
+  }
+
+  spec after = before + brought_of_first(guide, reply, count)
+
+  claim keeps_the_rules(guide.questions, after.size, after)
+
+  if count == 0 {
+    prove after == before
+    return
+  }
+
+  brought_keep_the_rules(guide, before, reply, count - 1)
+  arrivals = guide.known.arrivals
+  (earlier, last) = (brought_of_first(guide, reply, count - 1), arrivals[count - 1])
+  prove arrivals[..count] == arrivals[..count - 1] + [last]
+  if last.awaits != reply {
+    prove after == before + earlier
+    return
+  }
+
+  prove after == before + earlier + [last.sign]
+  prove has_no_repeats(arrivals)
+    and is_placed(guide.questions, guide.known.signs, arrivals, count - 1)
+  prove every at in 0..count - 1 {
+    if arrivals[at].awaits == reply { earlier.has(arrivals[at].sign) }
+  }
+
+  prove every sign in earlier { sign.question != last.sign.question }
+  prove is_met(guide.questions, before + earlier, last.sign.question)
+  one_more_keeps_the_rules(guide.questions, before + earlier, last.sign)
+}
+
+proof fn counted_keep_the_rules(guide: Guide, replies: [Reply]) {
+  require is_valid_conversation(guide, replies)
+
+  spec signs = counted(guide.known, replies)
+
+  claim keeps_the_rules(guide.questions, signs.size, signs)
+
+  arrivals = guide.known.arrivals
+  prove brought_of_first(guide, replies.last(), arrivals.size)
+    == brought(guide.known, replies.last())
+  last = replies.last() else {
+    brought_keep_the_rules(guide, [], none, arrivals.size)
+    return
+  }
+
+  earlier = replies[..replies.size - 1]
+  prove every at in 0..earlier.size { earlier[..at] == replies[..at] }
+  counted_keep_the_rules(guide, earlier)
+  before = counted(guide.known, earlier)
+  prove may_ask_next(guide, earlier, last.question)
+  one_more_keeps_the_rules(guide.questions, before, last)
+  prove every one in arrivals {
+    if one.awaits == last {
+      every sign in before + [last] { sign.question != one.sign.question }
+    }
+  } by {
+    what_is_counted(guide, earlier)
+    prove are_among(guide.known.signs, arrivals) and has_no_repeats(arrivals)
+    prove has_none_known(guide, earlier) and not earlier.has(last)
+    prove every sign in before { earlier.has(sign) or has_arrived(guide, earlier, sign) }
+  }
+
+  brought_keep_the_rules(guide, before + [last], last, arrivals.size)
+}
+
+// A known sign counts exactly once if its prerequisite is met, and otherwise not at all.
+pub proof fn each_counts_once_when_met(guide: Guide, replies: [Reply]) {
+  require is_valid_conversation(guide, replies)
+
+  spec signs = counted(guide.known, replies)
+
+  claim is_all_that_counts(guide.questions, guide.known.signs, replies, signs)
+
+  counted_keep_the_rules(guide, replies)
+  prove has_none_known(guide, replies)
+  prove every sign: Reply {
+    signs.has(sign)
+      == (replies.has(sign)
+        or (guide.known.signs.has(sign)
+          and sign.answer != :dont_know
+          and is_met(guide.questions, signs, sign.question)))
+  } by {
+    what_is_counted(guide, replies)
+    arrives_when_met(guide, replies, sign)
+  }
+}
+
+// Whatever counts with the known signs in one order also counts with them in another.
+pub proof fn order_is_ignored(
+  questions: [Question],
+  known: [Reply],
+  shuffled: [Reply],
+  replies: [Reply],
+  one: [Reply],
+  other: [Reply],
+  count: Int,
+) {
+  require every sign in known { shuffled.has(sign) }
+  require is_all_that_counts(questions, known, replies, one)
+  require is_all_that_counts(questions, shuffled, replies, other)
+  require catalog.has_distinct_ids(questions), 0 <= count <= one.size
+
+  claim every at in 0..count { other.has(one[at]) }
+
+  if count == 0 { return }
+  order_is_ignored(questions, known, shuffled, replies, one, other, count - 1)
+  last = one[count - 1]
+  prove one.has(last) and may_ask(questions, one[..count - 1], last.question)
+  prove is_met(questions, one[..count - 1], last.question)
+  prove is_met(questions, other, last.question)
+  prove other.has(last)
+}
