@@ -5,8 +5,8 @@ import ./catalog { Question, Reply }
 import ./guide { Guide }
 import ./known { are_among, has_no_repeats, has_sign, is_placed }
 import ./terms {
-  brought, counted, is_all_that_counts, is_known, is_met, is_valid_conversation, keeps_the_rules,
-  may_ask, may_ask_next, needs,
+  brought, counted, exact_likelihood, exact_weight, is_all_that_counts, is_known, is_met,
+  is_valid_conversation, keeps_the_rules, may_ask, may_ask_next, needs,
 }
 
 spec fn has_come(awaited: Reply?, replies: [Reply]) -> Bool {
@@ -239,8 +239,92 @@ pub proof fn each_counts_once_when_met(guide: Guide, replies: [Reply]) {
   }
 }
 
-// Whatever counts with the known signs in one order also counts with them in another.
-pub proof fn order_is_ignored(
+// With the known signs in any other order, the same ones count, and every cause weighs the same.
+pub proof fn order_is_ignored(guide: Guide, shuffled: Guide, replies: [Reply], cause: Int) {
+  require guide.causes == shuffled.causes, guide.questions == shuffled.questions
+  require guide.policy == shuffled.policy, identical(guide.estimates, shuffled.estimates)
+  require is_permutation(guide.known.signs, shuffled.known.signs)
+  require is_valid_conversation(guide, replies)
+
+  spec one = counted(guide.known, replies)
+  spec other = counted(shuffled.known, replies)
+
+  claim is_valid_conversation(shuffled, replies)
+  claim every sign: Reply { one.has(sign) == other.has(sign) }
+  claim exact_weight(guide, one, cause) == exact_weight(shuffled, other, cause)
+
+  if replies.last() is some(last) {
+    earlier = replies[..replies.size - 1]
+    prove every at in 0..earlier.size { earlier[..at] == replies[..at] }
+    order_is_ignored(guide, shuffled, earlier, cause)
+    prove may_ask_next(guide, earlier, last.question)
+    prove every sign in counted(shuffled.known, earlier) { counted(guide.known, earlier).has(sign) }
+    prove may_ask_next(shuffled, earlier, last.question)
+  }
+
+  each_counts_once_when_met(guide, replies)
+  each_counts_once_when_met(shuffled, replies)
+  (given, regiven) = (guide.known.signs, shuffled.known.signs)
+  counts_in_both(guide.questions, given, regiven, replies, one, other, one.size)
+  counts_in_both(guide.questions, regiven, given, replies, other, one, other.size)
+  rules_allow_no_repeat(guide.questions, one)
+  rules_allow_no_repeat(guide.questions, other)
+  same_signs_weigh_the_same(guide, shuffled, one, other, cause)
+}
+
+spec fn are_distinct(signs: [Reply]) -> Bool {
+  every b in 0..signs.size {
+    every a in 0..b { signs[a] != signs[b] }
+  }
+}
+
+proof fn rules_allow_no_repeat(questions: [Question], signs: [Reply]) {
+  require keeps_the_rules(questions, signs.size, signs)
+
+  claim are_distinct(signs)
+}
+
+proof fn weight_without(guide: Guide, signs: [Reply], at: Int, cause: Int) {
+  require 0 <= at < signs.size
+
+  claim exact_weight(guide, signs, cause)
+    == exact_weight(guide, signs.without(at), cause) * exact_likelihood(guide, signs[at], cause)
+
+  earlier = signs[..signs.size - 1]
+  if at == earlier.size {
+    prove signs.without(at) == earlier
+  } else {
+    weight_without(guide, earlier, at, cause)
+    prove signs.without(at) == earlier.without(at) + [signs[earlier.size]]
+  }
+}
+
+proof fn same_signs_weigh_the_same(
+  guide: Guide,
+  shuffled: Guide,
+  one: [Reply],
+  other: [Reply],
+  cause: Int,
+) {
+  require guide.causes == shuffled.causes
+  require guide.policy == shuffled.policy, identical(guide.estimates, shuffled.estimates)
+  require are_distinct(one), are_distinct(other)
+  require every sign in one { other.has(sign) }
+  require every sign in other { one.has(sign) }
+
+  claim exact_weight(guide, one, cause) == exact_weight(shuffled, other, cause)
+
+  last = one.last() else {
+    prove other.first() is none
+    return
+  }
+
+  at = other.find(last) else return
+  weight_without(shuffled, other, at, cause)
+  same_signs_weigh_the_same(guide, shuffled, one[..one.size - 1], other.without(at), cause)
+}
+
+proof fn counts_in_both(
   questions: [Question],
   known: [Reply],
   shuffled: [Reply],
@@ -257,7 +341,7 @@ pub proof fn order_is_ignored(
   claim every at in 0..count { other.has(one[at]) }
 
   if count == 0 { return }
-  order_is_ignored(questions, known, shuffled, replies, one, other, count - 1)
+  counts_in_both(questions, known, shuffled, replies, one, other, count - 1)
   last = one[count - 1]
   prove one.has(last) and may_ask(questions, one[..count - 1], last.question)
   prove is_met(questions, one[..count - 1], last.question)
