@@ -56,11 +56,7 @@ pub fn Belief.new(guide: Guide, replies: [Reply]) -> Belief {
   }
 
   var belief = Belief { weights: guide.causes.map(cause => Integer.from_int(cause.prior)) }
-  for at, reply in replies {
-    invariant belief.follows(guide, replies[..at])
-
-    belief = belief.updated(likelihoods(guide, reply))
-  }
+  for reply in replies { belief = belief.updated(likelihoods(guide, reply)) }
 
   belief
 }

@@ -111,7 +111,6 @@ pub fn first_repeat(ids: [Text]) -> Text? {
 
   var seen = Set<Text>()
   for at, id in ids {
-    invariant seen.size == at and every earlier in ids[..at] { seen.has(earlier) }
     invariant every earlier in seen { ids[..at].has(earlier) }
 
     if seen.has(id) { return id }

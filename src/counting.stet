@@ -3,10 +3,10 @@
 
 import ./catalog { Question, Reply }
 import ./guide { Guide }
-import ./known { are_among, has_no_repeats, has_sign, is_placed }
+import ./known { are_among, has_no_repeats, is_placed }
 import ./terms {
   brought, counted, exact_likelihood, exact_weight, is_all_that_counts, is_known, is_met,
-  is_valid_conversation, keeps_the_rules, may_ask, may_ask_next, needs,
+  is_valid_conversation, keeps_the_rules, may_ask, may_ask_next,
 }
 
 spec fn has_come(awaited: Reply?, replies: [Reply]) -> Bool {
@@ -43,9 +43,6 @@ pub proof fn nothing_known_adds_nothing(guide: Guide, replies: [Reply]) {
 
   claim counted(guide.known, replies) == replies
 
-  prove are_among(guide.known.signs, guide.known.arrivals)
-  prove guide.known.arrivals.first() is none
-
   if replies.size > 0 {
     nothing_known_adds_nothing(guide, replies[..replies.size - 1])
   }
@@ -62,8 +59,6 @@ proof fn opens_with_its_original(
   claim has_come(left.prerequisite, replies)
     == has_come(original.prerequisite, counted(guide.known, replies))
 
-  prove are_among(guide.known.signs, guide.known.arrivals) and has_no_repeats(guide.known.arrivals)
-
   what_is_counted(guide, replies)
 }
 
@@ -78,7 +73,6 @@ pub proof fn same_questions_are_open(guide: Guide, replies: [Reply], id: Str) {
     (every one in replies { one.question != id }) == (every one in signs { one.question != id })
   } by {
     what_is_counted(guide, replies)
-    prove every one in replies { signs.has(one) }
     prove every one in signs { replies.has(one) or has_arrived(guide, replies, one) }
   }
 
@@ -92,7 +86,6 @@ pub proof fn same_questions_are_open(guide: Guide, replies: [Reply], id: Str) {
     opens_with_its_original(guide, replies, original, left)
   }
 
-  prove if may_ask(guide.to_ask, replies, id) { may_ask_next(guide, replies, id) }
   prove if may_ask_next(guide, replies, id) { may_ask(guide.to_ask, replies, id) }
 }
 
@@ -102,7 +95,6 @@ pub proof fn same_conversations_are_valid(guide: Guide, replies: [Reply]) {
   claim keeps_them == is_valid_conversation(guide, replies)
   claim if keeps_them { has_none_known(guide, replies) }
 
-  prove every left in guide.to_ask { not is_known(guide, left.id) }
   if not has_none_known(guide, replies) { return }
   prove every at, reply in replies {
     may_ask(guide.to_ask, replies[..at], reply.question)
@@ -125,7 +117,6 @@ pub proof fn arrives_when_met(guide: Guide, replies: [Reply], sign: Reply) {
   what_is_counted(guide, replies)
   if arrivals.find_where(one => one.sign == sign) is some(at) {
     prove is_placed(guide.questions, known, arrivals, at)
-    prove has_arrived(guide, replies, sign) == has_come(arrivals[at].awaits, replies)
   }
 }
 
@@ -133,8 +124,6 @@ proof fn one_more_keeps_the_rules(questions: [Question], signs: [Reply], next: R
   require keeps_the_rules(questions, signs.size, signs), may_ask(questions, signs, next.question)
 
   claim keeps_the_rules(questions, signs.size + 1, signs + [next])
-
-  prove every at in 0..=signs.size { (signs + [next])[..at] == signs[..at] }
 }
 
 spec fn brought_of_first(guide: Guide, reply: Reply?, count: Int) -> [Reply] {
@@ -156,15 +145,11 @@ proof fn brought_keep_the_rules(guide: Guide, before: [Reply], reply: Reply?, co
 
   claim keeps_the_rules(guide.questions, after.size, after)
 
-  if count == 0 {
-    prove after == before
-    return
-  }
+  if count == 0 { return }
 
   brought_keep_the_rules(guide, before, reply, count - 1)
   arrivals = guide.known.arrivals
   (earlier, last) = (brought_of_first(guide, reply, count - 1), arrivals[count - 1])
-  prove arrivals[..count] == arrivals[..count - 1] + [last]
   if last.awaits != reply {
     prove after == before + earlier
     return
@@ -190,19 +175,14 @@ proof fn counted_keep_the_rules(guide: Guide, replies: [Reply]) {
   claim keeps_the_rules(guide.questions, signs.size, signs)
 
   arrivals = guide.known.arrivals
-  prove brought_of_first(guide, replies.last(), arrivals.size)
-    == brought(guide.known, replies.last())
   last = replies.last() else {
     brought_keep_the_rules(guide, [], none, arrivals.size)
     return
   }
 
   earlier = replies[..replies.size - 1]
-  prove every at in 0..earlier.size { earlier[..at] == replies[..at] }
   counted_keep_the_rules(guide, earlier)
   before = counted(guide.known, earlier)
-  prove may_ask_next(guide, earlier, last.question)
-  one_more_keeps_the_rules(guide.questions, before, last)
   prove every one in arrivals {
     if one.awaits == last {
       every sign in before + [last] { sign.question != one.sign.question }
@@ -210,7 +190,6 @@ proof fn counted_keep_the_rules(guide: Guide, replies: [Reply]) {
   } by {
     what_is_counted(guide, earlier)
     prove are_among(guide.known.signs, arrivals) and has_no_repeats(arrivals)
-    prove has_none_known(guide, earlier) and not earlier.has(last)
     prove every sign in before { earlier.has(sign) or has_arrived(guide, earlier, sign) }
   }
 
@@ -226,7 +205,6 @@ pub proof fn each_counts_once_when_met(guide: Guide, replies: [Reply]) {
   claim is_all_that_counts(guide.questions, guide.known.signs, replies, signs)
 
   counted_keep_the_rules(guide, replies)
-  prove has_none_known(guide, replies)
   prove every sign: Reply {
     signs.has(sign)
       == (replies.has(sign)
@@ -255,20 +233,15 @@ pub proof fn order_is_ignored(guide: Guide, shuffled: Guide, replies: [Reply], c
 
   if replies.last() is some(last) {
     earlier = replies[..replies.size - 1]
-    prove every at in 0..earlier.size { earlier[..at] == replies[..at] }
     order_is_ignored(guide, shuffled, earlier, cause)
-    prove may_ask_next(guide, earlier, last.question)
     prove every sign in counted(shuffled.known, earlier) { counted(guide.known, earlier).has(sign) }
     prove may_ask_next(shuffled, earlier, last.question)
   }
 
   each_counts_once_when_met(guide, replies)
-  each_counts_once_when_met(shuffled, replies)
   (given, regiven) = (guide.known.signs, shuffled.known.signs)
   counts_in_both(guide.questions, given, regiven, replies, one, other, one.size)
   counts_in_both(guide.questions, regiven, given, replies, other, one, other.size)
-  rules_allow_no_repeat(guide.questions, one)
-  rules_allow_no_repeat(guide.questions, other)
   same_signs_weigh_the_same(guide, shuffled, one, other, cause)
 }
 
@@ -278,12 +251,6 @@ spec fn are_distinct(signs: [Reply]) -> Bool {
   }
 }
 
-proof fn rules_allow_no_repeat(questions: [Question], signs: [Reply]) {
-  require keeps_the_rules(questions, signs.size, signs)
-
-  claim are_distinct(signs)
-}
-
 proof fn weight_without(guide: Guide, signs: [Reply], at: Int, cause: Int) {
   require 0 <= at < signs.size
 
@@ -291,12 +258,7 @@ proof fn weight_without(guide: Guide, signs: [Reply], at: Int, cause: Int) {
     == exact_weight(guide, signs.without(at), cause) * exact_likelihood(guide, signs[at], cause)
 
   earlier = signs[..signs.size - 1]
-  if at == earlier.size {
-    prove signs.without(at) == earlier
-  } else {
-    weight_without(guide, earlier, at, cause)
-    prove signs.without(at) == earlier.without(at) + [signs[earlier.size]]
-  }
+  if at < earlier.size { weight_without(guide, earlier, at, cause) }
 }
 
 proof fn same_signs_weigh_the_same(
@@ -342,9 +304,4 @@ proof fn counts_in_both(
 
   if count == 0 { return }
   counts_in_both(questions, known, shuffled, replies, one, other, count - 1)
-  last = one[count - 1]
-  prove one.has(last) and may_ask(questions, one[..count - 1], last.question)
-  prove is_met(questions, one[..count - 1], last.question)
-  prove is_met(questions, other, last.question)
-  prove other.has(last)
 }

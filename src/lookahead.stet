@@ -9,7 +9,7 @@ import ./ceiling { Ceiling }
 import ./conversation { are_the_open, askable_within }
 import ./guide { Guide }
 import ./moves { Move, are_moves_for, chances_by_question, has_every_move, moves_for }
-import ./runs { could_meet_with, has_all_tried, is_answered, is_waiting }
+import ./runs { could_meet_with, is_answered, is_waiting }
 import ./terms {
   Goal, could_matter, could_meet, counted, exact_support, exact_total, is_settled, keeps_the_rules,
   may_ask, meets, reaches,
@@ -183,7 +183,6 @@ fn Fork.first(
   claim result.splits(moves, open_count)
 
   all = List.filled_by(moves.size, at => Size(at))
-  prove every at in 0..moves.size { all[at] == at }
   Fork {
     replies: proof_only(replies),
     belief,

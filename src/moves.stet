@@ -63,9 +63,6 @@ pub fn moves_for(guide: Guide, questions: [Question]) -> List<Move> {
 
   var moves = List<Move>()
   for place, question in questions {
-    invariant are_moves_for(guide, questions, moves)
-    invariant has_every_move(guide, questions[..place], moves)
-
     if guide.known.waits_on(question.id) {
       moves.push(Move.joint(guide, question, place, :yes))
       moves.push(Move.joint(guide, question, place, :no))
@@ -88,7 +85,7 @@ fn Move.single(guide: Guide, question: Question, place: Size, answer: Answer) ->
   claim result.question == question and result.place == place
 
   reply = Reply { question: question.id, answer }
-  proof runs.effect_alone(guide, reply)
+  proof runs.effect_alone(guide, reply)  // It brings nothing in, so it weighs just as itself.
   factors = likelihoods(guide, reply)
   chances = Chances { by_cause: factors.map(factor => F64(factor) / F64(certain)) }
   Move { question, place, reply, factors: :single(factors), chances }

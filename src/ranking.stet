@@ -71,9 +71,7 @@ pub fn rank_from(
   claim terminates
   claim is_ranking(guide, replies, result)
 
-  proof belief.agrees_with_terms(guide, signs)
   order = standings(belief)
-  prove every one in order { one.cause < guide.causes.size }
   prove every one in order {
     is_fraction(one.probability, exact_weight(guide, signs, one.cause), exact_total(guide, signs))
   }
@@ -150,7 +148,6 @@ pub fn dont_know_changes_nothing(guide: Guide, replies: [Reply], question: Str) 
   } by {
     dont_know_favors_nothing(guide, signs + [reply], reply, at)
     same_evidence(guide, signs, reply, replies, at)
-    same_evidence(guide, signs, reply, guide.known.signs, at)
   }
 
   (before, after) = (rank(guide, replies), rank(guide, longer))
@@ -182,11 +179,9 @@ proof fn same_evidence(guide: Guide, signs: [Reply], reply: Reply, among: [Reply
   prove terms.favors(guide, signs + [reply], last, cause)
       == terms.favors(guide, signs, last, cause) by {
     if last == reply {
-      dont_know_favors_nothing(guide, signs, reply, cause)
       dont_know_favors_nothing(guide, signs + [reply], reply, cause)
     } else {
       prove (signs + [reply]).find(last) == signs.find(last)
-      prove if signs.find(last) is some(at) { (signs + [reply])[..at] == signs[..at] }
     }
   }
 }

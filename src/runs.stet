@@ -205,7 +205,6 @@ proof fn weight_with_more(guide: Guide, signs: [Reply], more: [Reply], cause: In
 
   if more.size == 0 { return }
   weight_with_more(guide, signs, more[..more.size - 1], cause)
-  prove (signs + more)[..signs.size + more.size - 1] == signs + more[..more.size - 1]
 }
 
 // A reply brings in the same signs whenever it's given, so it always has the same effect.
@@ -220,9 +219,6 @@ pub proof fn effect_alone(guide: Guide, reply: Reply) {
   claim every at in 0..guide.causes.size {
     effect(guide, reply, at) == exact_likelihood(guide, reply, at)
   }
-
-  prove every one in guide.known.arrivals { one.awaits != reply }
-  prove [reply] + brought(guide.known, reply) == [reply]
 }
 
 pub proof fn weight_after(guide: Guide, replies: [Reply], next: Reply) {
@@ -232,9 +228,6 @@ pub proof fn weight_after(guide: Guide, replies: [Reply], next: Reply) {
   } by {
     weight_with_more(guide, counted(guide.known, replies), [next] + brought(guide.known, next), at)
   }
-
-  prove counted(guide.known, replies + [next])
-    == counted(guide.known, replies) + ([next] + brought(guide.known, next))
 }
 
 proof fn blend_goes_on(guide: Guide, replies: [Reply], blend: Blend, next: Reply) {
@@ -398,7 +391,6 @@ proof fn weight_after_alone(guide: Guide, replies: [Reply], next: Reply) {
       == exact_weight(guide, counted(guide.known, replies), at) * exact_likelihood(guide, next, at)
   }
 
-  weight_after(guide, replies, next)
   effect_alone(guide, next)
 }
 
@@ -559,8 +551,6 @@ pub proof fn those_in_reach_will_do(
       a_hedge_will_do(guide, replies, next, goal, allowed)
       prove allowed.has(Reply { ..next, answer: :probably })
       prove allowed.has(Reply { ..next, answer: :probably_not })
-    } else {
-      prove allowed.has(next)
     }
   }
 }

@@ -99,7 +99,6 @@ proof fn start_has_every_run(
 
   untried = start.untried(moves)
   prove every at in 0..moves.size { untried.has(moves[at].reply) }
-  prove every one in askable { has_all_tried(guide, untried, one.id) }
 
   prove every goal: Goal {
     if could_meet(guide, start.replies, goal) {
