@@ -39,3 +39,4 @@ None.
 - A background is known signs and local priors, and lasts for one call. That call is answered as if the catalog had those priors, reasons included.
 - A known sign waits until its prerequisite is met, even if it no longer can be. A known "don't know" never waits. Waiting signs, and the known signs in favor of a cause, are listed in the order that they were given.
 - A background gives `ErrConversation`, with the id, for a question or a cause that's unknown or there twice, an answer that's none of the five, a reply to a known sign's question, or a local prior under 1, with its value.
+- If a call has several faults, the first is named, in this order: an answer that's none of the five, text that isn't UTF-8, the known signs, the local priors, a reply to a known sign, and other faults in the replies.

@@ -77,28 +77,61 @@ cropquestion: bad catalog: the Advice of cause drought is empty
 cropquestion: bad catalog: RequiredConfidence is 0.8%, but must be over 50% and at most 100%
 ```
 
+## Start from what's known
+`AssessWith` also takes a background: signs that you have without asking, and local priors. Neither is remembered, so pass it on each call. With the guide above:
+```go
+farm := crop.Background{
+	Known:  []crop.Reply{{Question: "droppings", Answer: crop.Yes}}, // The farmer volunteered this.
+	Priors: []crop.LocalPrior{{Cause: "drought", Prior: 9}},         // It's common in this county.
+}
+
+start, err := guide.AssessWith(farm, nil)
+if err != nil {
+	log.Fatal(err)
+}
+fmt.Println(start.Step, start.Waiting) // {holes} [{droppings yes}]
+
+end, err := guide.AssessWith(farm, []crop.Reply{{Question: "holes", Answer: crop.Yes}})
+if err != nil {
+	log.Fatal(err)
+}
+fmt.Println(end.Step)                      // {spray 0.9}
+fmt.Println(end.Ranking[0].FavoredBy)      // [{holes yes}]
+fmt.Println(end.Ranking[0].FavoredByKnown) // [{droppings yes}]
+```
+- A known sign is never asked, and doesn't count toward the question limit. It weighs as that reply would, but a follow-up **waits**, and changes no probability, until its prerequisite is met by a reply or by a known sign that counts. A known "don't know" only keeps its question from being asked.
+- A local prior replaces that cause's prior. Other causes keep theirs, so use the catalog's scale.
+- An id that isn't in the catalog or is in the background twice, an answer that's none of the five, a reply to a known sign or a prior under 1 gives an `ErrConversation` that names it.
+
+**Don't put one fact in both a local prior and a known sign.** If you raised drought's prior because the rains failed, and also pass the low rainfall as a known sign, it counts twice, and the advice looks surer than it is. The library can't tell.
+
 ## How it decides
 - **Ranking.** It applies Bayes' rule in exact whole numbers, taking signs as independent once the cause is known. "Probably" and "probably not" count for less than yes and no. An estimate of 0% or 100% lets one firm answer rule a cause out, so allow for farmers' mistakes in the estimates.
 - **Confidence.** An advice's confidence is the total probability of the causes that call for it. It assumes that the true cause is in the catalog.
-- **Reasons.** A reply is listed for a cause if it makes that cause likelier when it's judged alone, or for a follow-up, after just its prerequisites. The farmer's other replies play no part. So among the causes that those have left, a listed reply may favor a rival more.
-- **The next question** is the one with the most expected information about the advice for each unit of effort.
-- **Stopping.** It looks ahead as far as the question limit, and stops when no run of answers could change the advice, or turn a referral into advice. `AmpleConfidence` stops it sooner, but the lookahead doesn't allow for that, so it may ask a question whose every answer ends in the same advice. If the lookahead reaches `LookaheadLimit` without an answer, it asks a question that may prove unnecessary.
+- **Reasons.** A reply is listed for a cause if it makes that cause likelier when it's judged alone, or for a follow-up, after just its prerequisites. The farmer's other replies play no part. So among the causes that those have left, a listed reply may favor a rival more. Known signs that count are judged in the same way, and listed apart.
+- **The next question** is the one with the most expected information about the advice for each unit of effort. But among those worth asking, the direct prerequisites of waiting signs come first.
+- **Stopping.** It looks ahead as far as the question limit, and stops when no run of answers could change the advice, or turn a referral into advice. A run includes the waiting signs that it would bring in, and the questions that those open. `AmpleConfidence` stops it sooner, but the lookahead doesn't allow for that, so it may ask a question whose every answer ends in the same advice. If the lookahead reaches `LookaheadLimit` without an answer, it asks a question that may prove unnecessary.
 
 With 30 causes and 60 questions, a call took under 2 ms in simulated conversations, and about 0.3 s on catalogs that use up the lookahead. With 200 causes and 500 questions, the slowest took 1.5 s if few causes shared an advice, but 11 s if there were only two to five pieces of advice. A `LookaheadLimit` of 100,000 cut one such call from 7 s to 1.2 s. That limit is what bounds the search, so don't set it to `math.MaxInt`. Without a bound its time can be exponential, and a chain of 10,000 questions took 1 GB.
 
+A call with a background makes its own copy of the guide. With 30 causes and 60 questions, such calls averaged under 0.5 ms, and the slowest took 0.14 s, with every follow-up known. The time grows with the square of the number of known signs: 1,000 took 5 ms, a chain of 10,000 took 0.5 s and 200 MB, and 40,000 without prerequisites took 3 s.
+
 ## What's proved
-These hold for every guide and conversation. They're about the Stet library, and stop where the Go package begins.
+These hold for every guide, background and conversation. They're about the Stet library, and stop where the Go package begins.
 - No question is repeated, asked before its prerequisite is met, or asked past the limit.
+- A known sign's question is never asked, and only replies count toward the limit.
+- A known sign counts exactly once if its prerequisite is met, and then weighs as that reply would. Otherwise it doesn't count, and is listed as waiting, in the order given. A known "don't know" does neither. In any other order, the same signs count and each cause has the same weight.
+- A call with local priors is answered from a guide that has those priors, and the catalog's for the other causes.
 - A farmer is never asked a question or given an advice whose id is empty.
-- A "don't know" leaves the ranking exactly as it was: its causes, order, probabilities and reasons.
+- A reply of "don't know" leaves the ranking exactly as it was: its causes, order, probabilities and reasons.
 - Advice is only given with the required confidence, and a farmer is only referred if no advice has it. So without it at the limit, the farmer is referred. Advice with ample confidence is given at once.
 - A referral says that no cause fits just when none does. Otherwise it says that the limit was reached just when it was.
 - A question is only asked if some run of answers that begins with it could take an advice across the required confidence, or if the lookahead ran out. The run may owe that to its later answers, and it may pass through ample confidence, where a conversation would stop.
-- The ranking has each cause that's still possible, once, likeliest first, with ties in the catalog's order. Each has its own advice, and lists exactly those of the farmer's replies that would make it likelier. A follow-up is judged after just its chain of prerequisites, and any other reply is judged alone.
+- The ranking has each cause that's still possible, once, likeliest first, with ties in the catalog's order. Each has its own advice, and lists exactly those of the farmer's replies that would make it likelier, and apart from them, exactly those of the counting known signs, each in the order given. A follow-up is judged after just its chain of prerequisites, known or replied, and any other sign is judged alone.
 - Each probability and confidence is the fraction that Bayes' rule gives, as Stet's `big` library converts it to a float. That conversion is only tested.
 - A guide has an estimate for every question under every cause, and it's the one that was given when that pair was requested. No id is listed twice, and each prerequisite is a yes or a no.
 - Loading is refused for a bad field exactly when an id or an advice is empty, or a prior, an effort or a number of the policy is out of range. The refusal is about a field that really is wrong, with its true place and value. Putting that into words is only tested. No estimate is requested for a bad catalog or policy.
-- A conversation is refused exactly when it has an unknown or repeated question, a reply before its prerequisite, or too many replies.
+- A conversation is refused exactly when it has an unknown or repeated question, a reply before its prerequisite or to a known sign, or too many replies. A background is refused exactly when it has an unknown or repeated question or cause, or a prior under 1. Which fault and id the error names is only tested.
 - Assessing comes to an end, and no index, lookup or overflow can stop it. That leaves out running short of time, memory or stack, and `big` declining to convert a fraction from 0 to 1. It trusts some code in Stet's own libraries.
 
 **Two more are proved on a condition.** The lookahead skips the runs that a quick bound rules out (src/ceiling.stet). That bound works in floats, and is only tested. So long as it never rules out a run that's possible, then with any lookahead limit:
@@ -106,11 +139,11 @@ These hold for every guide and conversation. They're about the Stet library, and
 - Unless its confidence is ample, advice isn't given while some such answers could still undo it.
 
 ## What's only tested
-- That bound, against every run in exact numbers. The tests include runs that land exactly on the required confidence, and causes that are too unlikely for a float.
-- Which of the worthwhile questions is chosen, and that the default lookahead doesn't run out on a small catalog. Whole conversations are compared with an exhaustive model, on random small catalogs and policies. The order of questions is also tested where almost no doubt is left.
+- That bound, against every run in exact numbers. The tests include runs that land exactly on the required confidence, and causes that replies or waiting signs make too unlikely for a float.
+- Which of the worthwhile questions is chosen, including that a waiting sign's prerequisite comes first, and that the default lookahead doesn't run out on a small catalog. Whole conversations are compared with an exhaustive model, on random small catalogs, policies and backgrounds. The order of questions is also tested where almost no doubt is left.
 - Accepting a good catalog, refusing one that has no causes or an unknown or circular prerequisite, and the one line that passes a request on to the service's callback.
 - The wording of a refusal, and that it's the same each time. Random catalogs with blanks and numbers at the ends of their ranges are compared with a list of their faults.
-- The Go package and the demo, including calls from many goroutines. On 256 KB stacks, its tests try chains of 3,000 prerequisites, conversations of 2,000 replies, and the extremes of all the numbers together.
+- The Go package and the demo, including calls from many goroutines. On 256 KB stacks, its tests try chains of 3,000 prerequisites or known signs, conversations of 2,000 replies, and the extremes of all the numbers together.
 
 ## What's checked at run time
 That ids are UTF-8. A failed check is an `ErrStopped` from that one call.
@@ -118,9 +151,10 @@ That ids are UTF-8. A failed check is an `ErrStopped` from that one call.
 ## Where things are
 | Path | What it has |
 |-|-|
-| cropquestion.stet | `assess`, and the main claims |
-| src/ | The catalog and its checks, Bayes' rule, the ranking and its reasons, the choice of question and the lookahead |
+| cropquestion.stet | `assess`, `assess_with` and the main claims |
+| src/ | The catalog, the background and their checks, when known signs count, Bayes' rule, the ranking and its reasons, the choice of question and the lookahead |
 | src/terms.stet | What the claims' words mean |
+| src/counting.stet | Why each known sign counts just when it should |
 | src/runs.stet, src/proofs/ | Why the lookahead's shortcuts lose nothing |
 | tests/model.tests | The exhaustive model |
 | hosts/go/ | The Go package and its tests, with the demo in cmd/maize |
