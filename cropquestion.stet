@@ -109,12 +109,12 @@ export fn assess(guide: Guide, replies: [Reply]) -> Assessment fails BadConversa
 
   proof counting.same_conversations_are_valid(guide, replies)
   check_none_known(guide.known.signs, replies)
-  check_replies(guide.to_ask, guide.policy.question_limit, replies)
+  check_replies(guide.to_ask(), guide.policy.question_limit, replies)
 
   proof counting.each_counts_once_when_met(guide, replies)
   proof terms.no_estimate_is_missing(guide, replies)
   prove every id: Text {
-    terms.may_ask(guide.to_ask, replies, id) == may_ask_next(guide, replies, id)
+    terms.may_ask(guide.to_ask(), replies, id) == may_ask_next(guide, replies, id)
   } by {
     counting.same_questions_are_open(guide, replies, id)
   }
@@ -176,7 +176,7 @@ fn waiting_signs(guide: Guide, replies: [Reply]) -> List<Reply> {
 
 fn next_step(guide: Guide, replies: [Reply], belief: Belief) -> Step {
   proved require belief.follows(guide, counted(guide.known, replies))
-  proved require keeps_the_rules(guide.to_ask, guide.policy.question_limit, replies)
+  proved require keeps_the_rules(guide.to_ask(), guide.policy.question_limit, replies)
 
   claim terminates
   claim never panics except [share, "deep recursion"]

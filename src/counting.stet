@@ -65,7 +65,7 @@ proof fn opens_with_its_original(
 pub proof fn same_questions_are_open(guide: Guide, replies: [Reply], id: Str) {
   require has_none_known(guide, replies)
 
-  claim may_ask(guide.to_ask, replies, id) == may_ask_next(guide, replies, id)
+  claim may_ask(guide.to_ask(), replies, id) == may_ask_next(guide, replies, id)
 
   signs = counted(guide.known, replies)
   prove are_among(guide.known.signs, guide.known.arrivals)
@@ -77,7 +77,7 @@ pub proof fn same_questions_are_open(guide: Guide, replies: [Reply], id: Str) {
   }
 
   prove every original in guide.questions {
-    every left in guide.to_ask {
+    every left in guide.to_ask() {
       if guide.known.stands_for(original, left) {
         has_come(left.prerequisite, replies) == has_come(original.prerequisite, signs)
       }
@@ -86,18 +86,18 @@ pub proof fn same_questions_are_open(guide: Guide, replies: [Reply], id: Str) {
     opens_with_its_original(guide, replies, original, left)
   }
 
-  prove if may_ask_next(guide, replies, id) { may_ask(guide.to_ask, replies, id) }
+  prove if may_ask_next(guide, replies, id) { may_ask(guide.to_ask(), replies, id) }
 }
 
 pub proof fn same_conversations_are_valid(guide: Guide, replies: [Reply]) {
-  spec keeps_them = keeps_the_rules(guide.to_ask, guide.policy.question_limit, replies)
+  spec keeps_them = keeps_the_rules(guide.to_ask(), guide.policy.question_limit, replies)
 
   claim keeps_them == is_valid_conversation(guide, replies)
   claim if keeps_them { has_none_known(guide, replies) }
 
   if not has_none_known(guide, replies) { return }
   prove every at, reply in replies {
-    may_ask(guide.to_ask, replies[..at], reply.question)
+    may_ask(guide.to_ask(), replies[..at], reply.question)
       == may_ask_next(guide, replies[..at], reply.question)
   } by {
     same_questions_are_open(guide, replies[..at], reply.question)

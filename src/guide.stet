@@ -21,8 +21,8 @@ pub type Guide {
   pub readonly estimates: Map<Text, List<Chance>>,
   // Nothing is known, except in a copy that `for_farm` has made.
   pub readonly known: Known,
-  // The questions that aren't known, each with the reply that opens it as its prerequisite.
-  pub readonly to_ask: List<Question>,
+  // What `to_ask` returns in such a copy. A loaded guide needs no second list.
+  left_to_ask: List<Question>?,
 }
   claim every _, chances in @estimates { chances.size == @causes.size }
   claim every question in @questions { @estimates.has(question.id) }
@@ -30,13 +30,18 @@ pub type Guide {
   claim has_firm_prerequisites(@questions)
   claim has_no_blanks(@causes, @questions)
   claim is_in_range(@causes, @questions, @policy)
-  claim @known.is_arranged(@questions) and @known.leaves(@questions, @to_ask)
+  claim @known.is_arranged(@questions) and @known.leaves(@questions, @to_ask())
   claim await_firm_answers(@known.arrivals)
   claim every one in @known.arrivals {
     @questions.any(question => question.id == one.sign.question)
   }
-  claim has_distinct_ids(@to_ask) and has_firm_prerequisites(@to_ask)
-  claim every question in @to_ask { @estimates.has(question.id) and question.id != "" }
+  claim has_distinct_ids(@to_ask()) and has_firm_prerequisites(@to_ask())
+  claim every question in @to_ask() { @estimates.has(question.id) and question.id != "" }
+
+// The questions that aren't known, each with the reply that opens it as its prerequisite.
+pub fn Guide.to_ask(self) -> [Question] {
+  if @left_to_ask is some(left) { left } else { @questions }
+}
 
 pub data BadEstimate { question: Text, cause: Text }
 
@@ -56,7 +61,9 @@ export fn Guide.load(
     result.causes == causes and result.questions == questions and result.policy == policy
   }
 
-  claim if succeeds { result.known.signs.is_empty() and result.to_ask == questions }
+  claim if succeeds {
+    result.known.signs.is_empty() and result.to_ask() == questions
+  }
 
   // Each estimate that's kept is what the service gave for that question and that cause.
   claim if succeeds {
@@ -80,7 +87,7 @@ export fn Guide.load(
     estimates[question.id] = request_all(question.id, causes, estimate)
   }
 
-  Guide { causes, questions, policy, estimates, known: Known {}, to_ask: questions }
+  Guide { causes, questions, policy, estimates, known: Known {}, left_to_ask: none }
 }
 
 // A copy of the guide for one call, with what's known about that farm.
@@ -103,7 +110,7 @@ pub fn Guide.for_farm(self, farm: Background) -> Guide fails BadConversation {
 
   known = Known(@questions, farm.known)
   causes = with_local_priors(@causes, farm.priors)
-  Guide { ..self, causes, known, to_ask: known.left_to_ask(@questions) }
+  Guide { ..self, causes, known, left_to_ask: known.left_to_ask(@questions) }
 }
 
 fn request_all(question: Str, causes: [Cause], estimate: fn(Str, Str) -> Int?) -> List<Chance> {

@@ -12,14 +12,14 @@ import ./guide { Guide }
 pub fn best_first(guide: Guide, replies: [Reply], belief: Belief) -> List<Question> {
   proved require belief.weights.size == guide.causes.size and belief.total_value() != 0
 
-  claim are_the_open(guide.to_ask, replies, result)
+  claim are_the_open(guide.to_ask(), replies, result)
 
   probabilities = floored_probabilities(belief)
   questions_left = guide.policy.question_limit - replies.size
   by_advice = advice_groups(guide)
   by_cause = List.filled_by(guide.causes.size, at => Size(at))
 
-  open = guide.to_ask.filter(question => is_open(question, replies))
+  open = guide.to_ask().filter(question => is_open(question, replies))
   var rated = open.map(question => Rated {
     question,
     is_awaited: guide.known.waits_on(question.id),

@@ -41,11 +41,11 @@ pub fn first_worth_asking(
   belief: Belief,
   candidates: [Question],
 ) -> Size? {
-  proved require keeps_the_rules(guide.to_ask, guide.policy.question_limit, replies)
+  proved require keeps_the_rules(guide.to_ask(), guide.policy.question_limit, replies)
   proved require replies.size < guide.policy.question_limit
   proved require belief.follows(guide, counted(guide.known, replies))
     and exact_total(guide, counted(guide.known, replies)) != 0
-  proved require are_the_open(guide.to_ask, replies, candidates)
+  proved require are_the_open(guide.to_ask(), replies, candidates)
 
   claim if result is none and ceiling_was_right() { is_settled(guide, replies) }
   claim if result is some(at) {
@@ -54,7 +54,7 @@ pub fn first_worth_asking(
   }
 
   depth = guide.policy.question_limit - replies.size
-  askable = askable_within(guide.to_ask, candidates, depth)
+  askable = askable_within(guide.to_ask(), candidates, depth)
   moves = moves_for(guide, askable)
   chances = chances_by_question(moves, askable.size)
   proof belief.agrees_with_terms(guide, counted(guide.known, replies))
@@ -332,7 +332,7 @@ fn Search.fork_after(self, from: Fork, reply: Reply, take belief: Belief) -> For
   spec longer = from.replies + [reply]
 
   proved require @is_at(from) and from.questions_left > 1
-  proved require may_ask(@guide.to_ask, from.replies, reply.question)
+  proved require may_ask(@guide.to_ask(), from.replies, reply.question)
   proved require belief.follows(@guide, counted(@guide.known, longer)) and belief.total_value() != 0
 
   claim result.replies == longer and result.is_right(@guide, @moves)
@@ -346,7 +346,7 @@ fn Search.fork_after(self, from: Fork, reply: Reply, take belief: Belief) -> For
   waiting = from.waiting.filter(at => @moves[at].question.prerequisite != reply)
 
   prove every at in open {
-    at < @moves.size and may_ask(@guide.to_ask, longer, @moves[at].question.id)
+    at < @moves.size and may_ask(@guide.to_ask(), longer, @moves[at].question.id)
   }
 
   probabilities = belief.probabilities()

@@ -6,7 +6,7 @@ import ./helpers { Sign, cause, guide_of, said, sign, usual_policy, worm_or_drou
 
 // The first open question, in the catalog's order, that's worth asking.
 fn chosen(guide: Guide, replies: [Reply] = []) -> Text? {
-  open = guide.to_ask.filter(question => is_open(question, replies))
+  open = guide.to_ask().filter(question => is_open(question, replies))
   belief = Belief(guide, guide.known.counted_with(replies))
   open[try first_worth_asking(guide, replies, belief, open)].id
 }
@@ -177,7 +177,7 @@ fn check_ceilings(guide: Guide, replies: [Reply]) {
   depth = guide.policy.question_limit - replies.size
   for is_gain in [true, false] {
     change = Change(guide, guide.causes[0].advice, is_gain)
-    ceiling = Ceiling(change.rising, chances_by_question(moves, guide.to_ask.size), depth)
+    ceiling = Ceiling(change.rising, chances_by_question(moves, guide.to_ask().size), depth)
     _ = Search { guide, moves, change, ceiling }.check_ceiling(replies, Belief(guide, replies))
   }
 }
@@ -207,9 +207,9 @@ test "waiting signs that make two causes too unlikely for a float can still deci
   signs = [sign("first", [50, 50, 50]), sign("last", [50, 50, 0], needs: opener)] + waiting
   farm = Background { known: waiting.map(one => said(one.question.id, :yes)) }
   guide = guide_of(causes, signs, limited_to(2)).for_farm(farm)
-  moves = moves_for(guide, guide.to_ask)
+  moves = moves_for(guide, guide.to_ask())
   change = Change(guide, "x", true)
-  ceiling = Ceiling(change.rising, chances_by_question(moves, guide.to_ask.size), 2)
+  ceiling = Ceiling(change.rising, chances_by_question(moves, guide.to_ask().size), 2)
   expect Search { guide, moves, change, ceiling }.check_ceiling([], Belief(guide, []))
 }
 
@@ -224,7 +224,7 @@ test "rounding never hides a long run that lands exactly on the required confide
 
   moves = moves_for(guide, guide.questions[behind..])
   change = Change(guide, "spray", true)
-  ceiling = Ceiling(change.rising, chances_by_question(moves, guide.to_ask.size), behind + 1)
+  ceiling = Ceiling(change.rising, chances_by_question(moves, guide.to_ask().size), behind + 1)
   search = Search { guide, moves, change, ceiling }
 
   var belief = Belief(guide, replies)

@@ -16,7 +16,7 @@ pub spec fn could_meet_with(guide: Guide, replies: [Reply], goal: Goal, allowed:
 
   meets(guide, counted(guide.known, replies), goal)
     or (replies.size < guide.policy.question_limit and any next in allowed {
-      may_ask(guide.to_ask, replies, next.question)
+      may_ask(guide.to_ask(), replies, next.question)
         and could_meet_with(guide, replies + [next], goal, allowed)
     })
 }
@@ -110,7 +110,7 @@ proof fn no_run_is_missed(guide: Guide, replies: [Reply], goal: Goal) {
 }
 
 proof fn met_from(guide: Guide, later: [Reply], count: Int, goal: Goal) {
-  require keeps_the_rules(guide.to_ask, guide.policy.question_limit, later)
+  require keeps_the_rules(guide.to_ask(), guide.policy.question_limit, later)
   require meets(guide, counted(guide.known, later), goal), 0 <= count <= later.size
 
   claim could_meet(guide, later[..count], goal)
@@ -325,9 +325,9 @@ proof fn blend_could_meet(
   if replies.size >= guide.policy.question_limit { return }
 
   prove every next in allowed {
-    if may_ask(guide.to_ask, replies, next.question) {
-      may_ask(guide.to_ask, blend.a, next.question)
-        and may_ask(guide.to_ask, blend.b, next.question)
+    if may_ask(guide.to_ask(), replies, next.question) {
+      may_ask(guide.to_ask(), blend.a, next.question)
+        and may_ask(guide.to_ask(), blend.b, next.question)
     }
   }
 
@@ -461,7 +461,7 @@ pub proof fn first_or_never(
   allowed: [Reply],
   rest: [Reply],
 ) {
-  require may_ask(guide.to_ask, replies, first.question)
+  require may_ask(guide.to_ask(), replies, first.question)
   require every reply in allowed { reply == first or rest.has(reply) }
   decreases max(guide.policy.question_limit - replies.size, 0)
 
@@ -473,7 +473,7 @@ pub proof fn first_or_never(
 
   if replies.size >= guide.policy.question_limit { return }
   prove every next in allowed {
-    if may_ask(guide.to_ask, replies, next.question)
+    if may_ask(guide.to_ask(), replies, next.question)
         and could_meet_with(guide, replies + [next], goal, allowed) {
       either
     }
@@ -483,29 +483,29 @@ pub proof fn first_or_never(
     } else {
       first_or_never(guide, replies + [next], first, goal, allowed, rest)
       swap_replies(guide, replies, next, first, goal, rest)
-      prove may_ask(guide.to_ask, replies + [first], next.question)
+      prove may_ask(guide.to_ask(), replies + [first], next.question)
     }
   }
 }
 
 // Every question that's open now is at most so many steps on from those that were open at first.
 spec fn is_within(guide: Guide, replies: [Reply], open: [Question], most: Int) -> Bool {
-  every one in guide.to_ask {
-    if may_ask(guide.to_ask, replies, one.id) {
-      any steps in 0..=most { follow_ups_at(guide.to_ask, open, steps).has(one) }
+  every one in guide.to_ask() {
+    if may_ask(guide.to_ask(), replies, one.id) {
+      any steps in 0..=most { follow_ups_at(guide.to_ask(), open, steps).has(one) }
     }
   }
 }
 
 proof fn one_step_on(guide: Guide, replies: [Reply], next: Reply, open: [Question], most: Int) {
-  require is_within(guide, replies, open, most), may_ask(guide.to_ask, replies, next.question)
+  require is_within(guide, replies, open, most), may_ask(guide.to_ask(), replies, next.question)
 
   claim is_within(guide, replies + [next], open, most + 1)
 
   prove every steps in 0..=most {
-    if follow_ups_at(guide.to_ask, open, steps).any(parent => parent.id == next.question) {
-      every one in guide.to_ask {
-        if one.prerequisite == next { follow_ups_at(guide.to_ask, open, steps + 1).has(one) }
+    if follow_ups_at(guide.to_ask(), open, steps).any(parent => parent.id == next.question) {
+      every one in guide.to_ask() {
+        if one.prerequisite == next { follow_ups_at(guide.to_ask(), open, steps + 1).has(one) }
       }
     }
   }
@@ -528,7 +528,9 @@ pub proof fn those_in_reach_will_do(
 ) {
   require taken >= 0, is_within(guide, replies, open, taken)
   require every steps in 0..taken + guide.policy.question_limit - replies.size {
-    every one in follow_ups_at(guide.to_ask, open, steps) { has_all_tried(guide, allowed, one.id) }
+    every one in follow_ups_at(guide.to_ask(), open, steps) {
+      has_all_tried(guide, allowed, one.id)
+    }
   }
 
   decreases max(guide.policy.question_limit - replies.size, 0)
@@ -537,7 +539,8 @@ pub proof fn those_in_reach_will_do(
 
   if replies.size >= guide.policy.question_limit { return }
   prove every next: Reply {
-    if may_ask(guide.to_ask, replies, next.question) and could_meet(guide, replies + [next], goal) {
+    if may_ask(guide.to_ask(), replies, next.question)
+        and could_meet(guide, replies + [next], goal) {
       could_meet_with(guide, replies, goal, allowed)
     }
   } by {
@@ -557,7 +560,7 @@ pub proof fn those_in_reach_will_do(
 
 // The question hasn't been answered, and nor has its prerequisite been met.
 pub spec fn is_waiting(guide: Guide, replies: [Reply], question: Question) -> Bool {
-  guide.to_ask.has(question)
+  guide.to_ask().has(question)
     and not is_answered(question.id, replies)
     and question.prerequisite is some(needed)
     and not replies.has(needed)
@@ -570,8 +573,9 @@ pub proof fn follow_ups_wait(
   askable: [Question],
   count: Int,
 ) {
-  require keeps_the_rules(guide.to_ask, guide.policy.question_limit, replies)
-  require are_the_open(guide.to_ask, replies, open), begins_with_open(guide.to_ask, open, askable)
+  require keeps_the_rules(guide.to_ask(), guide.policy.question_limit, replies)
+  require are_the_open(guide.to_ask(), replies, open),
+    begins_with_open(guide.to_ask(), open, askable)
   require open.size <= count <= askable.size
 
   claim every at in open.size..count { is_waiting(guide, replies, askable[at]) }

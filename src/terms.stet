@@ -66,7 +66,7 @@ pub spec fn may_ask_next(guide: Guide, replies: [Reply], id: Str) -> Bool {
 }
 
 // Only the replies count toward the limit. counting.stet proves that this is the same as keeping
-// the rules of `guide.to_ask`, which is how the terms below put it.
+// the rules of `guide.to_ask()`, which is how the terms below put it.
 pub spec fn is_valid_conversation(guide: Guide, replies: [Reply]) -> Bool {
   replies.size <= guide.policy.question_limit
     and every at in 0..replies.size { may_ask_next(guide, replies[..at], replies[at].question) }
@@ -77,7 +77,7 @@ pub spec fn has_estimates(guide: Guide, replies: [Reply]) -> Bool {
 }
 
 pub proof fn no_estimate_is_missing(guide: Guide, replies: [Reply]) {
-  require keeps_the_rules(guide.to_ask, guide.policy.question_limit, replies)
+  require keeps_the_rules(guide.to_ask(), guide.policy.question_limit, replies)
 
   claim has_estimates(guide, replies)
   claim every reply in counted(guide.known, replies) {
@@ -190,7 +190,7 @@ pub spec fn has_ample_advice(guide: Guide, replies: [Reply]) -> Bool {
 // The conversation could go on to be `later`, with answers that some cause allows.
 pub spec fn may_become(guide: Guide, replies: [Reply], later: [Reply]) -> Bool {
   replies.is_prefix_of(later)
-    and keeps_the_rules(guide.to_ask, guide.policy.question_limit, later)
+    and keeps_the_rules(guide.to_ask(), guide.policy.question_limit, later)
     and exact_total(guide, counted(guide.known, later)) != 0
 }
 
@@ -225,7 +225,7 @@ pub spec fn could_meet(guide: Guide, replies: [Reply], goal: Goal) -> Bool {
 
   meets(guide, counted(guide.known, replies), goal)
     or (replies.size < guide.policy.question_limit and any next: Reply {
-      may_ask(guide.to_ask, replies, next.question) and could_meet(guide, replies + [next], goal)
+      may_ask(guide.to_ask(), replies, next.question) and could_meet(guide, replies + [next], goal)
     })
 }
 

@@ -11,7 +11,7 @@ spec fn Fork.is_right(self, guide: Guide, moves: [Move]) -> Bool {
     and 0 < @questions_left
     and @questions_left == guide.policy.question_limit - @replies.size
     and (every at in @open {
-      at < moves.size and may_ask(guide.to_ask, @replies, moves[at].question.id)
+      at < moves.size and may_ask(guide.to_ask(), @replies, moves[at].question.id)
     })
     and every at in @waiting {
       at < moves.size and is_waiting(guide, @replies, moves[at].question)
@@ -78,11 +78,11 @@ proof fn start_has_every_run(
   moves: [Move],
   start: Fork,
 ) {
-  require keeps_the_rules(guide.to_ask, guide.policy.question_limit, start.replies)
-  require are_the_open(guide.to_ask, start.replies, open)
-  require conversation.begins_with_open(guide.to_ask, open, askable)
+  require keeps_the_rules(guide.to_ask(), guide.policy.question_limit, start.replies)
+  require are_the_open(guide.to_ask(), start.replies, open)
+  require conversation.begins_with_open(guide.to_ask(), open, askable)
   require every steps in 0..guide.policy.question_limit - start.replies.size {
-    every one in conversation.follow_ups_at(guide.to_ask, open, steps) { askable.has(one) }
+    every one in conversation.follow_ups_at(guide.to_ask(), open, steps) { askable.has(one) }
   }
 
   require are_moves_for(guide, askable, moves), has_every_move(guide, askable, moves)
@@ -115,7 +115,7 @@ proof fn Search.run_needs_an_open_move(self, fork: Fork) {
   claim if fork.open.is_empty() { not @has_run(fork) }
 
   prove every at in fork.waiting {
-    not may_ask(@guide.to_ask, fork.replies, @moves[at].reply.question)
+    not may_ask(@guide.to_ask(), fork.replies, @moves[at].reply.question)
   }
 }
 
