@@ -5,6 +5,7 @@ import ./src/background { Background, are_valid_priors, are_valid_signs }
 import ./src/belief { Advice, Belief, share }
 import ./src/catalog { Reply }
 import ./src/conversation { BadConversation, check_none_known, check_replies }
+import ./src/corrections { corrected, is_any_read_back }
 import ./src/counting
 import ./src/guide { Guide }
 import ./src/information { best_first }
@@ -128,7 +129,8 @@ export fn assess(guide: Guide, replies: [Reply]) -> Assessment fails BadConversa
   }
 }
 
-// The same, starting from what's already known about the farm.
+// The same, starting from what's already known about the farm. A reply to a known sign's question
+// takes that sign's place.
 export fn assess_with(guide: Guide, farm: Background, replies: [Reply]) -> Assessment
     fails BadConversation {
   claim terminates
@@ -153,7 +155,8 @@ export fn assess_with(guide: Guide, farm: Background, replies: [Reply]) -> Asses
         and are_valid_priors(guide.causes, farm.priors))
   }
 
-  assess(guide.for_farm(farm), replies)
+  if not is_any_read_back(farm.known, replies) { return assess(guide.for_farm(farm), replies) }
+  assess(corrected(guide, farm, replies), replies)
 }
 
 fn waiting_signs(guide: Guide, replies: [Reply]) -> List<Reply> {

@@ -32,6 +32,10 @@ fn ranked(assessment: Assessment, id: Str) -> RankedCause {
   assessment.ranking.first_where(one => one.id == id) else panic("the cause is still possible")
 }
 
+fn lists_no_known_sign(assessment: Assessment) -> Bool {
+  assessment.ranking.all(one => one.favored_by_known.is_empty())
+}
+
 test "a local prior lasts for one call" {
   guide = maize(1)
   background = Background { priors: [local("drought", 99)] }
@@ -112,11 +116,10 @@ test "known signs that fit no cause bring a referral before any question" {
   expect knowing(guide, [saw_holes]) == Assessment { step: :refer(:no_cause_fits), ranking: [] }
 }
 
-test "a sign that's unknown, is known twice or is also replied is refused" {
+test "a sign that's unknown or is known twice is refused" {
   guide = maize(3)
   expect knowing(guide, [said("wilt", :yes)]) fails :unknown_sign("wilt")
   expect knowing(guide, [is_dry, said("dry", each(:yes, :dont_know))]) fails :repeated_sign("dry")
-  expect knowing(guide, [said("dry", each(:yes, :dont_know))], [is_dry]) fails :already_known("dry")
 }
 
 test "an unsure known sign doesn't meet a reply's prerequisite" {
@@ -174,4 +177,84 @@ test "a question is asked even if only an unsure answer leads to advice" {
   firm = assess_with(guide, farm, [said("holes", answer)])
   expect firm.step == :refer(:limit_reached) and ranked(firm, "worm").probability == probability
   expect assess_with(guide, farm, [said("holes", :probably)]).step == advise("spray", 0.875)
+}
+
+test "a reply takes the place of a known sign, for that call" {
+  (guide, known, it_rained) = (maize(3), [is_dry], said("dry", :no))
+  corrected = knowing(guide, known, [it_rained])
+  (worm, drought) = (ranked(corrected, "worm"), ranked(corrected, "drought"))
+  expect corrected.step == :ask("holes")
+  expect worm.probability == 0.8 and worm.favored_by == [it_rained]
+  expect drought.favored_by.is_empty() and lists_no_known_sign(corrected)
+  expect knowing(guide, known, [it_rained, saw_holes]).step == advise("spray", 36.0 / 37.0)
+
+  next = ranked(knowing(guide, known), "drought")
+  expect next.probability == 0.8 and next.favored_by_known == known
+}
+
+test "a reply that agrees with the record counts once, and uses up a question" {
+  (guide, known) = (maize(1), [is_dry])
+  agreed = knowing(guide, known, [is_dry])
+  expect agreed.step == advise("mulch", 0.8)
+  expect ranked(agreed, "drought").favored_by == [is_dry] and lists_no_known_sign(agreed)
+  expect knowing(guide, known, [is_dry, said("holes", :no)]) fails :too_many_replies
+}
+
+test "a correction sends a known follow-up back to waiting" {
+  (guide, known) = (maize(1), [saw_holes, saw_droppings])
+  expect knowing(guide, known).step == advise("spray", 81.0 / 82.0)
+
+  no = knowing(guide, known, [said("holes", :no)])
+  expect no.step == advise("mulch", 0.9)
+  expect no.waiting == [saw_droppings] and lists_no_known_sign(no)
+
+  unsure = knowing(guide, known, [said("holes", :probably)])
+  expect unsure.step == :refer(:limit_reached) and ranked(unsure, "worm").probability == 0.7
+  expect unsure.waiting == [saw_droppings] and lists_no_known_sign(unsure)
+}
+
+test "a correction brings in a waiting sign" {
+  (guide, known) = (maize(3), [said("holes", :no), saw_droppings])
+  start = knowing(guide, known)
+  expect start.step == :ask("dry") and start.waiting == [saw_droppings]
+
+  yes = knowing(guide, known, [saw_holes])
+  worm = ranked(yes, "worm")
+  expect yes.step == advise("spray", 81.0 / 82.0) and yes.waiting.is_empty()
+  expect worm.favored_by == [saw_holes] and worm.favored_by_known == [saw_droppings]
+}
+
+test "a waiting sign is only corrected once its prerequisite is met" {
+  (guide, known, no_droppings) = (maize(3), [saw_droppings], said("droppings", :no))
+  expect knowing(guide, known, [no_droppings]) fails :unmet_prerequisite("droppings")
+
+  even = knowing(guide, known, [saw_holes, no_droppings])
+  expect even.step == :ask("dry") and even.ranking.map(one => one.probability) == [0.5, 0.5]
+  expect even.waiting.is_empty() and lists_no_known_sign(even)
+}
+
+test "a correction has to come before its follow-ups" {
+  (guide, known) = (maize(3), [saw_holes])
+  in_order = knowing(guide, known, [saw_holes, saw_droppings])
+  expect in_order.step == advise("spray", 81.0 / 82.0)
+  expect ranked(in_order, "worm").favored_by == [saw_holes, saw_droppings]
+
+  late = said("holes", each(:yes, :no))
+  expect knowing(guide, known, [saw_droppings, late]) fails :unmet_prerequisite("droppings")
+}
+
+test "a correction has to come before a reply that rests on it through another known sign" {
+  (guide, known) = (maize(3, [holes, droppings, larva]), [saw_holes, saw_droppings])
+  expect knowing(guide, known, [said("larva", :yes), saw_holes]) fails :unmet_prerequisite("larva")
+}
+
+test "a reply takes the place of a known don't know" {
+  guide = maize(3)
+  expect knowing(guide, [said("dry", :dont_know)], [is_dry]) == assess(guide, [is_dry])
+}
+
+test "a replaced sign is refused if it's known twice or answered twice" {
+  (guide, it_rained) = (maize(3), said("dry", :no))
+  expect knowing(guide, [is_dry, is_dry], [it_rained]) fails :repeated_sign("dry")
+  expect knowing(guide, [is_dry], [it_rained, it_rained]) fails :repeated_question("dry")
 }

@@ -87,18 +87,24 @@ fn World.call(self, guide: Guide, replies: [Reply]) -> Assessment {
 
 fn World.is_known(self, id: Str) -> Bool { @farm.known.any(known => known.question == id) }
 
+// The known signs that no reply has replaced.
+fn World.standing(self, replies: [Reply]) -> List<Reply> {
+  @farm.known.filter(known => not replies.any(given => given.question == known.question))
+}
+
 // Whether the question has no prerequisite, or a reply or a known sign that counts has met it.
 fn World.is_met(self, replies: [Reply], id: Str) -> Bool {
   needed = @opening(id).last() else return true
-  replies.has(needed) or (@farm.known.has(needed) and @is_met(replies, needed.question))
+  replies.has(needed) or (@standing(replies).has(needed) and @is_met(replies, needed.question))
 }
 
 fn World.counting(self, replies: [Reply]) -> List<Reply> {
-  @farm.known.filter(known => @is_met(replies, known.question))
+  @standing(replies).filter(known => @is_met(replies, known.question))
 }
 
 fn World.waiting(self, replies: [Reply]) -> List<Reply> {
-  @farm.known.filter(known => known.answer != :dont_know and not @is_met(replies, known.question))
+  @standing(replies)
+    .filter(known => known.answer != :dont_know and not @is_met(replies, known.question))
 }
 
 // A known sign that counts weighs as that reply would.
@@ -144,18 +150,28 @@ fn World.advice_with(self, replies: [Reply], percent: Int) -> Text? {
 // What the farmer would be told if the questions stopped here. None is a referral.
 fn World.outcome(self, replies: [Reply]) -> Text? { @advice_with(replies, @required_percent) }
 
-fn World.may_ask(self, replies: [Reply]) -> List<Text> {
+// A known sign may be read back too, until some reply rests on it.
+fn World.may_answer(self, replies: [Reply]) -> List<Text> {
   var ids = List<Text>()
   for one in @signs {
     if replies.size >= @limit or replies.any(given => given.question == one.question.id) {
       continue
     }
 
-    if @is_known(one.question.id) or not @is_met(replies, one.question.id) { continue }
+    if not @is_met(replies, one.question.id) { continue }
+    if replies.any(given => @rests_on(given, one.question.id)) { continue }
     ids.push(one.question.id)
   }
 
   ids
+}
+
+fn World.rests_on(self, reply: Reply, id: Str) -> Bool {
+  @opening(reply.question).any(needed => needed.question == id)
+}
+
+fn World.may_ask(self, replies: [Reply]) -> List<Text> {
+  @may_answer(replies).filter(id => not @is_known(id))
 }
 
 fn World.could_change(self, outcome: Text?, replies: [Reply], id: Str) -> Bool {
@@ -269,14 +285,14 @@ fn World.check_step(self, replies: [Reply], worthwhile: [Text], step: Step) {
   }
 }
 
-// One more reply is accepted just when its question may be asked.
+// One more reply is accepted just when its question may be asked or read back.
 fn World.check_refusals(self, guide: Guide, replies: [Reply]) {
   accepted = @signs.map(one => one.question.id).filter(id => {
     _ = @call(guide, replies + [said(id, :yes)]) catch _ { return false }
     true
   })
 
-  expect accepted == @may_ask(replies)
+  expect accepted == @may_answer(replies)
 }
 
 // Returns how many needless questions were asked for want of lookahead.

@@ -68,7 +68,8 @@ func TestBadBackgroundIsRefusedAndLeavesTheGuideUsable(t *testing.T) {
 		{ErrConversation, "wilt is a known sign, but isn't a question", knowing(Reply{"wilt", Yes}), nil},
 		{ErrConversation, "dry is a known sign twice", knowing(isDry, isDry), nil},
 		{ErrConversation, `known signs, "maybe" isn't an answer to dry`, knowing(Reply{"dry", "maybe"}), nil},
-		{ErrConversation, "dry was answered, but is already a known sign", knowing(isDry), []Reply{isDry}},
+		{ErrConversation, "dry is a known sign twice", knowing(isDry, isDry), []Reply{isDry}},
+		{ErrConversation, `known signs, "maybe" isn't an answer to dry`, knowing(Reply{"dry", "maybe"}), []Reply{isDry}},
 		{ErrConversation, "rust has a local prior, but isn't a cause", locally(LocalPrior{"rust", 2}), nil},
 		{ErrConversation, "worm is given a local prior twice", locally(LocalPrior{"worm", 2}, LocalPrior{"worm", 2}), nil},
 		{ErrConversation, "of drought is 0, but must be at least 1", locally(LocalPrior{"drought", 0}), nil},
