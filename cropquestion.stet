@@ -4,8 +4,8 @@
 import ./src/background { Background, are_valid_priors, are_valid_signs }
 import ./src/belief { Advice, Belief, share }
 import ./src/catalog { Reply }
-import ./src/conversation { BadConversation, check_none_known, check_replies }
-import ./src/corrections { corrected, is_any_read_back }
+import ./src/conversation { BadConversation, check_replies }
+import ./src/corrections { corrected, is_any_read_back, without_passes }
 import ./src/counting
 import ./src/guide { Guide }
 import ./src/information { best_first }
@@ -109,7 +109,6 @@ export fn assess(guide: Guide, replies: [Reply]) -> Assessment fails BadConversa
   claim if succeeds { identical(result.ranking, rank(guide, replies)) }
 
   proof counting.same_conversations_are_valid(guide, replies)
-  check_none_known(guide.known.signs, replies)
   check_replies(guide.to_ask(), guide.policy.question_limit, replies)
 
   proof counting.each_counts_once_when_met(guide, replies)
@@ -130,7 +129,7 @@ export fn assess(guide: Guide, replies: [Reply]) -> Assessment fails BadConversa
 }
 
 // The same, starting from what's already known about the farm. A reply to a known sign's question
-// takes that sign's place.
+// takes that sign's place, unless it's a "don't know".
 export fn assess_with(guide: Guide, farm: Background, replies: [Reply]) -> Assessment
     fails BadConversation {
   claim terminates
@@ -156,7 +155,7 @@ export fn assess_with(guide: Guide, farm: Background, replies: [Reply]) -> Asses
   }
 
   if not is_any_read_back(farm.known, replies) { return assess(guide.for_farm(farm), replies) }
-  assess(corrected(guide, farm, replies), replies)
+  assess(corrected(guide, farm, replies), without_passes(farm.known, replies))
 }
 
 fn waiting_signs(guide: Guide, replies: [Reply]) -> List<Reply> {

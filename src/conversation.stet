@@ -75,7 +75,6 @@ pub type BadConversation =
   | unknown_question(Text)
   | repeated_question(Text)
   | unmet_prerequisite(Text)
-  | already_known(Text)
   | unknown_sign(Text)
   | repeated_sign(Text)
   | unknown_cause(Text)
@@ -88,7 +87,6 @@ export fn BadConversation.message(self) -> Text {
     :unknown_question(id) => "{id} isn't a known question"
     :repeated_question(id) => "{id} was answered twice"
     :unmet_prerequisite(id) => "{id} was answered before its prerequisite was met"
-    :already_known(id) => "{id} was answered, but is already a known sign"
     :unknown_sign(id) => "{id} is a known sign, but isn't a question in the catalog"
     :repeated_sign(id) => "{id} is a known sign twice"
     :unknown_cause(id) => "{id} has a local prior, but isn't a cause in the catalog"
@@ -109,12 +107,5 @@ pub fn check_replies(questions: [Question], limit: Limit, replies: [Reply]) fail
     if question.prerequisite is some(needed) and not replies[..at].has(needed) {
       fail :unmet_prerequisite(id)
     }
-  }
-}
-
-// A sign that was both known and replied would count twice.
-pub fn check_none_known(known: [Reply], replies: [Reply]) fails BadConversation {
-  for reply in replies {
-    if known.any(sign => sign.question == reply.question) { fail :already_known(reply.question) }
   }
 }

@@ -113,6 +113,13 @@ pub fn Guide.for_farm(self, farm: Background) -> Guide fails BadConversation {
   Guide { ..self, causes, known, left_to_ask: known.left_to_ask(@questions) }
 }
 
+pub fn Guide.with_questions_used(take self, count: Size) -> Guide {
+  proved require count <= @policy.question_limit
+
+  policy = Policy { ..@policy, question_limit: @policy.question_limit - count }
+  Guide { ..self, policy }
+}
+
 fn request_all(question: Str, causes: [Cause], estimate: fn(Str, Str) -> Int?) -> List<Chance> {
   claim if succeeds { were_given(question, causes, result) }
 

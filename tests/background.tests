@@ -258,3 +258,34 @@ test "a replaced sign is refused if it's known twice or answered twice" {
   expect knowing(guide, [is_dry, is_dry], [it_rained]) fails :repeated_sign("dry")
   expect knowing(guide, [is_dry], [it_rained, it_rained]) fails :repeated_question("dry")
 }
+
+test "a don't know leaves the record standing, and the ranking as it was" {
+  (guide, known) = (maize(3), [said("holes", each(Answer.all)), saw_droppings, is_dry])
+  before = knowing(guide, known)
+  after = knowing(guide, known, [said(each("holes", "dry"), :dont_know)])
+  expect after.ranking == before.ranking and after.waiting == before.waiting
+}
+
+test "a don't know to a record uses up a question" {
+  (guide, known, pass) = (maize(1), [saw_holes, is_dry], said("dry", :dont_know))
+  expect knowing(guide, known).step == :ask("droppings")
+  expect knowing(guide, known, [pass]).step == :refer(:limit_reached)
+  expect knowing(guide, known, [pass, saw_droppings]) fails :too_many_replies
+}
+
+test "after a don't know, follow-ups go by the record" {
+  (guide, pass) = (maize(2, [holes, droppings]), said("holes", :dont_know))
+  replies = [pass, saw_droppings]
+  expect knowing(guide, [saw_holes], [pass]).step == :ask("droppings")
+  expect knowing(guide, [saw_holes], replies).step == advise("spray", 81.0 / 82.0)
+  expect knowing(guide, [said("holes", :no)], replies) fails :unmet_prerequisite("droppings")
+}
+
+test "a don't know to a record has to come in its turn, and only once" {
+  (guide, pass, early) = (maize(3), said("holes", :dont_know), said("droppings", :dont_know))
+  expect knowing(guide, [saw_droppings], [early]) fails :unmet_prerequisite("droppings")
+  expect knowing(guide, [saw_holes], [saw_droppings, pass]) fails :unmet_prerequisite("droppings")
+
+  (first, second) = each((pass, pass), (pass, saw_holes), (saw_holes, pass))
+  expect knowing(guide, [saw_holes], [first, second]) fails :repeated_question("holes")
+}
