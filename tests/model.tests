@@ -87,9 +87,11 @@ fn World.call(self, guide: Guide, replies: [Reply]) -> Assessment {
 
 fn World.is_known(self, id: Str) -> Bool { @farm.known.any(known => known.question == id) }
 
-// The known signs that no reply has replaced.
+// The known signs that no reply has replaced. A "don't know" replaces nothing.
 fn World.standing(self, replies: [Reply]) -> List<Reply> {
-  @farm.known.filter(known => not replies.any(given => given.question == known.question))
+  @farm.known.filter(known => {
+    replies.all(given => given.question != known.question or given.answer == :dont_know)
+  })
 }
 
 // Whether the question has no prerequisite, or a reply or a known sign that counts has met it.
@@ -107,8 +109,9 @@ fn World.waiting(self, replies: [Reply]) -> List<Reply> {
     .filter(known => known.answer != :dont_know and not @is_met(replies, known.question))
 }
 
-// A known sign that counts weighs as that reply would.
-fn World.facts(self, replies: [Reply]) -> List<Reply> { replies + @counting(replies) }
+// A known sign that counts weighs as that reply would. It's first, so that `weight` finds it and
+// not a "don't know" to it.
+fn World.facts(self, replies: [Reply]) -> List<Reply> { @counting(replies) + replies }
 
 // Out of 20 parts, "probably" has `sure` parts of yes, and the rest of no. Chances are in tenths,
 // so that a float can hold any weight exactly.
@@ -286,9 +289,9 @@ fn World.check_step(self, replies: [Reply], worthwhile: [Text], step: Step) {
 }
 
 // One more reply is accepted just when its question may be asked or read back.
-fn World.check_refusals(self, guide: Guide, replies: [Reply]) {
+fn World.check_refusals(self, guide: Guide, replies: [Reply], answer: Answer) {
   accepted = @signs.map(one => one.question.id).filter(id => {
-    _ = @call(guide, replies + [said(id, :yes)]) catch _ { return false }
+    _ = @call(guide, replies + [said(id, answer)]) catch _ { return false }
     true
   })
 
@@ -296,7 +299,7 @@ fn World.check_refusals(self, guide: Guide, replies: [Reply]) {
 }
 
 // Returns how many needless questions were asked for want of lookahead.
-fn play(world: World, edit rng: random.Rng) -> Int {
+fn play(world: World, edit rng: random.Rng, reads_back: Bool = false) -> Int {
   guide = world.guide(default_lookahead_limit)
   hurried_guide = world.guide(pick(edit rng, [0, 1, 3, 6, 10, 20, 40]))
   follows_the_library = rng.below(2) == 0
@@ -306,7 +309,8 @@ fn play(world: World, edit rng: random.Rng) -> Int {
     worthwhile = world.worthwhile(replies)
     assessment = world.call(guide, replies)
     expect assessment.waiting == world.waiting(replies)
-    world.check_refusals(guide, replies)
+    world.check_refusals(guide, replies, :yes)
+    if reads_back { world.check_refusals(guide, replies, :dont_know) }
     world.check_ranking(replies, assessment.ranking)
     world.check_step(replies, worthwhile, assessment.step)
     if assessment.step is :ask(id) { expect worthwhile.has(id) }
@@ -319,6 +323,10 @@ fn play(world: World, edit rng: random.Rng) -> Int {
     // A service may ask any open question, and may go on after the library would have stopped.
     var next = world.may_ask(replies)
     if follows_the_library { next.retain(id => assessment.step == :ask(id)) }
+    if reads_back {
+      next.append(world.may_answer(replies).filter(id => world.is_known(id)))
+    }
+
     id = rng.choice(next) else return needless
     replies.push(said(id, Answer.all[rng.below(5)]))
   }
@@ -332,6 +340,31 @@ test "every step of a conversation agrees with the model" (seed: u64) {
 test "every step with a background agrees with the model" (seed: u64) {
   var rng = random.new(seed)
   for _ in 0..40 { _ = play(random_farm(edit rng), edit rng) }
+}
+
+test "every step agrees with the model when the service reads records back" (seed: u64) {
+  var rng = random.new(seed)
+  for _ in 0..40 { _ = play(random_farm(edit rng), edit rng, reads_back: true) }
+}
+
+test "any corrections are answered or refused as if their signs had been left out" (seed: u64) {
+  var rng = random.new(seed)
+  answers: List<Answer> = [:yes, :yes, :no, :no, :probably, :probably_not]
+  for _ in 0..40 {
+    world = random_farm(edit rng)
+    guide = world.guide(default_lookahead_limit)
+    replies = List.filled_by(rng.below(4), _ => {
+      said("q{rng.below(world.signs.size)}", answers[rng.below(answers.size)])
+    })
+
+    left_out = Background { ..world.farm, known: world.standing(replies) }
+    expected = assess_with(guide, left_out, replies) catch refusal {
+      expect assess_with(guide, world.farm, replies) fails same and same == refusal
+      continue
+    }
+
+    expect assess_with(guide, world.farm, replies) == expected
+  }
 }
 
 test "the small lookahead limits really do run out" {
