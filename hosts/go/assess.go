@@ -17,6 +17,10 @@ func (guide *Guide) Assess(replies []Reply) (Assessment, error) {
 
 // AssessWith is like [Guide.Assess], but starts from what's already known about the farm. The
 // background isn't remembered, so pass it on each call.
+//
+// The service may read a known sign back to the farmer. The reply takes that sign's place, unless
+// it's a DontKnow, which leaves the sign standing. Either way it counts toward the question limit,
+// needs its prerequisite met, and has to come before any reply that rests on it.
 func (guide *Guide) AssessWith(background Background, replies []Reply) (FarmAssessment, error) {
 	return callAssess(guide, background, replies, goFarmAssessment)
 }

@@ -118,3 +118,39 @@ func TestOneReplyBringsInALongChainOfKnownSigns(t *testing.T) {
 	expectEqual(t, assessWith(t, guide, farm, Reply{"q0", Yes}).Step, Ask{"q2999"})
 	expectEqual(t, assessWith(t, guide, farm, Reply{"q0", Yes}, Reply{"q2999", Yes}).Step, Advise{"spray", 0.9})
 }
+
+func TestCorrectionLastsForOneCallWhileOthersShareTheRecord(t *testing.T) {
+	guide, county, itRained := maize(3).mustLoad(t), knowing(isDry), Reply{"dry", No}
+	recorded := FarmAssessment{Step: Ask{"holes"}, Ranking: []FarmCause{
+		{RankedCause{"drought", "mulch", 0.8, nil}, []Reply{isDry}},
+		{RankedCause{"worm", "spray", 0.2, nil}, nil},
+	}}
+	corrected := FarmAssessment{Step: Ask{"holes"}, Ranking: []FarmCause{
+		{RankedCause{"worm", "spray", 0.8, []Reply{itRained}}, nil},
+		{RankedCause{"drought", "mulch", 0.2, nil}, nil},
+	}}
+
+	var farmers sync.WaitGroup
+	for range 4 {
+		farmers.Add(1)
+		go func() {
+			defer farmers.Done()
+			for range 200 {
+				expectEqual(t, assessWith(t, guide, county, itRained), corrected)
+				expectEqual(t, assessWith(t, guide, county, Reply{"dry", DontKnow}), recorded)
+				expectEqual(t, assessWith(t, guide, county), recorded)
+			}
+		}()
+	}
+	farmers.Wait()
+}
+
+func TestOneCorrectionShutsALongChainOfKnownSigns(t *testing.T) {
+	s := chain(3000, "q2999")
+	guide, farm := s.mustLoad(t), knowing(answerAll(s.questions, Yes)...)
+	expectEqual(t, assessWith(t, guide, farm, Reply{"q1000", DontKnow}).Step, Advise{"spray", 0.9})
+
+	shut := assessWith(t, guide, farm, Reply{"q1000", No})
+	expectEqual(t, shut.Step, Refer{NothingWorthAsking})
+	expectEqual(t, shut.Waiting, farm.Known[1001:])
+}

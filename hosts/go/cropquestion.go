@@ -82,7 +82,8 @@ type RankedCause struct {
 type Background struct {
 	// Known signs, in any order. Their questions are never asked, and they don't use up the question
 	// limit. A follow-up waits, and changes nothing, until its prerequisite is met by a reply or by a
-	// known sign that counts. A DontKnow only keeps its question from being asked.
+	// known sign that counts. A DontKnow only keeps its question from being asked. The farmer can
+	// correct a sign, as [Guide.AssessWith] describes.
 	Known  []Reply
 	Priors []LocalPrior
 }
