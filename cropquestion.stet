@@ -13,9 +13,9 @@ import ./src/lookahead { ceiling_was_right, first_worth_asking, lookahead_ran_ou
 import ./src/ranking { RankedCause, is_ranking, rank, rank_from }
 import ./src/runs { settled_for_good }
 import ./src/terms {
-  always_reaches, could_matter, counted, exact_support, exact_total, has_ample_advice, is_fraction,
-  is_all_that_counts, is_met, is_valid_conversation, keeps_the_rules, may_ask_next, never_reaches,
-  reaches,
+  always_reaches, could_matter, counted, exact_support, exact_total, has_ample_advice,
+  has_answer_to, is_fraction, is_all_that_counts, is_met, is_pass, is_valid_conversation,
+  keeps_the_rules, left_out, may_ask_next, never_reaches, not_passed, passes_agreeing, reaches,
 }
 
 pub type Referral = limit_reached | nothing_worth_asking | no_cause_fits
@@ -56,6 +56,13 @@ export fn assess(guide: Guide, replies: [Reply]) -> Assessment fails BadConversa
     result.waiting == guide.known.signs.filter(sign => {
       sign.answer != :dont_know and not is_met(guide.questions, signs, sign.question)
     })
+  }
+
+  claim if succeeds and result.step is :ask(id) { not has_answer_to(replies, id) }
+  claim if succeeds {
+    every cause in result.ranking {
+      every sign in cause.favored_by_known { guide.known.signs.has(sign) }
+    }
   }
 
   // A farmer is never asked a blank question, or given a blank advice.
@@ -132,16 +139,44 @@ export fn assess(guide: Guide, replies: [Reply]) -> Assessment fails BadConversa
 // takes that sign's place, unless it's a "don't know".
 export fn assess_with(guide: Guide, farm: Background, replies: [Reply]) -> Assessment
     fails BadConversation {
+  spec has_pass = any reply in replies { is_pass(farm.known, reply) }
+
   claim terminates
   claim never panics except [share, "deep recursion"]
 
-  // So all that `assess` claims holds here too, of the guide that `for_farm` describes.
-  claim succeeds == (guide.for_farm(farm) returns local and is_valid_conversation(local, replies))
-  claim if succeeds { identical(result, assess(guide.for_farm(farm), replies)) }
+  // The whole background is checked, and a reply to a known sign has to come in its turn.
+  claim succeeds
+    == (are_valid_signs(guide.questions, farm.known)
+      and guide.for_farm(left_out(farm, replies)) returns local
+      and is_valid_conversation(local, passes_agreeing(farm.known, replies)))
 
-  // What's already known is never asked, and never uses up a question.
+  // So all that `assess` claims holds here too, as if the replaced signs had been left out.
+  claim if succeeds and not has_pass {
+    identical(result, assess(guide.for_farm(left_out(farm, replies)), replies))
+  }
+
+  claim if succeeds and has_pass {
+    identical(result, assess(corrected(guide, farm, replies), not_passed(farm.known, replies)))
+  }
+
+  // A record that the farmer has replaced is never shown as a reason, or as waiting.
+  claim if succeeds {
+    every reply in replies {
+      if reply.answer != :dont_know {
+        not has_answer_to(result.waiting, reply.question) and every cause in result.ranking {
+          not has_answer_to(cause.favored_by_known, reply.question)
+        }
+      }
+    }
+  }
+
+  // A known sign is never the next question. Every reply uses up a question, and nothing else does.
   claim if succeeds and result.step is :ask(id) {
     every sign in farm.known { sign.question != id }
+  }
+
+  claim if succeeds and result.step is :ask(id) {
+    replies.size < guide.policy.question_limit and not has_answer_to(replies, id)
   }
 
   claim if succeeds and result.step is :refer(:limit_reached) {
@@ -154,6 +189,9 @@ export fn assess_with(guide: Guide, farm: Background, replies: [Reply]) -> Asses
         and are_valid_priors(guide.causes, farm.priors))
   }
 
+  spec answers = not_passed(farm.known, replies)
+  prove has_pass or answers == replies
+  prove is_any_read_back(farm.known, replies) or left_out(farm, replies) == farm
   if not is_any_read_back(farm.known, replies) { return assess(guide.for_farm(farm), replies) }
   assess(corrected(guide, farm, replies), without_passes(farm.known, replies))
 }

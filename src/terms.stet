@@ -1,6 +1,7 @@
 // The terms that the claims use. They're kept apart from the code that they judge.
 
 import big { Integer }
+import ./background { Background }
 import ./catalog { Question, Reply }
 import ./guide { Guide }
 import ./known { Known }
@@ -70,6 +71,34 @@ pub spec fn may_ask_next(guide: Guide, replies: [Reply], id: Str) -> Bool {
 pub spec fn is_valid_conversation(guide: Guide, replies: [Reply]) -> Bool {
   replies.size <= guide.policy.question_limit
     and every at in 0..replies.size { may_ask_next(guide, replies[..at], replies[at].question) }
+}
+
+pub spec fn has_answer_to(answers: [Reply], id: Str) -> Bool {
+  any one in answers { one.question == id }
+}
+
+// A "don't know" to a known sign.
+pub spec fn is_pass(known: [Reply], reply: Reply) -> Bool {
+  reply.answer == :dont_know and has_answer_to(known, reply.question)
+}
+
+pub spec fn not_passed(known: [Reply], replies: [Reply]) -> [Reply] {
+  replies.filter(reply => not is_pass(known, reply))
+}
+
+// The replies, with the record in place of each pass.
+pub spec fn passes_agreeing(known: [Reply], replies: [Reply]) -> [Reply] {
+  replies.map(reply => if_agreeing(known, reply))
+}
+
+pub spec fn if_agreeing(known: [Reply], reply: Reply) -> Reply {
+  record = known.first_where(sign => sign.question == reply.question) else return reply
+  if reply.answer == :dont_know { record } else { reply }
+}
+
+// The background, without the signs whose questions these replies answer.
+pub spec fn left_out(farm: Background, replies: [Reply]) -> Background {
+  Background { ..farm, known: farm.known.filter(sign => not has_answer_to(replies, sign.question)) }
 }
 
 pub spec fn has_estimates(guide: Guide, replies: [Reply]) -> Bool {
