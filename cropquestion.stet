@@ -139,6 +139,7 @@ export fn assess(guide: Guide, replies: [Reply]) -> Assessment fails BadConversa
 // takes that sign's place, unless it's a "don't know".
 export fn assess_with(guide: Guide, farm: Background, replies: [Reply]) -> Assessment
     fails BadConversation {
+  spec answers = not_passed(farm.known, replies)
   spec has_pass = any reply in replies { is_pass(farm.known, reply) }
 
   claim terminates
@@ -156,7 +157,13 @@ export fn assess_with(guide: Guide, farm: Background, replies: [Reply]) -> Asses
   }
 
   claim if succeeds and has_pass {
-    identical(result, assess(corrected(guide, farm, replies), not_passed(farm.known, replies)))
+    identical(result, assess(corrected(guide, farm, replies), answers))
+  }
+
+  // A "don't know" to a known sign makes no difference to the ranking.
+  claim if succeeds {
+    guide.for_farm(left_out(farm, answers)) returns local
+      and is_ranking(local, answers, result.ranking)
   }
 
   // A record that the farmer has replaced is never shown as a reason, or as waiting.
@@ -189,11 +196,38 @@ export fn assess_with(guide: Guide, farm: Background, replies: [Reply]) -> Asses
         and are_valid_priors(guide.causes, farm.priors))
   }
 
-  spec answers = not_passed(farm.known, replies)
   prove has_pass or answers == replies
   prove is_any_read_back(farm.known, replies) or left_out(farm, replies) == farm
+  prove is_any_read_back(farm.known, replies)
+    or (answers == replies and left_out(farm, answers) == farm)
   if not is_any_read_back(farm.known, replies) { return assess(guide.for_farm(farm), replies) }
   assess(corrected(guide, farm, replies), without_passes(farm.known, replies))
+}
+
+// A "don't know" leaves the ranking exactly as it was, even if it's the reply to a known sign.
+pub proof fn dont_know_corrects_nothing(guide: Guide, farm: Background, replies: [Reply]) {
+  require replies.last() is some(last) and last.answer == :dont_know
+
+  spec earlier = replies[..replies.size - 1]
+
+  claim if assess_with(guide, farm, earlier) returns before
+      and assess_with(guide, farm, replies) returns after {
+    identical(after.ranking, before.ranking)
+  }
+
+  (reply, answers) = (replies[earlier.size], not_passed(farm.known, earlier))
+  prove not_passed(farm.known, replies)
+    == if is_pass(farm.known, reply) { answers } else { answers + [reply] }
+  prove left_out(farm, not_passed(farm.known, replies)) == left_out(farm, answers)
+  if assess_with(guide, farm, earlier) returns before
+      and assess_with(guide, farm, replies) returns after
+      and guide.for_farm(left_out(farm, answers)) returns local {
+    if is_pass(farm.known, reply) {
+      ranking.one_ranking_at_most(local, answers, after.ranking, before.ranking)
+    } else {
+      ranking.same_after_dont_know(local, answers, reply, before.ranking, after.ranking)
+    }
+  }
 }
 
 fn waiting_signs(guide: Guide, replies: [Reply]) -> List<Reply> {

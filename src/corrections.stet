@@ -10,6 +10,7 @@ import ./catalog { Policy, Question, Reply }
 import ./conversation { BadConversation, check_replies, was_asked }
 import ./counting
 import ./guide { Guide }
+import ./ranking { RankedCause, is_ranking, limit_is_ignored }
 import ./terms {
   counted, has_answer_to, if_agreeing, is_all_that_counts, is_pass, is_valid_conversation,
   keeps_the_rules, left_out, may_ask_next, not_passed, passes_agreeing,
@@ -32,16 +33,16 @@ pub fn without_passes(known: [Reply], replies: [Reply]) -> List<Reply> {
 // A copy of the guide for this farm, without the signs that were replaced or the questions that
 // passes used up. It goes with the replies that `without_passes` leaves.
 pub fn corrected(guide: Guide, farm: Background, replies: [Reply]) -> Guide fails BadConversation {
+  spec others = not_passed(farm.known, replies)
+
   claim succeeds
     == (are_valid_signs(guide.questions, farm.known)
       and guide.for_farm(left_out(farm, replies)) returns local
       and is_valid_conversation(local, passes_agreeing(farm.known, replies)))
-  claim if succeeds {
-    is_valid_conversation(result, not_passed(farm.known, replies))
-  }
+  claim if succeeds { is_valid_conversation(result, others) }
 
   claim if succeeds {
-    result.known.signs == left_out(farm, not_passed(farm.known, replies)).known
+    result.known.signs == left_out(farm, others).known
       and has_local_priors(guide.causes, farm.priors, result.causes)
       and result.questions == guide.questions
       and identical(result.estimates, guide.estimates)
@@ -49,19 +50,24 @@ pub fn corrected(guide: Guide, farm: Background, replies: [Reply]) -> Guide fail
 
   claim if succeeds {
     result.policy == Policy { ..guide.policy, question_limit: result.policy.question_limit }
-      and result.policy.question_limit - not_passed(farm.known, replies).size
-        == guide.policy.question_limit - replies.size
+      and result.policy.question_limit - others.size == guide.policy.question_limit - replies.size
   }
 
   // So the question of each known sign and each reply is still closed.
   claim if succeeds {
     every one in farm.known + replies {
-      has_answer_to(result.known.signs, one.question)
-        or has_answer_to(not_passed(farm.known, replies), one.question)
+      has_answer_to(result.known.signs, one.question) or has_answer_to(others, one.question)
     }
   }
 
-  claim if succeeds and not_passed(farm.known, replies) == replies {
+  // Passes make no difference to the ranking.
+  claim if succeeds {
+    guide.for_farm(left_out(farm, others)) returns unpassed and every ranking: List<RankedCause> {
+      is_ranking(result, others, ranking) == is_ranking(unpassed, others, ranking)
+    }
+  }
+
+  claim if succeeds and others == replies {
     identical(result, guide.for_farm(left_out(farm, replies)))
   }
 
@@ -78,9 +84,14 @@ pub fn corrected(guide: Guide, farm: Background, replies: [Reply]) -> Guide fail
   passes = replies.size - answers.size
   if passes == 0 { return unread }
 
-  local = guide.for_farm(leaving_out(farm, answers)).with_questions_used(passes)
+  standing = guide.for_farm(leaving_out(farm, answers))
+  spec with_full_limit = standing
+  local = standing.with_questions_used(passes)
   proof passed_records_stand(unread.to_ask(), guide.policy.question_limit, farm, replies)
   proof passes_can_be_dropped(unread, local, farm.known, replies)
+  proof counting.same_conversations_are_valid(local, answers)
+  proof terms.no_estimate_is_missing(local, answers)
+  proof limit_is_ignored(local, with_full_limit, answers)
   local
 }
 

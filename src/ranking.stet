@@ -1,7 +1,7 @@
 // Puts the causes in order, and explains each by the replies and the known signs that favor it.
 
 import ./belief { Belief }
-import ./catalog { Reply }
+import ./catalog { Policy, Reply }
 import ./evidence { Evidence }
 import ./guide { Guide }
 import ./terms {
@@ -134,8 +134,24 @@ pub fn dont_know_changes_nothing(guide: Guide, replies: [Reply], question: Str) 
   claim result
 
   reply = Reply { question, answer: :dont_know }
-  longer = replies + [copy reply]
-  spec signs = counted(guide.known, replies)
+  (before, after) = (rank(guide, replies), rank(guide, replies + [copy reply]))
+  proof same_after_dont_know(guide, replies, reply, before, after)
+  proof_only(identical(after, before))
+}
+
+pub proof fn same_after_dont_know(
+  guide: Guide,
+  replies: [Reply],
+  reply: Reply,
+  before: [RankedCause],
+  after: [RankedCause],
+) {
+  require reply.answer == :dont_know
+  require is_ranking(guide, replies, before), is_ranking(guide, replies + [reply], after)
+
+  claim identical(after, before)
+
+  (signs, longer) = (counted(guide.known, replies), replies + [reply])
   prove counted(guide.known, longer) == signs + [reply]
   prove every at in 0..guide.causes.size {
     exact_weight(guide, signs + [reply], at) == exact_weight(guide, signs, at)
@@ -150,10 +166,8 @@ pub fn dont_know_changes_nothing(guide: Guide, replies: [Reply], question: Str) 
     same_evidence(guide, signs, reply, replies, at)
   }
 
-  (before, after) = (rank(guide, replies), rank(guide, longer))
   prove is_ranking(guide, replies, after)  // It would do for the shorter conversation too.
-  proof one_ranking_at_most(guide, replies, after, before)
-  proof_only(identical(after, before))
+  one_ranking_at_most(guide, replies, after, before)
 }
 
 proof fn dont_know_favors_nothing(guide: Guide, signs: [Reply], reply: Reply, cause: Int) {
@@ -187,7 +201,7 @@ proof fn same_evidence(guide: Guide, signs: [Reply], reply: Reply, among: [Reply
 }
 
 // `is_ranking` leaves nothing to choose.
-proof fn one_ranking_at_most(
+pub proof fn one_ranking_at_most(
   guide: Guide,
   replies: [Reply],
   one: [RankedCause],
@@ -208,4 +222,57 @@ proof fn one_ranking_at_most(
       exact_total(guide, signs),
     )
   }
+}
+
+spec fn differ_only_in_limit(guide: Guide, other: Guide) -> Bool {
+  guide.causes == other.causes
+    and guide.questions == other.questions
+    and guide.known == other.known
+    and guide.policy == Policy { ..other.policy, question_limit: guide.policy.question_limit }
+    and identical(guide.estimates, other.estimates)
+}
+
+// The question limit plays no part in the ranking.
+pub proof fn limit_is_ignored(guide: Guide, other: Guide, replies: [Reply]) {
+  require differ_only_in_limit(guide, other)
+
+  claim every ranking: List<RankedCause> {
+    is_ranking(guide, replies, ranking) == is_ranking(other, replies, ranking)
+  }
+
+  signs = counted(guide.known, replies)
+  same_weights(guide, other, signs)
+  prove every at in 0..guide.causes.size {
+    evidence_for(guide, signs, replies, at) == evidence_for(other, signs, replies, at)
+      and evidence_for(guide, signs, guide.known.signs, at)
+        == evidence_for(other, signs, guide.known.signs, at)
+  } by {
+    same_reasons(guide, other, signs, replies, at)
+    same_reasons(guide, other, signs, guide.known.signs, at)
+  }
+}
+
+proof fn same_weights(guide: Guide, other: Guide, signs: [Reply]) {
+  require differ_only_in_limit(guide, other)
+
+  claim every at in 0..guide.causes.size {
+    exact_weight(guide, signs, at) == exact_weight(other, signs, at)
+  }
+
+  claim exact_total(guide, signs) == exact_total(other, signs)
+
+  if signs.size > 0 { same_weights(guide, other, signs[..signs.size - 1]) }
+}
+
+proof fn same_reasons(guide: Guide, other: Guide, signs: [Reply], among: [Reply], cause: Int) {
+  require differ_only_in_limit(guide, other), 0 <= cause < guide.causes.size
+
+  claim evidence_for(guide, signs, among, cause) == evidence_for(other, signs, among, cause)
+
+  last = among.last() else return
+  same_reasons(guide, other, signs, among[..among.size - 1], cause)
+  place = signs.find(last) else return
+  needed = terms.lead_up(guide.questions, signs[..place], last.question)
+  same_weights(guide, other, needed)
+  same_weights(guide, other, needed + [last])
 }
