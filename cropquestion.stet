@@ -197,11 +197,15 @@ export fn assess_with(guide: Guide, farm: Background, replies: [Reply]) -> Asses
   }
 
   prove has_pass or answers == replies
-  prove is_any_read_back(farm.known, replies) or left_out(farm, replies) == farm
-  prove is_any_read_back(farm.known, replies)
-    or (answers == replies and left_out(farm, answers) == farm)
-  if not is_any_read_back(farm.known, replies) { return assess(guide.for_farm(farm), replies) }
-  assess(corrected(guide, farm, replies), without_passes(farm.known, replies))
+  if not is_any_read_back(farm.known, replies) {
+    prove left_out(farm, replies) == farm and left_out(farm, answers) == farm
+    return assess(guide.for_farm(farm), replies)
+  }
+
+  local = corrected(guide, farm, replies)
+  assessment = assess(local, without_passes(farm.known, replies))
+  prove is_ranking(local, answers, assessment.ranking)
+  assessment
 }
 
 // A "don't know" leaves the ranking exactly as it was, even if it's the reply to a known sign.

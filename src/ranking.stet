@@ -242,14 +242,6 @@ pub proof fn limit_is_ignored(guide: Guide, other: Guide, replies: [Reply]) {
 
   signs = counted(guide.known, replies)
   same_weights(guide, other, signs)
-  prove every at in 0..guide.causes.size {
-    evidence_for(guide, signs, replies, at) == evidence_for(other, signs, replies, at)
-      and evidence_for(guide, signs, guide.known.signs, at)
-        == evidence_for(other, signs, guide.known.signs, at)
-  } by {
-    same_reasons(guide, other, signs, replies, at)
-    same_reasons(guide, other, signs, guide.known.signs, at)
-  }
 }
 
 proof fn same_weights(guide: Guide, other: Guide, signs: [Reply]) {
@@ -262,17 +254,4 @@ proof fn same_weights(guide: Guide, other: Guide, signs: [Reply]) {
   claim exact_total(guide, signs) == exact_total(other, signs)
 
   if signs.size > 0 { same_weights(guide, other, signs[..signs.size - 1]) }
-}
-
-proof fn same_reasons(guide: Guide, other: Guide, signs: [Reply], among: [Reply], cause: Int) {
-  require differ_only_in_limit(guide, other), 0 <= cause < guide.causes.size
-
-  claim evidence_for(guide, signs, among, cause) == evidence_for(other, signs, among, cause)
-
-  last = among.last() else return
-  same_reasons(guide, other, signs, among[..among.size - 1], cause)
-  place = signs.find(last) else return
-  needed = terms.lead_up(guide.questions, signs[..place], last.question)
-  same_weights(guide, other, needed)
-  same_weights(guide, other, needed + [last])
 }

@@ -18,15 +18,11 @@ proof fn passes_can_be_dropped(unread: Guide, local: Guide, known: [Reply], repl
   prove passes_agreeing(known, replies) == agreeing + [if_agreeing(known, last)]
   one_more_is_valid(unread, agreeing, if_agreeing(known, last))
   passes_can_be_dropped(unread, local, known, earlier)
-  if is_pass(known, last) {
-    prove not_passed(known, replies) == answers
-    return
-  }
+  if is_pass(known, last) { return }
 
   prove not_passed(known, replies) == answers + [last]
   prove every reply in earlier { agreeing.has(if_agreeing(known, reply)) }
   stays_open(unread, agreeing, local, answers, last.question)
-  one_more_is_valid(local, answers, last)
 }
 
 spec fn keeps_just_the_passed(standing: [Reply], known: [Reply], replies: [Reply]) -> Bool {
@@ -53,14 +49,8 @@ proof fn passed_records_stand(
     replies,
   )
 
-  agreeing = passes_agreeing(farm.known, replies)
-  prove every at, reply in replies { agreeing[at].question == reply.question }
   prove every b in 0..replies.size {
     every a in 0..b { replies[a].question != replies[b].question }
-  }
-
-  prove every reply in replies {
-    is_pass(farm.known, reply) != has_answer_to(not_passed(farm.known, replies), reply.question)
   }
 }
 
@@ -69,8 +59,6 @@ proof fn one_more_is_valid(guide: Guide, replies: [Reply], next: Reply) {
     == (is_valid_conversation(guide, replies)
       and replies.size < guide.policy.question_limit
       and may_ask_next(guide, replies, next.question))
-
-  prove every at in 0..=replies.size { (replies + [next])[..at] == replies[..at] }
 }
 
 // A question stays open when some of the replies become known signs.
