@@ -99,11 +99,33 @@ fmt.Println(end.Step)                      // {spray 0.9}
 fmt.Println(end.Ranking[0].FavoredBy)      // [{holes yes}]
 fmt.Println(end.Ranking[0].FavoredByKnown) // [{droppings yes}]
 ```
-- A known sign is never asked, and doesn't count toward the question limit. It weighs as that reply would, but a follow-up **waits**, and changes no probability, until its prerequisite is met by a reply or by a known sign that counts. A known "don't know" only keeps its question from being asked.
+- A known sign is never the next question, and doesn't count toward the question limit. It weighs as that reply would, but a follow-up **waits**, and changes no probability, until its prerequisite is met by a reply or by a known sign that counts. A known "don't know" only keeps its question from being asked.
 - A local prior replaces that cause's prior. Other causes keep theirs, so use the catalog's scale.
-- An id that isn't in the catalog or is in the background twice, an answer that's none of the five, a reply to a known sign or a prior under 1 gives an `ErrConversation` that names it.
+- An id that isn't in the catalog or is in the background twice, an answer that's none of the five or a prior under 1 gives an `ErrConversation` that names it.
 
 **Don't put one fact in both a local prior and a known sign.** If you raised drought's prior because the rains failed, and also pass the low rainfall as a known sign, it counts twice, and the advice looks surer than it is. The library can't tell.
+
+## Let the farmer correct a record
+A known sign can be wrong, so you may read one back: "We have it that there are holes in the leaves. Are there?" Pass the answer as a reply, with the same background:
+```go
+records := crop.Background{Known: []crop.Reply{
+	{Question: "holes", Answer: crop.Yes},
+	{Question: "droppings", Answer: crop.Yes},
+}}
+
+corrected, err := guide.AssessWith(records, []crop.Reply{{Question: "holes", Answer: crop.No}})
+if err != nil {
+	log.Fatal(err)
+}
+fmt.Println(corrected.Step)                 // {mulch 0.9}
+fmt.Println(corrected.Ranking[0].FavoredBy) // [{holes no}]
+fmt.Println(corrected.Waiting)              // [{droppings yes}]
+```
+- The reply takes the sign's place, whether or not they agree, and the call is answered as if you'd left the sign out. So it counts toward the question limit, and follow-ups go by it. The background is still checked in full.
+- **"Don't know" corrects nothing,** since it never changes the ranking. It uses up a question, and the record goes on counting and opening its follow-ups. To drop the record, leave it out of the background.
+- Only you decide to read a record back. The library never asks for that, and doesn't put off stopping for it.
+
+**A correction has to come before its follow-ups,** including those that follow through other known signs, and after its own prerequisite is met. That goes for any reply to a record, even one that agrees or is "don't know". Otherwise the call gives an `ErrConversation` that names the reply that came too early.
 
 ## How it decides
 - **Ranking.** It applies Bayes' rule in exact whole numbers, taking signs as independent once the cause is known. "Probably" and "probably not" count for less than yes and no. An estimate of 0% or 100% lets one firm answer rule a cause out, so allow for farmers' mistakes in the estimates.
@@ -114,16 +136,17 @@ fmt.Println(end.Ranking[0].FavoredByKnown) // [{droppings yes}]
 
 With 30 causes and 60 questions, a call took under 2 ms in simulated conversations, and about 0.3 s on catalogs that use up the lookahead. With 200 causes and 500 questions, the slowest took 1.5 s if few causes shared an advice, but 11 s if there were only two to five pieces of advice. A `LookaheadLimit` of 100,000 cut one such call from 7 s to 1.2 s. That limit is what bounds the search, so don't set it to `math.MaxInt`. Without a bound its time can be exponential, and a chain of 10,000 questions took 1 GB.
 
-A call with a background makes its own copy of the guide. With 30 causes and 60 questions, such calls averaged under 0.5 ms, and the slowest took 0.14 s, with every follow-up known. The time grows with the square of the number of known signs: 1,000 took 5 ms, a chain of 10,000 took 0.5 s and 200 MB, and 40,000 without prerequisites took 3 s.
+A call with a background makes its own copy of the guide. With 30 causes and 60 questions, such calls averaged under 0.5 ms, and the slowest took 0.14 s, with every follow-up known. The time grows with the square of the number of known signs: 1,000 took 5 ms, a chain of 10,000 took 0.5 s and 200 MB, and 40,000 without prerequisites took 3 s. With replies to known signs, those calls took up to twice as long.
 
 ## What's proved
 These hold for every guide, background and conversation. They're about the Stet library, and stop where the Go package begins.
 - No question is repeated, asked before its prerequisite is met, or asked past the limit.
-- A known sign's question is never asked, and only replies count toward the limit.
-- A known sign counts exactly once if its prerequisite is met, and then weighs as that reply would. Otherwise it doesn't count, and is listed as waiting, in the order given. A known "don't know" does neither. In any other order, the same signs count and each cause has the same weight.
+- A known sign's question is never the next one. Every reply counts toward the limit, and nothing else does.
+- A reply to a known sign, other than "don't know", is answered as if that sign had been left out. So the two never count together, and the record is never shown as a reason or as waiting. After a "don't know", the call is answered as if that reply hadn't come and the limit were one lower.
+- A known sign that no reply has replaced counts exactly once if its prerequisite is met, and then weighs as that reply would. Otherwise it doesn't count, and is listed as waiting, in the order given. A known "don't know" does neither. In any other order, the same signs count and each cause has the same weight.
 - A call with local priors is answered from a guide that has those priors, and the catalog's for the other causes.
 - A farmer is never asked a question or given an advice whose id is empty.
-- A reply of "don't know" leaves the ranking exactly as it was: its causes, order, probabilities and reasons.
+- A reply of "don't know" leaves the ranking exactly as it was: its causes, order, probabilities and reasons. That includes one to a known sign.
 - Advice is only given with the required confidence, and a farmer is only referred if no advice has it. So without it at the limit, the farmer is referred. Advice with ample confidence is given at once.
 - A referral says that no cause fits just when none does. Otherwise it says that the limit was reached just when it was.
 - A question is only asked if some run of answers that begins with it could take an advice across the required confidence, or if the lookahead ran out. The run may owe that to its later answers, and it may pass through ample confidence, where a conversation would stop.
@@ -131,7 +154,7 @@ These hold for every guide, background and conversation. They're about the Stet 
 - Each probability and confidence is the fraction that Bayes' rule gives, as Stet's `big` library converts it to a float. That conversion is only tested.
 - A guide has an estimate for every question under every cause, and it's the one that was given when that pair was requested. No id is listed twice, and each prerequisite is a yes or a no.
 - Loading is refused for a bad field exactly when an id or an advice is empty, or a prior, an effort or a number of the policy is out of range. The refusal is about a field that really is wrong, with its true place and value. Putting that into words is only tested. No estimate is requested for a bad catalog or policy.
-- A conversation is refused exactly when it has an unknown or repeated question, a reply before its prerequisite or to a known sign, or too many replies. A background is refused exactly when it has an unknown or repeated question or cause, or a prior under 1. Which fault and id the error names is only tested.
+- A conversation is refused exactly when it has an unknown or repeated question, a reply before its prerequisite, or too many replies. A known sign that's read back meets no prerequisite before that reply. A background is refused exactly when it has an unknown or repeated question or cause, or a prior under 1, whatever the replies replace. Which fault and id the error names is only tested.
 - Assessing comes to an end, and no index, lookup or overflow can stop it. That leaves out running short of time, memory or stack, and `big` declining to convert a fraction from 0 to 1. It trusts some code in Stet's own libraries.
 
 **Two more are proved on a condition.** The lookahead skips the runs that a quick bound rules out (src/ceiling.stet). That bound works in floats, and is only tested. So long as it never rules out a run that's possible, then with any lookahead limit:
@@ -140,7 +163,7 @@ These hold for every guide, background and conversation. They're about the Stet 
 
 ## What's only tested
 - That bound, against every run in exact numbers. The tests include runs that land exactly on the required confidence, and causes that replies or waiting signs make too unlikely for a float.
-- Which of the worthwhile questions is chosen, including that a waiting sign's prerequisite comes first, and that the default lookahead doesn't run out on a small catalog. Whole conversations are compared with an exhaustive model, on random small catalogs, policies and backgrounds. The order of questions is also tested where almost no doubt is left.
+- Which of the worthwhile questions is chosen, including that a waiting sign's prerequisite comes first, and that the default lookahead doesn't run out on a small catalog. Whole conversations are compared with an exhaustive model, on random small catalogs, policies, backgrounds and corrections. The order of questions is also tested where almost no doubt is left.
 - Accepting a good catalog, refusing one that has no causes or an unknown or circular prerequisite, and the one line that passes a request on to the service's callback.
 - The wording of a refusal, and that it's the same each time. Random catalogs with blanks and numbers at the ends of their ranges are compared with a list of their faults.
 - The Go package and the demo, including calls from many goroutines. On 256 KB stacks, its tests try chains of 3,000 prerequisites or known signs, conversations of 2,000 replies, and the extremes of all the numbers together.
@@ -152,10 +175,11 @@ That ids are UTF-8. A failed check is an `ErrStopped` from that one call.
 | Path | What it has |
 |-|-|
 | cropquestion.stet | `assess`, `assess_with` and the main claims |
-| src/ | The catalog, the background and their checks, when known signs count, Bayes' rule, the ranking and its reasons, the choice of question and the lookahead |
+| src/ | The catalog, the background and their checks, when known signs count or are corrected, Bayes' rule, the ranking and its reasons, the choice of question and the lookahead |
 | src/terms.stet | What the claims' words mean |
 | src/counting.stet | Why each known sign counts just when it should |
-| src/runs.stet, src/proofs/ | Why the lookahead's shortcuts lose nothing |
+| src/runs.stet, src/proofs/lookahead.stet | Why the lookahead's shortcuts lose nothing |
+| src/proofs/corrections.stet | Why a "don't know" to a record leaves a valid conversation |
 | tests/model.tests | The exhaustive model |
 | hosts/go/ | The Go package and its tests, with the demo in cmd/maize |
 | test/hosts.sh | Builds the library and runs the Go tests |
