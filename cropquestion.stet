@@ -204,34 +204,39 @@ export fn assess_with(guide: Guide, farm: Background, replies: [Reply]) -> Asses
 
   local = corrected(guide, farm, replies)
   assessment = assess(local, without_passes(farm.known, replies))
-  prove is_ranking(local, answers, assessment.ranking)
+  spec unpassed = guide.for_farm(left_out(farm, answers))
+  proof ranking.limit_is_ignored(local, unpassed, answers, assessment.ranking)
   assessment
 }
 
 // A "don't know" leaves the ranking exactly as it was, even if it's the reply to a known sign.
-pub proof fn dont_know_corrects_nothing(guide: Guide, farm: Background, replies: [Reply]) {
-  require replies.last() is some(last) and last.answer == :dont_know
+pub fn dont_know_corrects_nothing(
+  guide: Guide,
+  farm: Background,
+  replies: [Reply],
+  question: Str,
+) -> ProofOnly<Bool> {
+  claim if succeeds { result }
 
-  spec earlier = replies[..replies.size - 1]
-
-  claim if assess_with(guide, farm, earlier) returns before
-      and assess_with(guide, farm, replies) returns after {
-    identical(after.ranking, before.ranking)
-  }
-
-  (reply, answers) = (replies[earlier.size], not_passed(farm.known, earlier))
-  prove not_passed(farm.known, replies)
+  reply = Reply { question, answer: :dont_know }
+  longer = replies + [copy reply]
+  spec answers = not_passed(farm.known, replies)
+  prove not_passed(farm.known, longer)
     == if is_pass(farm.known, reply) { answers } else { answers + [reply] }
-  prove left_out(farm, not_passed(farm.known, replies)) == left_out(farm, answers)
-  if assess_with(guide, farm, earlier) returns before
-      and assess_with(guide, farm, replies) returns after
-      and guide.for_farm(left_out(farm, answers)) returns local {
+  prove left_out(farm, not_passed(farm.known, longer)) == left_out(farm, answers)
+
+  (before, after) = (assess_with(guide, farm, replies), assess_with(guide, farm, longer))
+  spec local = guide.for_farm(left_out(farm, answers))
+  prove is_ranking(local, not_passed(farm.known, longer), after.ranking)
+  prove identical(after.ranking, before.ranking) by {
     if is_pass(farm.known, reply) {
       ranking.one_ranking_at_most(local, answers, after.ranking, before.ranking)
     } else {
       ranking.same_after_dont_know(local, answers, reply, before.ranking, after.ranking)
     }
   }
+
+  proof_only(identical(after.ranking, before.ranking))
 }
 
 fn waiting_signs(guide: Guide, replies: [Reply]) -> List<Reply> {

@@ -10,7 +10,7 @@ import ./catalog { Policy, Question, Reply }
 import ./conversation { BadConversation, check_replies, was_asked }
 import ./counting
 import ./guide { Guide }
-import ./ranking { RankedCause, is_ranking, limit_is_ignored }
+import ./ranking { differ_only_in_limit }
 import ./terms {
   counted, has_answer_to, if_agreeing, is_all_that_counts, is_pass, is_valid_conversation,
   keeps_the_rules, left_out, may_ask_next, not_passed, passes_agreeing,
@@ -60,11 +60,9 @@ pub fn corrected(guide: Guide, farm: Background, replies: [Reply]) -> Guide fail
     }
   }
 
-  // Passes make no difference to the ranking.
   claim if succeeds {
-    guide.for_farm(left_out(farm, others)) returns unpassed and every ranking: List<RankedCause> {
-      is_ranking(result, others, ranking) == is_ranking(unpassed, others, ranking)
-    }
+    guide.for_farm(left_out(farm, others)) returns unpassed
+      and differ_only_in_limit(result, unpassed)
   }
 
   claim if succeeds and others == replies {
@@ -84,14 +82,9 @@ pub fn corrected(guide: Guide, farm: Background, replies: [Reply]) -> Guide fail
   passes = replies.size - answers.size
   if passes == 0 { return unread }
 
-  standing = guide.for_farm(leaving_out(farm, answers))
-  spec with_full_limit = standing
-  local = standing.with_questions_used(passes)
+  local = guide.for_farm(leaving_out(farm, answers)).with_questions_used(passes)
   proof passed_records_stand(unread.to_ask(), guide.policy.question_limit, farm, replies)
   proof passes_can_be_dropped(unread, local, farm.known, replies)
-  proof counting.same_conversations_are_valid(local, answers)
-  proof terms.no_estimate_is_missing(local, answers)
-  proof limit_is_ignored(local, with_full_limit, answers)
   local
 }
 

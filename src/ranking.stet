@@ -224,7 +224,7 @@ pub proof fn one_ranking_at_most(
   }
 }
 
-spec fn differ_only_in_limit(guide: Guide, other: Guide) -> Bool {
+pub spec fn differ_only_in_limit(guide: Guide, other: Guide) -> Bool {
   guide.causes == other.causes
     and guide.questions == other.questions
     and guide.known == other.known
@@ -233,12 +233,15 @@ spec fn differ_only_in_limit(guide: Guide, other: Guide) -> Bool {
 }
 
 // The question limit plays no part in the ranking.
-pub proof fn limit_is_ignored(guide: Guide, other: Guide, replies: [Reply]) {
-  require differ_only_in_limit(guide, other)
+pub proof fn limit_is_ignored(
+  guide: Guide,
+  other: Guide,
+  replies: [Reply],
+  ranking: [RankedCause],
+) {
+  require differ_only_in_limit(guide, other), is_ranking(guide, replies, ranking)
 
-  claim every ranking: List<RankedCause> {
-    is_ranking(guide, replies, ranking) == is_ranking(other, replies, ranking)
-  }
+  claim is_ranking(other, replies, ranking)
 
   signs = counted(guide.known, replies)
   same_weights(guide, other, signs)
