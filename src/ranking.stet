@@ -243,8 +243,8 @@ pub proof fn limit_is_ignored(
 
   claim is_ranking(other, replies, ranking)
 
-  signs = counted(guide.known, replies)
-  same_weights(guide, other, signs)
+  // A ranking goes by weights, and all that those take from the policy is the hedge.
+  same_weights(guide, other, counted(guide.known, replies))
 }
 
 proof fn same_weights(guide: Guide, other: Guide, signs: [Reply]) {
