@@ -139,30 +139,45 @@ With 30 causes and 60 questions, a call took under 2 ms in simulated conversatio
 A call with a background makes its own copy of the guide. With 30 causes and 60 questions, such calls averaged under 0.5 ms, and the slowest took 0.14 s, with every follow-up known. The time grows with the square of the number of known signs: 1,000 took 5 ms, a chain of 10,000 took 0.5 s and 200 MB, and 40,000 without prerequisites took 3 s. With replies to known signs, those calls took up to twice as long.
 
 ## What's proved
-These hold for every guide, background and conversation. They're about the Stet library, and stop where the Go package begins.
-- No question is repeated, asked before its prerequisite is met, or asked past the limit.
-- A known sign's question is never the next one. Every reply counts toward the limit, and nothing else does.
-- A reply to a known sign, other than "don't know", is answered as if that sign had been left out. So the two never count together, and the record is never shown as a reason or as waiting. After a "don't know", the call is answered as if that reply hadn't come and the limit were one lower.
-- A known sign that no reply has replaced counts exactly once if its prerequisite is met, and then weighs as that reply would. Otherwise it doesn't count, and is listed as waiting, in the order given. A known "don't know" does neither. In any other order, the same signs count and each cause has the same weight.
-- A call with local priors is answered from a guide that has those priors, and the catalog's for the other causes.
-- A farmer is never asked a question or given an advice whose id is empty.
-- A reply of "don't know" leaves the ranking exactly as it was: its causes, order, probabilities and reasons. That includes one to a known sign.
-- Advice is only given with the required confidence, and a farmer is only referred if no advice has it. So without it at the limit, the farmer is referred. Advice with ample confidence is given at once.
-- A referral says that no cause fits just when none does. Otherwise it says that the limit was reached just when it was.
-- A question is only asked if some run of answers that begins with it could take an advice across the required confidence, or if the lookahead ran out. The run may owe that to its later answers, and it may pass through ample confidence, where a conversation would stop.
-- The ranking has each cause that's still possible, once, likeliest first, with ties in the catalog's order. Each has its own advice, and lists exactly those of the farmer's replies that would make it likelier, and apart from them, exactly those of the counting known signs, each in the order given. A follow-up is judged after just its chain of prerequisites, known or replied, and any other sign is judged alone.
-- Each probability and confidence is the fraction that Bayes' rule gives, as Stet's `big` library converts it to a float. That conversion is only tested.
-- A guide has an estimate for every question under every cause, and it's the one that was given when that pair was requested. No id is listed twice, and each prerequisite is a yes or a no.
-- Loading is refused for a bad field exactly when an id or an advice is empty, or a prior, an effort or a number of the policy is out of range. The refusal is about a field that really is wrong, with its true place and value. Putting that into words is only tested. No estimate is requested for a bad catalog or policy.
-- A conversation is refused exactly when it has an unknown or repeated question, a reply before its prerequisite, or too many replies. A known sign that's read back meets no prerequisite before that reply. A background is refused exactly when it has an unknown or repeated question or cause, or a prior under 1, whatever the replies replace. Which fault and id the error names is only tested.
-- Assessing comes to an end, and no index, lookup or overflow can stop it. That leaves out running short of time, memory or stack, and `big` declining to convert a fraction from 0 to 1. It trusts some code in Stet's own libraries.
+These hold for every guide, background and conversation. They're about the Stet library. The Go package around it, and the wording of every error, are only tested.
 
-**Two more are proved on a condition.** The lookahead skips the runs that a quick bound rules out (src/ceiling.stet). That bound works in floats, and is only tested. So long as it never rules out a run that's possible, then with any lookahead limit:
+**Questions**
+- No question is repeated, asked before its prerequisite is met, or asked past the limit. Every reply counts toward the limit, and nothing else does.
+- The next question is never a known sign's.
+- A question is only asked if some run of answers that begins with it could take an advice across the required confidence, or if the lookahead gave up. The question itself may still tell nothing, since the run's later answers may do all the work. That the lookahead doesn't give up too soon is only tested.
+
+**Advice and referrals**
+- Advice is only given with the required confidence, and a farmer is only referred if no advice has it. So if none has it at the limit, the farmer is referred.
+- Advice with ample confidence is given at once.
+- A referral says that no cause fits exactly when none does. Otherwise it says that the limit was reached exactly when it was.
+- A farmer is never asked a question or given an advice whose id is empty.
+
+**Stopping, on a condition.** The lookahead skips the runs that a quick bound rules out (src/ceiling.stet). That bound works in floats, and is only tested. So long as it never rules out a run that's possible, these hold with any lookahead limit:
 - A farmer isn't referred while some answers, within the question limit, could still lead to advice.
 - Unless its confidence is ample, advice isn't given while some such answers could still undo it.
 
+**The ranking**
+- It has each cause that's still possible, once and with its own advice. The likeliest is first, and ties keep the catalog's order.
+- Each probability and confidence is the fraction that Bayes' rule gives. Turning that fraction into a float is only tested.
+- Each cause lists exactly the replies that favor it and, separately, the known signs that count and favor it, both in the order given. "Reasons", above, says how a sign is judged.
+- A reply of "don't know", even to a known sign, leaves the causes, their order, their probabilities and their reasons exactly as they were.
+
+**Backgrounds and corrections**
+- A known sign that no reply has replaced counts exactly once if its prerequisite is met, and weighs as that reply would. Otherwise it doesn't count, and is listed as waiting, in the order given. A known "don't know" neither counts nor waits.
+- The order of the known signs doesn't change which of them count, or how likely any cause is.
+- A local prior replaces its cause's prior, and the other causes keep the catalog's.
+- A reply to a known sign, other than "don't know", is answered as if that sign had been left out. So the two never count together, and the record is never shown as a reason or as waiting.
+- A "don't know" to a known sign, if it comes in its turn, only uses up a question.
+
+**Loading and refusals**
+- A guide has an estimate for every question under every cause, and it's the one that was given for that pair. No id is listed twice, and each prerequisite is a yes or a no.
+- Loading is refused for a bad field exactly when an id or an advice is empty, or a prior, an effort or a number of the policy is out of range. The refusal has a field that really is wrong, with its true place and value. No estimate is requested for a catalog or a policy that's refused.
+- A conversation is refused exactly when it has an unknown or repeated question, a reply before its prerequisite is met, or too many replies. If a record is read back, its follow-ups have to come after that reply.
+- A background is refused exactly when it has an unknown or repeated question or cause, or a prior under 1. That includes the signs that replies replace. For a conversation or a background, which fault and id the error names is only tested.
+- Assessing always comes to an end, and no index, lookup or overflow can stop it. It may still be slow, or run out of memory or stack. The proof trusts some code in Stet's own libraries, such as turning a fraction into a float.
+
 ## What's only tested
-- That bound, against every run in exact numbers. The tests include runs that land exactly on the required confidence, and causes that replies or waiting signs make too unlikely for a float.
+- The lookahead's quick bound, against every run in exact numbers. The tests include runs that land exactly on the required confidence, and causes that replies or waiting signs make too unlikely for a float.
 - Which of the worthwhile questions is chosen, including that a waiting sign's prerequisite comes first, and that the default lookahead doesn't run out on a small catalog. Whole conversations are compared with an exhaustive model, on random small catalogs, policies, backgrounds and corrections. The order of questions is also tested where almost no doubt is left.
 - Accepting a good catalog, refusing one that has no causes or an unknown or circular prerequisite, and the one line that passes a request on to the service's callback.
 - The wording of a refusal, and that it's the same each time. Random catalogs with blanks and numbers at the ends of their ranges are compared with a list of their faults.
