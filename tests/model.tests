@@ -4,9 +4,11 @@
 import random
 import /cropquestion { Assessment, Step, assess, assess_with }
 import /src/background { Background, LocalPrior }
+import /src/belief { Belief }
 import /src/catalog { Answer, Cause, Policy, Reply, default_lookahead_limit }
 import /src/guide { Guide }
 import /src/helpers { Sign, cause, guide_of, said, sign }
+import /src/information { best_first }
 import /src/ranking { RankedCause }
 
 type World {
@@ -22,12 +24,12 @@ type World {
 fn pick(edit rng: random.Rng, choices: [Int]) -> Int { choices[rng.below(choices.size)] }
 
 // The numbers are few and round, so that ties and impossible answers are common.
-fn random_world(edit rng: random.Rng, follow_ups_in_three: Int = 1) -> World {
+fn random_world(edit rng: random.Rng, follow_ups_in_three: Int = 1, most_signs: Int = 5) -> World {
   causes = List.filled_by(2 + rng.below(3), at => {
     cause("c{at}", "advice{rng.below(4)}", 1 + rng.below(4))
   })
 
-  var signs = List.filled_by(1 + rng.below(5), at => {
+  var signs = List.filled_by(1 + rng.below(most_signs), at => {
     var needs: Reply? = none
     if at > 0 and rng.below(3) < follow_ups_in_three {
       needs = said("q{rng.below(at)}", if rng.below(2) == 0 { :yes } else { :no })
@@ -52,8 +54,8 @@ fn random_world(edit rng: random.Rng, follow_ups_in_three: Int = 1) -> World {
 }
 
 // Most of its questions are follow-ups, and most known answers are firm, so that chains form.
-fn random_farm(edit rng: random.Rng) -> World {
-  var world = random_world(edit rng, 2)
+fn random_farm(edit rng: random.Rng, most_signs: Int = 5) -> World {
+  var world = random_world(edit rng, 2, most_signs)
   answers: List<Answer> = [:yes, :yes, :yes, :no, :no, :no, :probably, :dont_know, :probably_not]
   for one in world.signs {
     if rng.below(5) >= 2 { continue }
@@ -204,7 +206,8 @@ fn World.doubt(self, replies: [Reply]) -> F64 {
   })
 }
 
-// The expected bits and effort of this question alone, and with each chain of its follow-ups.
+// The expected bits and effort of every plan for this question. A plan has at most one follow-up
+// for a yes and at most one for a no, each with a plan of its own.
 fn World.plans(self, facts: [Reply], id: Str, left: Int) -> List<(F64, F64)> {
   asked = @signs.first_where(one => one.question.id == id) else panic("the question exists")
   effort = F64(asked.question.effort)
@@ -212,19 +215,26 @@ fn World.plans(self, facts: [Reply], id: Str, left: Int) -> List<(F64, F64)> {
     @chance_of(facts, reply) * @doubt(facts + [reply])
   })
 
-  var plans: List<(F64, F64)> = [(bits, effort)]
-  for one in @signs {
-    needed = one.question.prerequisite else continue
-    if needed.question != id or left < 2 or @is_known(one.question.id) { continue }
+  on_no = @sequels(facts, said(id, :no), left - 1)
+  @sequels(facts, said(id, :yes), left - 1).flat_map(yes => {
+    on_no.map(no => (bits + yes.0 + no.0, effort + yes.1 + no.1))
+  })
+}
 
-    reach = @chance_of(facts, needed)
-    if reach == 0.0 { continue }
-    for (more_bits, more_effort) in @plans(facts + [needed], one.question.id, left - 1) {
-      plans.push((bits + reach * more_bits, effort + reach * more_effort))
+// What each way of going on after this reply adds to a plan. The first is to stop.
+fn World.sequels(self, facts: [Reply], reply: Reply, left: Int) -> List<(F64, F64)> {
+  var sequels: List<(F64, F64)> = [(0.0, 0.0)]
+  reach = @chance_of(facts, reply)
+  if left == 0 or reach == 0.0 { return sequels }
+
+  for one in @signs {
+    if one.question.prerequisite != reply or @is_known(one.question.id) { continue }
+    for (bits, effort) in @plans(facts + [reply], one.question.id, left) {
+      sequels.push((reach * bits, reach * effort))
     }
   }
 
-  plans
+  sequels
 }
 
 fn World.rate(self, replies: [Reply], id: Str) -> F64 {
@@ -345,6 +355,26 @@ test "every step with a background agrees with the model" (seed: u64) {
 test "every step agrees with the model when the service reads records back" (seed: u64) {
   var rng = random.new(seed)
   for _ in 0..40 { _ = play(random_farm(edit rng), edit rng, reads_back: true) }
+}
+
+// A conversation only shows the first question that's worth asking. This looks at them all, and
+// needs no lookahead, so its catalogs can be large enough for forks within forks.
+fn World.check_order(self) {
+  if @limit == 0 or @total(@facts([])) == 0 { return }
+
+  guide = @guide(default_lookahead_limit).for_farm(@farm)
+  ids = best_first(guide, [], Belief(guide, @facts([]))).map(question => question.id)
+  for at, id in ids {
+    expect not ids[at + 1..].any(later => @comes_before([], later, id))
+  }
+}
+
+test "the open questions are in the order of their best plans" (seed: u64) {
+  var rng = random.new(seed)
+  for _ in 0..20 {
+    random_world(edit rng, 2, most_signs: 24).check_order()
+    random_farm(edit rng, most_signs: 12).check_order()
+  }
 }
 
 test "any corrections are answered or refused as if their signs had been left out" (seed: u64) {
