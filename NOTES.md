@@ -19,6 +19,7 @@
 13. With no background, my answers and their speed are those of a library that has no backgrounds.
 14. My answer is never counted along with the record that it replaced, and that record is never shown as a reason or as waiting.
 15. With no reply to a known sign's question, my answers and their speed are those of a library that has no corrections.
+16. Of the questions worth asking, I get the one with the best plan, unless a waiting sign's prerequisite rightly comes first.
 
 ## Other rules
 - Stopping is strict: questions go on while some run of answers, within the limit, could change what the farmer is told, even if an advice has the required confidence already. The ample confidence is the way to stop sooner. If it equals the required confidence, the first advice to reach it is given.
@@ -28,7 +29,7 @@
 - The required confidence is over 50%, so that two conflicting pieces of advice can't both reach it.
 - The best question is passed over if no run of answers that begins with it could change the outcome.
 - Answers that no cause allows don't count as a way to change the outcome, though a farmer who gives them is referred.
-- A question gets credit for the follow-ups that it may open, if they fit in the limit. It gets none for a known follow-up, even a "don't know", or for what lies beyond one.
+- A plan gets no credit for a known follow-up, even a "don't know", or for what lies beyond one.
 - Among the questions worth asking, the direct prerequisites of waiting signs come first.
 - Questions that tie on information about the advice (to about 11 significant digits) go by information about the causes, and then by the catalog's order.
 - Causes that tie keep the catalog's order. A cause that's ruled out isn't listed.

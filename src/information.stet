@@ -4,6 +4,7 @@ import ./belief { Belief, likelihood }
 import ./catalog { Answer, Question, Reply, certain }
 import ./conversation { are_the_open, is_open }
 import ./guide { Guide }
+import ./plans { Link, Node, Totals, best_rate, has_parents_first }
 
 // The open questions, best first. What counts is information about the advice, since it doesn't
 // help a farmer to tell apart two causes that call for the same action. Information about the
@@ -23,8 +24,8 @@ pub fn best_first(guide: Guide, replies: [Reply], belief: Belief) -> List<Questi
   var rated = open.map(question => Rated {
     question,
     is_awaited: guide.known.waits_on(question.id),
-    about_advice: best_rate(guide, by_advice, probabilities, question, questions_left),
-    about_causes: best_rate(guide, by_cause, probabilities, question, questions_left),
+    about_advice: rate_of(guide, by_advice, probabilities, question, questions_left),
+    about_causes: rate_of(guide, by_cause, probabilities, question, questions_left),
   })
 
   rated.sort_by(one => (not one.is_awaited, -score(one.about_advice), -score(one.about_causes)))
@@ -68,26 +69,26 @@ fn advice_groups(guide: Guide) -> List<Size> {
   groups
 }
 
-// A question and a chain of its follow-ups, which is dropped as soon as a prerequisite isn't met.
-type Plan {
-  next: read Question,
-  // For each cause, the probability that it's the true one and that the chain gets this far.
+// A question that a plan has come to.
+type Reached {
+  question: read Question,
+  link: Link?,
+  // For each cause, the probability that it's the true one and that the plan gets this far.
   masses: List<F64>,
-  expected_bits: F64 = 0.0,
-  expected_effort: F64 = 0.0,
 }
 
-spec fn are_for(guide: Guide, plans: [Plan]) -> Bool {
-  every plan in plans {
-    guide.estimates.has(plan.next.id) and plan.masses.size == guide.causes.size
+spec fn are_for(guide: Guide, level: [Reached], node_count: Int) -> Bool {
+  every one in level {
+    guide.estimates.has(one.question.id)
+      and one.masses.size == guide.causes.size
+      and if one.link is some(link) { link.parent < node_count }
   }
 }
 
-// The most bits per effort of any plan that begins with this question. So a question that says
-// nothing itself, such as "Can you get to the field?", gets credit for those that it opens. A
-// plan ends before a known follow-up. It doesn't recurse, since a long chain would overflow the
-// caller's stack.
-fn best_rate(
+// The rate of this question's best plan. So a question that says nothing itself, such as "Can you
+// get to the field?", gets credit for those that it opens. A plan ends before a known follow-up.
+// This doesn't recurse, since a long chain would overflow the caller's stack.
+fn rate_of(
   guide: Guide,
   groups: [Size],
   probabilities: [F64],
@@ -99,33 +100,42 @@ fn best_rate(
 
   claim terminates
 
-  var best = 0.0, plans: List<Plan> = [Plan { next: first, masses: probabilities }]
+  var nodes = List<Node>()
+  var level: List<Reached> = [Reached { question: first, link: none, masses: probabilities }]
   for left_after in reverse 0..questions_left {
-    invariant are_for(guide, plans)
+    invariant has_parents_first(nodes) and are_for(guide, level, nodes.size)
 
-    var longer = List<Plan>()
-    for plan in plans {
-      yeses = masses_after(guide, plan.masses, plan.next, :yes)
-      noes = masses_after(guide, plan.masses, plan.next, :no)
-      expected_bits = plan.expected_bits + information(groups, yeses, noes)
-      expected_effort = plan.expected_effort + plan.masses.sum() * F64(plan.next.effort)
-      best = max(best, expected_bits / expected_effort)
+    var next_level = List<Reached>()
+    for one in level {
+      yeses = masses_after(guide, one.masses, one.question, :yes)
+      noes = masses_after(guide, one.masses, one.question, :no)
+      effort = one.masses.sum() * F64(one.question.effort)
+      parent = nodes.size
+      nodes.push(Node {
+        link: one.link,
+        own: Totals { bits: information(groups, yeses, noes), effort },
+      })
+
       if left_after == 0 { continue }
 
-      for follow_up in guide.questions {
-        needed = follow_up.prerequisite else continue
-        if needed.question != plan.next.id or guide.known.answers(follow_up.id) { continue }
+      for question in guide.questions {
+        needed = question.prerequisite else continue
+        if needed.question != one.question.id or guide.known.answers(question.id) { continue }
 
-        masses = if needed.answer == :yes { yeses } else { noes }
-        longer.push(Plan { next: follow_up, masses, expected_bits, expected_effort })
+        link = Link { parent, is_on_yes: needed.answer == :yes }
+        next_level.push(Reached {
+          question,
+          link,
+          masses: if link.is_on_yes { yeses } else { noes },
+        })
       }
     }
 
-    if longer.is_empty() { break }
-    plans = longer
+    if next_level.is_empty() { break }
+    level = next_level
   }
 
-  best
+  best_rate(nodes)
 }
 
 fn masses_after(guide: Guide, masses: [F64], question: Question, answer: Answer) -> List<F64> {
