@@ -94,3 +94,40 @@ func TestLoadRequestsEstimatesUntilOneFails(t *testing.T) {
 		t.Errorf("requested %v, want %v", requests, want)
 	}
 }
+
+// mostlyWorm has a question for each pair of estimates, which are for the worm and for drought.
+func mostlyWorm(pairs ...[2]Chance) setup {
+	s := wormOrDrought()
+	s.causes[0].Prior, s.policy.QuestionLimit = 5, 2
+	ids := []string{"holes", "dry"}[:len(pairs)]
+	s.questions = nil
+	for _, id := range ids {
+		s.questions = append(s.questions, Question{ID: id, Effort: 1})
+	}
+
+	s.estimates = func(question, cause string) (Chance, error) {
+		return pairs[slices.Index(ids, question)][slices.Index([]string{"worm", "drought"}, cause)], nil
+	}
+	return s
+}
+
+func TestBarePercentagesAreRefused(t *testing.T) {
+	for _, holes := range [][2]Chance{{90, 10}, {1 * Percent, 0}, {0, 0}} {
+		guide, err := mostlyWorm(holes).load()
+		expectError(t, err, ErrEstimate, "no estimate is over 1%")
+		expectError(t, err, ErrEstimate, "90% as 90 * Percent")
+		expectEqual(t, guide, (*Guide)(nil))
+	}
+
+	_, err := mostlyWorm([2]Chance{90, 10}, [2]Chance{20, -1}).load()
+	expectError(t, err, ErrEstimate, "for dry under drought")
+}
+
+func TestCatalogLoadsWithOneEstimateOverOnePercentOrWithNone(t *testing.T) {
+	spray := Advise{"spray", 5.0 / 6}
+	expectEqual(t, assess(t, mostlyWorm([2]Chance{101, 10}).mustLoad(t)).Step, spray)
+	expectEqual(t, assess(t, mostlyWorm().mustLoad(t)).Step, spray)
+
+	mixed := mostlyWorm([2]Chance{90, 10}, [2]Chance{20 * Percent, 80 * Percent})
+	expectEqual(t, assess(t, mixed.mustLoad(t)).Step, Ask{"dry"})
+}
