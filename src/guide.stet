@@ -30,6 +30,7 @@ pub type Guide {
   claim has_firm_prerequisites(@questions)
   claim has_no_blanks(@causes, @questions)
   claim is_in_range(@causes, @questions, @policy)
+  claim @questions.is_empty() or has_one_over_one_percent(@questions, @estimates)
   claim @known.is_arranged(@questions) and @known.leaves(@questions, @to_ask())
   claim await_firm_answers(@known.arrivals)
   claim every one in @known.arrivals {
@@ -37,6 +38,15 @@ pub type Guide {
   }
   claim has_distinct_ids(@to_ask()) and has_firm_prerequisites(@to_ask())
   claim every question in @to_ask() { @estimates.has(question.id) and question.id != "" }
+
+spec fn has_one_over_one_percent(
+  questions: [Question],
+  estimates: Map<Text, List<Chance>>,
+) -> Bool {
+  any question in questions {
+    estimates.get(question.id) is some(chances) and any chance in chances { chance > 100 }
+  }
+}
 
 // The questions that aren't known, each with the reply that opens it as its prerequisite.
 pub fn Guide.to_ask(self) -> [Question] {
