@@ -20,6 +20,7 @@
 14. My answer is never counted along with the record that it replaced, and that record is never shown as a reason or as waiting.
 15. With no reply to a known sign's question, my answers and their speed are those of a library that has no corrections.
 16. Of the questions worth asking, I get the one with the best plan, unless a waiting sign's prerequisite rightly comes first.
+17. I'm never advised from a catalog that has estimates, but none over 1%.
 
 ## Other rules
 - Stopping is strict: questions go on while some run of answers, within the limit, could change what the farmer is told, even if an advice has the required confidence already. The ample confidence is the way to stop sooner. If it equals the required confidence, the first advice to reach it is given.
@@ -37,7 +38,7 @@
 - Advice or a referral may come before any question.
 - An empty `ID` or `Advice`, or a number that's out of range, gives `ErrCatalog`, with no guide and no estimate requested. Only "" is empty, and nothing is trimmed.
 - That error has the field's name in Go, and the id of its cause or question, or the index from 0 if the id is empty. For a number, it has the value and what's allowed. A confidence is a percentage with no trailing zeros, and an `AmpleConfidence` that's too low names `RequiredConfidence` too.
-- If several things are wrong, the first is named, in this order: a prerequisite's answer that's none of the five, text that isn't UTF-8, the causes' fields, the questions' fields, the policy, having no causes, repeated ids, and other faults in prerequisites.
+- If several things are wrong, the first is named, in this order: a prerequisite's answer that's none of the five, text that isn't UTF-8, the causes' fields, the questions' fields, the policy, having no causes, repeated ids, other faults in prerequisites, an estimate that's missing or out of range, and having none over 1%.
 - Ids are compared byte for byte. A follow-up may be listed before its prerequisite.
 - A background is known signs and local priors, and lasts for one call. That call is answered as if the catalog had those priors, reasons included.
 - A known sign waits until its prerequisite is met, even if it no longer can be. A known "don't know" never waits. Waiting signs, and the known signs in favor of a cause, are listed in the order that they were given.

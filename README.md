@@ -76,6 +76,10 @@ A step is an `Ask`, an `Advise` or a `Refer`. Any number of goroutines can share
 cropquestion: bad catalog: the Advice of cause drought is empty
 cropquestion: bad catalog: RequiredConfidence is 0.8%, but must be over 50% and at most 100%
 ```
+Estimates that are written as 90 and 10, without `* crop.Percent`, mean 0.9% and 0.1%. So if a catalog has estimates and none is over 1%, `Load` gives an `ErrEstimate`. **A slip in only some of the estimates isn't caught.**
+```
+cropquestion: bad estimate: no estimate is over 1%; write 90% as 90 * Percent, not as 90
+```
 
 ## Start from what's known
 `AssessWith` also takes a background: signs that you have without asking, and local priors. Neither is remembered, so pass it on each call. With the guide above:

@@ -31,7 +31,7 @@ test "causes that share an advice add up, and exactly the needed confidence is e
 }
 
 test "there's no advice once every cause is ruled out" {
-  guide = guide_of(worm_or_drought, [sign("holes", [0, 0])])
+  guide = guide_of(worm_or_drought, [sign("holes", [0, 0]), sign("dry", [20, 80])])
   belief = Belief(guide, [said("holes", :yes)])
   expect belief.is_impossible() and belief.advice_at(guide, 5_001) is none
 }

@@ -53,10 +53,20 @@ pub fn Guide.to_ask(self) -> [Question] {
   if @left_to_ask is some(left) { left } else { @questions }
 }
 
-pub data BadEstimate { question: Text, cause: Text }
+const one_percent = 100
+
+pub type BadEstimate =
+  // The ids of its question and its cause.
+  | missing_or_out_of_range(Text, Text)
+  // They're almost surely bare percentages, and would leave the priors to decide the advice.
+  | none_over_one_percent
 
 export fn BadEstimate.message(self) -> Text {
-  "there's no estimate from 0% to 100% for {@question} under {@cause}"
+  match self {
+    :missing_or_out_of_range(question, cause) =>
+      "there's no estimate from 0% to 100% for {question} under {cause}"
+    :none_over_one_percent => "no estimate is over 1%; write 90% as 90 * Percent, not as 90"
+  }
 }
 
 // Checks the catalog, and then requests `estimate(question, cause)` once for each pair of ids. That
@@ -89,6 +99,15 @@ export fn Guide.load(
 
   claim if fails BadCatalog(_) { request never called }
 
+  // It only says that no estimate is over 1% if there are some, and all of them are from 0% to 1%.
+  claim if fails BadEstimate.none_over_one_percent {
+    not questions.is_empty() and every question in questions {
+      any chances: List<Chance> {
+        were_given(question.id, causes, chances) and every chance in chances { chance <= 100 }
+      }
+    }
+  }
+
   if first_bad_field(causes, questions, policy) is some(field) { fail BadCatalog.bad_field(field) }
   check_catalog(causes, questions)
 
@@ -96,6 +115,11 @@ export fn Guide.load(
   for question in questions {
     estimates[question.id] = request_all(question.id, causes, estimate)
   }
+
+  prove every question in questions { were_given(question.id, causes, estimates[question.id]) }
+  is_any_over =
+    questions.any(question => estimates[question.id].any(chance => chance > one_percent))
+  if not questions.is_empty() and not is_any_over { fail BadEstimate.none_over_one_percent }
 
   Guide { causes, questions, policy, estimates, known: Known {}, left_to_ask: none }
 }
@@ -136,7 +160,7 @@ fn request_all(question: Str, causes: [Cause], estimate: fn(Str, Str) -> Int?) -
   var chances = List<Chance>()
   for cause in causes {
     given = request(question, cause.id, estimate)
-    chances.push(as_chance(given) else fail BadEstimate { question, cause: cause.id })
+    chances.push(as_chance(given) else fail BadEstimate.missing_or_out_of_range(question, cause.id))
   }
 
   chances

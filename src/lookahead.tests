@@ -124,6 +124,12 @@ fn random_guide(edit rng: random.Rng, rest_follow: Bool = false) -> Guide {
   )
   rows = List.filled_by(5, _ => causes.map(_ => pick(edit rng, chances)))
   rest = pick(edit rng, [0, 1, 78, 82]) * if rest_follow { 3 } else { 1 }
+
+  // Such a catalog doesn't load.
+  if rows.first_items(4 + rest).all(row => row.all(chance => chance <= 100)) {
+    return random_guide(edit rng, rest_follow)
+  }
+
   questions = List.filled_by(4 + rest, at => Question {
     id: "{at}",
     prerequisite: if 0 < at < 4 and rng.below(3) == 0 {

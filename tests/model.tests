@@ -39,6 +39,11 @@ fn random_world(edit rng: random.Rng, follow_ups_in_three: Int = 1, most_signs: 
     sign("q{at}", percents, 1 + rng.below(3), needs)
   })
 
+  // Such a catalog doesn't load.
+  if signs.all(one => one.percents.all(percent => percent <= 1)) {
+    return random_world(edit rng, follow_ups_in_three, most_signs)
+  }
+
   rng.shuffle(edit signs)  // A follow-up may be listed before its prerequisite.
 
   required_percent = pick(edit rng, [51, 60, 75, 80, 100])

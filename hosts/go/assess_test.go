@@ -101,7 +101,8 @@ func TestIDsAreKeptByteForByte(t *testing.T) {
 
 func TestEarlyReferrals(t *testing.T) {
 	s := wormOrDrought()
-	s.estimates = always(0)
+	chances := map[string]Chance{"wilting": 50 * Percent, "holes": 0, "frass": 0}
+	s.estimates = func(question, _ string) (Chance, error) { return chances[question], nil }
 	guide := s.mustLoad(t)
 	expectEqual(t, assess(t, guide).Step, Refer{NothingWorthAsking})
 	expectEqual(t, assess(t, guide, Reply{"holes", Yes}), Assessment{Step: Refer{NoCauseFits}})

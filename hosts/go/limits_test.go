@@ -2,9 +2,11 @@ package cropquestion
 
 import (
 	"fmt"
+	"maps"
 	"math"
 	"math/big"
 	"math/rand/v2"
+	"slices"
 	"testing"
 )
 
@@ -109,6 +111,11 @@ func extremeSetup(random *rand.Rand) setup {
 		for _, cause := range s.causes {
 			chances[[2]string{question.ID, cause.ID}] = pick[Chance](random, 0, 1, 1, 9999, 9999, 10_000)
 		}
+	}
+
+	// Such a catalog doesn't load.
+	if len(chances) > 0 && slices.Max(slices.Collect(maps.Values(chances))) <= Percent {
+		return extremeSetup(random)
 	}
 
 	s.estimates = func(question, cause string) (Chance, error) { return chances[[2]string{question, cause}], nil }

@@ -22,7 +22,8 @@ type Guide struct {
 // that fails or panics, Load stops there and returns the error.
 //
 // An empty ID or Advice, or a number that's out of range in the catalog or the policy, gives an
-// [ErrCatalog] that says what to correct, before any estimate is requested.
+// [ErrCatalog] that says what to correct, before any estimate is requested. If there are estimates
+// and none is over 1%, as when 90 is written for 90 * Percent, it gives an [ErrEstimate].
 func Load(causes []Cause, questions []Question, policy Policy, estimates Estimates) (*Guide, error) {
 	heap := newHeap()
 	handle, err := load(heap, causes, questions, policy, estimates)
