@@ -28,5 +28,9 @@ check_service() {
 
 check_service
 go mod vendor
+
+# The copy has to be whole, including any file that only another platform or a later build reads.
+diff -r -x '*_test.go' -x cmd -x go.mod ../package vendor/cropquestion
+
 rm -r ../package
 check_service
