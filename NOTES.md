@@ -21,6 +21,7 @@
 15. With no reply to a known sign's question, my answers and their speed are those of a library that has no corrections.
 16. Of the questions worth asking, I get the one with the best plan, unless a waiting sign's prerequisite rightly comes first.
 17. I'm never advised from a catalog that has estimates, but none over 1%.
+18. My service builds and answers the same, whether or not it vendors its dependencies.
 
 ## Other rules
 - Stopping is strict: questions go on while some run of answers, within the limit, could change what the farmer is told, even if an advice has the required confidence already. The ample confidence is the way to stop sooner. If it equals the required confidence, the first advice to reach it is given.

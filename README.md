@@ -24,7 +24,7 @@ Pull the striga before it seeds, and plant legumes next season. (90.8% sure)
 The demo's numbers are made up. Don't advise farmers with them.
 
 ## Use it
-Build the library as above. Then add `require cropquestion v0.0.0` and `replace cropquestion => PATH/hosts/go` to your go.mod.
+Build the library as above. Then add `require cropquestion v0.0.0` and `replace cropquestion => PATH/hosts/go` to your go.mod. If you vendor your dependencies, run `go mod vendor` after each build of the library.
 
 ```go
 package main
@@ -203,3 +203,4 @@ That ids are UTF-8. A failed check is an `ErrStopped` from that one call.
 | tests/model.tests | The exhaustive model |
 | hosts/go/ | The Go package and its tests, with the demo in cmd/maize |
 | test/hosts.sh | Builds the library and runs the Go tests |
+| test/vendored.sh | Builds and runs the first program above, with and without vendoring |

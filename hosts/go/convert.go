@@ -6,17 +6,18 @@ package cropquestion
 import "C"
 
 import (
-	_ "embed"
+	"embed"
 	"fmt"
 	"runtime"
 	"slices"
 	"unsafe"
 )
 
-// Go's cache ignores an archive in LDFLAGS, so this is what makes it notice a new build.
+// Go's tools don't follow an #include or LDFLAGS. So this is what makes "go mod vendor" copy the
+// library, and the cache notice a new build. The linker leaves it out of the program.
 //
-//go:embed lib/libcropquestion.a
-var _ string
+//go:embed lib
+var _ embed.FS
 
 // A heap owns all that its calls return. The library points to it, so it's in C's memory.
 func newHeap() *C.cropquestion_Heap {
