@@ -61,3 +61,47 @@ test "two follow-ups to the same answer are never credited together" {
   policy = Policy { question_limit: 3, required_confidence: 9_000 }
   expect first_step(guide_of(worm_or_drought, signs, policy)) == :ask("moths")
 }
+
+const saw_roots = said("roots", :yes)
+const holes = sign("holes", [90, 10])
+const grubs = sign("grubs", [90, 10], needs: saw_roots)
+
+fn dig(percents: [Int] = [50, 50]) -> Sign { sign("dig", percents, 100) }
+fn roots(percents: [Int] = [50, 50]) -> Sign { sign("roots", percents, needs: said("dig", :yes)) }
+
+test "a waiting sign that tells nothing doesn't make the farmer dig" {
+  guide = maize([holes, dig(), roots()])
+  expect first_step(guide, [saw_roots]) == :ask("holes")
+
+  end = assess_with(guide, Background { known: [saw_roots] }, [said("holes", :yes)])
+  expect end.step == :advise(Advice { id: "spray", confidence: 0.9 }) and end.waiting == [saw_roots]
+}
+
+test "a waiting sign's prerequisite comes first if either of them tells something" {
+  expect first_step(maize([holes, dig(), roots([60, 40])]), [saw_roots]) == :ask("dig")
+  expect first_step(maize([holes, dig([60, 40]), roots()]), [saw_roots]) == :ask("dig")
+}
+
+test "a waiting sign's prerequisite comes first if the sign leads to a question or a telling sign" {
+  guide = maize([holes, dig(), roots(), grubs])
+  expect first_step(guide, [saw_roots]) == :ask("dig")
+  expect first_step(guide, [saw_roots, said("grubs", :yes)]) == :ask("dig")
+  expect first_step(guide, [saw_roots, said("grubs", :dont_know)]) == :ask("holes")
+  expect first_step(guide, [said("roots", each(:no, :probably))]) == :ask("holes")
+}
+
+test "a prerequisite doesn't come first for a question that it opens itself" {
+  larva = sign("larva", [90, 10], needs: said("dig", :yes))
+  expect first_step(maize([holes, dig(), roots(), larva]), [saw_roots]) == :ask("holes")
+}
+
+test "a prerequisite doesn't come first for an answer that would leave no cause" {
+  expect first_step(maize([holes, dig(), roots([0, 0]), grubs]), [saw_roots]) == :ask("holes")
+}
+
+test "a prerequisite comes first even if only an unsure answer tells something" {
+  // The waiting signs undo both a yes and a no.
+  cracks = sign("cracks", [60, 40], needs: said("dig", :no))
+  guide = maize([holes, dig([60, 40]), roots([40, 60]), cracks])
+  expect first_step(guide, [saw_roots, said("cracks", :yes)]) == :ask("dig")
+}
