@@ -251,8 +251,26 @@ fn World.is_awaited(self, replies: [Reply], id: Str) -> Bool {
   @waiting(replies).any(known => @opening(known.question).last()?.question == id)
 }
 
+// Whether the reply changes a probability, or brings in a sign that opens a question.
+fn World.gets_somewhere(self, replies: [Reply], reply: Reply) -> Bool {
+  longer = replies + [reply]
+  (before, after) = (@facts(replies), @facts(longer))
+  if @total(after) == 0 { return false }
+
+  for at in 0..@causes.size {
+    if @weight(at, after) * @total(before) != @weight(at, before) * @total(after) { return true }
+  }
+
+  brought = @counting(longer).filter(known => not before.has(known))
+  @may_ask(longer).any(id => @opening(id).last() is some(needed) and brought.has(needed))
+}
+
+fn World.comes_first(self, replies: [Reply], id: Str) -> Bool {
+  @is_awaited(replies, id) and Answer.all.any(answer => @gets_somewhere(replies, said(id, answer)))
+}
+
 fn World.comes_before(self, replies: [Reply], id: Str, other: Str) -> Bool {
-  if @is_awaited(replies, id) != @is_awaited(replies, other) { return @is_awaited(replies, id) }
+  if @comes_first(replies, id) != @comes_first(replies, other) { return @comes_first(replies, id) }
   not (@rate(replies, id) <= @rate(replies, other) + 1e-11)
 }
 
