@@ -32,7 +32,7 @@
 - The best question is passed over if no run of answers that begins with it could change the outcome.
 - Answers that no cause allows don't count as a way to change the outcome, though a farmer who gives them is referred.
 - A plan gets no credit for a known follow-up, even a "don't know", or for what lies beyond one.
-- Among the questions worth asking, the direct prerequisites of waiting signs come first.
+- Any of the five answers can make a waiting sign's prerequisite come first. A follow-up that the answer opens by itself can't. If several such prerequisites come first, they go by their plans.
 - Questions that tie on information about the advice (to about 11 significant digits) go by information about the causes, and then by the catalog's order.
 - Causes that tie keep the catalog's order. A cause that's ruled out isn't listed.
 - The ranking comes with every step, so a field officer can have it along with a referral.

@@ -136,7 +136,7 @@ fmt.Println(corrected.Waiting)              // [{droppings yes}]
 - **Confidence.** An advice's confidence is the total probability of the causes that call for it. It assumes that the true cause is in the catalog.
 - **Reasons.** A reply is listed for a cause if it makes that cause likelier when it's judged alone, or for a follow-up, after just its prerequisites. The farmer's other replies play no part. So among the causes that those have left, a listed reply may favor a rival more. Known signs that count are judged in the same way, and listed apart.
 - **The next question** is the one with the best plan, of those worth asking. A plan is the question, with at most one follow-up for a yes and at most one for a no, each with a plan of its own. Each path has to fit in the question limit. A plan's rate is its expected information about the advice over its expected effort. So two follow-ups to the same answer are never credited together, even if the farmer would be asked both.
-- **A waiting sign's direct prerequisite** comes before the others, if it's worth asking.
+- **A waiting sign's direct prerequisite** comes before the others if it's worth asking, and has an answer that would get somewhere. Either that answer, with the signs that it brings in, changes some cause's probability, or those signs open a question that could still be asked. An answer that would leave no cause doesn't count. Otherwise the prerequisite takes its ordinary place.
 - **Stopping.** It looks ahead as far as the question limit, and stops when no run of answers could change the advice, or turn a referral into advice. A run includes the waiting signs that it would bring in, and the questions that those open. `AmpleConfidence` stops it sooner, but the lookahead doesn't allow for that, so it may ask a question whose every answer ends in the same advice. If the lookahead reaches `LookaheadLimit` without an answer, it asks a question that may prove unnecessary.
 
 With 30 causes and 60 questions, a call took under 2 ms in simulated conversations, and about 0.3 s on catalogs that use up the lookahead. With 200 causes and 500 questions, the slowest took 1.5 s if few causes shared an advice, but 11 s if there were only two to five pieces of advice. A `LookaheadLimit` of 100,000 cut one such call from 7 s to 1.2 s. That limit is what bounds the search, so don't set it to `math.MaxInt`. Without a bound its time can be exponential, and a chain of 10,000 questions took 1 GB.

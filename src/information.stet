@@ -5,11 +5,12 @@ import ./catalog { Answer, Question, Reply, certain }
 import ./conversation { are_the_open, is_open }
 import ./guide { Guide }
 import ./plans { Link, Node, Totals, best_rate, has_parents_first }
+import ./waiting { comes_first }
 
 // The open questions, best first. What counts is information about the advice, since it doesn't
 // help a farmer to tell apart two causes that call for the same action. Information about the
 // causes breaks ties, because two signs may decide the advice together when neither says anything
-// alone. But any question that a known sign is waiting on comes before the others.
+// alone. But a question that a known sign is waiting on may come before the others.
 pub fn best_first(guide: Guide, replies: [Reply], belief: Belief) -> List<Question> {
   proved require belief.weights.size == guide.causes.size and belief.total_value() != 0
 
@@ -23,16 +24,16 @@ pub fn best_first(guide: Guide, replies: [Reply], belief: Belief) -> List<Questi
   open = guide.to_ask().filter(question => is_open(question, replies))
   var rated = open.map(question => Rated {
     question,
-    is_awaited: guide.known.waits_on(question.id),
+    comes_first: comes_first(guide, belief, question.id, questions_left),
     about_advice: rate_of(guide, by_advice, probabilities, question, questions_left),
     about_causes: rate_of(guide, by_cause, probabilities, question, questions_left),
   })
 
-  rated.sort_by(one => (not one.is_awaited, -score(one.about_advice), -score(one.about_causes)))
+  rated.sort_by(one => (not one.comes_first, -score(one.about_advice), -score(one.about_causes)))
   rated.map(one => one.question)
 }
 
-type Rated { question: read Question, is_awaited: Bool, about_advice: F64, about_causes: F64 }
+type Rated { question: read Question, comes_first: Bool, about_advice: F64, about_causes: F64 }
 
 // Rates tie if they agree to about 11 significant digits, so that float noise doesn't order them.
 fn score(rate: F64) -> F64 { rate.log2().round_to(11) }
