@@ -5,7 +5,7 @@ import /src/background { Background }
 import /src/belief { Advice }
 import /src/catalog { Policy, Reply }
 import /src/guide { Guide }
-import /src/helpers { Sign, guide_of, said, sign, usual_policy, worm_or_drought }
+import /src/helpers { Sign, cause, guide_of, said, sign, usual_policy, worm_or_drought }
 
 fn maize(signs: [Sign], question_limit: Int = 2) -> Guide {
   guide_of(worm_or_drought, signs, Policy { ..usual_policy, question_limit })
@@ -104,4 +104,25 @@ test "a prerequisite comes first even if only an unsure answer tells something" 
   cracks = sign("cracks", [60, 40], needs: said("dig", :no))
   guide = maize([holes, dig([60, 40]), roots([40, 60]), cracks])
   expect first_step(guide, [saw_roots, said("cracks", :yes)]) == :ask("dig")
+}
+
+test "of two questions that tie exactly, the one that's listed first is asked" {
+  causes = [cause("worm", "spray", 13), cause("drought", "mulch", 6)]
+  var signs: List<Sign> = [sign("holes", [45, 20]), sign("dry", [55, 80])]
+  if each(false, true) { signs.reverse() }
+  expect first_step(guide_of(causes, signs)) == :ask(signs[0].question.id)
+}
+
+test "an exact tie about the advice goes to the question that says more about the causes" {
+  causes = [
+    cause("worm", "spray", 3),
+    cause("borer", "spray", 3),
+    cause("drought", "mulch", 3),
+    cause("striga", "weed", 2),
+  ]
+
+  var signs: List<Sign> = [sign("holes", [95, 85, 45, 95]), sign("stunted", [90, 90, 45, 95])]
+  if each(false, true) { signs.reverse() }
+  policy = Policy { ..usual_policy, question_limit: 2 }
+  expect first_step(guide_of(causes, signs, policy)) == :ask("holes")
 }
