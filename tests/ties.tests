@@ -1,0 +1,82 @@
+// Builds questions that tie exactly, though their rates are worked out from different numbers. So
+// the right order is known without any floats.
+
+import random
+import /src/belief { Belief }
+import /src/catalog { Cause, Policy, Question, Reply, certain }
+import /src/guide { Guide }
+import /src/helpers { cause, said, usual_policy }
+import /src/information { best_first }
+
+// A question, and its estimates in hundredths of a percent.
+type Row { question: Question, chances: List<Int> }
+
+fn row(id: Str, chances: [Int], effort: Int = 1, needs: Reply? = none) -> Row {
+  Row { question: Question { id, effort, prerequisite: needs }, chances }
+}
+
+fn pick(edit rng: random.Rng, choices: [Int]) -> Int { choices[rng.below(choices.size)] }
+
+// Three ways to learn one sign for the same effort: as it is, with yes and no swapped, and on both
+// sides of a fork that says nothing.
+fn disguises(edit rng: random.Rng, id: Str, chances: [Int], effort: Int) -> List<Row> {
+  mirrored = chances.map(chance => certain - chance)
+  fork = "{id} fork"
+  [
+    row(id, chances, effort),
+    row("{id} mirrored", mirrored, effort),
+    row(fork, List.filled(chances.size, rng.below(certain + 1))),
+    row("{id} on yes", chances, effort - 1, said(fork, :yes)),
+    row("{id} on no", mirrored, effort - 1, said(fork, :no)),
+  ]
+}
+
+fn order(causes: [Cause], rows: [Row], replies: [Reply]) -> List<Text> {
+  policy = Policy { ..usual_policy, question_limit: replies.size + 2 }
+  guide = Guide.load(causes, rows.map(one => one.question), policy, (question, id) => {
+    (try rows.first_where(one => one.question.id == question)).chances[try id.to_int()]
+  })
+
+  best_first(guide, replies, Belief(guide, replies)).map(question => question.id)
+}
+
+fn check_ties(edit rng: random.Rng) {
+  // The first two causes are a pair, with one advice. No other is much likelier than they are.
+  (first, second) = (1 + rng.below(9), 1 + rng.below(9))
+  scale = pick(edit rng, [1, 1_000_003, 1_000_000_000_000_000_003])
+  var causes: List<Cause> = [cause("0", "0", first * scale), cause("1", "0", second * scale)]
+  for at in 2..3 + rng.below(4) {
+    causes.push(cause("{at}", "{rng.below(3)}", (1 + rng.below(9)) * pick(edit rng, [1, scale])))
+  }
+
+  // Signs that are very weak, or that only concern an unlikely cause, strain a float the most.
+  (common, range) = (1_000 + rng.below(8_001), pick(edit rng, [1, 10, 100, 1_000]))
+  even = List.filled_by(causes.size, at => {
+    if at < 2 or rng.below(3) == 0 { common } else { common - range + rng.below(2 * range + 1) }
+  })
+
+  // This says just as much about the advice, and also tells the pair apart.
+  var split = copy even
+  step = pick(edit rng, [1, 100])
+  split[0] += step * second
+  split[1] -= step * first
+
+  effort = pick(edit rng, [2, 3, 7, 10_000_000_000])
+  var rows =
+    disguises(edit rng, "1 split", split, effort) + disguises(edit rng, "2 even", even, effort)
+  rng.shuffle(edit rows)
+  open = rows.filter(one => one.question.prerequisite is none).map(one => one.question.id)
+
+  // Earlier answers may leave very little doubt about the advice.
+  chances =
+    List.filled_by(causes.size, at => if at < 2 { 9_900 } else { pick(edit rng, [100, 9_900]) })
+  earlier =
+    List.filled_by(pick(edit rng, [0, 0, 1, 3, 6, 20, 79, 120]), at => row("q{at}", chances))
+  replies = earlier.map(one => said(one.question.id, :yes))
+  expect order(causes, rows + earlier, replies) == open.sorted_by(id => id.bytes[0])
+}
+
+test "exact ties go by information about the causes, and then by the catalog's order" (seed: u64) {
+  var rng = random.new(seed)
+  for _ in 0..10 { check_ties(edit rng) }
+}
