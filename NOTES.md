@@ -19,7 +19,7 @@
 13. With no background, my answers and their speed are those of a library that has no backgrounds.
 14. My answer is never counted along with the record that it replaced, and that record is never shown as a reason or as waiting.
 15. With no reply to a known sign's question, my answers and their speed are those of a library that has no corrections.
-16. Of the questions worth asking, I get the one with the best plan, unless a waiting sign's prerequisite rightly comes first.
+16. Of the questions worth asking, I get the one with the best plan, unless a waiting sign's prerequisite rightly comes first. Exact ties always go in the stated order.
 17. I'm never advised from a catalog that has estimates, but none over 1%.
 18. My service builds and answers the same, whether or not it vendors its dependencies.
 
@@ -33,7 +33,8 @@
 - Answers that no cause allows don't count as a way to change the outcome, though a farmer who gives them is referred.
 - A plan gets no credit for a known follow-up, even a "don't know", or for what lies beyond one.
 - Any of the five answers can make a waiting sign's prerequisite come first. A follow-up that the answer opens by itself can't. If several such prerequisites come first, they go by their plans.
-- Questions that tie on information about the advice (to about 11 significant digits) go by information about the causes, and then by the catalog's order.
+- Rates tie if they agree to 12 significant digits, or are joined by others that do. A cause that's still possible, but at under about 1e-200, is rated as if it had that probability.
+- In a tie, a question's rate about the causes is that of its best plan for them, which needn't be its best plan for the advice.
 - Causes that tie keep the catalog's order. A cause that's ruled out isn't listed.
 - The ranking comes with every step, so a field officer can have it along with a referral.
 - Advice or a referral may come before any question.

@@ -136,6 +136,7 @@ fmt.Println(corrected.Waiting)              // [{droppings yes}]
 - **Confidence.** An advice's confidence is the total probability of the causes that call for it. It assumes that the true cause is in the catalog.
 - **Reasons.** A reply is listed for a cause if it makes that cause likelier when it's judged alone, or for a follow-up, after just its prerequisites. The farmer's other replies play no part. So among the causes that those have left, a listed reply may favor a rival more. Known signs that count are judged in the same way, and listed apart.
 - **The next question** is the one with the best plan, of those worth asking. A plan is the question, with at most one follow-up for a yes and at most one for a no, each with a plan of its own. Each path has to fit in the question limit. A plan's rate is its expected information about the advice over its expected effort. So two follow-ups to the same answer are never credited together, even if the farmer would be asked both.
+- **Ties** go by the best plan's rate about the causes, and then by the catalog's order. So list the question that you prefer first.
 - **A waiting sign's direct prerequisite** comes before the others if it's worth asking, and has an answer that would get somewhere. Either that answer, with the signs that it brings in, changes some cause's probability, or those signs open a question that could still be asked. An answer that would leave no cause doesn't count. Otherwise the prerequisite takes its ordinary place.
 - **Stopping.** It looks ahead as far as the question limit, and stops when no run of answers could change the advice, or turn a referral into advice. A run includes the waiting signs that it would bring in, and the questions that those open. `AmpleConfidence` stops it sooner, but the lookahead doesn't allow for that, so it may ask a question whose every answer ends in the same advice. If the lookahead reaches `LookaheadLimit` without an answer, it asks a question that may prove unnecessary.
 

@@ -104,6 +104,17 @@ pub fn Belief.times(self, other: Belief) -> Belief {
   Belief { weights: List.filled_by(@weights.size, at => @weights[at].mul(other.weights[at])) }
 }
 
+// Raises each cause that's still possible to at least this weight.
+pub fn Belief.with_least_weight(self, least: Integer) -> Belief {
+  claim result.weights.size == @weights.size and result.total_value() >= @total_value()
+
+  weights = @weights.map(weight => {
+    if weight.is_zero() or weight.compare(least) >= 0 { weight } else { least }
+  })
+
+  Belief { weights }
+}
+
 pub spec fn Belief.total_value(self) -> Int {
   range_list(0, @weights.size).sum(at => @weights[at].value())
 }

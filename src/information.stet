@@ -1,10 +1,11 @@
 // Orders the open questions by expected information for each unit of effort.
 
-import ./belief { Belief, likelihood }
-import ./catalog { Answer, Question, Reply, certain }
+import ./belief { Belief, likelihoods }
+import ./catalog { Answer, Question, Reply }
 import ./conversation { are_the_open, is_open }
 import ./guide { Guide }
-import ./plans { Link, Node, Totals, best_rate, has_parents_first }
+import ./outlook { Outlook, are_groups }
+import ./plans { Link, Node, best_rate, has_parents_first }
 import ./waiting { comes_first }
 
 // The open questions, best first. What counts is information about the advice, since it doesn't
@@ -16,42 +17,46 @@ pub fn best_first(guide: Guide, replies: [Reply], belief: Belief) -> List<Questi
 
   claim are_the_open(guide.to_ask(), replies, result)
 
-  probabilities = floored_probabilities(belief)
+  outlook = Frozen.of(Outlook(belief))
   questions_left = guide.policy.question_limit - replies.size
   by_advice = advice_groups(guide)
   by_cause = List.filled_by(guide.causes.size, at => Size(at))
 
   open = guide.to_ask().filter(question => is_open(question, replies))
-  var rated = open.map(question => Rated {
-    question,
-    comes_first: comes_first(guide, belief, question.id, questions_left),
-    about_advice: rate_of(guide, by_advice, probabilities, question, questions_left),
-    about_causes: rate_of(guide, by_cause, probabilities, question, questions_left),
+  rates = open.map(one => rates_of(guide, by_advice, by_cause, outlook, one, questions_left))
+  advice_tiers = tiers(rates.map(one => one.about_advice))
+  cause_tiers = tiers(rates.map(one => one.about_causes))
+  var rated = List.filled_by(open.size, at => Rated {
+    question: open[at],
+    comes_first: comes_first(guide, belief, open[at].id, questions_left),
+    advice_tier: advice_tiers[at],
+    cause_tier: cause_tiers[at],
   })
 
-  rated.sort_by(one => (not one.comes_first, -score(one.about_advice), -score(one.about_causes)))
+  rated.sort_by(one => (not one.comes_first, one.advice_tier, one.cause_tier))
   rated.map(one => one.question)
 }
 
-type Rated { question: read Question, comes_first: Bool, about_advice: F64, about_causes: F64 }
+type Rated { question: read Question, comes_first: Bool, advice_tier: Size, cause_tier: Size }
 
-// Rates tie if they agree to about 11 significant digits, so that float noise doesn't order them.
-fn score(rate: F64) -> F64 { rate.log2().round_to(11) }
+// Each rate's tier, where the highest rates have the lowest tier, and rates that tie share one. A
+// tier only ends at a gap, since rounding to a fixed grid would now and then split a tie.
+fn tiers(rates: [F64]) -> List<Size> {
+  claim result.size == rates.size
 
-// A cause that's still possible counts for at least this, so the questions about it keep a rate.
-const least_probability = 1e-200
+  highest_first = List.filled_by(rates.size, at => Size(at)).sorted_by(at => -rates[at])
+  var numbers = List.filled(rates.size, Size(0)), tier: Size = 0
+  for place, at in highest_first {
+    if place > 0 and not is_tie(rates[highest_first[place - 1]], rates[at]) { tier = place }
+    numbers[at] = tier
+  }
 
-fn floored_probabilities(belief: Belief) -> List<F64> {
-  proved require belief.total_value() != 0
-
-  probabilities = belief.probabilities()
-  List.filled_by(probabilities.size, at => {
-    if belief.weights[at].is_zero() { 0.0 } else { max(probabilities[at], least_probability) }
-  })
+  numbers
 }
 
-spec fn are_groups(groups: [Size]) -> Bool {
-  every group in groups { group < groups.size }
+// Rates tie if they agree to 12 significant digits, or differ by less than a float can hold well.
+fn is_tie(higher: F64, lower: F64) -> Bool {
+  higher - lower <= higher * 1e-12 + F64.smallest_normal()
 }
 
 // For each cause, a number that it shares with just the causes that have its advice.
@@ -70,65 +75,54 @@ fn advice_groups(guide: Guide) -> List<Size> {
   groups
 }
 
-// A question that a plan has come to.
-type Reached {
-  question: read Question,
-  link: Link?,
-  // For each cause, the probability that it's the true one and that the plan gets this far.
-  masses: List<F64>,
-}
+// The questions that a plan may go on with, after one answer.
+type Branch { questions: List<Question>, link: Link?, outlook: Frozen<Outlook> }
 
-spec fn are_for(guide: Guide, level: [Reached], node_count: Int) -> Bool {
-  every one in level {
-    guide.estimates.has(one.question.id)
-      and one.masses.size == guide.causes.size
-      and if one.link is some(link) { link.parent < node_count }
+spec fn are_for(guide: Guide, level: [Branch], node_count: Int) -> Bool {
+  every branch in level {
+    (every question in branch.questions { guide.estimates.has(question.id) })
+      and branch.outlook.masses.size == guide.causes.size
+      and if branch.link is some(link) { link.parent < node_count }
   }
 }
 
-// The rate of this question's best plan. So a question that says nothing itself, such as "Can you
-// get to the field?", gets credit for those that it opens. A plan ends before a known follow-up.
-// This doesn't recurse, since a long chain would overflow the caller's stack.
-fn rate_of(
+type Rates { about_advice: F64, about_causes: F64 }
+
+// The rates of this question's best plans. So a question that says nothing itself, such as "Can you
+// get to the field?", gets credit for those that it opens. This doesn't recurse, since a long chain
+// would overflow the caller's stack.
+fn rates_of(
   guide: Guide,
-  groups: [Size],
-  probabilities: [F64],
+  by_advice: [Size],
+  by_cause: [Size],
+  start: Frozen<Outlook>,
   first: Question,
   questions_left: Int,
-) -> F64 {
-  proved require guide.estimates.has(first.id) and are_groups(groups)
-  proved require groups.size == guide.causes.size and probabilities.size == guide.causes.size
+) -> Rates {
+  proved require guide.estimates.has(first.id) and start.masses.size == guide.causes.size
+  proved require are_groups(by_advice) and by_advice.size == guide.causes.size
+  proved require are_groups(by_cause) and by_cause.size == guide.causes.size
 
   claim terminates
 
-  var nodes = List<Node>()
-  var level: List<Reached> = [Reached { question: first, link: none, masses: probabilities }]
+  var for_advice = List<Node>(), for_causes = List<Node>()
+  var level: List<Branch> = [Branch { questions: [first], link: none, outlook: start }]
   for left_after in reverse 0..questions_left {
-    invariant has_parents_first(nodes) and are_for(guide, level, nodes.size)
+    invariant has_parents_first(for_advice) and has_parents_first(for_causes)
+    invariant for_causes.size == for_advice.size and are_for(guide, level, for_advice.size)
 
-    var next_level = List<Reached>()
-    for one in level {
-      yeses = masses_after(guide, one.masses, one.question, :yes)
-      noes = masses_after(guide, one.masses, one.question, :no)
-      effort = one.masses.sum() * F64(one.question.effort)
-      parent = nodes.size
-      nodes.push(Node {
-        link: one.link,
-        own: Totals { bits: information(groups, yeses, noes), effort },
-      })
+    var next_level = List<Branch>()
+    for branch in level {
+      (link, outlook) = (branch.link, branch.outlook.value)
+      for question in branch.questions {
+        if left_after > 0 {
+          next_level.append(branches_after(guide, outlook, question.id, for_advice.size))
+        }
 
-      if left_after == 0 { continue }
-
-      for question in guide.questions {
-        needed = question.prerequisite else continue
-        if needed.question != one.question.id or guide.known.answers(question.id) { continue }
-
-        link = Link { parent, is_on_yes: needed.answer == :yes }
-        next_level.push(Reached {
-          question,
-          link,
-          masses: if link.is_on_yes { yeses } else { noes },
-        })
+        chances = guide.estimates[question.id]
+        effort = outlook.masses.sum() * F64(question.effort)
+        for_advice.push(Node { link, bits: outlook.information(by_advice, chances), effort })
+        for_causes.push(Node { link, bits: outlook.information(by_cause, chances), effort })
       }
     }
 
@@ -136,49 +130,30 @@ fn rate_of(
     level = next_level
   }
 
-  best_rate(nodes)
+  Rates { about_advice: best_rate(for_advice), about_causes: best_rate(for_causes) }
 }
 
-fn masses_after(guide: Guide, masses: [F64], question: Question, answer: Answer) -> List<F64> {
-  proved require guide.estimates.has(question.id) and masses.size == guide.causes.size
+// A branch for each answer that has follow-ups. A plan ends before one that's known.
+fn branches_after(guide: Guide, outlook: Outlook, question: Str, parent: Size) -> List<Branch> {
+  proved require guide.estimates.has(question) and outlook.masses.size == guide.causes.size
 
-  chances = guide.estimates[question.id]
-  List.filled_by(masses.size, at => {
-    masses[at] * F64(likelihood(answer, chances[at], guide.policy.hedge_confidence)) / F64(certain)
+  claim are_for(guide, result, parent + 1)
+
+  follow_ups = guide.questions.filter(one => {
+    one.prerequisite is some(needed)
+      and needed.question == question
+      and not guide.known.answers(one.id)
   })
-}
 
-// The mutual information between the answer and the group, in bits, times the total mass.
-fn information(groups: [Size], yeses: [F64], noes: [F64]) -> F64 {
-  proved require are_groups(groups) and yeses.size == groups.size and noes.size == groups.size
+  var branches = List<Branch>()
+  for answer in [Answer.yes, Answer.no] {
+    questions = follow_ups.filter(one => one.prerequisite?.answer == answer)
+    if questions.is_empty() { continue }
 
-  var group_yeses = List.filled(groups.size, 0.0), group_noes = List.filled(groups.size, 0.0)
-  for at, group in groups {
-    group_yeses[group] += yeses[at]
-    group_noes[group] += noes[at]
+    after = outlook.after(likelihoods(guide, Reply { question, answer }))
+    link = Link { parent, is_on_yes: answer == :yes }
+    branches.push(Branch { questions, link, outlook: Frozen.of(after) })
   }
 
-  (all_yeses, all_noes) = (yeses.sum(), noes.sum())
-  total = all_yeses + all_noes
-  var bits = 0.0
-  for group in 0..groups.size {
-    mass = group_yeses[group] + group_noes[group]
-    if mass == 0.0 { continue }
-
-    bits += mass * divergence(group_yeses[group] / mass, all_yeses / total)
-    bits += mass * divergence(group_noes[group] / mass, all_noes / total)
-  }
-
-  bits
-}
-
-const float_noise = 1e-12
-
-// How far an answer's chance in one group is from its chance overall, as a term of the
-// Kullback-Leibler divergence. The `ratio - 1` parts add up to 0 over both answers. They keep every
-// term from being negative, so a tiny sum isn't lost between large terms that cancel.
-fn divergence(in_group: F64, overall: F64) -> F64 {
-  ratio = max(in_group, F64.smallest_normal()) / max(overall, F64.smallest_normal())
-  if (ratio - 1.0).abs() < float_noise { return 0.0 }
-  (overall * ratio * ratio.ln() - overall * (ratio - 1.0)) / 2.0.ln()
+  branches
 }

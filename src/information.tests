@@ -6,12 +6,6 @@ fn order(guide: Guide, replies: [Reply] = []) -> List<Text> {
   best_first(guide, replies, Belief(guide, replies)).map(question => question.id)
 }
 
-test "information is measured in bits" {
-  expect information([0, 1], [0.5, 0.0], [0.0, 0.5]) == 1.0
-  expect information([0, 0], [0.5, 0.0], [0.0, 0.5]) == 0.0
-  expect information([0, 1], [0.45, 0.05], [0.05, 0.45]).is_near(0.531004406, 1e-9)
-}
-
 test "at equal effort, the more telling question is first, and ties keep the catalog's order" {
   signs = [sign("weak", [60, 40]), sign("strong", [90, 10]), sign("mirror", [10, 90])]
   expect order(guide_of(worm_or_drought, signs)) == ["strong", "mirror", "weak"]

@@ -1,12 +1,10 @@
 // Finds the rate of a question's best plan. A plan is the question, with at most one follow-up for
 // a yes and at most one for a no, each with a plan of its own.
 
-// Expected information and effort, which allow for how likely each question is to be reached.
-pub data Totals { bits: F64 = 0.0, effort: F64 = 0.0 }
+// A question that a plan may include. Its bits and effort allow for how likely it is to be reached.
+pub data Node { link: Link?, bits: F64, effort: F64 }
 
-// A question that a plan may include. Its parent is a position in the same list, where the plan's
-// first question is at 0, and has no link.
-pub data Node { link: Link?, own: Totals }
+// A parent is a position in the list of nodes. The plan's first question is at 0, and has no link.
 pub data Link { parent: Size, is_on_yes: Bool }
 
 pub spec fn has_parents_first(nodes: [Node]) -> Bool {
@@ -35,6 +33,8 @@ pub fn best_rate(nodes: [Node]) -> F64 {
   }
 }
 
+type Totals { bits: F64 = 0.0, effort: F64 = 0.0 }
+
 // The bits that are left after paying for the effort at this rate.
 fn Totals.surplus(self, rate: F64) -> F64 { @bits - rate * @effort }
 
@@ -49,7 +49,7 @@ fn most_surplus(nodes: [Node], rate: F64) -> Totals {
   var on_yes = List.filled(nodes.size, Totals {}), on_no = List.filled(nodes.size, Totals {})
   var plan = Totals {}
   for at, node in reverse nodes {
-    plan = node.own.plus(on_yes[at].plus(on_no[at]))
+    plan = Totals { bits: node.bits, effort: node.effort }.plus(on_yes[at].plus(on_no[at]))
     link = node.link else continue
     edit side = if link.is_on_yes { on_yes[link.parent] } else { on_no[link.parent] }
     if plan.surplus(rate) > side.surplus(rate) { side = plan }

@@ -3,7 +3,7 @@ import random
 fn pick(edit rng: random.Rng, choices: [F64]) -> F64 { choices[rng.below(choices.size)] }
 
 fn every_plan(nodes: [Node], first: Size) -> List<Totals> {
-  var plans: List<Totals> = [nodes[first].own]
+  var plans: List<Totals> = [Totals { bits: nodes[first].bits, effort: nodes[first].effort }]
   for is_on_yes in [true, false] {
     var sequels: List<Totals> = [Totals {}]
     for at, node in nodes {
@@ -25,10 +25,8 @@ test "the best rate is that of the best plan, however unequal the efforts are" (
       } else {
         none
       },
-      own: Totals {
-        bits: rng.float() * pick(edit rng, [0.0, 1e-17, 1e-3, 1.0]),
-        effort: (1.0 + rng.float()) * pick(edit rng, [1.0, 1.0, 10.0, 1e18]),
-      },
+      bits: rng.float() * pick(edit rng, [0.0, 1e-17, 1e-3, 1.0]),
+      effort: (1.0 + rng.float()) * pick(edit rng, [1.0, 1.0, 10.0, 1e18]),
     })
 
     best = every_plan(nodes, 0).map(plan => plan.bits / plan.effort).max() else panic("no plan")
