@@ -4,21 +4,29 @@ import ./belief { Belief }
 import ./catalog { Answer, Reply }
 import ./guide { Guide }
 
-// It does if some answer, with the signs that it brings in, would change a probability, or if those
-// signs would open a question. An answer that would leave no cause doesn't count.
 pub fn comes_first(guide: Guide, belief: Belief, question: Str, questions_left: Int) -> Bool {
   proved require guide.estimates.has(question) and belief.weights.size == guide.causes.size
 
-  guide.known.waits_on(question) and Answer.all.any(answer => {
-    reply = Reply { question, answer }
-    brought = guide.known.brought_by(reply)
-    factors = Belief.without_priors(guide, [copy reply] + brought)
-    if is_changed_by(belief, factors) { return true }
+  if not guide.known.waits_on(question) { return false }
 
-    questions_left > 1
-      and open_a_question(guide, brought)
-      and not belief.times(factors).is_impossible()
-  })
+  for answer in Answer.all {
+    if gets_somewhere(guide, belief, Reply { question, answer }, questions_left) { return true }
+  }
+
+  false
+}
+
+// Whether the reply, with the signs that it brings in, would change a probability, or those signs
+// would open a question. A reply that would leave no cause does neither.
+fn gets_somewhere(guide: Guide, belief: Belief, reply: Reply, questions_left: Int) -> Bool {
+  proved require guide.estimates.has(reply.question) and belief.weights.size == guide.causes.size
+
+  brought = guide.known.brought_by(reply)
+  factors = Belief.without_priors(guide, [copy reply] + brought)
+  if is_changed_by(belief, factors) { return true }
+  if belief.times(factors).is_impossible() { return false }
+
+  questions_left > 1 and open_a_question(guide, brought)
 }
 
 // Probabilities change just when two causes that are still possible have different factors.
