@@ -1,8 +1,5 @@
 # Notes
 
-## Open questions for the owner
-- **Should "don't know" to a record that's read back drop that record?** The ticket on corrections lets any reply take the record's place. But dropping it would change the ranking, which SPEC.md and rule 3 forbid, and the ticket doesn't name that rule. So the reply is accepted and uses up a question, and the record stands: it still counts, may be shown as a reason, and opens its follow-ups. A service that wants it dropped can leave it out of the background.
-
 ## Rules that must always hold
 1. I'm never asked the same question twice.
 2. I'm never asked a question before its prerequisite is met, by a reply or by a known sign that counts.

@@ -69,7 +69,7 @@ func main() {
 	fmt.Println(assessment.Ranking[0])   // {armyworm spray 0.9 [{holes yes}]}
 }
 ```
-A step is an `Ask`, an `Advise` or a `Refer`. Any number of goroutines can share a guide. `Load` requests every estimate once, so load a new guide when they change. [hosts/go/cropquestion.go](hosts/go/cropquestion.go) describes each type, option and error.
+A step is an `Ask`, an `Advise` or a `Refer`. Any number of goroutines can share a guide. `Load` requests every estimate once, so load a new guide when they change. A conversation that's under way must keep the guide that it began with, since a new one may refuse its replies. [hosts/go/cropquestion.go](hosts/go/cropquestion.go) describes each type, option and error.
 
 `Load` refuses an empty `ID` or `Advice`, or a number of the catalog or the policy that's out of range, with an `ErrCatalog` that says what to correct:
 ```
@@ -140,9 +140,16 @@ fmt.Println(corrected.Waiting)              // [{droppings yes}]
 - **A waiting sign's direct prerequisite** comes before the others if it's worth asking, and has an answer that would get somewhere. Either that answer, with the signs that it brings in, changes some cause's probability, or those signs open a question that could still be asked. An answer that would leave no cause doesn't count. Otherwise the prerequisite takes its ordinary place.
 - **Stopping.** It looks ahead as far as the question limit, and stops when no run of answers could change the advice, or turn a referral into advice. A run includes the waiting signs that it would bring in, and the questions that those open. `AmpleConfidence` stops it sooner, but the lookahead doesn't allow for that, so it may ask a question whose every answer ends in the same advice. If the lookahead reaches `LookaheadLimit` without an answer, it asks a question that may prove unnecessary.
 
-With 30 causes and 60 questions, a call took under 2 ms in simulated conversations, and about 0.3 s on catalogs that use up the lookahead. With 200 causes and 500 questions, the slowest took 1.5 s if few causes shared an advice, but 11 s if there were only two to five pieces of advice. A `LookaheadLimit` of 100,000 cut one such call from 7 s to 1.2 s. That limit is what bounds the search, so don't set it to `math.MaxInt`. Without a bound its time can be exponential, and a chain of 10,000 questions took 1 GB.
+## What to watch for
+- A cheap last question may end in a referral that a costly one would have avoided.
+- Priors, or records that the farmer hasn't confirmed, can bring advice by themselves, even to a farmer who says "don't know" to everything.
+- The default lookahead can run out with 30 causes and 60 questions, and the service isn't told.
+- Advice that differs by a stray space is different advice, so "spray" and "spray " don't add up.
 
-A call with a background makes its own copy of the guide. With 30 causes and 60 questions, such calls averaged under 0.5 ms, and the slowest took 0.14 s, with every follow-up known. The time grows with the square of the number of known signs: 1,000 took 5 ms, a chain of 10,000 took 0.5 s and 200 MB, and 40,000 without prerequisites took 3 s. With replies to known signs, those calls took up to twice as long.
+## Speed
+With 30 causes and 60 questions, a call took under 2 ms in simulated conversations, but 0.3 s to 0.7 s on catalogs that use up the lookahead, with question limits up to 20. With no question limit it took 10 s, or 20 s with 100 causes and 200 questions. With 200 causes and 500 questions, the slowest took 1.5 s if few causes shared an advice, but 11 s if there were only two to five pieces of advice. A `LookaheadLimit` of 100,000 cut one such call from 7 s to 1.2 s. That limit is what bounds the search, so don't set it to `math.MaxInt`. Without a bound its time can be exponential, and a chain of 10,000 questions took 1 GB.
+
+A call with a background makes its own copy of the guide. With 30 causes and 60 questions, such calls averaged under 0.5 ms, and the slowest took 0.5 s, with many signs known. With 200 causes and 500 questions it took 10 s. The time grows with the square of the number of known signs: 1,000 took 5 ms, a chain of 10,000 took 0.5 s and 200 MB, and 40,000 without prerequisites took 3 s. With replies to known signs, those calls took up to twice as long.
 
 ## What's proved
 These hold for every guide, background and conversation. They're about the Stet library. The Go package around it, and the wording of every error, are only tested.
@@ -177,6 +184,7 @@ These hold for every guide, background and conversation. They're about the Stet 
 
 **Loading and refusals**
 - A guide has an estimate for every question under every cause, and it's the one that was given for that pair. No id is listed twice, and each prerequisite is a yes or a no.
+- There's no guide, and so no advice, from a catalog that has estimates but none over 1%. Loading only says that none is over 1% if there are estimates, and they're all from 0% to 1%.
 - Loading is refused for a bad field exactly when an id or an advice is empty, or a prior, an effort or a number of the policy is out of range. The refusal has a field that really is wrong, with its true place and value. No estimate is requested for a catalog or a policy that's refused.
 - A conversation is refused exactly when it has an unknown or repeated question, a reply before its prerequisite is met, or too many replies. If a record is read back, its follow-ups have to come after that reply.
 - A background is refused exactly when it has an unknown or repeated question or cause, or a prior under 1. That includes the signs that replies replace. For a conversation or a background, which fault and id the error names is only tested.
@@ -184,10 +192,11 @@ These hold for every guide, background and conversation. They're about the Stet 
 
 ## What's only tested
 - The lookahead's quick bound, against every run in exact numbers. The tests include runs that land exactly on the required confidence, and causes that replies or waiting signs make too unlikely for a float.
-- Which of the worthwhile questions is chosen, including that a waiting sign's prerequisite comes first, and that the default lookahead doesn't run out on a small catalog. Whole conversations are compared with an exhaustive model, on random small catalogs, policies, backgrounds and corrections. The order of questions is also tested where almost no doubt is left.
+- Which of the worthwhile questions is chosen, including its best plan and when a waiting sign's prerequisite comes first, and that the default lookahead doesn't run out on a small catalog. Whole conversations are compared with an exhaustive model, on random small catalogs, policies, backgrounds and corrections. The order of questions is also tested on larger catalogs, and where almost no doubt is left.
+- That exact ties go in the stated order, on random catalogs that are built to tie. Rates are floats, and NOTES.md gives their limits.
 - Accepting a good catalog, refusing one that has no causes or an unknown or circular prerequisite, and the one line that passes a request on to the service's callback.
 - The wording of a refusal, and that it's the same each time. Random catalogs with blanks and numbers at the ends of their ranges are compared with a list of their faults.
-- The Go package and the demo, including calls from many goroutines. On 256 KB stacks, its tests try chains of 3,000 prerequisites or known signs, conversations of 2,000 replies, and the extremes of all the numbers together.
+- The Go package and the demo, including calls from many goroutines, and a service that vendors the package. On 256 KB stacks, its tests try chains of 3,000 prerequisites or known signs, conversations of 2,000 replies, and the extremes of all the numbers together.
 
 ## What's checked at run time
 That ids are UTF-8. A failed check is an `ErrStopped` from that one call.
@@ -202,6 +211,7 @@ That ids are UTF-8. A failed check is an `ErrStopped` from that one call.
 | src/runs.stet, src/proofs/lookahead.stet | Why the lookahead's shortcuts lose nothing |
 | src/proofs/corrections.stet | Why a "don't know" to a record leaves a valid conversation |
 | tests/model.tests | The exhaustive model |
+| tests/ties.tests | Catalogs that are built to tie |
 | hosts/go/ | The Go package and its tests, with the demo in cmd/maize |
 | test/hosts.sh | Builds the library and runs the Go tests |
 | test/vendored.sh | Builds and runs the first program above, with and without vendoring |
