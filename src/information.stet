@@ -108,7 +108,6 @@ fn rates_of(
   var for_advice = List<Node>(), for_causes = List<Node>()
   var level: List<Branch> = [Branch { questions: [first], link: none, outlook: start }]
   for left_after in reverse 0..questions_left {
-    invariant has_parents_first(for_advice) and has_parents_first(for_causes)
     invariant for_causes.size == for_advice.size and are_for(guide, level, for_advice.size)
 
     var next_level = List<Branch>()

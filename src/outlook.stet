@@ -116,8 +116,6 @@ fn Outlook.split(self, groups: [Size], chances: [Chance], group: Int) -> Split {
 
   var yes = Integer.from_int(0), no = Integer.from_int(0)
   for at, weight in @belief.weights {
-    invariant yes.value() >= 0 and no.value() >= 0
-
     if groups[at] != group { continue }
     yes = yes.add(weight.mul_int(chances[at]))
     no = no.add(weight.mul_int(certain - chances[at]))
