@@ -258,7 +258,8 @@ fn World.gets_somewhere(self, replies: [Reply], reply: Reply) -> Bool {
   if @total(after) == 0 { return false }
 
   for at in 0..@causes.size {
-    if @weight(at, after) * @total(before) != @weight(at, before) * @total(after) { return true }
+    (was, now) = (i128(@weight(at, before)), i128(@weight(at, after)))
+    if now * @total(before) != was * @total(after) { return true }
   }
 
   brought = @counting(longer).filter(known => not before.has(known))
