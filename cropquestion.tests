@@ -1,5 +1,5 @@
 import ./src/catalog { Policy }
-import ./src/helpers { guide_of, said, sign, usual_policy, worm_or_drought }
+import ./src/helpers { cause, guide_of, said, sign, usual_policy, worm_or_drought }
 
 const spray = Step.advise(Advice { id: "spray", confidence: 0.9 })
 
@@ -83,4 +83,32 @@ test "a farmer is referred at once if certainty is required, and no answer rules
   signs = List.filled_by(40, at => sign("q{at}", [99, 1]))
   policy = Policy { question_limit: 6, required_confidence: 10_000 }
   expect assess(guide_of(worm_or_drought, signs, policy), []).step == :refer(:nothing_worth_asking)
+}
+
+test "priors alone can bring advice, to a farmer who knows nothing" {
+  causes = [cause("worm", "spray", 4), cause("drought", "mulch")]
+  signs = [sign("holes", [90, 10]), sign("dry", [20, 80])]
+  guide = guide_of(causes, signs, Policy { ..usual_policy, question_limit: 2 })
+  replies = [said("holes", :dont_know), said("dry", :dont_know)]
+  expect assess(guide, []).step == :ask("holes")
+  expect assess(guide, replies[..1]).step == :ask("dry")
+
+  end = assess(guide, replies)
+  expect end.step == :advise(Advice { id: "spray", confidence: 0.8 })
+  expect end.ranking.map(one => one.favored_by.size + one.favored_by_known.size) == [0, 0]
+}
+
+fn after_holes(borer_advice: Str) -> Assessment {
+  causes = [cause("worm", "spray"), cause("borer", borer_advice), cause("drought", "mulch")]
+  policy = Policy { ..usual_policy, question_limit: 1 }
+  assess(guide_of(causes, [sign("holes", [90, 90, 10])], policy), [said("holes", :yes)])
+}
+
+test "a stray space splits an advice" {
+  expect after_holes("spray").step == :advise(Advice { id: "spray", confidence: 18.0 / 19.0 })
+
+  split = after_holes("spray ")
+  expect split.step == :refer(:limit_reached)
+  expect split.ranking.map(one => one.id) == ["worm", "borer", "drought"]
+  expect split.ranking.map(one => one.probability) == [9.0 / 19.0, 9.0 / 19.0, 1.0 / 19.0]
 }

@@ -289,3 +289,23 @@ test "a don't know to a record has to come in its turn, and only once" {
   (first, second) = each((pass, pass), (pass, saw_holes), (saw_holes, pass))
   expect knowing(guide, [saw_holes], [first, second]) fails :repeated_question("holes")
 }
+
+test "a don't know to each of two records uses up two questions" {
+  (signs, known) = ([holes, sign("droppings", [90, 10], 1, saw_holes), dry], [saw_holes, is_dry])
+  replies = [said("holes", :dont_know), said("dry", :dont_know), saw_droppings]
+  next = knowing(maize(3, signs), known, replies[..2])
+  expect next.step == :ask("droppings") and ranked(next, "worm").probability == 9.0 / 13.0
+  expect knowing(maize(3, signs), known, replies).step == advise("spray", 81.0 / 85.0)
+
+  end = knowing(maize(2, signs), known, replies[..2])
+  expect end.step == :refer(:limit_reached) and ranked(end, "worm").probability == 9.0 / 13.0
+}
+
+test "a correction can take ample confidence away" {
+  policy = Policy { ..usual_policy, ample_confidence: 9_000 }
+  guide = guide_of(worm_or_drought, [holes, dry], policy)
+  expect knowing(guide, [saw_holes]).step == advise("spray", 0.9)
+
+  unsure = knowing(guide, [saw_holes], [said("holes", :probably)])
+  expect unsure.step == :ask("dry") and ranked(unsure, "worm").probability == 0.7
+}

@@ -5,7 +5,9 @@ import /src/background { Background }
 import /src/belief { Advice }
 import /src/catalog { Policy, Reply }
 import /src/guide { Guide }
-import /src/helpers { Sign, cause, guide_of, said, sign, usual_policy, worm_or_drought }
+import /src/helpers {
+  Sign, cause, guide_of, pests_or_drought, said, sign, usual_policy, worm_or_drought,
+}
 
 fn maize(signs: [Sign], question_limit: Int = 2) -> Guide {
   guide_of(worm_or_drought, signs, Policy { ..usual_policy, question_limit })
@@ -106,6 +108,23 @@ test "a prerequisite comes first even if only an unsure answer tells something" 
   expect first_step(guide, [saw_roots, said("cracks", :yes)]) == :ask("dig")
 }
 
+test "two prerequisites that both come first go by their plans" {
+  (saw_tunnels, cut) = (said("tunnels", :yes), sign("cut", [60, 40], 5))
+  tunnels = sign("tunnels", [60, 40], needs: said("cut", :yes))
+  guide = maize([holes, dig([60, 40]), roots([60, 40]), cut, tunnels], 3)
+  expect first_step(guide) == :ask("holes")
+
+  farm = Background { known: [saw_roots, saw_tunnels] }
+  replies = [said("cut", :no), said("dig", :yes), said("holes", :yes)]
+  for at, reply in replies {
+    expect assess_with(guide, farm, replies[..at]).step == :ask(reply.question)
+  }
+
+  end = assess_with(guide, farm, replies)
+  expect end.step == :advise(Advice { id: "spray", confidence: 27.0 / 29.0 })
+  expect end.waiting == [saw_tunnels]
+}
+
 test "of two questions that tie exactly, the one that's listed first is asked" {
   causes = [cause("worm", "spray", 13), cause("drought", "mulch", 6)]
   var signs: List<Sign> = [sign("holes", [45, 20]), sign("dry", [55, 80])]
@@ -125,4 +144,16 @@ test "an exact tie about the advice goes to the question that says more about th
   if each(false, true) { signs.reverse() }
   policy = Policy { ..usual_policy, question_limit: 2 }
   expect first_step(guide_of(causes, signs, policy)) == :ask("holes")
+}
+
+test "a tie goes by the best plan for the causes, which needn't be the best for the advice" {
+  signs = [
+    sign("holes", [90, 90, 10]),
+    sign("frass", [90, 90, 10]),
+    sign("tunnels", [0, 100, 50], needs: said("frass", :yes)),
+  ]
+
+  (question_limit, best) = each((2, "frass"), (1, "holes"))
+  guide = guide_of(pests_or_drought, signs, Policy { ..usual_policy, question_limit })
+  expect first_step(guide) == :ask(best)
 }

@@ -84,6 +84,28 @@ func TestBadBackgroundIsRefusedAndLeavesTheGuideUsable(t *testing.T) {
 	}
 }
 
+func TestFirstFaultOfACallIsNamed(t *testing.T) {
+	s := maize(3)
+	s.questions = []Question{{"holes", 1, nil}, {"dry", 1, nil}}
+	guide := s.mustLoad(t)
+	farm := Background{Known: []Reply{{"wilt", Yes}}, Priors: []LocalPrior{{"drought", 0}}}
+	replies := []Reply{{"snow", "maybe"}}
+	for _, fault := range []struct {
+		words string
+		mend  func()
+	}{
+		{`"maybe" isn't an answer to snow`, func() { replies[0].Answer = Yes }},
+		{"wilt is a known sign, but isn't a question", func() { farm.Known = nil }},
+		{"the local prior of drought is 0", func() { farm.Priors = nil }},
+		{"snow isn't a known question", func() { replies = nil }},
+	} {
+		_, err := guide.AssessWith(farm, replies)
+		expectError(t, err, ErrConversation, fault.words)
+		fault.mend()
+	}
+	expectEqual(t, assessWith(t, guide, farm, replies...).Step, Ask{"holes"})
+}
+
 func TestCountiesShareAGuideAtTheSameTime(t *testing.T) {
 	shared := maize(0).mustLoad(t)
 	plain := assess(t, shared)

@@ -76,6 +76,28 @@ func TestLoadRefusesBadInput(t *testing.T) {
 	}
 }
 
+func TestFirstFaultOfACatalogIsNamed(t *testing.T) {
+	s := mostlyWorm([2]Chance{90, 10})
+	s.questions = []Question{{"holes", 0, nil}, {"holes", 1, nil}}
+	s.causes[0].Prior, s.causes[1].Prior, s.policy.QuestionLimit = 1, 0, -1
+	for _, fault := range []struct {
+		words string
+		mend  func()
+	}{
+		{"the Prior of cause drought is 0", func() { s.causes[1].Prior = 1 }},
+		{"the Effort of question holes is 0", func() { s.questions[0].Effort = 1 }},
+		{"QuestionLimit is -1", func() { s.policy.QuestionLimit = 3 }},
+		{"question holes is listed twice", func() { s.questions = s.questions[:1] }},
+	} {
+		_, err := s.load()
+		expectError(t, err, ErrCatalog, fault.words)
+		fault.mend()
+	}
+
+	_, err := s.load()
+	expectError(t, err, ErrEstimate, "no estimate is over 1%")
+}
+
 func TestLoadRequestsEstimatesUntilOneFails(t *testing.T) {
 	down := errors.New("the database is down")
 	var requests []string
