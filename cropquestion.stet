@@ -33,7 +33,7 @@ pub data Assessment {
 export fn assess(guide: Guide, replies: [Reply]) -> Assessment fails BadConversation {
   spec limit = guide.policy.question_limit
   spec required = guide.policy.required_confidence
-  spec signs = counted(guide.known, replies)
+  spec facts = counted(guide.known, replies)
 
   // A valid conversation always gets an answer. The exceptions are for the library `big`, whose
   // division to a float has no claims, and which has the only recursion.
@@ -49,12 +49,12 @@ export fn assess(guide: Guide, replies: [Reply]) -> Assessment fails BadConversa
 
   // A known sign counts exactly once if its prerequisite is met. Otherwise it's listed as waiting.
   claim if succeeds {
-    is_all_that_counts(guide.questions, guide.known.signs, replies, signs)
+    is_all_that_counts(guide.questions, guide.known.signs, replies, facts)
   }
 
   claim if succeeds {
     result.waiting == guide.known.signs.filter(sign => {
-      sign.answer != :dont_know and not is_met(guide.questions, signs, sign.question)
+      sign.answer != :dont_know and not is_met(guide.questions, facts, sign.question)
     })
   }
 
@@ -71,16 +71,16 @@ export fn assess(guide: Guide, replies: [Reply]) -> Assessment fails BadConversa
 
   // Advice has the required confidence, and a farmer is only referred if no advice has.
   claim if succeeds and result.step is :advise(advice) {
-    reaches(guide, signs, advice.id, required)
+    reaches(guide, facts, advice.id, required)
       and is_fraction(
         advice.confidence,
-        exact_support(guide, signs, advice.id),
-        exact_total(guide, signs),
+        exact_support(guide, facts, advice.id),
+        exact_total(guide, facts),
       )
   }
 
   claim if succeeds and result.step is :refer(_) {
-    every cause in guide.causes { not reaches(guide, signs, cause.advice, required) }
+    every cause in guide.causes { not reaches(guide, facts, cause.advice, required) }
   }
 
   // A farmer isn't referred while some answers could still lead to advice.
@@ -90,7 +90,7 @@ export fn assess(guide: Guide, replies: [Reply]) -> Assessment fails BadConversa
 
   // Unless its confidence is ample, advice isn't given while some answers could still undo it.
   claim if succeeds and result.step is :advise(advice) and ceiling_was_right() {
-    has_ample_advice(guide, signs) or always_reaches(guide, replies, advice.id)
+    has_ample_advice(guide, facts) or always_reaches(guide, replies, advice.id)
   }
 
   // A question is only asked if it could change what the farmer is told, or if the lookahead ran
@@ -101,14 +101,14 @@ export fn assess(guide: Guide, replies: [Reply]) -> Assessment fails BadConversa
 
   // A referral gives the true reason.
   claim if succeeds {
-    (result.step is :refer(:no_cause_fits)) == (exact_total(guide, signs) == 0)
+    (result.step is :refer(:no_cause_fits)) == (exact_total(guide, facts) == 0)
   }
 
   claim if succeeds and result.step is :refer(:limit_reached) { replies.size == limit }
   claim if succeeds and result.step is :refer(:nothing_worth_asking) { replies.size < limit }
 
   // Advice that has ample confidence is given at once.
-  claim if succeeds and has_ample_advice(guide, signs) { result.step is :advise(_) }
+  claim if succeeds and has_ample_advice(guide, facts) { result.step is :advise(_) }
 
   claim if succeeds { is_ranking(guide, replies, result.ranking) }
 
@@ -126,11 +126,11 @@ export fn assess(guide: Guide, replies: [Reply]) -> Assessment fails BadConversa
     counting.same_questions_are_open(guide, replies, id)
   }
 
-  all_signs = guide.known.counted_with(replies)
-  belief = Belief(guide, all_signs)
+  all_facts = guide.known.counted_with(replies)
+  belief = Belief(guide, all_facts)
   Assessment {
     step: next_step(guide, replies, belief),
-    ranking: rank_from(guide, replies, all_signs, belief),
+    ranking: rank_from(guide, replies, all_facts, belief),
     waiting: waiting_signs(guide, replies),
   }
 }
@@ -241,15 +241,15 @@ pub fn dont_know_corrects_nothing(
 
 fn waiting_signs(guide: Guide, replies: [Reply]) -> List<Reply> {
   proved require counting.has_none_known(guide, replies)
-  spec signs = counted(guide.known, replies)
+  spec facts = counted(guide.known, replies)
 
   claim result == guide.known.signs.filter(sign => {
-    sign.answer != :dont_know and not is_met(guide.questions, signs, sign.question)
+    sign.answer != :dont_know and not is_met(guide.questions, facts, sign.question)
   })
 
   prove every sign in guide.known.signs {
     sign.answer == :dont_know
-      or counting.has_arrived(guide, replies, sign) == is_met(guide.questions, signs, sign.question)
+      or counting.has_arrived(guide, replies, sign) == is_met(guide.questions, facts, sign.question)
   } by {
     counting.arrives_when_met(guide, replies, sign)
   }

@@ -40,23 +40,24 @@ pub fn likelihoods(guide: Guide, reply: Reply) -> List<Likelihood> {
 pub type Belief { pub readonly weights: List<Integer> }
   claim every weight in @weights { weight.value() >= 0 }
 
-pub spec fn Belief.follows(self, guide: Guide, replies: [Reply]) -> Bool {
+pub spec fn Belief.follows(self, guide: Guide, facts: [Reply]) -> Bool {
   @weights.size == guide.causes.size
-    and every at in 0..@weights.size { @weights[at].value() == exact_weight(guide, replies, at) }
+    and every at in 0..@weights.size { @weights[at].value() == exact_weight(guide, facts, at) }
 }
 
-// Each cause's prior, times the likelihood of every reply.
-pub fn Belief.new(guide: Guide, replies: [Reply]) -> Belief {
-  proved require has_estimates(guide, replies)
+// Each cause's prior, times the likelihood of every fact. The facts are the replies and the known
+// signs that count, as `Known.counted_with` gives them.
+pub fn Belief.new(guide: Guide, facts: [Reply]) -> Belief {
+  proved require has_estimates(guide, facts)
 
-  claim result.follows(guide, replies)
-  claim result.total_value() == exact_total(guide, replies)
+  claim result.follows(guide, facts)
+  claim result.total_value() == exact_total(guide, facts)
   claim every cause in guide.causes {
-    result.support_value(guide, cause.advice) == exact_support(guide, replies, cause.advice)
+    result.support_value(guide, cause.advice) == exact_support(guide, facts, cause.advice)
   }
 
   var belief = Belief { weights: guide.causes.map(cause => Integer.from_int(cause.prior)) }
-  for reply in replies { belief = belief.updated(likelihoods(guide, reply)) }
+  for reply in facts { belief = belief.updated(likelihoods(guide, reply)) }
 
   belief
 }
@@ -137,7 +138,7 @@ pub fn Belief.total(self) -> Integer {
   sum
 }
 
-// Estimates of 0% and 100% let the replies rule out every cause.
+// Estimates of 0% and 100% let the facts rule out every cause.
 pub fn Belief.is_impossible(self) -> Bool { @total().is_zero() }
 
 // Each cause's probability, rounded to a float.
@@ -219,11 +220,11 @@ pub fn Belief.advice_at(self, guide: Guide, needed: Confidence) -> Advice? {
 }
 
 // The belief's weights are Bayes' rule's, so the two agree on what's confident.
-pub proof fn Belief.agrees_with_terms(self, guide: Guide, replies: [Reply]) {
-  require @follows(guide, replies)
+pub proof fn Belief.agrees_with_terms(self, guide: Guide, facts: [Reply]) {
+  require @follows(guide, facts)
 
-  claim @total_value() == exact_total(guide, replies)
+  claim @total_value() == exact_total(guide, facts)
   claim every advice: Text {
-    @support_value(guide, advice) == exact_support(guide, replies, advice)
+    @support_value(guide, advice) == exact_support(guide, facts, advice)
   }
 }

@@ -67,19 +67,19 @@ pub proof fn same_questions_are_open(guide: Guide, replies: [Reply], id: Str) {
 
   claim may_ask(guide.to_ask(), replies, id) == may_ask_next(guide, replies, id)
 
-  signs = counted(guide.known, replies)
+  facts = counted(guide.known, replies)
   prove are_among(guide.known.signs, guide.known.arrivals)
   prove if not is_known(guide, id) {
-    (every one in replies { one.question != id }) == (every one in signs { one.question != id })
+    (every one in replies { one.question != id }) == (every one in facts { one.question != id })
   } by {
     what_is_counted(guide, replies)
-    prove every one in signs { replies.has(one) or has_arrived(guide, replies, one) }
+    prove every one in facts { replies.has(one) or has_arrived(guide, replies, one) }
   }
 
   prove every original in guide.questions {
     every left in guide.to_ask() {
       if guide.known.stands_for(original, left) {
-        has_come(left.prerequisite, replies) == has_come(original.prerequisite, signs)
+        has_come(left.prerequisite, replies) == has_come(original.prerequisite, facts)
       }
     }
   } by {
@@ -120,10 +120,10 @@ pub proof fn arrives_when_met(guide: Guide, replies: [Reply], sign: Reply) {
   }
 }
 
-proof fn one_more_keeps_the_rules(questions: [Question], signs: [Reply], next: Reply) {
-  require keeps_the_rules(questions, signs.size, signs), may_ask(questions, signs, next.question)
+proof fn one_more_keeps_the_rules(questions: [Question], facts: [Reply], next: Reply) {
+  require keeps_the_rules(questions, facts.size, facts), may_ask(questions, facts, next.question)
 
-  claim keeps_the_rules(questions, signs.size + 1, signs + [next])
+  claim keeps_the_rules(questions, facts.size + 1, facts + [next])
 }
 
 spec fn brought_of_first(guide: Guide, reply: Reply?, count: Int) -> [Reply] {
@@ -170,9 +170,9 @@ proof fn brought_keep_the_rules(guide: Guide, before: [Reply], reply: Reply?, co
 proof fn counted_keep_the_rules(guide: Guide, replies: [Reply]) {
   require is_valid_conversation(guide, replies)
 
-  spec signs = counted(guide.known, replies)
+  spec facts = counted(guide.known, replies)
 
-  claim keeps_the_rules(guide.questions, signs.size, signs)
+  claim keeps_the_rules(guide.questions, facts.size, facts)
 
   arrivals = guide.known.arrivals
   last = replies.last() else {
@@ -200,17 +200,17 @@ proof fn counted_keep_the_rules(guide: Guide, replies: [Reply]) {
 pub proof fn each_counts_once_when_met(guide: Guide, replies: [Reply]) {
   require is_valid_conversation(guide, replies)
 
-  spec signs = counted(guide.known, replies)
+  spec facts = counted(guide.known, replies)
 
-  claim is_all_that_counts(guide.questions, guide.known.signs, replies, signs)
+  claim is_all_that_counts(guide.questions, guide.known.signs, replies, facts)
 
   counted_keep_the_rules(guide, replies)
   prove every sign: Reply {
-    signs.has(sign)
+    facts.has(sign)
       == (replies.has(sign)
         or (guide.known.signs.has(sign)
           and sign.answer != :dont_know
-          and is_met(guide.questions, signs, sign.question)))
+          and is_met(guide.questions, facts, sign.question)))
   } by {
     what_is_counted(guide, replies)
     arrives_when_met(guide, replies, sign)
@@ -242,26 +242,26 @@ pub proof fn order_is_ignored(guide: Guide, shuffled: Guide, replies: [Reply], c
   (given, regiven) = (guide.known.signs, shuffled.known.signs)
   counts_in_both(guide.questions, given, regiven, replies, one, other, one.size)
   counts_in_both(guide.questions, regiven, given, replies, other, one, other.size)
-  same_signs_weigh_the_same(guide, shuffled, one, other, cause)
+  same_facts_weigh_the_same(guide, shuffled, one, other, cause)
 }
 
-spec fn are_distinct(signs: [Reply]) -> Bool {
-  every b in 0..signs.size {
-    every a in 0..b { signs[a] != signs[b] }
+spec fn are_distinct(facts: [Reply]) -> Bool {
+  every b in 0..facts.size {
+    every a in 0..b { facts[a] != facts[b] }
   }
 }
 
-proof fn weight_without(guide: Guide, signs: [Reply], at: Int, cause: Int) {
-  require 0 <= at < signs.size
+proof fn weight_without(guide: Guide, facts: [Reply], at: Int, cause: Int) {
+  require 0 <= at < facts.size
 
-  claim exact_weight(guide, signs, cause)
-    == exact_weight(guide, signs.without(at), cause) * exact_likelihood(guide, signs[at], cause)
+  claim exact_weight(guide, facts, cause)
+    == exact_weight(guide, facts.without(at), cause) * exact_likelihood(guide, facts[at], cause)
 
-  earlier = signs[..signs.size - 1]
+  earlier = facts[..facts.size - 1]
   if at < earlier.size { weight_without(guide, earlier, at, cause) }
 }
 
-proof fn same_signs_weigh_the_same(
+proof fn same_facts_weigh_the_same(
   guide: Guide,
   shuffled: Guide,
   one: [Reply],
@@ -283,7 +283,7 @@ proof fn same_signs_weigh_the_same(
 
   at = other.find(last) else return
   weight_without(shuffled, other, at, cause)
-  same_signs_weigh_the_same(guide, shuffled, one[..one.size - 1], other.without(at), cause)
+  same_facts_weigh_the_same(guide, shuffled, one[..one.size - 1], other.without(at), cause)
 }
 
 proof fn counts_in_both(

@@ -141,19 +141,19 @@ pub fn Known.brought_by(self, reply: Reply?) -> List<Reply> {
   @arrivals.filter(one => one.awaits == reply).map(one => one.sign)
 }
 
-// The replies and the known signs that count, in the order that they came to count.
+// The facts: the replies and the known signs that count, in the order that they came to count.
 pub fn Known.counted_with(self, replies: [Reply]) -> List<Reply> {
   claim result == counted(self, replies)
 
-  var signs = @brought_by(none)
+  var facts = @brought_by(none)
   for at, reply in replies {
-    invariant signs == counted(self, replies[..at])
+    invariant facts == counted(self, replies[..at])
 
-    signs.push(reply)
-    signs.append(@brought_by(reply))
+    facts.push(reply)
+    facts.append(@brought_by(reply))
   }
 
-  signs
+  facts
 }
 
 // The signs that don't count yet, in the order that they were given.

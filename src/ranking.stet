@@ -22,24 +22,24 @@ pub data RankedCause {
 // The entry has this cause's id, advice and probability, and just the signs that favor it.
 pub spec fn RankedCause.describes(self, guide: Guide, replies: [Reply], at: Int) -> Bool {
   cause = guide.causes.get(at) else return false
-  signs = counted(guide.known, replies)
+  facts = counted(guide.known, replies)
   @id == cause.id
     and @advice == cause.advice
-    and is_fraction(@probability, exact_weight(guide, signs, at), exact_total(guide, signs))
-    and @favored_by == evidence_for(guide, signs, replies, at)
-    and @favored_by_known == evidence_for(guide, signs, guide.known.signs, at)
+    and is_fraction(@probability, exact_weight(guide, facts, at), exact_total(guide, facts))
+    and @favored_by == evidence_for(guide, facts, replies, at)
+    and @favored_by_known == evidence_for(guide, facts, guide.known.signs, at)
 }
 
 // The causes that are still possible, likeliest first. Those that tie stay in the catalog's order.
 // No cause outranks itself, so none is listed twice.
 pub spec fn is_ranking(guide: Guide, replies: [Reply], ranking: [RankedCause]) -> Bool {
-  (places, signs) = (places_of(guide, ranking), counted(guide.known, replies))
+  (places, facts) = (places_of(guide, ranking), counted(guide.known, replies))
   (every at, ranked in ranking { ranked.describes(guide, replies, places[at]) })
     and (every cause in 0..guide.causes.size {
-      places.has(cause) == (exact_weight(guide, signs, cause) > 0)
+      places.has(cause) == (exact_weight(guide, facts, cause) > 0)
     })
     and every later in 0..places.size {
-      every earlier in 0..later { outranks(guide, signs, places[earlier], places[later]) }
+      every earlier in 0..later { outranks(guide, facts, places[earlier], places[later]) }
     }
 }
 
@@ -53,34 +53,34 @@ pub fn rank(guide: Guide, replies: [Reply]) -> List<RankedCause> {
   claim terminates
   claim is_ranking(guide, replies, result)
 
-  signs = guide.known.counted_with(replies)
+  facts = guide.known.counted_with(replies)
   proof terms.known_signs_have_estimates(guide, replies)
-  rank_from(guide, replies, signs, Belief(guide, signs))
+  rank_from(guide, replies, facts, Belief(guide, facts))
 }
 
-// The same, for a caller that has the signs that count, and the belief that they give.
+// The same, for a caller that has the facts, and the belief that they give.
 pub fn rank_from(
   guide: Guide,
   replies: [Reply],
-  signs: [Reply],
+  facts: [Reply],
   belief: Belief,
 ) -> List<RankedCause> {
-  proved require signs == counted(guide.known, replies)
-  proved require has_estimates(guide, signs) and belief.follows(guide, signs)
+  proved require facts == counted(guide.known, replies)
+  proved require has_estimates(guide, facts) and belief.follows(guide, facts)
 
   claim terminates
   claim is_ranking(guide, replies, result)
 
   order = standings(belief)
   prove every one in order {
-    is_fraction(one.probability, exact_weight(guide, signs, one.cause), exact_total(guide, signs))
+    is_fraction(one.probability, exact_weight(guide, facts, one.cause), exact_total(guide, facts))
   }
 
   prove every at in 0..guide.causes.size {
-    order.any(one => one.cause == at) == (exact_weight(guide, signs, at) > 0)
+    order.any(one => one.cause == at) == (exact_weight(guide, facts, at) > 0)
   }
 
-  evidence = Evidence(guide, signs)
+  evidence = Evidence(guide, facts)
   (replied, known) = (evidence.among(guide, replies), evidence.among(guide, guide.known.signs))
   ranking = order.map(standing => RankedCause {
     id: guide.causes[standing.cause].id,
@@ -151,51 +151,51 @@ pub proof fn same_after_dont_know(
 
   claim identical(after, before)
 
-  (signs, longer) = (counted(guide.known, replies), replies + [reply])
-  prove counted(guide.known, longer) == signs + [reply]
+  (facts, longer) = (counted(guide.known, replies), replies + [reply])
+  prove counted(guide.known, longer) == facts + [reply]
   prove every at in 0..guide.causes.size {
-    exact_weight(guide, signs + [reply], at) == exact_weight(guide, signs, at)
+    exact_weight(guide, facts + [reply], at) == exact_weight(guide, facts, at)
   }
 
   prove every at in 0..guide.causes.size {
-    evidence_for(guide, signs + [reply], longer, at) == evidence_for(guide, signs, replies, at)
-      and evidence_for(guide, signs + [reply], guide.known.signs, at)
-        == evidence_for(guide, signs, guide.known.signs, at)
+    evidence_for(guide, facts + [reply], longer, at) == evidence_for(guide, facts, replies, at)
+      and evidence_for(guide, facts + [reply], guide.known.signs, at)
+        == evidence_for(guide, facts, guide.known.signs, at)
   } by {
-    dont_know_favors_nothing(guide, signs + [reply], reply, at)
-    same_evidence(guide, signs, reply, replies, at)
+    dont_know_favors_nothing(guide, facts + [reply], reply, at)
+    same_evidence(guide, facts, reply, replies, at)
   }
 
   prove is_ranking(guide, replies, after)  // It would do for the shorter conversation too.
   one_ranking_at_most(guide, replies, after, before)
 }
 
-proof fn dont_know_favors_nothing(guide: Guide, signs: [Reply], reply: Reply, cause: Int) {
+proof fn dont_know_favors_nothing(guide: Guide, facts: [Reply], reply: Reply, cause: Int) {
   require reply.answer == :dont_know
 
-  claim not terms.favors(guide, signs, reply, cause)
+  claim not terms.favors(guide, facts, reply, cause)
 
-  place = signs.find(reply) else return
-  needed = terms.lead_up(guide.questions, signs[..place], reply.question)
+  place = facts.find(reply) else return
+  needed = terms.lead_up(guide.questions, facts[..place], reply.question)
   prove every at in 0..guide.causes.size {
     exact_weight(guide, needed + [reply], at) == exact_weight(guide, needed, at)
   }
 }
 
-proof fn same_evidence(guide: Guide, signs: [Reply], reply: Reply, among: [Reply], cause: Int) {
+proof fn same_evidence(guide: Guide, facts: [Reply], reply: Reply, among: [Reply], cause: Int) {
   require reply.answer == :dont_know
 
-  claim evidence_for(guide, signs + [reply], among, cause)
-    == evidence_for(guide, signs, among, cause)
+  claim evidence_for(guide, facts + [reply], among, cause)
+    == evidence_for(guide, facts, among, cause)
 
   last = among.last() else return
-  same_evidence(guide, signs, reply, among[..among.size - 1], cause)
-  prove terms.favors(guide, signs + [reply], last, cause)
-      == terms.favors(guide, signs, last, cause) by {
+  same_evidence(guide, facts, reply, among[..among.size - 1], cause)
+  prove terms.favors(guide, facts + [reply], last, cause)
+      == terms.favors(guide, facts, last, cause) by {
     if last == reply {
-      dont_know_favors_nothing(guide, signs + [reply], reply, cause)
+      dont_know_favors_nothing(guide, facts + [reply], reply, cause)
     } else {
-      prove (signs + [reply]).find(last) == signs.find(last)
+      prove (facts + [reply]).find(last) == facts.find(last)
     }
   }
 }
@@ -212,14 +212,14 @@ pub proof fn one_ranking_at_most(
   claim identical(one, other)
 
   (places, others) = (places_of(guide, one), places_of(guide, other))
-  signs = counted(guide.known, replies)
-  same_members_sorted(places, others, (a, b) => outranks(guide, signs, a, b))
+  facts = counted(guide.known, replies)
+  same_members_sorted(places, others, (a, b) => outranks(guide, facts, a, b))
   prove every at in 0..one.size { identical(one[at].probability, other[at].probability) } by {
     terms.one_fraction_at_most(
       one[at].probability,
       other[at].probability,
-      exact_weight(guide, signs, places[at]),
-      exact_total(guide, signs),
+      exact_weight(guide, facts, places[at]),
+      exact_total(guide, facts),
     )
   }
 }
@@ -247,14 +247,14 @@ pub proof fn limit_is_ignored(
   same_weights(guide, other, counted(guide.known, replies))
 }
 
-proof fn same_weights(guide: Guide, other: Guide, signs: [Reply]) {
+proof fn same_weights(guide: Guide, other: Guide, facts: [Reply]) {
   require differ_only_in_limit(guide, other)
 
   claim every at in 0..guide.causes.size {
-    exact_weight(guide, signs, at) == exact_weight(other, signs, at)
+    exact_weight(guide, facts, at) == exact_weight(other, facts, at)
   }
 
-  claim exact_total(guide, signs) == exact_total(other, signs)
+  claim exact_total(guide, facts) == exact_total(other, facts)
 
-  if signs.size > 0 { same_weights(guide, other, signs[..signs.size - 1]) }
+  if facts.size > 0 { same_weights(guide, other, facts[..facts.size - 1]) }
 }

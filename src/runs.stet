@@ -120,16 +120,16 @@ proof fn met_from(guide: Guide, later: [Reply], count: Int, goal: Goal) {
   prove later[..count + 1] == later[..count] + [later[count]]
 }
 
-proof fn one_advice_at_most(guide: Guide, replies: [Reply], one: Str, other: Str) {
+proof fn one_advice_at_most(guide: Guide, facts: [Reply], one: Str, other: Str) {
   spec required = guide.policy.required_confidence
 
-  claim if reaches(guide, replies, one, required) and reaches(guide, replies, other, required) {
+  claim if reaches(guide, facts, one, required) and reaches(guide, facts, other, required) {
     one == other
   }
 
   prove one == other
-    or exact_support(guide, replies, one) + exact_support(guide, replies, other)
-      <= exact_total(guide, replies)
+    or exact_support(guide, facts, one) + exact_support(guide, facts, other)
+      <= exact_total(guide, facts)
 }
 
 // Replies to a question that's been answered are of no more use.
@@ -168,13 +168,13 @@ spec fn is_blend(guide: Guide, replies: [Reply], blend: Blend) -> Bool {
     and weighs_as(guide, counted(guide.known, replies), blend.with_known(guide))
 }
 
-spec fn weighs_as(guide: Guide, signs: [Reply], blend: Blend) -> Bool {
+spec fn weighs_as(guide: Guide, facts: [Reply], blend: Blend) -> Bool {
   blend.scale > 0
     and blend.a_parts >= 0
     and blend.b_parts >= 0
     and every at in 0..guide.causes.size {
       blend.mixes(
-        exact_weight(guide, signs, at),
+        exact_weight(guide, facts, at),
         exact_weight(guide, blend.a, at),
         exact_weight(guide, blend.b, at),
       )
@@ -199,12 +199,12 @@ spec fn opens_as_much(other: [Reply], replies: [Reply]) -> Bool {
     }
 }
 
-proof fn weight_with_more(guide: Guide, signs: [Reply], more: [Reply], cause: Int) {
-  claim exact_weight(guide, signs + more, cause)
-    == exact_weight(guide, signs, cause) * joint_likelihood(guide, more, cause)
+proof fn weight_with_more(guide: Guide, facts: [Reply], more: [Reply], cause: Int) {
+  claim exact_weight(guide, facts + more, cause)
+    == exact_weight(guide, facts, cause) * joint_likelihood(guide, more, cause)
 
   if more.size == 0 { return }
-  weight_with_more(guide, signs, more[..more.size - 1], cause)
+  weight_with_more(guide, facts, more[..more.size - 1], cause)
 }
 
 // A reply brings in the same signs whenever it's given, so it always has the same effect.
@@ -240,24 +240,24 @@ proof fn blend_goes_on(guide: Guide, replies: [Reply], blend: Blend, next: Reply
   weight_after(guide, blend.b, next)
 }
 
-proof fn support_is_part(guide: Guide, replies: [Reply], advice: Str) {
-  claim 0 <= exact_support(guide, replies, advice) <= exact_total(guide, replies)
+proof fn support_is_part(guide: Guide, facts: [Reply], advice: Str) {
+  claim 0 <= exact_support(guide, facts, advice) <= exact_total(guide, facts)
 }
 
-proof fn blend_adds_up(guide: Guide, replies: [Reply], blend: Blend, advice: Str, count: Int) {
-  require weighs_as(guide, replies, blend), 0 <= count <= guide.causes.size
+proof fn blend_adds_up(guide: Guide, facts: [Reply], blend: Blend, advice: Str, count: Int) {
+  require weighs_as(guide, facts, blend), 0 <= count <= guide.causes.size
 
   spec causes = range_list(0, count)
 
   claim blend.mixes(
-    causes.sum(at => exact_weight(guide, replies, at)),
+    causes.sum(at => exact_weight(guide, facts, at)),
     causes.sum(at => exact_weight(guide, blend.a, at)),
     causes.sum(at => exact_weight(guide, blend.b, at)),
   )
 
   claim blend.mixes(
     causes.sum(at => if guide.causes[at].advice == advice {
-      exact_weight(guide, replies, at)
+      exact_weight(guide, facts, at)
     } else {
       0
     }),
@@ -273,33 +273,31 @@ proof fn blend_adds_up(guide: Guide, replies: [Reply], blend: Blend, advice: Str
     }),
   )
 
-  if count > 0 { blend_adds_up(guide, replies, blend, advice, count - 1) }
+  if count > 0 { blend_adds_up(guide, facts, blend, advice, count - 1) }
 }
 
-spec fn surplus(guide: Guide, replies: [Reply], advice: Str) -> Int {
-  exact_support(guide, replies, advice) * 10_000
-    - exact_total(guide, replies) * guide.policy.required_confidence
+spec fn surplus(guide: Guide, facts: [Reply], advice: Str) -> Int {
+  exact_support(guide, facts, advice) * 10_000
+    - exact_total(guide, facts) * guide.policy.required_confidence
 }
 
 // A blend can't be past a threshold unless one of its conversations is.
-proof fn blend_meets(guide: Guide, replies: [Reply], blend: Blend, goal: Goal) {
-  require weighs_as(guide, replies, blend)
+proof fn blend_meets(guide: Guide, facts: [Reply], blend: Blend, goal: Goal) {
+  require weighs_as(guide, facts, blend)
 
-  claim if meets(guide, replies, goal) {
-    meets(guide, blend.a, goal) or meets(guide, blend.b, goal)
-  }
+  claim if meets(guide, facts, goal) { meets(guide, blend.a, goal) or meets(guide, blend.b, goal) }
 
-  blend_adds_up(guide, replies, blend, goal.advice, guide.causes.size)
-  spec total = exact_total(guide, replies)
+  blend_adds_up(guide, facts, blend, goal.advice, guide.causes.size)
+  spec total = exact_total(guide, facts)
   (total_a, total_b) = (exact_total(guide, blend.a), exact_total(guide, blend.b))
   prove blend.mixes(total, total_a, total_b)
   prove blend.mixes(
-    exact_support(guide, replies, goal.advice),
+    exact_support(guide, facts, goal.advice),
     exact_support(guide, blend.a, goal.advice),
     exact_support(guide, blend.b, goal.advice),
   )
   prove blend.mixes(
-    surplus(guide, replies, goal.advice),
+    surplus(guide, facts, goal.advice),
     surplus(guide, blend.a, goal.advice),
     surplus(guide, blend.b, goal.advice),
   )

@@ -1,4 +1,11 @@
 // The terms that the claims use. They're kept apart from the code that they judge.
+//
+// Three kinds of list share the type `[Reply]`, so here and in the code they're told apart by name:
+// - `replies` are what the farmer has said. Only they count toward the question limit.
+// - `known`, or `known.signs`, are the background's signs, whether they count or are still waiting.
+// - `facts` are all that counts toward a probability: the replies, and the known signs whose
+//   prerequisites are met. Get them from `counted`, or in code from `Known.counted_with`. The
+//   replies alone will only do if nothing is known.
 
 import big { Integer }
 import ./background { Background }
@@ -23,8 +30,8 @@ pub spec fn brought(known: Known, reply: Reply?) -> [Reply] {
   known.arrivals.filter(one => one.awaits == reply).map(one => one.sign)
 }
 
-// The replies, and the known signs that count along with them. This goes by what `Known.new` worked
-// out, and `is_all_that_counts` says what it has to come to.
+// The facts: the replies, and the known signs that count along with them. This goes by what
+// `Known.new` worked out, and `is_all_that_counts` says what it has to come to.
 pub spec fn counted(known: Known, replies: [Reply]) -> [Reply] {
   last = replies.last() else return brought(known, none)
   counted(known, replies[..replies.size - 1]) + [last] + brought(known, last)
@@ -35,25 +42,25 @@ pub spec fn needs(questions: [Question], id: Str) -> Reply? {
   question.prerequisite
 }
 
-pub spec fn is_met(questions: [Question], signs: [Reply], id: Str) -> Bool {
-  if needs(questions, id) is some(needed) { signs.has(needed) }
+pub spec fn is_met(questions: [Question], facts: [Reply], id: Str) -> Bool {
+  if needs(questions, id) is some(needed) { facts.has(needed) }
 }
 
-// The signs are the replies, and just those known signs whose prerequisites are met. They would do
+// The facts are the replies, and just those known signs whose prerequisites are met. They would do
 // as a conversation, so each is there once, after its prerequisite. A known "don't know" has
 // nothing to count.
 pub spec fn is_all_that_counts(
   questions: [Question],
   known: [Reply],
   replies: [Reply],
-  signs: [Reply],
+  facts: [Reply],
 ) -> Bool {
-  keeps_the_rules(questions, signs.size, signs) and every sign: Reply {
-    signs.has(sign)
+  keeps_the_rules(questions, facts.size, facts) and every sign: Reply {
+    facts.has(sign)
       == (replies.has(sign)
         or (known.has(sign)
           and sign.answer != :dont_know
-          and is_met(questions, signs, sign.question)))
+          and is_met(questions, facts, sign.question)))
   }
 }
 
@@ -101,16 +108,16 @@ pub spec fn left_out(farm: Background, replies: [Reply]) -> Background {
   Background { ..farm, known: farm.known.filter(sign => not has_answer_to(replies, sign.question)) }
 }
 
-pub spec fn has_estimates(guide: Guide, replies: [Reply]) -> Bool {
-  every reply in replies { guide.estimates.has(reply.question) }
+pub spec fn has_estimates(guide: Guide, signs: [Reply]) -> Bool {
+  every sign in signs { guide.estimates.has(sign.question) }
 }
 
 pub proof fn no_estimate_is_missing(guide: Guide, replies: [Reply]) {
   require keeps_the_rules(guide.to_ask(), guide.policy.question_limit, replies)
 
   claim has_estimates(guide, replies)
-  claim every reply in counted(guide.known, replies) {
-    guide.estimates.get(reply.question) is some(chances) and chances.size == guide.causes.size
+  claim every fact in counted(guide.known, replies) {
+    guide.estimates.get(fact.question) is some(chances) and chances.size == guide.causes.size
   }
 
   known_signs_have_estimates(guide, replies)
@@ -145,11 +152,11 @@ pub spec fn exact_likelihood(guide: Guide, reply: Reply, cause: Int) -> Int {
 }
 
 // Bayes' rule, before dividing by the total.
-pub spec fn exact_weight(guide: Guide, replies: [Reply], cause: Int) -> Int {
+pub spec fn exact_weight(guide: Guide, facts: [Reply], cause: Int) -> Int {
   claim result >= 0
 
-  last = replies.last() else return guide.causes.get(cause)?.prior else 0
-  exact_weight(guide, replies[..replies.size - 1], cause) * exact_likelihood(guide, last, cause)
+  last = facts.last() else return guide.causes.get(cause)?.prior else 0
+  exact_weight(guide, facts[..facts.size - 1], cause) * exact_likelihood(guide, last, cause)
 }
 
 pub spec fn joint_likelihood(guide: Guide, signs: [Reply], cause: Int) -> Int {
@@ -159,13 +166,13 @@ pub spec fn joint_likelihood(guide: Guide, signs: [Reply], cause: Int) -> Int {
   joint_likelihood(guide, signs[..signs.size - 1], cause) * exact_likelihood(guide, last, cause)
 }
 
-pub spec fn exact_total(guide: Guide, replies: [Reply]) -> Int {
-  range_list(0, guide.causes.size).sum(at => exact_weight(guide, replies, at))
+pub spec fn exact_total(guide: Guide, facts: [Reply]) -> Int {
+  range_list(0, guide.causes.size).sum(at => exact_weight(guide, facts, at))
 }
 
-pub spec fn exact_support(guide: Guide, replies: [Reply], advice: Str) -> Int {
+pub spec fn exact_support(guide: Guide, facts: [Reply], advice: Str) -> Int {
   range_list(0, guide.causes.size).sum(at => {
-    if guide.causes[at].advice == advice { exact_weight(guide, replies, at) } else { 0 }
+    if guide.causes[at].advice == advice { exact_weight(guide, facts, at) } else { 0 }
   })
 }
 
@@ -200,20 +207,20 @@ pub spec fn place_of(guide: Guide, id: Str) -> Int {
 }
 
 // One cause is likelier than the other, or ties with it and is earlier in the catalog.
-pub spec fn outranks(guide: Guide, replies: [Reply], cause: Int, other: Int) -> Bool {
-  lead = exact_weight(guide, replies, cause) - exact_weight(guide, replies, other)
+pub spec fn outranks(guide: Guide, facts: [Reply], cause: Int, other: Int) -> Bool {
+  lead = exact_weight(guide, facts, cause) - exact_weight(guide, facts, other)
   lead > 0 or (lead == 0 and cause < other)
 }
 
 // The causes that call for this advice have at least the needed probability between them.
-pub spec fn reaches(guide: Guide, replies: [Reply], advice: Str, needed: Int) -> Bool {
-  total = exact_total(guide, replies)
-  total != 0 and exact_support(guide, replies, advice) * 10_000 >= total * needed
+pub spec fn reaches(guide: Guide, facts: [Reply], advice: Str, needed: Int) -> Bool {
+  total = exact_total(guide, facts)
+  total != 0 and exact_support(guide, facts, advice) * 10_000 >= total * needed
 }
 
-pub spec fn has_ample_advice(guide: Guide, replies: [Reply]) -> Bool {
+pub spec fn has_ample_advice(guide: Guide, facts: [Reply]) -> Bool {
   guide.policy.ample_confidence is some(ample)
-    and any cause in guide.causes { reaches(guide, replies, cause.advice, ample) }
+    and any cause in guide.causes { reaches(guide, facts, cause.advice, ample) }
 }
 
 // The conversation could go on to be `later`, with answers that some cause allows.
@@ -242,10 +249,10 @@ pub spec fn always_reaches(guide: Guide, replies: [Reply], advice: Str) -> Bool 
 // That an advice has the required confidence, or that it hasn't.
 pub spec data Goal { advice: Text, is_confident: Bool }
 
-// Replies that no cause allows meet no goal.
-pub spec fn meets(guide: Guide, replies: [Reply], goal: Goal) -> Bool {
-  exact_total(guide, replies) != 0
-    and reaches(guide, replies, goal.advice, guide.policy.required_confidence) == goal.is_confident
+// Facts that no cause allows meet no goal.
+pub spec fn meets(guide: Guide, facts: [Reply], goal: Goal) -> Bool {
+  exact_total(guide, facts) != 0
+    and reaches(guide, facts, goal.advice, guide.policy.required_confidence) == goal.is_confident
 }
 
 // The goal is met now, or would be after some more questions and answers that keep the rules.
@@ -305,11 +312,11 @@ pub spec fn makes_likelier(guide: Guide, before: [Reply], reply: Reply, cause: I
 }
 
 // The sign counts, and makes the cause likelier in the shortest conversation that could have it.
-pub spec fn favors(guide: Guide, counting: [Reply], sign: Reply, cause: Int) -> Bool {
-  counting.find(sign) is some(at)
-    and makes_likelier(guide, lead_up(guide.questions, counting[..at], sign.question), sign, cause)
+pub spec fn favors(guide: Guide, facts: [Reply], sign: Reply, cause: Int) -> Bool {
+  facts.find(sign) is some(at)
+    and makes_likelier(guide, lead_up(guide.questions, facts[..at], sign.question), sign, cause)
 }
 
-pub spec fn evidence_for(guide: Guide, counting: [Reply], among: [Reply], cause: Int) -> [Reply] {
-  among.filter(sign => favors(guide, counting, sign, cause))
+pub spec fn evidence_for(guide: Guide, facts: [Reply], among: [Reply], cause: Int) -> [Reply] {
+  among.filter(sign => favors(guide, facts, sign, cause))
 }
