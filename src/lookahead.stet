@@ -9,7 +9,7 @@ import ./ceiling { Ceiling }
 import ./conversation { are_the_open, askable_within }
 import ./guide { Guide }
 import ./moves { Move, are_moves_for, chances_by_question, has_every_move, moves_for }
-import ./runs { could_meet_with, is_answered, is_waiting }
+import ./runs { could_meet_with, is_answered, is_unopened }
 import ./terms {
   Goal, could_matter, could_meet, counted, exact_support, exact_total, is_settled, keeps_the_rules,
   may_ask, meets, reaches,
@@ -58,7 +58,7 @@ pub fn first_worth_asking(
   moves = moves_for(guide, askable)
   chances = chances_by_question(moves, askable.size)
   proof belief.agrees_with_terms(guide, counted(guide.known, replies))
-  start = Fork.first(replies, belief, moves, candidates.size, depth)
+  start = Point.first(replies, belief, moves, candidates.size, depth)
   proof start_has_every_run(guide, candidates, askable, moves, start)
 
   var first: Size? = none, budget: Limit = guide.policy.lookahead_limit
@@ -156,9 +156,9 @@ fn Change.progress(self, probabilities: [F64], move: Move) -> F64 {
 }
 
 // A point in a supposed conversation, and the moves that haven't been tried from there. The order
-// of answers doesn't affect a belief. So once a move has failed at a fork, so has every run that
-// makes it later, and the forks that follow can leave it out.
-type Fork {
+// of answers doesn't affect a belief. So once a move has failed at a point, so has every run that
+// makes it later, and the points that follow can leave it out.
+type Point {
   replies: ProofOnly<List<Reply>>,
   belief: Belief,
   // The belief as floats, which are far quicker to work with.
@@ -166,45 +166,45 @@ type Fork {
   questions_left: Int,
   // Both lists have positions in the search's moves. The last open one is the next to try.
   open: List<Size>,
-  // Their prerequisites haven't been met.
-  waiting: List<Size>,
+  // The moves of follow-ups whose prerequisites haven't been met.
+  unopened: List<Size>,
 }
 
 // The moves of the first `open_count` questions are open, and are to be tried in order.
-fn Fork.first(
+fn Point.first(
   replies: [Reply],
   belief: Belief,
   moves: [Move],
   open_count: Size,
   questions_left: Int,
-) -> Fork {
+) -> Point {
   proved require belief.total_value() != 0
 
   claim result.splits(moves, open_count)
 
   all = List.filled_by(moves.size, at => Size(at))
-  Fork {
+  Point {
     replies: proof_only(replies),
     belief,
     probabilities: belief.probabilities(),
     questions_left,
     open: all.filter(at => moves[at].place < open_count).reversed(),
-    waiting: all.filter(at => moves[at].place >= open_count),
+    unopened: all.filter(at => moves[at].place >= open_count),
   }
 }
 
 // A depth-first search for one change.
 type Search { guide: read Guide, moves: [Move], change: Change, ceiling: Ceiling }
 
-// Whether the ceiling shows that no run from this fork can make the change.
-fn Search.rules_out(self, from: Fork) -> Bool {
+// Whether the ceiling shows that no run from this point can make the change.
+fn Search.rules_out(self, from: Point) -> Bool {
   proved require @is_at(from)
 
   not @ceiling.may_pass(@change.bar, from.belief, from.probabilities, from.questions_left)
 }
 
 // The same, for the runs that begin with this move.
-fn Search.rules_out_after(self, from: Fork, move: Move) -> Bool {
+fn Search.rules_out_after(self, from: Point, move: Move) -> Bool {
   proved require @is_at(from) and move.is_right(@guide)
 
   masses = List.filled_by(
@@ -216,7 +216,7 @@ fn Search.rules_out_after(self, from: Fork, move: Move) -> Bool {
 
 // Which of the first `count` questions is the first to begin a run that makes the change. The
 // budget is how many more runs may be considered.
-fn Search.first_to_change(self, start: Fork, count: Size, edit budget: Limit) -> Size? {
+fn Search.first_to_change(self, start: Point, count: Size, edit budget: Limit) -> Size? {
   proved require @is_at(start)
 
   claim if result is some(place) { place < count }
@@ -243,40 +243,40 @@ fn Search.first_to_change(self, start: Fork, count: Size, edit budget: Limit) ->
   none
 }
 
-// Whether the fork's next move makes the change, alone or followed by some of the untried ones. It
+// Whether the point's next move makes the change, alone or followed by some of the untried ones. It
 // doesn't recurse, since a long run would overflow the caller's stack.
-fn Search.next_may_change(self, edit start: Fork, edit budget: Limit) -> Bool {
+fn Search.next_may_change(self, edit start: Point, edit budget: Limit) -> Bool {
   proved require @is_at(start) and not start.open.is_empty()
 
   claim @is_at(start) and start.has_moved_on(old start)
   claim if not result and @has_run(old start) and ceiling_was_right() { @has_run(start) }
   claim if result and not lookahead_ran_out() { @move_begins_a_run(old start, 0) }
 
-  var path: List<Fork> = match @try_next(edit start, edit budget) {
+  var path: List<Point> = match @try_next(edit start, edit budget) {
     :may_change => return true
     :dead_end => return false
-    :leads_to(fork) => [fork]
+    :leads_to(point) => [point]
   }
 
   loop {
-    invariant every fork in path { @is_at(fork) }
-    invariant every fork in path {
-      if could_meet(@guide, fork.replies, @change.goal()) { @move_begins_a_run(old start, 0) }
+    invariant every point in path { @is_at(point) }
+    invariant every point in path {
+      if could_meet(@guide, point.replies, @change.goal()) { @move_begins_a_run(old start, 0) }
     }
 
     invariant if @has_run(old start) and ceiling_was_right() {
-      @has_run(start) or any fork in path { @has_run(fork) }
+      @has_run(start) or any point in path { @has_run(point) }
     }
 
-    decreases (budget + path.sum(fork => fork.open.size), path.size)
+    decreases (budget + path.sum(point => point.open.size), path.size)
 
-    var fork = path.pop() else return false
-    proof @run_needs_an_open_move(fork)
-    if fork.open.is_empty() { continue }
+    var point = path.pop() else return false
+    proof @run_needs_an_open_move(point)
+    if point.open.is_empty() { continue }
 
-    prove if @move_begins_a_run(fork, 0) { could_meet(@guide, fork.replies, @change.goal()) }
-    outcome = @try_next(edit fork, edit budget)
-    path.push(fork)
+    prove if @move_begins_a_run(point, 0) { could_meet(@guide, point.replies, @change.goal()) }
+    outcome = @try_next(edit point, edit budget)
+    path.push(point)
     match take outcome {
       :may_change => return true
       :dead_end => {}
@@ -285,10 +285,10 @@ fn Search.next_may_change(self, edit start: Fork, edit budget: Limit) -> Bool {
   }
 }
 
-type Outcome = may_change | dead_end | leads_to(Fork)
+type Outcome = may_change | dead_end | leads_to(Point)
 
-// Takes the fork's next move. That also "may change" if the budget is too small to tell.
-fn Search.try_next(self, edit from: Fork, edit budget: Limit) -> Outcome {
+// Takes the point's next move. That also "may change" if the budget is too small to tell.
+fn Search.try_next(self, edit from: Point, edit budget: Limit) -> Outcome {
   proved require @is_at(from) and not from.open.is_empty()
 
   claim @is_at(from) and from.has_moved_on(old from)
@@ -316,9 +316,9 @@ fn Search.try_next(self, edit from: Fork, edit budget: Limit) -> Outcome {
   is_confident = belief.is_confident(@guide, @change.advice, @guide.policy.required_confidence)
   if is_confident == @change.is_gain { return :may_change }
   if from.questions_left <= 1 { return :dead_end }
-  if not spend(edit budget, from.open.size + from.waiting.size) { return :may_change }
+  if not spend(edit budget, from.open.size + from.unopened.size) { return :may_change }
 
-  :leads_to(@fork_after(from, move.reply, belief))
+  :leads_to(@point_after(from, move.reply, belief))
 }
 
 fn spend(edit budget: Limit, cost: Size) -> Bool {
@@ -327,8 +327,8 @@ fn spend(edit budget: Limit, cost: Size) -> Bool {
   true
 }
 
-// The fork that a reply leads to, given the belief after it.
-fn Search.fork_after(self, from: Fork, reply: Reply, take belief: Belief) -> Fork {
+// The point that a reply leads to, given the belief after it.
+fn Search.point_after(self, from: Point, reply: Reply, take belief: Belief) -> Point {
   spec longer = from.replies + [reply]
 
   proved require @is_at(from) and from.questions_left > 1
@@ -336,14 +336,14 @@ fn Search.fork_after(self, from: Fork, reply: Reply, take belief: Belief) -> For
   proved require belief.follows(@guide, counted(@guide.known, longer)) and belief.total_value() != 0
 
   claim result.replies == longer and result.is_right(@guide, @moves)
-  claim result.open.size <= from.open.size + from.waiting.size
+  claim result.open.size <= from.open.size + from.unopened.size
   claim if could_meet_with(@guide, longer, @change.goal(), from.untried(@moves)) {
     @has_run(result)
   }
 
   var open = from.open.filter(at => @moves[at].question.id != reply.question)
-    + from.waiting.filter(at => @moves[at].question.prerequisite == reply)
-  waiting = from.waiting.filter(at => @moves[at].question.prerequisite != reply)
+    + from.unopened.filter(at => @moves[at].question.prerequisite == reply)
+  unopened = from.unopened.filter(at => @moves[at].question.prerequisite != reply)
 
   prove every at in open {
     at < @moves.size and may_ask(@guide.to_ask(), longer, @moves[at].question.id)
@@ -353,9 +353,17 @@ fn Search.fork_after(self, from: Fork, reply: Reply, take belief: Belief) -> For
   open.sort_by(at => @change.progress(probabilities, @moves[at]))
 
   questions_left = from.questions_left - 1
-  next = Fork { replies: proof_only(longer), belief, probabilities, questions_left, open, waiting }
-  prove every at in from.open + from.waiting {
-    (next.open + next.waiting).has(at) or @moves[at].reply.question == reply.question
+  next = Point {
+    replies: proof_only(longer),
+    belief,
+    probabilities,
+    questions_left,
+    open,
+    unopened,
+  }
+
+  prove every at in from.open + from.unopened {
+    (next.open + next.unopened).has(at) or @moves[at].reply.question == reply.question
   }
 
   proof runs.drop_answered(

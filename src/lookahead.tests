@@ -162,7 +162,7 @@ fn Search.check_ceiling(self, replies: [Reply], belief: Belief) -> Bool {
   if is_confident == @change.is_gain { return true }
   if replies.size == @guide.policy.question_limit { return false }
 
-  fork = Fork.first(replies, belief, [], 0, @guide.policy.question_limit - replies.size)
+  point = Point.first(replies, belief, [], 0, @guide.policy.question_limit - replies.size)
   var is_possible = false
   for move in @moves {
     if not is_open(move.question, replies) { continue }
@@ -170,7 +170,7 @@ fn Search.check_ceiling(self, replies: [Reply], belief: Belief) -> Bool {
       replies + [move.reply],
       move.applied_to(belief, @guide, proof_only(replies)),
     ) {
-      expect not @rules_out(fork) and not @rules_out_after(fork, move)
+      expect not @rules_out(point) and not @rules_out_after(point, move)
       is_possible = true
     }
   }
@@ -235,8 +235,8 @@ test "rounding never hides a long run that lands exactly on the required confide
 
   var belief = Belief(guide, replies)
   for move in moves.filter(move => move.reply.answer == :yes) {
-    fork = Fork.first(replies, belief, [], 0, policy.question_limit - replies.size)
-    expect not search.rules_out(fork) and not search.rules_out_after(fork, move)
+    point = Point.first(replies, belief, [], 0, policy.question_limit - replies.size)
+    expect not search.rules_out(point) and not search.rules_out_after(point, move)
     replies.push(move.reply)
     belief = move.applied_to(belief, guide, proof_only(replies))
   }

@@ -557,14 +557,14 @@ pub proof fn those_in_reach_will_do(
 }
 
 // The question hasn't been answered, and nor has its prerequisite been met.
-pub spec fn is_waiting(guide: Guide, replies: [Reply], question: Question) -> Bool {
+pub spec fn is_unopened(guide: Guide, replies: [Reply], question: Question) -> Bool {
   guide.to_ask().has(question)
     and not is_answered(question.id, replies)
     and question.prerequisite is some(needed)
     and not replies.has(needed)
 }
 
-pub proof fn follow_ups_wait(
+pub proof fn follow_ups_are_unopened(
   guide: Guide,
   replies: [Reply],
   open: [Question],
@@ -576,10 +576,10 @@ pub proof fn follow_ups_wait(
     begins_with_open(guide.to_ask(), open, askable)
   require open.size <= count <= askable.size
 
-  claim every at in open.size..count { is_waiting(guide, replies, askable[at]) }
+  claim every at in open.size..count { is_unopened(guide, replies, askable[at]) }
 
   if count == open.size { return }
-  follow_ups_wait(guide, replies, open, askable, count - 1)
+  follow_ups_are_unopened(guide, replies, open, askable, count - 1)
 
   // So the last one's prerequisite, which is among these, hasn't been met.
   prove every at in 0..count - 1 { not is_answered(askable[at].id, replies) }

@@ -4,8 +4,8 @@ part of lookahead
 
 spec fn Change.goal(self) -> Goal { Goal { advice: @advice, is_confident: @is_gain } }
 
-// Each field is what the fork's replies say that it should be.
-spec fn Fork.is_right(self, guide: Guide, moves: [Move]) -> Bool {
+// Each field is what the point's replies say that it should be.
+spec fn Point.is_right(self, guide: Guide, moves: [Move]) -> Bool {
   @belief.follows(guide, counted(guide.known, @replies))
     and @probabilities.size == guide.causes.size
     and 0 < @questions_left
@@ -13,61 +13,61 @@ spec fn Fork.is_right(self, guide: Guide, moves: [Move]) -> Bool {
     and (every at in @open {
       at < moves.size and may_ask(guide.to_ask(), @replies, moves[at].question.id)
     })
-    and every at in @waiting {
-      at < moves.size and is_waiting(guide, @replies, moves[at].question)
+    and every at in @unopened {
+      at < moves.size and is_unopened(guide, @replies, moves[at].question)
     }
 }
 
-// The moves of the first `count` questions are open, and all of the others are waiting.
-spec fn Fork.splits(self, moves: [Move], count: Int) -> Bool {
+// The moves of the first `count` questions are open, and all of the others are unopened.
+spec fn Point.splits(self, moves: [Move], count: Int) -> Bool {
   (every at in @open { at < moves.size and moves[at].place < count })
-    and (every at in @waiting { at < moves.size and moves[at].place >= count })
-    and every at in 0..moves.size { (@open + @waiting).any(listed => listed == at) }
+    and (every at in @unopened { at < moves.size and moves[at].place >= count })
+    and every at in 0..moves.size { (@open + @unopened).any(listed => listed == at) }
 }
 
-spec fn Fork.untried(self, moves: [Move]) -> [Reply] {
-  claim every at in @open + @waiting {
+spec fn Point.untried(self, moves: [Move]) -> [Reply] {
+  claim every at in @open + @unopened {
     if at < moves.size { result.has(moves[at].reply) }
   }
 
   claim every reply in result {
-    any at in @open + @waiting { at < moves.size and moves[at].reply == reply }
+    any at in @open + @unopened { at < moves.size and moves[at].reply == reply }
   }
 
-  (@open + @waiting).filter_map(at => moves.get(at)?.reply)
+  (@open + @unopened).filter_map(at => moves.get(at)?.reply)
 }
 
-spec fn Fork.has_moved_on(self, before: Fork) -> Bool {
+spec fn Point.has_moved_on(self, before: Point) -> Bool {
   @replies == before.replies
-    and @waiting == before.waiting
+    and @unopened == before.unopened
     and before.open.size > 0
     and @open == before.open[..before.open.size - 1]
 }
 
-// The search may come to this fork, and the change hasn't been made there.
-spec fn Search.is_at(self, fork: Fork) -> Bool {
+// The search may come to this point, and the change hasn't been made there.
+spec fn Search.is_at(self, point: Point) -> Bool {
   (every move in @moves { move.is_right(@guide) })
     and @change.rising.size == @guide.causes.size
     and @ceiling.fits(@guide.causes.size)
-    and fork.is_right(@guide, @moves)
-    and not meets(@guide, counted(@guide.known, fork.replies), @change.goal())
+    and point.is_right(@guide, @moves)
+    and not meets(@guide, counted(@guide.known, point.replies), @change.goal())
 }
 
-// Some run of the fork's untried moves makes the change.
-spec fn Search.has_run(self, fork: Fork) -> Bool {
-  could_meet_with(@guide, fork.replies, @change.goal(), fork.untried(@moves))
+// Some run of the point's untried moves makes the change.
+spec fn Search.has_run(self, point: Point) -> Bool {
+  could_meet_with(@guide, point.replies, @change.goal(), point.untried(@moves))
 }
 
-// The change could be made after the fork's open move that has this turn. The next has turn 0.
-spec fn Search.move_begins_a_run(self, fork: Fork, turn: Int) -> Bool {
-  fork.open.get(fork.open.size - 1 - turn) is some(at)
+// The change could be made after the point's open move that has this turn. The next has turn 0.
+spec fn Search.move_begins_a_run(self, point: Point, turn: Int) -> Bool {
+  point.open.get(point.open.size - 1 - turn) is some(at)
     and @moves.get(at) is some(move)
-    and could_meet(@guide, fork.replies + [move.reply], @change.goal())
+    and could_meet(@guide, point.replies + [move.reply], @change.goal())
 }
 
-spec fn Search.question_begins_a_run(self, fork: Fork, place: Int) -> Bool {
+spec fn Search.question_begins_a_run(self, point: Point, place: Int) -> Bool {
   any move in @moves {
-    move.place == place and could_meet(@guide, fork.replies + [move.reply], @change.goal())
+    move.place == place and could_meet(@guide, point.replies + [move.reply], @change.goal())
   }
 }
 
@@ -76,7 +76,7 @@ proof fn start_has_every_run(
   open: [Question],
   askable: [Question],
   moves: [Move],
-  start: Fork,
+  start: Point,
 ) {
   require keeps_the_rules(guide.to_ask(), guide.policy.question_limit, start.replies)
   require are_the_open(guide.to_ask(), start.replies, open)
@@ -88,14 +88,14 @@ proof fn start_has_every_run(
   require are_moves_for(guide, askable, moves), has_every_move(guide, askable, moves)
   require start.splits(moves, open.size)
 
-  claim every at in start.waiting { is_waiting(guide, start.replies, moves[at].question) }
+  claim every at in start.unopened { is_unopened(guide, start.replies, moves[at].question) }
   claim every goal: Goal {
     if could_meet(guide, start.replies, goal) {
       could_meet_with(guide, start.replies, goal, start.untried(moves))
     }
   }
 
-  runs.follow_ups_wait(guide, start.replies, open, askable, askable.size)
+  runs.follow_ups_are_unopened(guide, start.replies, open, askable, askable.size)
 
   untried = start.untried(moves)
   prove every at in 0..moves.size { untried.has(moves[at].reply) }
@@ -109,17 +109,17 @@ proof fn start_has_every_run(
   }
 }
 
-proof fn Search.run_needs_an_open_move(self, fork: Fork) {
-  require @is_at(fork)
+proof fn Search.run_needs_an_open_move(self, point: Point) {
+  require @is_at(point)
 
-  claim if fork.open.is_empty() { not @has_run(fork) }
+  claim if point.open.is_empty() { not @has_run(point) }
 
-  prove every at in fork.waiting {
-    not may_ask(@guide.to_ask(), fork.replies, @moves[at].reply.question)
+  prove every at in point.unopened {
+    not may_ask(@guide.to_ask(), point.replies, @moves[at].reply.question)
   }
 }
 
-proof fn Search.run_begins_with_it_or_skips_it(self, before: Fork, after: Fork, reply: Reply) {
+proof fn Search.run_begins_with_it_or_skips_it(self, before: Point, after: Point, reply: Reply) {
   require @is_at(before), after.has_moved_on(before)
   require reply == @moves[before.open[before.open.size - 1]].reply
 
@@ -138,7 +138,7 @@ proof fn Search.run_begins_with_it_or_skips_it(self, before: Fork, after: Fork, 
   runs.ruled_out_for_good(@guide, longer, goal)
 }
 
-proof fn Search.its_question_matters(self, start: Fork, place: Int, question: Str) {
+proof fn Search.its_question_matters(self, start: Point, place: Int, question: Str) {
   require @is_at(start), exact_total(@guide, counted(@guide.known, start.replies)) != 0
   require @guide.causes.any(cause => cause.advice == @change.advice)
   require every move in @moves {
