@@ -26,6 +26,10 @@ pub data Cause {
 pub type Answer = yes | probably | dont_know | probably_not | no
 pub data Reply { question: Text, answer: Answer }
 
+// Whether a list of replies, or of known signs, answers this question. The claims have a term of
+// their own for it, `has_answer_to`, so that a slip here can't change them too.
+pub fn answers_question(list: [Reply], id: Str) -> Bool { list.any(one => one.question == id) }
+
 // Asks whether the crop shows one sign.
 pub data Question {
   id: Text,

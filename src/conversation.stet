@@ -1,14 +1,12 @@
 // Which questions may be asked, given the replies so far.
 
-import ./catalog { Limit, Question, Reply }
+import ./catalog { Limit, Question, Reply, answers_question }
 import ./terms { may_ask }
-
-pub fn was_asked(id: Str, replies: [Reply]) -> Bool { replies.any(reply => reply.question == id) }
 
 // A question is open if it hasn't been asked, and its prerequisite has been met.
 pub fn is_open(question: Question, replies: [Reply]) -> Bool {
   if question.prerequisite is some(needed) and not replies.has(needed) { return false }
-  not was_asked(question.id, replies)
+  not answers_question(replies, question.id)
 }
 
 pub spec fn are_the_open(questions: [Question], replies: [Reply], open: [Question]) -> Bool {
@@ -103,7 +101,7 @@ pub fn check_replies(questions: [Question], limit: Limit, replies: [Reply]) fail
   for at, reply in replies {
     id = reply.question
     question = questions.first_where(known => known.id == id) else fail :unknown_question(id)
-    if was_asked(id, replies[..at]) { fail :repeated_question(id) }
+    if answers_question(replies[..at], id) { fail :repeated_question(id) }
     if question.prerequisite is some(needed) and not replies[..at].has(needed) {
       fail :unmet_prerequisite(id)
     }

@@ -6,8 +6,8 @@
 part proofs/corrections
 
 import ./background { Background, are_valid_signs, check_signs, has_local_priors }
-import ./catalog { Policy, Question, Reply }
-import ./conversation { BadConversation, check_replies, was_asked }
+import ./catalog { Policy, Question, Reply, answers_question }
+import ./conversation { BadConversation, check_replies }
 import ./counting
 import ./guide { Guide }
 import ./ranking { differ_only_in_limit }
@@ -17,17 +17,13 @@ import ./terms {
 }
 
 pub fn is_any_read_back(known: [Reply], replies: [Reply]) -> Bool {
-  replies.any(reply => is_read_back(known, reply))
-}
-
-fn is_read_back(known: [Reply], reply: Reply) -> Bool {
-  known.any(sign => sign.question == reply.question)
+  replies.any(reply => answers_question(known, reply.question))
 }
 
 pub fn without_passes(known: [Reply], replies: [Reply]) -> List<Reply> {
   claim result == not_passed(known, replies)
 
-  replies.filter(reply => reply.answer != :dont_know or not is_read_back(known, reply))
+  replies.filter(reply => reply.answer != :dont_know or not answers_question(known, reply.question))
 }
 
 // A copy of the guide for this farm, without the signs that were replaced or the questions that
@@ -91,7 +87,10 @@ pub fn corrected(guide: Guide, farm: Background, replies: [Reply]) -> Guide fail
 fn leaving_out(farm: Background, replies: [Reply]) -> Background {
   claim result == left_out(farm, replies)
 
-  Background { ..farm, known: farm.known.filter(sign => not was_asked(sign.question, replies)) }
+  Background {
+    ..farm,
+    known: farm.known.filter(sign => not answers_question(replies, sign.question)),
+  }
 }
 
 fn record_if_passed(known: [Reply], reply: Reply) -> Reply {

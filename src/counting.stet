@@ -5,7 +5,7 @@ import ./catalog { Question, Reply }
 import ./guide { Guide }
 import ./known { are_among, has_no_repeats, is_placed }
 import ./terms {
-  brought, counted, exact_likelihood, exact_weight, is_all_that_counts, is_known, is_met,
+  brought, counted, exact_likelihood, exact_weight, has_answer_to, is_all_that_counts, is_met,
   is_valid_conversation, keeps_the_rules, may_ask, may_ask_next,
 }
 
@@ -18,7 +18,7 @@ pub spec fn has_arrived(guide: Guide, replies: [Reply], sign: Reply) -> Bool {
 }
 
 pub spec fn has_none_known(guide: Guide, replies: [Reply]) -> Bool {
-  every reply in replies { not is_known(guide, reply.question) }
+  every reply in replies { not has_answer_to(guide.known.signs, reply.question) }
 }
 
 proof fn what_is_brought(guide: Guide, reply: Reply?) {
@@ -69,8 +69,8 @@ pub proof fn same_questions_are_open(guide: Guide, replies: [Reply], id: Str) {
 
   facts = counted(guide.known, replies)
   prove are_among(guide.known.signs, guide.known.arrivals)
-  prove if not is_known(guide, id) {
-    (every one in replies { one.question != id }) == (every one in facts { one.question != id })
+  prove if not has_answer_to(guide.known.signs, id) {
+    has_answer_to(replies, id) == has_answer_to(facts, id)
   } by {
     what_is_counted(guide, replies)
     prove every one in facts { replies.has(one) or has_arrived(guide, replies, one) }

@@ -1,7 +1,7 @@
 // Orders the open questions by expected information for each unit of effort.
 
 import ./belief { Belief, likelihoods }
-import ./catalog { Answer, Question, Reply }
+import ./catalog { Answer, Question, Reply, answers_question }
 import ./conversation { are_the_open, is_open }
 import ./guide { Guide }
 import ./outlook { Outlook, are_groups }
@@ -141,7 +141,7 @@ fn branches_after(guide: Guide, outlook: Outlook, question: Str, parent: Size) -
   follow_ups = guide.questions.filter(one => {
     one.prerequisite is some(needed)
       and needed.question == question
-      and not guide.known.answers(one.id)
+      and not answers_question(guide.known.signs, one.id)
   })
 
   var branches = List<Branch>()

@@ -4,8 +4,8 @@
 // top, and they all count from the start, or comes to the one reply that they're all waiting for.
 
 import ./background { are_valid_signs }
-import ./catalog { Question, Reply, has_distinct_ids, has_firm_prerequisites }
-import ./terms { counted, needs }
+import ./catalog { Question, Reply, answers_question, has_distinct_ids, has_firm_prerequisites }
+import ./terms { counted, has_answer_to, needs }
 
 // A known sign, and the reply that brings it in. If that's none, it counts from the start.
 pub data Arrival { sign: Reply, awaits: Reply? }
@@ -129,8 +129,6 @@ fn Arrival.awaits_one_of(self, signs: [Reply]) -> Bool {
   @awaits is some(needed) and signs.has(needed)
 }
 
-pub fn Known.answers(self, id: Str) -> Bool { @signs.any(sign => sign.question == id) }
-
 // Whether an answer to this question could bring in a sign.
 pub fn Known.waits_on(self, id: Str) -> Bool {
   @arrivals.any(one => one.awaits is some(needed) and needed.question == id)
@@ -177,10 +175,10 @@ pub spec fn Known.leaves(self, questions: [Question], to_ask: [Question]) -> Boo
   opaque
 
   (every left in to_ask {
-    not @answers(left.id) and any one in questions { @stands_for(one, left) }
+    not has_answer_to(@signs, left.id) and any one in questions { @stands_for(one, left) }
   })
     and every one in questions {
-      @answers(one.id) or any left in to_ask { @stands_for(one, left) }
+      has_answer_to(@signs, one.id) or any left in to_ask { @stands_for(one, left) }
     }
 }
 
@@ -194,7 +192,7 @@ pub fn Known.left_to_ask(self, questions: [Question]) -> List<Question> {
   claim has_distinct_ids(result) and has_firm_prerequisites(result)
   claim every left in result { questions.any(one => one.id == left.id) }
 
-  questions.filter(question => not @answers(question.id)).map(question => {
+  questions.filter(question => not answers_question(@signs, question.id)).map(question => {
     Question { ..question, prerequisite: @reply_that_meets(question.prerequisite) }
   })
 }

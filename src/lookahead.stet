@@ -9,7 +9,7 @@ import ./ceiling { Ceiling }
 import ./conversation { are_the_open, askable_within }
 import ./guide { Guide }
 import ./moves { Move, are_moves_for, chances_by_question, has_every_move, moves_for }
-import ./runs { could_meet_with, is_answered, is_unopened }
+import ./runs { could_meet_with, is_unopened }
 import ./terms {
   Goal, could_matter, could_meet, counted, exact_support, exact_total, is_settled, keeps_the_rules,
   may_ask, meets, reaches,

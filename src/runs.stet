@@ -6,8 +6,8 @@ import ./conversation { are_the_open, begins_with_open, follow_ups_at }
 import ./guide { Guide }
 import ./terms {
   Goal, always_reaches, brought, could_meet, counted, joint_likelihood, exact_likelihood,
-  exact_support, exact_total, exact_weight, is_settled, keeps_the_rules, may_ask, may_become, meets,
-  never_reaches, reaches,
+  exact_support, exact_total, exact_weight, has_answer_to, is_settled, keeps_the_rules, may_ask,
+  may_become, meets, never_reaches, reaches,
 }
 
 // Like `could_meet`, but each further reply has to be one of those allowed.
@@ -19,10 +19,6 @@ pub spec fn could_meet_with(guide: Guide, replies: [Reply], goal: Goal, allowed:
       may_ask(guide.to_ask(), replies, next.question)
         and could_meet_with(guide, replies + [next], goal, allowed)
     })
-}
-
-pub spec fn is_answered(id: Str, replies: [Reply]) -> Bool {
-  any reply in replies { reply.question == id }
 }
 
 pub proof fn allow_all(guide: Guide, replies: [Reply], goal: Goal, allowed: [Reply]) {
@@ -140,7 +136,7 @@ pub proof fn drop_answered(
   allowed: [Reply],
   kept: [Reply],
 ) {
-  require every reply in allowed { kept.has(reply) or is_answered(reply.question, replies) }
+  require every reply in allowed { kept.has(reply) or has_answer_to(replies, reply.question) }
   decreases max(guide.policy.question_limit - replies.size, 0)
 
   claim if could_meet_with(guide, replies, goal, allowed) {
@@ -193,7 +189,7 @@ spec fn Blend.then(self, next: Reply) -> Blend { Blend { ..self, a: @a + [next],
 
 spec fn opens_as_much(other: [Reply], replies: [Reply]) -> Bool {
   other.size == replies.size
-    and (every reply in other { is_answered(reply.question, replies) })
+    and (every reply in other { has_answer_to(replies, reply.question) })
     and every reply in replies {
       if reply.answer is :yes | :no { other.has(reply) }
     }
@@ -559,7 +555,7 @@ pub proof fn those_in_reach_will_do(
 // The question hasn't been answered, and nor has its prerequisite been met.
 pub spec fn is_unopened(guide: Guide, replies: [Reply], question: Question) -> Bool {
   guide.to_ask().has(question)
-    and not is_answered(question.id, replies)
+    and not has_answer_to(replies, question.id)
     and question.prerequisite is some(needed)
     and not replies.has(needed)
 }
@@ -582,5 +578,5 @@ pub proof fn follow_ups_are_unopened(
   follow_ups_are_unopened(guide, replies, open, askable, count - 1)
 
   // So the last one's prerequisite, which is among these, hasn't been met.
-  prove every at in 0..count - 1 { not is_answered(askable[at].id, replies) }
+  prove every at in 0..count - 1 { not has_answer_to(replies, askable[at].id) }
 }

@@ -13,9 +13,13 @@ import ./catalog { Question, Reply }
 import ./guide { Guide }
 import ./known { Known }
 
+pub spec fn has_answer_to(list: [Reply], id: Str) -> Bool {
+  any one in list { one.question == id }
+}
+
 // The question is in the catalog, it hasn't been asked, and its prerequisite has been met.
 pub spec fn may_ask(questions: [Question], replies: [Reply], id: Str) -> Bool {
-  (every reply in replies { reply.question != id }) and any question in questions {
+  not has_answer_to(replies, id) and any question in questions {
     question.id == id and if question.prerequisite is some(needed) { replies.has(needed) }
   }
 }
@@ -64,13 +68,10 @@ pub spec fn is_all_that_counts(
   }
 }
 
-pub spec fn is_known(guide: Guide, id: Str) -> Bool {
-  any sign in guide.known.signs { sign.question == id }
-}
-
 // It isn't known or replied, and a reply or a known sign that counts has met its prerequisite.
 pub spec fn may_ask_next(guide: Guide, replies: [Reply], id: Str) -> Bool {
-  not is_known(guide, id) and may_ask(guide.questions, counted(guide.known, replies), id)
+  not has_answer_to(guide.known.signs, id)
+    and may_ask(guide.questions, counted(guide.known, replies), id)
 }
 
 // Only the replies count toward the limit. counting.stet proves that this is the same as keeping
@@ -78,10 +79,6 @@ pub spec fn may_ask_next(guide: Guide, replies: [Reply], id: Str) -> Bool {
 pub spec fn is_valid_conversation(guide: Guide, replies: [Reply]) -> Bool {
   replies.size <= guide.policy.question_limit
     and every at in 0..replies.size { may_ask_next(guide, replies[..at], replies[at].question) }
-}
-
-pub spec fn has_answer_to(answers: [Reply], id: Str) -> Bool {
-  any one in answers { one.question == id }
 }
 
 // A "don't know" to a known sign.

@@ -1,7 +1,7 @@
 // Decides whether a waiting sign's prerequisite comes before questions with better plans.
 
 import ./belief { Belief }
-import ./catalog { Answer, Reply }
+import ./catalog { Answer, Reply, answers_question }
 import ./guide { Guide }
 
 pub fn comes_first(guide: Guide, belief: Belief, question: Str, questions_left: Int) -> Bool {
@@ -45,6 +45,6 @@ fn open_a_question(guide: Guide, signs: [Reply]) -> Bool {
   guide.questions.any(question => {
     question.prerequisite is some(needed)
       and signs.has(needed)
-      and not guide.known.answers(question.id)
+      and not answers_question(guide.known.signs, question.id)
   })
 }
