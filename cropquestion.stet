@@ -5,7 +5,7 @@ import ./src/background { Background, are_valid_priors, are_valid_signs }
 import ./src/belief { Advice, Belief, share }
 import ./src/catalog { Reply }
 import ./src/conversation { BadConversation, check_replies }
-import ./src/corrections { corrected, is_any_read_back, without_passes }
+import ./src/corrections { CorrectedCall, check_read_backs, is_any_read_back }
 import ./src/counting
 import ./src/guide { Guide }
 import ./src/information { best_first }
@@ -13,9 +13,10 @@ import ./src/lookahead { ceiling_was_right, first_worth_asking, lookahead_ran_ou
 import ./src/ranking { RankedCause, is_ranking, rank, rank_from }
 import ./src/runs { settled_for_good }
 import ./src/terms {
-  always_reaches, could_matter, counted, exact_support, exact_total, has_ample_advice,
-  has_answer_to, is_fraction, is_all_that_counts, is_met, is_pass, is_valid_conversation,
-  keeps_the_rules, left_out, may_ask_next, never_reaches, not_passed, passes_agreeing, reaches,
+  always_reaches, as_if_confirmed, could_matter, counted, exact_support, exact_total,
+  has_ample_advice, has_answer_to, has_dont_know_to_record, is_all_that_counts,
+  is_dont_know_to_record, is_fraction, is_met, is_valid_conversation, keeps_the_rules, kept_replies,
+  left_out, may_ask_next, never_reaches, reaches,
 }
 
 pub type Referral = limit_reached | nothing_worth_asking | no_cause_fits
@@ -139,8 +140,7 @@ export fn assess(guide: Guide, replies: [Reply]) -> Assessment fails BadConversa
 // takes that sign's place, unless it's a "don't know".
 export fn assess_with(guide: Guide, farm: Background, replies: [Reply]) -> Assessment
     fails BadConversation {
-  spec answers = not_passed(farm.known, replies)
-  spec has_pass = any reply in replies { is_pass(farm.known, reply) }
+  spec kept = kept_replies(farm.known, replies)
 
   claim terminates
   claim never panics except [share, "deep recursion"]
@@ -149,21 +149,20 @@ export fn assess_with(guide: Guide, farm: Background, replies: [Reply]) -> Asses
   claim succeeds
     == (are_valid_signs(guide.questions, farm.known)
       and guide.for_farm(left_out(farm, replies)) returns local
-      and is_valid_conversation(local, passes_agreeing(farm.known, replies)))
+      and is_valid_conversation(local, as_if_confirmed(farm.known, replies)))
 
   // So all that `assess` claims holds here too, as if the replaced signs had been left out.
-  claim if succeeds and not has_pass {
+  claim if succeeds and not has_dont_know_to_record(farm.known, replies) {
     identical(result, assess(guide.for_farm(left_out(farm, replies)), replies))
   }
 
-  claim if succeeds and has_pass {
-    identical(result, assess(corrected(guide, farm, replies), answers))
+  claim if succeeds and has_dont_know_to_record(farm.known, replies) {
+    identical(result, assess(CorrectedCall(guide, farm, replies).guide, kept))
   }
 
   // A "don't know" to a known sign makes no difference to the ranking.
   claim if succeeds {
-    guide.for_farm(left_out(farm, answers)) returns local
-      and is_ranking(local, answers, result.ranking)
+    guide.for_farm(left_out(farm, kept)) returns local and is_ranking(local, kept, result.ranking)
   }
 
   // A record that the farmer has replaced is never shown as a reason, or as waiting.
@@ -196,16 +195,20 @@ export fn assess_with(guide: Guide, farm: Background, replies: [Reply]) -> Asses
         and are_valid_priors(guide.causes, farm.priors))
   }
 
-  prove has_pass or answers == replies
+  // Without a "don't know" to a record, the claims' three lists are one.
+  prove has_dont_know_to_record(farm.known, replies)
+    or (kept == replies and as_if_confirmed(farm.known, replies) == replies)
+
   if not is_any_read_back(farm.known, replies) {
-    prove left_out(farm, replies) == farm and left_out(farm, answers) == farm
+    prove left_out(farm, replies) == farm and left_out(farm, kept) == farm
     return assess(guide.for_farm(farm), replies)
   }
 
-  local = corrected(guide, farm, replies)
-  assessment = assess(local, without_passes(farm.known, replies))
-  spec unpassed = guide.for_farm(left_out(farm, answers))
-  proof ranking.limit_is_ignored(local, unpassed, answers, assessment.ranking)
+  check_read_backs(guide, farm, replies)
+  call = CorrectedCall(guide, farm, replies)
+  assessment = assess(call.guide, call.replies)
+  spec local = guide.for_farm(left_out(farm, kept))
+  proof ranking.limit_is_ignored(call.guide, local, kept, assessment.ranking)
   assessment
 }
 
@@ -220,19 +223,19 @@ pub fn dont_know_corrects_nothing(
 
   reply = Reply { question, answer: :dont_know }
   longer = replies + [copy reply]
-  spec answers = not_passed(farm.known, replies)
-  prove not_passed(farm.known, longer)
-    == if is_pass(farm.known, reply) { answers } else { answers + [reply] }
-  prove left_out(farm, not_passed(farm.known, longer)) == left_out(farm, answers)
+  spec kept = kept_replies(farm.known, replies)
+  prove kept_replies(farm.known, longer)
+    == if is_dont_know_to_record(farm.known, reply) { kept } else { kept + [reply] }
+  prove left_out(farm, kept_replies(farm.known, longer)) == left_out(farm, kept)
 
   (before, after) = (assess_with(guide, farm, replies), assess_with(guide, farm, longer))
-  spec local = guide.for_farm(left_out(farm, answers))
-  prove is_ranking(local, not_passed(farm.known, longer), after.ranking)
+  spec local = guide.for_farm(left_out(farm, kept))
+  prove is_ranking(local, kept_replies(farm.known, longer), after.ranking)
   prove identical(after.ranking, before.ranking) by {
-    if is_pass(farm.known, reply) {
-      ranking.one_ranking_at_most(local, answers, after.ranking, before.ranking)
+    if is_dont_know_to_record(farm.known, reply) {
+      ranking.one_ranking_at_most(local, kept, after.ranking, before.ranking)
     } else {
-      ranking.same_after_dont_know(local, answers, reply, before.ranking, after.ranking)
+      ranking.same_after_dont_know(local, kept, reply, before.ranking, after.ranking)
     }
   }
 

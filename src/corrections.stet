@@ -1,99 +1,122 @@
-// What becomes of a known sign when the service reads it back, and the farmer replies.
+// What becomes of a known sign, or record, when the service reads it back and the farmer replies.
 //
-// The reply takes the sign's place, unless it's a *pass*: a "don't know" to a known sign. That
-// mustn't change the ranking, so it uses up a question and leaves the sign standing.
+// The reply takes the record's place, unless it's a "don't know". That mustn't change the ranking,
+// so it only uses up a question, and the record stands.
 
 part proofs/corrections
 
-import ./background { Background, are_valid_signs, check_signs, has_local_priors }
-import ./catalog { Policy, Question, Reply, answers_question }
+import ./background { Background, are_valid_priors, are_valid_signs, check_signs, has_local_priors }
+import ./catalog { Policy, Reply, answers_question }
 import ./conversation { BadConversation, check_replies }
 import ./counting
 import ./guide { Guide }
 import ./ranking { differ_only_in_limit }
 import ./terms {
-  counted, has_answer_to, if_agreeing, is_all_that_counts, is_pass, is_valid_conversation,
-  keeps_the_rules, left_out, may_ask_next, not_passed, passes_agreeing,
+  as_if_confirmed, counted, has_answer_to, has_dont_know_to_record, is_all_that_counts,
+  is_dont_know_to_record, is_valid_conversation, keeps_the_rules, kept_replies, left_out,
+  may_ask_next, reply_or_record,
 }
 
 pub fn is_any_read_back(known: [Reply], replies: [Reply]) -> Bool {
   replies.any(reply => answers_question(known, reply.question))
 }
 
-pub fn without_passes(known: [Reply], replies: [Reply]) -> List<Reply> {
-  claim result == not_passed(known, replies)
-
-  replies.filter(reply => reply.answer != :dont_know or not answers_question(known, reply.question))
-}
-
-// A copy of the guide for this farm, without the signs that were replaced or the questions that
-// passes used up. It goes with the replies that `without_passes` leaves.
-pub fn corrected(guide: Guide, farm: Background, replies: [Reply]) -> Guide fails BadConversation {
-  spec others = not_passed(farm.known, replies)
-
+// Checks the two things that a `CorrectedCall` leaves out, and that `assess` therefore never sees:
+// the records that are replaced, and each "don't know" to a record.
+pub fn check_read_backs(guide: Guide, farm: Background, replies: [Reply]) fails BadConversation {
   claim succeeds
     == (are_valid_signs(guide.questions, farm.known)
-      and guide.for_farm(left_out(farm, replies)) returns local
-      and is_valid_conversation(local, passes_agreeing(farm.known, replies)))
-  claim if succeeds { is_valid_conversation(result, others) }
+      and if has_dont_know_to_record(farm.known, replies) {
+        guide.for_farm(left_out(farm, replies)) returns as_if_asked
+          and is_valid_conversation(as_if_asked, as_if_confirmed(farm.known, replies))
+      })
 
-  claim if succeeds {
-    result.known.signs == left_out(farm, others).known
-      and has_local_priors(guide.causes, farm.priors, result.causes)
-      and result.questions == guide.questions
-      and identical(result.estimates, guide.estimates)
+  check_signs(guide.questions, farm.known)
+  if not replies.any(reply => leaves_record_standing(farm.known, reply)) { return }
+
+  // Such a reply has to come in its turn, and then opens what its record does. So it's checked as
+  // if the question had been asked, and the farmer had given the record's answer.
+  as_if_asked = guide.for_farm(leaving_out(farm, replies))
+  confirmed = replies.map(reply => record_if_dont_know(farm.known, reply))
+  prove confirmed == as_if_confirmed(farm.known, replies)
+  proof counting.same_conversations_are_valid(as_if_asked, confirmed)
+  check_replies(as_if_asked.to_ask(), guide.policy.question_limit, confirmed)
+}
+
+// The arguments for `assess`, in which no reply is to a known sign. The guide has lost the records
+// that were replaced, and the replies have lost each "don't know" to a record.
+pub type CorrectedCall { pub readonly guide: Guide, pub readonly replies: List<Reply> }
+
+pub fn CorrectedCall.new(guide: Guide, farm: Background, replies: [Reply]) -> CorrectedCall
+    fails BadConversation {
+  proved require if has_dont_know_to_record(farm.known, replies) {
+    replies.size <= guide.policy.question_limit
+  }
+
+  claim if are_valid_signs(guide.questions, farm.known) {
+    succeeds == are_valid_priors(guide.causes, farm.priors)
   }
 
   claim if succeeds {
-    result.policy == Policy { ..guide.policy, question_limit: result.policy.question_limit }
-      and result.policy.question_limit - others.size == guide.policy.question_limit - replies.size
+    result.replies == kept_replies(farm.known, replies)
+      and result.guide.known.signs == left_out(farm, result.replies).known
+      and has_local_priors(guide.causes, farm.priors, result.guide.causes)
+      and result.guide.questions == guide.questions
+      and identical(result.guide.estimates, guide.estimates)
   }
 
   // So the question of each known sign and each reply is still closed.
   claim if succeeds {
     every one in farm.known + replies {
-      has_answer_to(result.known.signs, one.question) or has_answer_to(others, one.question)
+      has_answer_to(result.guide.known.signs, one.question)
+        or has_answer_to(result.replies, one.question)
     }
   }
 
+  // Just as many questions are left.
   claim if succeeds {
-    guide.for_farm(left_out(farm, others)) returns unpassed
-      and differ_only_in_limit(result, unpassed)
+    limit = result.guide.policy.question_limit
+    result.guide.policy == Policy { ..guide.policy, question_limit: limit }
+      and limit - result.replies.size == guide.policy.question_limit - replies.size
   }
 
-  claim if succeeds and others == replies {
-    identical(result, guide.for_farm(left_out(farm, replies)))
+  claim if succeeds {
+    guide.for_farm(left_out(farm, result.replies)) returns local
+      and differ_only_in_limit(result.guide, local)
   }
 
-  check_signs(guide.questions, farm.known)  // Even those that are about to be left out.
-  unread = guide.for_farm(leaving_out(farm, replies))
+  claim if succeeds and result.replies == replies {
+    identical(result.guide, guide.for_farm(left_out(farm, replies)))
+  }
 
-  // A pass has to come in its turn like any reply, and then opens what the record does.
-  agreeing = replies.map(reply => record_if_passed(farm.known, reply))
-  prove agreeing == passes_agreeing(farm.known, replies)
-  proof counting.same_conversations_are_valid(unread, agreeing)
-  check_replies(unread.to_ask(), guide.policy.question_limit, agreeing)
+  // Replies that came in their turn are still a conversation.
+  claim if succeeds
+      and guide.for_farm(left_out(farm, replies)) returns as_if_asked
+      and is_valid_conversation(as_if_asked, as_if_confirmed(farm.known, replies)) {
+    is_valid_conversation(result.guide, result.replies)
+  } by {
+    kept_replies_are_valid(guide.for_farm(left_out(farm, replies)), result.guide, farm, replies)
+  }
 
-  answers = without_passes(farm.known, replies)
-  passes = replies.size - answers.size
-  if passes == 0 { return unread }
+  kept = replies.filter(reply => not leaves_record_standing(farm.known, reply))
+  prove kept == kept_replies(farm.known, replies)
+  prove has_dont_know_to_record(farm.known, replies) or kept == replies
+  local = guide.for_farm(leaving_out(farm, kept))
+  CorrectedCall { guide: local.with_limit_lowered_by(replies.size - kept.size), replies: kept }
+}
 
-  local = guide.for_farm(leaving_out(farm, answers)).with_questions_used(passes)
-  proof passed_records_stand(unread.to_ask(), guide.policy.question_limit, farm, replies)
-  proof passes_can_be_dropped(unread, local, farm.known, replies)
-  local
+fn leaves_record_standing(known: [Reply], reply: Reply) -> Bool {
+  reply.answer == :dont_know and answers_question(known, reply.question)
 }
 
 fn leaving_out(farm: Background, replies: [Reply]) -> Background {
   claim result == left_out(farm, replies)
 
-  Background {
-    ..farm,
-    known: farm.known.filter(sign => not answers_question(replies, sign.question)),
-  }
+  known = farm.known.filter(sign => not answers_question(replies, sign.question))
+  Background { ..farm, known }
 }
 
-fn record_if_passed(known: [Reply], reply: Reply) -> Reply {
+fn record_if_dont_know(known: [Reply], reply: Reply) -> Reply {
   if reply.answer != :dont_know { return reply }
   known.first_where(sign => sign.question == reply.question) else reply
 }

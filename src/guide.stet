@@ -147,7 +147,9 @@ pub fn Guide.for_farm(self, farm: Background) -> Guide fails BadConversation {
   Guide { ..self, causes, known, left_to_ask: known.left_to_ask(@questions) }
 }
 
-pub fn Guide.with_questions_used(take self, count: Size) -> Guide {
+// `assess` counts the questions that are used by the replies that it's given. A "don't know" to a
+// record uses one too, but is kept from `assess`, so it comes off the limit instead.
+pub fn Guide.with_limit_lowered_by(take self, count: Size) -> Guide {
   proved require count <= @policy.question_limit
 
   policy = Policy { ..@policy, question_limit: @policy.question_limit - count }

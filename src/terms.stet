@@ -81,21 +81,25 @@ pub spec fn is_valid_conversation(guide: Guide, replies: [Reply]) -> Bool {
     and every at in 0..replies.size { may_ask_next(guide, replies[..at], replies[at].question) }
 }
 
-// A "don't know" to a known sign.
-pub spec fn is_pass(known: [Reply], reply: Reply) -> Bool {
+// A record is a known sign. Any other reply to one takes its place.
+pub spec fn is_dont_know_to_record(known: [Reply], reply: Reply) -> Bool {
   reply.answer == :dont_know and has_answer_to(known, reply.question)
 }
 
-pub spec fn not_passed(known: [Reply], replies: [Reply]) -> [Reply] {
-  replies.filter(reply => not is_pass(known, reply))
+pub spec fn has_dont_know_to_record(known: [Reply], replies: [Reply]) -> Bool {
+  any reply in replies { is_dont_know_to_record(known, reply) }
 }
 
-// The replies, with the record in place of each pass.
-pub spec fn passes_agreeing(known: [Reply], replies: [Reply]) -> [Reply] {
-  replies.map(reply => if_agreeing(known, reply))
+pub spec fn kept_replies(known: [Reply], replies: [Reply]) -> [Reply] {
+  replies.filter(reply => not is_dont_know_to_record(known, reply))
 }
 
-pub spec fn if_agreeing(known: [Reply], reply: Reply) -> Reply {
+// The replies, with the record in place of each "don't know" to one.
+pub spec fn as_if_confirmed(known: [Reply], replies: [Reply]) -> [Reply] {
+  replies.map(reply => reply_or_record(known, reply))
+}
+
+pub spec fn reply_or_record(known: [Reply], reply: Reply) -> Reply {
   record = known.first_where(sign => sign.question == reply.question) else return reply
   if reply.answer == :dont_know { record } else { reply }
 }

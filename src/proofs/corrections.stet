@@ -1,56 +1,67 @@
-// Why replies that came in their turn are still a conversation once the passes are dropped.
+// Why replies that came in their turn are still a conversation, once each "don't know" to a record
+// is dropped.
 
 part of corrections
 
-// With each pass's record among its known signs, `local` accepts the other replies.
-proof fn passes_can_be_dropped(unread: Guide, local: Guide, known: [Reply], replies: [Reply]) {
-  require unread.questions == local.questions
-  require every sign in unread.known.signs { local.known.signs.has(sign) }
-  require keeps_just_the_passed(local.known.signs, known, replies)
-  require is_valid_conversation(unread, passes_agreeing(known, replies))
-  require not_passed(known, replies).size <= local.policy.question_limit
-
-  claim is_valid_conversation(local, not_passed(known, replies))
-
-  last = replies.last() else return
-  earlier = replies[..replies.size - 1]
-  (agreeing, answers) = (passes_agreeing(known, earlier), not_passed(known, earlier))
-  prove passes_agreeing(known, replies) == agreeing + [if_agreeing(known, last)]
-  one_more_is_valid(unread, agreeing, if_agreeing(known, last))
-  passes_can_be_dropped(unread, local, known, earlier)
-  if is_pass(known, last) { return }
-
-  prove not_passed(known, replies) == answers + [last]
-  prove every reply in earlier { agreeing.has(if_agreeing(known, reply)) }
-  stays_open(unread, agreeing, local, answers, last.question)
-}
-
-spec fn keeps_just_the_passed(standing: [Reply], known: [Reply], replies: [Reply]) -> Bool {
-  every reply in replies {
-    if is_pass(known, reply) {
-      standing.has(if_agreeing(known, reply))
-    } else {
-      not has_answer_to(standing, reply.question)
-    }
-  }
-}
-
-proof fn passed_records_stand(
-  questions: [Question],
-  limit: Int,
+// `as_if_asked` knows none of the records that were read back, and `local` knows those that stand.
+proof fn kept_replies_are_valid(
+  as_if_asked: Guide,
+  local: Guide,
   farm: Background,
   replies: [Reply],
 ) {
-  require keeps_the_rules(questions, limit, passes_agreeing(farm.known, replies))
+  spec kept = kept_replies(farm.known, replies)
 
-  claim keeps_just_the_passed(
-    left_out(farm, not_passed(farm.known, replies)).known,
-    farm.known,
-    replies,
-  )
+  require as_if_asked.questions == local.questions, kept.size <= local.policy.question_limit
+  require as_if_asked.known.signs == left_out(farm, replies).known
+  require local.known.signs == left_out(farm, kept).known
+  require is_valid_conversation(as_if_asked, as_if_confirmed(farm.known, replies))
 
+  claim is_valid_conversation(local, kept)
+
+  counting.same_conversations_are_valid(as_if_asked, as_if_confirmed(farm.known, replies))
   prove every b in 0..replies.size {
     every a in 0..b { replies[a].question != replies[b].question }
+  }
+
+  each_kept_reply_is_open(as_if_asked, local, farm.known, replies)
+}
+
+proof fn each_kept_reply_is_open(
+  as_if_asked: Guide,
+  local: Guide,
+  known: [Reply],
+  replies: [Reply],
+) {
+  require as_if_asked.questions == local.questions
+  require every sign in as_if_asked.known.signs { local.known.signs.has(sign) }
+  require stand_just_after_dont_know(local.known.signs, known, replies)
+  require is_valid_conversation(as_if_asked, as_if_confirmed(known, replies))
+  require kept_replies(known, replies).size <= local.policy.question_limit
+
+  claim is_valid_conversation(local, kept_replies(known, replies))
+
+  last = replies.last() else return
+  earlier = replies[..replies.size - 1]
+  (confirmed, kept) = (as_if_confirmed(known, earlier), kept_replies(known, earlier))
+  prove as_if_confirmed(known, replies) == confirmed + [reply_or_record(known, last)]
+  one_more_is_valid(as_if_asked, confirmed, reply_or_record(known, last))
+  each_kept_reply_is_open(as_if_asked, local, known, earlier)
+  if is_dont_know_to_record(known, last) { return }
+
+  prove kept_replies(known, replies) == kept + [last]
+  prove every reply in earlier { confirmed.has(reply_or_record(known, reply)) }
+  stays_open(as_if_asked, confirmed, local, kept, last.question)
+}
+
+// Of the records that were read back, just those that got a "don't know" are still standing.
+spec fn stand_just_after_dont_know(standing: [Reply], known: [Reply], replies: [Reply]) -> Bool {
+  every reply in replies {
+    if is_dont_know_to_record(known, reply) {
+      standing.has(reply_or_record(known, reply))
+    } else {
+      not has_answer_to(standing, reply.question)
+    }
   }
 }
 
