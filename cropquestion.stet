@@ -4,11 +4,11 @@
 import ./src/background { Background, are_valid_priors, are_valid_signs }
 import ./src/belief { Advice, Belief, share }
 import ./src/catalog { Reply }
+import ./src/choice { best_first }
 import ./src/conversation { BadConversation, check_replies }
 import ./src/corrections { CorrectedCall, check_read_backs, is_any_read_back }
 import ./src/counting
 import ./src/guide { Guide }
-import ./src/information { best_first }
 import ./src/lookahead { ceiling_was_right, first_worth_asking, lookahead_ran_out }
 import ./src/ranking { RankedCause, is_ranking, rank, rank_from }
 import ./src/runs { settled_for_good }

@@ -1,13 +1,35 @@
 import random
+import ./belief { Belief }
+import ./helpers { Sign, guide_of, said, sign, worm_or_drought }
+
+// The first question's rate about the advice, to three places.
+fn first_rate(signs: [Sign]) -> F64 {
+  guide = guide_of(worm_or_drought, signs)
+  start = Frozen.of(Outlook(Belief(guide, [])))
+  rates_of(guide, Groups(guide), start, signs[0].question, 3).about(:advice).round_to(3)
+}
+
+test "a rate is the best plan's expected bits over its expected effort" {
+  (young, funnel) = (sign("young", [50, 50]), sign("funnel", [95, 5], 1, said("young", :yes)))
+  expect first_rate([sign("moths", [55, 2])]) == 0.295
+  expect first_rate([young, funnel, sign("cob", [95, 5], 1, said("young", :no))]) == 0.357
+  expect first_rate([young, funnel, sign("cob", [95, 5], 20, said("young", :no))]) == 0.238
+
+  underground = ["grubs", "roots"].map(id => sign(id, [80, 20], 1, said("dig", :yes)))
+  expect first_rate([sign("dig", [100, 100], 10)] + underground) == 0.025
+}
 
 fn pick(edit rng: random.Rng, choices: [F64]) -> F64 { choices[rng.below(choices.size)] }
 
-fn every_plan(nodes: [Node], first: Size) -> List<Totals> {
-  var plans: List<Totals> = [Totals { bits: nodes[first].bits, effort: nodes[first].effort }]
+fn every_plan(nodes: [Node], topic: Topic, first: Size) -> List<Totals> {
+  alone = Totals { bits: nodes[first].bits.about(topic), effort: nodes[first].effort }
+  var plans: List<Totals> = [alone]
   for is_on_yes in [true, false] {
     var sequels: List<Totals> = [Totals {}]
     for at, node in nodes {
-      if node.link == Link { parent: first, is_on_yes } { sequels.append(every_plan(nodes, at)) }
+      if node.link == Link { parent: first, is_on_yes } {
+        sequels.append(every_plan(nodes, topic, at))
+      }
     }
 
     plans = plans.flat_map(plan => sequels.map(sequel => plan.plus(sequel)))
@@ -25,11 +47,14 @@ test "the best rate is that of the best plan, however unequal the efforts are" (
       } else {
         none
       },
-      bits: rng.float() * pick(edit rng, [0.0, 1e-17, 1e-3, 1.0]),
+      bits: ByTopic(_ => rng.float() * pick(edit rng, [0.0, 1e-17, 1e-3, 1.0])),
       effort: (1.0 + rng.float()) * pick(edit rng, [1.0, 1.0, 10.0, 1e18]),
     })
 
-    best = every_plan(nodes, 0).map(plan => plan.bits / plan.effort).max() else panic("no plan")
-    expect (best_rate(nodes) - best).abs() <= best * 1e-13
+    for topic in Topic.all {
+      rates = every_plan(nodes, topic, 0).map(plan => plan.bits / plan.effort)
+      best = rates.max() else panic("no plan")
+      expect (best_rate(nodes, topic) - best).abs() <= best * 1e-13
+    }
   }
 }

@@ -6,9 +6,9 @@ import /cropquestion { Assessment, Step, assess, assess_with }
 import /src/background { Background, LocalPrior }
 import /src/belief { Belief }
 import /src/catalog { Answer, Cause, Policy, Reply, default_lookahead_limit }
+import /src/choice { best_first }
 import /src/guide { Guide }
 import /src/helpers { Sign, cause, guide_of, said, sign }
-import /src/information { best_first }
 import /src/ranking { RankedCause }
 
 type World {

@@ -4,9 +4,9 @@
 import random
 import /src/belief { Belief }
 import /src/catalog { Cause, Policy, Question, Reply, certain }
+import /src/choice { best_first }
 import /src/guide { Guide }
 import /src/helpers { cause, said, usual_policy }
-import /src/information { best_first }
 
 // A question, and its estimates in hundredths of a percent.
 type Row { question: Question, chances: List<Int> }

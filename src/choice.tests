@@ -1,5 +1,5 @@
 import random
-import ./catalog { Policy }
+import ./catalog { Answer, Policy }
 import ./helpers {
   Sign, cause, guide_of, pests_or_drought, said, sign, usual_policy, worm_or_drought,
 }
@@ -49,23 +49,6 @@ test "a follow-up that's seldom reached earns little credit" {
   dig = sign("dig", [99, 1], needs: said("at_field", :yes))
   guide = guide_of(worm_or_drought, [sign("at_field", [1, 1]), dig, sign("weak", [60, 40])])
   expect order(guide) == ["weak", "at_field"]
-}
-
-// The first question's rate about the advice, to three places.
-fn first_rate(signs: [Sign]) -> F64 {
-  guide = guide_of(worm_or_drought, signs)
-  start = Frozen.of(Outlook(Belief(guide, [])))
-  rates_of(guide, [0, 1], [0, 1], start, signs[0].question, 3).about_advice.round_to(3)
-}
-
-test "a rate is the best plan's expected bits over its expected effort" {
-  (young, funnel) = (sign("young", [50, 50]), sign("funnel", [95, 5], 1, said("young", :yes)))
-  expect first_rate([sign("moths", [55, 2])]) == 0.295
-  expect first_rate([young, funnel, sign("cob", [95, 5], 1, said("young", :no))]) == 0.357
-  expect first_rate([young, funnel, sign("cob", [95, 5], 20, said("young", :no))]) == 0.238
-
-  underground = ["grubs", "roots"].map(id => sign(id, [80, 20], 1, said("dig", :yes)))
-  expect first_rate([sign("dig", [100, 100], 10)] + underground) == 0.025
 }
 
 fn pick(edit rng: random.Rng, choices: [Int]) -> Int { choices[rng.below(choices.size)] }
