@@ -6,9 +6,9 @@
 import big { Integer }
 import ./catalog { Answer, Chance, Confidence, Reply, certain }
 import ./guide { Guide }
+import ./joint { JointLikelihood }
 import ./terms {
   exact_likelihood, exact_support, exact_total, exact_weight, has_estimates, is_fraction,
-  joint_likelihood,
 }
 
 pub type Likelihood = Int where 0 <= it <= certain * certain
@@ -73,36 +73,16 @@ pub fn Belief.updated(self, factors: [Likelihood]) -> Belief {
   Belief { weights: List.filled_by(@weights.size, at => @weights[at].mul_int(factors[at])) }
 }
 
-// What these signs would leave if every prior were 1, which is their likelihood together.
-pub fn Belief.without_priors(guide: Guide, signs: [Reply]) -> Belief {
-  proved require has_estimates(guide, signs)
-
-  claim result.is_likelihood_of(guide, signs)
-
-  var belief = Belief { weights: guide.causes.map(_ => Integer.from_int(1)) }
-  for at, sign in signs {
-    invariant belief.is_likelihood_of(guide, signs[..at])
-
-    belief = belief.updated(likelihoods(guide, sign))
-  }
-
-  belief
-}
-
-pub spec fn Belief.is_likelihood_of(self, guide: Guide, signs: [Reply]) -> Bool {
-  @weights.size == guide.causes.size
-    and every at in 0..@weights.size { @weights[at].value() == joint_likelihood(guide, signs, at) }
-}
-
-pub fn Belief.times(self, other: Belief) -> Belief {
-  proved require other.weights.size == @weights.size
+// The same, for a reply together with the signs that it brings in.
+pub fn Belief.times(self, joint: JointLikelihood) -> Belief {
+  proved require joint.factors.size == @weights.size
 
   claim result.weights.size == @weights.size
   claim every at in 0..@weights.size {
-    result.weights[at].value() == @weights[at].value() * other.weights[at].value()
+    result.weights[at].value() == @weights[at].value() * joint.factors[at].value()
   }
 
-  Belief { weights: List.filled_by(@weights.size, at => @weights[at].mul(other.weights[at])) }
+  Belief { weights: List.filled_by(@weights.size, at => @weights[at].mul(joint.factors[at])) }
 }
 
 // Raises each cause that's still possible to at least this weight.

@@ -5,12 +5,13 @@
 // waiting sign may undo the yes or no that brings it in, and then a hedge gets further. "Don't
 // know" is always between the two hedges.
 
-import ./belief { Belief, Likelihood, likelihoods }
+import ./belief { Belief, Likelihood, likelihoods, share }
 import ./catalog { Answer, Question, Reply, certain }
 import ./ceiling { Chances }
 import ./guide { Guide }
+import ./joint { JointLikelihood }
 import ./runs { effect, is_tried }
-import ./terms { brought, counted }
+import ./terms { counted }
 
 pub data Move {
   question: read Question,
@@ -22,8 +23,8 @@ pub data Move {
   chances: Chances,
 }
 
-// What a move multiplies each cause's weight by. Several signs' product may not fit in an Int.
-pub type Factors = single(List<Likelihood>) | joint(Belief)
+// What a move multiplies each cause's weight by.
+pub type Factors = single(List<Likelihood>) | joint(JointLikelihood)
 
 pub spec fn Move.is_right(self, guide: Guide) -> Bool {
   @reply.question == @question.id
@@ -37,7 +38,7 @@ pub spec fn Factors.are_for(self, guide: Guide, reply: Reply) -> Bool {
   match self {
     :single(factors) => factors.size == guide.causes.size
       and every at in 0..factors.size { factors[at] == effect(guide, reply, at) }
-    :joint(factors) => factors.is_likelihood_of(guide, [reply] + brought(guide.known, reply))
+    :joint(joint) => joint.is_for(guide, reply)
   }
 }
 
@@ -98,22 +99,24 @@ fn Move.joint(guide: Guide, question: Question, place: Size, answer: Answer) -> 
   claim result.question == question and result.place == place
 
   reply = Reply { question: question.id, answer }
-  factors = Belief.without_priors(guide, [copy reply] + guide.known.brought_by(reply))
-  chances = rounded_down(factors)
-  Move { question, place, reply, factors: :joint(factors), chances }
+  joint = JointLikelihood(guide, reply)
+  chances = rounded_down(joint)
+  Move { question, place, reply, factors: :joint(joint), chances }
 }
 
 // Enough signs make a chance too small for a float, and the ceiling has to be told of that.
-fn rounded_down(factors: Belief) -> Chances {
-  claim result.by_cause.size == factors.weights.size
+fn rounded_down(joint: JointLikelihood) -> Chances {
+  claim result.by_cause.size == joint.factors.size
 
-  var chances = Chances { by_cause: List.filled(factors.weights.size, 0.0) }
-  if factors.is_impossible() { return chances }
+  total = joint.total()
+  var chances = Chances { by_cause: List.filled(joint.factors.size, 0.0) }
+  for at, factor in joint.factors {
+    if factor.is_zero() { continue }
 
-  for at, share in factors.probabilities() {
-    if share >= F64.smallest_normal() {
-      chances.by_cause[at] = share
-    } else if not factors.weights[at].is_zero() {
+    chance = share(factor, total)
+    if chance >= F64.smallest_normal() {
+      chances.by_cause[at] = chance
+    } else {
       chances.slack = F64.smallest_normal()
     }
   }
@@ -134,7 +137,7 @@ pub fn Move.applied_to(
   proof runs.weight_after(guide, replies, @reply)
   match @factors {
     :single(factors) => belief.updated(factors)
-    :joint(factors) => belief.times(factors)
+    :joint(joint) => belief.times(joint)
   }
 }
 

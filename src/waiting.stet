@@ -3,6 +3,7 @@
 import ./belief { Belief }
 import ./catalog { Answer, Reply, answers_question }
 import ./guide { Guide }
+import ./joint { JointLikelihood }
 
 pub fn comes_first(guide: Guide, belief: Belief, question: Str, questions_left: Int) -> Bool {
   proved require guide.estimates.has(question) and belief.weights.size == guide.causes.size
@@ -21,21 +22,20 @@ pub fn comes_first(guide: Guide, belief: Belief, question: Str, questions_left: 
 fn gets_somewhere(guide: Guide, belief: Belief, reply: Reply, questions_left: Int) -> Bool {
   proved require guide.estimates.has(reply.question) and belief.weights.size == guide.causes.size
 
-  brought = guide.known.brought_by(reply)
-  factors = Belief.without_priors(guide, [copy reply] + brought)
-  if is_changed_by(belief, factors) { return true }
-  if belief.times(factors).is_impossible() { return false }
+  joint = JointLikelihood(guide, reply)
+  if is_changed_by(belief, joint) { return true }
+  if belief.times(joint).is_impossible() { return false }
 
-  questions_left > 1 and open_a_question(guide, brought)
+  questions_left > 1 and open_a_question(guide, guide.known.brought_by(reply))
 }
 
 // Probabilities change just when two causes that are still possible have different factors.
-fn is_changed_by(belief: Belief, factors: Belief) -> Bool {
-  proved require factors.weights.size == belief.weights.size
+fn is_changed_by(belief: Belief, joint: JointLikelihood) -> Bool {
+  proved require joint.factors.size == belief.weights.size
 
   first = belief.weights.find_where(weight => not weight.is_zero()) else return false
   for at, weight in belief.weights {
-    if not weight.is_zero() and factors.weights[at] != factors.weights[first] { return true }
+    if not weight.is_zero() and joint.factors[at] != joint.factors[first] { return true }
   }
 
   false
