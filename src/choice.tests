@@ -1,7 +1,7 @@
 import random
 import ./catalog { Answer, Policy }
 import ./helpers {
-  Sign, cause, guide_of, pests_or_drought, said, sign, usual_policy, worm_or_drought,
+  Sign, cause, guide_of, pests_or_drought, pick, said, sign, usual_policy, worm_or_drought,
 }
 
 fn order(guide: Guide, replies: [Reply] = []) -> List<Text> {
@@ -50,8 +50,6 @@ test "a follow-up that's seldom reached earns little credit" {
   guide = guide_of(worm_or_drought, [sign("at_field", [1, 1]), dig, sign("weak", [60, 40])])
   expect order(guide) == ["weak", "at_field"]
 }
-
-fn pick(edit rng: random.Rng, choices: [Int]) -> Int { choices[rng.below(choices.size)] }
 
 test "however little doubt is left, a question beats any harder or vaguer copy of it" (seed: u64) {
   var rng = random.new(seed)

@@ -1,13 +1,18 @@
 // Short ways to write guides and conversations in tests.
 
+import random
 import ./catalog { Answer, Cause, Policy, Question, Reply }
 import ./guide { Guide }
 
-// A question, and the percentage of yeses under each cause.
-pub data Sign { question: Question, percents: List<Int> }
+// A question, and the chance of a yes under each cause, in hundredths of a percent.
+pub data Sign { question: Question, chances: List<Int> }
+
+pub fn fine_sign(id: Str, chances: [Int], effort: Int = 1, needs: Reply? = none) -> Sign {
+  Sign { question: Question { id, effort, prerequisite: needs }, chances }
+}
 
 pub fn sign(id: Str, percents: [Int], effort: Int = 1, needs: Reply? = none) -> Sign {
-  Sign { question: Question { id, effort, prerequisite: needs }, percents }
+  fine_sign(id, percents.map(percent => percent * 100), effort, needs)
 }
 
 pub fn cause(id: Str, advice: Str, prior: Int = 1) -> Cause { Cause { id, advice, prior } }
@@ -26,6 +31,19 @@ pub const pests_or_drought: List<Cause> = [
 pub fn guide_of(causes: [Cause], signs: [Sign], policy: Policy = usual_policy) -> Guide {
   Guide.load(causes, signs.map(one => one.question), policy, (question_id, cause_id) => {
     row = try signs.first_where(one => one.question.id == question_id)
-    row.percents[try causes.find_where(one => one.id == cause_id)] * 100
+    row.chances[try causes.find_where(one => one.id == cause_id)]
   })
+}
+
+// The usual two causes and the usual policy, but for its limit.
+pub fn maize(question_limit: Int, signs: [Sign]) -> Guide {
+  guide_of(worm_or_drought, signs, Policy { ..usual_policy, question_limit })
+}
+
+pub fn pick<T: Copy>(edit rng: random.Rng, choices: [T]) -> T { choices[rng.below(choices.size)] }
+
+// If no estimate is over 1%, loading takes them for a slip, such as 90 for 90%, and refuses the
+// catalog. There's then no guide to test, so a generator has to draw again.
+pub fn look_like_bare_percentages(signs: [Sign]) -> Bool {
+  signs.all(one => one.chances.all(chance => chance <= 100))
 }

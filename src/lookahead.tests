@@ -2,7 +2,10 @@ import random
 import ./background { Background }
 import ./catalog { Answer, Policy }
 import ./conversation { is_open }
-import ./helpers { Sign, cause, guide_of, said, sign, usual_policy, worm_or_drought }
+import ./helpers {
+  Sign, cause, fine_sign, guide_of, look_like_bare_percentages, pick, said, sign, usual_policy,
+  worm_or_drought,
+}
 
 // The first open question, in the catalog's order, that's worth asking.
 fn chosen(guide: Guide, replies: [Reply] = []) -> Text? {
@@ -104,8 +107,6 @@ test "with signs waiting, it still takes no lookahead to see that advice is out 
 
 // The tests from here on are of `ceiling_was_right`, which the proofs take as a condition.
 
-fn pick(edit rng: random.Rng, choices: [Int]) -> Int { choices[rng.below(choices.size)] }
-
 // Its numbers are round, which lands them on thresholds, or extreme, which strains a float. The
 // questions after the first four are all alike, so that answering them can round a cause to 0.
 // They may be made follow-ups to the first four.
@@ -124,34 +125,21 @@ fn random_guide(edit rng: random.Rng, rest_follow: Bool = false) -> Guide {
   )
   rows = List.filled_by(5, _ => causes.map(_ => pick(edit rng, chances)))
   rest = pick(edit rng, [0, 1, 78, 82]) * if rest_follow { 3 } else { 1 }
-
-  // Such a catalog doesn't load.
-  if rows.first_items(4 + rest).all(row => row.all(chance => chance <= 100)) {
-    return random_guide(edit rng, rest_follow)
-  }
-
-  questions = List.filled_by(4 + rest, at => Question {
-    id: "{at}",
-    prerequisite: if 0 < at < 4 and rng.below(3) == 0 {
-      said("{rng.below(at)}", :yes)
-    } else if at >= 4 and rest_follow {
-      said("{at % 3}", :yes)
-    } else {
-      none
-    },
+  signs = List.filled_by(4 + rest, at => {
+    var needs: Reply? = none
+    if 0 < at < 4 and rng.below(3) == 0 { needs = said("{rng.below(at)}", :yes) }
+    if at >= 4 and rest_follow { needs = said("{at % 3}", :yes) }
+    fine_sign("{at}", rows[min(at, 4)], 1, needs)
   })
 
+  if look_like_bare_percentages(signs) { return random_guide(edit rng, rest_follow) }
+
   policy = Policy {
-    question_limit: (if rest_follow { 4 } else { questions.size }) - rng.below(4),
+    question_limit: (if rest_follow { 4 } else { signs.size }) - rng.below(4),
     required_confidence: pick(edit rng, [5_001, 6_000, 7_500, 8_000, 9_000, 9_999, 10_000]),
   }
 
-  Guide.load(
-    causes,
-    questions,
-    policy,
-    (row, column) => rows[min(try row.to_int(), 4)][try column.to_int()],
-  )
+  guide_of(causes, signs, policy)
 }
 
 // Tries every run in every order, in exact numbers, and returns whether one makes the change.

@@ -1,6 +1,6 @@
 import random
 import ./belief { Belief }
-import ./helpers { Sign, guide_of, said, sign, worm_or_drought }
+import ./helpers { Sign, guide_of, pick, said, sign, worm_or_drought }
 
 // The first question's rate about the advice, to three places.
 fn first_rate(signs: [Sign]) -> F64 {
@@ -18,8 +18,6 @@ test "a rate is the best plan's expected bits over its expected effort" {
   underground = ["grubs", "roots"].map(id => sign(id, [80, 20], 1, said("dig", :yes)))
   expect first_rate([sign("dig", [100, 100], 10)] + underground) == 0.025
 }
-
-fn pick(edit rng: random.Rng, choices: [F64]) -> F64 { choices[rng.below(choices.size)] }
 
 fn every_plan(nodes: [Node], topic: Topic, first: Size) -> List<Totals> {
   alone = Totals { bits: nodes[first].bits.about(topic), effort: nodes[first].effort }

@@ -5,7 +5,7 @@ import /src/background { Background, LocalPrior }
 import /src/belief { Advice }
 import /src/catalog { Answer, Policy, Reply }
 import /src/guide { Guide }
-import /src/helpers { Sign, cause, guide_of, said, sign, usual_policy, worm_or_drought }
+import /src/helpers { Sign, cause, guide_of, maize, said, sign, usual_policy, worm_or_drought }
 import /src/ranking { RankedCause }
 
 const saw_holes = said("holes", :yes)
@@ -16,10 +16,7 @@ const holes = sign("holes", [90, 10])
 const droppings = sign("droppings", [90, 10], 2, saw_holes)
 const dry = sign("dry", [20, 80])
 const larva = sign("larva", [90, 10], 1, saw_droppings)
-
-fn maize(question_limit: Int, signs: [Sign] = [holes, droppings, dry]) -> Guide {
-  guide_of(worm_or_drought, signs, Policy { ..usual_policy, question_limit })
-}
+const three_signs: List<Sign> = [holes, droppings, dry]
 
 fn local(id: Str, prior: Int) -> LocalPrior { LocalPrior { cause: id, prior } }
 fn advise(id: Str, confidence: F64) -> Step { :advise(Advice { id, confidence }) }
@@ -37,7 +34,7 @@ fn lists_no_known_sign(assessment: Assessment) -> Bool {
 }
 
 test "a local prior lasts for one call" {
-  guide = maize(1)
+  guide = maize(1, three_signs)
   background = Background { priors: [local("drought", 99)] }
   expect assess_with(guide, background, []).step == advise("mulch", 0.99)
 
@@ -54,7 +51,7 @@ test "reasons are judged from the local priors" {
 }
 
 test "a local prior for an unknown cause, a second one or one under 1 is refused" {
-  guide = maize(3)
+  guide = maize(3, three_signs)
   expect assess_with(guide, Background { priors: [local("rust", 2)] }, []) fails :unknown_cause(
     "rust"
   )
@@ -67,7 +64,7 @@ test "a local prior for an unknown cause, a second one or one under 1 is refused
 }
 
 test "known signs are free, and are listed apart from the replies" {
-  (guide, known) = (maize(1), [saw_holes, is_dry])
+  (guide, known) = (maize(1, three_signs), [saw_holes, is_dry])
   start = knowing(guide, known)
   expect start.step == :ask("droppings") and ranked(start, "worm").probability == 9.0 / 13.0
 
@@ -83,17 +80,17 @@ test "known signs are free, and are listed apart from the replies" {
 }
 
 test "a known sign may be given before the one that meets its prerequisite" {
-  both = knowing(maize(0), [saw_droppings, saw_holes])
+  both = knowing(maize(0, three_signs), [saw_droppings, saw_holes])
   expect both.step == advise("spray", 81.0 / 82.0) and both.waiting.is_empty()
   expect ranked(both, "worm").favored_by_known == [saw_droppings, saw_holes]
 
-  unsure = knowing(maize(0), [saw_droppings, said("holes", :probably)])
+  unsure = knowing(maize(0, three_signs), [saw_droppings, said("holes", :probably)])
   expect unsure.step == :refer(:limit_reached) and unsure.waiting == [saw_droppings]
   expect ranked(unsure, "worm").probability == 0.7
 }
 
 test "a waiting sign changes nothing until a reply meets its prerequisite" {
-  (guide, known) = (maize(1), [saw_droppings])
+  (guide, known) = (maize(1, three_signs), [saw_droppings])
   start = knowing(guide, known)
   expect start.ranking == assess(guide, []).ranking and start.waiting == known
 
@@ -105,7 +102,8 @@ test "a waiting sign changes nothing until a reply meets its prerequisite" {
 }
 
 test "a known don't know only keeps its question from being asked" {
-  (guide, known) = (maize(3), [said("holes", :dont_know), said("droppings", :dont_know)])
+  (guide, known) =
+    (maize(3, three_signs), [said("holes", :dont_know), said("droppings", :dont_know)])
   expect knowing(guide, known)
     == Assessment { step: :ask("dry"), ranking: assess(guide, []).ranking }
   expect knowing(guide, known, [is_dry]).step == advise("mulch", 0.8)
@@ -117,14 +115,16 @@ test "known signs that fit no cause bring a referral before any question" {
 }
 
 test "a sign that's unknown or is known twice is refused" {
-  guide = maize(3)
+  guide = maize(3, three_signs)
   expect knowing(guide, [said("wilt", :yes)]) fails :unknown_sign("wilt")
   expect knowing(guide, [is_dry, said("dry", each(:yes, :dont_know))]) fails :repeated_sign("dry")
 }
 
 test "an unsure known sign doesn't meet a reply's prerequisite" {
   known = [said("holes", :probably)]
-  expect knowing(maize(3), known, [saw_droppings]) fails :unmet_prerequisite("droppings")
+  expect knowing(maize(3, three_signs), known, [saw_droppings]) fails :unmet_prerequisite(
+    "droppings"
+  )
 }
 
 test "the prerequisite of a waiting sign is asked before a better question" {
@@ -180,7 +180,7 @@ test "a question is asked even if only an unsure answer leads to advice" {
 }
 
 test "a reply takes the place of a known sign, for that call" {
-  (guide, known, it_rained) = (maize(3), [is_dry], said("dry", :no))
+  (guide, known, it_rained) = (maize(3, three_signs), [is_dry], said("dry", :no))
   corrected = knowing(guide, known, [it_rained])
   (worm, drought) = (ranked(corrected, "worm"), ranked(corrected, "drought"))
   expect corrected.step == :ask("holes")
@@ -193,7 +193,7 @@ test "a reply takes the place of a known sign, for that call" {
 }
 
 test "a reply that agrees with the record counts once, and uses up a question" {
-  (guide, known) = (maize(1), [is_dry])
+  (guide, known) = (maize(1, three_signs), [is_dry])
   agreed = knowing(guide, known, [is_dry])
   expect agreed.step == advise("mulch", 0.8)
   expect ranked(agreed, "drought").favored_by == [is_dry] and lists_no_known_sign(agreed)
@@ -201,7 +201,7 @@ test "a reply that agrees with the record counts once, and uses up a question" {
 }
 
 test "a correction sends a known follow-up back to waiting" {
-  (guide, known) = (maize(1), [saw_holes, saw_droppings])
+  (guide, known) = (maize(1, three_signs), [saw_holes, saw_droppings])
   expect knowing(guide, known).step == advise("spray", 81.0 / 82.0)
 
   no = knowing(guide, known, [said("holes", :no)])
@@ -214,7 +214,7 @@ test "a correction sends a known follow-up back to waiting" {
 }
 
 test "a correction brings in a waiting sign" {
-  (guide, known) = (maize(3), [said("holes", :no), saw_droppings])
+  (guide, known) = (maize(3, three_signs), [said("holes", :no), saw_droppings])
   start = knowing(guide, known)
   expect start.step == :ask("dry") and start.waiting == [saw_droppings]
 
@@ -225,7 +225,7 @@ test "a correction brings in a waiting sign" {
 }
 
 test "a waiting sign is only corrected once its prerequisite is met" {
-  (guide, known, no_droppings) = (maize(3), [saw_droppings], said("droppings", :no))
+  (guide, known, no_droppings) = (maize(3, three_signs), [saw_droppings], said("droppings", :no))
   expect knowing(guide, known, [no_droppings]) fails :unmet_prerequisite("droppings")
 
   even = knowing(guide, known, [saw_holes, no_droppings])
@@ -234,7 +234,7 @@ test "a waiting sign is only corrected once its prerequisite is met" {
 }
 
 test "a correction has to come before its follow-ups" {
-  (guide, known) = (maize(3), [saw_holes])
+  (guide, known) = (maize(3, three_signs), [saw_holes])
   in_order = knowing(guide, known, [saw_holes, saw_droppings])
   expect in_order.step == advise("spray", 81.0 / 82.0)
   expect ranked(in_order, "worm").favored_by == [saw_holes, saw_droppings]
@@ -249,25 +249,25 @@ test "a correction has to come before a reply that rests on it through another k
 }
 
 test "a reply takes the place of a known don't know" {
-  guide = maize(3)
+  guide = maize(3, three_signs)
   expect knowing(guide, [said("dry", :dont_know)], [is_dry]) == assess(guide, [is_dry])
 }
 
 test "a replaced sign is refused if it's known twice or answered twice" {
-  (guide, it_rained) = (maize(3), said("dry", :no))
+  (guide, it_rained) = (maize(3, three_signs), said("dry", :no))
   expect knowing(guide, [is_dry, is_dry], [it_rained]) fails :repeated_sign("dry")
   expect knowing(guide, [is_dry], [it_rained, it_rained]) fails :repeated_question("dry")
 }
 
 test "a don't know leaves the record standing, and the ranking as it was" {
-  (guide, known) = (maize(3), [said("holes", each(Answer.all)), saw_droppings, is_dry])
+  (guide, known) = (maize(3, three_signs), [said("holes", each(Answer.all)), saw_droppings, is_dry])
   before = knowing(guide, known)
   after = knowing(guide, known, [said(each("holes", "dry"), :dont_know)])
   expect after.ranking == before.ranking and after.waiting == before.waiting
 }
 
 test "a don't know to a record uses up a question" {
-  (guide, known, pass) = (maize(1), [saw_holes, is_dry], said("dry", :dont_know))
+  (guide, known, pass) = (maize(1, three_signs), [saw_holes, is_dry], said("dry", :dont_know))
   expect knowing(guide, known).step == :ask("droppings")
   expect knowing(guide, known, [pass]).step == :refer(:limit_reached)
   expect knowing(guide, known, [pass, saw_droppings]) fails :too_many_replies
@@ -282,7 +282,8 @@ test "after a don't know, follow-ups go by the record" {
 }
 
 test "a don't know to a record has to come in its turn, and only once" {
-  (guide, pass, early) = (maize(3), said("holes", :dont_know), said("droppings", :dont_know))
+  (guide, pass, early) =
+    (maize(3, three_signs), said("holes", :dont_know), said("droppings", :dont_know))
   expect knowing(guide, [saw_droppings], [early]) fails :unmet_prerequisite("droppings")
   expect knowing(guide, [saw_holes], [saw_droppings, pass]) fails :unmet_prerequisite("droppings")
 

@@ -6,11 +6,7 @@ import /src/belief { Advice }
 import /src/catalog { Policy, Reply }
 import /src/guide { Guide }
 import /src/helpers {
-  Sign, cause, guide_of, pests_or_drought, said, sign, usual_policy, worm_or_drought,
-}
-
-fn maize(signs: [Sign], question_limit: Int = 2) -> Guide {
-  guide_of(worm_or_drought, signs, Policy { ..usual_policy, question_limit })
+  Sign, cause, guide_of, maize, pests_or_drought, said, sign, usual_policy, worm_or_drought,
 }
 
 fn first_step(guide: Guide, known: [Reply] = []) -> Step {
@@ -23,7 +19,7 @@ const cob = sign("cob", [95, 5], needs: said("young", :no))
 const moths = sign("moths", [55, 2])
 
 test "a fork gets credit for a follow-up on each side" {
-  (guide, is_grown) = (maize([young, funnel, cob, moths]), said("young", :no))
+  (guide, is_grown) = (maize(2, [young, funnel, cob, moths]), said("young", :no))
   expect assess(guide, []).step == :ask("young")
   expect assess(guide, [is_grown]).step == :ask("cob")
   expect assess(guide, [is_grown, said("cob", :no)]).step
@@ -32,13 +28,13 @@ test "a fork gets credit for a follow-up on each side" {
 
 test "a fork gets no credit for a side that's known, or is past the limit" {
   signs = [young, funnel, cob, moths]
-  expect first_step(maize(signs, 1)) == :ask("moths")
-  expect first_step(maize(signs), [said("cob", :dont_know)]) == :ask("moths")
+  expect first_step(maize(1, signs)) == :ask("moths")
+  expect first_step(maize(2, signs), [said("cob", :dont_know)]) == :ask("moths")
 }
 
 test "a plan may leave out a side that isn't worth its effort" {
   hard_cob = sign("cob", [95, 5], 20, said("young", :no))
-  expect first_step(maize([young, funnel, hard_cob, sign("moths", [40, 2])])) == :ask("young")
+  expect first_step(maize(2, [young, funnel, hard_cob, sign("moths", [40, 2])])) == :ask("young")
 }
 
 test "forks within forks all count" {
@@ -49,7 +45,7 @@ test "forks within forks all count" {
   })
 
   (percent, best) = each((15, "q0"), (25, "moths"))
-  expect first_step(maize(tree + [sign("moths", [percent, 2])], 10)) == :ask(best)
+  expect first_step(maize(10, tree + [sign("moths", [percent, 2])])) == :ask(best)
 }
 
 test "two follow-ups to the same answer are never credited together" {
@@ -72,7 +68,7 @@ fn dig(percents: [Int] = [50, 50]) -> Sign { sign("dig", percents, 100) }
 fn roots(percents: [Int] = [50, 50]) -> Sign { sign("roots", percents, needs: said("dig", :yes)) }
 
 test "a waiting sign that tells nothing doesn't make the farmer dig" {
-  guide = maize([holes, dig(), roots()])
+  guide = maize(2, [holes, dig(), roots()])
   expect first_step(guide, [saw_roots]) == :ask("holes")
 
   end = assess_with(guide, Background { known: [saw_roots] }, [said("holes", :yes)])
@@ -80,12 +76,12 @@ test "a waiting sign that tells nothing doesn't make the farmer dig" {
 }
 
 test "a waiting sign's prerequisite comes first if either of them tells something" {
-  expect first_step(maize([holes, dig(), roots([60, 40])]), [saw_roots]) == :ask("dig")
-  expect first_step(maize([holes, dig([60, 40]), roots()]), [saw_roots]) == :ask("dig")
+  expect first_step(maize(2, [holes, dig(), roots([60, 40])]), [saw_roots]) == :ask("dig")
+  expect first_step(maize(2, [holes, dig([60, 40]), roots()]), [saw_roots]) == :ask("dig")
 }
 
 test "a waiting sign's prerequisite comes first if the sign leads to a question or a telling sign" {
-  guide = maize([holes, dig(), roots(), grubs])
+  guide = maize(2, [holes, dig(), roots(), grubs])
   expect first_step(guide, [saw_roots]) == :ask("dig")
   expect first_step(guide, [saw_roots, said("grubs", :yes)]) == :ask("dig")
   expect first_step(guide, [saw_roots, said("grubs", :dont_know)]) == :ask("holes")
@@ -94,24 +90,24 @@ test "a waiting sign's prerequisite comes first if the sign leads to a question 
 
 test "a prerequisite doesn't come first for a question that it opens itself" {
   larva = sign("larva", [90, 10], needs: said("dig", :yes))
-  expect first_step(maize([holes, dig(), roots(), larva]), [saw_roots]) == :ask("holes")
+  expect first_step(maize(2, [holes, dig(), roots(), larva]), [saw_roots]) == :ask("holes")
 }
 
 test "a prerequisite doesn't come first for an answer that would leave no cause" {
-  expect first_step(maize([holes, dig(), roots([0, 0]), grubs]), [saw_roots]) == :ask("holes")
+  expect first_step(maize(2, [holes, dig(), roots([0, 0]), grubs]), [saw_roots]) == :ask("holes")
 }
 
 test "a prerequisite comes first even if only an unsure answer tells something" {
   // The waiting signs undo both a yes and a no.
   cracks = sign("cracks", [60, 40], needs: said("dig", :no))
-  guide = maize([holes, dig([60, 40]), roots([40, 60]), cracks])
+  guide = maize(2, [holes, dig([60, 40]), roots([40, 60]), cracks])
   expect first_step(guide, [saw_roots, said("cracks", :yes)]) == :ask("dig")
 }
 
 test "two prerequisites that both come first go by their plans" {
   (saw_tunnels, cut) = (said("tunnels", :yes), sign("cut", [60, 40], 5))
   tunnels = sign("tunnels", [60, 40], needs: said("cut", :yes))
-  guide = maize([holes, dig([60, 40]), roots([60, 40]), cut, tunnels], 3)
+  guide = maize(3, [holes, dig([60, 40]), roots([60, 40]), cut, tunnels])
   expect first_step(guide) == :ask("holes")
 
   farm = Background { known: [saw_roots, saw_tunnels] }

@@ -8,7 +8,7 @@ import /src/belief { Belief }
 import /src/catalog { Answer, Cause, Policy, Reply, default_lookahead_limit }
 import /src/choice { best_first }
 import /src/guide { Guide }
-import /src/helpers { Sign, cause, guide_of, said, sign }
+import /src/helpers { Sign, cause, guide_of, look_like_bare_percentages, pick, said, sign }
 import /src/ranking { RankedCause }
 
 type World {
@@ -20,8 +20,6 @@ type World {
   ample_percent: Int?,
   farm: Background = Background {},
 }
-
-fn pick(edit rng: random.Rng, choices: [Int]) -> Int { choices[rng.below(choices.size)] }
 
 // The numbers are few and round, so that ties and impossible answers are common.
 fn random_world(edit rng: random.Rng, follow_ups_in_three: Int = 1, most_signs: Int = 5) -> World {
@@ -39,8 +37,7 @@ fn random_world(edit rng: random.Rng, follow_ups_in_three: Int = 1, most_signs: 
     sign("q{at}", percents, 1 + rng.below(3), needs)
   })
 
-  // Such a catalog doesn't load.
-  if signs.all(one => one.percents.all(percent => percent <= 1)) {
+  if look_like_bare_percentages(signs) {
     return random_world(edit rng, follow_ups_in_three, most_signs)
   }
 
@@ -128,7 +125,7 @@ fn World.weight(self, at: Int, replies: [Reply]) -> Int {
   var weight: Int = local?.prior else @causes[at].prior
   for one in @signs {
     reply = replies.first_where(given => given.question == one.question.id) else continue
-    (yes, no) = (one.percents[at] / 10, 10 - one.percents[at] / 10)
+    (yes, no) = (one.chances[at] / 1_000, 10 - one.chances[at] / 1_000)
     weight *= match reply.answer {
       :yes => yes
       :probably => sure * yes + unsure * no

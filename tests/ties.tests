@@ -3,40 +3,27 @@
 
 import random
 import /src/belief { Belief }
-import /src/catalog { Cause, Policy, Question, Reply, certain }
+import /src/catalog { Cause, Policy, Reply, certain }
 import /src/choice { best_first }
-import /src/guide { Guide }
-import /src/helpers { cause, said, usual_policy }
-
-// A question, and its estimates in hundredths of a percent.
-type Row { question: Question, chances: List<Int> }
-
-fn row(id: Str, chances: [Int], effort: Int = 1, needs: Reply? = none) -> Row {
-  Row { question: Question { id, effort, prerequisite: needs }, chances }
-}
-
-fn pick(edit rng: random.Rng, choices: [Int]) -> Int { choices[rng.below(choices.size)] }
+import /src/helpers { Sign, cause, fine_sign, guide_of, pick, said, usual_policy }
 
 // Three ways to learn one sign for the same effort: as it is, with yes and no swapped, and on both
 // sides of a fork that says nothing.
-fn disguises(edit rng: random.Rng, id: Str, chances: [Int], effort: Int) -> List<Row> {
+fn disguises(edit rng: random.Rng, id: Str, chances: [Int], effort: Int) -> List<Sign> {
   mirrored = chances.map(chance => certain - chance)
   fork = "{id} fork"
   [
-    row(id, chances, effort),
-    row("{id} mirrored", mirrored, effort),
-    row(fork, List.filled(chances.size, rng.below(certain + 1))),
-    row("{id} on yes", chances, effort - 1, said(fork, :yes)),
-    row("{id} on no", mirrored, effort - 1, said(fork, :no)),
+    fine_sign(id, chances, effort),
+    fine_sign("{id} mirrored", mirrored, effort),
+    fine_sign(fork, List.filled(chances.size, rng.below(certain + 1))),
+    fine_sign("{id} on yes", chances, effort - 1, said(fork, :yes)),
+    fine_sign("{id} on no", mirrored, effort - 1, said(fork, :no)),
   ]
 }
 
-fn order(causes: [Cause], rows: [Row], replies: [Reply]) -> List<Text> {
+fn order(causes: [Cause], signs: [Sign], replies: [Reply]) -> List<Text> {
   policy = Policy { ..usual_policy, question_limit: replies.size + 2 }
-  guide = Guide.load(causes, rows.map(one => one.question), policy, (question, id) => {
-    (try rows.first_where(one => one.question.id == question)).chances[try id.to_int()]
-  })
-
+  guide = guide_of(causes, signs, policy)
   best_first(guide, replies, Belief(guide, replies)).map(question => question.id)
 }
 
@@ -62,18 +49,18 @@ fn check_ties(edit rng: random.Rng) {
   split[1] -= step * first
 
   effort = pick(edit rng, [2, 3, 7, 10_000_000_000])
-  var rows =
+  var signs =
     disguises(edit rng, "1 split", split, effort) + disguises(edit rng, "2 even", even, effort)
-  rng.shuffle(edit rows)
-  open = rows.filter(one => one.question.prerequisite is none).map(one => one.question.id)
+  rng.shuffle(edit signs)
+  open = signs.filter(one => one.question.prerequisite is none).map(one => one.question.id)
 
   // Earlier answers may leave very little doubt about the advice.
   chances =
     List.filled_by(causes.size, at => if at < 2 { 9_900 } else { pick(edit rng, [100, 9_900]) })
   earlier =
-    List.filled_by(pick(edit rng, [0, 0, 1, 3, 6, 20, 79, 120]), at => row("q{at}", chances))
+    List.filled_by(pick(edit rng, [0, 0, 1, 3, 6, 20, 79, 120]), at => fine_sign("q{at}", chances))
   replies = earlier.map(one => said(one.question.id, :yes))
-  expect order(causes, rows + earlier, replies) == open.sorted_by(id => id.bytes[0])
+  expect order(causes, signs + earlier, replies) == open.sorted_by(id => id.bytes[0])
 }
 
 test "exact ties go by information about the causes, and then by the catalog's order" (seed: u64) {
