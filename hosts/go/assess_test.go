@@ -1,39 +1,13 @@
 package cropquestion
 
 import (
-	"reflect"
 	"runtime"
 	"sync"
 	"testing"
 )
 
-func (s setup) mustLoad(t testing.TB) *Guide {
-	t.Helper()
-	guide, err := s.load()
-	if err != nil {
-		t.Fatal(err)
-	}
-	return guide
-}
-
-func assess(t testing.TB, guide *Guide, replies ...Reply) Assessment {
-	t.Helper()
-	assessment, err := guide.Assess(replies)
-	if err != nil {
-		t.Error(err)
-	}
-	return assessment
-}
-
-func expectEqual(t *testing.T, got, want any) {
-	t.Helper()
-	if !reflect.DeepEqual(got, want) {
-		t.Errorf("got %+v, want %+v", got, want)
-	}
-}
-
 func TestConversationEndsInAdviceWithReasons(t *testing.T) {
-	guide := wormOrDrought().mustLoad(t)
+	guide := maize(3, dry, holes, frass).mustLoad(t)
 	replies := []Reply{{"holes", Yes}, {"frass", Yes}}
 	expectEqual(t, assess(t, guide).Step, Ask{"holes"})
 	expectEqual(t, assess(t, guide, replies[0]).Step, Ask{"frass"})
@@ -44,8 +18,7 @@ func TestConversationEndsInAdviceWithReasons(t *testing.T) {
 }
 
 func TestEachAnswerAtTheLimit(t *testing.T) {
-	s := wormOrDrought()
-	s.policy.QuestionLimit = 1
+	s := maize(1, dry, holes, frass)
 	guide := s.mustLoad(t)
 	expectEqual(t, assess(t, guide, Reply{"holes", Probably}).Step, Refer{LimitReached})
 
@@ -63,14 +36,14 @@ func TestEachAnswerAtTheLimit(t *testing.T) {
 }
 
 func TestDontKnowLeavesTheRanking(t *testing.T) {
-	guide := wormOrDrought().mustLoad(t)
+	guide := maize(3, dry, holes, frass).mustLoad(t)
 	before := assess(t, guide, Reply{"holes", Yes})
 	after := assess(t, guide, Reply{"holes", Yes}, Reply{"frass", DontKnow})
-	expectEqual(t, after, Assessment{Ask{"wilting"}, before.Ranking})
+	expectEqual(t, after, Assessment{Ask{"dry"}, before.Ranking})
 }
 
 func TestAmpleConfidenceStopsSooner(t *testing.T) {
-	s := wormOrDrought()
+	s := maize(3, dry, holes, frass)
 	s.policy.AmpleConfidence = 90 * Percent
 	expectEqual(t, assess(t, s.mustLoad(t), Reply{"holes", Yes}).Step, Advise{"spray", 0.9})
 }
@@ -100,8 +73,8 @@ func TestIDsAreKeptByteForByte(t *testing.T) {
 }
 
 func TestEarlyReferrals(t *testing.T) {
-	s := wormOrDrought()
-	chances := map[string]Chance{"wilting": 50 * Percent, "holes": 0, "frass": 0}
+	s := maize(3, dry, holes, frass)
+	chances := map[string]Chance{"dry": 50 * Percent, "holes": 0, "frass": 0}
 	s.estimates = func(question, _ string) (Chance, error) { return chances[question], nil }
 	guide := s.mustLoad(t)
 	expectEqual(t, assess(t, guide).Step, Refer{NothingWorthAsking})
@@ -109,17 +82,16 @@ func TestEarlyReferrals(t *testing.T) {
 }
 
 func TestBadConversationIsRefusedAndLeavesTheGuideUsable(t *testing.T) {
-	guide := wormOrDrought().mustLoad(t)
-	holes := Reply{"holes", Yes}
+	guide := maize(3, dry, holes, frass).mustLoad(t)
 	for _, test := range []struct {
 		kind    error
 		words   string
 		replies []Reply
 	}{
 		{ErrConversation, "snow isn't a known question", []Reply{{"snow", Yes}}},
-		{ErrConversation, "holes was answered twice", []Reply{holes, holes}},
-		{ErrConversation, "frass was answered before", []Reply{{"frass", Yes}, holes}},
-		{ErrConversation, "more replies than", []Reply{holes, holes, holes, holes}},
+		{ErrConversation, "holes was answered twice", []Reply{sawHoles, sawHoles}},
+		{ErrConversation, "frass was answered before", []Reply{{"frass", Yes}, sawHoles}},
+		{ErrConversation, "more replies than", []Reply{sawHoles, sawHoles, sawHoles, sawHoles}},
 		{ErrConversation, `"" isn't an answer to holes`, []Reply{{Question: "holes"}}},
 		{ErrStopped, "isn't of its type", []Reply{{"\xff", Yes}}},
 	} {
@@ -135,7 +107,7 @@ func TestZeroGuideIsRefused(t *testing.T) {
 }
 
 func TestFarmersShareAGuideWhileOthersAreLoadedAndFreed(t *testing.T) {
-	shared := wormOrDrought().mustLoad(t)
+	shared := maize(3, dry, holes, frass).mustLoad(t)
 	var farmers sync.WaitGroup
 	for _, answer := range answers {
 		reply := Reply{"holes", answer}
@@ -148,7 +120,7 @@ func TestFarmersShareAGuideWhileOthersAreLoadedAndFreed(t *testing.T) {
 				_, err := shared.Assess([]Reply{{"\xff", Yes}})
 				expectError(t, err, ErrStopped, "isn't of its type")
 
-				fresh, err := wormOrDrought().load()
+				fresh, err := maize(3, dry, holes, frass).load()
 				if err != nil {
 					t.Error(err)
 					return

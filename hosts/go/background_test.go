@@ -7,35 +7,11 @@ import (
 	"testing"
 )
 
-var sawHoles, sawDroppings, isDry = Reply{"holes", Yes}, Reply{"droppings", Yes}, Reply{"dry", Yes}
-
-func maize(limit int) setup {
-	s := wormOrDrought()
-	s.policy.QuestionLimit = limit
-	s.questions = []Question{{"holes", 1, nil}, {"droppings", 2, &sawHoles}, {"dry", 1, nil}}
-	percents := map[string]map[string]Chance{
-		"holes":     {"worm": 90, "drought": 10},
-		"droppings": {"worm": 90, "drought": 10},
-		"dry":       {"worm": 20, "drought": 80},
-	}
-	s.estimates = func(question, cause string) (Chance, error) { return percents[question][cause] * Percent, nil }
-	return s
-}
-
 func knowing(signs ...Reply) Background       { return Background{Known: signs} }
 func locally(priors ...LocalPrior) Background { return Background{Priors: priors} }
 
-func assessWith(t testing.TB, guide *Guide, background Background, replies ...Reply) FarmAssessment {
-	t.Helper()
-	assessment, err := guide.AssessWith(background, replies)
-	if err != nil {
-		t.Error(err)
-	}
-	return assessment
-}
-
 func TestKnownSignsAreFreeAndListedApart(t *testing.T) {
-	guide, farm := maize(1).mustLoad(t), knowing(sawHoles, isDry)
+	guide, farm := maize(1, holes, droppings, dry).mustLoad(t), knowing(sawHoles, isDry)
 	expectEqual(t, assessWith(t, guide, farm).Step, Ask{"droppings"})
 	expectEqual(t, assessWith(t, guide, farm, sawDroppings), FarmAssessment{
 		Step: Advise{"spray", 81.0 / 85},
@@ -47,7 +23,7 @@ func TestKnownSignsAreFreeAndListedApart(t *testing.T) {
 }
 
 func TestWaitingSignIsListedAndChangesNothing(t *testing.T) {
-	guide := maize(1).mustLoad(t)
+	guide := maize(1, holes, droppings, dry).mustLoad(t)
 	plain := assess(t, guide)
 	want := FarmAssessment{Step: plain.Step, Ranking: []FarmCause{{plain.Ranking[0], nil}, {plain.Ranking[1], nil}}}
 	expectEqual(t, assessWith(t, guide, Background{}), want)
@@ -57,7 +33,7 @@ func TestWaitingSignIsListedAndChangesNothing(t *testing.T) {
 }
 
 func TestBadBackgroundIsRefusedAndLeavesTheGuideUsable(t *testing.T) {
-	guide := maize(3).mustLoad(t)
+	guide := maize(3, holes, droppings, dry).mustLoad(t)
 	before := assess(t, guide)
 	for _, test := range []struct {
 		kind    error
@@ -85,9 +61,7 @@ func TestBadBackgroundIsRefusedAndLeavesTheGuideUsable(t *testing.T) {
 }
 
 func TestFirstFaultOfACallIsNamed(t *testing.T) {
-	s := maize(3)
-	s.questions = []Question{{"holes", 1, nil}, {"dry", 1, nil}}
-	guide := s.mustLoad(t)
+	guide := maize(3, holes, dry).mustLoad(t)
 	farm := Background{Known: []Reply{{"wilt", Yes}}, Priors: []LocalPrior{{"drought", 0}}}
 	replies := []Reply{{"snow", "maybe"}}
 	for _, fault := range []struct {
@@ -107,7 +81,7 @@ func TestFirstFaultOfACallIsNamed(t *testing.T) {
 }
 
 func TestCountiesShareAGuideAtTheSameTime(t *testing.T) {
-	shared := maize(0).mustLoad(t)
+	shared := maize(0, holes, droppings, dry).mustLoad(t)
 	plain := assess(t, shared)
 	var counties sync.WaitGroup
 	for _, prior := range []int{1, 2, 9, 99, 999} {
@@ -142,7 +116,7 @@ func TestOneReplyBringsInALongChainOfKnownSigns(t *testing.T) {
 }
 
 func TestCorrectionLastsForOneCallWhileOthersShareTheRecord(t *testing.T) {
-	guide, county, itRained := maize(3).mustLoad(t), knowing(isDry), Reply{"dry", No}
+	guide, county, itRained := maize(3, holes, droppings, dry).mustLoad(t), knowing(isDry), Reply{"dry", No}
 	recorded := FarmAssessment{Step: Ask{"holes"}, Ranking: []FarmCause{
 		{RankedCause{"drought", "mulch", 0.8, nil}, []Reply{isDry}},
 		{RankedCause{"worm", "spray", 0.2, nil}, nil},

@@ -1,43 +1,8 @@
 package cropquestion
 
-import (
-	"errors"
-	"strings"
-	"testing"
-)
+import "testing"
 
-// readmeSetup is the example in README.md's "Use it".
-func readmeSetup() setup {
-	return setup{
-		causes:    []Cause{{"armyworm", "spray", 1}, {"drought", "mulch", 1}},
-		questions: []Question{{"holes", 1, nil}, {"droppings", 2, &Reply{"holes", Yes}}},
-		policy:    Policy{QuestionLimit: 3, RequiredConfidence: 80 * Percent},
-		estimates: func(_, cause string) (Chance, error) {
-			if cause == "armyworm" {
-				return 90 * Percent, nil
-			}
-			return 10 * Percent, nil
-		},
-	}
-}
-
-// refusal expects ErrCatalog, with no guide and no estimate requested, and returns the reason given.
-func (s setup) refusal(t *testing.T) string {
-	t.Helper()
-	requests := 0
-	s.estimates = func(_, _ string) (Chance, error) {
-		requests++
-		return 50 * Percent, nil
-	}
-
-	guide, err := s.load()
-	if !errors.Is(err, ErrCatalog) || errors.Is(err, ErrStopped) || guide != nil || requests > 0 {
-		t.Fatalf("got guide %v and error %v after %d requests, want just ErrCatalog", guide, err, requests)
-	}
-	return strings.TrimPrefix(err.Error(), ErrCatalog.Error()+": ")
-}
-
-// A mistake is a change to the README's example, and the reason that Load should give for refusing it.
+// A mistake is a change to a good catalog, and the reason that Load should give for refusing it.
 type mistake struct {
 	reason string
 	spoil  func(*setup)
@@ -46,7 +11,7 @@ type mistake struct {
 func expectEachRefused(t *testing.T, mistakes []mistake) {
 	for _, mistake := range mistakes {
 		t.Run(mistake.reason, func(t *testing.T) {
-			s := readmeSetup()
+			s := maize(3, holes, droppings)
 			mistake.spoil(&s)
 			expectEqual(t, s.refusal(t), mistake.reason)
 		})
@@ -56,7 +21,7 @@ func expectEachRefused(t *testing.T, mistakes []mistake) {
 func TestBlankIsRefusedAndNamed(t *testing.T) {
 	expectEachRefused(t, []mistake{
 		{"the Advice of cause drought is empty", func(s *setup) { s.causes[1].Advice = "" }},
-		{"the Advice of cause armyworm is empty", func(s *setup) { s.causes[0].Advice, s.causes[1].Advice = "", "" }},
+		{"the Advice of cause worm is empty", func(s *setup) { s.causes[0].Advice, s.causes[1].Advice = "", "" }},
 		{"the ID of the cause at index 1 is empty", func(s *setup) { s.causes[1].ID = "" }},
 		{"the ID of the question at index 2 is empty", func(s *setup) {
 			s.questions = append(s.questions, Question{Effort: 1})
@@ -73,7 +38,7 @@ func TestBlankIsRefusedAndNamed(t *testing.T) {
 }
 
 func TestSpaceIsNotBlank(t *testing.T) {
-	s := readmeSetup()
+	s := maize(3, holes, droppings)
 	s.causes[1].Advice = " "
 	expectEqual(t, assess(t, s.mustLoad(t), Reply{"holes", No}).Step, Advise{" ", 0.9})
 }
@@ -99,14 +64,13 @@ func TestBadNumberIsRefusedAndNamed(t *testing.T) {
 }
 
 func TestEdgesOfTheRangesLoad(t *testing.T) {
-	s := readmeSetup()
+	s := maize(3, holes, droppings)
 	s.policy.RequiredConfidence, s.policy.AmpleConfidence = 5001, 5001
 	s.policy.HedgeConfidence, s.policy.LookaheadLimit = 100*Percent, 1
 	guide := s.mustLoad(t)
 	expectEqual(t, assess(t, guide).Step, Ask{"holes"})
 	expectEqual(t, assess(t, guide, Reply{"holes", Yes}).Step, Advise{"spray", 0.9})
 
-	s = readmeSetup()
-	s.policy.QuestionLimit = 0
+	s = maize(0, holes, droppings)
 	expectEqual(t, assess(t, s.mustLoad(t)).Step, Refer{LimitReached})
 }

@@ -1,7 +1,6 @@
 package cropquestion
 
 import (
-	"fmt"
 	"maps"
 	"math"
 	"math/big"
@@ -9,45 +8,6 @@ import (
 	"slices"
 	"testing"
 )
-
-// alike makes a catalog of questions that all have the same estimates, with no question limit.
-func alike(count int, worm, drought Chance) setup {
-	s := wormOrDrought()
-	s.policy.QuestionLimit = math.MaxInt
-	s.questions = nil
-	for i := range count {
-		s.questions = append(s.questions, Question{ID: fmt.Sprint("q", i), Effort: 1})
-	}
-
-	chances := map[string]Chance{"worm": worm, "drought": drought}
-	s.estimates = func(_, cause string) (Chance, error) { return chances[cause], nil }
-	return s
-}
-
-// chain makes each question need a yes to the one before. Only one of them says anything.
-func chain(count int, telling string) setup {
-	s := alike(count, 90*Percent, 10*Percent)
-	for i := 1; i < count; i++ {
-		s.questions[i].Prerequisite = &Reply{s.questions[i-1].ID, Yes}
-	}
-
-	tell := s.estimates
-	s.estimates = func(question, cause string) (Chance, error) {
-		if question == telling {
-			return tell(question, cause)
-		}
-		return 50 * Percent, nil
-	}
-	return s
-}
-
-func answerAll(questions []Question, answer Answer) []Reply {
-	var replies []Reply
-	for _, question := range questions {
-		replies = append(replies, Reply{question.ID, answer})
-	}
-	return replies
-}
 
 func TestLongChainIsRated(t *testing.T) {
 	expectEqual(t, assess(t, chain(3000, "q0").mustLoad(t)).Step, Ask{"q0"})
@@ -92,8 +52,6 @@ func TestLongConversationStaysExact(t *testing.T) {
 	expectEqual(t, assess(t, guide, append(even, Reply{"q2000", Yes})...).Step, Advise{"spray", 0.9999})
 }
 
-func pick[T any](random *rand.Rand, choices ...T) T { return choices[random.IntN(len(choices))] }
-
 // extremeSetup takes each of its numbers from the ends of its range.
 func extremeSetup(random *rand.Rand) setup {
 	s := randomSetup(random, 1+random.IntN(5), random.IntN(9), pick(random, 0, 1, 4, math.MaxInt-1, math.MaxInt))
@@ -113,7 +71,8 @@ func extremeSetup(random *rand.Rand) setup {
 		}
 	}
 
-	// Such a catalog doesn't load.
+	// If no estimate is over 1%, Load takes them for a slip, such as 90 for 90%, and refuses the
+	// catalog. There would be no guide to test, so draw again.
 	if len(chances) > 0 && slices.Max(slices.Collect(maps.Values(chances))) <= Percent {
 		return extremeSetup(random)
 	}

@@ -3,45 +3,11 @@ package cropquestion
 import (
 	"errors"
 	"slices"
-	"strings"
 	"testing"
 )
 
-// A setup is Load's arguments, for a test to change.
-type setup struct {
-	causes    []Cause
-	questions []Question
-	policy    Policy
-	estimates Estimates
-}
-
-func wormOrDrought() setup {
-	percents := map[string]map[string]Chance{
-		"holes":   {"worm": 90, "drought": 10},
-		"wilting": {"worm": 20, "drought": 80},
-		"frass":   {"worm": 60, "drought": 0},
-	}
-	return setup{
-		causes:    []Cause{{"worm", "spray", 1}, {"drought", "mulch", 1}},
-		questions: []Question{{"wilting", 1, nil}, {"holes", 1, nil}, {"frass", 1, &Reply{"holes", Yes}}},
-		policy:    Policy{QuestionLimit: 3, RequiredConfidence: 80 * Percent},
-		estimates: func(question, cause string) (Chance, error) {
-			return percents[question][cause] * Percent, nil
-		},
-	}
-}
-
-func (s setup) load() (*Guide, error) { return Load(s.causes, s.questions, s.policy, s.estimates) }
-
 func always(chance Chance) Estimates {
 	return func(_, _ string) (Chance, error) { return chance, nil }
-}
-
-func expectError(t *testing.T, err, kind error, words string) {
-	t.Helper()
-	if !errors.Is(err, kind) || !strings.Contains(err.Error(), words) {
-		t.Errorf("got error %v, want %v with %q", err, kind, words)
-	}
 }
 
 func TestLoadRefusesBadInput(t *testing.T) {
@@ -57,11 +23,11 @@ func TestLoadRefusesBadInput(t *testing.T) {
 		{ErrCatalog, "a yes or a no", func(s *setup) { s.questions[2].Prerequisite.Answer = Probably }},
 		{ErrCatalog, "isn't an answer", func(s *setup) { s.questions[2].Prerequisite.Answer = "" }},
 		{ErrCatalog, "in a circle", func(s *setup) { s.questions[1].Prerequisite = &Reply{"frass", No} }},
-		{ErrEstimate, "wilting under worm", func(s *setup) { s.estimates = always(100*Percent + 1) }},
-		{ErrEstimate, "wilting under worm", func(s *setup) { s.estimates = always(-1) }},
+		{ErrEstimate, "dry under worm", func(s *setup) { s.estimates = always(100*Percent + 1) }},
+		{ErrEstimate, "dry under worm", func(s *setup) { s.estimates = always(-1) }},
 		{ErrEstimate, "panic", func(s *setup) { s.estimates = nil }},
 		{ErrCatalog, "Prior of cause worm is 0", func(s *setup) { s.causes[0].Prior = 0 }},
-		{ErrCatalog, "Effort of question wilting is 0", func(s *setup) { s.questions[0].Effort = 0 }},
+		{ErrCatalog, "Effort of question dry is 0", func(s *setup) { s.questions[0].Effort = 0 }},
 		{ErrCatalog, "QuestionLimit is -1", func(s *setup) { s.policy.QuestionLimit = -1 }},
 		{ErrCatalog, "LookaheadLimit is -1", func(s *setup) { s.policy.LookaheadLimit = -1 }},
 		{ErrCatalog, "RequiredConfidence is 50%", func(s *setup) { s.policy.RequiredConfidence = 50 * Percent }},
@@ -69,7 +35,7 @@ func TestLoadRefusesBadInput(t *testing.T) {
 		{ErrCatalog, "AmpleConfidence is 79%", func(s *setup) { s.policy.AmpleConfidence = 79 * Percent }},
 		{ErrStopped, "isn't of its type", func(s *setup) { s.causes[0].ID = "\xff" }},
 	} {
-		spoiled := wormOrDrought()
+		spoiled := maize(3, dry, holes, frass)
 		test.spoil(&spoiled)
 		_, err := spoiled.load()
 		expectError(t, err, test.kind, test.words)
@@ -77,9 +43,9 @@ func TestLoadRefusesBadInput(t *testing.T) {
 }
 
 func TestFirstFaultOfACatalogIsNamed(t *testing.T) {
-	s := mostlyWorm([2]Chance{90, 10})
-	s.questions = []Question{{"holes", 0, nil}, {"holes", 1, nil}}
-	s.causes[0].Prior, s.causes[1].Prior, s.policy.QuestionLimit = 1, 0, -1
+	bare := holes.withEstimates(90, 10)
+	s := maize(-1, bare, bare)
+	s.causes[1].Prior, s.questions[0].Effort = 0, 0
 	for _, fault := range []struct {
 		words string
 		mend  func()
@@ -101,7 +67,7 @@ func TestFirstFaultOfACatalogIsNamed(t *testing.T) {
 func TestLoadRequestsEstimatesUntilOneFails(t *testing.T) {
 	down := errors.New("the database is down")
 	var requests []string
-	s := wormOrDrought()
+	s := maize(3, dry, holes, frass)
 	s.estimates = func(question, cause string) (Chance, error) {
 		requests = append(requests, question+"/"+cause)
 		if question == "holes" {
@@ -112,44 +78,32 @@ func TestLoadRequestsEstimatesUntilOneFails(t *testing.T) {
 
 	_, err := s.load()
 	expectError(t, err, down, "holes under worm")
-	if want := []string{"wilting/worm", "wilting/drought", "holes/worm"}; !slices.Equal(requests, want) {
+	if want := []string{"dry/worm", "dry/drought", "holes/worm"}; !slices.Equal(requests, want) {
 		t.Errorf("requested %v, want %v", requests, want)
 	}
 }
 
-// mostlyWorm has a question for each pair of estimates, which are for the worm and for drought.
-func mostlyWorm(pairs ...[2]Chance) setup {
-	s := wormOrDrought()
-	s.causes[0].Prior, s.policy.QuestionLimit = 5, 2
-	ids := []string{"holes", "dry"}[:len(pairs)]
-	s.questions = nil
-	for _, id := range ids {
-		s.questions = append(s.questions, Question{ID: id, Effort: 1})
-	}
-
-	s.estimates = func(question, cause string) (Chance, error) {
-		return pairs[slices.Index(ids, question)][slices.Index([]string{"worm", "drought"}, cause)], nil
-	}
-	return s
-}
-
 func TestBarePercentagesAreRefused(t *testing.T) {
-	for _, holes := range [][2]Chance{{90, 10}, {1 * Percent, 0}, {0, 0}} {
-		guide, err := mostlyWorm(holes).load()
+	for _, pair := range [][2]Chance{{90, 10}, {1 * Percent, 0}, {0, 0}} {
+		guide, err := maize(2, holes.withEstimates(pair[0], pair[1])).load()
 		expectError(t, err, ErrEstimate, "no estimate is over 1%")
 		expectError(t, err, ErrEstimate, "90% as 90 * Percent")
 		expectEqual(t, guide, (*Guide)(nil))
 	}
 
-	_, err := mostlyWorm([2]Chance{90, 10}, [2]Chance{20, -1}).load()
+	_, err := maize(2, holes.withEstimates(90, 10), dry.withEstimates(20, -1)).load()
 	expectError(t, err, ErrEstimate, "for dry under drought")
 }
 
 func TestCatalogLoadsWithOneEstimateOverOnePercentOrWithNone(t *testing.T) {
-	spray := Advise{"spray", 5.0 / 6}
-	expectEqual(t, assess(t, mostlyWorm([2]Chance{101, 10}).mustLoad(t)).Step, spray)
-	expectEqual(t, assess(t, mostlyWorm().mustLoad(t)).Step, spray)
+	firstStep := func(signs ...sign) Step {
+		s := maize(2, signs...)
+		s.causes[0].Prior = 5
+		return assess(t, s.mustLoad(t)).Step
+	}
 
-	mixed := mostlyWorm([2]Chance{90, 10}, [2]Chance{20 * Percent, 80 * Percent})
-	expectEqual(t, assess(t, mixed.mustLoad(t)).Step, Ask{"dry"})
+	spray := Advise{"spray", 5.0 / 6}
+	expectEqual(t, firstStep(holes.withEstimates(101, 10)), spray)
+	expectEqual(t, firstStep(), spray)
+	expectEqual(t, firstStep(holes.withEstimates(90, 10), dry), Ask{"dry"})
 }

@@ -1,40 +1,10 @@
 package cropquestion
 
 import (
-	"fmt"
 	"math/rand/v2"
 	"testing"
 	"time"
 )
-
-// randomSetup makes a catalog in which about a sixth of the causes show each sign, and a quarter of
-// the questions are follow-ups.
-func randomSetup(random *rand.Rand, causes, questions, limit int) setup {
-	s := setup{policy: Policy{QuestionLimit: limit, RequiredConfidence: 80 * Percent}}
-	for i := range causes {
-		s.causes = append(s.causes, Cause{fmt.Sprint("cause", i), fmt.Sprint("advice", i*2/3), 1 + random.IntN(9)})
-	}
-
-	chances := map[[2]string]Chance{}
-	for i := range questions {
-		question := Question{ID: fmt.Sprint("sign", i), Effort: 1 + random.IntN(3)}
-		if i%4 == 3 {
-			question.Prerequisite = &Reply{s.questions[random.IntN(i)].ID, Yes}
-		}
-		s.questions = append(s.questions, question)
-
-		for _, cause := range s.causes {
-			percent := 2 + random.IntN(15)
-			if random.IntN(6) == 0 {
-				percent = 60 + random.IntN(36)
-			}
-			chances[[2]string{question.ID, cause.ID}] = Chance(percent) * Percent
-		}
-	}
-
-	s.estimates = func(question, cause string) (Chance, error) { return chances[[2]string{question, cause}], nil }
-	return s
-}
 
 // converse plays a farmer whose crop has this cause, and who doesn't know one answer in ten.
 func converse(t *testing.T, random *rand.Rand, s setup, guide *Guide, cause Cause) (end Step, slowest time.Duration) {
