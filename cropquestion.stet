@@ -10,7 +10,7 @@ import ./src/corrections { CorrectedCall, check_read_backs, is_any_read_back }
 import ./src/counting
 import ./src/guide { Guide }
 import ./src/lookahead { ceiling_was_right, first_worth_asking, lookahead_ran_out }
-import ./src/ranking { RankedCause, is_ranking, rank, rank_from }
+import ./src/ranking { RankedCause, is_ranking, rank }
 import ./src/runs { settled_for_good }
 import ./src/terms {
   always_reaches, as_if_confirmed, could_matter, counted, exact_support, exact_total,
@@ -111,10 +111,8 @@ export fn assess(guide: Guide, replies: [Reply]) -> Assessment fails BadConversa
   // Advice that has ample confidence is given at once.
   claim if succeeds and has_ample_advice(guide, facts) { result.step is :advise(_) }
 
+  // src/dont_know.stet proves from this that a "don't know" leaves the ranking as it was.
   claim if succeeds { is_ranking(guide, replies, result.ranking) }
-
-  // So `dont_know_changes_nothing` is about the ranking that the caller gets.
-  claim if succeeds { identical(result.ranking, rank(guide, replies)) }
 
   proof counting.same_conversations_are_valid(guide, replies)
   check_replies(guide.to_ask(), guide.policy.question_limit, replies)
@@ -131,7 +129,7 @@ export fn assess(guide: Guide, replies: [Reply]) -> Assessment fails BadConversa
   belief = Belief(guide, all_facts)
   Assessment {
     step: next_step(guide, replies, belief),
-    ranking: rank_from(guide, replies, all_facts, belief),
+    ranking: rank(guide, replies, all_facts, belief),
     waiting: waiting_signs(guide, replies),
   }
 }
@@ -160,7 +158,7 @@ export fn assess_with(guide: Guide, farm: Background, replies: [Reply]) -> Asses
     identical(result, assess(CorrectedCall(guide, farm, replies).guide, kept))
   }
 
-  // A "don't know" to a known sign makes no difference to the ranking.
+  // The ranking is that of the kept replies, with the records that still stand.
   claim if succeeds {
     guide.for_farm(left_out(farm, kept)) returns local and is_ranking(local, kept, result.ranking)
   }
@@ -210,36 +208,6 @@ export fn assess_with(guide: Guide, farm: Background, replies: [Reply]) -> Asses
   spec local = guide.for_farm(left_out(farm, kept))
   proof ranking.limit_is_ignored(call.guide, local, kept, assessment.ranking)
   assessment
-}
-
-// A "don't know" leaves the ranking exactly as it was, even if it's the reply to a known sign.
-pub fn dont_know_corrects_nothing(
-  guide: Guide,
-  farm: Background,
-  replies: [Reply],
-  question: Str,
-) -> ProofOnly<Bool> {
-  claim if succeeds { result }
-
-  reply = Reply { question, answer: :dont_know }
-  longer = replies + [copy reply]
-  spec kept = kept_replies(farm.known, replies)
-  prove kept_replies(farm.known, longer)
-    == if is_dont_know_to_record(farm.known, reply) { kept } else { kept + [reply] }
-  prove left_out(farm, kept_replies(farm.known, longer)) == left_out(farm, kept)
-
-  (before, after) = (assess_with(guide, farm, replies), assess_with(guide, farm, longer))
-  spec local = guide.for_farm(left_out(farm, kept))
-  prove is_ranking(local, kept_replies(farm.known, longer), after.ranking)
-  prove identical(after.ranking, before.ranking) by {
-    if is_dont_know_to_record(farm.known, reply) {
-      ranking.one_ranking_at_most(local, kept, after.ranking, before.ranking)
-    } else {
-      ranking.same_after_dont_know(local, kept, reply, before.ranking, after.ranking)
-    }
-  }
-
-  proof_only(identical(after.ranking, before.ranking))
 }
 
 fn waiting_signs(guide: Guide, replies: [Reply]) -> List<Reply> {

@@ -47,24 +47,8 @@ spec fn places_of(guide: Guide, ranking: [RankedCause]) -> [Int] {
   ranking.map(ranked => place_of(guide, ranked.id))
 }
 
-pub fn rank(guide: Guide, replies: [Reply]) -> List<RankedCause> {
-  proved require has_estimates(guide, replies)
-
-  claim terminates
-  claim is_ranking(guide, replies, result)
-
-  facts = guide.known.counted_with(replies)
-  proof terms.known_signs_have_estimates(guide, replies)
-  rank_from(guide, replies, facts, Belief(guide, facts))
-}
-
-// The same, for a caller that has the facts, and the belief that they give.
-pub fn rank_from(
-  guide: Guide,
-  replies: [Reply],
-  facts: [Reply],
-  belief: Belief,
-) -> List<RankedCause> {
+// The facts and the belief follow from the replies, but the caller has them already.
+pub fn rank(guide: Guide, replies: [Reply], facts: [Reply], belief: Belief) -> List<RankedCause> {
   proved require facts == counted(guide.known, replies)
   proved require has_estimates(guide, facts) and belief.follows(guide, facts)
 
@@ -125,79 +109,6 @@ fn standings(belief: Belief) -> List<Standing> {
 
   probabilities = belief.probabilities()
   order.map(cause => Standing { cause, probability: probabilities[cause] })
-}
-
-// The causes, their order, their probabilities and the signs that favor them all stay the same.
-pub fn dont_know_changes_nothing(guide: Guide, replies: [Reply], question: Str) -> ProofOnly<Bool> {
-  proved require has_estimates(guide, replies) and guide.estimates.has(question)
-
-  claim result
-
-  reply = Reply { question, answer: :dont_know }
-  (before, after) = (rank(guide, replies), rank(guide, replies + [copy reply]))
-  proof same_after_dont_know(guide, replies, reply, before, after)
-  proof_only(identical(after, before))
-}
-
-pub proof fn same_after_dont_know(
-  guide: Guide,
-  replies: [Reply],
-  reply: Reply,
-  before: [RankedCause],
-  after: [RankedCause],
-) {
-  require reply.answer == :dont_know
-  require is_ranking(guide, replies, before), is_ranking(guide, replies + [reply], after)
-
-  claim identical(after, before)
-
-  (facts, longer) = (counted(guide.known, replies), replies + [reply])
-  prove counted(guide.known, longer) == facts + [reply]
-  prove every at in 0..guide.causes.size {
-    exact_weight(guide, facts + [reply], at) == exact_weight(guide, facts, at)
-  }
-
-  prove every at in 0..guide.causes.size {
-    evidence_for(guide, facts + [reply], longer, at) == evidence_for(guide, facts, replies, at)
-      and evidence_for(guide, facts + [reply], guide.known.signs, at)
-        == evidence_for(guide, facts, guide.known.signs, at)
-  } by {
-    dont_know_favors_nothing(guide, facts + [reply], reply, at)
-    same_evidence(guide, facts, reply, replies, at)
-  }
-
-  prove is_ranking(guide, replies, after)  // It would do for the shorter conversation too.
-  one_ranking_at_most(guide, replies, after, before)
-}
-
-proof fn dont_know_favors_nothing(guide: Guide, facts: [Reply], reply: Reply, cause: Int) {
-  require reply.answer == :dont_know
-
-  claim not terms.favors(guide, facts, reply, cause)
-
-  place = facts.find(reply) else return
-  needed = terms.lead_up(guide.questions, facts[..place], reply.question)
-  prove every at in 0..guide.causes.size {
-    exact_weight(guide, needed + [reply], at) == exact_weight(guide, needed, at)
-  }
-}
-
-proof fn same_evidence(guide: Guide, facts: [Reply], reply: Reply, among: [Reply], cause: Int) {
-  require reply.answer == :dont_know
-
-  claim evidence_for(guide, facts + [reply], among, cause)
-    == evidence_for(guide, facts, among, cause)
-
-  last = among.last() else return
-  same_evidence(guide, facts, reply, among[..among.size - 1], cause)
-  prove terms.favors(guide, facts + [reply], last, cause)
-      == terms.favors(guide, facts, last, cause) by {
-    if last == reply {
-      dont_know_favors_nothing(guide, facts + [reply], reply, cause)
-    } else {
-      prove (facts + [reply]).find(last) == facts.find(last)
-    }
-  }
 }
 
 // `is_ranking` leaves nothing to choose.

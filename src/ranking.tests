@@ -10,12 +10,17 @@ fn field() -> Guide {
   ])
 }
 
+fn ranking_of(guide: Guide, replies: [Reply]) -> List<RankedCause> {
+  facts = guide.known.counted_with(replies)
+  rank(guide, replies, facts, Belief(guide, facts))
+}
+
 fn ids(ranking: [RankedCause]) -> List<Text> { ranking.map(ranked => ranked.id) }
 
 test "the likeliest cause is first, and ties keep the catalog's order" {
-  expect ids(rank(field(), [])) == ["drought", "worm", "borer"]
+  expect ids(ranking_of(field(), [])) == ["drought", "worm", "borer"]
 
-  ranking = rank(field(), [said("holes", :yes)])
+  ranking = ranking_of(field(), [said("holes", :yes)])
   expect ids(ranking) == ["borer", "worm", "drought"]
   expect ranking.map(ranked => ranked.advice) == ["spray", "spray", "mulch"]
   expect ranking.map(ranked => ranked.probability) == [0.5625, 0.375, 0.0625]
@@ -23,7 +28,7 @@ test "the likeliest cause is first, and ties keep the catalog's order" {
 
 test "each cause lists just the replies that favor it" {
   (holes, no_wilting) = (said("holes", :probably), said("wilting", :no))
-  ranking = rank(field(), [holes, said("weeds", :yes), no_wilting, said("frass", :no)])
+  ranking = ranking_of(field(), [holes, said("weeds", :yes), no_wilting, said("frass", :no)])
   expect ids(ranking) == ["borer", "worm", "drought"]
   expect ranking[0].favored_by == [holes, no_wilting, said("frass", :no)]
   expect ranking[1].favored_by == [holes, no_wilting]
@@ -31,22 +36,23 @@ test "each cause lists just the replies that favor it" {
 }
 
 test "a cause that's ruled out isn't listed" {
-  expect ids(rank(field(), [said("frass", :yes)])) == ["worm", "borer"]
-  expect rank(field(), [said("snow", :yes)]).is_empty()
+  expect ids(ranking_of(field(), [said("frass", :yes)])) == ["worm", "borer"]
+  expect ranking_of(field(), [said("snow", :yes)]).is_empty()
 }
 
 test "a don't know changes nothing, wherever it comes" {
   known: List<Reply> = [said("holes", :probably), said("wilting", :no)]
   var replies = copy known
   replies.insert(each(0..3), said(each("frass", "snow"), :dont_know))
-  expect rank(field(), replies) == rank(field(), known)
+  expect ranking_of(field(), replies) == ranking_of(field(), known)
 }
 
 test "the largest priors don't overflow, and a lead too small for a float still counts" {
   causes = [cause("a", "x", Int.max_value() - 1), cause("b", "y", Int.max_value())]
   guide = guide_of(causes, [sign("spots", [100, 0])])
-  expect ids(rank(guide, [])) == ["b", "a"]
-  expect rank(guide, [said("spots", :probably)]).map(ranked => ranked.favored_by.size) == [1, 0]
+  expect ids(ranking_of(guide, [])) == ["b", "a"]
+  expect ranking_of(guide, [said("spots", :probably)]).map(ranked => ranked.favored_by.size)
+    == [1, 0]
 }
 
 test "a follow-up favors the cause that it makes likelier, and not the one that it sets back" {
@@ -55,9 +61,9 @@ test "a follow-up favors the cause that it makes likelier, and not the one that 
   // Drought never leaves holes, so its estimate for their follow-up is about nobody.
   signs = [sign("holes", [90, 90, 0]), sign("frass", [80, 40, each(0, 100)], needs: holes)]
   guide = guide_of(pests_or_drought, signs)
-  expect rank(guide, [holes]).map(ranked => ranked.probability) == [0.5, 0.5]
+  expect ranking_of(guide, [holes]).map(ranked => ranked.probability) == [0.5, 0.5]
 
-  ranking = rank(guide, [holes, frass])
+  ranking = ranking_of(guide, [holes, frass])
   expect ids(ranking) == ["worm", "borer"]
   expect ranking.map(ranked => ranked.probability) == [2.0 / 3.0, 1.0 / 3.0]
   expect ranking[0].favored_by == [holes, frass]
@@ -68,7 +74,7 @@ test "any other reply is judged alone, so it may favor a rival more among the ca
   (holes, frass) = (said("holes", :yes), said("frass", :yes))
   guide = guide_of(pests_or_drought, [sign("holes", [90, 90, 0]), sign("frass", [80, 40, 0])])
 
-  borer = rank(guide, [holes, frass])[1]
+  borer = ranking_of(guide, [holes, frass])[1]
   expect borer.id == "borer" and borer.probability == 1.0 / 3.0  // It was a half before the frass.
   expect borer.favored_by == [holes, frass]
 }
