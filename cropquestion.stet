@@ -48,6 +48,13 @@ export fn assess(guide: Guide, replies: [Reply]) -> Assessment fails BadConversa
     replies.size < limit and may_ask_next(guide, replies, id)
   }
 
+  // A guide knows no signs when it's loaded, and then only a reply can meet a prerequisite.
+  claim if succeeds and guide.known.signs.is_empty() and result.step is :ask(id) {
+    terms.may_ask(guide.questions, replies, id)
+  } by {
+    counting.nothing_known_adds_nothing(guide, replies)
+  }
+
   // A known sign counts exactly once if its prerequisite is met. Otherwise it's listed as waiting.
   claim if succeeds {
     is_all_that_counts(guide.questions, guide.known.signs, replies, facts)

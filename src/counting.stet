@@ -38,6 +38,8 @@ proof fn what_is_counted(guide: Guide, replies: [Reply]) {
   if replies.size > 0 { what_is_counted(guide, replies[..replies.size - 1]) }
 }
 
+// The claims of `assess` speak of facts, and SPEC.md's promises speak of the farmer's replies. This
+// shows that they're the same thing for a guide as it's loaded.
 pub proof fn nothing_known_adds_nothing(guide: Guide, replies: [Reply]) {
   require guide.known.signs.is_empty()
 
