@@ -14,9 +14,9 @@ import ./src/ranking { RankedCause, is_ranking, rank }
 import ./src/runs { settled_for_good }
 import ./src/terms {
   always_reaches, as_if_confirmed, could_matter, counted, exact_support, exact_total,
-  has_ample_advice, has_answer_to, has_dont_know_to_record, is_all_that_counts,
-  is_dont_know_to_record, is_fraction, is_met, is_valid_conversation, keeps_the_rules, kept_replies,
-  left_out, may_ask_next, never_reaches, reaches,
+  has_ample_advice, has_answer_to, has_dont_know_to_record, is_all_that_counts, is_fraction, is_met,
+  is_valid_conversation, keeps_the_rules, kept_replies, left_out, may_ask_next, never_reaches,
+  reaches,
 }
 
 pub type Referral = limit_reached | nothing_worth_asking | no_cause_fits

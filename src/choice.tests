@@ -1,7 +1,7 @@
 import random
 import ./catalog { Answer, Policy }
 import ./helpers {
-  Sign, cause, guide_of, pests_or_drought, pick, said, sign, usual_policy, worm_or_drought,
+  cause, guide_of, pests_or_drought, pick, said, sign, usual_policy, worm_or_drought,
 }
 
 fn order(guide: Guide, replies: [Reply] = []) -> List<Text> {

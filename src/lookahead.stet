@@ -11,8 +11,7 @@ import ./guide { Guide }
 import ./moves { Move, are_moves_for, chances_by_question, has_every_move, moves_for }
 import ./runs { could_meet_with, is_unopened }
 import ./terms {
-  Goal, could_matter, could_meet, counted, exact_support, exact_total, is_settled, keeps_the_rules,
-  may_ask, meets, reaches,
+  Goal, could_matter, could_meet, counted, exact_total, is_settled, keeps_the_rules, may_ask, meets,
 }
 
 // Each time that the ceiling ruled a change out, no answers could have made it. The ceiling works

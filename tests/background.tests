@@ -267,27 +267,29 @@ test "a don't know leaves the record standing, and the ranking as it was" {
 }
 
 test "a don't know to a record uses up a question" {
-  (guide, known, pass) = (maize(1, three_signs), [saw_holes, is_dry], said("dry", :dont_know))
+  (guide, known, dont_know) = (maize(1, three_signs), [saw_holes, is_dry], said("dry", :dont_know))
   expect knowing(guide, known).step == :ask("droppings")
-  expect knowing(guide, known, [pass]).step == :refer(:limit_reached)
-  expect knowing(guide, known, [pass, saw_droppings]) fails :too_many_replies
+  expect knowing(guide, known, [dont_know]).step == :refer(:limit_reached)
+  expect knowing(guide, known, [dont_know, saw_droppings]) fails :too_many_replies
 }
 
 test "after a don't know, follow-ups go by the record" {
-  (guide, pass) = (maize(2, [holes, droppings]), said("holes", :dont_know))
-  replies = [pass, saw_droppings]
-  expect knowing(guide, [saw_holes], [pass]).step == :ask("droppings")
+  (guide, dont_know) = (maize(2, [holes, droppings]), said("holes", :dont_know))
+  replies = [dont_know, saw_droppings]
+  expect knowing(guide, [saw_holes], [dont_know]).step == :ask("droppings")
   expect knowing(guide, [saw_holes], replies).step == advise("spray", 81.0 / 82.0)
   expect knowing(guide, [said("holes", :no)], replies) fails :unmet_prerequisite("droppings")
 }
 
 test "a don't know to a record has to come in its turn, and only once" {
-  (guide, pass, early) =
+  (guide, dont_know, early) =
     (maize(3, three_signs), said("holes", :dont_know), said("droppings", :dont_know))
   expect knowing(guide, [saw_droppings], [early]) fails :unmet_prerequisite("droppings")
-  expect knowing(guide, [saw_holes], [saw_droppings, pass]) fails :unmet_prerequisite("droppings")
+  expect knowing(guide, [saw_holes], [saw_droppings, dont_know]) fails :unmet_prerequisite(
+    "droppings"
+  )
 
-  (first, second) = each((pass, pass), (pass, saw_holes), (saw_holes, pass))
+  (first, second) = each((dont_know, dont_know), (dont_know, saw_holes), (saw_holes, dont_know))
   expect knowing(guide, [saw_holes], [first, second]) fails :repeated_question("holes")
 }
 
