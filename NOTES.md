@@ -19,8 +19,6 @@ For the service:
 
 ## Other rules
 Conversations:
-- "Probably" doesn't meet a prerequisite. Only a firm yes or no opens a follow-up.
-- The ranking comes with every step, and advice or a referral may come before any question.
 - Answers that no cause allows don't count as a way to change the outcome, though a farmer who gives them is referred.
 - A known sign goes on waiting even if its prerequisite can no longer be met.
 - A call with local priors is answered as if the catalog had them, reasons included.

@@ -2,13 +2,23 @@
 
 A library for a Go advice service. It chooses the next question to ask a farmer about a struggling crop, and ends with advice or a referral to a field officer.
 
-The service keeps the wording, the conversation and the agronomists' estimates. The library deals only in ids and numbers.
+A farmer can answer only a few questions, so the library asks those that tell the most for their effort, and stops when more wouldn't change the advice. Your service keeps the wording, the conversation and the agronomists' estimates. The library deals only in ids and numbers.
+
+## The words it uses
+- A **cause** is something that may be wrong with the crop, such as armyworm. It calls for an **advice**, such as "spray", and its **prior** says how common it is.
+- A **sign** is something that can be seen on the farm, such as holes in the leaves. Each **question** asks about one sign, and its **effort** says how much work it is to answer.
+- A **reply** is the farmer's answer to a question: yes, probably, don't know, probably not or no.
+- A **follow-up** is a question with a **prerequisite**, which is a yes or a no to another question that has to come first. "Probably" and "probably not" don't meet one.
+- The **catalog** is your list of causes and questions. An **estimate** is the chance of a yes to one of its questions, under one of its causes.
+- The **policy** says how many questions a farmer may be asked, and how much confidence an advice requires. It may also set an **ample** confidence, at which advice is given at once.
+- A **guide** is a catalog that has been checked and loaded, with its estimates and its policy. You ask it what to do next.
+- A **known sign**, or **record**, is an answer that you have without asking, perhaps from a field visit.
 
 ## Try it
 You need Stet, Go 1.24 or later, and a C compiler for cgo.
 
 ```sh
-stet release cropquestion.stet --lib c -o hosts/go/lib
+stet build cropquestion.stet --lib c -o hosts/go/lib
 cd hosts/go
 printf '5\n1\n1\n' | go run ./cmd/maize    # Leave out the printf to answer for yourself.
 ```
@@ -23,8 +33,12 @@ Pull the striga before it seeds, and plant legumes next season. (90.8% sure)
 ```
 The demo's numbers are made up. Don't advise farmers with them.
 
+These commands leave the checkout clean. For a library that you'll ship, write `stet release` in place of `stet build`. That also runs the proofs and the Stet tests, and it may add or rewrite files in proofs/found/, which git tracks.
+
 ## Use it
 Build the library as above. Then add `require cropquestion v0.0.0` and `replace cropquestion => PATH/hosts/go` to your go.mod. If you vendor your dependencies, run `go mod vendor` after each build of the library.
+
+Load a guide once. Then, for each farmer, call `Assess` in a loop until it gives advice or a referral. This program holds two conversations:
 
 ```go
 package main
@@ -44,6 +58,33 @@ func estimate(question, cause string) (crop.Chance, error) {
 	return 10 * crop.Percent, nil
 }
 
+// Holds one conversation. A real service would word each question, and wait for the answer.
+func converse(guide *crop.Guide, farmer map[string]crop.Answer) {
+	var replies []crop.Reply
+	for {
+		// The library remembers nothing, so pass all of the replies so far, in order.
+		assessment, err := guide.Assess(replies)
+		if err != nil {
+			log.Fatal(err)
+		}
+
+		switch step := assessment.Step.(type) {
+		case crop.Ask:
+			answer := farmer[step.Question]
+			fmt.Printf("%s? %s\n", step.Question, answer)
+			replies = append(replies, crop.Reply{Question: step.Question, Answer: answer})
+		case crop.Advise:
+			likeliest := assessment.Ranking[0]
+			fmt.Printf("Advice: %s (%.1f%% sure)\n", step.Advice, 100*step.Confidence)
+			fmt.Println("Likeliest cause:", likeliest.ID, likeliest.FavoredBy)
+			return
+		case crop.Refer:
+			fmt.Println("See a field officer:", step.Reason)
+			return
+		}
+	}
+}
+
 func main() {
 	causes := []crop.Cause{
 		{ID: "armyworm", Advice: "spray", Prior: 1},
@@ -60,16 +101,22 @@ func main() {
 		log.Fatal(err)
 	}
 
-	// Call this at the start, and after each answer, with all of the replies so far.
-	assessment, err := guide.Assess([]crop.Reply{{Question: "holes", Answer: crop.Yes}})
-	if err != nil {
-		log.Fatal(err)
-	}
-	fmt.Printf("%#v\n", assessment.Step) // cropquestion.Ask{Question:"droppings"}
-	fmt.Println(assessment.Ranking[0])   // {armyworm spray 0.9 [{holes yes}]}
+	converse(guide, map[string]crop.Answer{"holes": crop.Yes, "droppings": crop.Yes})
+	converse(guide, map[string]crop.Answer{"holes": crop.DontKnow})
 }
 ```
-A step is an `Ask`, an `Advise` or a `Refer`. Any number of goroutines can share a guide. `Load` requests every estimate once, so load a new guide when they change. A conversation that's under way must keep the guide that it began with, since a new one may refuse its replies. [hosts/go/cropquestion.go](hosts/go/cropquestion.go) describes each type, option and error.
+It prints:
+```text
+holes? yes
+droppings? yes
+Advice: spray (98.8% sure)
+Likeliest cause: armyworm [{holes yes} {droppings yes}]
+holes? don't know
+See a field officer: no further answers could lead to advice
+```
+Every step comes with the **ranking**, which lists the causes that are still possible, likeliest first, with the replies that favor each. Advice or a referral may come before any question.
+
+Any number of goroutines can share a guide. `Load` requests every estimate once, so load a new guide when they change. A conversation that's under way must keep the guide that it began with, since a new one may refuse its replies. [hosts/go/cropquestion.go](hosts/go/cropquestion.go) describes each type, option and error.
 
 `Load` refuses an empty `ID` or `Advice`, or a number of the catalog or the policy that's out of range, with an `ErrCatalog` that says what to correct:
 ```
@@ -82,7 +129,7 @@ cropquestion: bad estimate: no estimate is over 1%; write 90% as 90 * Percent, n
 ```
 
 ## Start from what's known
-`AssessWith` also takes a background: signs that you have without asking, and local priors. Neither is remembered, so pass it on each call. With the guide above:
+`AssessWith` also takes a **background**: signs that you have without asking, and local priors. Neither is remembered, so pass it on each call. With the guide above:
 ```go
 farm := crop.Background{
 	Known:  []crop.Reply{{Question: "droppings", Answer: crop.Yes}}, // The farmer volunteered this.
@@ -214,4 +261,4 @@ That ids are UTF-8. A failed check is an `ErrStopped` from that one call.
 | tests/ties.tests | Catalogs that are built to tie |
 | hosts/go/ | The Go package and its tests, with the demo in cmd/maize |
 | test/hosts.sh | Builds the library and runs the Go tests |
-| test/vendored.sh | Builds and runs the first program above, with and without vendoring |
+| test/vendored.sh | Builds and runs the Go examples above, with and without vendoring |

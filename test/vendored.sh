@@ -1,6 +1,6 @@
 #!/bin/sh
-# Makes a service of README.md's first program, and checks that it prints what its comments show,
-# both before and after it vendors its dependencies.
+# Makes a service of README.md's Go examples, and checks that it prints what README.md shows, both
+# before and after it vendors its dependencies.
 set -e
 
 work=$(mktemp -d)
@@ -13,9 +13,18 @@ for file in hosts/go/*; do
 done
 stet build --lib c cropquestion.stet -o "$work/package/lib"
 
-awk '/^```$/ && inside { exit } inside; /^```go$/ { inside = 1 }' README.md > "$work/service/main.go"
+# The first example is a program, and the later ones go on from the end of its main.
+awk '
+  /^```/ { inside = ($0 == "```go"); is_main = 0; next }
+  /^func main/ { is_main = 1 }
+  inside && !(is_main && $0 == "}")
+  END { print "}" }
+' README.md > "$work/service/main.go"
+
+# The program's output is in a block of text, and that of the later examples is in their comments.
+awk '/^```/ { inside = ($0 == "```text"); next } inside' README.md > "$work/service/expected"
 cd "$work/service"
-sed -n 's|.*fmt\.Print.*// ||p' main.go > expected
+sed -n 's|.*fmt\.Print.*// ||p' main.go >> expected
 go mod init service
 go mod edit -require cropquestion@v0.0.0 -replace cropquestion=../package
 
