@@ -194,48 +194,71 @@ fmt.Println(corrected.Waiting)              // [{droppings yes}]
 - Advice that differs by a stray space is different advice, so "spray" and "spray " don't add up.
 
 ## Speed
-With 30 causes and 60 questions, a call took under 2 ms in simulated conversations, but 0.3 s to 0.7 s on catalogs that use up the lookahead, with question limits up to 20. With no question limit it took 10 s, or 20 s with 100 causes and 200 questions. With 200 causes and 500 questions, the slowest took 1.5 s if few causes shared an advice, but 11 s if there were only two to five pieces of advice. A `LookaheadLimit` of 100,000 cut one such call from 7 s to 1.2 s. That limit is what bounds the search, so don't set it to `math.MaxInt`. Without a bound its time can be exponential, and a chain of 10,000 questions took 1 GB.
+A call is slow when the lookahead has to try a great many runs of answers. These times are for one call, and were measured on one machine, so take them as rough.
 
-A call with a background makes its own copy of the guide. With 30 causes and 60 questions, such calls averaged under 0.5 ms, and the slowest took 0.5 s, with many signs known. With 200 causes and 500 questions it took 10 s. The time grows with the square of the number of known signs: 1,000 took 5 ms, a chain of 10,000 took 0.5 s and 200 MB, and 40,000 without prerequisites took 3 s. With replies to known signs, those calls took up to twice as long.
+| Causes | Questions | Your case | Time |
+|-:|-:|-|-|
+| 30 | 60 | Ordinary conversations, as simulated | under 2 ms |
+| 30 | 60 | With a background, on average | under 0.5 ms |
+| 30 | 60 | With many signs known, at the slowest | 0.5 s |
+| 30 | 60 | The lookahead is used up, with a question limit of up to 20 | 0.3 s to 0.7 s |
+| 30 | 60 | The lookahead is used up, with no question limit | 10 s |
+| 100 | 200 | The lookahead is used up, with no question limit | 20 s |
+| 200 | 500 | Few causes share an advice, at the slowest | 1.5 s |
+| 200 | 500 | There are only two to five pieces of advice, at the slowest | 11 s |
+| 200 | 500 | With many signs known, at the slowest | 10 s |
+
+If your calls are too slow, lower `LookaheadLimit`. Setting it to 100,000 cut one call with 200 causes from 7 s to 1.2 s. **That limit is what bounds the search, so don't set it to `math.MaxInt`.** Without a bound its time can be exponential, and a chain of 10,000 questions took 1 GB.
+
+A call with a background makes its own copy of the guide, and its time grows with the square of the number of known signs. With replies to known signs, calls with a background took up to twice as long.
+
+| Known signs | Time |
+|-|-|
+| 1,000 | 5 ms |
+| 10,000, in a chain of follow-ups | 0.5 s, and 200 MB of memory |
+| 40,000, without prerequisites | 3 s |
 
 ## What's proved
-These hold for every guide, background and conversation. They're about the Stet library. The Go package around it, and the wording of every error, are only tested.
+The proofs cover every guide, background and conversation. They're about the Stet library. The Go package around it, and the wording of every error, are only tested. They also trust some code in Stet's own libraries, such as turning a fraction into a float.
 
-**Questions**
-- No question is repeated, asked before its prerequisite is met, or asked past the limit. Every reply counts toward the limit, and nothing else does.
-- The next question is never a known sign's.
-- A question is only asked if some run of answers that begins with it could take an advice across the required confidence, or if the lookahead gave up. The question itself may still tell nothing, since the run's later answers may do all the work. That the lookahead doesn't give up too soon is only tested.
+### The promises in SPEC.md
+These are proved for both `Assess` and `AssessWith`.
+1. **No question is repeated, or asked before its prerequisite is met.** A reply can meet one, and so can a known sign that counts.
+2. **A reply of "don't know" leaves the ranking exactly as it was.** The causes, their order, their probabilities and their reasons all stay the same, even if the reply is to a known sign.
+3. **If no advice has the required confidence at the question limit, the farmer is referred.** No question is asked past the limit. Every reply counts toward it, and nothing else does.
 
-**Advice and referrals**
-- Advice is only given with the required confidence, and a farmer is only referred if no advice has it. So if none has it at the limit, the farmer is referred.
-- Advice with ample confidence is given at once.
-- A referral says that no cause fits exactly when none does. Otherwise it says that the limit was reached exactly when it was.
-- A farmer is never asked a question or given an advice whose id is empty.
+### What a farmer is told
+Advice is only given with the required confidence, and a farmer is only referred if no advice has it. Advice with ample confidence is given at once.
 
-**Stopping, on a condition.** The lookahead skips the runs that a quick bound rules out (src/ceiling.stet). That bound works in floats, and is only tested. So long as it never rules out a run that's possible, these hold with any lookahead limit:
+A referral says that no cause fits exactly when none does. Otherwise it says that the limit was reached exactly when it was. No question or advice has an empty id.
+
+### When the questions stop
+A question is only asked if some run of answers that begins with it could take an advice across the required confidence, or if the lookahead gave up. The question itself may still tell nothing, since the run's later answers may do all the work. That the lookahead doesn't give up too soon is only tested.
+
+That the questions don't stop too soon is proved **on a condition.** The lookahead skips the runs that a quick bound rules out (src/ceiling.stet). That bound works in floats, and is only tested. So long as it never rules out a run that's possible, these hold with any lookahead limit:
 - A farmer isn't referred while some answers, within the question limit, could still lead to advice.
 - Unless its confidence is ample, advice isn't given while some such answers could still undo it.
 
-**The ranking**
-- It has each cause that's still possible, once and with its own advice. The likeliest is first, and ties keep the catalog's order.
-- Each probability and confidence is the fraction that Bayes' rule gives. Turning that fraction into a float is only tested.
-- Each cause lists exactly the replies that favor it and, separately, the known signs that count and favor it, both in the order given. "Reasons", above, says how a sign is judged.
-- A reply of "don't know", even to a known sign, leaves the causes, their order, their probabilities and their reasons exactly as they were.
+### The ranking
+The ranking has each cause that's still possible, once and with its own advice. The likeliest is first, and ties keep the catalog's order. Each probability and confidence is the fraction that Bayes' rule gives, though turning that into a float is only tested.
 
-**Backgrounds and corrections**
-- A known sign that no reply has replaced counts exactly once if its prerequisite is met, and weighs as that reply would. Otherwise it doesn't count, and is listed as waiting, in the order given. A known "don't know" neither counts nor waits.
-- The order of the known signs doesn't change which of them count, or how likely any cause is.
-- A local prior replaces its cause's prior, and the other causes keep the catalog's.
-- A reply to a known sign, other than "don't know", is answered as if that sign had been left out. So the two never count together, and the record is never shown as a reason or as waiting.
-- A "don't know" to a known sign, if it comes in its turn, only uses up a question.
+Each cause lists exactly the replies that favor it and, separately, the known signs that count and favor it, both in the order given. "Reasons", above, says how a sign is judged.
 
-**Loading and refusals**
-- A guide has an estimate for every question under every cause, and it's the one that was given for that pair. No id is listed twice, and each prerequisite is a yes or a no.
-- There's no guide, and so no advice, from a catalog that has estimates but none over 1%. Loading only says that none is over 1% if there are estimates, and they're all from 0% to 1%.
-- Loading is refused for a bad field exactly when an id or an advice is empty, or a prior, an effort or a number of the policy is out of range. The refusal has a field that really is wrong, with its true place and value. No estimate is requested for a catalog or a policy that's refused.
-- A conversation is refused exactly when it has an unknown or repeated question, a reply before its prerequisite is met, or too many replies. If a record is read back, its follow-ups have to come after that reply.
-- A background is refused exactly when it has an unknown or repeated question or cause, or a prior under 1. That includes the signs that replies replace. For a conversation or a background, which fault and id the error names is only tested.
-- Assessing always comes to an end, and no index, lookup or overflow can stop it. It may still be slow, or run out of memory or stack. The proof trusts some code in Stet's own libraries, such as turning a fraction into a float.
+### Backgrounds and corrections
+The next question is never a known sign's. Unless a reply replaces it, a known sign counts exactly once if its prerequisite is met, and weighs as that reply would. Until then it doesn't count, and is listed as waiting, in the order given. A known "don't know" neither counts nor waits.
+
+The order of the known signs doesn't change which of them count, or how likely any cause is. A local prior replaces its own cause's prior, and no other.
+
+A "don't know" to a record, if it comes in its turn, only uses up a question. Any other reply is answered as if the record had been left out. So the two never count together, and the record is never shown as a reason or as waiting.
+
+### Loading and refusals
+A guide has the estimate that was given for every question under every cause. No id is listed twice, and each prerequisite is a yes or a no. There's no guide from a catalog that has estimates but none over 1%, and loading only gives that reason if there are estimates and they're all from 0% to 1%.
+
+Loading is refused for a bad field exactly when an id or an advice is empty, or a prior, an effort or a number of the policy is out of range. The refusal has a field that really is wrong, with its true place and value. No estimate is requested for a catalog or a policy that's refused.
+
+A conversation is refused exactly when it has an unknown or repeated question, a reply before its prerequisite is met, or too many replies. If a record is read back, its follow-ups have to come after that reply. A background is refused exactly when it has an unknown or repeated question or cause, or a prior under 1, even among the signs that replies replace. For both, which fault and id the error names is only tested.
+
+Assessing always comes to an end, and no index, lookup or overflow can stop it. It may still be slow, or run out of memory or stack.
 
 ## What's only tested
 - The lookahead's quick bound, against every run in exact numbers. The tests include runs that land exactly on the required confidence, and causes that replies or waiting signs make too unlikely for a float.
@@ -252,13 +275,22 @@ That ids are UTF-8. A failed check is an `ErrStopped` from that one call.
 | Path | What it has |
 |-|-|
 | cropquestion.stet | `assess`, `assess_with` and the main claims |
-| src/ | The catalog, the background and their checks, when known signs count or are corrected, Bayes' rule, the ranking and its reasons, the choice of question and the lookahead |
+| src/dont_know.stet | The claims that a "don't know" leaves the ranking as it was |
 | src/terms.stet | What the claims' words mean |
+| src/catalog.stet, fields.stet, guide.stet | The catalog, its checks, and loading a guide |
+| src/conversation.stet | Which questions are open, and which replies are refused |
+| src/background.stet, known.stet, corrections.stet | The background's checks, and when known signs count or are corrected |
+| src/belief.stet, joint.stet, ranking.stet, evidence.stet | Bayes' rule, the ranking and its reasons |
+| src/choice.stet, ties.stet, waiting.stet | The order of the open questions |
+| src/plans.stet, outlook.stet, topics.stet | A question's best plan, and how much an answer tells |
+| src/lookahead.stet, moves.stet, ceiling.stet | Whether a question is worth asking |
 | src/counting.stet | Why each known sign counts just when it should |
 | src/runs.stet, src/proofs/lookahead.stet | Why the lookahead's shortcuts lose nothing |
 | src/proofs/corrections.stet | Why a "don't know" to a record leaves a valid conversation |
+| src/helpers.tests | The helpers that the Stet tests share |
 | tests/model.tests | The exhaustive model |
 | tests/ties.tests | Catalogs that are built to tie |
 | hosts/go/ | The Go package and its tests, with the demo in cmd/maize |
+| hosts/go/helpers_test.go, catalogs_test.go | The helpers and catalogs that the Go tests share |
 | test/hosts.sh | Builds the library and runs the Go tests |
 | test/vendored.sh | Builds and runs the Go examples above, with and without vendoring |
