@@ -75,7 +75,6 @@ pub proof fn same_questions_are_open(guide: Guide, replies: [Reply], id: Str) {
     has_answer_to(replies, id) == has_answer_to(facts, id)
   } by {
     what_is_counted(guide, replies)
-    prove every one in facts { replies.has(one) or has_arrived(guide, replies, one) }
   }
 
   prove every original in guide.questions {

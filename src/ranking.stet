@@ -56,9 +56,6 @@ pub fn rank(guide: Guide, replies: [Reply], facts: [Reply], belief: Belief) -> L
   claim is_ranking(guide, replies, result)
 
   order = standings(belief)
-  prove every one in order {
-    is_fraction(one.probability, exact_weight(guide, facts, one.cause), exact_total(guide, facts))
-  }
 
   prove every at in 0..guide.causes.size {
     order.any(one => one.cause == at) == (exact_weight(guide, facts, at) > 0)
