@@ -204,6 +204,7 @@ export fn assess_with(guide: Guide, farm: Background, replies: [Reply]) -> Asses
   prove has_dont_know_to_record(farm.known, replies)
     or (kept == replies and as_if_confirmed(farm.known, replies) == replies)
 
+  // Most calls read nothing back, and are spared the second check and the copies below.
   if not is_any_read_back(farm.known, replies) {
     prove left_out(farm, replies) == farm and left_out(farm, kept) == farm
     return assess(guide.for_farm(farm), replies)
